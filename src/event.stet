@@ -1,0 +1,65 @@
+// What can happen to an address on either service, and when two such events have a certain order.
+
+// The most that the clocks of the two services and of this machine may differ by.
+pub const max_clock_skew = 5m
+
+pub type Side = landing | mailer
+
+// An address in the one spelling by which it's compared.
+pub type Address = distinct Text where it == it.lower_ascii()
+
+pub fn Address.read(spelling: Str) -> Address { Address(spelling.trim().lower_ascii()) }
+
+pub type Actor =
+  | person  // the owner of the address
+  | sync    // this command
+  | other   // staff, an import, the service itself, or nobody that the service names
+
+pub type Kind =
+  | signed_up(topics: List<Text>)
+  | confirmed(signup_seq: Int)
+  | topic_on(Text)
+  | topic_off(Text)
+  | address_changed(to: Address)
+  | bounced
+  | unsubscribed
+  | welcomed
+  | unreadable
+
+// All that's known about when an event happened.
+pub data Stamp {
+  side: Side,
+  seq: Int,          // its number in that service's history
+  at: Moment,        // by that service's clock
+  is_trusted: Bool,  // false if the service gave no time, or one that was still to come
+  reading: Int,      // which of this command's readings of the two histories first had it
+}
+
+// Returns true only if all the evidence agrees on the order. So of two events, it may be that
+// neither is before the other.
+pub fn Stamp.is_before(self, later: Stamp) -> Bool {
+  // Two events are never each before the other, and times that are close prove nothing across
+  // services.
+  claim if result {
+    @at <= later.at and @reading <= later.reading and later.is_trusted
+  }
+
+  claim if result and @side == later.side { @seq < later.seq }
+  claim if result and @side != later.side { later.at - @at > 5m }
+
+  if not later.is_trusted or @reading > later.reading { return false }
+  if @side == later.side {
+    @seq < later.seq and @at <= later.at
+  } else {
+    @at + max_clock_skew < later.at
+  }
+}
+
+pub data Event { stamp: Stamp, actor: Actor, address: Address, kind: Kind }
+
+pub fn Event.is_before(self, later: Event) -> Bool { @stamp.is_before(later.stamp) }
+
+// Returns the address that the event moves someone to, if it's a change of address.
+pub fn Event.new_address(self) -> Address? {
+  if @kind is :address_changed(to) { to } else { none }
+}
