@@ -1,0 +1,60 @@
+// Confirmed signups, and which of them an unsubscribe leaves standing.
+import ./event { Event }
+
+pub data Consent { signup: Event, confirmation: Event }
+
+// The history has this signup and the confirmation of it, and the person made both.
+pub spec fn is_genuine(history: [Event], consent: Consent) -> Bool {
+  Consent { signup, confirmation } = consent
+  history.has(signup)
+    and history.has(confirmation)
+    and signup.actor is :person
+    and confirmation.actor is :person
+    and signup.kind is :signed_up(_)
+    and confirmation.kind is :confirmed(seq)
+    and seq == signup.stamp.seq
+    and confirmation.stamp.side == signup.stamp.side
+    and confirmation.address == signup.address
+    and signup.is_before(confirmation)
+}
+
+fn confirms(confirmation: Event, signup: Event) -> Bool {
+  confirmation.kind is :confirmed(seq)
+    and seq == signup.stamp.seq
+    and confirmation.stamp.side == signup.stamp.side
+    and signup.kind is :signed_up(_)
+    and signup.actor is :person
+    and signup.address == confirmation.address
+    and signup.is_before(confirmation)
+}
+
+pub fn all_in(history: [Event]) -> List<Consent> {
+  claim every consent in result { is_genuine(history, consent) }
+
+  var consents = List<Consent>()
+  for confirmation in history {
+    if confirmation.kind is not :confirmed(_) or confirmation.actor is not :person { continue }
+    signup = history.first_where(earlier => confirms(confirmation, earlier)) else continue
+    consents.push(Consent { signup, confirmation })
+  }
+
+  consents
+}
+
+// An event that can't be read may have been an unsubscribe, so it counts as one. This command's
+// own removals don't, or a person whose address it moved would seem to have left.
+pub fn is_stop(event: Event) -> Bool {
+  claim if event.kind is :unsubscribed | :unreadable and event.actor is not :sync { result }
+
+  event.kind is :unsubscribed | :unreadable and event.actor is not :sync
+}
+
+// It's the signup that has to come after each stop. The confirmation isn't enough, since an old
+// link can be followed at any time, even by a mail scanner.
+pub fn Consent.is_fresh(self, history: [Event]) -> Bool {
+  history.all(event => not is_stop(event) or event.is_before(@signup))
+}
+
+pub fn Consent.topics(self) -> List<Text> {
+  if @signup.kind is :signed_up(topics) { topics } else { [] }
+}

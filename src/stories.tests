@@ -1,0 +1,27 @@
+// Builds histories for tests.
+import ./event { Actor, Address, Event, Kind, Side, Stamp }
+
+// Each event happens an hour after the one before, unless `gap` says otherwise.
+pub data Story { events: List<Event> = [], now: Moment = Moment.epoch() }
+
+// Returns the event's number.
+pub fn Story.add(
+  edit self,
+  side: Side,
+  address: Str,
+  kind: Kind,
+  actor: Actor = :person,
+  gap: Duration = 1h,
+) -> Int {
+  @now += gap
+  seq = @events.size + 1
+  stamp = Stamp { side, seq, at: @now, is_trusted: true, reading: 0 }
+  @events.push(Event { stamp, actor, address: Address.read(address), kind })
+  seq
+}
+
+// Signs up on the landing page, and confirms an hour later.
+pub fn Story.join(edit self, address: Str, topics: List<Text> = ["news"], gap: Duration = 1h) {
+  signup = @add(:landing, address, :signed_up(topics), gap: gap)
+  _ = @add(:landing, address, :confirmed(signup))
+}
