@@ -25,3 +25,7 @@ pub fn Story.join(edit self, address: Str, topics: List<Text> = ["news"], gap: D
   signup = @add(:landing, address, :signed_up(topics), gap: gap)
   _ = @add(:landing, address, :confirmed(signup))
 }
+
+pub fn Story.move(edit self, from: Str, to: Str, side: Side = :landing, gap: Duration = 1h) {
+  _ = @add(side, from, :address_changed(Address.read(to)), gap: gap)
+}
