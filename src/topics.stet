@@ -1,0 +1,72 @@
+// Works out which topics a person wants, each with the event in which they said so.
+import ./consent { Consent, is_stop }
+import ./event { Event }
+
+pub type Basis = signup(Consent) | opt_in(Event)
+pub data Choice { topic: Text, basis: Basis }
+
+pub fn Choice.event(self) -> Event {
+  match @basis {
+    :signup(consent) => consent.signup
+    :opt_in(event) => event
+  }
+}
+
+// The person asked for this topic, in one of these signups or by turning it on.
+pub spec fn is_asked_for(choice: Choice, consents: [Consent], history: [Event]) -> Bool {
+  match choice.basis {
+    :signup(consent) => consents.has(consent) and consent.topics().has(choice.topic)
+    :opt_in(event) =>
+      history.has(event) and event.actor is :person and event.kind == :topic_on(choice.topic)
+  }
+}
+
+fn requests(consents: [Consent], history: [Event]) -> List<Choice> {
+  claim every choice in result { is_asked_for(choice, consents, history) }
+
+  var choices = List<Choice>()
+  for event in history {
+    if event.kind is :topic_on(topic) and event.actor is :person {
+      choices.push(Choice { topic, basis: :opt_in(event) })
+    }
+  }
+
+  for consent in consents {
+    for topic in consent.topics() { choices.push(Choice { topic, basis: :signup(consent) }) }
+  }
+
+  choices
+}
+
+fn turns_off(event: Event, topic: Str) -> Bool {
+  is_stop(event) or (event.kind is :topic_off(name) and name == topic and event.actor is not :sync)
+}
+
+// A signup lists all that the person wants, so it turns off the topics that it leaves out.
+fn Choice.stands(self, consents: [Consent], history: [Event]) -> Bool {
+  chosen = @event()
+  history.all(event => not turns_off(event, @topic) or event.is_before(chosen))
+    and consents.all(other => other.topics().has(@topic) or other.signup.is_before(chosen))
+}
+
+// Returns one choice for each topic that's wanted, in the order of the topics' names.
+pub fn wanted(consents: [Consent], history: [Event]) -> List<Choice> {
+  claim every choice in result { is_asked_for(choice, consents, history) }
+  claim every choice in result {
+    every event in history {
+      if event.kind == :topic_off(choice.topic) and event.actor is not :sync {
+        event.is_before(choice.event())
+      }
+    }
+  }
+
+  // The latest requests are the likeliest to stand, so they're tried first.
+  candidates = requests(consents, history)
+  var choices = List<Choice>()
+  for choice in reverse candidates {
+    if choices.any(found => found.topic == choice.topic) { continue }
+    if choice.stands(consents, history) { choices.push(choice) }
+  }
+
+  choices.sorted_by(choice => choice.topic[..])
+}
