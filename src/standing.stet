@@ -1,0 +1,121 @@
+// Merges one person's history from both services into a standing: mail them, or don't.
+import ./consent { Consent, is_genuine, is_stop }
+import ./event { Address, Event }
+import ./topics { Choice }
+import ./trail { Trail }
+
+pub table Reason   | text: Str {
+  never_confirmed  | "there's no confirmed signup"
+  unsubscribed     | "they unsubscribed, and have no confirmed signup that's certainly later"
+  unreadable_event | "an event that can't be read may have been an unsubscribe"
+  address_in_doubt | "no address is certainly both their latest and their own choice"
+  address_left     | "the address they moved to was unsubscribed, and needs a signup of its own"
+  bounced          | "their address bounced"
+  no_topics        | "there's no topic that they certainly want"
+}
+
+// The right to mail someone, with the events that give it.
+pub data Grant {
+  trail: Trail,
+  // A signup at the current address itself, if that address has ever bounced or unsubscribed.
+  renewal: Consent?,
+  choices: List<Choice>,
+}
+
+pub type Standing = mail(Grant) | no_mail(Reason)
+
+pub fn Grant.address(self) -> Address { @trail.address() }
+
+pub fn Grant.topics(self) -> List<Text> { @choices.map(choice => choice.topic) }
+
+// A bounce counts even in the command's name, since it may be the welcome that bounced.
+fn closes(event: Event, address: Address) -> Bool {
+  event.address == address and (is_stop(event) or event.kind is :bounced)
+}
+
+fn reopens(signup: Event, address: Address, history: [Event]) -> Bool {
+  signup.address == address
+    and history.all(event => not closes(event, address) or event.is_before(signup))
+}
+
+// Explains why none of a person's signups is fresh.
+fn lapse(history: [Event]) -> Reason {
+  stops = history.filter(event => is_stop(event))
+  if stops.any(stop => stop.kind is :unsubscribed) { return :unsubscribed }
+  if stops.is_empty() { :never_confirmed } else { :unreadable_event }
+}
+
+// `history` has the events at all of one person's addresses, in any order.
+pub fn of(history: [Event]) -> Standing {
+  // Nobody is mailed without their own confirmed signup, made certainly after every unsubscribe.
+  claim if result is :mail(grant) {
+    is_genuine(history, grant.trail.consent) and every event in history {
+      if event.kind is :unsubscribed | :unreadable and event.actor is not :sync {
+        event.is_before(grant.trail.consent.signup)
+      }
+    }
+  }
+
+  // Their own changes lead from that signup to the address, and none leads away from it later.
+  claim if result is :mail(grant) {
+    trail.is_unbroken(history, grant.trail) and every event in history {
+      if event.kind is :address_changed(to) and to != grant.address() and event.actor is not :sync {
+        event.is_before(grant.trail.arrival())
+      }
+    }
+  }
+
+  // A mailbox that unsubscribed or bounced is never reached by way of another one's signup.
+  claim if result is :mail(grant) {
+    every event in history {
+      if event.address == grant.address()
+          and (event.kind is :bounced
+            or (event.kind is :unsubscribed and event.actor is not :sync)) {
+        grant.renewal is some(renewal)
+          and is_genuine(history, renewal)
+          and renewal.signup.address == event.address
+          and event.is_before(renewal.signup)
+      }
+    }
+  }
+
+  // They asked for each topic themselves, certainly after each time that it was turned off.
+  claim if result is :mail(grant) {
+    every choice in grant.choices {
+      is_own_choice(history, choice) and every event in history {
+        if event.kind == :topic_off(choice.topic) and event.actor is not :sync {
+          event.is_before(choice.event())
+        }
+      }
+    }
+  }
+
+  consents = consent.all_in(history)
+  fresh = consents.filter(consent => consent.is_fresh(history))
+  if fresh.is_empty() { return :no_mail(lapse(history)) }
+
+  current = trail.current(fresh, history) else return :no_mail(:address_in_doubt)
+  address = current.address()
+  var renewal: Consent? = none
+  if history.last_where(event => closes(event, address)) is some(closing) {
+    renewal = consents.last_where(consent => reopens(consent.signup, address, history))
+    if renewal is none {
+      return :no_mail(if closing.kind is :bounced { :bounced } else { :address_left })
+    }
+  }
+
+  choices = topics.wanted(fresh, history)
+  if choices.is_empty() { return :no_mail(:no_topics) }
+
+  :mail(Grant { trail: current, renewal, choices })
+}
+
+spec fn is_own_choice(history: [Event], choice: Choice) -> Bool {
+  match choice.basis {
+    :signup(consent) => is_genuine(history, consent)
+      and consent.signup.kind is :signed_up(listed)
+      and listed.has(choice.topic)
+    :opt_in(event) =>
+      history.has(event) and event.actor is :person and event.kind == :topic_on(choice.topic)
+  }
+}

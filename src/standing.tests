@@ -1,0 +1,148 @@
+import ./event { Actor, Kind, Side }
+import ./stories { Story }
+
+fn verdict(events: [Event]) -> Text {
+  match of(events) {
+    :mail(grant) => "{grant.address()}: {grant.topics().join(" ")}"
+    :no_mail(reason) => "{reason.name}"
+  }
+}
+
+fn joined(address: Str) -> Story {
+  var story = Story {}
+  story.join(address)
+  story
+}
+
+expect verdict([]) == "never_confirmed"
+expect verdict(joined("a").events) == "a: news"
+
+test "nothing but a fresh signup undoes an unsubscribe" {
+  var story = joined("a")
+  _ = story.add(:mailer, "a", :unsubscribed)
+  _ = story.add(:landing, "a", :topic_on("offers"))
+  story.move("a", "b")
+  expect verdict(story.events) == "unsubscribed"
+
+  story.join("b", ["events"])
+  expect verdict(story.events) == "b: events"
+}
+
+test "an unsubscribe at an old address stops mail to the new one" {
+  var story = joined("a")
+  story.move("a", "b")
+  _ = story.add(:mailer, "a", :unsubscribed)
+  expect verdict(story.events) == "unsubscribed"
+}
+
+test "moving to an address that unsubscribed doesn't resubscribe it" {
+  var story = joined("b")
+  _ = story.add(:mailer, "b", :unsubscribed)
+  story.join("a")
+  story.move("a", "b")
+  expect verdict(story.events) == "address_left"
+}
+
+test "a bounce stops mail until the person moves or signs up again" {
+  var story = joined("a")
+  _ = story.add(:mailer, "a", :bounced, each(Actor.all))
+  expect verdict(story.events) == "bounced"
+
+  story.move("a", "b")
+  expect verdict(story.events) == "b: news"
+
+  story.move("b", "a")
+  expect verdict(story.events) == "bounced"
+
+  story.join("a")
+  expect verdict(story.events) == "a: news"
+}
+
+test "a person with no topics gets no mail, but hasn't left" {
+  var story = joined("a")
+  _ = story.add(:mailer, "a", :topic_off("news"))
+  expect verdict(story.events) == "no_topics"
+
+  _ = story.add(:mailer, "a", :topic_on("offers"))
+  expect verdict(story.events) == "a: offers"
+}
+
+test "a signup that's dated far in the future overrides nothing" {
+  var story = joined("a")
+  for edit event in story.events {
+    event.stamp.at += 24h * 36_500
+    event.stamp.is_trusted = false
+  }
+
+  _ = story.add(each(Side.all), "a", :unsubscribed)
+  expect verdict(story.events) == "unsubscribed"
+}
+
+// ## Generated histories
+
+type Name = a | b | c
+type Topic = news | offers
+type Act = join(List<Topic>) | on(Topic) | off(Topic) | move(Name) | bounce | leave
+
+fn Act.kind(self) -> Kind {
+  match self {
+    :join(listed) => :signed_up(listed.map(topic => "{topic.name}"))
+    :on(topic) => :topic_on("{topic.name}")
+    :off(topic) => :topic_off("{topic.name}")
+    :move(name) => :address_changed(Address.read(name.name))
+    :bounce => :bounced
+    :leave => :unsubscribed
+  }
+}
+
+fn Story.act(edit self, side: Side, name: Name, act: Act, actor: Actor, gap: Duration) {
+  seq = @add(side, name.name, act.kind(), actor, gap)
+  if act is :join(_) { _ = @add(side, name.name, :confirmed(seq), actor, 0s) }
+}
+
+test "with the order certain, the standing is what replaying the acts gives" (
+  acts: List<(Side, Act)>,
+) {
+  var story = Story {}, name = Name.a, is_subscribed = false
+  var wanted = Set<Text>(), closed = Set<Name>()
+  for (side, act) in [(Side.landing, Act.join([:news]))] + acts {
+    story.act(side, name, act, :person, 1h)
+    match act {
+      :join(listed) => {
+        is_subscribed = true
+        wanted = Set.of(listed.map(topic => "{topic.name}"))
+        closed.retain(other => other != name)
+      }
+      :on(topic) => { wanted.add("{topic.name}") }
+      :off(topic) => wanted.retain(other => other != topic.name)
+      :move(to) => name = to
+      :bounce => { closed.add(name) }
+      :leave => {
+        is_subscribed = false
+        closed.add(name)
+      }
+    }
+
+    if is_subscribed and not closed.has(name) and not wanted.is_empty() {
+      expect verdict(story.events) == "{name.name}: {wanted.keys().sorted().join(" ")}"
+    } else {
+      expect of(story.events) is :no_mail(_)
+    }
+  }
+}
+
+test "neither the command's own writes nor the order of the list change whom it mails" (
+  acts: List<(Side, Name, Act, Actor, Bool)>,
+) {
+  var story = joined("a")
+  for (side, name, act, actor, is_close) in acts {
+    story.act(side, name, act, actor, if is_close { 1m } else { 1h })
+  }
+
+  others = story.events.filter(event => event.actor != :sync or event.kind is :bounced).reversed()
+  if of(others) is :mail(_) {
+    expect verdict(story.events) == verdict(others)
+  } else {
+    expect of(story.events) is :no_mail(_)
+  }
+}
