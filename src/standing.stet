@@ -12,6 +12,7 @@ pub table Reason   | text: Str {
   address_left     | "the address they moved to was unsubscribed, and needs a signup of its own"
   bounced          | "their address bounced"
   no_topics        | "there's no topic that they certainly want"
+  unexplained      | "a service has taken them off its list, by an event that it hasn't shown"
 }
 
 // The right to mail someone, with the events that give it.

@@ -1,5 +1,6 @@
 // Builds histories for tests.
 import ./event { Actor, Address, Event, Kind, Side, Stamp }
+import ./people { Contact }
 
 // Each event happens an hour after the one before, unless `gap` says otherwise.
 pub data Story { events: List<Event> = [], now: Moment = Moment.epoch() }
@@ -28,4 +29,13 @@ pub fn Story.join(edit self, address: Str, topics: List<Text> = ["news"], gap: D
 
 pub fn Story.move(edit self, from: Str, to: Str, side: Side = :landing, gap: Duration = 1h) {
   _ = @add(side, from, :address_changed(Address.read(to)), gap: gap)
+}
+
+pub fn subscriber(
+  side: Side,
+  spelling: Str,
+  version: Int,
+  topics: List<Text> = ["news"],
+) -> Contact {
+  Contact { side, address: Address.read(spelling), spelling, is_subscribed: true, topics, version }
 }
