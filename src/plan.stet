@@ -1,0 +1,105 @@
+// Compares a person's standing with what the services have, and says what to write.
+import ./event { Address, Side }
+import ./people { Contact, Person }
+import ./standing { Grant, Standing }
+
+pub type Scope = everything | topics(List<Text>)
+pub data Removal { contact: Contact, scope: Scope }
+
+// `replaces` is the contact as it was read. The write is refused if that has changed since.
+pub data Addition { side: Side, address: Address, topics: List<Text>, replaces: Contact? }
+
+pub type Step =
+  | remove(List<Removal>)
+  | wait  // A service's history is behind its list, so it may be hiding a refusal.
+  | add(List<Addition>)
+  | settled
+
+spec fn allows(standing: Standing, address: Address, topics: [Text]) -> Bool {
+  standing is :mail(grant)
+    and address == grant.address()
+    and every topic in topics { grant.topics().has(topic) }
+}
+
+// Neither service would send the person anything that their standing doesn't allow.
+spec fn is_safe(person: Person, standing: Standing) -> Bool {
+  every contact in person.contacts {
+    not contact.is_subscribed or allows(standing, contact.address, contact.topics)
+  }
+}
+
+fn removal(contact: Contact, standing: Standing) -> Removal? {
+  claim (result is none)
+    == (not contact.is_subscribed or allows(standing, contact.address, contact.topics))
+  claim if result is some(found) { found.contact == contact }
+
+  if not contact.is_subscribed { return none }
+  if standing is :mail(grant) and contact.address == grant.address() {
+    wanted = grant.topics()
+    unwanted = contact.topics.filter(topic => not wanted.has(topic))
+    return if unwanted.is_empty() { none } else { Removal { contact, scope: :topics(unwanted) } }
+  }
+
+  Removal { contact, scope: :everything }
+}
+
+pub fn removals(person: Person, standing: Standing) -> List<Removal> {
+  claim result.is_empty() == is_safe(person, standing)
+
+  person.contacts.filter_map(contact => removal(contact, standing))
+}
+
+fn addition(person: Person, grant: Grant, side: Side) -> Addition? {
+  (address, topics) = (grant.address(), grant.topics())
+
+  // A service may hold two spellings of an address, and subscribing both would double the mail.
+  listed = person.contacts.filter(contact => contact.side == side and contact.address == address)
+  existing: Contact? = listed.first_where(contact => contact.is_subscribed) else listed.first()
+  if existing is some(contact)
+      and contact.is_subscribed
+      and topics.all(topic => contact.topics.has(topic)) {
+    return none
+  }
+
+  Addition { side, address, topics, replaces: existing }
+}
+
+pub fn additions(person: Person, standing: Standing) -> List<Addition> {
+  claim every added in result { allows(standing, added.address, added.topics) }
+
+  :mail(grant) = standing else return []
+  Side.all.filter_map(side => addition(person, grant, side))
+}
+
+// Returns what to do now. Whatever follows it is planned afresh, once the services show it done.
+pub fn next_step(person: Person, standing: Standing) -> Step {
+  // Removals come first: nothing else is done while a service would send unwanted mail.
+  claim (result is :remove(_)) == not is_safe(person, standing)
+
+  // Nothing is added but what the standing allows.
+  claim if result is :add(list) {
+    every added in list { allows(standing, added.address, added.topics) }
+  }
+
+  // Someone who's settled is on both lists, with every topic that they want.
+  claim if result is :settled and standing is :mail(grant) {
+    is_listed(person, grant, :landing) and is_listed(person, grant, :mailer)
+  }
+
+  due = removals(person, standing)
+  if not due.is_empty() { return :remove(due) }
+  if standing is not :mail(_) { return :settled }
+  if not person.contacts.all(contact => person.explains(contact)) { return :wait }
+
+  missing = additions(person, standing)
+  if missing.is_empty() { :settled } else { :add(missing) }
+}
+
+spec fn is_listed(person: Person, grant: Grant, side: Side) -> Bool {
+  any contact in person.contacts {
+    contact.side == side
+      and contact.is_subscribed
+      and contact.address == grant.address()
+      and every topic in grant.topics() { contact.topics.has(topic) }
+  }
+}
