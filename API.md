@@ -1,0 +1,27 @@
+# What the two services have to offer
+Both speak JSON and take a bearer token. Addresses are compared without regard to ASCII case.
+
+## `GET /events?after=SEQ`
+The service's history, oldest first, a page at a time. The first call has `after=0`.
+
+    {"last_seq": 812, "events": [
+      {"seq": 41, "at": "2027-01-07T10:00:00Z", "by": "person", "address": "ann@example.com",
+       "type": "signed_up", "topics": ["news"]}
+    ]}
+
+`seq` rises with each event, and `last_seq` is that of the newest, or 0 if there's none. `by` is
+`person` only for what the address's owner did. For the command's writes it has to be the `by` that
+the command sent, `consent-sync`. Anything else means staff or the service itself.
+
+| `type` | Other fields | Meaning |
+|-|-|-|
+| `signed_up` | `topics` | The signup form was sent, with all the topics that are wanted. |
+| `confirmed` | `signup_seq` | The link that was mailed for that signup was followed. |
+| `topic_on`, `topic_off` | `topic` | One topic was chosen or dropped. |
+| `address_changed` | `new_address` | The address was changed. If the person did it, the service has verified the new one. |
+| `bounced` | | Mail failed for good. A passing failure isn't reported. |
+| `unsubscribed` | | No more mail is wanted. A spam complaint is reported this way too. |
+| `welcomed` | | A welcome was sent. |
+
+Any other event is taken for a possible unsubscribe, unless it's by `consent-sync`. So leave out
+opens and clicks.

@@ -1,0 +1,66 @@
+fn noon() -> Moment {
+  time.parse("2027-01-07T12:00:00Z") else panic("a valid time")
+}
+
+fn raw(text: Str) -> RawJson { RawJson.read_json(text) else panic("valid JSON") }
+
+// Reads an event of Ann's, with these other fields, at noon.
+fn read_at_noon(fields: Str) -> Event {
+  read_event(raw(`{"seq":7,"address":"Ann@x",` + fields + "}"), :mailer, 0, noon())
+}
+
+fn kind(fields: Str) -> Kind { read_at_noon(fields).kind }
+
+test "each type of event is read" {
+  expect kind(`"type":"signed_up","topics":["news"]`) == :signed_up(["news"])
+  expect kind(`"type":"confirmed","signup_seq":3`) == :confirmed(3)
+  expect kind(`"type":"topic_on","topic":"news"`) == :topic_on("news")
+  expect kind(`"type":"topic_off","topic":"news"`) == :topic_off("news")
+  expect kind(`"type":"address_changed","new_address":"B@x"`)
+    == :address_changed(Address.read("b@x"))
+  expect kind(`"type":"bounced"`) == :bounced
+  expect kind(`"type":"unsubscribed","campaign":12`) == :unsubscribed
+  expect kind(`"type":"welcomed"`) == :welcomed
+}
+
+test "an unknown or incomplete event is kept as unreadable" {
+  fields = each(
+    `"type":"complained"`,
+    `"type":5`,
+    `"type":"signed_up","topics":"news"`,
+    `"type":"topic_off"`,
+    `"type":"address_changed","new_address":" "`,
+  )
+  expect kind(fields) == :unreadable
+}
+
+test "an event is only the person's if it says so" {
+  expect read_at_noon(`"by":"person"`).actor == :person
+  expect read_at_noon(`"by":"consent-sync"`).actor == :sync
+  expect read_at_noon(each(`"by":"staff"`, `"by":null`, `"x":1`)).actor == :other
+}
+
+test "a time that's missing or still to come isn't trusted" {
+  expect read_at_noon(`"at":"2027-01-07T13:05:00+01:00"`).stamp.is_trusted
+  expect not read_at_noon(`"at":"2027-01-07T12:05:01Z"`).stamp.is_trusted
+
+  undated = read_at_noon(each(`"at":"yesterday"`, `"at":0`, `"x":1`)).stamp
+  expect not undated.is_trusted and undated.at == noon()
+}
+
+test "readings are numbered, and a bad or empty one changes nothing" {
+  good = raw(`{"seq":4,"address":"a"}`)
+  var history = History.new()
+  history.add(Reading { at: noon(), landing: [good], mailer: [] })
+  history.add(Reading { at: noon(), landing: [], mailer: [] })
+  expect history.add(Reading {
+    at: noon(),
+    landing: [],
+    mailer: [good, raw(`{"seq":5}`)],
+  }) fails json.Error { .. }
+
+  expect (history.last_seq(:landing), history.last_seq(:mailer)) == (4, 0)
+
+  history.add(Reading { at: noon(), landing: [], mailer: [good] })
+  expect history.events.map(event => event.stamp.reading) == [0, 1]
+}
