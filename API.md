@@ -25,3 +25,14 @@ the command sent, `consent-sync`. Anything else means staff or the service itsel
 
 Any other event is taken for a possible unsubscribe, unless it's by `consent-sync`. So leave out
 opens and clicks.
+
+## `GET /contacts?page=TOKEN`
+The list as it stands, with those who've been taken off it. The first call has no `page`, and the
+last page has no `next`.
+
+    {"next": "p2", "contacts": [
+      {"address": "ann@example.com", "subscribed": true, "topics": ["news"], "version": 42}
+    ]}
+
+`version` is the `seq` of the last event that changed the contact, and that event should be in the
+history by the time the contact shows it. A signup that isn't confirmed subscribes nobody.

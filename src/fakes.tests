@@ -1,0 +1,87 @@
+// The two services as API.md describes them, for tests that run the real main.
+import json { Json }
+import server/scenarios { FakeResponse, PeerRequest, Peers }
+
+const page_size = 5
+
+pub data Listing is Json { address: Text, subscribed: Bool, topics: List<Text>, version: Int }
+
+pub data Entry {
+  address: Text,
+  kind: Text,
+  by: Text = "person",
+  topics: List<Text> = [],
+  topic: Text = "",
+  signup_seq: Int = 0,
+  new_address: Text = "",
+  seq: Int = 0,
+  at: Moment = Moment.epoch(),
+}
+
+pub Entry is Json { kind as "type" }
+
+pub data Service { events: List<Entry> = [], last_seq: Int = 0, list: Map<Text, Listing> = Map() }
+
+// Adds the event to the history, changes the list to match, and returns the event's number.
+fn Service.record(edit self, entry: Entry, at: Moment) -> Int {
+  @last_seq += 1
+  @events.push(Entry { ..entry, seq: @last_seq, at: Moment.from_seconds(at.seconds()) })
+  if entry.kind == "signed_up" or entry.kind == "welcomed" { return @last_seq }
+
+  blank = Listing { address: entry.address, subscribed: false, topics: [], version: 0 }
+  var listing = Listing { ..@list.get(entry.address) else blank, version: @last_seq }
+  match entry.kind {
+    "confirmed" => {
+      listing.subscribed = true
+      listing.topics = entry.topics
+    }
+    "topic_on" => listing.topics.push_unique(entry.topic)
+    "topic_off" => listing.topics.retain(topic => topic != entry.topic)
+    "address_changed" => {
+      @list[entry.new_address] = Listing { ..listing, address: entry.new_address }
+      listing.subscribed = false
+    }
+    else => listing.subscribed = false
+  }
+
+  @list[entry.address] = listing
+  @last_seq
+}
+
+fn Service.read(self, request: PeerRequest) -> FakeResponse {
+  if request.route == ["GET", "events"] {
+    after = (request.query.get("after") else "").to_int() else return FakeResponse { status: 400 }
+    events = @events
+      .filter(entry => entry.seq > after)
+      .first_items(page_size)
+      .map(entry => json.encode(entry))
+    body = json.object().put("last_seq", @last_seq).raw_list("events", events).finish()
+    return FakeResponse { body }
+  }
+
+  start = (request.query.get("page") else "0").to_int() else return FakeResponse { status: 400 }
+  listings = @list.values()[start..].first_items(page_size).map(listing => json.encode(listing))
+  var page = json.object().raw_list("contacts", listings)
+  if start + page_size < @list.size { page = page.put("next", "{start + page_size}") }
+  FakeResponse { body: page.finish() }
+}
+
+pub shared type World { services: Map<Text, Service> = Map() }
+
+pub fn World.new() -> World {
+  World { services: Map.of_pairs([("landing", Service {}), ("mailer", Service {})]) }
+}
+
+pub World is Peers {
+  fn respond(edit self, request: PeerRequest) -> FakeResponse {
+    expect request.header("authorization") == "Bearer {request.peer}-token"
+    match request.route {
+      ["GET", "events" | "contacts"] => @services[request.peer].read(request)
+      else => FakeResponse { status: 404 }
+    }
+  }
+}
+
+pub fn World.record(edit self, side: Str, entry: Entry, at: Moment) -> Int {
+  @services[side].record(entry, at)
+}

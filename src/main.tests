@@ -1,0 +1,110 @@
+// These tests run the real main against two fake services. Each begins on 2027-03-01 at 09:00 UTC.
+import server/scenarios {
+  Behavior, CommandResult, Peers, peer_address, run_command, set_peer, set_peer_behavior, wait,
+}
+import ./fakes { Entry, World }
+
+with scenarios
+with Peers = World.new()
+
+fn with_services(scene: fn()) {
+  variables: [Str] = [
+    "LANDING_URL={peer_address("landing")}",
+    "LANDING_TOKEN=landing-token",
+    "MAILER_URL={peer_address("mailer")}",
+    "MAILER_TOKEN=mailer-token",
+  ]
+  scenarios.run(main, autostart: false, settings: variables, scene)
+}
+
+// Records an event now, and lets enough time pass that the next one is certainly later.
+fn happen(side: Str, entry: Entry) {
+  _ = Peers.record(side, entry, Clock.now())
+  wait(10m)
+}
+
+fn join(address: Text, topics: List<Text> = ["news"]) {
+  signup_seq = Peers.record("landing", Entry { address, kind: "signed_up", topics }, Clock.now())
+  happen("landing", Entry { address, kind: "confirmed", signup_seq, topics })
+}
+
+fn leave(side: Str, address: Text) { happen(side, Entry { address, kind: "unsubscribed" }) }
+
+fn move(side: Str, address: Text, new_address: Text) {
+  happen(side, Entry { address, kind: "address_changed", new_address })
+}
+
+// ## Why
+
+test "why prints just the events that justify mailing an address" {
+  with_services(() => {
+    join("ann@x", ["offers"])
+    leave("mailer", "ann@x")
+    for other in 0..6 { join("other{other}@x") }
+    join("ann@x")
+    happen("mailer", Entry { address: "ann@x", kind: "topic_on", topic: "events" })
+    move("landing", "ann@x", "anna@y")
+    expect run_command("why Anna@Y") == CommandResult {
+      stdout: """
+        Mail anna@y about events, news.
+          2027-03-01T10:20:00.000Z landing #15: ann@x signed up for [news]
+          2027-03-01T10:20:00.000Z landing #16: ann@x confirmed signup #15
+          2027-03-01T10:30:00.000Z mailer #2: ann@x turned on events
+          2027-03-01T10:40:00.000Z landing #17: ann@x moved to anna@y
+
+        """,
+    }
+
+    moved = run_command("why ann@x")
+    expect moved.exit_code == 1
+    expect moved.stdout.starts_with("Don't mail ann@x: they moved to anna@y.\n")
+  })
+}
+
+test "why gives the reason and the whole history if an address mustn't be mailed" {
+  with_services(() => {
+    join("ann@x", ["a\nb"])
+    happen("mailer", Entry { address: "ann@x", kind: "unsubscribed", by: "staff" })
+    expect run_command("why ann@x") == CommandResult {
+      exit_code: 1,
+      stdout: """
+        Don't mail ann@x: they unsubscribed, and have no confirmed signup that's certainly later.
+          2027-03-01T09:00:00.000Z landing #1: ann@x signed up for [a\u{fffd}b]
+          2027-03-01T09:00:00.000Z landing #2: ann@x confirmed signup #1
+          2027-03-01T09:10:00.000Z mailer #1: ann@x unsubscribed (not by the person)
+
+        """,
+    }
+
+    expect run_command("why bob@x")
+      == CommandResult { exit_code: 1, stdout: "Don't mail bob@x: neither service knows it.\n" }
+  })
+}
+
+table BadAnswer | path: Str   | body: Str                             | complaint: Str {
+  not_json      | "/events"   | "<html>"                              | "can't read its history"
+  no_address    | "/events"   | `{"last_seq":1,"events":[{"seq":1}]}` | "can't be read"
+  stuck         | "/events"   | `{"last_seq":2,"events":[{"seq":1,"address":"a"}]}` | "came after"
+  cut_short     | "/events"   | `{"last_seq":2,"events":[]}`          | "ends at event 2"
+  no_list       | "/contacts" | `{}`                                  | "can't read its list"
+  circle        | "/contacts" | `{"contacts":[],"next":"0"}`          | "circle"
+}
+
+test "nothing is concluded from a history or a list that can't be read whole" {
+  answer = each(BadAnswer.all)
+  with_services(() => {
+    join("ann@x")
+    set_peer_behavior("mailer", Behavior { path: answer.path, body: answer.body })
+    run = run_command("why ann@x")
+    expect (run.exit_code, run.stdout) == (3, "")
+    expect run.stderr.contains("mailer: ") and run.stderr.contains(answer.complaint)
+  })
+}
+
+test "a missing setting or a wrong command line exits with 2" {
+  scenarios.run(main, autostart: false, () => {
+    run = run_command("why ann@x")
+    expect run.exit_code == 2 and run.stderr.contains("LANDING_URL")
+    expect run_command("why").exit_code == 2
+  })
+}

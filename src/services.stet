@@ -1,0 +1,95 @@
+// Calls the landing page and the mailing service, as API.md describes.
+import error
+import json { Json, RawJson }
+import web
+import ./event { Address, Side }
+import ./history { Heading }
+import ./people { Contact }
+
+pub type Services { landing: web.Client, mailer: web.Client }
+
+// A service couldn't be reached, or gave an answer that can't be used.
+pub data Trouble { side: Side, detail: Text }
+
+pub Trouble is Shown {
+  fn text(self) -> Text { "{@side.name}: {@detail}" }
+}
+
+pub fn from_settings() -> Services {
+  landing = web.from_env(url: "LANDING_URL", bearer: "LANDING_TOKEN")
+  mailer = web.from_env(url: "MAILER_URL", bearer: "MAILER_TOKEN")
+  Services {
+    landing: web.Client { ..landing, retry: web.Retry {} },
+    mailer: web.Client { ..mailer, retry: web.Retry {} },
+  }
+}
+
+fn Services.api(self, side: Side) -> read web.Client {
+  match side {
+    :landing => @landing
+    :mailer => @mailer
+  }
+}
+
+fn trouble(side: Side, job: Str, cause: error.Error) -> Trouble {
+  Trouble { side, detail: "can't {job}: {cause.operator_message()}" }
+}
+
+data EventPage is Json { last_seq: Int, events: List<RawJson> }
+
+// Returns every event after this one, or fails. Part of a history may leave out an unsubscribe.
+pub fn Services.events_after(self, side: Side, seq: Int) -> List<RawJson> {
+  var events = List<RawJson>(), reached = seq
+  loop {
+    page = @api(side).get_json<EventPage>("/events?after={reached}") catch e {
+      fail trouble(side, "read its history", e)
+    }
+
+    for raw in page.events {
+      heading = raw.decode<Heading>() catch e {
+        fail Trouble { side, detail: "the event after {reached} can't be read: {e}" }
+      }
+
+      if heading.seq <= reached {
+        fail Trouble { side, detail: "event {heading.seq} came after event {reached}" }
+      }
+
+      reached = heading.seq
+      events.push(raw)
+    }
+
+    if reached == page.last_seq { return events }
+    if reached > page.last_seq or page.events.is_empty() {
+      detail = "it says that its history ends at event {page.last_seq}, and not at {reached}"
+      fail Trouble { side, detail }
+    }
+  }
+}
+
+data Listing is Json { address: Text, subscribed: Bool, topics: List<Text>, version: Int }
+data ContactPage is Json { contacts: List<Listing>, next: Text? }
+
+pub fn Services.contacts(self, side: Side) -> List<Contact> {
+  var contacts = List<Contact>(), tokens = Set<Text>(), path: Url = "/contacts"
+  loop {
+    page = @api(side).get_json<ContactPage>(path) catch e { fail trouble(side, "read its list", e) }
+    for listing in page.contacts {
+      contacts.push(Contact {
+        side,
+        address: Address.read(listing.address),
+        spelling: listing.address,
+        is_subscribed: listing.subscribed,
+        topics: listing.topics,
+        version: listing.version,
+      })
+    }
+
+    token = page.next else return contacts
+    if tokens.has(token) {
+      fail Trouble { side, detail: "the pages of its list go in a circle" }
+    }
+
+    tokens.add(token)
+    path = "/contacts?page={token}"
+  }
+}
