@@ -36,3 +36,9 @@ last page has no `next`.
 
 `version` is the `seq` of the last event that changed the contact, and that event should be in the
 history by the time the contact shows it. A signup that isn't confirmed subscribes nobody.
+
+## `POST /removals`
+    {"by": "consent-sync", "address": "ann@example.com"}
+    {"by": "consent-sync", "address": "ann@example.com", "topics": ["offers"]}
+
+Takes the contact off the list, or with `topics`, off just those. It may be sent twice.

@@ -1,7 +1,8 @@
-// Puts into words why an address may be mailed, or may not.
+// Puts into words why an address may be mailed, or may not, and what's written to a service.
 import printf
 import ./event { Address, Event }
 import ./people { Person }
+import ./plan { Removal }
 import ./standing { Grant }
 
 pub data Explanation { may_mail: Bool, lines: List<Text> }
@@ -60,4 +61,12 @@ fn describe(event: Event) -> Text {
 
   doubt = if event.stamp.is_trusted { "" } else { " (its time is in doubt)" }
   "  {event.stamp.at} {event.stamp.side.name} #{event.stamp.seq}: {event.address} {what}{who}{doubt}"
+}
+
+pub fn removal(removal: Removal) -> Text {
+  Removal { contact, scope } = removal
+  printf.replace_control_chars(match scope {
+    :everything => "{contact.side.name}: remove {contact.spelling}"
+    :topics(topics) => "{contact.side.name}: remove {contact.spelling} from {topics.join(", ")}"
+  })
 }

@@ -66,7 +66,27 @@ fn Service.read(self, request: PeerRequest) -> FakeResponse {
   FakeResponse { body: page.finish() }
 }
 
-pub shared type World { services: Map<Text, Service> = Map() }
+data Write is Json { by: Text, address: Text, topics: List<Text>? }
+
+fn Service.remove(edit self, write: Write, at: Moment) -> FakeResponse {
+  Write { by, address, .. } = write
+  if not @list.has(address) { return FakeResponse { status: 404 } }
+
+  if write.topics is some(topics) {
+    for topic in topics {
+      _ = @record(Entry { address, kind: "topic_off", by, topic }, at)
+    }
+  } else {
+    _ = @record(Entry { address, kind: "unsubscribed", by }, at)
+  }
+
+  FakeResponse {}
+}
+
+pub shared type World {
+  services: Map<Text, Service> = Map(),
+  broken: Map<Text, Int> = Map(),  // A write for one of these addresses gets this status.
+}
 
 pub fn World.new() -> World {
   World { services: Map.of_pairs([("landing", Service {}), ("mailer", Service {})]) }
@@ -77,6 +97,14 @@ pub World is Peers {
     expect request.header("authorization") == "Bearer {request.peer}-token"
     match request.route {
       ["GET", "events" | "contacts"] => @services[request.peer].read(request)
+      ["POST", action] => {
+        write = json.try_decode<Write>(request.body) else return FakeResponse { status: 400 }
+        if @broken.get(write.address) is some(status) { return FakeResponse { status } }
+        match action {
+          "removals" => @services[request.peer].remove(write, request.at)
+          else => FakeResponse { status: 404 }
+        }
+      }
       else => FakeResponse { status: 404 }
     }
   }
@@ -85,3 +113,16 @@ pub World is Peers {
 pub fn World.record(edit self, side: Str, entry: Entry, at: Moment) -> Int {
   @services[side].record(entry, at)
 }
+
+// Returns who's subscribed, as in "ann@x:news,offers bob@x:news".
+pub fn World.list(self, side: Str) -> Text {
+  subscribed = @services[side].list.values().filter(listing => listing.subscribed)
+  subscribed
+    .map(listing => "{listing.address}:{listing.topics.sorted().join(",")}")
+    .sorted()
+    .join(" ")
+}
+
+pub fn World.forget_events(edit self, side: Str) { @services[side].events.clear() }
+
+pub fn World.break_address(edit self, address: Str, status: Int) { @broken[address] = status }

@@ -1,14 +1,18 @@
+// consent-sync sync
 // consent-sync why ADDRESS
 //
-// LANDING_URL, LANDING_TOKEN, MAILER_URL and MAILER_TOKEN say how to reach the two services.
+// LANDING_URL, LANDING_TOKEN, MAILER_URL and MAILER_TOKEN say how to reach the two services, and
+// DATA names the folder for what the command remembers.
 import cli
 import io
+import settings
 import system
 import ./event { Address }
 import ./explain
-import ./history { History }
+import ./memory
 import ./services { Services }
 import ./survey
+import ./sync
 
 // Reconciles a landing page's signups with a mailing service.
 data Options { command: Command }
@@ -16,6 +20,7 @@ data Options { command: Command }
 Options is cli.Cli { command as "COMMAND" }
 
 type Command =
+  | sync                // write the differences to both services
   | why(address: Text)  // print the events that justify mailing an address
 
 table Exit    | code: u8 {
@@ -25,11 +30,18 @@ table Exit    | code: u8 {
   failed      | 3
 }
 
-fn why(services: Services, address: Address) -> Exit {
-  var history = History.new()
-  explanation = explain.of(address, survey.everyone(services, edit history))
+fn why(services: Services, folder: Path, address: Address) -> Bool {
+  var remembered = memory.load(folder)
+  explanation = explain.of(address, survey.everyone(services, edit remembered.history))
   for line in explanation.lines { Console.print(line) }
-  if explanation.may_mail { :yes } else { :no }
+  explanation.may_mail
+}
+
+fn perform(command: Command, services: Services, folder: Path) -> Bool {
+  match command {
+    :sync => sync.run(services, folder)
+    :why(address) => why(services, folder, Address.read(address))
+  }
 }
 
 fn give_up(exit: Exit, message: Str) -> u8 {
@@ -39,9 +51,7 @@ fn give_up(exit: Exit, message: Str) -> u8 {
 fn main() -> u8 {
   options = cli.read<Options>("consent-sync") catch e { return cli.report(e) }
   both = services.from_settings() catch e { return give_up(:bad_setting, "{e}") }
-  exit = match options.command {
-    :why(address) => why(both, Address.read(address)) catch e { return give_up(:failed, "{e}") }
-  }
-
-  exit.code
+  folder = (settings.path("DATA") else "data") catch e { return give_up(:bad_setting, "{e}") }
+  answer = perform(options.command, both, folder) catch e { return give_up(:failed, "{e}") }
+  if answer { Exit.yes.code } else { Exit.no.code }
 }

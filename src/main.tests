@@ -1,6 +1,7 @@
 // These tests run the real main against two fake services. Each begins on 2027-03-01 at 09:00 UTC.
 import server/scenarios {
-  Behavior, CommandResult, Peers, peer_address, run_command, set_peer, set_peer_behavior, wait,
+  Behavior, CommandResult, Peers, peer_address, read_file, write_file, run_command, set_peer,
+  set_peer_behavior, wait,
 }
 import ./fakes { Entry, World }
 
@@ -32,6 +33,19 @@ fn leave(side: Str, address: Text) { happen(side, Entry { address, kind: "unsubs
 
 fn move(side: Str, address: Text, new_address: Text) {
   happen(side, Entry { address, kind: "address_changed", new_address })
+}
+
+// Staff put the address on the mailer's list by hand.
+fn import_by_hand(address: Text, topics: List<Text> = ["news"]) {
+  happen("mailer", Entry { address, kind: "confirmed", by: "staff", topics })
+}
+
+// Runs a sync that has to succeed, and returns what it printed.
+fn synced() -> Text {
+  run = run_command("sync")
+  expect (run.exit_code, run.stderr) == (0, "")
+  wait(10m)
+  run.stdout
 }
 
 // ## Why
@@ -106,5 +120,66 @@ test "a missing setting or a wrong command line exits with 2" {
     run = run_command("why ann@x")
     expect run.exit_code == 2 and run.stderr.contains("LANDING_URL")
     expect run_command("why").exit_code == 2
+  })
+}
+
+// ## Removals
+
+test "an unsubscribe, a bounce and a dropped topic each reach the other service" {
+  with_services(() => {
+    for address in ["ann@x", "bob@x", "cy@x", "di@x"] {
+      join(address, ["news", "offers"])
+      import_by_hand(address, ["news", "offers"])
+    }
+
+    leave("landing", "ann@x")
+    happen("mailer", Entry { address: "bob@x", kind: "bounced", by: "mailer" })
+    happen("mailer", Entry { address: "cy@x", kind: "topic_off", topic: "offers" })
+    expect synced()
+      == "mailer: remove ann@x\nlanding: remove bob@x\nlanding: remove cy@x from offers\n"
+    expect Peers.list(each("landing", "mailer")) == "cy@x:news di@x:news,offers"
+    expect synced() == ""
+  })
+}
+
+test "a removal uses the service's own spelling" {
+  with_services(() => {
+    join("ann@x")
+    import_by_hand("Ann@X")
+    leave("landing", "ann@x")
+    expect synced() == "mailer: remove Ann@X\n"
+  })
+}
+
+test "a removal that fails doesn't hold up the others" {
+  with_services(() => {
+    import_by_hand("ann@x")
+    import_by_hand("bob@x")
+    Peers.break_address("ann@x", each(422, 500))
+    run = run_command("sync")
+    expect (run.exit_code, run.stdout) == (1, "mailer: remove bob@x\n")
+    expect run.stderr.contains("mailer: can't remove ann@x")
+  })
+}
+
+test "an unsubscribe counts after the service has forgotten it" {
+  with_services(() => {
+    join("ann@x")
+    leave("mailer", "ann@x")
+    _ = synced()
+    Peers.forget_events("mailer")
+    import_by_hand("ann@x")
+    expect synced() == "mailer: remove ann@x\n"
+  })
+}
+
+test "a damaged history stops the run, and is left as it is" {
+  with_services(() => {
+    import_by_hand("ann@x")
+    write_file("data/history.json", `{"readings":[`)
+    run = run_command("sync")
+    expect run.exit_code == 3 and run.stderr.contains("history.json is damaged")
+    expect Peers.list("mailer") == "ann@x:news"
+    expect read_file("data/history.json") == `{"readings":[`
   })
 }

@@ -3,8 +3,9 @@ import error
 import json { Json, RawJson }
 import web
 import ./event { Address, Side }
-import ./history { Heading }
+import ./history { Heading, own_name }
 import ./people { Contact }
+import ./plan { Removal }
 
 pub type Services { landing: web.Client, mailer: web.Client }
 
@@ -91,5 +92,17 @@ pub fn Services.contacts(self, side: Side) -> List<Contact> {
 
     tokens.add(token)
     path = "/contacts?page={token}"
+  }
+}
+
+data RemovalBody is Json { by: Text, address: Text, topics: List<Text>? }
+
+// A removal has no condition, so that no other change to the contact can hold it up.
+pub fn Services.remove(self, removal: Removal) {
+  Contact { side, spelling, .. } = removal.contact
+  topics: List<Text>? = if removal.scope is :topics(unwanted) { unwanted } else { none }
+  body = json.encode(RemovalBody { by: own_name, address: spelling, topics })
+  _ = @api(side).post("/removals", :json(body), effect: :repeatable) catch e {
+    fail trouble(side, "remove {spelling}", e)
   }
 }
