@@ -42,3 +42,9 @@ history by the time the contact shows it. A signup that isn't confirmed subscrib
     {"by": "consent-sync", "address": "ann@example.com", "topics": ["offers"]}
 
 Takes the contact off the list, or with `topics`, off just those. It may be sent twice.
+
+## `POST /subscriptions`
+    {"by": "consent-sync", "address": "ann@example.com", "topics": ["news"], "if_version": 42}
+
+Puts the contact on the list with these topics. If its version isn't `if_version`, the service has
+to change nothing and answer 409. `if_version` is null for a contact that mustn't exist yet.

@@ -2,7 +2,7 @@
 import printf
 import ./event { Address, Event }
 import ./people { Person }
-import ./plan { Removal }
+import ./plan { Addition, Removal }
 import ./standing { Grant }
 
 pub data Explanation { may_mail: Bool, lines: List<Text> }
@@ -69,4 +69,9 @@ pub fn removal(removal: Removal) -> Text {
     :everything => "{contact.side.name}: remove {contact.spelling}"
     :topics(topics) => "{contact.side.name}: remove {contact.spelling} from {topics.join(", ")}"
   })
+}
+
+pub fn addition(addition: Addition) -> Text {
+  Addition { side, address, topics, .. } = addition
+  printf.replace_control_chars("{side.name}: add {address} to {topics.join(", ")}")
 }

@@ -66,7 +66,7 @@ fn Service.read(self, request: PeerRequest) -> FakeResponse {
   FakeResponse { body: page.finish() }
 }
 
-data Write is Json { by: Text, address: Text, topics: List<Text>? }
+data Write is Json { by: Text, address: Text, topics: List<Text>?, if_version: Int? }
 
 fn Service.remove(edit self, write: Write, at: Moment) -> FakeResponse {
   Write { by, address, .. } = write
@@ -83,9 +83,27 @@ fn Service.remove(edit self, write: Write, at: Moment) -> FakeResponse {
   FakeResponse {}
 }
 
+// The history shows the write as a confirmed signup, which would pass for consent but for its `by`.
+fn Service.subscribe(edit self, write: Write, at: Moment, signed_up_at: Moment?) -> FakeResponse {
+  Write { by, address, .. } = write
+  topics = write.topics else return FakeResponse { status: 400 }
+  if @list.get(address)?.version != write.if_version { return FakeResponse { status: 409 } }
+
+  // An address that unsubscribed here is only put back for a signup that came after that.
+  left = @events.last_where(
+    entry => entry.address == address and entry.kind == "unsubscribed" and entry.by != by
+  )
+  if left is some(entry) { expect signed_up_at is some(time) and entry.at <= time }
+
+  signup_seq = @record(Entry { address, kind: "signed_up", by, topics }, at)
+  _ = @record(Entry { address, kind: "confirmed", by, topics, signup_seq }, at)
+  FakeResponse {}
+}
+
 pub shared type World {
   services: Map<Text, Service> = Map(),
-  broken: Map<Text, Int> = Map(),  // A write for one of these addresses gets this status.
+  broken: Map<Text, Int> = Map(),      // A write for one of these addresses gets this status.
+  signups: Map<Text, Moment> = Map(),  // when each address last signed up
 }
 
 pub fn World.new() -> World {
@@ -102,6 +120,8 @@ pub World is Peers {
         if @broken.get(write.address) is some(status) { return FakeResponse { status } }
         match action {
           "removals" => @services[request.peer].remove(write, request.at)
+          "subscriptions" =>
+            @services[request.peer].subscribe(write, request.at, @signups.get(write.address))
           else => FakeResponse { status: 404 }
         }
       }
@@ -111,6 +131,7 @@ pub World is Peers {
 }
 
 pub fn World.record(edit self, side: Str, entry: Entry, at: Moment) -> Int {
+  if entry.kind == "signed_up" { @signups[entry.address] = at }
   @services[side].record(entry, at)
 }
 

@@ -1,4 +1,5 @@
 // These tests run the real main against two fake services. Each begins on 2027-03-01 at 09:00 UTC.
+import tasks
 import server/scenarios {
   Behavior, CommandResult, Peers, peer_address, read_file, write_file, run_command, set_peer,
   set_peer_behavior, wait,
@@ -181,5 +182,122 @@ test "a damaged history stops the run, and is left as it is" {
     expect run.exit_code == 3 and run.stderr.contains("history.json is damaged")
     expect Peers.list("mailer") == "ann@x:news"
     expect read_file("data/history.json") == `{"readings":[`
+  })
+}
+
+// ## Additions
+
+test "a confirmed signup reaches the mailer, and one that isn't confirmed doesn't" {
+  with_services(() => {
+    join("ann@x", ["offers", "news"])
+    happen("landing", Entry { address: "bob@x", kind: "signed_up", topics: ["news"] })
+    expect synced() == "mailer: add ann@x to news, offers\n"
+    expect Peers.list("mailer") == "ann@x:news,offers"
+    expect synced() == ""
+  })
+}
+
+test "every removal is written before any addition" {
+  with_services(() => {
+    join("ann@x")
+    join("bob@x")
+    _ = synced()
+    move("mailer", "ann@x", "anna@y")
+    happen("landing", Entry { address: "bob@x", kind: "topic_on", topic: "offers" })
+    import_by_hand("cy@x")
+    expect synced().lines() == [
+      "landing: remove ann@x",
+      "mailer: remove cy@x",
+      "mailer: add bob@x to news, offers",
+      "landing: add anna@y to news",
+    ]
+    expect Peers.list(each("landing", "mailer")) == "anna@y:news bob@x:news,offers"
+  })
+}
+
+test "a new address isn't added while the old one can't be removed" {
+  with_services(() => {
+    join("ann@x")
+    _ = synced()
+    move("landing", "ann@x", "anna@y")
+    join("bob@x")
+    Peers.break_address("ann@x", 422)
+    expect run_command("sync").exit_code == 1
+    expect Peers.list("mailer") == "ann@x:news bob@x:news"
+  })
+}
+
+test "the command's own write doesn't undo an unsubscribe that reached it late" {
+  with_services(() => {
+    join("ann@x")
+    left_at = Clock.now()
+    wait(1h)
+    _ = synced()
+    _ = Peers.record("landing", Entry { address: "ann@x", kind: "unsubscribed" }, left_at)
+    expect synced() == "mailer: remove ann@x\n"
+  })
+}
+
+test "someone who left is back only after a fresh, confirmed signup" {
+  with_services(() => {
+    join("ann@x")
+    _ = synced()
+    leave("mailer", "ann@x")
+    _ = synced()
+    happen("landing", Entry {
+      address: "ann@x",
+      kind: "confirmed",
+      signup_seq: 1,
+      topics: ["news"],
+    })
+
+    expect synced() == "landing: remove ann@x\n"
+
+    join("ann@x", ["offers"])
+    expect synced() == "mailer: add ann@x to offers\n"
+  })
+}
+
+test "someone who's off the mailer's list for a forgotten reason isn't put back" {
+  with_services(() => {
+    join("ann@x")
+    leave("mailer", "ann@x")
+    Peers.forget_events("mailer")
+    happen("mailer", Entry { address: "bob@x", kind: "bounced" })
+    expect synced() == "landing: remove ann@x\n"
+  })
+}
+
+// Runs a sync against a slow mailer, and records this event after a delay.
+fn sync_during(side: Str, entry: Entry, delay: Duration) -> CommandResult {
+  set_peer("mailer", :slow(1s))
+  (run, _) = tasks.all(
+    () => run_command("sync"),
+    () => {
+      _ = tasks.sleep(delay)
+      Peers.record(side, entry, Clock.now())
+    },
+  )
+  set_peer("mailer", :ok, optional: true)
+  run
+}
+
+test "an unsubscribe on the mailer is never overwritten, whenever in a run it comes" {
+  delay = 500ms * each(0..16)
+  with_services(() => {
+    join("ann@x")
+    _ = synced()
+    happen("landing", Entry { address: "ann@x", kind: "topic_on", topic: "offers" })
+    expect sync_during("mailer", Entry { address: "ann@x", kind: "unsubscribed" }, delay).exit_code
+      == 0
+    expect Peers.list("mailer") == ""
+  })
+}
+
+test "a long run notices an unsubscribe on the other service" {
+  with_services(() => {
+    for number in 0..25 { join("p{number}@x") }
+    run = sync_during("landing", Entry { address: "p24@x", kind: "unsubscribed" }, 10s)
+    expect run.exit_code == 0 and run.stdout.contains("p23@x") and not run.stdout.contains("p24@x")
   })
 }

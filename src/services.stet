@@ -5,7 +5,7 @@ import web
 import ./event { Address, Side }
 import ./history { Heading, own_name }
 import ./people { Contact }
-import ./plan { Removal }
+import ./plan { Addition, Removal }
 
 pub type Services { landing: web.Client, mailer: web.Client }
 
@@ -105,4 +105,22 @@ pub fn Services.remove(self, removal: Removal) {
   _ = @api(side).post("/removals", :json(body), effect: :repeatable) catch e {
     fail trouble(side, "remove {spelling}", e)
   }
+}
+
+data SubscriptionBody { by: Text, address: Text, topics: List<Text>, if_version: Int? }
+
+SubscriptionBody is Json { writes_null = true }
+
+// Returns false if the contact has changed since it was read, perhaps by an unsubscribe.
+pub fn Services.add(self, addition: Addition) -> Bool {
+  Addition { side, topics, replaces, .. } = addition
+  address = replaces?.spelling else Text(addition.address)
+  body =
+    json.encode(SubscriptionBody { by: own_name, address, topics, if_version: replaces?.version })
+  _ = @api(side).post("/subscriptions", :json(body), effect: :repeatable) catch e {
+    if e.code == "409" { return false }
+    fail trouble(side, "add {address}", e)
+  }
+
+  true
 }

@@ -8,17 +8,21 @@ import ./event { Address, Side }
 import ./explain
 import ./memory { Memory }
 import ./people { Person }
-import ./plan { Removal, Step }
+import ./plan { Addition, Removal, Step }
 import ./services { Services, Trouble }
 import ./survey
 
 // A person needs three at most. The others are for what people do during the run.
 const max_rounds = 5
 
+// How many people are served between one look for new events and the next.
+const batch_size = 20
+
 type Run {
   services: read Services,
   memory: Memory,
   failed: Set<(Side, Address)> = Set(),  // These writes are left for the next run.
+  overtaken: Set<Address> = Set(),       // These have had events since the round was planned.
 }
 
 data Job { person: Person, step: Step }
@@ -40,10 +44,15 @@ pub fn run(services: Services, folder: Path) -> Bool {
     if not jobs.any(job => state.can_try(job.step)) { break }
 
     state.remove_all(jobs)
+    state.grant_all(jobs)
     jobs = state.find_jobs()
   }
 
-  for job in jobs { warn("left for the next run: {job.person.addresses[0]}") }
+  for job in jobs {
+    note = if job.step is :wait { ", as a service hasn't shown what last changed them" } else { "" }
+    warn("{job.person.addresses[0]} is left for the next run{note}")
+  }
+
   jobs.is_empty()
 }
 
@@ -54,11 +63,12 @@ fn Run.find_jobs(edit self) -> List<Job> {
 
   // A write may make a service forget the event that led to it, so the events are saved first.
   @memory.save()
+  @overtaken = Set()
 
   var jobs = List<Job>()
   for person in take everyone {
     step = plan.next_step(person, person.standing())
-    if step is :remove(_) { jobs.push(Job { person, step }) }
+    if step is not :settled { jobs.push(Job { person, step }) }
   }
 
   jobs
@@ -68,7 +78,8 @@ fn Run.can_try(self, step: Step) -> Bool {
   match step {
     :remove(removals) =>
       removals.any(removal => not @failed.has((removal.contact.side, removal.contact.address)))
-    :add(_) | :wait | :settled => false
+    :add(additions) => additions.any(addition => not @failed.has((addition.side, addition.address)))
+    :wait | :settled => false
   }
 }
 
@@ -98,4 +109,40 @@ fn Run.remove(edit self, removal: Removal) {
   }
 
   Console.print(explain.removal(removal))
+}
+
+// A service refuses a write if its own contact has changed, but knows nothing of an unsubscribe on
+// the other. So a long round keeps looking for new events, and skips the people who have any.
+fn Run.grant_all(edit self, jobs: [Job]) {
+  due = jobs.filter(job => job.step is :add(_) and @can_try(job.step))
+  for batch in due.chunks(batch_size) {
+    @note_new_events()
+    for job in batch {
+      if job.person.addresses.any(address => @overtaken.has(address)) { continue }
+      if job.step is :add(additions) {
+        for addition in additions { @add(addition) }
+      }
+    }
+  }
+}
+
+fn Run.note_new_events(edit self) {
+  known = @memory.history.events.size
+  survey.catch_up(@services, edit @memory.history)
+  for event in @memory.history.events[known..] {
+    @overtaken.add(event.address)
+    if event.new_address() is some(to) { @overtaken.add(to) }
+  }
+}
+
+fn Run.add(edit self, addition: Addition) {
+  if @failed.has((addition.side, addition.address)) { return }
+
+  is_added = @services.add(addition) catch trouble {
+    warn("{trouble}")
+    @failed.add((addition.side, addition.address))
+    return
+  }
+
+  if is_added { Console.print(explain.addition(addition)) }
 }
