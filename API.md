@@ -48,3 +48,9 @@ Takes the contact off the list, or with `topics`, off just those. It may be sent
 
 Puts the contact on the list with these topics. If its version isn't `if_version`, the service has
 to change nothing and answer 409. `if_version` is null for a contact that mustn't exist yet.
+
+## `POST /welcomes`, on the mailer only
+    {"by": "consent-sync", "address": "ann@example.com", "if_version": 43}
+
+Sends the welcome message, or answers 409 as above. The mailer needn't detect repeats. A 4xx, or a
+503 with Retry-After, has to mean that nothing was sent.

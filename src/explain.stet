@@ -1,7 +1,7 @@
 // Puts into words why an address may be mailed, or may not, and what's written to a service.
 import printf
 import ./event { Address, Event }
-import ./people { Person }
+import ./people { Contact, Person }
 import ./plan { Addition, Removal }
 import ./standing { Grant }
 
@@ -74,4 +74,8 @@ pub fn removal(removal: Removal) -> Text {
 pub fn addition(addition: Addition) -> Text {
   Addition { side, address, topics, .. } = addition
   printf.replace_control_chars("{side.name}: add {address} to {topics.join(", ")}")
+}
+
+pub fn welcome(contact: Contact) -> Text {
+  printf.replace_control_chars("mailer: welcome {contact.spelling}")
 }

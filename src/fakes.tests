@@ -104,6 +104,7 @@ pub shared type World {
   services: Map<Text, Service> = Map(),
   broken: Map<Text, Int> = Map(),      // A write for one of these addresses gets this status.
   signups: Map<Text, Moment> = Map(),  // when each address last signed up
+  pub readonly welcomed: List<Text> = [],
 }
 
 pub fn World.new() -> World {
@@ -122,12 +123,25 @@ pub World is Peers {
           "removals" => @services[request.peer].remove(write, request.at)
           "subscriptions" =>
             @services[request.peer].subscribe(write, request.at, @signups.get(write.address))
+          "welcomes" if request.peer == "mailer" => @welcome(write)
           else => FakeResponse { status: 404 }
         }
       }
       else => FakeResponse { status: 404 }
     }
   }
+}
+
+// It leaves no event, so only the command's own marks can prevent a repeat. In these tests, the
+// first letters of an address say whose it is: ann@x and anna@y are one person's.
+fn World.welcome(edit self, write: Write) -> FakeResponse {
+  listing = @services["mailer"].list.get(write.address) else return FakeResponse { status: 404 }
+  if listing.version != write.if_version { return FakeResponse { status: 409 } }
+
+  expect listing.subscribed
+  expect not @welcomed.any(address => address.first_bytes(3) == write.address.first_bytes(3))
+  @welcomed.push(write.address)
+  FakeResponse {}
 }
 
 pub fn World.record(edit self, side: Str, entry: Entry, at: Moment) -> Int {

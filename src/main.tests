@@ -1,8 +1,8 @@
 // These tests run the real main against two fake services. Each begins on 2027-03-01 at 09:00 UTC.
 import tasks
 import server/scenarios {
-  Behavior, CommandResult, Peers, peer_address, read_file, write_file, run_command, set_peer,
-  set_peer_behavior, wait,
+  Behavior, CommandResult, PeerResponse, Peers, peer_address, read_file, write_file, run_command,
+  set_peer, set_peer_behavior, wait,
 }
 import ./fakes { Entry, World }
 
@@ -191,7 +191,7 @@ test "a confirmed signup reaches the mailer, and one that isn't confirmed doesn'
   with_services(() => {
     join("ann@x", ["offers", "news"])
     happen("landing", Entry { address: "bob@x", kind: "signed_up", topics: ["news"] })
-    expect synced() == "mailer: add ann@x to news, offers\n"
+    expect synced() == "mailer: add ann@x to news, offers\nmailer: welcome ann@x\n"
     expect Peers.list("mailer") == "ann@x:news,offers"
     expect synced() == ""
   })
@@ -299,5 +299,72 @@ test "a long run notices an unsubscribe on the other service" {
     for number in 0..25 { join("p{number}@x") }
     run = sync_during("landing", Entry { address: "p24@x", kind: "unsubscribed" }, 10s)
     expect run.exit_code == 0 and run.stdout.contains("p23@x") and not run.stdout.contains("p24@x")
+  })
+}
+
+// ## Welcomes
+
+test "a person is welcomed once, though they move, leave and come back" {
+  with_services(() => {
+    join("ann@x")
+    _ = synced()
+    move("landing", "ann@x", "anna@y")
+    _ = synced()
+    leave("mailer", "anna@y")
+    _ = synced()
+    join("anna@y")
+    expect synced() == "mailer: add anna@y to news\n"
+    expect Peers.welcomed == ["ann@x"]
+  })
+}
+
+test "those whom the mailer had before the first run, or has welcomed itself, aren't newcomers" {
+  with_services(() => {
+    join("ann@x")
+    import_by_hand("ann@x")
+    _ = synced()
+    for address in ["bob@x", "cy@x"] {
+      join(address)
+      import_by_hand(address)
+    }
+
+    happen("mailer", Entry { address: "bob@x", kind: "welcomed", by: "staff" })
+    expect synced() == "mailer: welcome cy@x\n"
+  })
+}
+
+test "nobody is welcomed again after the data folder is lost" {
+  with_services(() => {
+    join("ann@x")
+    expect run_command("DATA=lost sync").exit_code == 0
+    move("landing", "ann@x", "anna@y")
+    _ = synced()
+    expect Peers.welcomed == ["ann@x"]
+  })
+}
+
+test "a welcome that was certainly refused is sent by the next run" {
+  status = each(401, 409, 429)
+  with_services(() => {
+    join("ann@x")
+    set_peer_behavior("mailer", Behavior { path: "/welcomes", response: :status(status) })
+    expect run_command("sync").exit_code == 1
+
+    set_peer_behavior("mailer", Behavior { path: "/welcomes" })
+    expect synced() == "mailer: welcome ann@x\n"
+  })
+}
+
+test "a welcome in doubt is reported and never repeated, and the others wait for the next run" {
+  response = each(PeerResponse.drop, PeerResponse.status(500), PeerResponse.stall)
+  with_services(() => {
+    join("ann@x")
+    join("bob@x")
+    set_peer_behavior("mailer", Behavior { path: "/welcomes", response })
+    run = run_command("sync")
+    expect run.exit_code == 1 and run.stderr.contains("may have been sent")
+
+    set_peer_behavior("mailer", Behavior { path: "/welcomes" })
+    expect synced() == "mailer: welcome bob@x\n"
   })
 }

@@ -13,6 +13,7 @@ pub type Step =
   | remove(List<Removal>)
   | wait  // A service's history is behind its list, so it may be hiding a refusal.
   | add(List<Addition>)
+  | welcome(Contact)
   | settled
 
 spec fn allows(standing: Standing, address: Address, topics: [Text]) -> Bool {
@@ -72,7 +73,7 @@ pub fn additions(person: Person, standing: Standing) -> List<Addition> {
 }
 
 // Returns what to do now. Whatever follows it is planned afresh, once the services show it done.
-pub fn next_step(person: Person, standing: Standing) -> Step {
+pub fn next_step(person: Person, standing: Standing, is_newcomer: Bool) -> Step {
   // Removals come first: nothing else is done while a service would send unwanted mail.
   claim (result is :remove(_)) == not is_safe(person, standing)
 
@@ -80,6 +81,9 @@ pub fn next_step(person: Person, standing: Standing) -> Step {
   claim if result is :add(list) {
     every added in list { allows(standing, added.address, added.topics) }
   }
+
+  // Only a newcomer who may be mailed is welcomed, at the address that may be mailed.
+  claim if result is :welcome(contact) { is_newcomer and allows(standing, contact.address, []) }
 
   // Someone who's settled is on both lists, with every topic that they want.
   claim if result is :settled and standing is :mail(grant) {
@@ -92,7 +96,11 @@ pub fn next_step(person: Person, standing: Standing) -> Step {
   if not person.contacts.all(contact => person.explains(contact)) { return :wait }
 
   missing = additions(person, standing)
-  if missing.is_empty() { :settled } else { :add(missing) }
+  if not missing.is_empty() { return :add(missing) }
+  if not is_newcomer { return :settled }
+
+  listed = person.contacts.first_where(contact => contact.side == :mailer and contact.is_subscribed)
+  :welcome(listed else panic("with nothing to add, the person is on the mailer's list"))
 }
 
 spec fn is_listed(person: Person, grant: Grant, side: Side) -> Bool {

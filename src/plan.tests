@@ -1,8 +1,8 @@
 import ./stories { Story, subscriber }
 
-fn step(story: Story, contacts: List<Contact>) -> Step {
+fn step(story: Story, contacts: List<Contact>, is_newcomer: Bool = false) -> Step {
   person = people.group(story.events, contacts)[0]
-  next_step(person, person.standing())
+  next_step(person, person.standing(), is_newcomer)
 }
 
 // Ann has confirmed (event 2), and has been put on the mailer's list (event 3).
@@ -57,4 +57,10 @@ test "of two spellings, the one that's subscribed gets the topics" {
     off_list(subscriber(:mailer, "ann", 3)),
   ]
   expect step(synced(), contacts + [subscribed]) is :add([added]) and added.replaces == subscribed
+}
+
+test "a newcomer is welcomed once they're on both lists" {
+  (landing, mailer) = (subscriber(:landing, "ann", 2), subscriber(:mailer, "ann", 3))
+  expect step(synced(), [landing], is_newcomer: true) is :add(_)
+  expect step(synced(), [landing, mailer], is_newcomer: true) == :welcome(mailer)
 }

@@ -124,3 +124,24 @@ pub fn Services.add(self, addition: Addition) -> Bool {
 
   true
 }
+
+pub type Delivery =
+  | sent
+  | changed            // Nothing was sent, since the contact has changed.
+  | refused(Trouble)   // Nothing was sent.
+  | in_doubt(Trouble)  // It may have been sent.
+
+data WelcomeBody is Json { by: Text, address: Text, if_version: Int }
+
+// This write isn't repeatable, so the client sends it again only if it can't have been acted on.
+pub fn Services.welcome(self, contact: Contact) -> Delivery {
+  Contact { spelling, version, .. } = contact
+  body = json.encode(WelcomeBody { by: own_name, address: spelling, if_version: version })
+  _ = @mailer.post("/welcomes", :json(body)) catch e {
+    cause = trouble(:mailer, "welcome {spelling}", e)
+    if not e.had_no_effect() { return :in_doubt(cause) }
+    return if e.code == "409" { :changed } else { :refused(cause) }
+  }
+
+  :sent
+}

@@ -7,10 +7,11 @@ import system
 import ./event { Address, Side }
 import ./explain
 import ./memory { Memory }
-import ./people { Person }
+import ./people { Contact, Person }
 import ./plan { Addition, Removal, Step }
 import ./services { Services, Trouble }
 import ./survey
+import ./welcomes { Marks }
 
 // A person needs three at most. The others are for what people do during the run.
 const max_rounds = 5
@@ -21,8 +22,11 @@ const batch_size = 20
 type Run {
   services: read Services,
   memory: Memory,
+  marks: Marks,
   failed: Set<(Side, Address)> = Set(),  // These writes are left for the next run.
   overtaken: Set<Address> = Set(),       // These have had events since the round was planned.
+  // A welcome in doubt is never repeated, so after one, the run doesn't risk anybody else's.
+  has_doubtful_welcome: Bool = false,
 }
 
 data Job { person: Person, step: Step }
@@ -38,7 +42,7 @@ pub fn run(services: Services, folder: Path) -> Bool {
   io.make_private_folders(folder)
   _lock = io.lock("{folder}/", 0s) catch io.Error { reason: :busy, .. } { fail AlreadyRunning {} }
 
-  var state = Run { services, memory: memory.load(folder) }
+  var state = Run { services, memory: memory.load(folder), marks: welcomes.load(folder) }
   var jobs = state.find_jobs()
   for _ in 0..max_rounds {
     if not jobs.any(job => state.can_try(job.step)) { break }
@@ -53,13 +57,14 @@ pub fn run(services: Services, folder: Path) -> Bool {
     warn("{job.person.addresses[0]} is left for the next run{note}")
   }
 
-  jobs.is_empty()
+  jobs.is_empty() and not state.has_doubtful_welcome
 }
 
 fn warn(message: Str) { Log.line("consent-sync: {system.unquoted_line(message)}") }
 
 fn Run.find_jobs(edit self) -> List<Job> {
   everyone = survey.everyone(@services, edit @memory.history)
+  @memory.note_founders(everyone)
 
   // A write may make a service forget the event that led to it, so the events are saved first.
   @memory.save()
@@ -67,7 +72,8 @@ fn Run.find_jobs(edit self) -> List<Job> {
 
   var jobs = List<Job>()
   for person in take everyone {
-    step = plan.next_step(person, person.standing())
+    is_newcomer = welcomes.is_newcomer(person, @marks, @memory.founders)
+    step = plan.next_step(person, person.standing(), is_newcomer)
     if step is not :settled { jobs.push(Job { person, step }) }
   }
 
@@ -79,6 +85,7 @@ fn Run.can_try(self, step: Step) -> Bool {
     :remove(removals) =>
       removals.any(removal => not @failed.has((removal.contact.side, removal.contact.address)))
     :add(additions) => additions.any(addition => not @failed.has((addition.side, addition.address)))
+    :welcome(contact) => not @has_doubtful_welcome and not @failed.has((:mailer, contact.address))
     :wait | :settled => false
   }
 }
@@ -114,13 +121,15 @@ fn Run.remove(edit self, removal: Removal) {
 // A service refuses a write if its own contact has changed, but knows nothing of an unsubscribe on
 // the other. So a long round keeps looking for new events, and skips the people who have any.
 fn Run.grant_all(edit self, jobs: [Job]) {
-  due = jobs.filter(job => job.step is :add(_) and @can_try(job.step))
+  due = jobs.filter(job => job.step is :add(_) | :welcome(_) and @can_try(job.step))
   for batch in due.chunks(batch_size) {
     @note_new_events()
     for job in batch {
       if job.person.addresses.any(address => @overtaken.has(address)) { continue }
-      if job.step is :add(additions) {
-        for addition in additions { @add(addition) }
+      match job.step {
+        :add(additions) => for addition in additions { @add(addition) }
+        :welcome(contact) => @welcome(contact)
+        :remove(_) | :wait | :settled => {}
       }
     }
   }
@@ -145,4 +154,21 @@ fn Run.add(edit self, addition: Addition) {
   }
 
   if is_added { Console.print(explain.addition(addition)) }
+}
+
+fn Run.welcome(edit self, contact: Contact) {
+  if @has_doubtful_welcome { return }
+
+  match welcomes.send(@services, edit @marks, contact) {
+    :sent => Console.print(explain.welcome(contact))
+    :changed => {}
+    :refused(trouble) => {
+      warn("{trouble}")
+      @failed.add((:mailer, contact.address))
+    }
+    :in_doubt(trouble) => {
+      warn("{trouble}. It may have been sent, so it won't be tried again")
+      @has_doubtful_welcome = true
+    }
+  }
 }
