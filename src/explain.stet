@@ -1,7 +1,7 @@
 // Puts into words why an address may be mailed, or may not, and what's written to a service.
 import printf
 import ./event { Address, Event }
-import ./people { Contact, Person }
+import ./people { Person }
 import ./plan { Addition, Removal }
 import ./standing { Grant }
 
@@ -76,6 +76,4 @@ pub fn addition(addition: Addition) -> Text {
   printf.replace_control_chars("{side.name}: add {address} to {topics.join(", ")}")
 }
 
-pub fn welcome(contact: Contact) -> Text {
-  printf.replace_control_chars("mailer: welcome {contact.spelling}")
-}
+pub fn welcome(address: Str) -> Text { printf.replace_control_chars("mailer: welcome {address}") }

@@ -1,4 +1,4 @@
-// consent-sync sync
+// consent-sync sync [--dry-run]
 // consent-sync why ADDRESS
 //
 // LANDING_URL, LANDING_TOKEN, MAILER_URL and MAILER_TOKEN say how to reach the two services, and
@@ -10,6 +10,7 @@ import system
 import ./event { Address }
 import ./explain
 import ./memory
+import ./preview
 import ./services { Services }
 import ./survey
 import ./sync
@@ -20,8 +21,12 @@ data Options { command: Command }
 Options is cli.Cli { command as "COMMAND" }
 
 type Command =
-  | sync                // write the differences to both services
+  | sync(SyncOptions)   // write the differences to both services
   | why(address: Text)  // print the events that justify mailing an address
+
+data SyncOptions is cli.Cli {
+  dry_run: Bool,  // only print what would be written
+}
 
 table Exit    | code: u8 {
   yes         | 0
@@ -39,7 +44,11 @@ fn why(services: Services, folder: Path, address: Address) -> Bool {
 
 fn perform(command: Command, services: Services, folder: Path) -> Bool {
   match command {
-    :sync => sync.run(services, folder)
+    :sync(options) if options.dry_run => {
+      for line in preview.lines(services, folder) { Console.print(line) }
+      true
+    }
+    :sync(_) => sync.run(services, folder)
     :why(address) => why(services, folder, Address.read(address))
   }
 }

@@ -368,3 +368,24 @@ test "a welcome in doubt is reported and never repeated, and the others wait for
     expect synced() == "mailer: welcome bob@x\n"
   })
 }
+
+// ## Dry runs
+
+test "a dry run prints what a sync then writes, and changes nothing" {
+  with_services(() => {
+    join("ann@x")
+    join("bob@x", ["news", "offers"])
+    import_by_hand("bob@x")
+    import_by_hand("cy@x")
+    planned = run_command("sync --dry-run")
+    expect planned.exit_code == 0
+    expect planned.stdout.lines() == [
+      "mailer: remove cy@x",
+      "mailer: add ann@x to news",
+      "mailer: add bob@x to news, offers",
+      "mailer: welcome ann@x",
+    ]
+    expect Peers.list("mailer") == "bob@x:news cy@x:news" and read_file("data/history.json") is none
+    expect synced() == planned.stdout
+  })
+}

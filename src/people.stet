@@ -20,6 +20,8 @@ pub fn Person.explains(self, contact: Contact) -> Bool {
   @history.any(event => event.stamp.side == contact.side and event.stamp.seq == contact.version)
 }
 
+pub fn Person.is_explained(self) -> Bool { @contacts.all(contact => @explains(contact)) }
+
 // The history decides, unless a service has taken the person off its list and not said why.
 pub fn Person.standing(self) -> Standing {
   claim if result is :mail(_) { result == standing.of(@history) }

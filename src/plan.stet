@@ -93,7 +93,7 @@ pub fn next_step(person: Person, standing: Standing, is_newcomer: Bool) -> Step 
   due = removals(person, standing)
   if not due.is_empty() { return :remove(due) }
   if standing is not :mail(_) { return :settled }
-  if not person.contacts.all(contact => person.explains(contact)) { return :wait }
+  if not person.is_explained() { return :wait }
 
   missing = additions(person, standing)
   if not missing.is_empty() { return :add(missing) }

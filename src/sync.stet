@@ -160,7 +160,7 @@ fn Run.welcome(edit self, contact: Contact) {
   if @has_doubtful_welcome { return }
 
   match welcomes.send(@services, edit @marks, contact) {
-    :sent => Console.print(explain.welcome(contact))
+    :sent => Console.print(explain.welcome(contact.spelling))
     :changed => {}
     :refused(trouble) => {
       warn("{trouble}")
