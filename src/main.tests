@@ -389,3 +389,126 @@ test "a dry run prints what a sync then writes, and changes nothing" {
     expect synced() == planned.stdout
   })
 }
+
+// ## Failures and races
+// The fakes themselves fail a test if anyone is welcomed twice, or resubscribed with no new signup.
+
+test "whatever fails, nobody is welcomed twice, and the next run finishes the job" {
+  with_services(() => {
+    join("ann@x")
+    _ = simulate(() => run_command("sync"))
+    move("landing", "ann@x", "anna@y")
+    _ = synced()
+    expect Peers.list("landing") == "anna@y:news" and Peers.list("mailer") == "anna@y:news"
+  })
+}
+
+test "whatever fails, a write that's cut short never resubscribes someone who then leaves" {
+  with_services(() => {
+    join("ann@x")
+    join("bob@x")
+    _ = synced()
+    leave("landing", "bob@x")
+    happen("landing", Entry { address: "ann@x", kind: "topic_on", topic: "offers" })
+    simulate(() => {
+      _ = run_command("sync")
+      leave("mailer", "ann@x")
+    })
+
+    _ = synced()
+    expect Peers.list("landing") == "" and Peers.list("mailer") == ""
+  })
+}
+
+test "of two syncs at once, one does the work" {
+  with_services(() => {
+    join("ann@x")
+    set_peer("mailer", :slow(1s))
+    runs = simulate(only: [], () => tasks.map_index(2, _ => run_command("sync")))
+    expect runs.map(run => run.exit_code).sorted() == [0, 3]
+    expect runs.any(run => run.stderr == "consent-sync: another sync is running\n")
+    expect Peers.welcomed == ["ann@x"]
+  })
+}
+
+test "removals go on at one service after the other has gone down" {
+  with_services(() => {
+    for address in ["ann@x", "bob@x"] {
+      join(address)
+      leave("mailer", address)
+    }
+
+    import_by_hand("cy@x")
+    join("di@x")
+    set_peer("mailer", :slow(1s))
+    (run, _) = tasks.all(
+      () => run_command("sync"),
+      () => {
+        _ = tasks.sleep(1500ms)
+        set_peer("landing", :down)
+      },
+    )
+    expect (run.exit_code, run.stdout) == (3, "mailer: remove cy@x\n")
+  })
+}
+
+test "a history that has gone backward stops the run" {
+  with_services(() => {
+    join("ann@x")
+    _ = synced()
+    set_peer_behavior("landing", Behavior { path: "/events", body: `{"last_seq":0,"events":[]}` })
+    run = run_command("sync")
+    expect run.exit_code == 3 and run.stderr.contains("ends at event 0, and not at 2")
+  })
+}
+
+// ## Generated lives
+
+type Side = landing | mailer
+type Topic = news | offers
+type Act = join(Topic) | on(Side, Topic) | off(Side, Topic) | move(Side) | leave(Side) | sync
+type Acts = List<Act> where it.size <= 12
+
+test "both lists end up as one person's acts say, however the syncs fall between them" (
+  acts: Acts,
+) {
+  set_time_limit(120s)
+  with_services(() => {
+    _ = synced()
+    var address: Text = "ann0@x", is_subscribed = false, wanted = Set<Text>(), welcomes = 0
+    for step, act in acts + [Act.sync] {
+      match act {
+        :join(topic) => {
+          join(address, ["{topic.name}"])
+          is_subscribed = true
+          wanted = Set.of(["{topic.name}"])
+        }
+        :on(side, topic) => {
+          happen(side.name, Entry { address, kind: "topic_on", topic: topic.name })
+          wanted.add("{topic.name}")
+        }
+        :off(side, topic) => {
+          happen(side.name, Entry { address, kind: "topic_off", topic: topic.name })
+          wanted.retain(other => other != topic.name)
+        }
+        :move(side) => {
+          next = "ann{step + 1}@x"
+          move(side.name, address, next)
+          address = next
+        }
+        :leave(side) => {
+          leave(side.name, address)
+          is_subscribed = false
+        }
+        :sync => {
+          _ = synced()
+          is_mailed = is_subscribed and not wanted.is_empty()
+          if is_mailed { welcomes = 1 }
+          expected = if is_mailed { "{address}:{wanted.keys().sorted().join(",")}" } else { "" }
+          expect Peers.list("landing") == expected and Peers.list("mailer") == expected
+          expect Peers.welcomed.size == welcomes
+        }
+      }
+    }
+  })
+}
