@@ -1,0 +1,75 @@
+#!/usr/bin/env python3
+# Runs the built program, $PROGRAM, over real sockets: on the demo's story, and then on a large list.
+import os
+import pathlib
+import subprocess
+import sys
+
+sys.dont_write_bytecode = True
+sys.path.insert(0, str(pathlib.Path(__file__).resolve().parent.parent / "demo"))
+import services
+
+PORT = int(os.environ["PORT"])
+MEMBERS, NEWCOMERS, LEAVERS = 50_000, 500, 500
+
+
+def command_for(landing, mailer, port, data):
+    settings = dict(
+        os.environ, DATA=data,
+        LANDING_URL=landing.serve(port), LANDING_TOKEN=landing.token,
+        MAILER_URL=mailer.serve(port + 1), MAILER_TOKEN=mailer.token)
+
+    def command(*arguments, exit_code=0, **changes):
+        run = subprocess.run([os.environ["PROGRAM"], *arguments], env=settings | changes, capture_output=True, text=True)
+        assert run.returncode == exit_code, (arguments, run.returncode, run.stderr)
+        return run.stdout.splitlines()
+
+    return command
+
+
+def test_story():
+    landing, mailer = services.story()
+    command = command_for(landing, mailer, PORT, "story")
+    assert command("sync", exit_code=3, MAILER_TOKEN="wrong") == []
+    planned = command("sync", "--dry-run")
+    written = command("sync")
+    assert written == [
+        "landing: remove bob@example.com",
+        "mailer: remove cy@example.com",
+        "mailer: add ann@example.com to news, offers",
+        "mailer: add cy@example.org to news",
+        "mailer: welcome ann@example.com",
+    ], written
+    assert sorted(planned) == sorted(written), planned
+    assert command("sync") == []
+    assert command("why", "cy@example.org")[0] == "Mail cy@example.org about news."
+    assert command("why", "bob@example.com", exit_code=1)[0].startswith("Don't mail")
+
+
+def test_large_list():
+    landing, mailer = services.Service("one"), services.Service("two")
+    command = command_for(landing, mailer, PORT + 2, "large")
+    members = [f"member{number}@example.com" for number in range(MEMBERS)]
+    newcomers = [f"new{number}@example.com" for number in range(NEWCOMERS)]
+    for address in members:
+        landing.join(address, ["news"], hours_ago=3)
+        mailer.join(address, ["news"], by="staff", hours_ago=2)
+    for address in members[:LEAVERS]:
+        mailer.leave(address, hours_ago=1)
+    for address in newcomers:
+        landing.join(address, ["news"])
+
+    # Anyone can send the form for an address, as often as they like.
+    for _ in range(50_000):
+        landing.record(members[-1], "signed_up", topics=["offers"])
+
+    assert len(command("sync")) == LEAVERS + 2 * NEWCOMERS
+    expected = {address: ["news"] for address in members[LEAVERS:] + newcomers}
+    assert landing.subscribers() == expected and mailer.subscribers() == expected
+    assert command("sync") == []
+    assert sorted(mailer.welcomed) == sorted(newcomers)
+    assert len(command("why", members[-1])) == 3
+
+
+test_story()
+test_large_list()
