@@ -13,6 +13,9 @@ The service's history, oldest first, a page at a time. The first call has `after
 `person` only for what the address's owner did. For the command's writes it has to be the `by` that
 the command sent, `consent-sync`. Anything else means staff or the service itself.
 
+The history has to be whole at the first run. After that, a service may forget events that a sync
+has read, but may not renumber them.
+
 | `type` | Other fields | Meaning |
 |-|-|-|
 | `signed_up` | `topics` | The signup form was sent, with all the topics that are wanted. |

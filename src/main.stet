@@ -14,6 +14,10 @@ import ./preview
 import ./services { Services }
 import ./survey
 import ./sync
+import ./welcomes
+
+// There's no way to send a welcome that skips its mark.
+claim never uses Services.welcome except [welcomes.send]
 
 // Reconciles a landing page's signups with a mailing service.
 data Options { command: Command }

@@ -268,6 +268,20 @@ test "someone who's off the mailer's list for a forgotten reason isn't put back"
   })
 }
 
+test "a signup that was dated ahead doesn't override an unsubscribe once its time has come" {
+  with_services(() => {
+    tomorrow = Clock.now() + 24h
+    signup = Entry { address: "ann@x", kind: "signed_up", topics: ["news"] }
+    signup_seq = Peers.record("landing", signup, tomorrow)
+    _ = Peers.record("landing", Entry { ..signup, kind: "confirmed", signup_seq }, tomorrow)
+    leave("mailer", "ann@x")
+    expect synced() == "landing: remove ann@x\n"
+
+    wait(25h)
+    expect synced() == ""
+  })
+}
+
 // Runs a sync against a slow mailer, and records this event after a delay.
 fn sync_during(side: Str, entry: Entry, delay: Duration) -> CommandResult {
   set_peer("mailer", :slow(1s))
