@@ -18,3 +18,28 @@
 5. Nothing that the command writes is ever taken for my consent.
 6. What I've left is removed before anything is added for me.
 7. If I'm mailed, the command can show the events that justify it.
+
+## Other rules
+- **Order.** On one service, an event is certainly later if its number is higher and its time isn't
+  earlier. Across services, it has to be over five minutes later, and not have been read by an
+  earlier look at the histories. An event with no time, or dated over five minutes ahead when it's
+  first read, is never certainly later than anything.
+- A signup is fresh if the form itself was sent after the unsubscribe. Following an old link isn't
+  enough. A link doesn't expire otherwise.
+- Staff can unsubscribe someone or turn a topic off, but can't consent for them. After staff change
+  an address, neither address is mailed until the person confirms a new signup at one.
+- A bounce closes one address. Moving to another, or a new confirmed signup there, restores mail.
+- A confirmed signup replaces the person's topics. Doubt about one topic stops just that topic.
+- Someone with no topics is taken off both lists, and is back when they turn one on.
+- Someone who's off a list by an event that the service doesn't show is taken off the other list
+  too. While any of a person's contacts has such an event as its last, nothing is added for them.
+- Each round writes all its removals before any addition. A removal that fails holds up that
+  person's additions and nobody else's. If a service can't be read at the start, nothing is written.
+- A service refuses an addition if its own contact has just changed. An unsubscribe on the *other*
+  service is looked for every 20 people, so one that comes in those few seconds can be followed by
+  an addition or a welcome. The next round removes the person again.
+- Nobody whom the mailer had before the first run is welcomed, nor anyone it has welcomed itself.
+- A welcome that may have been sent is never tried again, so a crash or a lost reply can cost one.
+  After a lost reply, the run's other welcomes wait for the next run.
+- Addresses are compared without ASCII case or surrounding spaces. Dots and plus tags count.
+- The saved history is never pruned, and no command erases a person from it.
