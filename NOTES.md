@@ -29,7 +29,9 @@
 - Staff can unsubscribe someone or turn a topic off, but can't consent for them. After staff change
   an address, neither address is mailed until the person confirms a new signup at one.
 - A bounce closes one address. Moving to another, or a new confirmed signup there, restores mail.
-- A confirmed signup replaces the person's topics. Doubt about one topic stops just that topic.
+- A confirmed signup replaces the person's topics, as of when the form was sent. One that isn't
+  fresh gives no topic, but still turns off those that it leaves out. Doubt about one topic stops
+  just that topic.
 - Someone with no topics is taken off both lists, and is back when they turn one on.
 - Someone who's off a list by an event that the service doesn't show is taken off the other list
   too. While any of a person's contacts has such an event as its last, nothing is added for them.

@@ -31,14 +31,25 @@ fn confirms(confirmation: Event, signup: Event) -> Bool {
 pub fn all_in(history: [Event]) -> List<Consent> {
   claim every consent in result { is_genuine(history, consent) }
 
-  var consents = List<Consent>()
-  for confirmation in history {
-    if confirmation.kind is not :confirmed(_) or confirmation.actor is not :person { continue }
-    signup = history.first_where(earlier => confirms(confirmation, earlier)) else continue
-    consents.push(Consent { signup, confirmation })
+  // None is missed, since a signup also says which topics and addresses aren't wanted.
+  claim every consent: Consent {
+    if is_genuine(history, consent) { result.has(consent) }
   }
 
-  consents
+  history.flat_map(confirmation => confirmed_by(confirmation, history))
+}
+
+fn confirmed_by(confirmation: Event, history: [Event]) -> List<Consent> {
+  claim every signup in history {
+    consent = Consent { signup, confirmation }
+    if is_genuine(history, consent) { result.has(consent) }
+  }
+
+  if confirmation.kind is not :confirmed(_) or confirmation.actor is not :person { return [] }
+
+  history
+    .filter(signup => confirms(confirmation, signup))
+    .map(signup => Consent { signup, confirmation })
 }
 
 // An event that can't be read may have been an unsubscribe, so it counts as one. This command's

@@ -25,9 +25,15 @@ fn happen(side: Str, entry: Entry) {
   wait(10m)
 }
 
+// Signs up and confirms, and lets no time pass.
+fn join_now(side: Str, address: Text, topics: List<Text>) {
+  signup_seq = Peers.record(side, Entry { address, kind: "signed_up", topics }, Clock.now())
+  _ = Peers.record(side, Entry { address, kind: "confirmed", signup_seq, topics }, Clock.now())
+}
+
 fn join(address: Text, topics: List<Text> = ["news"]) {
-  signup_seq = Peers.record("landing", Entry { address, kind: "signed_up", topics }, Clock.now())
-  happen("landing", Entry { address, kind: "confirmed", signup_seq, topics })
+  join_now("landing", address, topics)
+  wait(10m)
 }
 
 fn leave(side: Str, address: Text) { happen(side, Entry { address, kind: "unsubscribed" }) }
@@ -255,6 +261,18 @@ test "someone who left is back only after a fresh, confirmed signup" {
 
     join("ann@x", ["offers"])
     expect synced() == "mailer: add ann@x to offers\n"
+  })
+}
+
+test "a topic that a signup left out isn't added, though that signup may not be fresh" {
+  with_services(() => {
+    _ = Peers.record("landing", Entry { address: "a@x.com", kind: "unsubscribed" }, Clock.now())
+    wait(1m)
+    join_now("landing", "a@x.com", ["news", "offers"])
+    wait(1m)
+    join_now("mailer", "a@x.com", ["news"])
+    expect synced() == "landing: remove a@x.com from offers\n"
+    expect Peers.list(each("landing", "mailer")) == "a@x.com:news"
   })
 }
 

@@ -84,8 +84,20 @@ pub fn of(history: [Event]) -> Standing {
   claim if result is :mail(grant) {
     every choice in grant.choices {
       is_own_choice(history, choice) and every event in history {
-        if event.kind == :topic_off(choice.topic) and event.actor is not :sync {
+        if (event.kind == :topic_off(choice.topic) or event.kind is :unsubscribed | :unreadable)
+            and event.actor is not :sync {
           event.is_before(choice.event())
+        }
+      }
+    }
+  }
+
+  // They also asked for it certainly after each confirmed signup that left it out, fresh or not.
+  claim if result is :mail(grant) {
+    every choice in grant.choices {
+      every other: Consent {
+        if is_genuine(history, other) and other.signup.kind is :signed_up(listed) {
+          listed.has(choice.topic) or other.signup.is_before(choice.event())
         }
       }
     }
@@ -105,7 +117,7 @@ pub fn of(history: [Event]) -> Standing {
     }
   }
 
-  choices = topics.wanted(fresh, history)
+  choices = topics.wanted(consents, history)
   if choices.is_empty() { return :no_mail(:no_topics) }
 
   :mail(Grant { trail: current, renewal, choices })

@@ -78,6 +78,22 @@ test "a signup that's dated far in the future overrides nothing" {
   expect verdict(story.events) == "unsubscribed"
 }
 
+test "a signup that may not be fresh still turns off the topics that it leaves out" {
+  var story = Story {}
+  _ = story.add(:landing, "a", :unsubscribed)
+  story.act(:landing, :a, :join([:news, :offers]), :person, 1m)
+  story.act(:mailer, :a, :join([:news]), :person, 1m)
+  expect verdict(story.events) == "a: news"
+}
+
+test "a signup from before an unsubscribe neither gives a topic nor takes one away" {
+  var story = joined("a")
+  _ = story.add(:mailer, "a", :unsubscribed)
+  story.join("a", ["offers"])
+  _ = story.add(:landing, "a", :confirmed(1))
+  expect verdict(story.events) == "a: offers"
+}
+
 // ## Generated histories
 
 type Name = a | b | c

@@ -49,14 +49,22 @@ fn Choice.stands(self, consents: [Consent], history: [Event]) -> Bool {
     and consents.all(other => other.topics().has(@topic) or other.signup.is_before(chosen))
 }
 
-// Returns one choice for each topic that's wanted, in the order of the topics' names.
+// Returns one choice for each topic that's wanted, in the order of the topics' names. It needs
+// every confirmed signup, fresh or not: one that can't turn a topic on can still turn one off.
 pub fn wanted(consents: [Consent], history: [Event]) -> List<Choice> {
   claim every choice in result { is_asked_for(choice, consents, history) }
   claim every choice in result {
     every event in history {
-      if event.kind == :topic_off(choice.topic) and event.actor is not :sync {
+      if (event.kind == :topic_off(choice.topic) or event.kind is :unsubscribed | :unreadable)
+          and event.actor is not :sync {
         event.is_before(choice.event())
       }
+    }
+  }
+
+  claim every choice in result {
+    every other in consents {
+      other.topics().has(choice.topic) or other.signup.is_before(choice.event())
     }
   }
 
