@@ -28,6 +28,9 @@
   enough. A link doesn't expire otherwise.
 - Staff can unsubscribe someone or turn a topic off, but can't consent for them. After staff change
   an address, neither address is mailed until the person confirms a new signup at one.
+- A confirmed signup at another of a person's addresses ends mail to the one before, even if it
+  isn't fresh. Following an old link to such an address stops mail until their next signup or move,
+  unless they've certainly unsubscribed since that link's form was sent.
 - A bounce closes one address. Moving to another, or a new confirmed signup there, restores mail.
 - A confirmed signup replaces the person's topics, as of when the form was sent. One that isn't
   fresh gives no topic, but still turns off those that it leaves out. Doubt about one topic stops

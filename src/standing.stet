@@ -66,6 +66,13 @@ pub fn of(history: [Event]) -> Standing {
     }
   }
 
+  // Nor is there a later confirmed signup at another address, fresh or not.
+  claim if result is :mail(grant) {
+    every other: Consent {
+      if is_genuine(history, other) { trail.outlasts(grant.trail, other, history) }
+    }
+  }
+
   // A mailbox that unsubscribed or bounced is never reached by way of another one's signup.
   claim if result is :mail(grant) {
     every event in history {
@@ -104,10 +111,9 @@ pub fn of(history: [Event]) -> Standing {
   }
 
   consents = consent.all_in(history)
-  fresh = consents.filter(consent => consent.is_fresh(history))
-  if fresh.is_empty() { return :no_mail(lapse(history)) }
+  if not consents.any(consent => consent.is_fresh(history)) { return :no_mail(lapse(history)) }
 
-  current = trail.current(fresh, history) else return :no_mail(:address_in_doubt)
+  current = trail.current(consents, history) else return :no_mail(:address_in_doubt)
   address = current.address()
   var renewal: Consent? = none
   if history.last_where(event => closes(event, address)) is some(closing) {

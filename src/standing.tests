@@ -94,6 +94,25 @@ test "a signup from before an unsubscribe neither gives a topic nor takes one aw
   expect verdict(story.events) == "a: offers"
 }
 
+test "a signup that may not be fresh still takes mail away from another address" {
+  var story = joined("a")
+  story.move("a", "b")
+  _ = story.add(:landing, "b", :unsubscribed)
+  story.act(:landing, :b, :join([:news]), :person, 1m)
+  story.act(:mailer, :a, :join([:news]), :person, 1m)
+  expect verdict(story.events) == "address_in_doubt"
+}
+
+test "an old link to another address casts doubt, unless an unsubscribe has voided its signup" {
+  has_left = each(false, true)
+  var story = joined("a")
+  story.move("a", "b")
+  if has_left { _ = story.add(:mailer, "b", :unsubscribed) }
+  story.join("b")
+  _ = story.add(:landing, "a", :confirmed(1))
+  expect verdict(story.events) == if has_left { "b: news" } else { "address_in_doubt" }
+}
+
 // ## Generated histories
 
 type Name = a | b | c

@@ -47,17 +47,44 @@ fn all_from(consents: [Consent], history: [Event]) -> List<Trail> {
 // take them off a trail, though it can't extend one.
 fn Trail.is_current(self, consents: [Consent], history: [Event]) -> Bool {
   (address, arrival) = (@address(), @arrival())
-  consents.all(other => other.signup.address == address or other.confirmation.is_before(arrival))
+  consents.all(other => other.signup.address == address or is_over(other, arrival, history))
     and history.all(event => not leads_away(event, address) or event.is_before(arrival))
+}
+
+fn is_over(other: Consent, arrival: Event, history: [Event]) -> Bool {
+  other.signup.is_before(arrival)
+    and (other.confirmation.is_before(arrival) or other.is_void(history))
 }
 
 fn leads_away(event: Event, address: Address) -> Bool {
   event.kind is :address_changed(to) and to != address and event.actor is not :sync
 }
 
-// Returns the trail from one of these signups to the current address, or none if there's doubt.
+// The signup is at the trail's address, or else was sent certainly before the person came there.
+// Its link was followed before then too, unless a stop had voided it.
+pub spec fn outlasts(trail: Trail, other: Consent, history: [Event]) -> Bool {
+  other.signup.address == trail.address()
+    or (other.signup.is_before(trail.arrival())
+      and (other.confirmation.is_before(trail.arrival()) or is_stopped(other.signup, history)))
+}
+
+spec fn is_stopped(signup: Event, history: [Event]) -> Bool {
+  any stop in history {
+    stop.kind is :unsubscribed | :unreadable and stop.actor is not :sync and signup.is_before(stop)
+  }
+}
+
+// Returns the trail from a fresh signup to the current address, or none if there's doubt. It needs
+// every confirmed signup: one that isn't fresh can't start a trail, but can still end one.
 pub fn current(consents: [Consent], history: [Event]) -> Trail? {
-  claim if result is some(trail) { consents.has(trail.consent) and is_unbroken(history, trail) }
+  claim if result is some(trail) {
+    consents.has(trail.consent) and trail.consent.is_fresh(history) and is_unbroken(history, trail)
+  }
+
+  claim if result is some(trail) {
+    every other in consents { outlasts(trail, other, history) }
+  }
+
   claim if result is some(trail) {
     every event in history {
       if event.kind is :address_changed(to) and to != trail.address() and event.actor is not :sync {
@@ -66,6 +93,6 @@ pub fn current(consents: [Consent], history: [Event]) -> Trail? {
     }
   }
 
-  trails = all_from(consents, history)
+  trails = all_from(consents.filter(consent => consent.is_fresh(history)), history)
   trails.last_where(trail => trail.is_current(consents, history))
 }

@@ -38,6 +38,14 @@ test "of two changes from one address the later wins, unless they're too close t
   expect whereabouts(story) == if gap == 5m { "in doubt" } else { "c" }
 }
 
+test "a later signup at another of the person's addresses takes them there" {
+  var story = joined("a")
+  story.move("a", "b", :mailer)
+  gap = each(5m, 6m)
+  story.join("a", gap: gap)
+  expect whereabouts(story) == if gap == 5m { "in doubt" } else { "a" }
+}
+
 test "the same change on both services at once leaves no doubt" {
   var story = joined("a")
   story.move("a", "b", :landing)
