@@ -24,8 +24,8 @@
   earlier. Across services, it has to be over five minutes later, and not have been read by an
   earlier look at the histories. An event with no time, or dated over five minutes ahead when it's
   first read, is never certainly later than anything.
-- A signup is fresh if the form itself was sent after the unsubscribe. Following an old link isn't
-  enough. A link doesn't expire otherwise.
+- A signup is fresh if the form itself was sent after the unsubscribe, and its confirmation is
+  certainly later than the form. Following an old link isn't enough. A link doesn't expire otherwise.
 - Staff can unsubscribe someone or turn a topic off, but can't consent for them. After staff change
   an address, neither address is mailed until the person confirms a new signup at one.
 - A confirmed signup at another of a person's addresses ends mail to the one before, even if it

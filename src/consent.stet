@@ -3,8 +3,9 @@ import ./event { Event }
 
 pub data Consent { signup: Event, confirmation: Event }
 
-// The history has this signup and the confirmation of it, and the person made both.
-pub spec fn is_genuine(history: [Event], consent: Consent) -> Bool {
+// The history has this signup and the confirmation of it, and the person made both. That's enough
+// for it to count as a no, to the topics that it leaves out and to the person's other addresses.
+pub spec fn is_confirmed(history: [Event], consent: Consent) -> Bool {
   Consent { signup, confirmation } = consent
   history.has(signup)
     and history.has(confirmation)
@@ -15,8 +16,14 @@ pub spec fn is_genuine(history: [Event], consent: Consent) -> Bool {
     and seq == signup.stamp.seq
     and confirmation.stamp.side == signup.stamp.side
     and confirmation.address == signup.address
-    and signup.is_before(confirmation)
 }
+
+// To count as a yes, it also needs times that show the confirmation to be the later.
+pub spec fn is_genuine(history: [Event], consent: Consent) -> Bool {
+  is_confirmed(history, consent) and consent.signup.is_before(consent.confirmation)
+}
+
+pub fn Consent.is_in_order(self) -> Bool { @signup.is_before(@confirmation) }
 
 fn confirms(confirmation: Event, signup: Event) -> Bool {
   confirmation.kind is :confirmed(seq)
@@ -25,15 +32,14 @@ fn confirms(confirmation: Event, signup: Event) -> Bool {
     and signup.kind is :signed_up(_)
     and signup.actor is :person
     and signup.address == confirmation.address
-    and signup.is_before(confirmation)
 }
 
 pub fn all_in(history: [Event]) -> List<Consent> {
-  claim every consent in result { is_genuine(history, consent) }
+  claim every consent in result { is_confirmed(history, consent) }
 
   // None is missed, since a signup also says which topics and addresses aren't wanted.
   claim every consent: Consent {
-    if is_genuine(history, consent) { result.has(consent) }
+    if is_confirmed(history, consent) { result.has(consent) }
   }
 
   history.flat_map(confirmation => confirmed_by(confirmation, history))
@@ -42,7 +48,7 @@ pub fn all_in(history: [Event]) -> List<Consent> {
 fn confirmed_by(confirmation: Event, history: [Event]) -> List<Consent> {
   claim every signup in history {
     consent = Consent { signup, confirmation }
-    if is_genuine(history, consent) { result.has(consent) }
+    if is_confirmed(history, consent) { result.has(consent) }
   }
 
   if confirmation.kind is not :confirmed(_) or confirmation.actor is not :person { return [] }
@@ -63,7 +69,7 @@ pub fn is_stop(event: Event) -> Bool {
 // It's the signup that has to come after each stop. The confirmation isn't enough, since an old
 // link can be followed at any time, even by a mail scanner.
 pub fn Consent.is_fresh(self, history: [Event]) -> Bool {
-  history.all(event => not is_stop(event) or event.is_before(@signup))
+  @is_in_order() and history.all(event => not is_stop(event) or event.is_before(@signup))
 }
 
 // A stop certainly came after the signup, so its link is dead. A signup that's close to a stop is

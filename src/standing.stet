@@ -1,5 +1,5 @@
 // Merges one person's history from both services into a standing: mail them, or don't.
-import ./consent { Consent, is_genuine, is_stop }
+import ./consent { Consent, is_confirmed, is_genuine, is_stop }
 import ./event { Address, Event }
 import ./topics { Choice }
 import ./trail { Trail }
@@ -34,9 +34,10 @@ fn closes(event: Event, address: Address) -> Bool {
   event.address == address and (is_stop(event) or event.kind is :bounced)
 }
 
-fn reopens(signup: Event, address: Address, history: [Event]) -> Bool {
-  signup.address == address
-    and history.all(event => not closes(event, address) or event.is_before(signup))
+fn reopens(consent: Consent, address: Address, history: [Event]) -> Bool {
+  consent.signup.address == address
+    and consent.is_in_order()
+    and history.all(event => not closes(event, address) or event.is_before(consent.signup))
 }
 
 // Explains why none of a person's signups is fresh.
@@ -69,7 +70,7 @@ pub fn of(history: [Event]) -> Standing {
   // Nor is there a later confirmed signup at another address, fresh or not.
   claim if result is :mail(grant) {
     every other: Consent {
-      if is_genuine(history, other) { trail.outlasts(grant.trail, other, history) }
+      if is_confirmed(history, other) { trail.outlasts(grant.trail, other, history) }
     }
   }
 
@@ -103,7 +104,7 @@ pub fn of(history: [Event]) -> Standing {
   claim if result is :mail(grant) {
     every choice in grant.choices {
       every other: Consent {
-        if is_genuine(history, other) and other.signup.kind is :signed_up(listed) {
+        if is_confirmed(history, other) and other.signup.kind is :signed_up(listed) {
           listed.has(choice.topic) or other.signup.is_before(choice.event())
         }
       }
@@ -117,7 +118,7 @@ pub fn of(history: [Event]) -> Standing {
   address = current.address()
   var renewal: Consent? = none
   if history.last_where(event => closes(event, address)) is some(closing) {
-    renewal = consents.last_where(consent => reopens(consent.signup, address, history))
+    renewal = consents.last_where(consent => reopens(consent, address, history))
     if renewal is none {
       return :no_mail(if closing.kind is :bounced { :bounced } else { :address_left })
     }

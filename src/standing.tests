@@ -113,6 +113,37 @@ test "an old link to another address casts doubt, unless an unsubscribe has void
   expect verdict(story.events) == if has_left { "b: news" } else { "address_in_doubt" }
 }
 
+// The last event is a confirmation, which now can't be shown to follow its signup.
+fn Story.blur_confirmation(edit self, is_undated: Bool) {
+  edit confirmation = @events[@events.size - 1]
+  if is_undated { confirmation.stamp.is_trusted = false } else { confirmation.stamp.at -= 61m }
+}
+
+test "a confirmation whose time is in doubt gives no topic, but takes away those left out" {
+  var story = Story {}
+  story.join("a", ["news", "offers"])
+  story.join("a", ["news", "events"])
+  story.blur_confirmation(each(false, true))
+  expect verdict(story.events) == "a: news"
+}
+
+test "a confirmation whose time is in doubt opens no address, but ends mail to another" {
+  var story = joined("a")
+  story.move("a", "b")
+  story.join("a")
+  story.blur_confirmation(each(false, true))
+  expect verdict(story.events) == "address_in_doubt"
+}
+
+test "a confirmation whose time is in doubt undoes neither an unsubscribe nor a bounce" {
+  (kind, reason) = each((Kind.unsubscribed, "unsubscribed"), (Kind.bounced, "bounced"))
+  var story = joined("a")
+  _ = story.add(:mailer, "a", kind)
+  story.join("a")
+  story.blur_confirmation(each(false, true))
+  expect verdict(story.events) == reason
+}
+
 // ## Generated histories
 
 type Name = a | b | c

@@ -15,7 +15,8 @@ pub fn Choice.event(self) -> Event {
 // The person asked for this topic, in one of these signups or by turning it on.
 pub spec fn is_asked_for(choice: Choice, consents: [Consent], history: [Event]) -> Bool {
   match choice.basis {
-    :signup(consent) => consents.has(consent) and consent.topics().has(choice.topic)
+    :signup(consent) =>
+      consents.has(consent) and consent.is_in_order() and consent.topics().has(choice.topic)
     :opt_in(event) =>
       history.has(event) and event.actor is :person and event.kind == :topic_on(choice.topic)
   }
@@ -32,6 +33,7 @@ fn requests(consents: [Consent], history: [Event]) -> List<Choice> {
   }
 
   for consent in consents {
+    if not consent.is_in_order() { continue }
     for topic in consent.topics() { choices.push(Choice { topic, basis: :signup(consent) }) }
   }
 
