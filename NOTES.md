@@ -26,8 +26,11 @@
   first read, is never certainly later than anything.
 - A signup is fresh if the form itself was sent after the unsubscribe, and its confirmation is
   certainly later than the form. Following an old link isn't enough. A link doesn't expire otherwise.
-- Staff can unsubscribe someone or turn a topic off, but can't consent for them. After staff change
-  an address, neither address is mailed until the person confirms a new signup at one.
+- Staff can unsubscribe someone or turn a topic off, but can't consent for them.
+- When staff change an address, mail stops, unless the new one is where the person already was. It
+  starts again when the person confirms a new signup, or makes a change of their own from an address
+  that they signed up at or moved to themselves. That change may be the same one that staff made. A
+  change that starts from the address that staff chose isn't enough.
 - A confirmed signup at another of a person's addresses ends mail to the one before, even if it
   isn't fresh. Following an old link to such an address stops mail until their next signup or move,
   unless they've certainly unsubscribed since that link's form was sent.

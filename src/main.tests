@@ -233,6 +233,21 @@ test "a new address isn't added while the old one can't be removed" {
   })
 }
 
+test "an address that staff chose is mailed once the person makes the same change" {
+  with_services(() => {
+    join("a@x.com")
+    _ = synced()
+    change = Entry { address: "a@x.com", kind: "address_changed", new_address: "b@x.com" }
+    happen("mailer", Entry { ..change, by: "staff" })
+    expect synced() == "landing: remove a@x.com\nmailer: remove b@x.com\n"
+
+    happen("landing", change)
+    expect synced() == "landing: add b@x.com to news\nmailer: add b@x.com to news\n"
+    expect run_command("why b@x.com").stdout.lines().last()
+      == "  2027-03-01T09:40:00.000Z landing #4: a@x.com moved to b@x.com"
+  })
+}
+
 test "the command's own write doesn't undo an unsubscribe that reached it late" {
   with_services(() => {
     join("ann@x")

@@ -53,12 +53,41 @@ test "the same change on both services at once leaves no doubt" {
   expect whereabouts(story) == "b"
 }
 
-test "after a change by staff, the person has to sign up at the new address" {
+// The person signed up as a, and staff have changed that to b.
+fn moved_by_staff(side: Side) -> Story {
   var story = joined("a")
-  _ = story.add(each(Side.all), "a", :address_changed(Address.read("b")), :other)
+  _ = story.add(side, "a", :address_changed(Address.read("b")), :other)
+  story
+}
+
+test "after a change by staff, neither address is current until the person signs up at one" {
+  var story = moved_by_staff(each(Side.all))
   expect whereabouts(story) == "in doubt"
 
-  story.join("b")
+  address = each("a", "b")
+  story.join(address)
+  expect whereabouts(story) == address
+}
+
+test "after a change by staff, the person's own change counts if it starts from their signup" {
+  (from, to, expected) =
+    each(("a", "b", "b"), ("a", "c", "c"), ("b", "c", "in doubt"), ("b", "a", "in doubt"))
+  var story = moved_by_staff(:mailer)
+  story.move(from, to, :landing)
+  expect whereabouts(story) == expected
+}
+
+test "a change too close to one by staff only counts if they agree" {
+  to = each("b", "c")
+  var story = moved_by_staff(:mailer)
+  story.move("a", to, :landing, 5m)
+  expect whereabouts(story) == if to == "b" { "b" } else { "in doubt" }
+}
+
+test "staff may copy the person's own change to the other service" {
+  var story = joined("a")
+  story.move("a", "b", :landing)
+  _ = story.add(:mailer, "a", :address_changed(Address.read("b")), :other)
   expect whereabouts(story) == "b"
 }
 
