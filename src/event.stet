@@ -55,6 +55,15 @@ pub fn Stamp.is_before(self, later: Stamp) -> Bool {
   }
 }
 
+// If two services' clocks are within five minutes of each other, an order between their events is
+// the true one. Each `fast` is how far ahead of the true time a clock was.
+pub proof fn order_is_true(first: Stamp, first_fast: Duration, later: Stamp, later_fast: Duration) {
+  require first.side != later.side, later_fast.micros() - first_fast.micros() <= 5m.micros()
+  claim if first.is_before(later) {
+    first.at.micros() - first_fast.micros() < later.at.micros() - later_fast.micros()
+  }
+}
+
 pub data Event { stamp: Stamp, actor: Actor, address: Address, kind: Kind }
 
 pub fn Event.is_before(self, later: Event) -> Bool { @stamp.is_before(later.stamp) }
