@@ -1,6 +1,6 @@
 // Groups both services' events and contacts into people.
-import graph
 import ./event { Address, Event, Side }
+import ./links { is_closed, place }
 import ./standing { Standing }
 
 // What one service has on its list for an address right now.
@@ -34,35 +34,120 @@ pub fn Person.standing(self) -> Standing {
   if merged is :mail(_) and has_mystery { :no_mail(:unexplained) } else { merged }
 }
 
+// The person has all the events and contacts at their addresses, and no others.
+pub spec fn is_whole(person: Person, events: [Event], contacts: [Contact]) -> Bool {
+  person.history == events.filter(event => person.addresses.has(event.address))
+    and person.contacts == contacts.filter(contact => person.addresses.has(contact.address))
+}
+
+pub spec fn is_someones(address: Address, everyone: [Person]) -> Bool {
+  any person in everyone { person.addresses.has(address) }
+}
+
 // Addresses are one person's if any change has linked them, whoever made it, so that an
 // unsubscribe or a welcome at one is never overlooked at another.
 pub fn group(events: [Event], contacts: [Contact]) -> List<Person> {
-  var nodes = Map<Address, Size>(), links = List<(Int, Int)>()
-  for event in events {
-    from = node_for(edit nodes, event.address)
-    if event.new_address() is some(to) { links.push((from, node_for(edit nodes, to))) }
+  claim every person in result { is_whole(person, events, contacts) }
+  claim every person in result { is_closed(person.addresses, events) }
+
+  // Every address is someone's, and none is two people's.
+  claim every event in events { is_someones(event.address, result) }
+  claim every contact in contacts { is_someones(contact.address, result) }
+  claim every i, first in result {
+    every j, second in result {
+      every address in first.addresses {
+        if second.addresses.has(address) { i == j }
+      }
+    }
   }
 
-  for contact in contacts { _ = node_for(edit nodes, contact.address) }
-
-  linked = graph.Graph.from_edges(nodes.size, links) else panic("a link joins two known addresses")
-  groups = linked.connected_components().to_lists()
-  var owners = List.filled(nodes.size, 0)
-  for owner, members in groups {
-    for node in members { owners[node] = owner }
+  // Strangers are never merged: a person can't be cut in two without cutting through a change.
+  claim every part: List<Address> {
+    if is_closed(part, events) {
+      every person in result {
+        every first in person.addresses {
+          every second in person.addresses { part.has(first) == part.has(second) }
+        }
+      }
+    }
   }
 
-  var people = groups.map(_ => Person { addresses: [], history: [], contacts: [] })
-  for address, node in nodes { people[owners[node]].addresses.push(address) }
-  for event in events { people[owners[nodes[event.address]]].history.push(event) }
-  for contact in contacts {
-    people[owners[nodes[contact.address]]].contacts.push(contact)
+  known = addresses_in(events, contacts)
+  owners = links.owners(known, events)
+  var people = with_addresses(known, owners)
+  spec blank = people
+  prove every at in 0..known.size { people[owners[at]].addresses.has(known.key_at(at)) }
+  for at, event in events {
+    invariant people.size == blank.size
+    invariant every owner, person in people {
+      person.addresses == blank[owner].addresses and is_whole(person, events[..at], [])
+    }
+
+    people[owners[place(known, event.address)]].history.push(event)
+  }
+
+  for at, contact in contacts {
+    invariant people.size == blank.size
+    invariant every owner, person in people {
+      person.addresses == blank[owner].addresses and is_whole(person, events, contacts[..at])
+    }
+
+    people[owners[place(known, contact.address)]].contacts.push(contact)
+  }
+
+  spec all = people
+  people.retain(person => not person.addresses.is_empty())
+  prove every address in known { is_someones(address, people) } by {
+    spec owner = owners[place(known, address)]
+    prove all[owner].addresses.has(address)
+    prove people.has(all[owner])
   }
 
   people
 }
 
-fn node_for(edit nodes: Map<Address, Size>, address: Address) -> Size {
-  next = nodes.size
-  nodes.get_or_insert(address, next)
+fn addresses_in(events: [Event], contacts: [Contact]) -> Set<Address> {
+  claim every event in events {
+    result.has(event.address) and if event.kind is :address_changed(to) { result.has(to) }
+  }
+
+  claim every contact in contacts { result.has(contact.address) }
+
+  var known = Set<Address>()
+  for event in events {
+    known.add(event.address)
+    if event.kind is :address_changed(to) { known.add(to) }
+  }
+
+  for contact in contacts { known.add(contact.address) }
+
+  known
+}
+
+// Returns a person for each position in `known`, who has nothing but the addresses that they own.
+fn with_addresses(known: Set<Address>, owners: [Size]) -> List<Person> {
+  proved require owners.size == known.size, every owner in owners { owner < known.size }
+  claim result.size == known.size
+  claim every owner, person in result {
+    every address: Address {
+      person.addresses.has(address) == (known.position(address) is some(at) and owners[at] == owner)
+    }
+  }
+
+  claim every person in result { person.history.is_empty() and person.contacts.is_empty() }
+
+  var people = List.filled(known.size, Person { addresses: [], history: [], contacts: [] })
+  for done, next in owners {
+    invariant people.size == known.size
+    invariant every owner, person in people {
+      every address: Address {
+        person.addresses.has(address)
+          == (known.position(address) is some(at) and at < done and owners[at] == owner)
+      }
+    }
+
+    people[next].addresses.push(known.key_at(done))
+  }
+
+  people
 }
