@@ -1,0 +1,67 @@
+// Rules 1 and 4 of NOTES.md, which hold "at any of my addresses". They're stated of both services'
+// whole histories, so they don't take the grouping into people on trust. Nothing here is run.
+import ./consent { is_genuine }
+import ./event { Address, Event }
+import ./links { is_closed }
+import ./people { Contact, Person }
+import ./plan
+import ./welcomes { Marks }
+
+// Each address was changed to the next one or from it, by anyone and at any time.
+spec fn is_chain(chain: [Address], events: [Event]) -> Bool {
+  every i in 1..chain.size {
+    any event in events {
+      event.kind is :address_changed(to)
+        and ((event.address == chain[i - 1] and to == chain[i])
+          or (event.address == chain[i] and to == chain[i - 1]))
+    }
+  }
+}
+
+// If an address is mailed, its owner signed up and confirmed certainly after every unsubscribe at
+// any address that changes connect it with.
+pub proof fn unsubscribe_reaches_every_address(
+  events: [Event],
+  contacts: [Contact],
+  person: Person,
+  chain: [Address],
+) {
+  require people.group(events, contacts).has(person), is_chain(chain, events)
+  claim if person.standing() returns :mail(grant) and chain.first() == grant.address() {
+    is_genuine(events, grant.trail.consent) and every event in events {
+      if chain.has(event.address) and event.kind is :unsubscribed and event.actor is not :sync {
+        event.is_before(grant.trail.consent.signup)
+      }
+    }
+  }
+
+  chain_stays_inside(person.addresses, chain, events)
+}
+
+// If a welcome is planned for an address, no address that changes connect it with has a mark, was
+// the mailer's before the first run, or has a welcome in either history.
+pub proof fn welcome_counts_at_every_address(
+  events: [Event],
+  contacts: [Contact],
+  person: Person,
+  chain: [Address],
+  marks: Marks,
+  founders: Set<Address>,
+) {
+  require people.group(events, contacts).has(person), is_chain(chain, events)
+  claim if plan.next_step(person, person.standing(), welcomes.is_newcomer(person, marks, founders))
+        is :welcome(contact)
+      and chain.first() == contact.address {
+    (every address in chain { not marks.has(address) and not founders.has(address) })
+      and every event in events {
+        if chain.has(event.address) { event.kind is not :welcomed }
+      }
+  }
+
+  chain_stays_inside(person.addresses, chain, events)
+}
+
+proof fn chain_stays_inside(addresses: [Address], chain: [Address], events: [Event]) {
+  require is_closed(addresses, events), is_chain(chain, events)
+  claim every i in 0..chain.size { addresses.has(chain[i]) == addresses.has(chain[0]) }
+}
