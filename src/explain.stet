@@ -1,25 +1,74 @@
 // Puts into words why an address may be mailed, or may not, and what's written to a service.
 import printf
-import ./event { Address, Event }
+import ./consent { Consent }
+import ./event { Address, Event, Stamp }
 import ./people { Person }
 import ./plan { Addition, Removal }
-import ./standing { Grant }
+import ./standing { Grant, justifies }
 
-pub data Explanation { may_mail: Bool, lines: List<Text> }
+pub data Explanation { may_mail: Bool, verdict: Text, events: List<Event> }
 
 pub fn of(address: Address, everyone: [Person]) -> Explanation {
+  // It says yes exactly when the standing does, and then with real events that justify the mail.
+  claim if everyone.first_where(person => person.addresses.has(address)) is some(person)
+      and person.standing() is :mail(grant)
+      and grant.address() == address {
+    result.may_mail and shows_consent(result, person, grant)
+  } else {
+    not result.may_mail
+  }
+
   person = everyone.first_where(person => person.addresses.has(address))
-    else return explanation(false, "Don't mail {address}: neither service knows it.", [])
+    else return refusal(address, "neither service knows it", [])
   match person.standing() {
-    :mail(grant) if grant.address() == address =>
-      explanation(true, "Mail {address} about {grant.topics().join(", ")}.", evidence(grant))
-    :mail(grant) =>
-      explanation(false, "Don't mail {address}: they moved to {grant.address()}.", person.history)
-    :no_mail(reason) => explanation(false, "Don't mail {address}: {reason.text}.", person.history)
+    :mail(grant) if grant.address() == address => {
+      events = in_order(evidence(grant))
+      proof cited_events_suffice(events, person.history, grant)
+      Explanation { may_mail: true, verdict: approval(grant), events }
+    }
+    :mail(grant) => refusal(address, "they moved to {grant.address()}", person.history)
+    :no_mail(reason) => refusal(address, reason.text, person.history)
   }
 }
 
+pub spec fn shows_consent(explanation: Explanation, person: Person, grant: Grant) -> Bool {
+  explanation.verdict == approval(grant)
+    and justifies(explanation.events, grant)
+    and every event in explanation.events { person.history.has(event) and event.actor is :person }
+}
+
+fn approval(grant: Grant) -> Text { "Mail {grant.address()} about {grant.topics().join(", ")}." }
+
+fn refusal(address: Address, reason: Str, history: [Event]) -> Explanation {
+  verdict = "Don't mail {address}: {reason}."
+  Explanation { may_mail: false, verdict, events: in_order(history) }
+}
+
+spec fn cites(grant: Grant, event: Event) -> Bool {
+  is_part(event, grant.trail.consent)
+    or grant.trail.moves.has(event)
+    or (grant.renewal is some(renewal) and is_part(event, renewal))
+    or any choice in grant.choices {
+      match choice.basis {
+        :signup(consent) => is_part(event, consent)
+        :opt_in(opt_in) => event == opt_in
+      }
+    }
+}
+
+spec fn is_part(event: Event, consent: Consent) -> Bool {
+  event == consent.signup or event == consent.confirmation
+}
+
+proof fn cited_events_suffice(shown: [Event], history: [Event], grant: Grant) {
+  require justifies(history, grant), every event: Event { shown.has(event) == cites(grant, event) }
+  claim justifies(shown, grant)
+  claim every event in shown { history.has(event) and event.actor is :person }
+}
+
 fn evidence(grant: Grant) -> List<Event> {
+  claim every event: Event { result.has(event) == cites(grant, event) }
+
   var events: List<Event> = [grant.trail.consent.signup, grant.trail.consent.confirmation]
   events.extend(grant.trail.moves)
   if grant.renewal is some(renewal) { events.extend([renewal.signup, renewal.confirmation]) }
@@ -33,11 +82,20 @@ fn evidence(grant: Grant) -> List<Event> {
   events
 }
 
-fn explanation(may_mail: Bool, verdict: Text, events: [Event]) -> Explanation {
+fn in_order(events: [Event]) -> List<Event> {
+  claim every event: Event { result.has(event) == events.has(event) }
+
   var listed = events.sorted_by(event => (event.stamp.at, event.stamp.side.name, event.stamp.seq))
   listed.dedup()
-  lines = [verdict] + listed.map(event => describe(event))
-  Explanation { may_mail, lines: lines.map(line => printf.replace_control_chars(line)) }
+  listed
+}
+
+// Returns the verdict, and then a line for each event.
+pub fn Explanation.lines(self) -> List<Text> {
+  claim result.size == 1 + @events.size and result[0] == printf.replace_control_chars(@verdict)
+  claim every at, event in @events { result[1 + at] == describe(event) }
+
+  [printf.replace_control_chars(@verdict)] + @events.map(event => describe(event))
 }
 
 fn describe(event: Event) -> Text {
@@ -60,7 +118,8 @@ fn describe(event: Event) -> Text {
   }
 
   doubt = if event.stamp.is_trusted { "" } else { " (its time is in doubt)" }
-  "  {event.stamp.at} {event.stamp.side.name} #{event.stamp.seq}: {event.address} {what}{who}{doubt}"
+  Stamp { at, side, seq, .. } = event.stamp
+  printf.replace_control_chars("  {at} {side.name} #{seq}: {event.address} {what}{who}{doubt}")
 }
 
 pub fn removal(removal: Removal) -> Text {

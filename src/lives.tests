@@ -2,8 +2,10 @@
 // which a plain replay follows. The command only sees what two services with poor clocks report.
 import json { RawJson }
 import random { Rng }
-import ./event { Actor, Event, Side }
+import ./event { Actor, Address, Event, Side }
+import ./explain
 import ./history { History, Reading }
+import ./people { Person }
 import ./standing
 
 type Name = a | b | c
@@ -175,12 +177,13 @@ const life_count = 20_000
 const poor_clocks: List<Duration> = [0s, 0s, 1m, 4m, 5m, 5m]
 
 // A test of lives in which nobody is mailed would show nothing, so a fifth have to end in mail.
-fn for_each_life(sides: [Side], conditions: Conditions, check: fn([Deed], List<Text>)) {
+fn for_each_life(sides: [Side], conditions: Conditions, check: fn([Deed], [Event], List<Text>)) {
   var rng = random.new(1), mailed_count = 0
   for _ in 0..life_count {
     life = make_life(edit rng, sides)
-    actual = mailed(as_read(edit rng, life, conditions))
-    check(life, actual)
+    events = as_read(edit rng, life, conditions)
+    actual = mailed(events)
+    check(life, events, actual)
     if not actual.is_empty() { mailed_count += 1 }
   }
 
@@ -195,7 +198,7 @@ test "however close the deeds and poor the clocks, nothing is mailed that the tr
     flaw_rate: each(0.0, 0.15),
   }
 
-  for_each_life(Side.all, conditions, (life, actual) => {
+  for_each_life(Side.all, conditions, (life, _, actual) => {
     allowed = truly_allowed(life)
     expect (life, actual.filter(mail => not allowed.has(mail))) == (life, [])
   })
@@ -204,14 +207,31 @@ test "however close the deeds and poor the clocks, nothing is mailed that the tr
 test "with over ten minutes between deeds, poor clocks cost no mail that the true order allows" {
   set_time_limit(120s)
   conditions = Conditions { gaps: [10m + 1s, 1h], offsets: poor_clocks }
-  for_each_life(Side.all, conditions, (life, actual) => {
+  for_each_life(Side.all, conditions, (life, _, actual) => {
     expect (life, actual) == (life, truly_allowed(life))
   })
 }
 
 test "on one service, even deeds in the same second cost no mail that the true order allows" {
   set_time_limit(120s)
-  for_each_life([each(Side.all)], Conditions { gaps: [0s, 0s, 1s] }, (life, actual) => {
+  for_each_life([each(Side.all)], Conditions { gaps: [0s, 0s, 1s] }, (life, _, actual) => {
     expect (life, actual) == (life, truly_allowed(life))
+  })
+}
+
+test "the deeds that why shows would allow the mail, if the person had done nothing else" {
+  set_time_limit(120s)
+  conditions = Conditions { gaps: [1m, 6m, 1h], offsets: poor_clocks }
+  addresses = Name.all.map(name => Address.read(name.name))
+  for_each_life(Side.all, conditions, (life, events, actual) => {
+    first = actual.first() else return
+    person = Person { addresses, history: events, contacts: [] }
+    shown = explain.of(Address.read(first.cut(' ').0), [person]).events
+
+    // A link names its form by its place, so the other deeds are left in, as ones that do nothing.
+    var alone = life.map(deed => Deed { ..deed, actor: :sync, act: :leave })
+    for event in shown { alone[event.stamp.seq - 1] = life[event.stamp.seq - 1] }
+    allowed = truly_allowed(alone)
+    expect (life, actual.filter(mail => not allowed.has(mail))) == (life, [])
   })
 }

@@ -40,16 +40,31 @@ table Exit    | code: u8 {
 }
 
 fn why(services: Services, folder: Path, address: Address) -> Bool {
+  // It prints the whole explanation for this address, and nothing else.
+  claim if succeeds {
+    last survey.everyone returned everyone
+      and result == explain.of(address, everyone).may_mail
+      and io.printed() == listing(explain.of(address, everyone).lines())
+  }
+
   var remembered = memory.load(folder)
   explanation = explain.of(address, survey.everyone(services, edit remembered.history))
-  for line in explanation.lines { Console.print(line) }
+  print_lines(explanation.lines())
   explanation.may_mail
+}
+
+spec fn listing(lines: [Text]) -> [u8] { lines.flat_map(line => "{line}\n".bytes) }
+
+fn print_lines(lines: [Text]) {
+  claim io.printed() == listing(lines)
+
+  for line in lines { Console.print(line) }
 }
 
 fn perform(command: Command, services: Services, folder: Path) -> Bool {
   match command {
     :sync(options) if options.dry_run => {
-      for line in preview.lines(services, folder) { Console.print(line) }
+      print_lines(preview.lines(services, folder))
       true
     }
     :sync(_) => sync.run(services, folder)

@@ -82,6 +82,24 @@ test "why prints just the events that justify mailing an address" {
   })
 }
 
+test "why also prints the signup that reopened an address after a bounce" {
+  with_services(() => {
+    happen("mailer", Entry { address: "anna@y", kind: "bounced", by: "mailer" })
+    join("anna@y", ["events"])
+    join("ann@x")
+    move("landing", "ann@x", "anna@y")
+    expect run_command("why anna@y").stdout == """
+      Mail anna@y about news.
+        2027-03-01T09:10:00.000Z landing #1: anna@y signed up for [events]
+        2027-03-01T09:10:00.000Z landing #2: anna@y confirmed signup #1
+        2027-03-01T09:20:00.000Z landing #3: ann@x signed up for [news]
+        2027-03-01T09:20:00.000Z landing #4: ann@x confirmed signup #3
+        2027-03-01T09:30:00.000Z landing #5: ann@x moved to anna@y
+
+      """
+  })
+}
+
 test "why gives the reason and the whole history if an address mustn't be mailed" {
   with_services(() => {
     join("ann@x", ["a\nb"])

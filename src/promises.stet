@@ -1,7 +1,8 @@
-// Rules 1 and 4 of NOTES.md, which hold "at any of my addresses". They're stated of both services'
-// whole histories, so they don't take the grouping into people on trust. Nothing here is run.
+// Rules 1, 4 and 7 of NOTES.md, stated of both services' whole histories, so that they don't take
+// the grouping into people on trust. Nothing here is run.
 import ./consent { is_genuine }
 import ./event { Address, Event }
+import ./explain
 import ./links { is_closed }
 import ./people { Contact, Person }
 import ./plan
@@ -35,7 +36,11 @@ pub proof fn unsubscribe_reaches_every_address(
     }
   }
 
+  grant_stays_inside(events, contacts, person)
   chain_stays_inside(person.addresses, chain, events)
+  prove every event in events {
+    if person.addresses.has(event.address) { person.history.has(event) }
+  }
 }
 
 // If a welcome is planned for an address, no address that changes connect it with has a mark, was
@@ -58,7 +63,30 @@ pub proof fn welcome_counts_at_every_address(
       }
   }
 
+  grant_stays_inside(events, contacts, person)
   chain_stays_inside(person.addresses, chain, events)
+}
+
+// Whoever may be mailed, `why` finds them by that address, and has the events that justify it.
+pub proof fn all_mail_is_explained(
+  events: [Event],
+  contacts: [Contact],
+  everyone: [Person],
+  person: Person,
+) {
+  require everyone == people.group(events, contacts), everyone.has(person)
+  claim if person.standing() returns :mail(grant)
+      and explain.of(grant.address(), everyone) returns explanation {
+    explanation.may_mail and explain.shows_consent(explanation, person, grant)
+  }
+
+  grant_stays_inside(events, contacts, person)
+}
+
+// The address that's mailed is one of the person's own.
+proof fn grant_stays_inside(events: [Event], contacts: [Contact], person: Person) {
+  require people.is_whole(person, events, contacts), is_closed(person.addresses, events)
+  claim if person.standing() returns :mail(grant) { person.addresses.has(grant.address()) }
 }
 
 proof fn chain_stays_inside(addresses: [Address], chain: [Address], events: [Event]) {

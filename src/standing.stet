@@ -29,6 +29,25 @@ pub fn Grant.address(self) -> Address { @trail.address() }
 
 pub fn Grant.topics(self) -> List<Text> { @choices.map(choice => choice.topic) }
 
+// These events alone show the person's own consent to the grant's address, and to each topic.
+pub spec fn justifies(events: [Event], grant: Grant) -> Bool {
+  is_genuine(events, grant.trail.consent)
+    and trail.is_unbroken(events, grant.trail)
+    and ends_at(grant.trail, grant.address())
+    and (if grant.renewal is some(renewal) { is_genuine(events, renewal) })
+    and (every choice in grant.choices { is_own_choice(events, choice) })
+    and every topic in grant.topics() {
+      any choice in grant.choices { choice.topic == topic }
+    }
+}
+
+spec fn ends_at(path: Trail, address: Address) -> Bool {
+  match path.moves.last() {
+    some(move) => move.kind == :address_changed(address)
+    none => path.consent.signup.address == address
+  }
+}
+
 // A bounce counts even in the command's name, since it may be the welcome that bounced.
 fn closes(event: Event, address: Address) -> Bool {
   event.address == address and (is_stop(event) or event.kind is :bounced)
@@ -49,6 +68,8 @@ fn lapse(history: [Event]) -> Reason {
 
 // `history` has the events at all of one person's addresses, in any order.
 pub fn of(history: [Event]) -> Standing {
+  claim if result is :mail(grant) { justifies(history, grant) }
+
   // Nobody is mailed without their own confirmed signup, made certainly after every unsubscribe.
   claim if result is :mail(grant) {
     is_genuine(history, grant.trail.consent) and every event in history {
