@@ -29,10 +29,35 @@ spec fn is_safe(person: Person, standing: Standing) -> Bool {
   }
 }
 
+// It takes off its contact all that the standing doesn't allow, and nothing that it does.
+spec fn is_exact(removal: Removal, standing: Standing) -> Bool {
+  Removal { contact, scope } = removal
+  match scope {
+    :everything => not allows(standing, contact.address, [])
+    :topics(dropped) => allows(standing, contact.address, [])
+      and (every topic in dropped { not allows(standing, contact.address, [topic]) })
+      and every topic in contact.topics {
+        dropped.has(topic) or allows(standing, contact.address, [topic])
+      }
+  }
+}
+
+// Its write has the condition that nothing has changed at that address, on that service.
+spec fn is_conditional(addition: Addition, person: Person) -> Bool {
+  match addition.replaces {
+    some(contact) => person.contacts.has(contact)
+      and contact.side == addition.side
+      and contact.address == addition.address
+    none => every contact in person.contacts {
+      contact.side != addition.side or contact.address != addition.address
+    }
+  }
+}
+
 fn removal(contact: Contact, standing: Standing) -> Removal? {
   claim (result is none)
     == (not contact.is_subscribed or allows(standing, contact.address, contact.topics))
-  claim if result is some(found) { found.contact == contact }
+  claim if result is some(found) { found.contact == contact and is_exact(found, standing) }
 
   if not contact.is_subscribed { return none }
   if standing is :mail(grant) and contact.address == grant.address() {
@@ -46,11 +71,19 @@ fn removal(contact: Contact, standing: Standing) -> Removal? {
 
 pub fn removals(person: Person, standing: Standing) -> List<Removal> {
   claim result.is_empty() == is_safe(person, standing)
+  claim every due in result { person.contacts.has(due.contact) and is_exact(due, standing) }
+  claim every contact in person.contacts {
+    if contact.is_subscribed and not allows(standing, contact.address, contact.topics) {
+      any due in result { due.contact == contact }
+    }
+  }
 
   person.contacts.filter_map(contact => removal(contact, standing))
 }
 
 fn addition(person: Person, grant: Grant, side: Side) -> Addition? {
+  claim if result is some(added) { is_conditional(added, person) }
+
   (address, topics) = (grant.address(), grant.topics())
 
   // A service may hold two spellings of an address, and subscribing both would double the mail.
@@ -66,7 +99,9 @@ fn addition(person: Person, grant: Grant, side: Side) -> Addition? {
 }
 
 pub fn additions(person: Person, standing: Standing) -> List<Addition> {
-  claim every added in result { allows(standing, added.address, added.topics) }
+  claim every added in result {
+    allows(standing, added.address, added.topics) and is_conditional(added, person)
+  }
 
   :mail(grant) = standing else return []
   Side.all.filter_map(side => addition(person, grant, side))
@@ -76,14 +111,25 @@ pub fn additions(person: Person, standing: Standing) -> List<Addition> {
 pub fn next_step(person: Person, standing: Standing, is_newcomer: Bool) -> Step {
   // Removals come first: nothing else is done while a service would send unwanted mail.
   claim (result is :remove(_)) == not is_safe(person, standing)
+  claim if result is :remove(list) { list == removals(person, standing) }
+
+  // Nor while a service may be hiding a refusal.
+  claim if result is :add(_) | :welcome(_) {
+    every contact in person.contacts { person.explains(contact) }
+  }
 
   // Nothing is added but what the standing allows.
   claim if result is :add(list) {
-    every added in list { allows(standing, added.address, added.topics) }
+    every added in list {
+      allows(standing, added.address, added.topics) and is_conditional(added, person)
+    }
   }
 
   // Only a newcomer who may be mailed is welcomed, at the address that may be mailed.
   claim if result is :welcome(contact) { is_newcomer and allows(standing, contact.address, []) }
+  claim if result is :welcome(contact) {
+    person.contacts.has(contact) and contact.side == :mailer and contact.is_subscribed
+  }
 
   // Someone who's settled is on both lists, with every topic that they want.
   claim if result is :settled and standing is :mail(grant) {

@@ -46,6 +46,15 @@ test "an unwanted topic is dropped before a wanted one is added" {
     == :remove([Removal { contact: mailer, scope: :topics(["offers"]) }])
 }
 
+test "only the unwanted topics are dropped, on both services in one step" {
+  landing = subscriber(:landing, "ann", 2, ["events", "news"])
+  mailer = subscriber(:mailer, "ann", 3, ["news", "offers"])
+  expect step(synced(), [landing, mailer]) == :remove([
+    Removal { contact: landing, scope: :topics(["events"]) },
+    Removal { contact: mailer, scope: :topics(["offers"]) },
+  ])
+}
+
 test "nothing is added while a history is behind its list" {
   expect step(synced(), [subscriber(:landing, "ann", 9)]) == :wait
 }
