@@ -7,6 +7,7 @@ import cli
 import io
 import settings
 import system
+import web
 import ./event { Address }
 import ./explain
 import ./memory
@@ -15,6 +16,9 @@ import ./services { Services }
 import ./survey
 import ./sync
 import ./welcomes
+
+// Outside a sync, the services are only read.
+claim never uses network except [web.Client.get_json, sync.run]
 
 // There's no way to send a welcome that skips its mark.
 claim never uses Services.welcome except [welcomes.send]

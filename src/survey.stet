@@ -5,6 +5,8 @@ import ./services { Services }
 
 // Adds the events that are new on either service.
 pub fn catch_up(services: Services, edit history: History) {
+  claim (old history.events).is_prefix_of(history.events)
+
   landing = services.events_after(:landing, history.last_seq(:landing))
   mailer = services.events_after(:mailer, history.last_seq(:mailer))
   history.add(Reading { at: Clock.now(), landing, mailer }) catch _ {
@@ -13,6 +15,18 @@ pub fn catch_up(services: Services, edit history: History) {
 }
 
 pub fn everyone(services: Services, edit history: History) -> List<Person> {
+  // People are made from both lists and from every event so far, including those of earlier runs.
+  claim (old history.events).is_prefix_of(history.events)
+  claim if succeeds {
+    any Services.contacts(_, first) returned landing {
+      any Services.contacts(_, second) returned mailer {
+        first == :landing
+          and second == :mailer
+          and result == people.group(history.events, landing + mailer)
+      }
+    }
+  }
+
   // The lists are read first, so that the histories have every event that shaped them.
   contacts = services.contacts(:landing) + services.contacts(:mailer)
   catch_up(services, edit history)

@@ -4,6 +4,7 @@
 // is taken until the services show that the one before it is done.
 import io
 import system
+import web
 import ./event { Address, Side }
 import ./explain
 import ./memory { Memory }
@@ -31,6 +32,10 @@ type Run {
 
 data Job { person: Person, step: Step }
 
+spec fn Job.removes(self, removal: Removal) -> Bool { @step is :remove(due) and due.has(removal) }
+
+spec fn Job.adds(self, addition: Addition) -> Bool { @step is :add(due) and due.has(addition) }
+
 pub data AlreadyRunning {}
 
 pub AlreadyRunning is Shown {
@@ -39,6 +44,26 @@ pub AlreadyRunning is Shown {
 
 // Returns true if both services ended up matching everyone's standing.
 pub fn run(services: Services, folder: Path) -> Bool {
+  // A service is asked for nothing but the steps that this round has planned.
+  claim before Services.remove(_, removal) {
+    last Run.find_jobs returned jobs and any job in jobs { job.removes(removal) }
+  }
+
+  claim before Services.add(_, addition) {
+    last Run.find_jobs returned jobs and any job in jobs { job.adds(addition) }
+  }
+
+  claim before Services.welcome(_, contact) {
+    last Run.find_jobs returned jobs and any job in jobs { job.step == :welcome(contact) }
+  }
+
+  claim never uses network except [
+    web.Client.get_json,
+    Services.remove,
+    Services.add,
+    Services.welcome,
+  ]
+
   io.make_private_folders(folder)
   _lock = io.lock("{folder}/", 0s) catch io.Error { reason: :busy, .. } { fail AlreadyRunning {} }
 
@@ -63,6 +88,24 @@ pub fn run(services: Services, folder: Path) -> Bool {
 fn warn(message: Str) { Log.line("consent-sync: {system.unquoted_line(message)}") }
 
 fn Run.find_jobs(edit self) -> List<Job> {
+  // Each job is the next step for one of the people who were just read, by their own standing.
+  claim if succeeds {
+    last survey.everyone returned everyone and every job in result {
+      is_newcomer = welcomes.is_newcomer(job.person, @marks, @memory.founders)
+      everyone.has(job.person)
+        and job.step == plan.next_step(job.person, job.person.standing(), is_newcomer)
+    }
+  }
+
+  // Nobody is passed over unless they're settled.
+  claim if succeeds {
+    last survey.everyone returned everyone and every person in everyone {
+      is_newcomer = welcomes.is_newcomer(person, @marks, @memory.founders)
+      plan.next_step(person, person.standing(), is_newcomer) is :settled
+        or any job in result { job.person == person }
+    }
+  }
+
   everyone = survey.everyone(@services, edit @memory.history)
   @memory.note_founders(everyone)
 
@@ -92,6 +135,10 @@ fn Run.can_try(self, step: Step) -> Bool {
 
 // Neither one bad address nor one service that's down may hold up the other removals.
 fn Run.remove_all(edit self, jobs: [Job]) {
+  claim before Services.remove(_, removal) {
+    any job in jobs { job.removes(removal) }
+  }
+
   var outages = Map<Side, Trouble>()
   for job in jobs {
     :remove(removals) = job.step else continue
@@ -121,16 +168,22 @@ fn Run.remove(edit self, removal: Removal) {
 // A service refuses a write if its own contact has changed, but knows nothing of an unsubscribe on
 // the other. So a long round keeps looking for new events, and skips the people who have any.
 fn Run.grant_all(edit self, jobs: [Job]) {
+  claim before Services.add(_, addition) {
+    any job in jobs { job.adds(addition) }
+  }
+
+  claim before Services.welcome(_, contact) {
+    any job in jobs { job.step == :welcome(contact) }
+  }
+
   due = jobs.filter(job => job.step is :add(_) | :welcome(_) and @can_try(job.step))
-  for batch in due.chunks(batch_size) {
-    @note_new_events()
-    for job in batch {
-      if job.person.addresses.any(address => @overtaken.has(address)) { continue }
-      match job.step {
-        :add(additions) => for addition in additions { @add(addition) }
-        :welcome(contact) => @welcome(contact)
-        :remove(_) | :wait | :settled => {}
-      }
+  for served, job in due {
+    if served % batch_size == 0 { @note_new_events() }
+    if job.person.addresses.any(address => @overtaken.has(address)) { continue }
+    match job.step {
+      :add(additions) => for addition in additions { @add(addition) }
+      :welcome(contact) => @welcome(contact)
+      :remove(_) | :wait | :settled => {}
     }
   }
 }
@@ -145,6 +198,8 @@ fn Run.note_new_events(edit self) {
 }
 
 fn Run.add(edit self, addition: Addition) {
+  claim before Services.add(_, asked) { asked == addition }
+
   if @failed.has((addition.side, addition.address)) { return }
 
   is_added = @services.add(addition) catch trouble {
