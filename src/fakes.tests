@@ -118,6 +118,7 @@ pub World is Peers {
       ["GET", "events" | "contacts"] => @services[request.peer].read(request)
       ["POST", action] => {
         write = json.try_decode<Write>(request.body) else return FakeResponse { status: 400 }
+        expect write.by == "consent-sync"
         if @broken.get(write.address) is some(status) { return FakeResponse { status } }
         match action {
           "removals" => @services[request.peer].remove(write, request.at)
@@ -159,5 +160,7 @@ pub fn World.list(self, side: Str) -> Text {
 }
 
 pub fn World.forget_events(edit self, side: Str) { @services[side].events.clear() }
+
+pub fn World.hide_last_event(edit self, side: Str) { _ = @services[side].events.pop() }
 
 pub fn World.break_address(edit self, address: Str, status: Int) { @broken[address] = status }

@@ -198,6 +198,24 @@ test "an unsubscribe counts after the service has forgotten it" {
   })
 }
 
+test "a later run saves its new events too" {
+  with_services(() => {
+    join("ann@x")
+    _ = synced()
+    move("mailer", "ann@x", "anna@y")
+    _ = synced()
+    leave("mailer", "anna@y")
+    _ = synced()
+    for side in ["landing", "mailer"] { Peers.forget_events(side) }
+    join("bob@x")
+    import_by_hand("ann@x")
+    expect synced() == "mailer: remove ann@x\nmailer: add bob@x to news\nmailer: welcome bob@x\n"
+
+    join("anna@y")
+    expect synced() == "mailer: add anna@y to news\n"
+  })
+}
+
 test "a damaged history stops the run, and is left as it is" {
   with_services(() => {
     import_by_hand("ann@x")
@@ -367,6 +385,58 @@ test "a long run notices an unsubscribe on the other service" {
   })
 }
 
+// With a slow mailer, this is after the landing page's history is read, and before any write.
+const just_after_planning = 1500ms
+
+test "nothing is added for someone who leaves, at any address, just after the round is planned" {
+  entry = each(
+    Entry { address: "ann@x", kind: "unsubscribed" },
+    Entry { address: "anna@y", kind: "unsubscribed" },
+    Entry { address: "annie@z", kind: "address_changed", new_address: "ann@x" },
+  )
+  with_services(() => {
+    join("ann@x")
+    move("landing", "ann@x", "anna@y")
+    leave("landing", "annie@z")
+    run = sync_during("landing", entry, just_after_planning)
+    expect run.exit_code == 0 and not run.stdout.contains("add")
+    expect Peers.list(each("landing", "mailer")) == ""
+  })
+}
+
+test "an addition that a service refuses as out of date isn't reported as made" {
+  with_services(() => {
+    join("ann@x")
+    set_peer_behavior("mailer", Behavior { path: "/subscriptions", response: :status(409) })
+    expect run_command("sync")
+      == CommandResult { exit_code: 1, stderr: "consent-sync: ann@x is left for the next run\n" }
+  })
+}
+
+test "an addition and a welcome use the service's own spelling" {
+  with_services(() => {
+    _ = synced()
+    join("ann@x", ["news", "offers"])
+    import_by_hand("Ann@X")
+    expect synced() == "mailer: add ann@x to news, offers\nmailer: welcome Ann@X\n"
+    expect Peers.list("mailer") == "Ann@X:news,offers" and Peers.welcomed == ["Ann@X"]
+  })
+}
+
+test "nothing is added or planned while a contact's last event isn't shown" {
+  with_services(() => {
+    join("ann@x", ["news", "offers"])
+    happen("landing", Entry { address: "ann@x", kind: "topic_off", topic: "offers" })
+    Peers.hide_last_event("landing")
+    happen("landing", Entry { address: "bob@x", kind: "bounced" })
+    expect run_command("sync --dry-run") == CommandResult {}
+
+    run = run_command("sync")
+    expect (run.exit_code, run.stdout) == (1, "")
+    expect run.stderr.contains("hasn't shown what last changed them")
+  })
+}
+
 // ## Welcomes
 
 test "a person is welcomed once, though they move, leave and come back" {
@@ -395,6 +465,15 @@ test "those whom the mailer had before the first run, or has welcomed itself, ar
 
     happen("mailer", Entry { address: "bob@x", kind: "welcomed", by: "staff" })
     expect synced() == "mailer: welcome cy@x\n"
+  })
+}
+
+test "someone who had left the mailer before the first run isn't a newcomer when they return" {
+  with_services(() => {
+    leave("mailer", "ann@x")
+    _ = synced()
+    join("ann@x")
+    expect synced() == "mailer: add ann@x to news\n"
   })
 }
 

@@ -1,0 +1,35 @@
+import ./event { Kind }
+import ./stories { Story }
+
+// Returns an event of Ann's on the mailer, an hour into 1970.
+fn event_of(kind: Kind) -> Event {
+  var story = Story {}
+  _ = story.add(:mailer, "ann", kind)
+  story.events[0]
+}
+
+const heading = "  1970-01-01T01:00:00.000Z mailer #1: ann"
+
+test "each kind of event has its own words" {
+  (kind, words) = each(
+    (Kind.signed_up(["news", "offers"]), "signed up for [news, offers]"),
+    (Kind.confirmed(7), "confirmed signup #7"),
+    (Kind.topic_on("news"), "turned on news"),
+    (Kind.topic_off("news"), "turned off news"),
+    (Kind.address_changed(Address.read("anna")), "moved to anna"),
+    (Kind.bounced, "bounced"),
+    (Kind.unsubscribed, "unsubscribed"),
+    (Kind.welcomed, "was welcomed"),
+    (Kind.unreadable, "has an event that can't be read"),
+  )
+  expect describe(event_of(kind)) == "{heading} {words}"
+}
+
+test "an event says if it isn't the person's, or if its time is in doubt" {
+  var event = Event { ..event_of(:unsubscribed), actor: :sync }
+  expect describe(event) == "{heading} unsubscribed (by this command)"
+
+  event.actor = :other
+  event.stamp.is_trusted = false
+  expect describe(event) == "{heading} unsubscribed (not by the person) (its time is in doubt)"
+}
