@@ -51,6 +51,10 @@ fn read_event(raw: RawJson, side: Side, reading: Int, read_at: Moment) -> Event 
 }
 
 fn actor_named(name: Str) -> Actor {
+  // The name that the command writes under is never the person's.
+  claim if name == own_name { result is :sync }
+  claim if result is :person { name == "person" }
+
   if name == "person" { :person } else if name == own_name { :sync } else { :other }
 }
 

@@ -50,6 +50,7 @@ pub fn owners(known: Set<Address>, events: [Event]) -> List<Size> {
 }
 
 pub fn place(known: Set<Address>, address: Address) -> Size {
+  proved require known.has(address)
   claim result < known.size and known.key_at(result) == address
 
   known.position(address) else panic("every address was noted before it's looked up")

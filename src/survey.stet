@@ -28,6 +28,8 @@ pub fn everyone(services: Services, edit history: History) -> List<Person> {
   }
 
   // The lists are read first, so that the histories have every event that shaped them.
+  claim before Services.contacts(_, _) { Services.events_after never called }
+
   contacts = services.contacts(:landing) + services.contacts(:mailer)
   catch_up(services, edit history)
   people.group(history.events, contacts)

@@ -57,9 +57,18 @@ pub fn send(services: Services, edit marks: Marks, contact: Contact) -> Delivery
     welcomed == contact and io.save_new returned _ and Services.welcome never called
   }
 
+  claim before Services.welcome(_, welcomed) { Marks.add(_, welcomed.address) returned _ }
+
   // The mark stays, unless it's certain that nothing was sent.
   claim before io.remove(_, _) {
     last Services.welcome returned delivery and delivery is :changed | :refused(_)
+  }
+
+  claim if succeeds and result is :sent | :in_doubt(_) { marks.has(contact.address) }
+
+  // Nobody else's mark is lost.
+  claim every name in (old marks).names {
+    marks.names.has(name) or name == mark_name(contact.address)
   }
 
   marks.add(contact.address)
