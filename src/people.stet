@@ -138,7 +138,6 @@ fn with_addresses(known: Set<Address>, owners: [Size]) -> List<Person> {
 
   var people = List.filled(known.size, Person { addresses: [], history: [], contacts: [] })
   for done, next in owners {
-    invariant people.size == known.size
     invariant every owner, person in people {
       every address: Address {
         person.addresses.has(address)

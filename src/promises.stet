@@ -38,9 +38,6 @@ pub proof fn unsubscribe_reaches_every_address(
 
   grant_stays_inside(events, contacts, person)
   chain_stays_inside(person.addresses, chain, events)
-  prove every event in events {
-    if person.addresses.has(event.address) { person.history.has(event) }
-  }
 }
 
 // If a welcome is planned for an address, no address that changes connect it with has a mark, was
