@@ -8,6 +8,9 @@
   follows the stranger, who gets no welcome, and the earlier owner's mail stops.
 - **What about subscribers who were imported by hand?** Nothing justifies mailing someone who has no
   confirmed signup in either history, so the first run removes them.
+- **Should an old link stop mail?** Following one that was sent to an address that the person has
+  since moved from puts their address in doubt, though a mail scanner may have done it. It's kept
+  that way, since doubt means no mail.
 
 ## Rules that must always hold
 1. Once I've unsubscribed, on either service and at any of my addresses, I get no mail until I sign
@@ -23,9 +26,11 @@
 - **Order.** On one service, an event is certainly later if its number is higher and its time isn't
   earlier. Across services, it has to be over five minutes later, and not have been read by an
   earlier look at the histories. An event with no time, or dated over five minutes ahead when it's
-  first read, is never certainly later than anything.
+  first read, is never certainly later than anything. As a no, it counts from when it was read if it
+  has no time, and otherwise holds until its date.
 - A signup is fresh if the form itself was sent after the unsubscribe, and its confirmation is
-  certainly later than the form. Following an old link isn't enough. A link doesn't expire otherwise.
+  certainly later than the form. Following an old link isn't enough. A link doesn't expire
+  otherwise.
 - Staff can unsubscribe someone or turn a topic off, but can't consent for them.
 - When staff change an address, mail stops, unless the new one is where the person already was. It
   starts again when the person confirms a new signup, or makes a change of their own from an address
