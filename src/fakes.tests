@@ -100,10 +100,15 @@ fn Service.subscribe(edit self, write: Write, at: Moment, signed_up_at: Moment?)
   FakeResponse {}
 }
 
+// An event that's recorded as soon as the services have been asked for this many writes.
+data Cue { write_count: Int, side: Text, entry: Entry }
+
 pub shared type World {
   services: Map<Text, Service> = Map(),
-  broken: Map<Text, Int> = Map(),      // A write for one of these addresses gets this status.
+  broken: Map<Text, Int> = Map(),      // A write with this address or action gets this status.
   signups: Map<Text, Moment> = Map(),  // when each address last signed up
+  cue: Cue? = none,
+  pub readonly writes: List<Text> = [],  // each that was asked for, as in "mailer removals ann@x"
   pub readonly welcomed: List<Text> = [],
 }
 
@@ -119,17 +124,30 @@ pub World is Peers {
       ["POST", action] => {
         write = json.try_decode<Write>(request.body) else return FakeResponse { status: 400 }
         expect write.by == "consent-sync"
-        if @broken.get(write.address) is some(status) { return FakeResponse { status } }
-        match action {
-          "removals" => @services[request.peer].remove(write, request.at)
-          "subscriptions" =>
-            @services[request.peer].subscribe(write, request.at, @signups.get(write.address))
-          "welcomes" if request.peer == "mailer" => @welcome(write)
-          else => FakeResponse { status: 404 }
+        response = @perform(action, write, request)
+        @writes.push("{request.peer} {action} {write.address}")
+        if @cue is some(cue) and cue.write_count == @writes.size {
+          _ = @record(cue.side, cue.entry, request.at)
         }
+
+        response
       }
       else => FakeResponse { status: 404 }
     }
+  }
+}
+
+fn World.perform(edit self, action: Str, write: Write, request: PeerRequest) -> FakeResponse {
+  if (@broken.get(write.address) else @broken.get(action)) is some(status) {
+    return FakeResponse { status }
+  }
+
+  match action {
+    "removals" => @services[request.peer].remove(write, request.at)
+    "subscriptions" =>
+      @services[request.peer].subscribe(write, request.at, @signups.get(write.address))
+    "welcomes" if request.peer == "mailer" => @welcome(write)
+    else => FakeResponse { status: 404 }
   }
 }
 
@@ -164,3 +182,12 @@ pub fn World.forget_events(edit self, side: Str) { @services[side].events.clear(
 pub fn World.hide_last_event(edit self, side: Str) { _ = @services[side].events.pop() }
 
 pub fn World.break_address(edit self, address: Str, status: Int) { @broken[address] = status }
+
+pub fn World.break_action(edit self, action: Str, status: Int) { @broken[action] = status }
+
+// Records the event just after `count` more writes. Returns how many there will have been in all.
+pub fn World.record_after_writes(edit self, count: Int, side: Str, entry: Entry) -> Int {
+  write_count = @writes.size + count
+  @cue = Cue { write_count, side, entry }
+  write_count
+}

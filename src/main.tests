@@ -187,6 +187,37 @@ test "a removal that fails doesn't hold up the others" {
   })
 }
 
+test "a removal that fails doesn't hold up that of another spelling" {
+  with_services(() => {
+    import_by_hand("ann@x ")
+    import_by_hand("ann@x")
+    Peers.break_address("ann@x ", 422)
+    expect run_command("sync").stdout == "mailer: remove ann@x\n"
+  })
+}
+
+test "someone who leaves after their welcome was refused is still removed" {
+  with_services(() => {
+    join("ann@x")
+    Peers.break_action("welcomes", 422)
+    _ = Peers.record_after_writes(2, "landing", Entry { address: "ann@x", kind: "unsubscribed" })
+    _ = run_command("sync")
+    expect Peers.list("mailer") == ""
+  })
+}
+
+test "someone who leaves during the fifth round of additions is still removed" {
+  with_services(() => {
+    join("ann@x")
+    _ = synced()
+    join("bob@x")
+    Peers.break_action("subscriptions", 409)
+    _ = Peers.record_after_writes(5, "landing", Entry { address: "ann@x", kind: "unsubscribed" })
+    _ = run_command("sync")
+    expect Peers.list("mailer") == ""
+  })
+}
+
 test "an unsubscribe counts after the service has forgotten it" {
   with_services(() => {
     join("ann@x")
