@@ -606,6 +606,25 @@ test "of two syncs at once, one does the work" {
   })
 }
 
+test "whichever grants fail, and after whichever write someone says no, the run acts on it" {
+  set_time_limit(120s)
+  (action, status) = (each("subscriptions", "welcomes"), each(409, 422, 500))
+  (count, side) = (each(1..=10), each("landing", "mailer"))
+  (kind, left) = each(("unsubscribed", "ann@x"), ("topic_off", "ann@x:news"))
+  with_services(() => {
+    _ = synced()
+    join("ann@x", ["news", "offers"])
+    import_by_hand("ann@x")
+    join("bob@x")
+    Peers.break_action(action, status)
+    cue = Peers.record_after_writes(count, side, Entry { address: "ann@x", kind, topic: "news" })
+    _ = run_command("sync")
+    if Peers.writes.size < cue { return }
+
+    expect not Peers.list("landing").contains(left) and not Peers.list("mailer").contains(left)
+  })
+}
+
 test "removals go on at one service after the other has gone down" {
   with_services(() => {
     for address in ["ann@x", "bob@x"] {
