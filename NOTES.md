@@ -47,7 +47,8 @@
 - Someone who's off a list by an event that the service doesn't show is taken off the other list
   too. While any of a person's contacts has such an event as its last, nothing is added for them.
 - Each round writes all its removals before any addition. A removal that fails holds up that
-  person's additions and nobody else's. If a service can't be read at the start, nothing is written.
+  person's additions and nobody else's. No failed write holds up another removal, and a run's last
+  round only removes. If a service can't be read at the start, nothing is written.
 - A service refuses an addition if its own contact has just changed. An unsubscribe on the *other*
   service is looked for every 20 people, so one that comes in those few seconds can be followed by
   an addition or a welcome. The next round removes the person again.

@@ -15,7 +15,7 @@ import ./survey
 import ./welcomes { Marks }
 
 // A person needs three at most. The others are for what people do during the run.
-const max_rounds = 5
+const max_rounds = 6
 
 // How many people are served between one look for new events and the next.
 const batch_size = 20
@@ -24,8 +24,10 @@ type Run {
   services: read Services,
   memory: Memory,
   marks: Marks,
-  failed: Set<(Side, Address)> = Set(),  // These writes are left for the next run.
-  overtaken: Set<Address> = Set(),       // These have had events since the round was planned.
+  // These writes are left for the next run. A grant is an addition or a welcome.
+  failed_removals: Set<Removal> = Set(),
+  failed_grants: Set<(Side, Address)> = Set(),
+  overtaken: Set<Address> = Set(),  // These have had events since the round was planned.
   // A welcome in doubt is never repeated, so after one, the run doesn't risk anybody else's.
   has_doubtful_welcome: Bool = false,
 }
@@ -69,11 +71,13 @@ pub fn run(services: Services, folder: Path) -> Bool {
 
   var state = Run { services, memory: memory.load(folder), marks: welcomes.load(folder) }
   var jobs = state.find_jobs()
-  for _ in 0..max_rounds {
+  for round in 1..=max_rounds {
     if not jobs.any(job => state.can_try(job.step)) { break }
 
     state.remove_all(jobs)
-    state.grant_all(jobs)
+
+    // The last round only removes, as someone may have left while the one before it was adding.
+    if round < max_rounds { state.grant_all(jobs) }
     jobs = state.find_jobs()
   }
 
@@ -125,10 +129,11 @@ fn Run.find_jobs(edit self) -> List<Job> {
 
 fn Run.can_try(self, step: Step) -> Bool {
   match step {
-    :remove(removals) =>
-      removals.any(removal => not @failed.has((removal.contact.side, removal.contact.address)))
-    :add(additions) => additions.any(addition => not @failed.has((addition.side, addition.address)))
-    :welcome(contact) => not @has_doubtful_welcome and not @failed.has((:mailer, contact.address))
+    :remove(removals) => removals.any(removal => not @failed_removals.has(removal))
+    :add(additions) =>
+      additions.any(addition => not @failed_grants.has((addition.side, addition.address)))
+    :welcome(contact) =>
+      not @has_doubtful_welcome and not @failed_grants.has((:mailer, contact.address))
     :wait | :settled => false
   }
 }
@@ -144,7 +149,7 @@ fn Run.remove_all(edit self, jobs: [Job]) {
     :remove(removals) = job.step else continue
     for removal in removals {
       side = removal.contact.side
-      if outages.has(side) or @failed.has((side, removal.contact.address)) { continue }
+      if outages.has(side) or @failed_removals.has(removal) { continue }
       @remove(removal) catch outage { outages[side] = outage }
     }
   }
@@ -157,7 +162,7 @@ fn Run.remove(edit self, removal: Removal) {
   side = removal.contact.side
   @services.remove(removal) catch trouble {
     warn("{trouble}")
-    @failed.add((side, removal.contact.address))
+    @failed_removals.add(removal)
     _ = @services.events_after(side, @memory.history.last_seq(side))
     return
   }
@@ -200,11 +205,11 @@ fn Run.note_new_events(edit self) {
 fn Run.add(edit self, addition: Addition) {
   claim before Services.add(_, asked) { asked == addition }
 
-  if @failed.has((addition.side, addition.address)) { return }
+  if @failed_grants.has((addition.side, addition.address)) { return }
 
   is_added = @services.add(addition) catch trouble {
     warn("{trouble}")
-    @failed.add((addition.side, addition.address))
+    @failed_grants.add((addition.side, addition.address))
     return
   }
 
@@ -219,7 +224,7 @@ fn Run.welcome(edit self, contact: Contact) {
     :changed => {}
     :refused(trouble) => {
       warn("{trouble}")
-      @failed.add((:mailer, contact.address))
+      @failed_grants.add((:mailer, contact.address))
     }
     :in_doubt(trouble) => {
       warn("{trouble}. It may have been sent, so it won't be tried again")
