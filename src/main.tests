@@ -416,6 +416,16 @@ test "a long run notices an unsubscribe on the other service" {
   })
 }
 
+test "someone who unsubscribes while another is being welcomed isn't welcomed next" {
+  with_services(() => {
+    join("ann@x")
+    join("bob@x")
+    _ = Peers.record_after_writes(3, "landing", Entry { address: "bob@x", kind: "unsubscribed" })
+    _ = synced()
+    expect Peers.welcomed == ["ann@x"]
+  })
+}
+
 // With a slow mailer, this is after the landing page's history is read, and before any write.
 const just_after_planning = 1500ms
 
