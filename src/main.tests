@@ -426,6 +426,25 @@ test "someone who unsubscribes while another is being welcomed isn't welcomed ne
   })
 }
 
+test "after whichever write someone says no, the run's later writes give them nothing" {
+  (count, side) = (each(1..=6), each("landing", "mailer"))
+  (address, kind, by) = each(
+    ("bobby@y", "unsubscribed", "person"),
+    ("bob@x", "unsubscribed", "staff"),
+    ("bob@x", "topic_off", "person"),
+    ("bobby@y", "bounced", "consent-sync"),
+  )
+  with_services(() => {
+    _ = synced()
+    join("ann@x")
+    join("bob@x")
+    move("mailer", "bob@x", "bobby@y")
+    cue = Peers.record_after_writes(count, side, Entry { address, kind, by, topic: "news" })
+    _ = synced()
+    expect Peers.writes[cue..].all(write => write.contains("removals") or not write.contains("bob"))
+  })
+}
+
 // With a slow mailer, this is after the landing page's history is read, and before any write.
 const just_after_planning = 1500ms
 
