@@ -50,8 +50,10 @@
   person's additions and nobody else's. No failed write holds up another removal, and a run's last
   round only removes. If a service can't be read at the start, nothing is written.
 - A service refuses an addition if its own contact has just changed. An unsubscribe on the *other*
-  service is looked for every 20 people, so one that comes in those few seconds can be followed by
-  an addition or a welcome. The next round removes the person again.
+  service is looked for just before each addition and welcome, which costs a request to each
+  service. One that comes between that look and the write can still be followed by it. That's
+  usually a moment, but can be a minute or two if a service is slow or asks for a wait. The next
+  round removes the person again.
 - Nobody whom the mailer had before the first run is welcomed, nor anyone it has welcomed itself.
 - A welcome that may have been sent is never tried again, so a crash or a lost reply can cost one.
   After a lost reply, the run's other welcomes wait for the next run.

@@ -68,6 +68,9 @@ pub data Event { stamp: Stamp, actor: Actor, address: Address, kind: Kind }
 
 pub fn Event.is_before(self, later: Event) -> Bool { @stamp.is_before(later.stamp) }
 
+// A bounce in the command's name isn't its own doing, since it may be the welcome that bounced.
+pub fn Event.is_own_write(self) -> Bool { @actor is :sync and @kind is not :bounced }
+
 // Returns the address that the event moves someone to, if it's a change of address.
 pub fn Event.new_address(self) -> Address? {
   if @kind is :address_changed(to) { to } else { none }

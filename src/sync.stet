@@ -17,9 +17,6 @@ import ./welcomes { Marks }
 // A person needs three at most. The others are for what people do during the run.
 const max_rounds = 6
 
-// How many people are served between one look for new events and the next.
-const batch_size = 20
-
 type Run {
   services: read Services,
   memory: Memory,
@@ -170,8 +167,6 @@ fn Run.remove(edit self, removal: Removal) {
   Console.print(explain.removal(removal))
 }
 
-// A service refuses a write if its own contact has changed, but knows nothing of an unsubscribe on
-// the other. So a long round keeps looking for new events, and skips the people who have any.
 fn Run.grant_all(edit self, jobs: [Job]) {
   claim before Services.add(_, addition) {
     any job in jobs { job.adds(addition) }
@@ -181,31 +176,38 @@ fn Run.grant_all(edit self, jobs: [Job]) {
     any job in jobs { job.step == :welcome(contact) }
   }
 
-  due = jobs.filter(job => job.step is :add(_) | :welcome(_) and @can_try(job.step))
-  for served, job in due {
-    if served % batch_size == 0 { @note_new_events() }
-    if job.person.addresses.any(address => @overtaken.has(address)) { continue }
+  for job in jobs {
     match job.step {
-      :add(additions) => for addition in additions { @add(addition) }
-      :welcome(contact) => @welcome(contact)
+      :add(additions) => for addition in additions { @add(job.person, addition) }
+      :welcome(contact) => @welcome(job.person, contact)
       :remove(_) | :wait | :settled => {}
     }
   }
 }
 
-fn Run.note_new_events(edit self) {
+// A service refuses a write if its own contact has changed, but knows nothing of an unsubscribe on
+// the other. So each grant follows a look for new events, and is skipped if the person has any.
+fn Run.is_overtaken(edit self, person: Person) -> Bool {
+  claim if succeeds { survey.catch_up returned _ }
+
   known = @memory.history.events.size
   survey.catch_up(@services, edit @memory.history)
   for event in @memory.history.events[known..] {
+    if event.is_own_write() { continue }
+
     @overtaken.add(event.address)
     if event.new_address() is some(to) { @overtaken.add(to) }
   }
+
+  person.addresses.any(address => @overtaken.has(address))
 }
 
-fn Run.add(edit self, addition: Addition) {
-  claim before Services.add(_, asked) { asked == addition }
+fn Run.add(edit self, person: Person, addition: Addition) {
+  claim before Services.add(_, asked) {
+    asked == addition and Run.is_overtaken(_, person) returned false and Services.add never called
+  }
 
-  if @failed_grants.has((addition.side, addition.address)) { return }
+  if @failed_grants.has((addition.side, addition.address)) or @is_overtaken(person) { return }
 
   is_added = @services.add(addition) catch trouble {
     warn("{trouble}")
@@ -216,8 +218,10 @@ fn Run.add(edit self, addition: Addition) {
   if is_added { Console.print(explain.addition(addition)) }
 }
 
-fn Run.welcome(edit self, contact: Contact) {
-  if @has_doubtful_welcome { return }
+fn Run.welcome(edit self, person: Person, contact: Contact) {
+  claim before Services.welcome(_, _) { Run.is_overtaken(_, person) returned false }
+
+  if not @can_try(:welcome(contact)) or @is_overtaken(person) { return }
 
   match welcomes.send(@services, edit @marks, contact) {
     :sent => Console.print(explain.welcome(contact.spelling))
