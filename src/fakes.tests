@@ -108,6 +108,7 @@ pub shared type World {
   broken: Map<Text, Int> = Map(),      // A write with this address or action gets this status.
   signups: Map<Text, Moment> = Map(),  // when each address last signed up
   cue: Cue? = none,
+  outage_at: Int? = none,  // Both services are down once they've been asked for this many writes.
   pub readonly writes: List<Text> = [],  // each that was asked for, as in "mailer removals ann@x"
   pub readonly welcomed: List<Text> = [],
 }
@@ -119,6 +120,8 @@ pub fn World.new() -> World {
 pub World is Peers {
   fn respond(edit self, request: PeerRequest) -> FakeResponse {
     expect request.header("authorization") == "Bearer {request.peer}-token"
+    if @outage_at == @writes.size { return FakeResponse { status: 500 } }
+
     match request.route {
       ["GET", "events" | "contacts"] => @services[request.peer].read(request)
       ["POST", action] => {
@@ -191,3 +194,7 @@ pub fn World.record_after_writes(edit self, count: Int, side: Str, entry: Entry)
   @cue = Cue { write_count, side, entry }
   write_count
 }
+
+pub fn World.go_down_after_writes(edit self, count: Int) { @outage_at = @writes.size + count }
+
+pub fn World.come_back(edit self) { @outage_at = none }

@@ -247,6 +247,29 @@ test "a later run saves its new events too" {
   })
 }
 
+// The event comes after a run's first write, and the run fails after its second.
+fn sync_cut_short_after(side: Str, entry: Entry) {
+  join("bob@x")
+  join("cy@x")
+  _ = Peers.record_after_writes(1, side, entry)
+  Peers.go_down_after_writes(2)
+  expect run_command("sync").exit_code == 3
+  Peers.come_back()
+  wait(10m)
+}
+
+test "an unsubscribe that's read during a run counts, though the run fails and it's forgotten" {
+  with_services(() => {
+    join("ann@x")
+    _ = synced()
+    sync_cut_short_after("mailer", Entry { address: "ann@x", kind: "unsubscribed" })
+    Peers.forget_events("mailer")
+    import_by_hand("ann@x")
+    _ = run_command("sync")
+    expect not Peers.list("mailer").contains("ann@x")
+  })
+}
+
 test "a damaged history stops the run, and is left as it is" {
   with_services(() => {
     import_by_hand("ann@x")
