@@ -182,6 +182,10 @@ pub fn World.list(self, side: Str) -> Text {
 
 pub fn World.forget_events(edit self, side: Str) { @services[side].events.clear() }
 
+pub fn World.forget_events_of(edit self, side: Str, address: Str) {
+  @services[side].events.retain(entry => entry.address != address)
+}
+
 pub fn World.hide_last_event(edit self, side: Str) { _ = @services[side].events.pop() }
 
 pub fn World.break_address(edit self, address: Str, status: Int) { @broken[address] = status }

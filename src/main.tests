@@ -270,6 +270,30 @@ test "an unsubscribe that's read during a run counts, though the run fails and i
   })
 }
 
+test "whatever is read between two writes is remembered, though the run fails" {
+  side = each("landing", "mailer")
+  (kind, by) = each(
+    ("unsubscribed", "person"),
+    ("unsubscribed", "staff"),
+    ("topic_off", "person"),
+    ("address_changed", "person"),
+    ("bounced", "consent-sync"),
+    ("complained", "mailer"),
+  )
+  with_services(() => {
+    join("ann@x")
+    _ = synced()
+    entry = Entry { address: "ann@x", kind, by, topic: "news", new_address: "anna@y" }
+    sync_cut_short_after(side, entry)
+    verdict = run_command("why ann@x").stdout.lines()[0]
+    expect verdict.starts_with("Don't mail")
+
+    Peers.forget_events_of(side, "ann@x")
+    happen(side, Entry { address: "di@x", kind: "bounced" })
+    expect run_command("why ann@x").stdout.lines()[0] == verdict
+  })
+}
+
 test "a damaged history stops the run, and is left as it is" {
   with_services(() => {
     import_by_hand("ann@x")
