@@ -13,8 +13,9 @@ The service's history, oldest first, a page at a time. The first call has `after
 `person` only for what the address's owner did. For the command's writes it has to be the `by` that
 the command sent, `consent-sync`. Anything else means staff or the service itself.
 
-The history has to be whole at the first run. After that, a service may forget events that a sync
-has read, but may not renumber them.
+The history has to be whole at the first run. After that, a service may forget an event once a sync
+that began after it has exited with 0 or 1. Having sent it isn't enough: `why` and a dry run save
+nothing, and a sync can die before it saves. It may not renumber events, or lower `last_seq`.
 
 | `type` | Other fields | Meaning |
 |-|-|-|

@@ -192,12 +192,19 @@ fn Run.is_overtaken(edit self, person: Person) -> Bool {
 
   known = @memory.history.events.size
   survey.catch_up(@services, edit @memory.history)
+  var has_news = false
   for event in @memory.history.events[known..] {
     if event.is_own_write() { continue }
 
     @overtaken.add(event.address)
     if event.new_address() is some(to) { @overtaken.add(to) }
+
+    // Anyone can send the form, which changes nothing until it's confirmed, so that can wait.
+    if event.kind is not :signed_up(_) { has_news = true }
   }
+
+  // The run may not reach its next round, but saving is too slow to do at every look.
+  if has_news { @memory.save() }
 
   person.addresses.any(address => @overtaken.has(address))
 }
