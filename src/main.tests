@@ -167,6 +167,21 @@ test "an unsubscribe, a bounce and a dropped topic each reach the other service"
   })
 }
 
+test "an event that repeats a name doesn't hold up the removals" {
+  with_services(() => {
+    import_by_hand("ann@x")
+    event = `{"seq":1,"address":"bob@x","type":"bounced","headers":{"received":1,"received":2}}`
+    body = `{"last_seq":1,"events":[` + event + "]}"
+    set_peer_behavior("landing", Behavior { path: "/events?after=0", body })
+    set_peer_behavior("landing", Behavior {
+      path: "/events?after=1",
+      body: `{"last_seq":1,"events":[]}`,
+    })
+
+    expect synced() == "mailer: remove ann@x\n"
+  })
+}
+
 test "a removal uses the service's own spelling" {
   with_services(() => {
     join("ann@x")
