@@ -48,6 +48,29 @@ test "a time that's missing or still to come isn't trusted" {
   expect not undated.is_trusted and undated.at == noon()
 }
 
+type Name = at | by | topic | topics | note
+
+table Value | text: Str {
+  person    | `"person"`
+  huge      | "1e999"
+  half_pair | `"\ud83d"`
+  nothing   | "null"
+  repeats   | `[{"a":1,"a":2}]`
+}
+
+test "whatever else it holds, an event with a heading is read, and a no stays one" (
+  others: List<(Name, Value)>,
+) {
+  fields = others.map(((name, value)) => ",\"{name.name}\":{value.text}").join("")
+  expect kind(`"type":"unsubscribed"` + fields) is :unsubscribed | :unreadable
+}
+
+test "fields that the command doesn't read change nothing" (notes: List<Value>) {
+  fields = `"at":"2027-01-07T11:00:00Z","by":"person","type":"topic_on","topic":"news"`
+  others = notes.map(value => ",\"note\":{value.text}").join("")
+  expect read_at_noon(fields + others) == read_at_noon(fields)
+}
+
 test "readings are numbered, and a bad or empty one changes nothing" {
   good = raw(`{"seq":4,"address":"a"}`)
   var history = History.new()
