@@ -13,6 +13,23 @@ pub data Reading is Json { at: Moment, landing: List<RawJson>, mailer: List<RawJ
 // The part of an event without which it can't be placed at all.
 pub data Heading is Json { seq: Int, address: Text }
 
+// The rest of an event. Each field is read by itself, so that an odd one doesn't spoil the others.
+data Details {
+  at: RawJson? = none,
+  by: RawJson? = none,
+  kind: RawJson? = none,
+  topics: RawJson? = none,
+  signup_seq: RawJson? = none,
+  topic: RawJson? = none,
+  new_address: RawJson? = none,
+}
+
+Details is Json { kind as "type" }
+
+fn value<T: Json + Owned>(field: RawJson?) -> T? {
+  (try field).decode<T>() catch _ { none }
+}
+
 pub type History {
   pub readonly readings: List<Reading> = [],
   pub readonly events: List<Event> = [],
@@ -38,15 +55,16 @@ pub fn History.add(edit self, take reading: Reading) {
 // One odd event mustn't hold up everyone else's removals, so only its heading has to be right.
 fn read_event(raw: RawJson, side: Side, reading: Int, read_at: Moment) -> Event {
   Heading { seq, address } = raw.decode<Heading>()
-  document = json.parse(raw.text())
-  fields = document.root()
-  claimed = time.parse(fields.at("at").as_text() else "")
+
+  // If one of these is given twice, there's no telling what the event means.
+  details = raw.decode<Details>() catch _ { Details {} }
+  claimed = time.parse(value<Text>(details.at) else "")
   is_trusted = claimed is some(at) and at <= read_at + max_clock_skew
   Event {
     stamp: Stamp { side, seq, at: claimed else read_at, is_trusted, reading },
-    actor: actor_named(fields.at("by").as_text() else ""),
+    actor: actor_named(value<Text>(details.by) else ""),
     address: Address.read(address),
-    kind: read_kind(fields) else :unreadable,
+    kind: read_kind(details) else :unreadable,
   }
 }
 
@@ -58,14 +76,14 @@ fn actor_named(name: Str) -> Actor {
   if name == "person" { :person } else if name == own_name { :sync } else { :other }
 }
 
-fn read_kind(fields: json.Node) -> Kind? {
-  match try fields.at("type").as_text() {
-    "signed_up" => :signed_up(fields.at("topics").decode<List<Text>>() catch _ { return none })
-    "confirmed" => :confirmed(try fields.at("signup_seq").as_int())
-    "topic_on" => :topic_on(try fields.at("topic").as_text())
-    "topic_off" => :topic_off(try fields.at("topic").as_text())
+fn read_kind(details: Details) -> Kind? {
+  match try value<Text>(details.kind) {
+    "signed_up" => :signed_up(try value<List<Text>>(details.topics))
+    "confirmed" => :confirmed(try value<Int>(details.signup_seq))
+    "topic_on" => :topic_on(try value<Text>(details.topic))
+    "topic_off" => :topic_off(try value<Text>(details.topic))
     "address_changed" => {
-      to = Address.read(try fields.at("new_address").as_text())
+      to = Address.read(try value<Text>(details.new_address))
 
       // Otherwise everyone whose address a service blanks would become one person.
       if to == "" { none } else { :address_changed(to) }
