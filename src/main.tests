@@ -182,6 +182,18 @@ test "an event that repeats a name doesn't hold up the removals" {
   })
 }
 
+test "two people whose old addresses were blanked aren't taken for one" {
+  with_services(() => {
+    join("ann@x")
+    join("bob@x")
+    _ = synced()
+    move("mailer", "", "ann@x")
+    move("mailer", "", "bob@x")
+    _ = run_command("sync")
+    expect Peers.list("landing") == "ann@x:news bob@x:news"
+  })
+}
+
 test "a removal uses the service's own spelling" {
   with_services(() => {
     join("ann@x")
