@@ -54,6 +54,11 @@ pub fn History.add(edit self, take reading: Reading) {
 
 // One odd event mustn't hold up everyone else's removals, so only its heading has to be right.
 fn read_event(raw: RawJson, side: Side, reading: Int, read_at: Moment) -> Event {
+  // A blank address is nobody's, so it gives no consent and links no two people.
+  claim if succeeds and result.kind is not :unreadable {
+    result.address != "" and if result.kind is :address_changed(to) { to != "" }
+  }
+
   Heading { seq, address } = raw.decode<Heading>()
 
   // If one of these is given twice, there's no telling what the event means.
