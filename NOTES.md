@@ -57,5 +57,6 @@
 - Nobody whom the mailer had before the first run is welcomed, nor anyone it has welcomed itself.
 - A welcome that may have been sent is never tried again, so a crash or a lost reply can cost one.
   After a lost reply, the run's other welcomes wait for the next run.
-- Addresses are compared without ASCII case or surrounding spaces. Dots and plus tags count.
+- Addresses are compared without ASCII case or surrounding spaces. Dots and plus tags count. A
+  blank one is nobody's, and a change from it counts as a change by staff to the new address.
 - The saved history is never pruned, and no command erases a person from it.

@@ -65,12 +65,18 @@ fn read_event(raw: RawJson, side: Side, reading: Int, read_at: Moment) -> Event 
   details = raw.decode<Details>() catch _ { Details {} }
   claimed = time.parse(value<Text>(details.at) else "")
   is_trusted = claimed is some(at) and at <= read_at + max_clock_skew
-  Event {
+  event = Event {
     stamp: Stamp { side, seq, at: claimed else read_at, is_trusted, reading },
     actor: actor_named(value<Text>(details.by) else ""),
     address: Address.read(address),
     kind: read_kind(details) else :unreadable,
   }
+
+  if event.address != "" { return event }
+
+  // A change still shows that somebody came to the new address, though not who.
+  to = event.new_address() else return Event { ..event, kind: :unreadable }
+  Event { ..event, address: to, actor: :other }
 }
 
 fn actor_named(name: Str) -> Actor {
@@ -89,8 +95,6 @@ fn read_kind(details: Details) -> Kind? {
     "topic_off" => :topic_off(try value<Text>(details.topic))
     "address_changed" => {
       to = Address.read(try value<Text>(details.new_address))
-
-      // Otherwise everyone whose address a service blanks would become one person.
       if to == "" { none } else { :address_changed(to) }
     }
     "bounced" => :bounced

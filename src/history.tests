@@ -34,6 +34,12 @@ test "an unknown or incomplete event is kept as unreadable" {
   expect kind(fields) == :unreadable
 }
 
+test "a change from a blank address is only a change to the new one, and is nobody's consent" {
+  text = `{"seq":7,"address":" ","by":"person","type":"address_changed","new_address":"b@x"}`
+  event = read_event(raw(text), :mailer, 0, noon())
+  expect event.address == "b@x" and event.new_address() == event.address and event.actor == :other
+}
+
 test "an event is only the person's if it says so" {
   expect read_at_noon(`"by":"person"`).actor == :person
   expect read_at_noon(`"by":"consent-sync"`).actor == :sync
