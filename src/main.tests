@@ -456,6 +456,15 @@ test "a signup that was dated ahead doesn't override an unsubscribe once its tim
   })
 }
 
+test "an unsubscribe that's dated 1970 isn't taken to be older than the signup" {
+  with_services(() => {
+    join("ann@x")
+    import_by_hand("ann@x")
+    _ = Peers.record("mailer", Entry { address: "ann@x", kind: "unsubscribed" }, Moment.epoch())
+    expect synced() == "landing: remove ann@x\n"
+  })
+}
+
 // Runs a sync against a slow mailer, and records this event after a delay.
 fn sync_during(side: Str, entry: Entry, delay: Duration) -> CommandResult {
   set_peer("mailer", :slow(1s))
