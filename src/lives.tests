@@ -23,6 +23,8 @@ type Act =
 
 data Deed { side: Side, name: Name, actor: Actor, act: Act }
 
+fn Deed.involves(self, name: Name) -> Bool { @name == name or @act == :move(name) }
+
 // ## The replay, written from NOTES.md
 
 data Wishes {
@@ -114,6 +116,7 @@ data Conditions {
   gaps: List<Duration>,            // from one deed to the next
   offsets: List<Duration> = [0s],  // how far ahead a clock may be, whenever it's read
   flaw_rate: F64 = 0.0,            // how often an event is undated, postdated or slow to be shown
+  backdate_rate: F64 = 0.0,        // how often one is dated before the address's first
 }
 
 fn fields(act: Act) -> Text {
@@ -142,13 +145,20 @@ fn report(deed: Deed, seq: Int, at: Text) -> RawJson {
 
 // Returns the events as the command has them, after looking now and then, and at the end.
 fn as_read(edit rng: Rng, life: [Deed], conditions: Conditions) -> List<Event> {
-  Conditions { gaps, offsets, flaw_rate } = conditions
+  Conditions { gaps, offsets, flaw_rate, backdate_rate } = conditions
   var history = History.new(), now = Moment.epoch()
   var landing = List<RawJson>(), mailer = List<RawJson>()
   for at, deed in life {
     now += pick(edit rng, gaps)
     time = now + pick(edit rng, offsets)
-    date = if rng.chance(flaw_rate) { pick(edit rng, ["", "{time + 2h}"]) } else { "{time}" }
+    var date = if rng.chance(flaw_rate) { pick(edit rng, ["", "{time + 2h}"]) } else { "{time}" }
+
+    // Nothing could show that the first date which a service gives for an address is too early.
+    is_known = life[..at].any(other => other.side == deed.side and other.involves(deed.name))
+    if backdate_rate > 0.0 and is_known and rng.chance(backdate_rate) {
+      date = "{Moment.epoch() - pick(edit rng, [6m, 24h])}"
+    }
+
     edit unread = if deed.side == :landing { landing } else { mailer }
     unread.push(report(deed, at + 1, date))
 
@@ -198,6 +208,15 @@ test "however close the deeds and poor the clocks, nothing is mailed that the tr
     flaw_rate: each(0.0, 0.15),
   }
 
+  for_each_life(Side.all, conditions, (life, _, actual) => {
+    allowed = truly_allowed(life)
+    expect (life, actual.filter(mail => not allowed.has(mail))) == (life, [])
+  })
+}
+
+test "a date that the service's own history contradicts allows nothing that's truly forbidden" {
+  set_time_limit(120s)
+  conditions = Conditions { gaps: [1m, 6m, 1h], offsets: poor_clocks, backdate_rate: 0.3 }
   for_each_life(Side.all, conditions, (life, _, actual) => {
     allowed = truly_allowed(life)
     expect (life, actual.filter(mail => not allowed.has(mail))) == (life, [])
