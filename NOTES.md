@@ -27,7 +27,8 @@
   earlier. Across services, it has to be over five minutes later, and not have been read by an
   earlier look at the histories. An event with no time, or dated over five minutes ahead when it's
   first read, is never certainly later than anything. As a no, it counts from when it was read if it
-  has no time, and otherwise holds until its date.
+  has no time, and otherwise holds until its date. A time counts as missing if it's over five
+  minutes before that of an event with a lower number, at the same address and service.
 - A signup is fresh if the form itself was sent after the unsubscribe, and its confirmation is
   certainly later than the form. Following an old link isn't enough. A link doesn't expire
   otherwise.

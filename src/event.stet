@@ -31,7 +31,7 @@ pub data Stamp {
   side: Side,
   seq: Int,          // its number in that service's history
   at: Moment,        // by that service's clock
-  is_trusted: Bool,  // false if the service gave no time, or one that was still to come
+  is_trusted: Bool,  // false if the service gave no time, or one that can't be right
   reading: Int,      // which of this command's readings of the two histories first had it
 }
 
@@ -74,4 +74,8 @@ pub fn Event.is_own_write(self) -> Bool { @actor is :sync and @kind is not :boun
 // Returns the address that the event moves someone to, if it's a change of address.
 pub fn Event.new_address(self) -> Address? {
   if @kind is :address_changed(to) { to } else { none }
+}
+
+pub fn Event.addresses(self) -> List<Address> {
+  if @kind is :address_changed(to) { [@address, to] } else { [@address] }
 }

@@ -34,6 +34,7 @@ pub type History {
   pub readonly readings: List<Reading> = [],
   pub readonly events: List<Event> = [],
   last_seqs: Map<Side, Int> = Map(),
+  last_dates: Map<(Side, Address), Moment> = Map(),  // the latest that each gave for an address
 }
 
 pub fn History.new() -> History { History {} }
@@ -43,13 +44,38 @@ pub fn History.last_seq(self, side: Side) -> Int { @last_seqs.get(side) else 0 }
 // Fails, and changes nothing, if an event has no number or no address.
 pub fn History.add(edit self, take reading: Reading) {
   index = @readings.size
-  events = reading.landing.map(raw => read_event(raw, :landing, index, reading.at))
+  var events = reading.landing.map(raw => read_event(raw, :landing, index, reading.at))
     + reading.mailer.map(raw => read_event(raw, :mailer, index, reading.at))
   if events.is_empty() { return }
 
-  for event in events { @last_seqs[event.stamp.side] = event.stamp.seq }
+  for edit event in events {
+    @last_seqs[event.stamp.side] = event.stamp.seq
+
+    // A no that's dated too early would seem to come before a yes on the other service.
+    if @is_backdated(event) {
+      event.stamp = Stamp { ..event.stamp, at: reading.at, is_trusted: false }
+    }
+
+    if event.stamp.is_trusted { @note_date(event) }
+  }
+
   @events.append(events)
   @readings.push(reading)
+}
+
+fn History.is_backdated(self, event: Event) -> Bool {
+  Stamp { side, at, .. } = event.stamp
+  event.addresses().any(address => {
+    @last_dates.get((side, address)) is some(last) and at + max_clock_skew < last
+  })
+}
+
+fn History.note_date(edit self, event: Event) {
+  Stamp { side, at, .. } = event.stamp
+  for address in event.addresses() {
+    edit last = @last_dates.get_or_insert((side, address), at)
+    last = max(last, at)
+  }
 }
 
 // One odd event mustn't hold up everyone else's removals, so only its heading has to be right.

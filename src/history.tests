@@ -54,6 +54,17 @@ test "a time that's missing or still to come isn't trusted" {
   expect not undated.is_trusted and undated.at == noon()
 }
 
+test "a time counts as missing if it's over five minutes before an earlier event's at that address" {
+  (address, at, is_trusted) =
+    each(("a", "10:55:00", true), ("a", "10:54:59", false), ("b", "09:00:00", true))
+  first = raw(`{"seq":1,"address":"a","at":"2027-01-07T11:00:00Z"}`)
+  second = raw("\{\"seq\":2,\"address\":\"{address}\",\"at\":\"2027-01-07T{at}Z\"}")
+  var history = History.new()
+  history.add(Reading { at: noon(), landing: [], mailer: [first, second] })
+  stamp = history.events[1].stamp
+  expect stamp.is_trusted == is_trusted and (stamp.at == noon()) != is_trusted
+}
+
 type Name = at | by | topic | topics | note
 
 table Value | text: Str {

@@ -196,8 +196,7 @@ fn Run.is_overtaken(edit self, person: Person) -> Bool {
   for event in @memory.history.events[known..] {
     if event.is_own_write() { continue }
 
-    @overtaken.add(event.address)
-    if event.new_address() is some(to) { @overtaken.add(to) }
+    @overtaken.extend(event.addresses())
 
     // Anyone can send the form, which changes nothing until it's confirmed, so that can wait.
     if event.kind is not :signed_up(_) { has_news = true }
