@@ -442,6 +442,24 @@ test "someone who's off the mailer's list for a forgotten reason isn't put back"
   })
 }
 
+// Ann unsubscribes, and a sync finds her off that list, with the service's history past the event.
+fn leave_unseen(side: Str) {
+  join("ann@x")
+  _ = synced()
+  leave(side, "ann@x")
+  Peers.hide_last_event(side)
+  happen(side, Entry { address: "bob@x", kind: "bounced" })
+  _ = synced()
+}
+
+test "someone who's off a list by an event that isn't shown stays off when their contact changes" {
+  with_services(() => {
+    leave_unseen("mailer")
+    happen("mailer", Entry { address: "ann@x", kind: "topic_off", topic: "offers" })
+    expect synced() == ""
+  })
+}
+
 test "a signup that was dated ahead doesn't override an unsubscribe once its time has come" {
   with_services(() => {
     tomorrow = Clock.now() + 24h
