@@ -460,6 +460,23 @@ test "someone who's off a list by an event that isn't shown stays off when their
   })
 }
 
+test "after an unsubscribe that isn't shown, a fresh signup brings someone back, and nothing else" {
+  (left, side) = (each("landing", "mailer"), each("landing", "mailer"))
+  kind = each("topic_on", "topic_off", "confirmed", "signed_up", "address_changed", "welcomed")
+  by = each("person", "staff")
+  with_services(() => {
+    leave_unseen(left)
+    entry = Entry { address: "ann@x", kind, by, topic: "offers", topics: ["news"], signup_seq: 1 }
+    happen(side, Entry { ..entry, new_address: "anna@y" })
+    _ = synced()
+    expect Peers.list("landing") == "" and Peers.list("mailer") == ""
+
+    join("ann@x")
+    _ = synced()
+    expect Peers.list("landing") == "ann@x:news" and Peers.list("mailer") == "ann@x:news"
+  })
+}
+
 test "a signup that was dated ahead doesn't override an unsubscribe once its time has come" {
   with_services(() => {
     tomorrow = Clock.now() + 24h
