@@ -46,7 +46,9 @@
   just that topic.
 - Someone with no topics is taken off both lists, and is back when they turn one on.
 - Someone who's off a list by an event that the service doesn't show is taken off the other list
-  too. While any of a person's contacts has such an event as its last, nothing is added for them.
+  too. Once its history has passed that event over, it counts as an unsubscribe with no time. While
+  any other event that isn't shown is the last on one of a person's contacts, nothing is added for
+  them.
 - Each round writes all its removals before any addition. A removal that fails holds up that
   person's additions and nobody else's. No failed write holds up another removal, and a run's last
   round only removes. If a service can't be read at the start, nothing is written.

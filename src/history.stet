@@ -8,7 +8,17 @@ import ./event { Actor, Address, Event, Kind, Side, Stamp, max_clock_skew }
 pub const own_name = "consent-sync"
 
 // The events that were new when both services were read, exactly as they were sent.
-pub data Reading is Json { at: Moment, landing: List<RawJson>, mailer: List<RawJson> }
+pub data Reading {
+  at: Moment,
+  landing: List<RawJson>,
+  mailer: List<RawJson>,
+  unshown: List<Unshown> = [],
+}
+
+pub Reading is Json { omits_defaults = true }
+
+// An event that left an address off a list, and that the service's history has passed over.
+pub data Unshown is Json { side: Side, seq: Int, address: Text }
 
 // The part of an event without which it can't be placed at all.
 pub data Heading is Json { seq: Int, address: Text }
@@ -46,10 +56,11 @@ pub fn History.add(edit self, take reading: Reading) {
   index = @readings.size
   var events = reading.landing.map(raw => read_event(raw, :landing, index, reading.at))
     + reading.mailer.map(raw => read_event(raw, :mailer, index, reading.at))
+    + reading.unshown.map(unshown => stand_in(unshown, index, reading.at))
   if events.is_empty() { return }
 
   for edit event in events {
-    @last_seqs[event.stamp.side] = event.stamp.seq
+    @last_seqs[event.stamp.side] = max(@last_seq(event.stamp.side), event.stamp.seq)
 
     // A no that's dated too early would seem to come before a yes on the other service.
     if @is_backdated(event) {
@@ -75,6 +86,17 @@ fn History.note_date(edit self, event: Event) {
   for address in event.addresses() {
     edit last = @last_dates.get_or_insert((side, address), at)
     last = max(last, at)
+  }
+}
+
+// Like any event that can't be read, it may have been an unsubscribe.
+fn stand_in(unshown: Unshown, reading: Int, read_at: Moment) -> Event {
+  Unshown { side, seq, address } = unshown
+  Event {
+    stamp: Stamp { side, seq, at: read_at, is_trusted: false, reading },
+    actor: :other,
+    address: Address.read(address),
+    kind: :unreadable,
   }
 }
 

@@ -477,6 +477,20 @@ test "after an unsubscribe that isn't shown, a fresh signup brings someone back,
   })
 }
 
+test "someone who's off a list by an event that's only late is judged by it once it's shown" {
+  with_services(() => {
+    join("ann@x")
+    _ = synced()
+    move("mailer", "ann@x", "anna@y")
+    behind = `{"last_seq":2,"events":[]}`
+    set_peer_behavior("mailer", Behavior { path: "/events?after=2", body: behind })
+    expect synced() == "landing: remove ann@x\nmailer: remove anna@y\n"
+
+    set_peer_behavior("mailer", Behavior { path: "/events?after=2" })
+    expect synced() == "landing: add anna@y to news\nmailer: add anna@y to news\n"
+  })
+}
+
 test "a signup that was dated ahead doesn't override an unsubscribe once its time has come" {
   with_services(() => {
     tomorrow = Clock.now() + 24h

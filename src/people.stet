@@ -22,6 +22,11 @@ pub fn Person.explains(self, contact: Contact) -> Bool {
 
 pub fn Person.is_explained(self) -> Bool { @contacts.all(contact => @explains(contact)) }
 
+// The contact is off its list, and the service hasn't shown why.
+pub fn Person.is_mystery(self, contact: Contact) -> Bool {
+  not contact.is_subscribed and not @explains(contact)
+}
+
 // The history decides, unless a service has taken the person off its list and not said why.
 pub fn Person.standing(self) -> Standing {
   claim if result is :mail(_) { result == standing.of(@history) }
@@ -30,7 +35,7 @@ pub fn Person.standing(self) -> Standing {
   }
 
   merged = standing.of(@history)
-  has_mystery = @contacts.any(contact => not contact.is_subscribed and not @explains(contact))
+  has_mystery = @contacts.any(contact => @is_mystery(contact))
   if merged is :mail(_) and has_mystery { :no_mail(:unexplained) } else { merged }
 }
 

@@ -7,7 +7,7 @@ import ./trail { Trail }
 pub table Reason   | text: Str {
   never_confirmed  | "there's no confirmed signup"
   unsubscribed     | "they unsubscribed, and have no confirmed signup that's certainly later"
-  unreadable_event | "an event that can't be read may have been an unsubscribe"
+  unreadable_event | "an event that can't be read, or wasn't shown, may have been an unsubscribe"
   address_in_doubt | "no address is certainly both their latest and their own choice"
   address_left     | "the address they moved to was unsubscribed, and needs a signup of its own"
   bounced          | "their address bounced"

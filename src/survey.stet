@@ -1,5 +1,5 @@
 // Reads both services, to learn where everyone stands.
-import ./history { History, Reading }
+import ./history { History, Reading, Unshown }
 import ./people { Person }
 import ./services { Services }
 
@@ -32,5 +32,22 @@ pub fn everyone(services: Services, edit history: History) -> List<Person> {
 
   contacts = services.contacts(:landing) + services.contacts(:mailer)
   catch_up(services, edit history)
+  found = people.group(history.events, contacts)
+  unshown = unshown_departures(found, history)
+  if unshown.is_empty() { return found }
+
+  // These go in the history, since the contact's next change will leave no trace of them.
+  history.add(Reading { at: Clock.now(), landing: [], mailer: [], unshown }) catch _ {
+    panic("there's no heading to read")
+  }
+
   people.group(history.events, contacts)
+}
+
+// An event that's newer than its service's history is left out, since it may yet be shown.
+fn unshown_departures(found: [Person], history: History) -> List<Unshown> {
+  found
+    .flat_map(person => person.contacts.filter(contact => person.is_mystery(contact)))
+    .filter(contact => 0 < contact.version <= history.last_seq(contact.side))
+    .map(contact => Unshown { side: contact.side, seq: contact.version, address: contact.spelling })
 }
