@@ -1,3 +1,4 @@
+import sim
 import ./event { Actor, Kind, Side }
 import ./stories { Story }
 
@@ -142,6 +143,28 @@ test "a confirmation whose time is in doubt undoes neither an unsubscribe nor a 
   story.join("a")
   story.blur_confirmation(each(false, true))
   expect verdict(story.events) == reason
+}
+
+// ## Long histories
+
+fn bytes_to_judge(story: Story) -> Int {
+  sim.bytes_allocated(() => { expect of(story.events) is :mail(_) })
+}
+
+test "two thousand changes of address take little memory" {
+  var story = joined("a")
+  for _ in 0..1000 {
+    story.move("a", "b")
+    story.move("b", "a")
+  }
+
+  expect bytes_to_judge(story) < 10_000_000
+}
+
+test "a form with two thousand topics takes little memory" {
+  var story = Story {}
+  story.join("a", List.filled_by(2000, number => "topic {number}"))
+  expect bytes_to_judge(story) < 10_000_000
 }
 
 // ## Generated histories
