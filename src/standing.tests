@@ -167,6 +167,55 @@ test "a form with two thousand topics takes little memory" {
   expect bytes_to_judge(story) < 10_000_000
 }
 
+type Habit = link | join | move | move_on | add_topic | toggle | rejoin
+
+// The person's first form has `count` topics, and they then do two things, `count` times each.
+fn habitual(habits: [Habit], count: Int) -> Story {
+  var story = Story {}, address = "a"
+  story.join(address, List.filled_by(count, number => "topic {number}"))
+  for number in 0..count {
+    for habit in habits {
+      match habit {
+        :link => _ = story.add(:landing, "a", :confirmed(1))
+        :join => story.join(address)
+        :move | :move_on => {
+          to = if habit == :move_on {
+            "at {story.events.size}"
+          } else if address == "a" {
+            "b"
+          } else {
+            "a"
+          }
+
+          story.move(address, to)
+          address = to
+        }
+        :add_topic => _ = story.add(:mailer, address, :topic_on("extra {number}"))
+        :toggle => {
+          _ = story.add(:mailer, address, :topic_on("offers"))
+          _ = story.add(:mailer, address, :topic_off("offers"))
+        }
+        :rejoin => {
+          _ = story.add(:mailer, address, :unsubscribed)
+          story.join(address)
+        }
+      }
+    }
+  }
+
+  story
+}
+
+test "whatever someone does over and over, four times the history takes about four times the memory" {
+  habits = [each(Habit.all), each(Habit.all)]
+  sizes = [50, 200].map(count => {
+    story = habitual(habits, count)
+    sim.bytes_allocated(() => { _ = of(story.events) })
+  })
+
+  expect sizes[1] < 6 * sizes[0]
+}
+
 // ## Generated histories
 
 type Name = a | b | c
