@@ -78,6 +78,6 @@ pub fn Consent.is_void(self, history: [Event]) -> Bool {
   history.any(event => is_stop(event) and @signup.is_before(event))
 }
 
-pub fn Consent.topics(self) -> List<Text> {
-  if @signup.kind is :signed_up(topics) { topics } else { [] }
+pub fn Consent.topics(self) -> [Text] {
+  if @signup.kind is :signed_up(topics) { topics.value } else { [] }
 }

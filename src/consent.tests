@@ -7,7 +7,7 @@ fn has_fresh_consent(story: Story) -> Bool {
 
 test "a signup counts once it's confirmed" {
   var story = Story {}
-  signup = story.add(:landing, "ann", :signed_up(["news"]))
+  signup = story.add(:landing, "ann", :signed_up(Frozen.of(["news"])))
   expect not has_fresh_consent(story)
 
   _ = story.add(:landing, "ann", :confirmed(signup))
@@ -16,7 +16,7 @@ test "a signup counts once it's confirmed" {
 
 test "a confirmation is for one signup, of one address, on one service" {
   var story = Story {}
-  signup = story.add(:landing, "ann", :signed_up(["news"]))
+  signup = story.add(:landing, "ann", :signed_up(Frozen.of(["news"])))
   _ = story.add(:landing, "ann", :confirmed(signup + 7))
   _ = story.add(:landing, "bob", :confirmed(signup))
   _ = story.add(:mailer, "ann", :confirmed(signup))
@@ -26,7 +26,7 @@ test "a confirmation is for one signup, of one address, on one service" {
 test "only the person can sign up and confirm" {
   (signer, confirmer) = (each(Actor.all), each(Actor.all))
   var story = Story {}
-  signup = story.add(:landing, "ann", :signed_up(["news"]), signer)
+  signup = story.add(:landing, "ann", :signed_up(Frozen.of(["news"])), signer)
   _ = story.add(:landing, "ann", :confirmed(signup), confirmer)
   expect has_fresh_consent(story) == (signer == :person and confirmer == :person)
 }
@@ -38,7 +38,7 @@ test "an unsubscribe holds until a new signup is confirmed" {
   expect not has_fresh_consent(story)
 
   _ = story.add(:landing, "ann", :confirmed(1))  // The old link is followed again.
-  signup = story.add(:landing, "ann", :signed_up(["news"]))
+  signup = story.add(:landing, "ann", :signed_up(Frozen.of(["news"])))
   expect not has_fresh_consent(story)
 
   _ = story.add(:landing, "ann", :confirmed(signup))

@@ -16,7 +16,7 @@ pub type Actor =
   | other   // staff, an import, the service itself, or nobody that the service names
 
 pub type Kind =
-  | signed_up(topics: List<Text>)
+  | signed_up(topics: Frozen<List<Text>>)  // shared, as each topic's choice holds its signup
   | confirmed(signup_seq: Int)
   | topic_on(Text)
   | topic_off(Text)

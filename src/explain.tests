@@ -12,7 +12,7 @@ const heading = "  1970-01-01T01:00:00.000Z mailer #1: ann"
 
 test "each kind of event has its own words" {
   (kind, words) = each(
-    (Kind.signed_up(["news", "offers"]), "signed up for [news, offers]"),
+    (Kind.signed_up(Frozen.of(["news", "offers"])), "signed up for [news, offers]"),
     (Kind.confirmed(7), "confirmed signup #7"),
     (Kind.topic_on("news"), "turned on news"),
     (Kind.topic_off("news"), "turned off news"),

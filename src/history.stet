@@ -137,7 +137,7 @@ fn actor_named(name: Str) -> Actor {
 
 fn read_kind(details: Details) -> Kind? {
   match try value<Text>(details.kind) {
-    "signed_up" => :signed_up(try value<List<Text>>(details.topics))
+    "signed_up" => :signed_up(Frozen.of(try value<List<Text>>(details.topics)))
     "confirmed" => :confirmed(try value<Int>(details.signup_seq))
     "topic_on" => :topic_on(try value<Text>(details.topic))
     "topic_off" => :topic_off(try value<Text>(details.topic))

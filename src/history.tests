@@ -12,7 +12,7 @@ fn read_at_noon(fields: Str) -> Event {
 fn kind(fields: Str) -> Kind { read_at_noon(fields).kind }
 
 test "each type of event is read" {
-  expect kind(`"type":"signed_up","topics":["news"]`) == :signed_up(["news"])
+  expect kind(`"type":"signed_up","topics":["news"]`) == :signed_up(Frozen.of(["news"]))
   expect kind(`"type":"confirmed","signup_seq":3`) == :confirmed(3)
   expect kind(`"type":"topic_on","topic":"news"`) == :topic_on("news")
   expect kind(`"type":"topic_off","topic":"news"`) == :topic_off("news")

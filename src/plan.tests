@@ -9,7 +9,7 @@ fn step(story: Story, contacts: List<Contact>, is_newcomer: Bool = false) -> Ste
 fn synced() -> Story {
   var story = Story {}
   story.join("ann")
-  _ = story.add(:mailer, "ann", :signed_up(["news"]), :sync)
+  _ = story.add(:mailer, "ann", :signed_up(Frozen.of(["news"])), :sync)
   story
 }
 

@@ -224,7 +224,7 @@ type Act = join(List<Topic>) | on(Topic) | off(Topic) | move(Name) | bounce | le
 
 fn Act.kind(self) -> Kind {
   match self {
-    :join(listed) => :signed_up(listed.map(topic => "{topic.name}"))
+    :join(listed) => :signed_up(Frozen.of(listed.map(topic => "{topic.name}")))
     :on(topic) => :topic_on("{topic.name}")
     :off(topic) => :topic_off("{topic.name}")
     :move(name) => :address_changed(Address.read(name.name))

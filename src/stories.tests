@@ -23,7 +23,7 @@ pub fn Story.add(
 
 // Signs up on the landing page, and confirms an hour later.
 pub fn Story.join(edit self, address: Str, topics: List<Text> = ["news"], gap: Duration = 1h) {
-  signup = @add(:landing, address, :signed_up(topics), gap: gap)
+  signup = @add(:landing, address, :signed_up(Frozen.of(topics)), gap: gap)
   _ = @add(:landing, address, :confirmed(signup))
 }
 

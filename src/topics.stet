@@ -1,6 +1,6 @@
 // Works out which topics a person wants, each with the event in which they said so.
 import ./consent { Consent, is_stop }
-import ./event { Event }
+import ./event { Event, Side, Stamp }
 
 pub type Basis = signup(Consent) | opt_in(Event)
 pub data Choice { topic: Text, basis: Basis }
@@ -22,33 +22,14 @@ pub spec fn is_asked_for(choice: Choice, consents: [Consent], history: [Event]) 
   }
 }
 
-fn requests(consents: [Consent], history: [Event]) -> List<Choice> {
-  claim every choice in result { is_asked_for(choice, consents, history) }
-
-  var choices = List<Choice>()
-  for event in history {
-    if event.kind is :topic_on(topic) and event.actor is :person {
-      choices.push(Choice { topic, basis: :opt_in(event) })
-    }
-  }
-
-  for consent in consents {
-    if not consent.is_in_order() { continue }
-    for topic in consent.topics() { choices.push(Choice { topic, basis: :signup(consent) }) }
-  }
-
-  choices
-}
-
 fn turns_off(event: Event, topic: Str) -> Bool {
   is_stop(event) or (event.kind is :topic_off(name) and name == topic and event.actor is not :sync)
 }
 
 // A signup lists all that the person wants, so it turns off the topics that it leaves out.
-fn Choice.stands(self, consents: [Consent], history: [Event]) -> Bool {
-  chosen = @event()
-  history.all(event => not turns_off(event, @topic) or event.is_before(chosen))
-    and consents.all(other => other.topics().has(@topic) or other.signup.is_before(chosen))
+fn stands(topic: Text, request: Event, consents: [Consent], history: [Event]) -> Bool {
+  history.all(event => not turns_off(event, topic) or event.is_before(request))
+    and consents.all(other => other.signup.is_before(request) or other.topics().has(topic))
 }
 
 // Returns one choice for each topic that's wanted, in the order of the topics' names. It needs
@@ -71,11 +52,26 @@ pub fn wanted(consents: [Consent], history: [Event]) -> List<Choice> {
   }
 
   // The latest requests are the likeliest to stand, so they're tried first.
-  candidates = requests(consents, history)
-  var choices = List<Choice>()
-  for choice in reverse candidates {
-    if choices.any(found => found.topic == choice.topic) { continue }
-    if choice.stands(consents, history) { choices.push(choice) }
+  var choices = List<Choice>(), found = Set<Text>(), tried = Set<(Side, Int)>()
+  for consent in reverse consents {
+    // A signup is listed again for each time that its link was followed.
+    Stamp { side, seq, .. } = consent.signup.stamp
+    if not consent.is_in_order() or not tried.add((side, seq)) { continue }
+    for topic in consent.topics() {
+      if found.has(topic) or not stands(topic, consent.signup, consents, history) { continue }
+
+      found.add(topic)
+      choices.push(Choice { topic, basis: :signup(consent) })
+    }
+  }
+
+  for event in reverse history {
+    :topic_on(topic) = event.kind else continue
+    if event.actor is not :person or found.has(topic) { continue }
+    if not stands(topic, event, consents, history) { continue }
+
+    found.add(topic)
+    choices.push(Choice { topic, basis: :opt_in(event) })
   }
 
   choices.sorted_by(choice => choice.topic[..])

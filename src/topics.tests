@@ -26,7 +26,7 @@ test "a new signup replaces the topics, once it's confirmed" {
   var story = Story {}
   story.join("ann", ["news"])
   _ = story.add(:mailer, "ann", :topic_on("events"))
-  signup = story.add(:landing, "ann", :signed_up(["offers"]))
+  signup = story.add(:landing, "ann", :signed_up(Frozen.of(["offers"])))
   expect names(story) == "events news"
 
   _ = story.add(:landing, "ann", :confirmed(signup))

@@ -10,7 +10,9 @@ pub fn Trail.arrival(self) -> Event { @moves.last() else @consent.signup }
 
 pub fn Trail.address(self) -> Address { destination(@arrival()) }
 
-pub fn destination(arrival: Event) -> Address { arrival.new_address() else arrival.address }
+pub fn destination(arrival: Event) -> read Address {
+  if arrival.kind is :address_changed(to) { to } else { arrival.address }
+}
 
 // Each move is the person's own, starts where the step before it ended, and certainly follows it.
 pub spec fn is_unbroken(history: [Event], trail: Trail) -> Bool {
@@ -25,28 +27,59 @@ pub spec fn is_unbroken(history: [Event], trail: Trail) -> Bool {
   }
 }
 
-// Returns a trail for each of these signups, and one for each move that continues a trail.
-fn all_from(consents: [Consent], history: [Event]) -> List<Trail> {
-  claim every trail in result { consents.has(trail.consent) and is_unbroken(history, trail) }
+fn continues(move: Event, previous: Event) -> Bool {
+  move.address == destination(previous) and previous.is_before(move)
+}
 
-  var trails = consents.map(consent => Trail { consent, moves: [] })
-  moves = history
-    .filter(event => event.kind is :address_changed(_) and event.actor is :person)
-    .sorted_by(move => (move.stamp.at, move.stamp.seq))
-  for move in moves {
-    earlier = trails.last_where(
-      trail => trail.address() == move.address and trail.arrival().is_before(move)
-    ) else continue
-    trails.push(Trail { consent: earlier.consent, moves: earlier.moves + [move] })
+// Returns the person's own moves that continue a trail from one of these signups, in order.
+fn moves_from(consents: [Consent], history: [Event]) -> List<Event> {
+  claim every move in result {
+    history.has(move) and move.actor is :person and move.kind is :address_changed(_)
   }
 
-  trails
+  own_moves = history
+    .filter(event => event.kind is :address_changed(_) and event.actor is :person)
+    .sorted_by(move => (move.stamp.at, move.stamp.seq))
+  var moves = List<Event>()
+  for move in own_moves {
+    if moves.last_where(previous => continues(move, previous)) is not none
+        or consents.any(consent => continues(move, consent.signup)) {
+      moves.push(move)
+    }
+  }
+
+  moves
+}
+
+// Follows the last of these moves back to a signup. They have to come from `moves_from`.
+fn trace_back(moves: [Event], consents: [Consent]) -> Trail {
+  require not moves.is_empty()
+  claim consents.has(result.consent) and result.moves.last() == moves.last()
+  claim every i, move in result.moves {
+    moves.has(move)
+      and continues(move, if i == 0 { result.consent.signup } else { result.moves[i - 1] })
+  }
+
+  var steps: List<Event> = [moves[moves.size - 1]]
+  for previous in reverse moves[..moves.size - 1] {
+    invariant steps.first() == moves.last()
+    invariant every i, step in steps {
+      moves.has(step) and if i > 0 { continues(steps[i - 1], step) }
+    }
+
+    if continues(steps[steps.size - 1], previous) { steps.push(previous) }
+  }
+
+  steps.reverse()
+  consent = consents.last_where(consent => continues(steps[0], consent.signup))
+    else panic("a move that follows no other follows a signup")
+  Trail { consent, moves: steps }
 }
 
 // Whatever put the person anywhere else has to be certainly over. A change that staff made can
 // take them off a trail, though it can't extend one.
-fn Trail.is_current(self, consents: [Consent], history: [Event]) -> Bool {
-  (address, arrival) = (@address(), @arrival())
+fn is_current(arrival: Event, consents: [Consent], history: [Event]) -> Bool {
+  address = destination(arrival)
   consents.all(other => other.signup.address == address or is_over(other, arrival, history))
     and history.all(event => not leads_away(event, address) or event.is_before(arrival))
 }
@@ -93,6 +126,12 @@ pub fn current(consents: [Consent], history: [Event]) -> Trail? {
     }
   }
 
-  trails = all_from(consents.filter(consent => consent.is_fresh(history)), history)
-  trails.last_where(trail => trail.is_current(consents, history))
+  fresh = consents.filter(consent => consent.is_fresh(history))
+  moves = moves_from(fresh, history)
+  if moves.find_last_where(move => is_current(move, consents, history)) is some(last) {
+    return trace_back(moves[..=last], fresh)
+  }
+
+  consent = try fresh.last_where(consent => is_current(consent.signup, consents, history))
+  Trail { consent, moves: [] }
 }

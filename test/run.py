@@ -1,5 +1,5 @@
 #!/usr/bin/env python3
-# Runs the built program, $PROGRAM, over real sockets: on the demo's story, and then on a large list.
+# Runs the built program, $PROGRAM, over real sockets: on the demo's story, a large list and a long history.
 import os
 import pathlib
 import subprocess
@@ -71,5 +71,19 @@ def test_large_list():
     assert len(command("why", members[-1])) == 3
 
 
+def test_long_history():
+    landing, mailer = services.Service("one"), services.Service("two")
+    command = command_for(landing, mailer, PORT + 4, "long")
+    topics = [f"topic{number:05}" for number in range(5_000)]
+    landing.join("ann0@example.com", topics)
+    for number in range(20_000):
+        landing.move(f"ann{number % 2}@example.com", f"ann{(number + 1) % 2}@example.com")
+
+    assert len(command("sync")) == 2
+    assert mailer.subscribers() == {"ann0@example.com": topics}
+    assert len(command("why", "ann0@example.com")) == 20_003
+
+
 test_story()
 test_large_list()
+test_long_history()
