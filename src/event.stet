@@ -66,7 +66,12 @@ pub proof fn order_is_true(first: Stamp, first_fast: Duration, later: Stamp, lat
 
 pub data Event { stamp: Stamp, actor: Actor, address: Address, kind: Kind }
 
-pub fn Event.is_before(self, later: Event) -> Bool { @stamp.is_before(later.stamp) }
+pub fn Event.is_before(self, later: Event) -> Bool {
+  // Every claim about order calls this, so it mustn't say more than the stamps do.
+  claim if result { @stamp.is_before(later.stamp) }
+
+  @stamp.is_before(later.stamp)
+}
 
 // A bounce in the command's name isn't its own doing, since it may be the welcome that bounced.
 pub fn Event.is_own_write(self) -> Bool { @actor is :sync and @kind is not :bounced }

@@ -66,6 +66,10 @@ fn print_lines(lines: [Text]) {
 }
 
 fn perform(command: Command, services: Services, folder: Path) -> Bool {
+  // Only a real sync writes anything, to a service or to the disk.
+  claim before sync.run(_, _) { command is :sync(options) and not options.dry_run }
+  claim never uses files except [sync.run, io.read, io.list_names]
+
   match command {
     :sync(options) if options.dry_run => {
       print_lines(preview.lines(services, folder))

@@ -132,6 +132,12 @@ pub fn of(history: [Event]) -> Standing {
     }
   }
 
+  // The times above are those of forms and changes, and never of a link, which anyone may follow.
+  claim if result is :mail(grant) {
+    grant.trail.arrival().kind is :signed_up(_) | :address_changed(_)
+      and every choice in grant.choices { choice.event().kind is :signed_up(_) | :topic_on(_) }
+  }
+
   consents = consent.all_in(history)
   if not consents.any(consent => consent.is_fresh(history)) { return :no_mail(lapse(history)) }
 
