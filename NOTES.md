@@ -11,6 +11,16 @@
 - **Should an old link stop mail?** Following one that was sent to an address that the person has
   since moved from puts their address in doubt, though a mail scanner may have done it. It's kept
   that way, since doubt means no mail.
+- **Should one broken record stop everything?** An event whose number or address is missing, or a
+  contact that can't be read, stops every sync, removals too, until the service mends it. Skipping
+  it would keep the others going, but it may be somebody's unsubscribe.
+- **What about a topic that's dropped by an event that's never shown?** That breaks API.md. The
+  person waits, with the topic still on the other list, and gets it back after their contact's next
+  event. Taking every such event for a no would remove people whenever a service left out a harmless
+  one.
+- **Does the landing page limit repeats?** Time grows with the square of one person's confirmations
+  and topic changes. Following one link 50,000 times adds about 12 seconds to every round, for good.
+  The command has no limit of its own, as it would have to ignore that person's later events.
 
 ## Rules that must always hold
 1. Once I've unsubscribed, on either service and at any of my addresses, I get no mail until I sign
