@@ -20,7 +20,27 @@ pub data Entry {
 
 pub Entry is Json { kind as "type" }
 
-pub data Service { events: List<Entry> = [], last_seq: Int = 0, list: Map<Text, Listing> = Map() }
+// These fields of a record are sent with this JSON as their value, or are left out if it's none.
+pub data Flaw { fields: List<Text>, value: Text? = "null" }
+
+fn garbled(record: Str, flaw: Flaw?) -> Text {
+  Flaw { fields, value } = flaw else return record
+  var text: Text = record
+  for field in fields {
+    wrong = if value is some(given) { "\"{field}\":{given}," } else { "" }
+    text = text.replace("\"{field}\":", "{wrong}\"true_{field}\":")
+  }
+
+  text
+}
+
+pub data Service {
+  events: List<Entry> = [],
+  last_seq: Int = 0,
+  list: Map<Text, Listing> = Map(),
+  event_flaws: Map<Int, Flaw> = Map(),
+  contact_flaws: Map<Text, Flaw> = Map(),
+}
 
 // Adds the event to the history, changes the list to match, and returns the event's number.
 fn Service.record(edit self, entry: Entry, at: Moment) -> Int {
@@ -54,13 +74,15 @@ fn Service.read(self, request: PeerRequest) -> FakeResponse {
     events = @events
       .filter(entry => entry.seq > after)
       .first_items(page_size)
-      .map(entry => json.encode(entry))
+      .map(entry => garbled(json.encode(entry), @event_flaws.get(entry.seq)))
     body = json.object().put("last_seq", @last_seq).raw_list("events", events).finish()
     return FakeResponse { body }
   }
 
   start = (request.query.get("page") else "0").to_int() else return FakeResponse { status: 400 }
-  listings = @list.values()[start..].first_items(page_size).map(listing => json.encode(listing))
+  listings = @list.values()[start..]
+    .first_items(page_size)
+    .map(listing => garbled(json.encode(listing), @contact_flaws.get(listing.address)))
   var page = json.object().raw_list("contacts", listings)
   if start + page_size < @list.size { page = page.put("next", "{start + page_size}") }
   FakeResponse { body: page.finish() }
@@ -171,6 +193,12 @@ pub fn World.record(edit self, side: Str, entry: Entry, at: Moment) -> Int {
   @services[side].record(entry, at)
 }
 
+pub fn World.record_in_history_only(edit self, side: Str, entry: Entry, at: Moment) {
+  list = @services[side].list
+  _ = @record(side, entry, at)
+  @services[side].list = list
+}
+
 // Returns who's subscribed, as in "ann@x:news,offers bob@x:news".
 pub fn World.list(self, side: Str) -> Text {
   subscribed = @services[side].list.values().filter(listing => listing.subscribed)
@@ -187,6 +215,20 @@ pub fn World.forget_events_of(edit self, side: Str, address: Str) {
 }
 
 pub fn World.hide_last_event(edit self, side: Str) { _ = @services[side].events.pop() }
+
+pub fn World.garble_last_event(edit self, side: Str, flaw: Flaw) {
+  edit service = @services[side]
+  service.event_flaws[service.last_seq] = flaw
+}
+
+pub fn World.garble_contact(edit self, side: Str, address: Str, flaw: Flaw) {
+  @services[side].contact_flaws[address] = flaw
+}
+
+pub fn World.mend_records(edit self, side: Str) {
+  @services[side].event_flaws = Map()
+  @services[side].contact_flaws = Map()
+}
 
 pub fn World.break_address(edit self, address: Str, status: Int) { @broken[address] = status }
 

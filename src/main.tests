@@ -4,7 +4,7 @@ import server/scenarios {
   Behavior, CommandResult, PeerResponse, Peers, peer_address, read_file, write_file, run_command,
   set_peer, set_peer_behavior, wait,
 }
-import ./fakes { Entry, World }
+import ./fakes { Entry, Flaw, World }
 
 with scenarios
 with Peers = World.new()
@@ -723,6 +723,77 @@ test "a dry run prints what a sync then writes, and changes nothing" {
     ]
     expect Peers.list("mailer") == "bob@x:news cy@x:news" and read_file("data/history.json") is none
     expect synced() == planned.stdout
+  })
+}
+
+// ## Broken records
+
+// Runs a sync that has to find a broken record, and returns what it printed.
+fn synced_in_part() -> Text {
+  earlier = Peers.writes.size
+  run = run_command("sync")
+  expect run.exit_code == 3 and run.stderr.contains("only removals were written")
+  expect Peers.writes[earlier..].all(write => write.contains(" removals "))
+  wait(10m)
+  run.stdout
+}
+
+test "while an event is broken only removals are written, and it counts once it's mended" {
+  (field, place) = each(("address", "landing: event 5 "), ("seq", "landing: the event after 4 "))
+  with_services(() => {
+    join("ann@x")
+    join("cy@x")
+    _ = synced()
+    Peers.record_in_history_only(
+      "landing",
+      Entry { address: "cy@x", kind: "unsubscribed" },
+      Clock.now(),
+    )
+    Peers.garble_last_event("landing", Flaw { fields: [field] })
+    leave("landing", "ann@x")
+    join("bob@x")
+
+    planned = run_command("sync --dry-run")
+    expect (planned.exit_code, planned.stdout) == (3, "mailer: remove ann@x\n")
+    expect planned.stderr.contains(place)
+    expect synced_in_part() == "mailer: remove ann@x\n"
+    for command in ["sync", "why bob@x"] {
+      run = run_command(command)
+      expect (run.exit_code, run.stdout) == (3, "") and run.stderr.contains(place)
+    }
+
+    Peers.mend_records("landing")
+    expect run_command("why cy@x").exit_code == 1
+    expect synced().lines() == [
+      "landing: remove cy@x",
+      "mailer: remove cy@x",
+      "mailer: add bob@x to news",
+      "mailer: welcome bob@x",
+    ]
+    expect synced() == ""
+  })
+}
+
+test "a broken contact doesn't hold up somebody else's removal" {
+  with_services(() => {
+    join("cy@x")
+    join("ann@x")
+    _ = synced()
+    Peers.garble_contact("mailer", "cy@x", Flaw { fields: ["version"], value: `"x"` })
+    leave("landing", "ann@x")
+    expect synced_in_part() == "mailer: remove ann@x\n"
+    expect run_command("sync").stderr.contains("mailer: contact 1 on page 1 (cy@x) can't be read")
+  })
+}
+
+test "a contact that's off its list needs no topics" {
+  flaw = each(Flaw { fields: ["topics"] }, Flaw { fields: ["topics"], value: none })
+  with_services(() => {
+    join("ann@x")
+    _ = synced()
+    leave("mailer", "ann@x")
+    Peers.garble_contact("mailer", "ann@x", flaw)
+    expect synced() == "landing: remove ann@x\n"
   })
 }
 
