@@ -2,8 +2,6 @@
 import json { Json }
 import server/scenarios { FakeResponse, PeerRequest, Peers }
 
-const page_size = 5
-
 pub data Listing is Json { address: Text, subscribed: Bool, topics: List<Text>, version: Int }
 
 pub data Entry {
@@ -40,11 +38,13 @@ pub data Service {
   list: Map<Text, Listing> = Map(),
   event_flaws: Map<Int, Flaw> = Map(),
   contact_flaws: Map<Text, Flaw> = Map(),
+  page_size: Size = 5,
+  seq_step: Int = 1,
 }
 
 // Adds the event to the history, changes the list to match, and returns the event's number.
 fn Service.record(edit self, entry: Entry, at: Moment) -> Int {
-  @last_seq += 1
+  @last_seq += @seq_step
   @events.push(Entry { ..entry, seq: @last_seq, at: Moment.from_seconds(at.seconds()) })
   if entry.kind == "signed_up" or entry.kind == "welcomed" { return @last_seq }
 
@@ -73,7 +73,7 @@ fn Service.read(self, request: PeerRequest) -> FakeResponse {
     after = (request.query.get("after") else "").to_int() else return FakeResponse { status: 400 }
     events = @events
       .filter(entry => entry.seq > after)
-      .first_items(page_size)
+      .first_items(@page_size)
       .map(entry => garbled(json.encode(entry), @event_flaws.get(entry.seq)))
     body = json.object().put("last_seq", @last_seq).raw_list("events", events).finish()
     return FakeResponse { body }
@@ -81,10 +81,10 @@ fn Service.read(self, request: PeerRequest) -> FakeResponse {
 
   start = (request.query.get("page") else "0").to_int() else return FakeResponse { status: 400 }
   listings = @list.values()[start..]
-    .first_items(page_size)
+    .first_items(@page_size)
     .map(listing => garbled(json.encode(listing), @contact_flaws.get(listing.address)))
   var page = json.object().raw_list("contacts", listings)
-  if start + page_size < @list.size { page = page.put("next", "{start + page_size}") }
+  if start + @page_size < @list.size { page = page.put("next", "{start + @page_size}") }
   FakeResponse { body: page.finish() }
 }
 
@@ -228,6 +228,11 @@ pub fn World.garble_contact(edit self, side: Str, address: Str, flaw: Flaw) {
 pub fn World.mend_records(edit self, side: Str) {
   @services[side].event_flaws = Map()
   @services[side].contact_flaws = Map()
+}
+
+pub fn World.set_paging(edit self, side: Str, page_size: Size, seq_step: Int) {
+  @services[side].page_size = page_size
+  @services[side].seq_step = seq_step
 }
 
 pub fn World.break_address(edit self, address: Str, status: Int) { @broken[address] = status }

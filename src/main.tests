@@ -1,4 +1,5 @@
 // These tests run the real main against two fake services. Each begins on 2027-03-01 at 09:00 UTC.
+import random { Rng }
 import tasks
 import server/scenarios {
   Behavior, CommandResult, PeerResponse, Peers, peer_address, read_file, write_file, run_command,
@@ -933,6 +934,119 @@ test "both lists end up as one person's acts say, however the syncs fall between
           expected = if is_mailed { "{address}:{wanted.keys().sorted().join(",")}" } else { "" }
           expect Peers.list("landing") == expected and Peers.list("mailer") == expected
           expect Peers.welcomed.size == welcomes
+        }
+      }
+    }
+  })
+}
+
+// What one person wants, by their own acts.
+data Member { name: Text, moves: Int = 0, is_subscribed: Bool = false, wanted: Set<Text> = Set() }
+
+fn Member.address(self) -> Text { "{@name}{@moves}@x" }
+
+// Returns what both lists should have for the person, if anything.
+fn Member.listing(self) -> Text? {
+  if not @is_subscribed or @wanted.is_empty() { return none }
+  "{@address()}:{@wanted.keys().sorted().join(",")}"
+}
+
+fn Member.gets_unwanted_mail(self, side: Side) -> Bool {
+  Peers.list(side.name).words().any(listing => {
+    (address, some(topics)) = listing.cut(':') else panic("a listing has a colon")
+    is_wanted = @listing() is not none
+      and address == @address()
+      and topics.split(',').all(topic => topic == "" or @wanted.has(topic))
+    address.starts_with(@name) and not is_wanted
+  })
+}
+
+fn pick<T: Copy>(edit rng: Rng, choices: [T]) -> T { choices[rng.below(choices.size)] }
+
+// The person does something on this service. `after_each` is called after each of its events.
+fn Member.act(edit self, edit rng: Rng, side: Side, after_each: fn(edit Rng)) {
+  topic = pick(edit rng, Topic.all).name
+  kind = pick(edit rng, [
+    "confirmed", "confirmed", "topic_on", "topic_off", "address_changed", "unsubscribed",
+  ])
+  var entry = Entry { address: @address(), kind, topic, topics: [topic] }
+  match kind {
+    "confirmed" => {
+      entry.signup_seq = Peers.record(side.name, Entry { ..entry, kind: "signed_up" }, Clock.now())
+      after_each(edit rng)
+      @is_subscribed = true
+      @wanted = Set.of(entry.topics)
+    }
+    "topic_on" => { @wanted.add(topic) }
+    "topic_off" => @wanted.retain(other => other != topic)
+    "address_changed" => {
+      @moves += 1
+      entry.new_address = @address()
+    }
+    else => @is_subscribed = false
+  }
+
+  happen(side.name, entry)
+  after_each(edit rng)
+}
+
+fn any_flaw(edit rng: Rng, fields: [Text]) -> Flaw {
+  values: List<Text?> = [none, "null", "1.5", "[7]"]
+  Flaw {
+    fields: Set.of([pick(edit rng, fields), pick(edit rng, fields)]).keys(),
+    value: pick(edit rng, values),
+  }
+}
+
+test "whichever records break, others' removals go on, nothing is granted, and mending loses nothing" {
+  set_time_limit(120s)
+  var rng = random.new(each(0..60))
+  with_services(() => {
+    for side in Side.all {
+      Peers.set_paging(side.name, pick(edit rng, [1, 2, 5]), pick(edit rng, [1, 1, 3, 1_000_000]))
+    }
+
+    _ = synced()
+    var members = ["ann", "bob", "eve"].map(name => Member { name })
+    var flawed = Set<(Side, Text)>(), ever_mailed = Set<Text>()
+    for turn in 1..=6 {
+      for _ in 0..3 {
+        side = pick(edit rng, Side.all)
+        edit member = members[rng.below(3)]
+        name = member.name
+        member.act(edit rng, side, (edit dice) => if dice.chance(0.2) {
+          Peers.garble_last_event(side.name, any_flaw(edit dice, ["seq", "address"]))
+          flawed.add((side, name))
+        })
+
+        if rng.chance(0.08) {
+          flaw = any_flaw(edit rng, ["address", "subscribed", "version"])
+          Peers.garble_contact(side.name, member.address(), flaw)
+          flawed.add((side, name))
+        }
+      }
+
+      for side in Side.all {
+        if turn < 6 and rng.chance(0.7) { continue }
+
+        Peers.mend_records(side.name)
+        flawed.retain(record => record.0 != side)
+      }
+
+      if flawed.is_empty() {
+        _ = synced()
+        expected = members.filter_map(member => member.listing()).join(" ")
+        expect Peers.list("landing") == expected and Peers.list("mailer") == expected
+        for member in members {
+          if member.listing() is not none { ever_mailed.add(member.name) }
+        }
+
+        expect Peers.welcomed.size == ever_mailed.size
+      } else {
+        _ = synced_in_part()
+        for member in members {
+          if flawed.any(record => record.1 == member.name) { continue }
+          expect not Side.all.any(side => member.gets_unwanted_mail(side))
         }
       }
     }
