@@ -8,6 +8,7 @@ import io
 import settings
 import system
 import web
+import ./broken { Findings, HeldBack }
 import ./event { Address }
 import ./explain
 import ./memory
@@ -51,8 +52,13 @@ fn why(services: Services, folder: Path, address: Address) -> Bool {
       and io.printed() == listing(explain.of(address, everyone).lines())
   }
 
-  var remembered = memory.load(folder)
-  explanation = explain.of(address, survey.everyone(services, edit remembered.history))
+  var remembered = memory.load(folder), findings = Findings.new()
+  everyone = survey.everyone(services, edit remembered.history, edit findings)
+  if not findings.is_empty() {
+    fail HeldBack { outcome: "there was no telling who may be mailed" }
+  }
+
+  explanation = explain.of(address, everyone)
   print_lines(explanation.lines())
   explanation.may_mail
 }
@@ -72,7 +78,9 @@ fn perform(command: Command, services: Services, folder: Path) -> Bool {
 
   match command {
     :sync(options) if options.dry_run => {
-      print_lines(preview.lines(services, folder))
+      var findings = Findings.new()
+      print_lines(preview.lines(services, folder, edit findings))
+      if not findings.is_empty() { fail HeldBack { outcome: "only removals were planned" } }
       true
     }
     :sync(_) => sync.run(services, folder)

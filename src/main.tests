@@ -798,6 +798,35 @@ test "a contact that's off its list needs no topics" {
   })
 }
 
+test "a subscribed contact with null topics is broken, and holds up every addition" {
+  with_services(() => {
+    for number in 0..7 { join("p{number}@x") }
+    Peers.garble_contact("landing", "p6@x", Flaw { fields: ["topics"] })
+    expect synced_in_part() == ""
+    for command in ["sync --dry-run", "why p0@x"] {
+      run = run_command(command)
+      expect (run.exit_code, run.stdout) == (3, "")
+      expect run.stderr.contains("landing: contact 2 on page 2 (p6@x) can't be read")
+    }
+  })
+}
+
+test "someone whose contact on the mailer was broken at the first run isn't a newcomer" {
+  field = each("address", "version")
+  with_services(() => {
+    join("ann@x")
+    import_by_hand("ann@x")
+    Peers.garble_contact("mailer", "ann@x", Flaw { fields: [field] })
+    expect synced_in_part() == ""
+
+    Peers.mend_records("mailer")
+    expect synced() == ""
+
+    join_now("mailer", "bob@x", ["news"])
+    expect synced() == "landing: add bob@x to news\nmailer: welcome bob@x\n"
+  })
+}
+
 // ## Failures and races
 // The fakes themselves fail a test if anyone is welcomed twice, or resubscribed with no new signup.
 

@@ -2,6 +2,7 @@
 import error
 import json { Json, RawJson }
 import web
+import ./broken { BrokenRecord, Place }
 import ./event { Address, Side }
 import ./history { Heading, own_name }
 import ./people { Contact }
@@ -67,25 +68,43 @@ pub fn Services.events_after(self, side: Side, seq: Int) -> List<RawJson> {
   }
 }
 
-data Listing is Json { address: Text, subscribed: Bool, topics: List<Text>, version: Int }
-data ContactPage is Json { contacts: List<Listing>, next: Text? }
+data Addressed is Json { address: Text }
 
-pub fn Services.contacts(self, side: Side) -> List<Contact> {
-  var contacts = List<Contact>(), tokens = Set<Text>(), path: Url = "/contacts"
+fn address_in(record: RawJson) -> Address? {
+  Address.read(record.decode<Addressed>().address) catch _ { none }
+}
+
+data Listing is Json { address: Text, subscribed: Bool, topics: List<Text>?, version: Int }
+  where topics is not none or not subscribed, "it's subscribed, and has no list of topics"
+
+fn read_contact(raw: RawJson, side: Side) -> Contact {
+  Listing { address, subscribed, topics, version } = raw.decode<Listing>()
+  Contact {
+    side,
+    address: Address.read(address),
+    spelling: address,
+    is_subscribed: subscribed,
+    topics: topics else [],
+    version,
+  }
+}
+
+data ContactPage is Json { contacts: List<RawJson>, next: Text? }
+
+pub data ContactList { contacts: List<Contact> = [], broken: List<BrokenRecord> = [] }
+
+pub fn Services.contacts(self, side: Side) -> ContactList {
+  var list = ContactList {}, tokens = Set<Text>(), path: Url = "/contacts"
   loop {
     page = @api(side).get_json<ContactPage>(path) catch e { fail trouble(side, "read its list", e) }
-    for listing in page.contacts {
-      contacts.push(Contact {
-        side,
-        address: Address.read(listing.address),
-        spelling: listing.address,
-        is_subscribed: listing.subscribed,
-        topics: listing.topics,
-        version: listing.version,
-      })
+    for index, raw in page.contacts {
+      list.contacts.push(read_contact(raw, side)) catch e {
+        place = Place.contact(page: tokens.size + 1, item: index + 1)
+        list.broken.push(BrokenRecord { side, place, address: address_in(raw), cause: "{e}" })
+      }
     }
 
-    token = page.next else return contacts
+    token = page.next else return list
     if tokens.has(token) {
       fail Trouble { side, detail: "the pages of its list go in a circle" }
     }

@@ -1,6 +1,8 @@
 // Reads both services, to learn where everyone stands.
+import ./broken { Findings }
+import ./event { Side }
 import ./history { History, Reading, Unshown }
-import ./people { Person }
+import ./people { Contact, Person }
 import ./services { Services }
 
 // Adds the events that are new on either service.
@@ -14,7 +16,17 @@ pub fn catch_up(services: Services, edit history: History) {
   }
 }
 
-pub fn everyone(services: Services, edit history: History) -> List<Person> {
+fn read_list(services: Services, side: Side, edit findings: Findings) -> List<Contact> {
+  list = services.contacts(side)
+  findings.report(list.broken)
+  list.contacts
+}
+
+pub fn everyone(
+  services: Services,
+  edit history: History,
+  edit findings: Findings,
+) -> List<Person> {
   // People are made from both lists and from every event so far, including those of earlier runs.
   claim (old history.events).is_prefix_of(history.events)
   claim if succeeds {
@@ -22,7 +34,7 @@ pub fn everyone(services: Services, edit history: History) -> List<Person> {
       any Services.contacts(_, second) returned mailer {
         first == :landing
           and second == :mailer
-          and result == people.group(history.events, landing + mailer)
+          and result == people.group(history.events, landing.contacts + mailer.contacts)
       }
     }
   }
@@ -30,7 +42,8 @@ pub fn everyone(services: Services, edit history: History) -> List<Person> {
   // The lists are read first, so that the histories have every event that shaped them.
   claim before Services.contacts(_, _) { Services.events_after never called }
 
-  contacts = services.contacts(:landing) + services.contacts(:mailer)
+  contacts =
+    read_list(services, :landing, edit findings) + read_list(services, :mailer, edit findings)
   catch_up(services, edit history)
   found = people.group(history.events, contacts)
   unshown = unshown_departures(found, history)

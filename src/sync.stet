@@ -5,6 +5,7 @@
 import io
 import system
 import web
+import ./broken { Findings, HeldBack }
 import ./event { Address, Side }
 import ./explain
 import ./memory { Memory }
@@ -21,6 +22,7 @@ type Run {
   services: read Services,
   memory: Memory,
   marks: Marks,
+  findings: Findings = Findings.new(),
   // These writes are left for the next run. A grant is an addition or a welcome.
   failed_removals: Set<Removal> = Set(),
   failed_grants: Set<(Side, Address)> = Set(),
@@ -83,6 +85,8 @@ pub fn run(services: Services, folder: Path) -> Bool {
     warn("{job.person.addresses[0]} is left for the next run{note}")
   }
 
+  if not state.findings.is_empty() { fail HeldBack { outcome: "only removals were written" } }
+
   jobs.is_empty() and not state.has_doubtful_welcome
 }
 
@@ -107,8 +111,8 @@ fn Run.find_jobs(edit self) -> List<Job> {
     }
   }
 
-  everyone = survey.everyone(@services, edit @memory.history)
-  @memory.note_founders(everyone)
+  everyone = survey.everyone(@services, edit @memory.history, edit @findings)
+  @memory.note_founders(everyone, @findings)
 
   // A write may make a service forget the event that led to it, so the events are saved first.
   @memory.save()
@@ -127,6 +131,7 @@ fn Run.find_jobs(edit self) -> List<Job> {
 fn Run.can_try(self, step: Step) -> Bool {
   match step {
     :remove(removals) => removals.any(removal => not @failed_removals.has(removal))
+    :add(_) | :welcome(_) if not @findings.is_empty() => false
     :add(additions) =>
       additions.any(addition => not @failed_grants.has((addition.side, addition.address)))
     :welcome(contact) =>
@@ -177,6 +182,8 @@ fn Run.grant_all(edit self, jobs: [Job]) {
   }
 
   for job in jobs {
+    if not @findings.is_empty() { return }
+
     match job.step {
       :add(additions) => for addition in additions { @add(job.person, addition) }
       :welcome(contact) => @welcome(job.person, contact)

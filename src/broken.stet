@@ -1,0 +1,43 @@
+// Records that a service has sent, and that can't be read. Any of them may be somebody's
+// unsubscribe, so once one is found, the command only removes.
+import system
+import ./event { Address, Side }
+
+pub type Place = contact(page: Int, item: Int)
+
+// `address` is none if that can't be read.
+pub data BrokenRecord { side: Side, place: Place, address: Address?, cause: Text }
+
+pub BrokenRecord is Shown {
+  fn text(self) -> Text {
+    what = match @place {
+      :contact(page, item) => "contact {item} on page {page}"
+    }
+
+    whose = if @address is some(address) { " ({address})" } else { "" }
+    "{@side.name}: {what}{whose} can't be read: {@cause}"
+  }
+}
+
+// The broken records that this run has found so far.
+pub type Findings { pub readonly records: Set<BrokenRecord> = Set() }
+
+pub fn Findings.new() -> Findings { Findings {} }
+
+pub fn Findings.is_empty(self) -> Bool { @records.is_empty() }
+
+// Each new one is reported at once, since the run may fail for another reason before it ends.
+pub fn Findings.report(edit self, records: [BrokenRecord]) {
+  claim @is_empty() == ((old self).is_empty() and records.is_empty())
+
+  for record in records {
+    if @records.add(record) { Log.line("consent-sync: {system.unquoted_line("{record}")}") }
+  }
+}
+
+// A command has done all that it can while a record is broken.
+pub data HeldBack { outcome: Text }
+
+pub HeldBack is Shown {
+  fn text(self) -> Text { "once a broken record was found, {@outcome}" }
+}
