@@ -15,7 +15,8 @@ the command sent, `consent-sync`. Anything else means staff or the service itsel
 
 The history has to be whole at the first run. After that, a service may forget an event once a sync
 that began after it has exited with 0 or 1. Having sent it isn't enough: `why` and a dry run save
-nothing, and a sync can die before it saves. It may not renumber events, or lower `last_seq`.
+nothing, and a sync can die before it saves. It may not renumber events, or lower `last_seq`. It
+mends an event whose `seq` or `address` can't be read by sending it whole, under its own number.
 
 | `type` | Other fields | Meaning |
 |-|-|-|
@@ -39,7 +40,8 @@ last page has no `next`.
     ]}
 
 `version` is the `seq` of the last event that changed the contact, and that event should be in the
-history by the time the contact shows it. A signup that isn't confirmed subscribes nobody.
+history by the time the contact shows it. A signup that isn't confirmed subscribes nobody. A contact
+that's off the list may have null or missing `topics`.
 
 ## `POST /removals`
     {"by": "consent-sync", "address": "ann@example.com"}

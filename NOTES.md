@@ -11,9 +11,6 @@
 - **Should an old link stop mail?** Following one that was sent to an address that the person has
   since moved from puts their address in doubt, though a mail scanner may have done it. It's kept
   that way, since doubt means no mail.
-- **Should one broken record stop everything?** An event whose number or address is missing, or a
-  contact that can't be read, stops every sync, removals too, until the service mends it. Skipping
-  it would keep the others going, but it may be somebody's unsubscribe.
 - **What about a topic that's dropped by an event that's never shown?** That breaks API.md. The
   person waits, with the topic still on the other list, and gets it back after their contact's next
   event. Taking every such event for a no would remove people whenever a service left out a harmless
@@ -31,6 +28,8 @@
 5. Nothing that the command writes is ever taken for my consent.
 6. What I've left is removed before anything is added for me.
 7. If I'm mailed, the command can show the events that justify it.
+8. When I leave, somebody else's broken record never keeps me on a list, and nobody is added or
+   welcomed while it's broken.
 
 ## Other rules
 - **Order.** On one service, an event is certainly later if its number is higher and its time isn't
@@ -61,7 +60,15 @@
   them.
 - Each round writes all its removals before any addition. A removal that fails holds up that
   person's additions and nobody else's. No failed write holds up another removal, and a run's last
-  round only removes. If a service can't be read at the start, nothing is written.
+  round only removes. If a service can't be reached at the start, or a whole page makes no sense,
+  nothing is written. Numbers that don't rise make no sense.
+- A record is broken if it's an event whose number or address can't be read, or a contact that can't
+  be. A run that finds one only removes from then on, even if it's mended before the run ends.
+  Nothing is written to a broken contact.
+- Someone whose own signup, confirmation or move is broken can be removed until it's mended. A
+  mended event counts as if it had been readable when it was first found.
+- If the first run can't read the address of one of the mailer's contacts, each run counts as the
+  first, for welcomes, until one has read them all.
 - A service refuses an addition if its own contact has just changed. An unsubscribe on the *other*
   service is looked for just before each addition and welcome, which costs a request to each
   service. One that comes between that look and the write can still be followed by it. That's

@@ -1,9 +1,12 @@
 // Records that a service has sent, and that can't be read. Any of them may be somebody's
 // unsubscribe, so once one is found, the command only removes.
 import system
-import ./event { Address, Side }
+import ./event { Address, Side, Span }
 
-pub type Place = contact(page: Int, item: Int)
+pub type Place =
+  | contact(page: Int, item: Int)
+  | event(seq: Int)
+  | unnumbered_event(Span)  // the numbers that it may have
 
 // `address` is none if that can't be read.
 pub data BrokenRecord { side: Side, place: Place, address: Address?, cause: Text }
@@ -12,10 +15,21 @@ pub BrokenRecord is Shown {
   fn text(self) -> Text {
     what = match @place {
       :contact(page, item) => "contact {item} on page {page}"
+      :event(seq) => "event {seq}"
+      :unnumbered_event(span) => "the event after {span.after}"
     }
 
     whose = if @address is some(address) { " ({address})" } else { "" }
     "{@side.name}: {what}{whose} can't be read: {@cause}"
+  }
+}
+
+// Returns the numbers that the record may have, if it's an event.
+pub fn BrokenRecord.span(self) -> Span? {
+  match @place {
+    :contact(_, _) => none
+    :event(seq) => Span { after: seq - 1, through: seq }
+    :unnumbered_event(span) => span
   }
 }
 

@@ -26,6 +26,11 @@ pub type Kind =
   | welcomed
   | unreadable
 
+// A range of numbers in one service's history.
+pub data Span { after: Int, through: Int }
+
+pub fn Span.has(self, seq: Int) -> Bool { @after < seq <= @through }
+
 // All that's known about when an event happened.
 pub data Stamp {
   side: Side,

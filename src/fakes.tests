@@ -123,7 +123,7 @@ fn Service.subscribe(edit self, write: Write, at: Moment, signed_up_at: Moment?)
 }
 
 // An event that's recorded as soon as the services have been asked for this many writes.
-data Cue { write_count: Int, side: Text, entry: Entry }
+data Cue { write_count: Int, side: Text, entry: Entry, flaw: Flaw? }
 
 pub shared type World {
   services: Map<Text, Service> = Map(),
@@ -151,8 +151,9 @@ pub World is Peers {
         expect write.by == "consent-sync"
         response = @perform(action, write, request)
         @writes.push("{request.peer} {action} {write.address}")
-        if @cue is some(cue) and cue.write_count == @writes.size {
+        if (copy @cue) is some(cue) and cue.write_count == @writes.size {
           _ = @record(cue.side, cue.entry, request.at)
+          if cue.flaw is some(flaw) { @garble_last_event(cue.side, flaw) }
         }
 
         response
@@ -240,9 +241,15 @@ pub fn World.break_address(edit self, address: Str, status: Int) { @broken[addre
 pub fn World.break_action(edit self, action: Str, status: Int) { @broken[action] = status }
 
 // Records the event just after `count` more writes. Returns how many there will have been in all.
-pub fn World.record_after_writes(edit self, count: Int, side: Str, entry: Entry) -> Int {
+pub fn World.record_after_writes(
+  edit self,
+  count: Int,
+  side: Str,
+  entry: Entry,
+  flaw: Flaw? = none,
+) -> Int {
   write_count = @writes.size + count
-  @cue = Cue { write_count, side, entry }
+  @cue = Cue { write_count, side, entry, flaw }
   write_count
 }
 

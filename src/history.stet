@@ -2,23 +2,28 @@
 // unsubscribe still counts after a service has forgotten it.
 import json { Json, RawJson }
 import time
-import ./event { Actor, Address, Event, Kind, Side, Stamp, max_clock_skew }
+import ./event { Actor, Address, Event, Kind, Side, Span, Stamp, max_clock_skew }
 
 // The name under which the services record this command's writes.
 pub const own_name = "consent-sync"
 
-// The events that were new when both services were read, exactly as they were sent.
+// The events that were new when both services were read, exactly as they were sent. One that was
+// broken then is put in its place once it's mended.
 pub data Reading {
   at: Moment,
   landing: List<RawJson>,
   mailer: List<RawJson>,
   unshown: List<Unshown> = [],
+  gaps: List<Gap> = [],
 }
 
 pub Reading is Json { omits_defaults = true }
 
 // An event that left an address off a list, and that the service's history has passed over.
 pub data Unshown is Json { side: Side, seq: Int, address: Text }
+
+// Where a reading found one service's broken events. It's read again in each run until it's closed.
+pub data Gap is Json { side: Side, span: Span, is_open: Bool }
 
 // The part of an event without which it can't be placed at all.
 pub data Heading is Json { seq: Int, address: Text }
@@ -43,6 +48,7 @@ fn value<T: Json + Owned>(field: RawJson?) -> T? {
 pub type History {
   pub readonly readings: List<Reading> = [],
   pub readonly events: List<Event> = [],
+  pub readonly revision: Int = 0,  // rises with each change to the readings
   last_seqs: Map<Side, Int> = Map(),
   last_dates: Map<(Side, Address), Moment> = Map(),  // the latest that each gave for an address
 }
@@ -57,7 +63,11 @@ pub fn History.add(edit self, take reading: Reading) {
   var events = reading.landing.map(raw => read_event(raw, :landing, index, reading.at))
     + reading.mailer.map(raw => read_event(raw, :mailer, index, reading.at))
     + reading.unshown.map(unshown => stand_in(unshown, index, reading.at))
-  if events.is_empty() { return }
+  if events.is_empty() and reading.gaps.is_empty() { return }
+
+  for gap in reading.gaps {
+    @last_seqs[gap.side] = max(@last_seq(gap.side), gap.span.through)
+  }
 
   for edit event in events {
     @last_seqs[event.stamp.side] = max(@last_seq(event.stamp.side), event.stamp.seq)
@@ -72,6 +82,69 @@ pub fn History.add(edit self, take reading: Reading) {
 
   @events.append(events)
   @readings.push(reading)
+  @revision += 1
+}
+
+fn Gap.is_open_on(self, side: Side) -> Bool { @is_open and @side == side }
+
+pub fn History.first_open_gap(self, side: Side) -> Span? {
+  @readings.flat_map(reading => reading.gaps).first_where(gap => gap.is_open_on(side))?.span
+}
+
+// Fills a service's open gaps from the events that it has sent again, and closes them if none was
+// broken. A mended event counts as if it had never been broken. In a reading of its own, it would
+// be before none of those that followed it, so a signup would lose its confirmation.
+pub fn History.mend(edit self, side: Side, resent: [RawJson], is_whole: Bool) {
+  numbered = with_numbers(resent)
+  var mended = List<Event>()
+  for index, edit reading in @readings {
+    edit gap = reading.gaps.first_where(gap => gap.is_open_on(side)) else continue
+    gap.is_open = not is_whole
+    span = gap.span
+    for raw in reading.fill(side, numbered.filter(((seq, _)) => span.has(seq))) {
+      mended.push(read_event(raw, side, index, reading.at))
+    }
+  }
+
+  if mended.is_empty() and not is_whole { return }
+
+  @drop_stand_ins(mended)
+  @read_again()
+}
+
+fn with_numbers(events: [RawJson]) -> List<(Int, RawJson)> {
+  events.map(raw => (raw.decode<Heading>().seq, raw))
+}
+
+// Adds those of these events that the reading lacks, and returns them.
+fn Reading.fill(edit self, side: Side, resent: [(Int, RawJson)]) -> List<RawJson> {
+  edit events = if side == :landing { @landing } else { @mailer }
+  had = with_numbers(events)
+  numbers = Set.of(had.map(((seq, _)) => seq))
+  lacking = resent.filter(((seq, _)) => not numbers.has(seq))
+  events = (had + lacking).sorted_by(((seq, _)) => seq).map(((_, raw)) => raw)
+  lacking.map(((_, raw)) => raw)
+}
+
+// An event that took someone off a list needs no stand-in once it can be read.
+fn History.drop_stand_ins(edit self, mended: [Event]) {
+  var shown = Set<(Side, Int, Address)>()
+  for event in mended {
+    shown.extend(event.addresses().map(address => (event.stamp.side, event.stamp.seq, address)))
+  }
+
+  for edit reading in @readings {
+    reading.unshown.retain(
+      other => not shown.has((other.side, other.seq, Address.read(other.address)))
+    )
+  }
+}
+
+// Works out the events afresh, since each one's date bears on those after it.
+fn History.read_again(edit self) {
+  readings = replace(edit @readings, [])
+  self = History { revision: @revision }
+  for reading in take readings { @add(reading) }
 }
 
 fn History.is_backdated(self, event: Event) -> Bool {

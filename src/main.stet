@@ -53,6 +53,7 @@ fn why(services: Services, folder: Path, address: Address) -> Bool {
   }
 
   var remembered = memory.load(folder), findings = Findings.new()
+  survey.recheck(services, edit remembered.history, edit findings)
   everyone = survey.everyone(services, edit remembered.history, edit findings)
   if not findings.is_empty() {
     fail HeldBack { outcome: "there was no telling who may be mailed" }

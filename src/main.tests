@@ -827,6 +827,85 @@ test "someone whose contact on the mailer was broken at the first run isn't a ne
   })
 }
 
+test "a mended signup keeps its confirmation, and a mended unsubscribe the signup that followed" {
+  flaw = Flaw { fields: [each("address", "seq")] }
+  with_services(() => {
+    _ = synced()
+    signup = Entry { address: "ann@x", kind: "signed_up", topics: ["news"] }
+    happen("landing", signup)
+    Peers.garble_last_event("landing", flaw)
+    happen("landing", Entry { ..signup, kind: "confirmed", signup_seq: 1 })
+    leave("mailer", "bob@x")
+    Peers.garble_last_event("mailer", flaw)
+    join("bob@x")
+    _ = synced_in_part()
+
+    for side in ["landing", "mailer"] { Peers.mend_records(side) }
+    _ = synced()
+    expect Peers.list("mailer") == "ann@x:news bob@x:news"
+  })
+}
+
+test "an unsubscribe after a broken event counts, though the service then forgets both" {
+  with_services(() => {
+    join("ann@x")
+    _ = synced()
+    leave("landing", "cy@x")
+    Peers.garble_last_event("landing", Flaw { fields: ["address"] })
+    Peers.record_in_history_only(
+      "landing",
+      Entry { address: "ann@x", kind: "unsubscribed" },
+      Clock.now(),
+    )
+    expect synced_in_part() == "landing: remove ann@x\nmailer: remove ann@x\n"
+
+    Peers.forget_events("landing")
+    for _ in 0..2 { expect synced() == "" }
+  })
+}
+
+test "after whichever write an event breaks, the run's later writes only remove" {
+  (count, side) = (each(1..=3), each("landing", "mailer"))
+  with_services(() => {
+    join("ann@x")
+    join("bob@x")
+    entry = Entry { address: "cy@x", kind: "unsubscribed" }
+    cue = Peers.record_after_writes(count, side, entry, Flaw { fields: [each("address", "seq")] })
+    expect run_command("sync").exit_code == 3
+    expect Peers.writes.size == cue
+  })
+}
+
+test "whatever fails as an event breaks and is mended, the next run acts on it" {
+  set_time_limit(120s)
+  is_mended = each(false, true)
+  with_services(() => {
+    join("ann@x")
+    _ = synced()
+    move("landing", "ann@x", "anna@y")
+    Peers.garble_last_event("landing", Flaw { fields: ["seq"] })
+    if is_mended {
+      _ = synced_in_part()
+      Peers.mend_records("landing")
+    }
+
+    _ = simulate(() => run_command("sync"))
+    wait(10m)  // A removal that seemed to fail may still be carried out.
+    Peers.mend_records("landing")
+    _ = synced()
+    expect Peers.list("landing") == "anna@y:news" and Peers.list("mailer") == "anna@y:news"
+  })
+}
+
+test "nothing is written if a whole page makes no sense" {
+  answer = each(BadAnswer.all.filter(answer => answer != :no_address))
+  with_services(() => {
+    import_by_hand("ann@x")
+    set_peer_behavior("landing", Behavior { path: answer.path, body: answer.body })
+    expect run_command("sync").exit_code == 3 and Peers.writes.is_empty()
+  })
+}
+
 // ## Failures and races
 // The fakes themselves fail a test if anyone is welcomed twice, or resubscribed with no new signup.
 

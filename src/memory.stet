@@ -19,7 +19,7 @@ pub type Memory {
   pub readonly founders: Set<Address> = Set(),
   has_all_founders: Bool = false,
   file: Path,
-  saved_readings: Size? = none,  // none until the file has the founders
+  saved_revision: Int? = none,  // none until the file has the founders
 }
 
 pub data Damaged { detail: Text }
@@ -43,13 +43,13 @@ pub fn load(folder: Path) -> Memory {
     history.add(reading) catch e { fail Damaged { detail: "{e}" } }
   }
 
-  saved_readings = history.readings.size
+  saved_revision = history.revision
   Memory {
     history,
     founders: Set.of(founders.map(name => Address.read(name))),
     has_all_founders,
     file,
-    saved_readings,
+    saved_revision,
   }
 }
 
@@ -68,14 +68,14 @@ pub fn Memory.note_founders(edit self, everyone: [Person], findings: Findings) {
     findings.records.filter(record => record.side == :mailer and record.place is :contact(_, _))
   @founders.extend(unread.filter_map(record => record.address))
   @has_all_founders = unread.all(record => record.address is not none)
-  @saved_readings = none
+  @saved_revision = none
 }
 
 pub fn Memory.save(edit self) {
-  if @saved_readings == @history.readings.size { return }
+  if @saved_revision == @history.revision { return }
 
   founders = @founders.map(address => Text(address))
   saved = Saved { founders, readings: @history.readings, has_all_founders: @has_all_founders }
   io.save_private(@file, json.encode(saved))
-  @saved_readings = @history.readings.size
+  @saved_revision = @history.revision
 }

@@ -15,6 +15,7 @@ pub fn lines(services: Services, folder: Path, edit findings: Findings) -> List<
 
   var remembered = memory.load(folder)
   marks = welcomes.load(folder)
+  survey.recheck(services, edit remembered.history, edit findings)
   everyone = survey.everyone(services, edit remembered.history, edit findings)
   remembered.note_founders(everyone, findings)
 

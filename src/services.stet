@@ -3,7 +3,7 @@ import error
 import json { Json, RawJson }
 import web
 import ./broken { BrokenRecord, Place }
-import ./event { Address, Side }
+import ./event { Address, Side, Span }
 import ./history { Heading, own_name }
 import ./people { Contact }
 import ./plan { Addition, Removal }
@@ -37,30 +37,83 @@ fn trouble(side: Side, job: Str, cause: error.Error) -> Trouble {
   Trouble { side, detail: "can't {job}: {cause.operator_message()}" }
 }
 
+data Numbered is Json { seq: Int }
+data Addressed is Json { address: Text }
+
+fn number_in(event: RawJson) -> Int? {
+  event.decode<Numbered>().seq catch _ { none }
+}
+
+fn broken_record(side: Side, place: Place, raw: RawJson, cause: json.Error) -> BrokenRecord {
+  address: Address? = Address.read(raw.decode<Addressed>().address) catch _ { none }
+  BrokenRecord { side, place, address, cause: "{cause}" }
+}
+
 data EventPage is Json { last_seq: Int, events: List<RawJson> }
 
+fn Services.event_page(self, side: Side, after: Int) -> EventPage {
+  @api(side).get_json<EventPage>("/events?after={after}") catch e {
+    fail trouble(side, "read its history", e)
+  }
+}
+
+pub data EventList { events: List<RawJson> = [], broken: List<BrokenRecord> = [] }
+
+// Tells the events that have a heading from those that don't.
+type Sorter {
+  side: Side,
+  last_number: Int,
+  unnumbered: List<(RawJson, json.Error)> = [],  // These are placed once the next number is known.
+  list: EventList = EventList {},
+}
+
+fn Sorter.add(edit self, raw: RawJson) {
+  heading = raw.decode<Heading>() catch cause {
+    seq = number_in(raw) else return @unnumbered.push((raw, cause))
+    @reach(seq)
+    return @list.broken.push(broken_record(@side, :event(seq), raw, cause))
+  }
+
+  @reach(heading.seq)
+  @list.events.push(raw)
+}
+
+fn Sorter.reach(edit self, seq: Int) {
+  if seq <= @last_number {
+    fail Trouble { side: @side, detail: "event {seq} came after event {@last_number}" }
+  }
+
+  @place_unnumbered(through: seq - 1)
+  @last_number = seq
+}
+
+fn Sorter.place_unnumbered(edit self, through: Int) {
+  place = Place.unnumbered_event(Span { after: @last_number, through })
+  for (raw, cause) in @unnumbered { @list.broken.push(broken_record(@side, place, raw, cause)) }
+  @unnumbered.clear()
+}
+
 // Returns every event after this one, or fails. Part of a history may leave out an unsubscribe.
-pub fn Services.events_after(self, side: Side, seq: Int) -> List<RawJson> {
-  var events = List<RawJson>(), reached = seq
+// The command has read as far as `known` before, so the service may have forgotten those.
+pub fn Services.events_after(self, side: Side, seq: Int, known: Int? = none) -> EventList {
+  var sorter = Sorter { side, last_number: seq }, reached = seq
   loop {
-    page = @api(side).get_json<EventPage>("/events?after={reached}") catch e {
-      fail trouble(side, "read its history", e)
+    page = @event_page(side, reached)
+    for raw in page.events { sorter.add(raw) }
+
+    if sorter.last_number > reached {
+      reached = sorter.last_number
+    } else if reached < page.last_seq and not page.events.is_empty() {
+      reached = @step_over(side, reached, page)
+    } else if reached < page.last_seq and known == page.last_seq {
+      reached = page.last_seq
     }
 
-    for raw in page.events {
-      heading = raw.decode<Heading>() catch e {
-        fail Trouble { side, detail: "the event after {reached} can't be read: {e}" }
-      }
-
-      if heading.seq <= reached {
-        fail Trouble { side, detail: "event {heading.seq} came after event {reached}" }
-      }
-
-      reached = heading.seq
-      events.push(raw)
+    if reached == page.last_seq {
+      sorter.place_unnumbered(through: reached)
+      return sorter.list
     }
 
-    if reached == page.last_seq { return events }
     if reached > page.last_seq or page.events.is_empty() {
       detail = "it says that its history ends at event {page.last_seq}, and not at {reached}"
       fail Trouble { side, detail }
@@ -68,10 +121,19 @@ pub fn Services.events_after(self, side: Side, seq: Int) -> List<RawJson> {
   }
 }
 
-data Addressed is Json { address: Text }
+// A page with no numbers doesn't say where the next begins, so this looks for the first number that
+// gives another page. Numbers are usually in a row, but may be far apart, so its steps double.
+fn Services.step_over(self, side: Side, after: Int, page: EventPage) -> Int {
+  require 0 <= after < page.last_seq
 
-fn address_in(record: RawJson) -> Address? {
-  Address.read(record.decode<Addressed>().address) catch _ { none }
+  start = after + min(page.events.size, page.last_seq - after) - 1
+  var same = start, other = page.last_seq
+  while other - same > 1 {
+    guess = same + min(max(same - start, 1), (other - same) / 2)
+    if @event_page(side, guess).events == page.events { same = guess } else { other = guess }
+  }
+
+  other
 }
 
 data Listing is Json { address: Text, subscribed: Bool, topics: List<Text>?, version: Int }
@@ -100,7 +162,7 @@ pub fn Services.contacts(self, side: Side) -> ContactList {
     for index, raw in page.contacts {
       list.contacts.push(read_contact(raw, side)) catch e {
         place = Place.contact(page: tokens.size + 1, item: index + 1)
-        list.broken.push(BrokenRecord { side, place, address: address_in(raw), cause: "{e}" })
+        list.broken.push(broken_record(side, place, raw, e))
       }
     }
 

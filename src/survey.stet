@@ -1,19 +1,39 @@
 // Reads both services, to learn where everyone stands.
 import ./broken { Findings }
-import ./event { Side }
-import ./history { History, Reading, Unshown }
+import ./event { Side, Span }
+import ./history { Gap, History, Reading, Unshown }
 import ./people { Contact, Person }
-import ./services { Services }
+import ./services { EventList, Services }
+
+// Begins a run, by looking again at the events that earlier ones found broken.
+pub fn recheck(services: Services, edit history: History, edit findings: Findings) {
+  for side in Side.all {
+    gap = history.first_open_gap(side) else continue
+    resent = services.events_after(side, gap.after, known: history.last_seq(side))
+    findings.report(resent.broken)
+    history.mend(side, resent.events, is_whole: resent.broken.is_empty()) catch _ {
+      panic("events_after has read each heading")
+    }
+  }
+}
 
 // Adds the events that are new on either service.
-pub fn catch_up(services: Services, edit history: History) {
+pub fn catch_up(services: Services, edit history: History, edit findings: Findings) {
   claim (old history.events).is_prefix_of(history.events)
 
   landing = services.events_after(:landing, history.last_seq(:landing))
   mailer = services.events_after(:mailer, history.last_seq(:mailer))
-  history.add(Reading { at: Clock.now(), landing, mailer }) catch _ {
-    panic("events_after has read each heading")
-  }
+  findings.report(landing.broken + mailer.broken)
+  gaps = gap_in(landing, :landing) + gap_in(mailer, :mailer)
+  reading = Reading { at: Clock.now(), landing: landing.events, mailer: mailer.events, gaps }
+  history.add(reading) catch _ { panic("events_after has read each heading") }
+}
+
+// Returns one gap that covers all the broken events, if there are any.
+fn gap_in(list: EventList, side: Side) -> List<Gap> {
+  first = list.broken.first()?.span() else return []
+  last = list.broken.last()?.span() else return []
+  [Gap { side, span: Span { after: first.after, through: last.through }, is_open: true }]
 }
 
 fn read_list(services: Services, side: Side, edit findings: Findings) -> List<Contact> {
@@ -44,7 +64,7 @@ pub fn everyone(
 
   contacts =
     read_list(services, :landing, edit findings) + read_list(services, :mailer, edit findings)
-  catch_up(services, edit history)
+  catch_up(services, edit history, edit findings)
   found = people.group(history.events, contacts)
   unshown = unshown_departures(found, history)
   if unshown.is_empty() { return found }

@@ -69,6 +69,7 @@ pub fn run(services: Services, folder: Path) -> Bool {
   _lock = io.lock("{folder}/", 0s) catch io.Error { reason: :busy, .. } { fail AlreadyRunning {} }
 
   var state = Run { services, memory: memory.load(folder), marks: welcomes.load(folder) }
+  survey.recheck(services, edit state.memory.history, edit state.findings)
   var jobs = state.find_jobs()
   for round in 1..=max_rounds {
     if not jobs.any(job => state.can_try(job.step)) { break }
@@ -165,7 +166,7 @@ fn Run.remove(edit self, removal: Removal) {
   @services.remove(removal) catch trouble {
     warn("{trouble}")
     @failed_removals.add(removal)
-    _ = @services.events_after(side, @memory.history.last_seq(side))
+    @findings.report(@services.events_after(side, @memory.history.last_seq(side)).broken)
     return
   }
 
@@ -194,11 +195,12 @@ fn Run.grant_all(edit self, jobs: [Job]) {
 
 // A service refuses a write if its own contact has changed, but knows nothing of an unsubscribe on
 // the other. So each grant follows a look for new events, and is skipped if the person has any.
+// A broken one may be anybody's.
 fn Run.is_overtaken(edit self, person: Person) -> Bool {
   claim if succeeds { survey.catch_up returned _ }
 
   known = @memory.history.events.size
-  survey.catch_up(@services, edit @memory.history)
+  survey.catch_up(@services, edit @memory.history, edit @findings)
   var has_news = false
   for event in @memory.history.events[known..] {
     if event.is_own_write() { continue }
@@ -212,7 +214,7 @@ fn Run.is_overtaken(edit self, person: Person) -> Bool {
   // The run may not reach its next round, but saving is too slow to do at every look.
   if has_news { @memory.save() }
 
-  person.addresses.any(address => @overtaken.has(address))
+  not @findings.is_empty() or person.addresses.any(address => @overtaken.has(address))
 }
 
 fn Run.add(edit self, person: Person, addition: Addition) {
