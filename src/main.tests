@@ -630,6 +630,56 @@ test "nothing is added or planned while a contact's last event isn't shown" {
   })
 }
 
+// ## Old links
+
+// Sends the landing page's form, and returns the event of following its link.
+fn send_form(address: Text, topics: List<Text>) -> Entry {
+  signup_seq = Peers.record("landing", Entry { address, kind: "signed_up", topics }, Clock.now())
+  Entry { address, kind: "confirmed", signup_seq, topics }
+}
+
+test "following a link again neither takes someone from their new address nor brings them back" {
+  has_left = each(false, true)
+  with_services(() => {
+    link = send_form("ann@x", ["news"])
+    happen("landing", link)
+    move("landing", "ann@x", "anna@y")
+    _ = synced()
+    if has_left { leave("landing", "anna@y") }
+    happen("landing", link)
+    expect synced()
+      == "landing: remove ann@x\n" + if has_left { "mailer: remove anna@y\n" } else { "" }
+    expect Peers.list(each("landing", "mailer")) == if has_left { "" } else { "anna@y:news" }
+    expect Peers.welcomed == ["anna@y"]
+  })
+}
+
+test "an old form that's confirmed late changes neither the address nor the topics" {
+  with_services(() => {
+    link = send_form("ann@x", ["offers"])
+    wait(1h)
+    join("ann@x")
+    move("landing", "ann@x", "anna@y")
+    join("anna@y", ["tips"])
+    happen("landing", link)
+    _ = synced()
+    expect Peers.list(each("landing", "mailer")) == "anna@y:tips"
+  })
+}
+
+test "a link whose form was sent too close to a move leaves neither address on a list" {
+  with_services(() => {
+    join("ann@x")
+    _ = synced()
+    link = send_form("ann@x", ["news"])
+    wait(2m)
+    move("mailer", "ann@x", "anna@y")
+    happen("landing", link)
+    _ = synced()
+    expect Peers.list(each("landing", "mailer")) == ""
+  })
+}
+
 // ## Welcomes
 
 test "a person is welcomed once, though they move, leave and come back" {
