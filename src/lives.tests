@@ -2,6 +2,7 @@
 // which a plain replay follows. The command only sees what two services with poor clocks report.
 import json { RawJson }
 import random { Rng }
+import ./consent
 import ./event { Actor, Address, Event, Side }
 import ./explain
 import ./history { History, Reading }
@@ -32,7 +33,6 @@ data Wishes {
   topics: Set<Topic> = Set(),
   chosen: Set<Name> = Set(),  // where the person has put themselves since they last left
   closed: Set<Name> = Set(),
-  live_forms: Set<Size> = Set(),
 }
 
 fn Wishes.follow(edit self, life: [Deed], at: Size) {
@@ -46,9 +46,8 @@ fn Wishes.follow(edit self, life: [Deed], at: Size) {
       @arrive(name)
       @topics = Set.of(listed)
       @closed.retain(other => other != name)
-      @live_forms.add(at)
     }
-    :link(form_at) => if is_own and @live_forms.has(form_at) and @home != name { @home = none }
+    :link(_) => {}  // A signup speaks as of its form.
     :on(topic) => if is_own { @topics.add(topic) }
     :off(topic) => @topics.retain(other => other != topic)
     :move(to) => if is_own and @chosen.has(name) {
@@ -235,6 +234,20 @@ test "on one service, even deeds in the same second cost no mail that the true o
   set_time_limit(120s)
   for_each_life([each(Side.all)], Conditions { gaps: [0s, 0s, 1s] }, (life, _, actual) => {
     expect (life, actual) == (life, truly_allowed(life))
+  })
+}
+
+test "however close the deeds, following any link again changes nobody's mail" {
+  set_time_limit(120s)
+  conditions = Conditions { gaps: [0s, 1m, 6m, 1h], offsets: poor_clocks, flaw_rate: 0.1 }
+  for_each_life(Side.all, conditions, (life, events, actual) => {
+    for confirmed in consent.all_in(events).filter(found => found.is_in_order()) {
+      var again = confirmed.confirmation
+      again.stamp.seq = life.size + 1
+      again.stamp.at += 24h
+      again.stamp.reading = life.size
+      expect (life, mailed(events + [again])) == (life, actual)
+    }
   })
 }
 
