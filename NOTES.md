@@ -8,9 +8,6 @@
   follows the stranger, who gets no welcome, and the earlier owner's mail stops.
 - **What about subscribers who were imported by hand?** Nothing justifies mailing someone who has no
   confirmed signup in either history, so the first run removes them.
-- **Should an old link stop mail?** Following one that was sent to an address that the person has
-  since moved from puts their address in doubt, though a mail scanner may have done it. It's kept
-  that way, since doubt means no mail.
 - **What about a topic that's dropped by an event that's never shown?** That breaks API.md. The
   person waits, with the topic still on the other list, and gets it back after their contact's next
   event. Taking every such event for a no would remove people whenever a service left out a harmless
@@ -30,6 +27,8 @@
 7. If I'm mailed, the command can show the events that justify it.
 8. When I leave, somebody else's broken record never keeps me on a list, and nobody is added or
    welcomed while it's broken.
+9. An old link never brings me back after I've left, and never moves me from an address that I
+   certainly chose after sending its form.
 
 ## Other rules
 - **Order.** On one service, an event is certainly later if its number is higher and its time isn't
@@ -47,8 +46,8 @@
   that they signed up at or moved to themselves. That change may be the same one that staff made. A
   change that starts from the address that staff chose isn't enough.
 - A confirmed signup at another of a person's addresses ends mail to the one before, even if it
-  isn't fresh. Following an old link to such an address stops mail until their next signup or move,
-  unless they've certainly unsubscribed since that link's form was sent.
+  isn't fresh. It counts as of when its form was sent, so it doesn't if that was certainly before
+  they came to their current address, whenever its link is followed.
 - A bounce closes one address. Moving to another, or a new confirmed signup there, restores mail.
 - A confirmed signup replaces the person's topics, as of when the form was sent. One that isn't
   fresh gives no topic, but still turns off those that it leaves out. Doubt about one topic stops

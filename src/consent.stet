@@ -72,12 +72,6 @@ pub fn Consent.is_fresh(self, history: [Event]) -> Bool {
   @is_in_order() and history.all(event => not is_stop(event) or event.is_before(@signup))
 }
 
-// A stop certainly came after the signup, so its link is dead. A signup that's close to a stop is
-// neither fresh nor void.
-pub fn Consent.is_void(self, history: [Event]) -> Bool {
-  history.any(event => is_stop(event) and @signup.is_before(event))
-}
-
 pub fn Consent.topics(self) -> [Text] {
   if @signup.kind is :signed_up(topics) { topics.value } else { [] }
 }

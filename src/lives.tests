@@ -3,7 +3,7 @@
 import json { RawJson }
 import random { Rng }
 import ./consent
-import ./event { Actor, Address, Event, Side }
+import ./event { Actor, Address, Event, Side, Stamp }
 import ./explain
 import ./history { History, Reading }
 import ./people { Person }
@@ -142,15 +142,18 @@ fn report(deed: Deed, seq: Int, at: Text) -> RawJson {
   RawJson.read_json(text + fields(deed.act) + "}") else panic("valid JSON")
 }
 
-// Returns the events as the command has them, after looking now and then, and at the end.
-fn as_read(edit rng: Rng, life: [Deed], conditions: Conditions) -> List<Event> {
+// Returns the events as the command has them, after looking now and then, and at the end. It's none
+// if a postdated event's time had come when it was read, which no program could tell from the
+// truth.
+fn as_read(edit rng: Rng, life: [Deed], conditions: Conditions) -> List<Event>? {
   Conditions { gaps, offsets, flaw_rate, backdate_rate } = conditions
   var history = History.new(), now = Moment.epoch()
-  var landing = List<RawJson>(), mailer = List<RawJson>()
+  var landing = List<RawJson>(), mailer = List<RawJson>(), postdated = Set<Int>()
   for at, deed in life {
     now += pick(edit rng, gaps)
     time = now + pick(edit rng, offsets)
     var date = if rng.chance(flaw_rate) { pick(edit rng, ["", "{time + 2h}"]) } else { "{time}" }
+    if date == "{time + 2h}" { postdated.add(at + 1) }
 
     // Nothing could show that the first date which a service gives for an address is too early.
     is_known = life[..at].any(other => other.side == deed.side and other.involves(deed.name))
@@ -168,6 +171,11 @@ fn as_read(edit rng: Rng, life: [Deed], conditions: Conditions) -> List<Event> {
     if is_last or not rng.chance(flaw_rate) { swap(edit reading.landing, edit landing) }
     if is_last or not rng.chance(flaw_rate) { swap(edit reading.mailer, edit mailer) }
     history.add(reading) catch _ { panic("each event has a heading") }
+  }
+
+  for event in history.events {
+    Stamp { seq, at, reading, .. } = event.stamp
+    if postdated.has(seq) and at <= history.readings[reading].at + 5m { return none }
   }
 
   history.events
@@ -190,7 +198,7 @@ fn for_each_life(sides: [Side], conditions: Conditions, check: fn([Deed], [Event
   var rng = random.new(1), mailed_count = 0
   for _ in 0..life_count {
     life = make_life(edit rng, sides)
-    events = as_read(edit rng, life, conditions)
+    events = as_read(edit rng, life, conditions) else continue
     actual = mailed(events)
     check(life, events, actual)
     if not actual.is_empty() { mailed_count += 1 }

@@ -91,7 +91,7 @@ pub fn of(history: [Event]) -> Standing {
   // Nor is there a later confirmed signup at another address, fresh or not.
   claim if result is :mail(grant) {
     every other: Consent {
-      if is_confirmed(history, other) { trail.outlasts(grant.trail, other, history) }
+      if is_confirmed(history, other) { trail.outlasts(grant.trail, other) }
     }
   }
 

@@ -104,14 +104,14 @@ test "a signup that may not be fresh still takes mail away from another address"
   expect verdict(story.events) == "address_in_doubt"
 }
 
-test "an old link to another address casts doubt, unless an unsubscribe has voided its signup" {
+test "an old link to another address casts no doubt, with or without an unsubscribe since" {
   has_left = each(false, true)
   var story = joined("a")
   story.move("a", "b")
   if has_left { _ = story.add(:mailer, "b", :unsubscribed) }
   story.join("b")
   _ = story.add(:landing, "a", :confirmed(1))
-  expect verdict(story.events) == if has_left { "b: news" } else { "address_in_doubt" }
+  expect verdict(story.events) == "b: news"
 }
 
 // The last event is a confirmation, which now can't be shown to follow its signup.

@@ -77,16 +77,12 @@ fn trace_back(moves: [Event], consents: [Consent]) -> Trail {
 }
 
 // Whatever put the person anywhere else has to be certainly over. A change that staff made can
-// take them off a trail, though it can't extend one.
+// take them off a trail, though it can't extend one. A signup counts from its form, since its link
+// can be followed at any time, even by a mail scanner.
 fn is_current(arrival: Event, consents: [Consent], history: [Event]) -> Bool {
   address = destination(arrival)
-  consents.all(other => other.signup.address == address or is_over(other, arrival, history))
+  consents.all(other => other.signup.address == address or other.signup.is_before(arrival))
     and history.all(event => not leads_away(event, address) or event.is_before(arrival))
-}
-
-fn is_over(other: Consent, arrival: Event, history: [Event]) -> Bool {
-  other.signup.is_before(arrival)
-    and (other.confirmation.is_before(arrival) or other.is_void(history))
 }
 
 fn leads_away(event: Event, address: Address) -> Bool {
@@ -94,17 +90,8 @@ fn leads_away(event: Event, address: Address) -> Bool {
 }
 
 // The signup is at the trail's address, or else was sent certainly before the person came there.
-// Its link was followed before then too, unless a stop had voided it.
-pub spec fn outlasts(trail: Trail, other: Consent, history: [Event]) -> Bool {
-  other.signup.address == trail.address()
-    or (other.signup.is_before(trail.arrival())
-      and (other.confirmation.is_before(trail.arrival()) or is_stopped(other.signup, history)))
-}
-
-spec fn is_stopped(signup: Event, history: [Event]) -> Bool {
-  any stop in history {
-    stop.kind is :unsubscribed | :unreadable and stop.actor is not :sync and signup.is_before(stop)
-  }
+pub spec fn outlasts(trail: Trail, other: Consent) -> Bool {
+  other.signup.address == trail.address() or other.signup.is_before(trail.arrival())
 }
 
 // Returns the trail from a fresh signup to the current address, or none if there's doubt. It needs
@@ -115,7 +102,7 @@ pub fn current(consents: [Consent], history: [Event]) -> Trail? {
   }
 
   claim if result is some(trail) {
-    every other in consents { outlasts(trail, other, history) }
+    every other in consents { outlasts(trail, other) }
   }
 
   claim if result is some(trail) {
