@@ -680,6 +680,37 @@ test "a link whose form was sent too close to a move leaves neither address on a
   })
 }
 
+// ## Hidden topic drops
+
+// The service's history leaves this event out, and goes on past it.
+fn happen_unseen(side: Str, entry: Entry) {
+  happen(side, entry)
+  Peers.hide_last_event(side)
+  happen(side, Entry { address: "zed@x", kind: "signed_up" })
+}
+
+fn turning(way: Str, topic: Text) -> Entry {
+  Entry { address: "ann@x", kind: "topic_{way}", topic }
+}
+
+test "a topic that's dropped by an event that isn't shown stays off until it's asked for" {
+  with_services(() => {
+    join("ann@x", ["news", "offers"])
+    _ = synced()
+    happen_unseen("mailer", turning("off", "offers"))
+    removed = run_command("sync").stdout
+    wait(10m)
+    happen("mailer", turning("on", "tips"))
+    _ = synced()
+    expect Peers.list(each("landing", "mailer")) == "ann@x:news,tips"
+    expect removed == "landing: remove ann@x from offers\n"
+
+    happen("mailer", turning("on", "offers"))
+    _ = synced()
+    expect Peers.list(each("landing", "mailer")) == "ann@x:news,offers,tips"
+  })
+}
+
 // ## Welcomes
 
 test "a person is welcomed once, though they move, leave and come back" {
