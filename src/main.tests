@@ -1241,3 +1241,53 @@ test "whichever records break, others' removals go on, nothing is granted, and m
     }
   })
 }
+
+test "whichever events are hidden, a topic that a sync found missing is off until it's asked for" {
+  set_time_limit(120s)
+  var rng = random.new(each(0..40))
+  with_services(() => {
+    all: List<Text> = ["news", "offers", "tips"]
+    var ann = Member { name: "ann", is_subscribed: true, wanted: Set.of(all + ["kept"]) }
+    join(ann.address(), ann.wanted.keys())
+    _ = synced()
+    for _ in 0..8 {
+      (side, other) = pick(edit rng, [("landing", "mailer"), ("mailer", "landing")])
+      is_hidden = rng.chance(0.5)
+      topic = pick(edit rng, all)
+
+      // A hidden event costs a topic that was chosen on the other service since the last sync.
+      chosen = pick(edit rng, all)
+      if rng.chance(0.3) {
+        happen(other, Entry { address: ann.address(), kind: "topic_on", topic: chosen })
+        if not is_hidden { ann.wanted.add(chosen) }
+      }
+
+      var entry = Entry { address: ann.address(), kind: "topic_on", topic }
+      match rng.below(4) {
+        0 | 1 => {
+          entry.kind = "topic_off"
+          ann.wanted.retain(name => name != topic)
+        }
+        2 if not is_hidden => { ann.wanted.add(topic) }
+        3 if not is_hidden => {
+          ann.moves += 1
+          entry = Entry { ..entry, kind: "address_changed", new_address: ann.address() }
+        }
+        else => entry.topic = "kept"
+      }
+
+      if is_hidden { happen_unseen(side, entry) } else { happen(side, entry) }
+      run = run_command("sync")
+      expect ann.listing() == Peers.list("landing") and ann.listing() == Peers.list("mailer")
+      expect run.exit_code == 0
+      wait(10m)
+
+      // Nobody else can bring one back.
+      if rng.chance(0.3) {
+        happen(side, Entry { address: ann.address(), kind: "topic_on", by: "staff", topic })
+        _ = synced()
+        expect ann.listing() == Peers.list(side)
+      }
+    }
+  })
+}
