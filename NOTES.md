@@ -8,10 +8,6 @@
   follows the stranger, who gets no welcome, and the earlier owner's mail stops.
 - **What about subscribers who were imported by hand?** Nothing justifies mailing someone who has no
   confirmed signup in either history, so the first run removes them.
-- **What about a topic that's dropped by an event that's never shown?** That breaks API.md. The
-  person waits, with the topic still on the other list, and gets it back after their contact's next
-  event. Taking every such event for a no would remove people whenever a service left out a harmless
-  one.
 - **Does the landing page limit repeats?** Time grows with the square of one person's confirmations
   and topic changes. Following one link 50,000 times adds about 12 seconds to every round, for good.
   The command has no limit of its own, as it would have to ignore that person's later events.
@@ -29,6 +25,7 @@
    welcomed while it's broken.
 9. An old link never brings me back after I've left, and never moves me from an address that I
    certainly chose after sending its form.
+10. Once a sync has found that I dropped a topic, it stays off until I ask for it again.
 
 ## Other rules
 - **Order.** On one service, an event is certainly later if its number is higher and its time isn't
@@ -54,9 +51,11 @@
   just that topic.
 - Someone with no topics is taken off both lists, and is back when they turn one on.
 - Someone who's off a list by an event that the service doesn't show is taken off the other list
-  too. Once its history has passed that event over, it counts as an unsubscribe with no time. While
-  any other event that isn't shown is the last on one of a person's contacts, nothing is added for
-  them.
+  too. Once its history has passed that event over, it counts as an unsubscribe with no time.
+- While one of a person's contacts has a last event that its service's history has neither shown nor
+  passed over, nothing is added for them.
+- A hidden event drops topics even while a bounce or a doubtful address has stopped the mail. An
+  event that's only broken drops none.
 - Each round writes all its removals before any addition. A removal that fails holds up that
   person's additions and nobody else's. No failed write holds up another removal, and a run's last
   round only removes. If a service can't be reached at the start, or a whole page makes no sense,

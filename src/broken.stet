@@ -34,7 +34,12 @@ pub fn BrokenRecord.span(self) -> Span? {
 }
 
 // The broken records that this run has found so far.
-pub type Findings { pub readonly records: Set<BrokenRecord> = Set() }
+pub type Findings {
+  pub readonly records: Set<BrokenRecord> = Set(),
+  // These index the events, since a service may break all of them at once.
+  numbered: Set<(Side, Int)> = Set(),
+  unnumbered: Map<(Side, Address?), Set<Span>> = Map(),
+}
 
 pub fn Findings.new() -> Findings { Findings {} }
 
@@ -45,8 +50,28 @@ pub fn Findings.report(edit self, records: [BrokenRecord]) {
   claim @is_empty() == ((old self).is_empty() and records.is_empty())
 
   for record in records {
-    if @records.add(record) { Log.line("consent-sync: {system.unquoted_line("{record}")}") }
+    if not @records.add(record) { continue }
+
+    Log.line("consent-sync: {system.unquoted_line("{record}")}")
+    match record.place {
+      :contact(_, _) => {}
+      :event(seq) => { @numbered.add((record.side, seq)) }
+      :unnumbered_event(span) => {
+        @unnumbered.get_or_insert((record.side, record.address), Set()).add(span)
+      }
+    }
   }
+}
+
+// Returns true if a broken event may be the one with this number, at one of these addresses.
+pub fn Findings.may_include(self, side: Side, seq: Int, addresses: [Address]) -> Bool {
+  @numbered.has((side, seq))
+    or @has_unnumbered(side, seq, none)
+    or addresses.any(address => @has_unnumbered(side, seq, address))
+}
+
+fn Findings.has_unnumbered(self, side: Side, seq: Int, address: Address?) -> Bool {
+  @unnumbered.get((side, address)) is some(spans) and spans.any(span => span.has(seq))
 }
 
 // A command has done all that it can while a record is broken.

@@ -14,6 +14,7 @@ pub type Actor =
   | person  // the owner of the address
   | sync    // this command
   | other   // staff, an import, the service itself, or nobody that the service names
+  | hidden  // whoever changed a subscribed contact, by an event that the service never showed
 
 pub type Kind =
   | signed_up(topics: Frozen<List<Text>>)  // shared, as each topic's choice holds its signup
@@ -25,6 +26,7 @@ pub type Kind =
   | unsubscribed
   | welcomed
   | unreadable
+  | harmless  // a hidden event that took nothing from its contact
 
 // A range of numbers in one service's history.
 pub data Span { after: Int, through: Int }

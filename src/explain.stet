@@ -6,7 +6,12 @@ import ./people { Person }
 import ./plan { Addition, Removal }
 import ./standing { Grant, justifies }
 
-pub data Explanation { may_mail: Bool, verdict: Text, events: List<Event> }
+pub data Explanation {
+  may_mail: Bool,
+  verdict: Text,
+  events: List<Event>,
+  drops: List<Event> = [],  // A yes shows these too, since neither service's history does.
+}
 
 pub fn of(address: Address, everyone: [Person]) -> Explanation {
   // It says yes exactly when the standing does, and then with real events that justify the mail.
@@ -24,7 +29,12 @@ pub fn of(address: Address, everyone: [Person]) -> Explanation {
     :mail(grant) if grant.address() == address => {
       events = in_order(evidence(grant))
       proof cited_events_suffice(events, person.history, grant)
-      Explanation { may_mail: true, verdict: approval(grant), events }
+      Explanation {
+        may_mail: true,
+        verdict: approval(grant),
+        events,
+        drops: hidden_drops(person, grant),
+      }
     }
     :mail(grant) => refusal(address, "they moved to {grant.address()}", person.history)
     :no_mail(reason) => refusal(address, reason.text, person.history)
@@ -38,6 +48,14 @@ pub spec fn shows_consent(explanation: Explanation, person: Person, grant: Grant
 }
 
 fn approval(grant: Grant) -> Text { "Mail {grant.address()} about {grant.topics().join(", ")}." }
+
+// Returns the hidden events that turned off a topic which is still off.
+fn hidden_drops(person: Person, grant: Grant) -> List<Event> {
+  wanted = grant.topics()
+  person.history.filter(
+    event => event.actor is :hidden and event.kind is :topic_off(topic) and not wanted.has(topic)
+  )
+}
 
 fn refusal(address: Address, reason: Str, history: [Event]) -> Explanation {
   verdict = "Don't mail {address}: {reason}."
@@ -92,10 +110,12 @@ fn in_order(events: [Event]) -> List<Event> {
 
 // Returns the verdict, and then a line for each event.
 pub fn Explanation.lines(self) -> List<Text> {
-  claim result.size == 1 + @events.size and result[0] == printf.replace_control_chars(@verdict)
+  claim result.size == 1 + @events.size + @drops.size
+    and result[0] == printf.replace_control_chars(@verdict)
   claim every at, event in @events { result[1 + at] == describe(event) }
+  claim every at, drop in @drops { result[1 + @events.size + at] == describe(drop) }
 
-  [printf.replace_control_chars(@verdict)] + @events.map(event => describe(event))
+  [printf.replace_control_chars(@verdict)] + (@events + @drops).map(event => describe(event))
 }
 
 fn describe(event: Event) -> Text {
@@ -109,12 +129,14 @@ fn describe(event: Event) -> Text {
     :unsubscribed => "unsubscribed"
     :welcomed => "was welcomed"
     :unreadable => "has an event that can't be read"
+    :harmless => "had a change that dropped no topic"
   }
 
   who = match event.actor {
     :person => ""
     :sync => " (by this command)"
     :other => " (not by the person)"
+    :hidden => " (by an event that wasn't shown)"
   }
 
   doubt = if event.stamp.is_trusted { "" } else { " (its time is in doubt)" }

@@ -217,6 +217,12 @@ pub fn World.forget_events_of(edit self, side: Str, address: Str) {
 
 pub fn World.hide_last_event(edit self, side: Str) { _ = @services[side].events.pop() }
 
+// The history ends before the event, though its contact has changed.
+pub fn World.hold_back_last_event(edit self, side: Str) {
+  @hide_last_event(side)
+  @services[side].last_seq -= @services[side].seq_step
+}
+
 pub fn World.garble_last_event(edit self, side: Str, flaw: Flaw) {
   edit service = @services[side]
   service.event_flaws[service.last_seq] = flaw

@@ -19,8 +19,15 @@ pub data Reading {
 
 pub Reading is Json { omits_defaults = true }
 
-// An event that left an address off a list, and that the service's history has passed over.
-pub data Unshown is Json { side: Side, seq: Int, address: Text }
+// A contact's last event, which the service's history has passed over.
+pub data Unshown {
+  side: Side,
+  seq: Int,
+  address: Text,
+  dropped: List<Text>? = none,  // the wanted topics that it lacked, or none if it was off its list
+}
+
+pub Unshown is Json
 
 // Where a reading found one service's broken events. It's read again in each run until it's closed.
 pub data Gap is Json { side: Side, span: Span, is_open: Bool }
@@ -62,7 +69,7 @@ pub fn History.add(edit self, take reading: Reading) {
   index = @readings.size
   var events = reading.landing.map(raw => read_event(raw, :landing, index, reading.at))
     + reading.mailer.map(raw => read_event(raw, :mailer, index, reading.at))
-    + reading.unshown.map(unshown => stand_in(unshown, index, reading.at))
+    + reading.unshown.flat_map(unshown => stand_ins(unshown, index, reading.at))
   if events.is_empty() and reading.gaps.is_empty() { return }
 
   for gap in reading.gaps {
@@ -135,7 +142,8 @@ fn History.drop_stand_ins(edit self, mended: [Event]) {
 
   for edit reading in @readings {
     reading.unshown.retain(
-      other => not shown.has((other.side, other.seq, Address.read(other.address)))
+      other => other.dropped is not none
+        or not shown.has((other.side, other.seq, Address.read(other.address)))
     )
   }
 }
@@ -162,15 +170,21 @@ fn History.note_date(edit self, event: Event) {
   }
 }
 
-// Like any event that can't be read, it may have been an unsubscribe.
-fn stand_in(unshown: Unshown, reading: Int, read_at: Moment) -> Event {
-  Unshown { side, seq, address } = unshown
-  Event {
+// There's always at least one, so that the contact is only judged when it's first found.
+fn stand_ins(unshown: Unshown, reading: Int, read_at: Moment) -> List<Event> {
+  Unshown { side, seq, address, dropped } = unshown
+
+  // Like any event that can't be read, it may have been an unsubscribe.
+  event = Event {
     stamp: Stamp { side, seq, at: read_at, is_trusted: false, reading },
     actor: :other,
     address: Address.read(address),
     kind: :unreadable,
   }
+
+  topics = dropped else return [event]
+  if topics.is_empty() { return [Event { ..event, actor: :hidden, kind: :harmless }] }
+  topics.map(topic => Event { ..event, actor: :hidden, kind: :topic_off(topic) })
 }
 
 // One odd event mustn't hold up everyone else's removals, so only its heading has to be right.

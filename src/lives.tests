@@ -135,7 +135,7 @@ fn report(deed: Deed, seq: Int, at: Text) -> RawJson {
   by = match deed.actor {
     :person => "person"
     :sync => "consent-sync"
-    :other => "staff"
+    :other | :hidden => "staff"
   }
 
   text = "\{\"seq\":{seq},\"at\":\"{at}\",\"by\":\"{by}\",\"address\":\"{deed.name.name}\","

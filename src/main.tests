@@ -322,6 +322,18 @@ test "whatever is read between two writes is remembered, though the run fails" {
   })
 }
 
+test "a history from before gaps and dropped topics were saved means what it did" {
+  with_services(() => {
+    join("ann@x")
+    join("bob@x")
+    unshown = `"unshown":[{"side":"landing","seq":0,"address":"ann@x"}]`
+    reading = `{"at":"2027-03-01T09:15:00Z","landing":[],"mailer":[],` + unshown + "}"
+    write_file("data/history.json", `{"founders":[],"readings":[` + reading + "]}")
+    import_by_hand("bob@x")
+    expect synced() == "landing: remove ann@x\nmailer: welcome bob@x\n"
+  })
+}
+
 test "a damaged history stops the run, and is left as it is" {
   with_services(() => {
     import_by_hand("ann@x")
@@ -616,12 +628,11 @@ test "an addition and a welcome use the service's own spelling" {
   })
 }
 
-test "nothing is added or planned while a contact's last event isn't shown" {
+test "nothing is added or planned while a contact's last event may yet be shown" {
   with_services(() => {
     join("ann@x", ["news", "offers"])
     happen("landing", Entry { address: "ann@x", kind: "topic_off", topic: "offers" })
-    Peers.hide_last_event("landing")
-    happen("landing", Entry { address: "bob@x", kind: "bounced" })
+    Peers.hold_back_last_event("landing")
     expect run_command("sync --dry-run") == CommandResult {}
 
     run = run_command("sync")
@@ -706,6 +717,75 @@ test "a topic that's dropped by an event that isn't shown stays off until it's a
     expect removed == "landing: remove ann@x from offers\n"
 
     happen("mailer", turning("on", "offers"))
+    _ = synced()
+    expect Peers.list(each("landing", "mailer")) == "ann@x:news,offers,tips"
+  })
+}
+
+test "why shows a hidden drop for as long as the topic is off" {
+  with_services(() => {
+    join("ann@x", ["news", "offers"])
+    _ = synced()
+    happen_unseen("mailer", turning("off", "offers"))
+    expect run_command("sync --dry-run").stdout == synced()
+
+    drop =
+      "mailer #3: ann@x turned off offers (by an event that wasn't shown) (its time is in doubt)"
+    for (way, exit_code) in [("off", 1), ("on", 0)] {
+      happen("mailer", turning(way, "news"))
+      run = run_command("why ann@x")
+      expect run.exit_code == exit_code and run.stdout.contains(drop)
+    }
+
+    happen("landing", turning("on", "offers"))
+    expect not run_command("why ann@x").stdout.contains("turned off")
+  })
+}
+
+test "a hidden drop counts though a bounce had stopped the mail when it was found" {
+  with_services(() => {
+    join("ann@x", ["news", "offers"])
+    _ = synced()
+    happen_unseen("landing", turning("off", "offers"))
+    happen("mailer", Entry { address: "ann@x", kind: "bounced", by: "mailer" })
+    _ = synced()
+    move("landing", "ann@x", "anna@y")
+    _ = synced()
+    expect Peers.list(each("landing", "mailer")) == "anna@y:news"
+  })
+}
+
+test "a hidden drop is remembered though the next event is broken" {
+  with_services(() => {
+    join("ann@x", ["news", "offers"])
+    _ = synced()
+    happen_unseen("mailer", turning("off", "offers"))
+    Peers.garble_last_event("mailer", Flaw { fields: [each("address", "seq")] })
+    expect synced_in_part() == "landing: remove ann@x from offers\n"
+
+    happen("mailer", turning("on", "tips"))
+    Peers.mend_records("mailer")
+    _ = synced()
+    expect Peers.list(each("landing", "mailer")) == "ann@x:news,tips"
+  })
+}
+
+test "a broken event isn't taken for a hidden one" {
+  flaw = each(
+    Flaw { fields: ["address"] },
+    Flaw { fields: ["seq"] },
+    Flaw { fields: ["address", "seq"] },
+  )
+  with_services(() => {
+    join("ann@x")
+    _ = synced()
+    happen("landing", turning("on", "offers"))
+    happen("mailer", turning("on", "tips"))
+    Peers.garble_last_event("mailer", flaw)
+    leave("mailer", "bob@x")
+    expect synced_in_part() == "mailer: remove ann@x from tips\n"
+
+    Peers.mend_records("mailer")
     _ = synced()
     expect Peers.list(each("landing", "mailer")) == "ann@x:news,offers,tips"
   })

@@ -1,7 +1,9 @@
 // Groups both services' events and contacts into people.
+import ./consent
 import ./event { Address, Event, Side }
 import ./links { is_closed, place }
 import ./standing { Standing }
+import ./topics
 
 // What one service has on its list for an address right now.
 pub data Contact {
@@ -25,6 +27,13 @@ pub fn Person.is_explained(self) -> Bool { @contacts.all(contact => @explains(co
 // The contact is off its list, and the service hasn't shown why.
 pub fn Person.is_mystery(self, contact: Contact) -> Bool {
   not contact.is_subscribed and not @explains(contact)
+}
+
+// These count even while a bounce or a doubtful address stops the mail, since it may start again.
+pub fn Person.topics_missing_from(self, contact: Contact) -> List<Text> {
+  topics.wanted(consent.all_in(@history), @history)
+    .map(choice => choice.topic)
+    .filter(topic => not contact.topics.has(topic))
 }
 
 // The history decides, unless a service has taken the person off its list and not said why.

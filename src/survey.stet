@@ -66,7 +66,7 @@ pub fn everyone(
     read_list(services, :landing, edit findings) + read_list(services, :mailer, edit findings)
   catch_up(services, edit history, edit findings)
   found = people.group(history.events, contacts)
-  unshown = unshown_departures(found, history)
+  unshown = found.flat_map(person => passed_over(person, history, findings))
   if unshown.is_empty() { return found }
 
   // These go in the history, since the contact's next change will leave no trace of them.
@@ -77,10 +77,18 @@ pub fn everyone(
   people.group(history.events, contacts)
 }
 
-// An event that's newer than its service's history is left out, since it may yet be shown.
-fn unshown_departures(found: [Person], history: History) -> List<Unshown> {
-  found
-    .flat_map(person => person.contacts.filter(contact => person.is_mystery(contact)))
-    .filter(contact => 0 < contact.version <= history.last_seq(contact.side))
-    .map(contact => Unshown { side: contact.side, seq: contact.version, address: contact.spelling })
+fn passed_over(person: Person, history: History, findings: Findings) -> List<Unshown> {
+  person.contacts.filter_map(contact => {
+    Contact { side, version, spelling, .. } = contact
+
+    // An event that's newer than its service's history may yet be shown.
+    if person.explains(contact) or not 0 < version <= history.last_seq(side) { return none }
+
+    unshown = Unshown { side, seq: version, address: spelling }
+    if not contact.is_subscribed { return unshown }
+
+    // A broken event will say what it changed once it's mended, and a dropped topic is for good.
+    if findings.may_include(side, version, person.addresses) { return none }
+    Unshown { ..unshown, dropped: person.topics_missing_from(contact) }
+  })
 }

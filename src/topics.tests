@@ -42,6 +42,6 @@ test "only the person can turn a topic on, and anyone but the command can turn o
   expect names(story) == match actor {
     :person => "offers"
     :sync => "news"
-    :other => ""
+    :other | :hidden => ""
   }
 }
