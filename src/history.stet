@@ -172,6 +172,17 @@ fn History.note_date(edit self, event: Event) {
 
 // There's always at least one, so that the contact is only judged when it's first found.
 fn stand_ins(unshown: Unshown, reading: Int, read_at: Moment) -> List<Event> {
+  claim not result.is_empty()
+
+  // Each dropped topic has an event that counts as a no, from when it was found.
+  claim if unshown.dropped is some(names) {
+    every name in names {
+      any no in result {
+        no.kind == :topic_off(name) and no.actor is not :sync and no.stamp.at == read_at
+      }
+    }
+  }
+
   Unshown { side, seq, address, dropped } = unshown
 
   // Like any event that can't be read, it may have been an unsubscribe.

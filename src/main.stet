@@ -52,6 +52,8 @@ fn why(services: Services, folder: Path, address: Address) -> Bool {
       and io.printed() == listing(explain.of(address, everyone).lines())
   }
 
+  claim if succeeds { survey.nothing_was_broken() }
+
   var remembered = memory.load(folder), findings = Findings.new()
   survey.recheck(services, edit remembered.history, edit findings)
   everyone = survey.everyone(services, edit remembered.history, edit findings)

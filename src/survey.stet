@@ -5,8 +5,21 @@ import ./history { Gap, History, Reading, Unshown }
 import ./people { Contact, Person }
 import ./services { EventList, Services }
 
+// It asks about the services' own answers, so it doesn't take the findings on trust.
+pub spec fn nothing_was_broken() -> Bool {
+  (every Services.events_after returned list { list.broken.is_empty() })
+    and every Services.contacts returned list { list.broken.is_empty() }
+}
+
+// The findings are empty only if they were before, and nothing broken has been sent since.
+pub spec fn has_kept_up(earlier: Findings, findings: Findings) -> Bool {
+  if findings.is_empty() { earlier.is_empty() and nothing_was_broken() }
+}
+
 // Begins a run, by looking again at the events that earlier ones found broken.
 pub fn recheck(services: Services, edit history: History, edit findings: Findings) {
+  claim if succeeds { has_kept_up(old findings, findings) }
+
   for side in Side.all {
     gap = history.first_open_gap(side) else continue
     resent = services.events_after(side, gap.after, known: history.last_seq(side))

@@ -58,6 +58,11 @@ pub fn run(services: Services, folder: Path) -> Bool {
     last Run.find_jobs returned jobs and any job in jobs { job.step == :welcome(contact) }
   }
 
+  // Nobody is added or welcomed once a service has sent a broken record, and the run then fails.
+  claim before Services.add(_, _) { survey.nothing_was_broken() }
+  claim before Services.welcome(_, _) { survey.nothing_was_broken() }
+  claim if succeeds { survey.nothing_was_broken() }
+
   claim never uses network except [
     web.Client.get_json,
     Services.remove,
@@ -72,6 +77,8 @@ pub fn run(services: Services, folder: Path) -> Bool {
   survey.recheck(services, edit state.memory.history, edit state.findings)
   var jobs = state.find_jobs()
   for round in 1..=max_rounds {
+    invariant if state.findings.is_empty() { survey.nothing_was_broken() }
+
     if not jobs.any(job => state.can_try(job.step)) { break }
 
     state.remove_all(jobs)
@@ -112,6 +119,8 @@ fn Run.find_jobs(edit self) -> List<Job> {
     }
   }
 
+  claim if succeeds { survey.has_kept_up(old @findings, @findings) }
+
   everyone = survey.everyone(@services, edit @memory.history, edit @findings)
   @memory.note_founders(everyone, @findings)
 
@@ -120,7 +129,14 @@ fn Run.find_jobs(edit self) -> List<Job> {
   @overtaken = Set()
 
   var jobs = List<Job>()
-  for person in take everyone {
+  spec all = everyone
+  for at, person in take everyone {
+    invariant every done in all[..at] {
+      is_new = welcomes.is_newcomer(done, @marks, @memory.founders)
+      plan.next_step(done, done.standing(), is_new) is :settled
+        or any job in jobs { job.person == done }
+    }
+
     is_newcomer = welcomes.is_newcomer(person, @marks, @memory.founders)
     step = plan.next_step(person, person.standing(), is_newcomer)
     if step is not :settled { jobs.push(Job { person, step }) }
@@ -146,6 +162,8 @@ fn Run.remove_all(edit self, jobs: [Job]) {
   claim before Services.remove(_, removal) {
     any job in jobs { job.removes(removal) }
   }
+
+  claim if succeeds { survey.has_kept_up(old @findings, @findings) }
 
   var outages = Map<Side, Trouble>()
   for job in jobs {
@@ -181,6 +199,10 @@ fn Run.grant_all(edit self, jobs: [Job]) {
   claim before Services.welcome(_, contact) {
     any job in jobs { job.step == :welcome(contact) }
   }
+
+  claim before Services.add(_, _) { (old @findings).is_empty() and survey.nothing_was_broken() }
+  claim before Services.welcome(_, _) { (old @findings).is_empty() and survey.nothing_was_broken() }
+  claim if succeeds { survey.has_kept_up(old @findings, @findings) }
 
   for job in jobs {
     if not @findings.is_empty() { return }
