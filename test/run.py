@@ -70,6 +70,18 @@ def test_large_list():
     assert sorted(mailer.welcomed) == sorted(newcomers)
     assert len(command("why", members[-1])) == 3
 
+    # Whole pages of events have no number, and an unsubscribe follows them.
+    first = len(landing.events)
+    for address in members:
+        landing.record(address, "signed_up", topics=["offers"])
+    whole = landing.events[first:]
+    landing.events[first:] = [dict(event, seq=None) for event in whole]
+    landing.leave(members[-2])
+    landing.join("late@example.com", ["news"])
+    assert command("sync", exit_code=3) == [f"mailer: remove {members[-2]}"]
+    landing.events[first:first + len(whole)] = whole
+    assert command("sync") == ["mailer: add late@example.com to news", "mailer: welcome late@example.com"]
+
 
 def test_long_history():
     landing, mailer = services.Service("one"), services.Service("two")
