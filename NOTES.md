@@ -1,16 +1,12 @@
 # Notes
 
 ## Open questions
-- **Which services?** SPEC.md names neither, so both are taken to speak one small API. Real ones
-  will need an adapter.
-- **Can an address pass to somebody else?** Addresses that a change has ever linked count as one
-  person for good. If a stranger signs up with an address that its owner has moved away from, mail
-  follows the stranger, who gets no welcome, and the earlier owner's mail stops.
-- **What about subscribers who were imported by hand?** Nothing justifies mailing someone who has no
-  confirmed signup in either history, so the first run removes them.
-- **Does the landing page limit repeats?** Time grows with the square of one person's confirmations
-  and topic changes. Following one link 50,000 times adds about 12 seconds to every round, for good.
-  The command has no limit of its own, as it would have to ignore that person's later events.
+- **Should someone still wait after a hidden event?** They don't, once the service's history has
+  passed it over and its dropped topics are saved. Otherwise a later request on the other service
+  couldn't bring a topic back.
+- **Is deleting a broken record a way to mend it?** It's taken to be, or one piece of junk could
+  stop all additions for good. A deleted event counts like any that the history passes over, so an
+  unsubscribe that never changed its contact is then lost.
 
 ## Rules that must always hold
 1. Once I've unsubscribed, on either service and at any of my addresses, I get no mail until I sign
