@@ -1,12 +1,11 @@
 # Notes
 
 ## Open questions
-- **Should someone still wait after a hidden event?** They don't, once the service's history has
-  passed it over and its dropped topics are saved. Otherwise a later request on the other service
-  couldn't bring a topic back.
-- **Is deleting a broken record a way to mend it?** It's taken to be, or one piece of junk could
-  stop all additions for good. A deleted event counts like any that the history passes over, so an
-  unsubscribe that never changed its contact is then lost.
+- **Should `erase` record a request for an address that it can't find, while a record is broken?**
+  It doesn't, since a typing mistake would then be erased. It exits with 3, and says to ask again.
+- **Should erasing someone again reach an address that's still unreadable?** It does only if that run
+  sees the address: on the command line, on a list or in a new event. Both services have erased it
+  before, and keeping it for a later run would make it readable.
 
 ## Rules that must always hold
 1. Once I've unsubscribed, on either service and at any of my addresses, I get no mail until I sign
@@ -22,6 +21,10 @@
 9. An old link never brings me back after I've left, and never moves me from an address that I
    certainly chose after sending its form.
 10. Once a sync has found that I dropped a topic, it stays off until I ask for it again.
+11. Once I'm erased, the command keeps nothing readable about me, unless I come back myself.
+12. Being erased never gets me mail: no earlier yes counts, no unsubscribe is lost, and I get no
+    second welcome.
+13. Erasing me changes nobody else's mail, welcome or evidence.
 
 ## Other rules
 - **Order.** On one service, an event is certainly later if its number is higher and its time isn't
@@ -49,7 +52,8 @@
 - Someone who's off a list by an event that the service doesn't show is taken off the other list
   too. Once its history has passed that event over, it counts as an unsubscribe with no time.
 - While one of a person's contacts has a last event that its service's history has neither shown nor
-  passed over, nothing is added for them.
+  passed over, nothing is added for them. They no longer wait once it has been passed over and its
+  dropped topics are saved.
 - A hidden event drops topics even while a bounce or a doubtful address has stopped the mail. An
   event that's only broken drops none.
 - Each round writes all its removals before any addition. A removal that fails holds up that
@@ -61,6 +65,8 @@
   Nothing is written to a broken contact.
 - Someone whose own signup, confirmation or move is broken can be removed until it's mended. A
   mended event counts as if it had been readable when it was first found.
+- Deleting a broken record mends it. A deleted event counts like any that the history passes over,
+  so an unsubscribe that never changed its contact is then lost.
 - If the first run can't read the address of one of the mailer's contacts, each run counts as the
   first, for welcomes, until one has read them all.
 - A service refuses an addition if its own contact has just changed. An unsubscribe on the *other*
@@ -73,4 +79,22 @@
   After a lost reply, the run's other welcomes wait for the next run.
 - Addresses are compared without ASCII case or surrounding spaces. Dots and plus tags count. A
   blank one is nobody's, and a change from it counts as a change by staff to the new address.
-- The saved history is never pruned, and no command erases a person from it.
+- Nothing but an erasure prunes the saved history.
+- **Erasing.** A person's erasures aren't sent until all their removals have been accepted. Each
+  uses the service's own spelling, and its line shows the address in lower case. Both services are
+  read again before the folder is cleaned, and a contact or a link that has appeared is erased too.
+- If a service goes down once `erase` has recorded its request, it exits with 1.
+- `erase` isn't a first run for anybody else's welcome, and leaves other people's erasures to `sync`.
+- A service's `erased` is called off by a certainly later signup only if that was confirmed before a
+  sync took it up. One that was broken then counts once it's mended.
+- At the first run, someone whom the mailer has reported as `erased` counts as having been its own.
+- `why` says that someone was erased even while a record is broken, and as soon as a service's
+  `erased` is due to be carried out.
+- An unsubscribe, bounce or dropped topic that's dated after the erasure outlives it, and holds until
+  its date.
+- At an unreadable address, only a no, a move or a welcome counts. A topic that's turned on there
+  doesn't, and a confirmed signup that isn't certainly after the erasure leaves out every topic.
+- An address that's new to the history, and that a change links to an unreadable one, is unreadable
+  too, until its owner sends a form from it or moves to it certainly after the erasure.
+- Somebody else's event that mentions an unreadable address is saved without the fields that the
+  command doesn't read.
