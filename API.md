@@ -26,6 +26,7 @@ mends an event whose `seq` or `address` can't be read by sending it whole, under
 | `address_changed` | `new_address` | The address was changed. If the person did it, the service has verified the new one. |
 | `bounced` | | Mail failed for good. A passing failure isn't reported. |
 | `unsubscribed` | | No more mail is wanted. A spam complaint is reported this way too. |
+| `erased` | | The contact was deleted, at its owner's request or by `POST /erasures`. |
 | `welcomed` | | A welcome was sent. |
 
 Any other event is taken for a possible unsubscribe, unless it's by `consent-sync`. So leave out

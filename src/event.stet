@@ -24,6 +24,7 @@ pub type Kind =
   | address_changed(to: Address)
   | bounced
   | unsubscribed
+  | erased  // A service has deleted its contact, and perhaps its events.
   | welcomed
   | unreadable
   | harmless  // a hidden event that took nothing from its contact

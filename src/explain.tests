@@ -19,6 +19,7 @@ test "each kind of event has its own words" {
     (Kind.address_changed(Address.read("anna")), "moved to anna"),
     (Kind.bounced, "bounced"),
     (Kind.unsubscribed, "unsubscribed"),
+    (Kind.erased, "was erased"),
     (Kind.welcomed, "was welcomed"),
     (Kind.unreadable, "has an event that can't be read"),
     (Kind.harmless, "had a change that dropped no topic"),

@@ -245,6 +245,7 @@ fn read_kind(details: Details) -> Kind? {
     }
     "bounced" => :bounced
     "unsubscribed" => :unsubscribed
+    "erased" => :erased
     "welcomed" => :welcomed
     else => none
   }

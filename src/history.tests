@@ -20,6 +20,7 @@ test "each type of event is read" {
     == :address_changed(Address.read("b@x"))
   expect kind(`"type":"bounced"`) == :bounced
   expect kind(`"type":"unsubscribed","campaign":12`) == :unsubscribed
+  expect kind(`"type":"erased"`) == :erased
   expect kind(`"type":"welcomed"`) == :welcomed
 }
 

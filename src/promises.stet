@@ -30,7 +30,9 @@ pub proof fn unsubscribe_reaches_every_address(
   require people.group(events, contacts).has(person), is_chain(chain, events)
   claim if person.standing() returns :mail(grant) and chain.first() == grant.address() {
     is_genuine(events, grant.trail.consent) and every event in events {
-      if chain.has(event.address) and event.kind is :unsubscribed and event.actor is not :sync {
+      if chain.has(event.address)
+          and event.kind is :unsubscribed | :erased
+          and event.actor is not :sync {
         event.is_before(grant.trail.consent.signup)
       }
     }

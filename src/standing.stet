@@ -62,7 +62,7 @@ fn reopens(consent: Consent, address: Address, history: [Event]) -> Bool {
 // Explains why none of a person's signups is fresh.
 fn lapse(history: [Event]) -> Reason {
   stops = history.filter(event => is_stop(event))
-  if stops.any(stop => stop.kind is :unsubscribed) { return :unsubscribed }
+  if stops.any(stop => stop.kind is not :unreadable) { return :unsubscribed }
   if stops.is_empty() { :never_confirmed } else { :unreadable_event }
 }
 
@@ -73,7 +73,7 @@ pub fn of(history: [Event]) -> Standing {
   // Nobody is mailed without their own confirmed signup, made certainly after every unsubscribe.
   claim if result is :mail(grant) {
     is_genuine(history, grant.trail.consent) and every event in history {
-      if event.kind is :unsubscribed | :unreadable and event.actor is not :sync {
+      if event.kind is :unsubscribed | :erased | :unreadable and event.actor is not :sync {
         event.is_before(grant.trail.consent.signup)
       }
     }
@@ -100,7 +100,7 @@ pub fn of(history: [Event]) -> Standing {
     every event in history {
       if event.address == grant.address()
           and (event.kind is :bounced
-            or (event.kind is :unsubscribed and event.actor is not :sync)) {
+            or (event.kind is :unsubscribed | :erased and event.actor is not :sync)) {
         grant.renewal is some(renewal)
           and is_genuine(history, renewal)
           and renewal.signup.address == event.address
@@ -113,7 +113,8 @@ pub fn of(history: [Event]) -> Standing {
   claim if result is :mail(grant) {
     every choice in grant.choices {
       is_own_choice(history, choice) and every event in history {
-        if (event.kind == :topic_off(choice.topic) or event.kind is :unsubscribed | :unreadable)
+        if (event.kind == :topic_off(choice.topic)
+              or event.kind is :unsubscribed | :erased | :unreadable)
             and event.actor is not :sync {
           event.is_before(choice.event())
         }

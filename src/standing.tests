@@ -29,6 +29,18 @@ test "nothing but a fresh signup undoes an unsubscribe" {
   expect verdict(story.events) == "b: events"
 }
 
+test "an erasure counts as an unsubscribe, unless it's the command's own" {
+  var story = joined("a")
+  _ = story.add(:mailer, "a", :erased, :sync)
+  expect verdict(story.events) == "a: news"
+
+  _ = story.add(:mailer, "a", :erased, each(Actor.person, Actor.other))
+  expect verdict(story.events) == "unsubscribed"
+
+  story.join("a", ["tips"])
+  expect verdict(story.events) == "a: tips"
+}
+
 test "an unsubscribe at an old address stops mail to the new one" {
   var story = joined("a")
   story.move("a", "b")

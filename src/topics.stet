@@ -38,7 +38,8 @@ pub fn wanted(consents: [Consent], history: [Event]) -> List<Choice> {
   claim every choice in result { is_asked_for(choice, consents, history) }
   claim every choice in result {
     every event in history {
-      if (event.kind == :topic_off(choice.topic) or event.kind is :unsubscribed | :unreadable)
+      if (event.kind == :topic_off(choice.topic)
+            or event.kind is :unsubscribed | :erased | :unreadable)
           and event.actor is not :sync {
         event.is_before(choice.event())
       }
