@@ -61,11 +61,12 @@ fn confirmed_by(confirmation: Event, history: [Event]) -> List<Consent> {
 // An event that can't be read may have been an unsubscribe, so it counts as one. This command's
 // own removals don't, or a person whose address it moved would seem to have left.
 pub fn is_stop(event: Event) -> Bool {
-  claim if event.kind is :unsubscribed | :erased | :unreadable and event.actor is not :sync {
+  claim if event.kind is :unsubscribed | :erased | :forgotten | :unreadable
+      and event.actor is not :sync {
     result
   }
 
-  event.kind is :unsubscribed | :erased | :unreadable and event.actor is not :sync
+  event.kind is :unsubscribed | :erased | :forgotten | :unreadable and event.actor is not :sync
 }
 
 // It's the signup that has to come after each stop. The confirmation isn't enough, since an old

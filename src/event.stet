@@ -1,4 +1,6 @@
 // What can happen to an address on either service, and when two such events have a certain order.
+import codec
+import sha256
 
 // The most that the clocks of the two services and of this machine may differ by.
 pub const max_clock_skew = 5m
@@ -9,6 +11,20 @@ pub type Side = landing | mailer
 pub type Address = distinct Text where it == it.lower_ascii()
 
 pub fn Address.read(spelling: Str) -> Address { Address(spelling.trim().lower_ascii()) }
+
+// A mask is a one-way fingerprint, which stands in for an erased address or topic. It begins with a
+// space, so that no address that's read from a service can be taken for one.
+const mask_prefix = " sha256:"
+
+pub fn is_mask(text: Str) -> Bool { text.starts_with(mask_prefix) }
+
+pub fn masked(text: Str) -> Text {
+  if is_mask(text) { text } else { mask_prefix + codec.hex(sha256.sha256(text)) }
+}
+
+pub fn Address.is_masked(self) -> Bool { is_mask(Text(self)) }
+
+pub fn Address.masked(self) -> Address { Address(masked(Text(self))) }
 
 pub type Actor =
   | person  // the owner of the address
@@ -24,10 +40,11 @@ pub type Kind =
   | address_changed(to: Address)
   | bounced
   | unsubscribed
-  | erased  // A service has deleted its contact, and perhaps its events.
+  | erased     // A service has deleted its contact, and perhaps its events.
+  | forgotten  // The command has finished erasing the address.
   | welcomed
   | unreadable
-  | harmless  // a hidden event that took nothing from its contact
+  | harmless  // a hidden event that took nothing from its contact, or a trace that says no more
 
 // A range of numbers in one service's history.
 pub data Span { after: Int, through: Int }
@@ -91,4 +108,9 @@ pub fn Event.new_address(self) -> Address? {
 
 pub fn Event.addresses(self) -> List<Address> {
   if @kind is :address_changed(to) { [@address, to] } else { [@address] }
+}
+
+pub fn Event.renamed(self, name_for: fn(Address) -> Address) -> Event {
+  kind: Kind = if @kind is :address_changed(to) { :address_changed(name_for(to)) } else { @kind }
+  Event { ..self, address: name_for(@address), kind }
 }

@@ -127,7 +127,7 @@ fn describe(event: Event) -> Text {
     :address_changed(to) => "moved to {to}"
     :bounced => "bounced"
     :unsubscribed => "unsubscribed"
-    :erased => "was erased"
+    :erased | :forgotten => "was erased"
     :welcomed => "was welcomed"
     :unreadable => "has an event that can't be read"
     :harmless => "had a change that dropped no topic"

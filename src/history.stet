@@ -3,21 +3,52 @@
 import json { Json, RawJson }
 import time
 import ./event { Actor, Address, Event, Kind, Side, Span, Stamp, max_clock_skew }
+import ./masks { Masks }
 
 // The name under which the services record this command's writes.
 pub const own_name = "consent-sync"
 
 // The events that were new when both services were read, exactly as they were sent. One that was
-// broken then is put in its place once it's mended.
+// broken then is put in its place once it's mended. One that mustn't be kept whole is a trace.
 pub data Reading {
   at: Moment,
   landing: List<RawJson>,
   mailer: List<RawJson>,
   unshown: List<Unshown> = [],
   gaps: List<Gap> = [],
+  traces: List<Trace> = [],
 }
 
 pub Reading is Json { omits_defaults = true }
+
+fn Reading.is_empty(self) -> Bool {
+  @landing.is_empty()
+    and @mailer.is_empty()
+    and @unshown.is_empty()
+    and @gaps.is_empty()
+    and @traces.is_empty()
+}
+
+// An event with none of the fields that the command doesn't read, or one that it made itself.
+pub data Trace is Json {
+  side: Side,
+  seq: Int,
+  at: Moment,
+  is_trusted: Bool,
+  actor: Actor,
+  address: Address,
+  kind: Kind,
+}
+
+fn Trace.of(event: Event) -> Trace {
+  Event { stamp: Stamp { side, seq, at, is_trusted, .. }, actor, address, kind } = event
+  Trace { side, seq, at, is_trusted, actor, address, kind }
+}
+
+fn Trace.event(self, reading: Int) -> Event {
+  Trace { side, seq, at, is_trusted, actor, address, kind } = self
+  Event { stamp: Stamp { side, seq, at, is_trusted, reading }, actor, address, kind }
+}
 
 // A contact's last event, which the service's history has passed over.
 pub data Unshown {
@@ -56,21 +87,35 @@ pub type History {
   pub readonly readings: List<Reading> = [],
   pub readonly events: List<Event> = [],
   pub readonly revision: Int = 0,  // rises with each change to the readings
+  pub readonly masks: Masks = Masks.new(),
   last_seqs: Map<Side, Int> = Map(),
   last_dates: Map<(Side, Address), Moment> = Map(),  // the latest that each gave for an address
 }
 
 pub fn History.new() -> History { History {} }
 
+// Fails if an event has no number or no address.
+pub fn History.of(take readings: List<Reading>) -> History {
+  var history = History { readings }
+  history.read_again()
+  history
+}
+
 pub fn History.last_seq(self, side: Side) -> Int { @last_seqs.get(side) else 0 }
 
 // Fails, and changes nothing, if an event has no number or no address.
 pub fn History.add(edit self, take reading: Reading) {
+  if reading.is_empty() { return }
+
   index = @readings.size
   var events = reading.landing.map(raw => read_event(raw, :landing, index, reading.at))
     + reading.mailer.map(raw => read_event(raw, :mailer, index, reading.at))
     + reading.unshown.flat_map(unshown => stand_ins(unshown, index, reading.at))
-  if events.is_empty() and reading.gaps.is_empty() { return }
+    + reading.traces.map(trace => trace.event(index))
+  if not @masks.is_empty() {
+    @masks.learn(events)
+    events = reading.screen(events, @masks)
+  }
 
   for gap in reading.gaps {
     @last_seqs[gap.side] = max(@last_seq(gap.side), gap.span.through)
@@ -91,6 +136,76 @@ pub fn History.add(edit self, take reading: Reading) {
   @readings.push(reading)
   @revision += 1
 }
+
+// Keeps only what the masks allow, and returns its events, with each erased address as its mask.
+// `events` are the reading's own, beginning with those that were sent.
+fn Reading.screen(edit self, take events: List<Event>, masks: Masks) -> List<Event> {
+  sent = replace(edit @landing, []) + replace(edit @mailer, [])
+  self = Reading { at: @at, landing: [], mailer: [], gaps: @gaps, traces: [] }
+  var kept = List<Event>()
+  for at, event in take events {
+    allowed = masks.screen(event) else continue
+    if sent.get(at) is some(raw) and allowed == event {
+      edit whole = if event.stamp.side == :landing { @landing } else { @mailer }
+      whole.push(raw)
+    } else {
+      @traces.push(Trace.of(allowed))
+    }
+
+    kept.push(allowed.renamed(address => masks.key(address)))
+  }
+
+  // Dates are checked in each service's order, and the traces have come last.
+  if not @traces.is_empty() {
+    kept.sort_by(event => (Int(event.stamp.side), event.stamp.seq))
+  }
+
+  kept
+}
+
+// Erases these people, each of whom is given as all of their addresses.
+pub fn History.forget(edit self, people: [List<Address>], at: Moment) {
+  var traces = List<Trace>()
+  for addresses in people {
+    for address in addresses {
+      // An event is only certainly after both of these if it's over five minutes later. They also
+      // keep each service's last number, which may be that of an event that's about to be dropped.
+      pair = Side.all.map(side => Trace {
+        side,
+        seq: @last_seq(side),
+        at,
+        is_trusted: true,
+        actor: :other,
+        address: address.masked(),
+        kind: :forgotten,
+      })
+
+      traces.extend(pair)
+
+      // A change in the command's name links two addresses, and does nothing else.
+      if address != addresses[0] {
+        traces.push(Trace {
+          ..pair[0],
+          actor: :sync,
+          kind: :address_changed(addresses[0].masked()),
+        })
+      }
+    }
+  }
+
+  @readings.push(Reading { at, landing: [], mailer: [], traces })
+  @read_again() catch _ { panic("each heading has been read before") }
+}
+
+// Returns the address as the events have it once they're revealed, which is masked if it's
+// unreadable.
+pub fn History.identify(edit self, address: Address) -> Address {
+  @masks.meet(address)
+  @masks.shown(address)
+}
+
+// Events are added with each erased address masked, so this has to precede grouping them.
+pub fn History.reveal(edit self) { @masks.reveal(edit @events) }
 
 fn Gap.is_open_on(self, side: Side) -> Bool { @is_open and @side == side }
 
@@ -125,9 +240,10 @@ fn with_numbers(events: [RawJson]) -> List<(Int, RawJson)> {
 
 // Adds those of these events that the reading lacks, and returns them.
 fn Reading.fill(edit self, side: Side, resent: [(Int, RawJson)]) -> List<RawJson> {
+  traced = @traces.filter(trace => trace.side == side).map(trace => trace.seq)
   edit events = if side == :landing { @landing } else { @mailer }
   had = with_numbers(events)
-  numbers = Set.of(had.map(((seq, _)) => seq))
+  numbers = Set.of(had.map(((seq, _)) => seq) + traced)
   lacking = resent.filter(((seq, _)) => not numbers.has(seq))
   events = (had + lacking).sorted_by(((seq, _)) => seq).map(((_, raw)) => raw)
   lacking.map(((_, raw)) => raw)
@@ -137,7 +253,8 @@ fn Reading.fill(edit self, side: Side, resent: [(Int, RawJson)]) -> List<RawJson
 fn History.drop_stand_ins(edit self, mended: [Event]) {
   var shown = Set<(Side, Int, Address)>()
   for event in mended {
-    shown.extend(event.addresses().map(address => (event.stamp.side, event.stamp.seq, address)))
+    addresses = event.addresses().flat_map(address => [address, address.masked()])
+    shown.extend(addresses.map(address => (event.stamp.side, event.stamp.seq, address)))
   }
 
   for edit reading in @readings {
@@ -145,13 +262,23 @@ fn History.drop_stand_ins(edit self, mended: [Event]) {
       other => other.dropped is not none
         or not shown.has((other.side, other.seq, Address.read(other.address)))
     )
+    reading.traces.retain(
+      other => other.kind is not :unreadable
+        or not shown.has((other.side, other.seq, other.address))
+    )
   }
 }
 
 // Works out the events afresh, since each one's date bears on those after it.
 fn History.read_again(edit self) {
-  readings = replace(edit @readings, [])
-  self = History { revision: @revision }
+  var readings = replace(edit @readings, []), traces = List<Event>()
+  readings.retain(reading => not reading.is_empty())
+  for index, reading in readings {
+    traces.append(reading.traces.map(trace => trace.event(index)))
+  }
+
+  self = History { revision: @revision, masks: @masks }
+  @masks.restart(traces)
   for reading in take readings { @add(reading) }
 }
 

@@ -105,3 +105,91 @@ test "readings are numbered, and a bad or empty one changes nothing" {
   history.add(Reading { at: noon(), landing: [], mailer: [good] })
   expect history.events.map(event => event.stamp.reading) == [0, 1]
 }
+
+// ## Erasing
+
+const ann = Address.read("ann@x")
+const anna = Address.read("anna@y")
+
+// Returns an event of the person's own, this long after noon.
+fn sent(seq: Int, address: Str, delay: Duration, fields: Str) -> RawJson {
+  heading = "\"seq\":{seq},\"address\":\"{address}\",\"at\":\"{noon() + delay}\""
+  raw("\{{heading},\"by\":\"person\",{fields}}")
+}
+
+const form = `"type":"signed_up","topics":["tips"],"name":"Ann Lee"`
+
+// Ann has signed up and moved, with Bob's form in between, and is erased at noon.
+fn after_erasure(mailer: List<RawJson> = []) -> History {
+  var history = History.new()
+  landing: List<RawJson> = [
+    sent(1, `\u0041nn@X`, -3h, form),
+    sent(2, "bob@x", -2h, `"type":"signed_up","topics":["news"],"name":"Bob Ray"`),
+    sent(3, "ann@x", -1h, `"type":"address_changed","new_address":"anna@y"`),
+  ]
+  history.add(Reading { at: noon(), landing, mailer }) catch _ { panic("each has a heading") }
+  history.forget([[ann, anna]], noon())
+  history
+}
+
+// Returns what's saved, having checked that it's read back as the same events.
+fn History.saved(edit self) -> Text {
+  text = json.encode(@readings)
+  var loaded = History.of(json.decode<List<Reading>>(text))
+  loaded.reveal()
+  @reveal()
+  expect loaded.events == @events and json.encode(loaded.readings) == text
+  text.lower_ascii()
+}
+
+test "erasing someone leaves their links and the services' numbers, and other people's events" {
+  var history = after_erasure()
+  saved = history.saved()
+  expect not saved.contains("nn") and not saved.contains("tips") and saved.contains("bob ray")
+  expect history.last_seq(:landing) == 3
+  expect history.events.count(event => event.kind is :forgotten) == 4
+  expect history.events.any(event => event.addresses() == [anna.masked(), ann.masked()])
+}
+
+test "a no that's dated after the erasure outlives it, whatever its date" {
+  (at, is_kept) = each(
+    ("2027-01-07T12:00:00Z", false),
+    ("2027-01-07T12:00:01Z", true),
+    ("9999-12-31T23:59:59Z", true),
+  )
+  text = `{"seq":1,"address":"ann@x","type":"erased","at":"` + at + `"}`
+  var history = after_erasure([raw(text)])
+  expect not history.saved().contains("nn")
+  expect history.events.any(event => event.kind is :unsubscribed) == is_kept
+}
+
+test "an address is readable again only after its owner's own, certainly later form or move" {
+  (address, delay, fields, is_back) = each(
+    ("ann@x", 5m + 1s, copy form, true),
+    ("ann@x", 5m, copy form, false),
+    ("ann@x", 2h, copy form, false),
+    ("anna@y", 1h, `"type":"address_changed","new_address":"ann@x"`, true),
+    ("ann@x", 1h, `"type":"address_changed","new_address":"anna@y"`, false),
+    ("ann@x", 1h, `"type":"confirmed","signup_seq":1,"name":"Ann Lee"`, false),
+    ("ann@x", 1h, `"type":"topic_on","topic":"tips"`, false),
+    ("ann@x", 1h, `"type":"topic_off","topic":"tips"`, false),
+  )
+  var history = after_erasure()
+  history.add(Reading { at: noon() + 1h, landing: [], mailer: [sent(1, address, delay, fields)] })
+  saved = history.saved()
+  expect (history.identify(ann) == ann) == is_back and saved.contains("ann@x") == is_back
+  expect is_back or not (saved.contains("tips") or saved.contains("lee"))
+}
+
+test "a trace isn't added again when its service's history is resent, nor left as a stand-in" {
+  var history = after_erasure()
+  (first, second) = (sent(1, "ann@x", 1h, `"type":"bounced"`), sent(2, "ann@x", 1h, `"x":1`))
+  gap = Gap { side: :mailer, span: Span { after: 0, through: 2 }, is_open: true }
+  unshown = Unshown { side: :mailer, seq: 1, address: "Ann@x" }
+  history.add(Reading { at: noon() + 1h, landing: [], mailer: [second], gaps: [gap] })
+  history.add(Reading { at: noon() + 1h, landing: [], mailer: [], unshown: [unshown] })
+  history.mend(:mailer, [first, second], is_whole: true)
+  expect history.events.filter(event => event.stamp.reading > 1).map(event => event.kind)
+    == [:bounced, :unreadable]
+  expect not history.events.any(event => event.address == ann)
+}

@@ -30,19 +30,15 @@ pub Damaged is Shown {
 
 pub fn load(folder: Path) -> Memory {
   file: Path = "{folder}/history.json"
-  var history = History.new()
   contents = io.read(file) catch io.Error { reason: :missing, .. } {
-    return Memory { history, file }
+    return Memory { history: History.new(), file }
   }
 
   Saved { founders, readings, has_all_founders } = json.decode_saved<Saved>(contents) catch e {
     fail Damaged { detail: "{e}" }
   }
 
-  for reading in take readings {
-    history.add(reading) catch e { fail Damaged { detail: "{e}" } }
-  }
-
+  history = History.of(readings) catch e { fail Damaged { detail: "{e}" } }
   saved_revision = history.revision
   Memory {
     history,

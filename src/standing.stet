@@ -73,7 +73,8 @@ pub fn of(history: [Event]) -> Standing {
   // Nobody is mailed without their own confirmed signup, made certainly after every unsubscribe.
   claim if result is :mail(grant) {
     is_genuine(history, grant.trail.consent) and every event in history {
-      if event.kind is :unsubscribed | :erased | :unreadable and event.actor is not :sync {
+      if event.kind is :unsubscribed | :erased | :forgotten | :unreadable
+          and event.actor is not :sync {
         event.is_before(grant.trail.consent.signup)
       }
     }
@@ -100,7 +101,7 @@ pub fn of(history: [Event]) -> Standing {
     every event in history {
       if event.address == grant.address()
           and (event.kind is :bounced
-            or (event.kind is :unsubscribed | :erased and event.actor is not :sync)) {
+            or (event.kind is :unsubscribed | :erased | :forgotten and event.actor is not :sync)) {
         grant.renewal is some(renewal)
           and is_genuine(history, renewal)
           and renewal.signup.address == event.address
@@ -114,7 +115,7 @@ pub fn of(history: [Event]) -> Standing {
     every choice in grant.choices {
       is_own_choice(history, choice) and every event in history {
         if (event.kind == :topic_off(choice.topic)
-              or event.kind is :unsubscribed | :erased | :unreadable)
+              or event.kind is :unsubscribed | :erased | :forgotten | :unreadable)
             and event.actor is not :sync {
           event.is_before(choice.event())
         }

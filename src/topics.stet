@@ -39,7 +39,7 @@ pub fn wanted(consents: [Consent], history: [Event]) -> List<Choice> {
   claim every choice in result {
     every event in history {
       if (event.kind == :topic_off(choice.topic)
-            or event.kind is :unsubscribed | :erased | :unreadable)
+            or event.kind is :unsubscribed | :erased | :forgotten | :unreadable)
           and event.actor is not :sync {
         event.is_before(choice.event())
       }

@@ -1,0 +1,151 @@
+// Decides what the history keeps about those who've been erased.
+//
+// An erased address is known by its mask from then on, so its later events still reach its owner.
+// It's unreadable until they come back to it, and until then only traces of its events are kept.
+import ./consent { is_stop }
+import ./event { Address, Event, Kind, Stamp, is_mask, masked, max_clock_skew }
+import ./trail { destination }
+
+pub type Masks {
+  all: Set<Address> = Set(),
+  erasures: Map<Address, Stamp> = Map(),  // the latest of each mask's
+  returned: Set<Address> = Set(),         // the masks whose owners have come back
+  // The addresses behind the masks, as far as this run has met them. They're never saved.
+  pub readonly names: Map<Address, Address> = Map(),
+  named: Set<Address> = Set(),
+}
+
+pub fn Masks.new() -> Masks { Masks {} }
+
+pub fn Masks.is_empty(self) -> Bool { @all.is_empty() }
+
+// Prepares to read a history from its start. A mask applies to all of it, and not just to what
+// follows the trace that has it, so this needs every trace.
+pub fn Masks.restart(edit self, traces: [Event]) {
+  @returned = Set()
+  for trace in traces {
+    @all.extend(trace.addresses().filter(address => address.is_masked()))
+    if trace.kind is :forgotten { @erasures[trace.address] = trace.stamp }
+  }
+}
+
+// Each address is hashed just here, as that's slow. The other methods need it to have been met.
+pub fn Masks.meet(edit self, address: Address) {
+  if @is_empty() or address.is_masked() { return }
+
+  mask = address.masked()
+  if not @all.has(mask) { return }
+
+  @names[mask] = address
+  @named.add(address)
+}
+
+// Returns the address's mask if it has ever been erased, and otherwise the address.
+pub fn Masks.key(self, address: Address) -> Address {
+  if @named.has(address) { address.masked() } else { address }
+}
+
+// Returns the address's mask if it's unreadable, and otherwise the address.
+pub fn Masks.shown(self, address: Address) -> Address {
+  key = @key(address)
+  if @returned.has(key) and @names.get(key) is some(name) { name } else { key }
+}
+
+fn Masks.erasure_of(self, address: Address) -> Stamp? { @erasures.get(@key(address)) }
+
+// Returns true if the address was never erased, or if that was over five minutes before this.
+fn Masks.is_past_erasure(self, address: Address, stamp: Stamp) -> Bool {
+  erasure = @erasure_of(address) else return true
+  erasure.reading < stamp.reading and erasure.at + max_clock_skew < stamp.at
+}
+
+// The owner sent a form from the address, or moved to it, certainly after any erasure.
+fn Masks.is_arrival(self, event: Event) -> Bool {
+  event.actor is :person
+    and event.kind is :signed_up(_) | :address_changed(_)
+    and not destination(event).is_masked()
+    and event.addresses().all(address => {
+      @is_past_erasure(address, event.stamp)
+        and (event.stamp.is_trusted or @erasure_of(address) is none)
+    })
+}
+
+// Takes in all of a reading's events before any is screened, as their order isn't the true one.
+pub fn Masks.learn(edit self, events: [Event]) {
+  for event in events {
+    for address in event.addresses() { @meet(address) }
+
+    if @named.has(destination(event)) and @is_arrival(event) {
+      @returned.add(destination(event).masked())
+    }
+  }
+}
+
+// Returns what may be saved of the event, or none if an erasure has taken its place.
+pub fn Masks.screen(self, event: Event) -> Event? {
+  if event.addresses().all(address => @is_open(address, event.stamp)) { return event }
+
+  var kind = trace_of(event)
+  if @erasure_of(event.address) is some(erasure) and event.stamp.reading < erasure.reading {
+    // The erasure stands for every earlier no, except one that holds until a later date.
+    if event.stamp.at <= erasure.at { return none }
+    if is_stop(event) {
+      kind = :unsubscribed
+    } else if kind is not :bounced | :topic_off(_) {
+      return none
+    }
+  }
+
+  Event { ..event, kind }.renamed(address => {
+    if @is_open(address, event.stamp) { address } else { address.masked() }
+  })
+}
+
+// Coming back doesn't make anything readable that may be from before the erasure.
+fn Masks.is_open(self, address: Address, stamp: Stamp) -> Bool {
+  not @shown(address).is_masked() and @is_past_erasure(address, stamp)
+}
+
+// Returns the least that the rules need. Even an event that means nothing leaves a trace, or a
+// contact that it changed would seem to have been changed by a hidden one.
+fn trace_of(event: Event) -> Kind {
+  match event.kind {
+    :address_changed(_) | :bounced | :welcomed | :forgotten => event.kind
+    :unsubscribed | :erased | :unreadable if event.actor is not :sync => event.kind
+    :topic_off(topic) if event.actor is not :sync => :topic_off(masked(topic))
+    // A confirmed signup is a no to the person's other addresses and topics.
+    :signed_up(_) if event.actor is :person => :signed_up(Frozen.of([]))
+    :confirmed(_) if event.actor is :person => event.kind
+    else => :harmless
+  }
+}
+
+// Puts back the addresses that their owners have come back to, and each dropped topic that anyone
+// has asked for.
+pub fn Masks.reveal(self, edit events: [Event]) {
+  if @is_empty() { return }
+
+  topics = topic_names(events)
+  for edit event in events {
+    if event.addresses().any(address => @returned.has(address)) {
+      event = event.renamed(address => @shown(address))
+    }
+
+    if event.kind is :topic_off(mask) and topics.get(mask) is some(topic) {
+      event.kind = :topic_off(topic)
+    }
+  }
+}
+
+// Returns the topics that have been asked for, by their masks, unless no masked one was dropped.
+fn topic_names(events: [Event]) -> Map<Text, Text> {
+  if not events.any(event => event.kind is :topic_off(topic) and is_mask(topic)) { return Map() }
+
+  var asked = Set<Text>()
+  for event in events {
+    if event.kind is :signed_up(topics) { asked.extend(topics.value) }
+    if event.kind is :topic_on(topic) { asked.add(topic) }
+  }
+
+  Map.of(asked.keys(), topic => (masked(topic), topic))
+}
