@@ -50,6 +50,13 @@ that's off the list may have null or missing `topics`.
 
 Takes the contact off the list, or with `topics`, off just those. It may be sent twice.
 
+## `POST /erasures`
+    {"by": "consent-sync", "address": "ann@example.com"}
+
+Deletes any contact with this address, and reports `erased`. It has to succeed even if there's no
+such contact, and it may be sent twice. The history may go on showing the address's earlier events,
+or leave them out.
+
 ## `POST /subscriptions`
     {"by": "consent-sync", "address": "ann@example.com", "topics": ["news"], "if_version": 42}
 

@@ -57,7 +57,10 @@ pub fn Findings.report(edit self, records: [BrokenRecord]) {
       :contact(_, _) => {}
       :event(seq) => { @numbered.add((record.side, seq)) }
       :unnumbered_event(span) => {
-        @unnumbered.get_or_insert((record.side, record.address), Set()).add(span)
+        // Its owner may have been erased.
+        for address in [record.address, record.address.map(address => address.masked())] {
+          @unnumbered.get_or_insert((record.side, address), Set()).add(span)
+        }
       }
     }
   }

@@ -26,6 +26,10 @@ pub fn Address.is_masked(self) -> Bool { is_mask(Text(self)) }
 
 pub fn Address.masked(self) -> Address { Address(masked(Text(self))) }
 
+pub fn Address.label(self) -> Text {
+  if @is_masked() { "an erased address" } else { Text(self) }
+}
+
 pub type Actor =
   | person  // the owner of the address
   | sync    // this command
@@ -41,6 +45,7 @@ pub type Kind =
   | bounced
   | unsubscribed
   | erased     // A service has deleted its contact, and perhaps its events.
+  | erasing    // The command has recorded a request to erase the person.
   | forgotten  // The command has finished erasing the address.
   | welcomed
   | unreadable

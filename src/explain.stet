@@ -1,6 +1,7 @@
 // Puts into words why an address may be mailed, or may not, and what's written to a service.
 import printf
 import ./consent { Consent }
+import ./erasure { Erasure }
 import ./event { Address, Event, Stamp }
 import ./people { Person }
 import ./plan { Addition, Removal }
@@ -127,6 +128,7 @@ fn describe(event: Event) -> Text {
     :address_changed(to) => "moved to {to}"
     :bounced => "bounced"
     :unsubscribed => "unsubscribed"
+    :erasing => "was to be erased"
     :erased | :forgotten => "was erased"
     :welcomed => "was welcomed"
     :unreadable => "has an event that can't be read"
@@ -159,3 +161,9 @@ pub fn addition(addition: Addition) -> Text {
 }
 
 pub fn welcome(address: Str) -> Text { printf.replace_control_chars("mailer: welcome {address}") }
+
+pub fn erasure(erasure: Erasure) -> Text {
+  printf.replace_control_chars("{erasure.side.name}: erase {erasure.address}")
+}
+
+pub fn cleaning(address: Address) -> Text { printf.replace_control_chars("data: erase {address}") }

@@ -12,6 +12,7 @@ pub data Entry {
   topic: Text = "",
   signup_seq: Int = 0,
   new_address: Text = "",
+  name: Text = "",  // The command doesn't read this.
   seq: Int = 0,
   at: Moment = Moment.epoch(),
 }
@@ -40,13 +41,16 @@ pub data Service {
   contact_flaws: Map<Text, Flaw> = Map(),
   page_size: Size = 5,
   seq_step: Int = 1,
+  hides_erased: Bool = false,  // It leaves out an erased address's earlier events.
 }
 
 // Adds the event to the history, changes the list to match, and returns the event's number.
 fn Service.record(edit self, entry: Entry, at: Moment) -> Int {
+  if entry.kind == "erased" { @delete(entry.address) }
+
   @last_seq += @seq_step
   @events.push(Entry { ..entry, seq: @last_seq, at: Moment.from_seconds(at.seconds()) })
-  if entry.kind == "signed_up" or entry.kind == "welcomed" { return @last_seq }
+  if entry.kind is "signed_up" | "welcomed" | "erased" { return @last_seq }
 
   blank = Listing { address: entry.address, subscribed: false, topics: [], version: 0 }
   var listing = Listing { ..@list.get(entry.address) else blank, version: @last_seq }
@@ -66,6 +70,13 @@ fn Service.record(edit self, entry: Entry, at: Moment) -> Int {
 
   @list[entry.address] = listing
   @last_seq
+}
+
+fn Service.delete(edit self, address: Str) {
+  @list.retain((other, _) => not other.equals_no_case_ascii(address))
+  if @hides_erased {
+    @events.retain(entry => not entry.address.equals_no_case_ascii(address))
+  }
 }
 
 fn Service.read(self, request: PeerRequest) -> FakeResponse {
@@ -164,7 +175,10 @@ pub World is Peers {
 }
 
 fn World.perform(edit self, action: Str, write: Write, request: PeerRequest) -> FakeResponse {
-  if (@broken.get(write.address) else @broken.get(action)) is some(status) {
+  if (@broken.get(write.address)
+        else @broken.get(action)
+        else @broken.get("{request.peer} {action}"))
+      is some(status) {
     return FakeResponse { status }
   }
 
@@ -172,6 +186,11 @@ fn World.perform(edit self, action: Str, write: Write, request: PeerRequest) -> 
     "removals" => @services[request.peer].remove(write, request.at)
     "subscriptions" =>
       @services[request.peer].subscribe(write, request.at, @signups.get(write.address))
+    "erasures" => {
+      entry = Entry { address: write.address, kind: "erased", by: write.by }
+      _ = @services[request.peer].record(entry, request.at)
+      FakeResponse {}
+    }
     "welcomes" if request.peer == "mailer" => @welcome(write)
     else => FakeResponse { status: 404 }
   }
@@ -207,6 +226,13 @@ pub fn World.list(self, side: Str) -> Text {
     .map(listing => "{listing.address}:{listing.topics.sorted().join(",")}")
     .sorted()
     .join(" ")
+}
+
+// Returns every contact's address, whether or not it's subscribed.
+pub fn World.contacts(self, side: Str) -> Text { @services[side].list.keys().sorted().join(" ") }
+
+pub fn World.hide_erased_events(edit self) {
+  for side in ["landing", "mailer"] { @services[side].hides_erased = true }
 }
 
 pub fn World.forget_events(edit self, side: Str) { @services[side].events.clear() }
@@ -245,6 +271,8 @@ pub fn World.set_paging(edit self, side: Str, page_size: Size, seq_step: Int) {
 pub fn World.break_address(edit self, address: Str, status: Int) { @broken[address] = status }
 
 pub fn World.break_action(edit self, action: Str, status: Int) { @broken[action] = status }
+
+pub fn World.accept_all_writes(edit self) { @broken = Map() }
 
 // Records the event just after `count` more writes. Returns how many there will have been in all.
 pub fn World.record_after_writes(

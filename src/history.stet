@@ -4,6 +4,7 @@ import json { Json, RawJson }
 import time
 import ./event { Actor, Address, Event, Kind, Side, Span, Stamp, max_clock_skew }
 import ./masks { Masks }
+import ./people { Contact }
 
 // The name under which the services record this command's writes.
 pub const own_name = "consent-sync"
@@ -163,6 +164,22 @@ fn Reading.screen(edit self, take events: List<Event>, masks: Masks) -> List<Eve
   kept
 }
 
+pub fn History.request_erasure(edit self, address: Address, at: Moment) {
+  request = Trace {
+    side: :landing,
+    seq: 0,
+    at,
+    is_trusted: false,
+    actor: :other,
+    address,
+    kind: :erasing,
+  }
+
+  @add(Reading { at, landing: [], mailer: [], traces: [request] }) catch _ {
+    panic("there's no heading to read")
+  }
+}
+
 // Erases these people, each of whom is given as all of their addresses.
 pub fn History.forget(edit self, people: [List<Address>], at: Moment) {
   var traces = List<Trace>()
@@ -202,6 +219,14 @@ pub fn History.forget(edit self, people: [List<Address>], at: Moment) {
 pub fn History.identify(edit self, address: Address) -> Address {
   @masks.meet(address)
   @masks.shown(address)
+}
+
+pub fn History.identify_all(edit self, take contacts: List<Contact>) -> List<Contact> {
+  if @masks.is_empty() { return contacts }
+
+  for edit contact in contacts { contact.address = @identify(contact.address) }
+
+  contacts
 }
 
 // Events are added with each erased address masked, so this has to precede grouping them.

@@ -1,5 +1,6 @@
 // consent-sync sync [--dry-run]
 // consent-sync why ADDRESS
+// consent-sync erase ADDRESS
 //
 // LANDING_URL, LANDING_TOKEN, MAILER_URL and MAILER_TOKEN say how to reach the two services, and
 // DATA names the folder for what the command remembers.
@@ -9,6 +10,7 @@ import settings
 import system
 import web
 import ./broken { Findings, HeldBack }
+import ./erasure { Unknown }
 import ./event { Address }
 import ./explain
 import ./memory
@@ -18,8 +20,8 @@ import ./survey
 import ./sync
 import ./welcomes
 
-// Outside a sync, the services are only read.
-claim never uses network except [web.Client.get_json, sync.run]
+// Outside a sync or an erasure, the services are only read.
+claim never uses network except [web.Client.get_json, sync.run, sync.erase]
 
 // There's no way to send a welcome that skips its mark.
 claim never uses Services.welcome except [welcomes.send]
@@ -30,8 +32,9 @@ data Options { command: Command }
 Options is cli.Cli { command as "COMMAND" }
 
 type Command =
-  | sync(SyncOptions)   // write the differences to both services
-  | why(address: Text)  // print the events that justify mailing an address
+  | sync(SyncOptions)     // write the differences to both services
+  | why(address: Text)    // print the events that justify mailing an address
+  | erase(address: Text)  // erase a person from both services and the data folder
 
 data SyncOptions is cli.Cli {
   dry_run: Bool,  // only print what would be written
@@ -77,7 +80,7 @@ fn print_lines(lines: [Text]) {
 fn perform(command: Command, services: Services, folder: Path) -> Bool {
   // Only a real sync writes anything, to a service or to the disk.
   claim before sync.run(_, _) { command is :sync(options) and not options.dry_run }
-  claim never uses files except [sync.run, io.read, io.list_names]
+  claim never uses files except [sync.run, sync.erase, io.read, io.list_names]
 
   match command {
     :sync(options) if options.dry_run => {
@@ -87,6 +90,7 @@ fn perform(command: Command, services: Services, folder: Path) -> Bool {
       true
     }
     :sync(_) => sync.run(services, folder)
+    :erase(address) => sync.erase(services, folder, Address.read(address))
     :why(address) => why(services, folder, Address.read(address))
   }
 }
@@ -99,6 +103,9 @@ fn main() -> u8 {
   options = cli.read<Options>("consent-sync") catch e { return cli.report(e) }
   both = services.from_settings() catch e { return give_up(:bad_setting, "{e}") }
   folder = (settings.path("DATA") else "data") catch e { return give_up(:bad_setting, "{e}") }
-  answer = perform(options.command, both, folder) catch e { return give_up(:failed, "{e}") }
+  answer = perform(options.command, both, folder) catch e {
+    return give_up(if e is Unknown(_) { :no } else { :failed }, "{e}")
+  }
+
   if answer { Exit.yes.code } else { Exit.no.code }
 }

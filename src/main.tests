@@ -2,8 +2,8 @@
 import random { Rng }
 import tasks
 import server/scenarios {
-  Behavior, CommandResult, PeerResponse, Peers, peer_address, read_file, write_file, run_command,
-  set_peer, set_peer_behavior, wait,
+  Behavior, CommandResult, PeerResponse, Peers, count_files_containing, peer_address, read_file,
+  write_file, run_command, set_peer, set_peer_behavior, wait,
 }
 import ./fakes { Entry, Flaw, World }
 
@@ -1155,6 +1155,136 @@ test "a history that has gone backward stops the run" {
     set_peer_behavior("landing", Behavior { path: "/events", body: `{"last_seq":0,"events":[]}` })
     run = run_command("sync")
     expect run.exit_code == 3 and run.stderr.contains("ends at event 0, and not at 2")
+  })
+}
+
+// ## Erasing
+
+const ann_before = "ann@example.com"
+const ann_after = "ann@example.org"
+
+// Ann has joined, been welcomed and moved, and Bob has joined. Each scene is tried with services
+// that go on showing an erased address's events, and with ones that don't.
+fn with_ann_and_bob(scene: fn()) {
+  hides_erased = each(false, true)
+  with_services(() => {
+    if hides_erased { Peers.hide_erased_events() }
+
+    form = Entry { address: "Ann@Example.com", kind: "signed_up", topics: ["news", "offers"] }
+    happen("landing", Entry { ..form, name: "Ann Lee" })
+    happen("landing", Entry { ..form, kind: "confirmed", signup_seq: 1 })
+    _ = synced()
+    move("landing", "Ann@Example.com", ann_after)
+    join("bob@example.com")
+    _ = synced()
+    expect Peers.welcomed == [ann_before, "bob@example.com"] and not is_clean()
+    scene()
+  })
+}
+
+fn folder_has(text: Str) -> Bool {
+  count_files_containing(text) > 0
+    or (read_file("data/history.json") else "").lower_ascii().contains(text.lower_ascii())
+}
+
+fn is_clean() -> Bool { not folder_has("ann@example") and not folder_has("Ann Lee") }
+
+fn has_only_bob() -> Bool {
+  ["landing", "mailer"].all(side => Peers.contacts(side) == "bob@example.com")
+}
+
+// Runs an erasure that has to succeed, and returns what it printed.
+fn erased(address: Str = ann_before) -> Text {
+  run = run_command("erase {address}")
+  expect (run.exit_code, run.stderr) == (0, "")
+  wait(10m)
+  run.stdout
+}
+
+fn printed(output: Str) -> List<Text> { output.lines().map(line => copy line) }
+
+const erasure_lines: List<Text> = [
+  "landing: remove ann@example.org",
+  "mailer: remove ann@example.org",
+  "landing: erase ann@example.com",
+  "landing: erase ann@example.org",
+  "mailer: erase ann@example.com",
+  "mailer: erase ann@example.org",
+  "data: erase ann@example.com",
+  "data: erase ann@example.org",
+]
+
+test "erase takes a person off both services and out of the folder, and leaves others as they were" {
+  with_ann_and_bob(() => {
+    evidence = run_command("why bob@example.com")
+    expect printed(erased("ANN@example.com")) == erasure_lines
+    expect is_clean() and not folder_has("offers") and has_only_bob()
+
+    writes = Peers.writes.size
+    expect synced() == "" and is_clean() and Peers.writes.size == writes
+    expect run_command("why bob@example.com") == evidence
+  })
+}
+
+test "erasing an address that's unknown or blank changes nothing" {
+  with_ann_and_bob(() => {
+    import_by_hand(" ")
+    (saved, writes) = (read_file("data/history.json"), Peers.writes.size)
+    run = run_command(each("erase nobody@example.com", "erase ' '"))
+    expect (run.exit_code, run.stdout) == (1, "") and run.stderr.contains("nothing was erased")
+    expect read_file("data/history.json") == saved and Peers.writes.size == writes
+  })
+}
+
+test "erasing someone again is fine" {
+  with_ann_and_bob(() => {
+    _ = erased()
+    expect printed(erased(ann_after))
+      == erasure_lines.filter(line => line.contains("erase ann@example.org"))
+    expect is_clean() and synced() == ""
+  })
+}
+
+test "an erasure that a service refuses is pending, and a later sync finishes it" {
+  with_ann_and_bob(() => {
+    Peers.break_action("mailer erasures", 500)
+    run = run_command("erase {ann_before}")
+    expect run.exit_code == 1 and printed(run.stdout) == erasure_lines[..4]
+
+    wait(1h)
+    join(ann_after)
+    join("cy@example.com")
+    pending = run_command("sync")
+    expect pending.exit_code == 1
+      and pending.stdout.lines() == [
+        "landing: remove ann@example.org",
+        "mailer: add cy@example.com to news",
+        "mailer: welcome cy@example.com",
+        "landing: erase ann@example.com",
+        "landing: erase ann@example.org",
+      ]
+
+    Peers.accept_all_writes()
+    expect printed(synced()) == erasure_lines[2..]
+    expect is_clean()
+      and Peers.contacts(each("landing", "mailer")) == "bob@example.com cy@example.com"
+  })
+}
+
+test "while a record is broken an erasure only removes, and then follows the link that it held" {
+  with_ann_and_bob(() => {
+    change = Entry { address: ann_after, kind: "address_changed", new_address: "ann@example.net" }
+    Peers.record_in_history_only("landing", change, Clock.now())
+    Peers.garble_last_event("landing", Flaw { fields: ["address"] })
+    run = run_command("erase {ann_before}")
+    expect run.exit_code == 3 and printed(run.stdout) == erasure_lines[..2]
+    expect synced_in_part() == "" and not Peers.writes.any(write => write.contains("erasures"))
+
+    Peers.mend_records("landing")
+    expect printed(synced()) == ["landing", "mailer", "data"].flat_map(
+      place => ["com", "org", "net"].map(ending => "{place}: erase ann@example.{ending}")
+    )
+    expect is_clean() and has_only_bob()
   })
 }
 

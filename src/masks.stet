@@ -110,7 +110,7 @@ fn Masks.is_open(self, address: Address, stamp: Stamp) -> Bool {
 // contact that it changed would seem to have been changed by a hidden one.
 fn trace_of(event: Event) -> Kind {
   match event.kind {
-    :address_changed(_) | :bounced | :welcomed | :forgotten => event.kind
+    :address_changed(_) | :bounced | :welcomed | :erasing | :forgotten => event.kind
     :unsubscribed | :erased | :unreadable if event.actor is not :sync => event.kind
     :topic_off(topic) if event.actor is not :sync => :topic_off(masked(topic))
     // A confirmed signup is a no to the person's other addresses and topics.

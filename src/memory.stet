@@ -2,9 +2,10 @@
 import io
 import json { Json }
 import ./broken { Findings }
-import ./event { Address }
+import ./event { Address, is_mask }
 import ./history { History, Reading }
 import ./people { Person }
+import ./welcomes { Marks }
 
 data Saved { founders: List<Text>, readings: List<Reading>, has_all_founders: Bool = true }
 
@@ -15,7 +16,8 @@ Saved is Json {
 
 pub type Memory {
   pub history: History,
-  // The addresses that the mailer had before the first run, which aren't newcomers'.
+  // The addresses that the mailer had before the first run, which aren't newcomers'. It also has
+  // the masks of those who were past a welcome when they were erased.
   pub readonly founders: Set<Address> = Set(),
   has_all_founders: Bool = false,
   file: Path,
@@ -42,11 +44,15 @@ pub fn load(folder: Path) -> Memory {
   saved_revision = history.revision
   Memory {
     history,
-    founders: Set.of(founders.map(name => Address.read(name))),
+    founders: Set.of(founders.map(name => read_founder(name))),
     has_all_founders,
     file,
     saved_revision,
   }
+}
+
+fn read_founder(name: Str) -> Address {
+  if is_mask(name) { Address(name.lower_ascii()) } else { Address.read(name) }
 }
 
 // Does nothing once a run has read every address on the mailer's list. If the folder is ever lost,
@@ -54,21 +60,44 @@ pub fn load(folder: Path) -> Memory {
 pub fn Memory.note_founders(edit self, everyone: [Person], findings: Findings) {
   if @has_all_founders { return }
 
-  for person in everyone {
-    for contact in person.contacts {
-      if contact.side == :mailer { @founders.add(contact.address) }
-    }
-  }
+  for person in everyone { @note_founder(person) }
 
   unread =
     findings.records.filter(record => record.side == :mailer and record.place is :contact(_, _))
-  @founders.extend(unread.filter_map(record => record.address))
+  for address in unread.filter_map(record => record.address) {
+    @founders.add(@history.identify(address))
+  }
+
   @has_all_founders = unread.all(record => record.address is not none)
   @saved_revision = none
 }
 
+pub fn Memory.note_founder(edit self, person: Person) {
+  if @has_all_founders { return }
+
+  for contact in person.contacts {
+    if contact.side == :mailer { @founders.add(contact.address) }
+  }
+}
+
+// Drops all that's readable about these people. It's one save, so a crash leaves them all pending.
+pub fn Memory.forget(edit self, people: [Person], marks: Marks) {
+  for person in people {
+    if not welcomes.is_newcomer(person, marks, @founders) {
+      @founders.extend(person.addresses.map(address => address.masked()))
+    }
+  }
+
+  @history.forget(people.map(person => person.addresses), Clock.now())
+  @save()
+}
+
 pub fn Memory.save(edit self) {
   if @saved_revision == @history.revision { return }
+
+  for mask, address in @history.masks.names {
+    if @founders.swap_remove(address) { @founders.add(mask) }
+  }
 
   founders = @founders.map(address => Text(address))
   saved = Saved { founders, readings: @history.readings, has_all_founders: @has_all_founders }

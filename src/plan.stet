@@ -11,7 +11,8 @@ pub data Addition { side: Side, address: Address, topics: List<Text>, replaces: 
 
 pub type Step =
   | remove(List<Removal>)
-  | wait  // A service's history is behind its list, so it may be hiding a refusal.
+  | erase(List<Address>)  // on both services, and then in the data folder
+  | wait                  // A service's history is behind its list, so it may be hiding a refusal.
   | add(List<Addition>)
   | welcome(Contact)
   | settled
@@ -138,6 +139,7 @@ pub fn next_step(person: Person, standing: Standing, is_newcomer: Bool) -> Step 
 
   due = removals(person, standing)
   if not due.is_empty() { return :remove(due) }
+  if standing is :no_mail(:erased) { return :erase(person.addresses) }
   if standing is not :mail(_) { return :settled }
   if not person.is_explained() { return :wait }
 

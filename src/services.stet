@@ -3,6 +3,7 @@ import error
 import json { Json, RawJson }
 import web
 import ./broken { BrokenRecord, Place }
+import ./erasure { Erasure }
 import ./event { Address, Side, Span }
 import ./history { Heading, own_name }
 import ./people { Contact }
@@ -185,6 +186,24 @@ pub fn Services.remove(self, removal: Removal) {
   body = json.encode(RemovalBody { by: own_name, address: spelling, topics })
   _ = @api(side).post("/removals", :json(body), effect: :repeatable) catch e {
     fail trouble(side, "remove {spelling}", e)
+  }
+}
+
+data ErasureBody is Json { by: Text, address: Text }
+
+// The service may hold several spellings, and may have events but no contact.
+pub fn Services.erase(self, erasure: Erasure) {
+  Erasure { side, address, contacts } = erasure
+  var spellings = contacts.map(contact => contact.spelling)
+  if not spellings.any(spelling => spelling.lower_ascii() == Text(address)) {
+    spellings.push(Text(address))
+  }
+
+  for spelling in spellings {
+    body = json.encode(ErasureBody { by: own_name, address: spelling })
+    _ = @api(side).post("/erasures", :json(body), effect: :repeatable) catch e {
+      fail trouble(side, "erase {spelling}", e)
+    }
   }
 }
 

@@ -1,5 +1,6 @@
 // Merges one person's history from both services into a standing: mail them, or don't.
 import ./consent { Consent, is_confirmed, is_genuine, is_stop }
+import ./erasure
 import ./event { Address, Event }
 import ./topics { Choice }
 import ./trail { Trail }
@@ -12,6 +13,7 @@ pub table Reason   | text: Str {
   address_left     | "the address they moved to was unsubscribed, and needs a signup of its own"
   bounced          | "their address bounced"
   no_topics        | "there's no topic that they certainly want"
+  erased           | "they were erased"
   unexplained      | "a service has taken them off its list, by an event that it hasn't shown"
 }
 
@@ -139,6 +141,8 @@ pub fn of(history: [Event]) -> Standing {
     grant.trail.arrival().kind is :signed_up(_) | :address_changed(_)
       and every choice in grant.choices { choice.event().kind is :signed_up(_) | :topic_on(_) }
   }
+
+  if erasure.is_pending(history) { return :no_mail(:erased) }
 
   consents = consent.all_in(history)
   if not consents.any(consent => consent.is_fresh(history)) { return :no_mail(lapse(history)) }

@@ -75,9 +75,11 @@ pub fn everyone(
   // The lists are read first, so that the histories have every event that shaped them.
   claim before Services.contacts(_, _) { Services.events_after never called }
 
-  contacts =
+  listed =
     read_list(services, :landing, edit findings) + read_list(services, :mailer, edit findings)
   catch_up(services, edit history, edit findings)
+  contacts = history.identify_all(listed)
+  history.reveal()
   found = people.group(history.events, contacts)
   unshown = found.flat_map(person => passed_over(person, history, findings))
   if unshown.is_empty() { return found }
@@ -87,6 +89,7 @@ pub fn everyone(
     panic("there's no heading to read")
   }
 
+  history.reveal()
   people.group(history.events, contacts)
 }
 

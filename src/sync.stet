@@ -6,6 +6,7 @@ import io
 import system
 import web
 import ./broken { Findings, HeldBack }
+import ./erasure { Erasure, Receipts }
 import ./event { Address, Side }
 import ./explain
 import ./memory { Memory }
@@ -26,6 +27,8 @@ type Run {
   // These writes are left for the next run. A grant is an addition or a welcome.
   failed_removals: Set<Removal> = Set(),
   failed_grants: Set<(Side, Address)> = Set(),
+  failed_erasures: Set<Address> = Set(),  // all the addresses of each person who has had one
+  receipts: Receipts = Receipts.new(),
   overtaken: Set<Address> = Set(),  // These have had events since the round was planned.
   // A welcome in doubt is never repeated, so after one, the run doesn't risk anybody else's.
   has_doubtful_welcome: Bool = false,
@@ -68,11 +71,10 @@ pub fn run(services: Services, folder: Path) -> Bool {
     Services.remove,
     Services.add,
     Services.welcome,
+    Services.erase,
   ]
 
-  io.make_private_folders(folder)
-  _lock = io.lock("{folder}/", 0s) catch io.Error { reason: :busy, .. } { fail AlreadyRunning {} }
-
+  _lock = lock(folder)
   var state = Run { services, memory: memory.load(folder), marks: welcomes.load(folder) }
   survey.recheck(services, edit state.memory.history, edit state.findings)
   var jobs = state.find_jobs()
@@ -84,18 +86,73 @@ pub fn run(services: Services, folder: Path) -> Bool {
     state.remove_all(jobs)
 
     // The last round only removes, as someone may have left while the one before it was adding.
-    if round < max_rounds { state.grant_all(jobs) }
+    if round < max_rounds {
+      _ = state.forget_all(jobs)
+      state.grant_all(jobs)
+      state.erase_all(jobs)
+    }
+
     jobs = state.find_jobs()
   }
 
   for job in jobs {
     note = if job.step is :wait { ", as a service hasn't shown what last changed them" } else { "" }
-    warn("{job.person.addresses[0]} is left for the next run{note}")
+    warn("{job.person.addresses[0].label()} is left for the next run{note}")
   }
 
   if not state.findings.is_empty() { fail HeldBack { outcome: "only removals were written" } }
 
   jobs.is_empty() and not state.has_doubtful_welcome
+}
+
+// Erases one person, and writes nothing for anybody else. Returns false if that's left pending.
+pub fn erase(services: Services, folder: Path, address: Address) -> Bool {
+  _lock = lock(folder)
+  var state = Run { services, memory: memory.load(folder), marks: welcomes.load(folder) }
+  survey.recheck(services, edit state.memory.history, edit state.findings)
+  person = state.find_person(address)
+
+  // Nothing has been saved yet, so whatever a crash leaves, the next sync can finish it.
+  state.memory.history.request_erasure(address, Clock.now())
+  state.memory.save()
+
+  is_erased = state.erase_person(person, address) catch Trouble(trouble) {
+    warn("{trouble}")
+    false
+  }
+
+  if not is_erased { warn("the erasure of {address} is left for the next sync") }
+  if not state.findings.is_empty() { fail HeldBack { outcome: "only removals were written" } }
+
+  is_erased
+}
+
+fn Run.find_person(edit self, address: Address) -> Person {
+  everyone = survey.everyone(@services, edit @memory.history, edit @findings)
+  person = erasure.subject(address, everyone, edit @memory, @marks, @findings)
+  @memory.note_founder(person)
+  person
+}
+
+fn Run.erase_person(edit self, take person: Person, address: Address) -> Bool {
+  for _ in 1..=max_rounds {
+    job = Job { step: plan.next_step(person, :no_mail(:erased), is_newcomer: false), person }
+    if not @can_try(job.step) { break }
+
+    @remove_all([job])
+    if @forget_all([job]) { return true }
+
+    @erase_all([job])
+    person = @find_person(address)
+    @memory.save()
+  }
+
+  false
+}
+
+fn lock(folder: Path) -> io.Lock {
+  io.make_private_folders(folder)
+  io.lock("{folder}/", 0s) catch io.Error { reason: :busy, .. } { fail AlreadyRunning {} }
 }
 
 fn warn(message: Str) { Log.line("consent-sync: {system.unquoted_line(message)}") }
@@ -148,7 +205,8 @@ fn Run.find_jobs(edit self) -> List<Job> {
 fn Run.can_try(self, step: Step) -> Bool {
   match step {
     :remove(removals) => removals.any(removal => not @failed_removals.has(removal))
-    :add(_) | :welcome(_) if not @findings.is_empty() => false
+    :add(_) | :welcome(_) | :erase(_) if not @findings.is_empty() => false
+    :erase(addresses) => not addresses.any(address => @failed_erasures.has(address))
     :add(additions) =>
       additions.any(addition => not @failed_grants.has((addition.side, addition.address)))
     :welcome(contact) =>
@@ -210,7 +268,7 @@ fn Run.grant_all(edit self, jobs: [Job]) {
     match job.step {
       :add(additions) => for addition in additions { @add(job.person, addition) }
       :welcome(contact) => @welcome(job.person, contact)
-      :remove(_) | :wait | :settled => {}
+      :remove(_) | :erase(_) | :wait | :settled => {}
     }
   }
 }
@@ -221,6 +279,12 @@ fn Run.grant_all(edit self, jobs: [Job]) {
 fn Run.is_overtaken(edit self, person: Person) -> Bool {
   claim if succeeds { survey.catch_up returned _ }
 
+  @look()
+  not @findings.is_empty()
+    or person.addresses.any(address => @overtaken.has(address) or @overtaken.has(address.masked()))
+}
+
+fn Run.look(edit self) {
   known = @memory.history.events.size
   survey.catch_up(@services, edit @memory.history, edit @findings)
   var has_news = false
@@ -235,8 +299,6 @@ fn Run.is_overtaken(edit self, person: Person) -> Bool {
 
   // The run may not reach its next round, but saving is too slow to do at every look.
   if has_news { @memory.save() }
-
-  not @findings.is_empty() or person.addresses.any(address => @overtaken.has(address))
 }
 
 fn Run.add(edit self, person: Person, addition: Addition) {
@@ -272,4 +334,52 @@ fn Run.welcome(edit self, person: Person, contact: Contact) {
       @has_doubtful_welcome = true
     }
   }
+}
+
+fn Run.unsent(self, person: Person) -> List<Erasure> {
+  erasure.all_for(person, @memory.history.masks).filter(due => not @receipts.has(due))
+}
+
+// Returns the people who are off both lists, and whose erasure can go on.
+fn Run.erasable(self, jobs: [Job]) -> List<Person> {
+  jobs.filter(job => job.step is :erase(_) and @can_try(job.step)).map(job => job.person)
+}
+
+fn Run.erase_all(edit self, jobs: [Job]) {
+  people = @erasable(jobs)
+  if people.all(person => @unsent(person).is_empty()) { return }
+
+  // A service may stop showing the events that it erases, and one of them may be a new link.
+  @look()
+  if not @findings.is_empty() { return }
+
+  for person in people {
+    for due in @unsent(person) { @erase(person, due) }
+  }
+}
+
+fn Run.erase(edit self, person: Person, due: Erasure) {
+  @services.erase(due) catch trouble {
+    warn("{trouble}")
+    @failed_erasures.extend(person.addresses)
+    return
+  }
+
+  @receipts.add(due)
+  Console.print(explain.erasure(due))
+}
+
+// Cleans the folder of everyone who has nothing left to send. Returns true if there was anyone.
+fn Run.forget_all(edit self, jobs: [Job]) -> Bool {
+  people = @erasable(jobs).filter(person => @unsent(person).is_empty())
+  if people.is_empty() { return false }
+
+  @memory.forget(people, @marks)
+  for person in people {
+    for address in erasure.names(person, @memory.history.masks) {
+      Console.print(explain.cleaning(address))
+    }
+  }
+
+  true
 }

@@ -36,11 +36,13 @@ fn Marks.withdraw(edit self, address: Address) {
   _ = @names.swap_remove(name)
 }
 
-// `founders` were known to the mailer before the first run.
+// `founders` were known to the mailer before the first run, or were erased after a welcome.
 pub fn is_newcomer(person: Person, marks: Marks, founders: Set<Address>) -> Bool {
   // A welcome at any of a person's addresses is their only one.
   claim if result {
-    every address in person.addresses { not marks.has(address) and not founders.has(address) }
+    every address in person.addresses {
+      not marks.has(address) and not founders.has(address) and not founders.has(address.masked())
+    }
   }
 
   claim if result {
@@ -48,6 +50,7 @@ pub fn is_newcomer(person: Person, marks: Marks, founders: Set<Address>) -> Bool
   }
 
   not person.addresses.any(address => marks.has(address) or founders.has(address))
+    and not person.addresses.any(address => founders.has(address.masked()))
     and not person.history.any(event => event.kind is :welcomed)
 }
 
