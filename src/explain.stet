@@ -2,16 +2,17 @@
 import printf
 import ./consent { Consent }
 import ./erasure { Erasure }
-import ./event { Address, Event, Stamp }
+import ./event { Address, Event, Stamp, is_mask }
 import ./people { Person }
 import ./plan { Addition, Removal }
-import ./standing { Grant, justifies }
+import ./standing { Grant, Reason, justifies }
 
 pub data Explanation {
   may_mail: Bool,
   verdict: Text,
   events: List<Event>,
   drops: List<Event> = [],  // A yes shows these too, since neither service's history does.
+  is_erased: Bool = false,
 }
 
 pub fn of(address: Address, everyone: [Person]) -> Explanation {
@@ -24,8 +25,12 @@ pub fn of(address: Address, everyone: [Person]) -> Explanation {
     not result.may_mail
   }
 
-  person = everyone.first_where(person => person.addresses.has(address))
-    else return refusal(address, "neither service knows it", [])
+  person = everyone.first_where(person => person.addresses.has(address)) else {
+    mask = address.masked()
+    if everyone.any(other => other.addresses.has(mask)) { return erased(address) }
+    return refusal(address, "neither service knows it", [])
+  }
+
   match person.standing() {
     :mail(grant) if grant.address() == address => {
       events = in_order(evidence(grant))
@@ -38,6 +43,7 @@ pub fn of(address: Address, everyone: [Person]) -> Explanation {
       }
     }
     :mail(grant) => refusal(address, "they moved to {grant.address()}", person.history)
+    :no_mail(:erased) => erased(address)
     :no_mail(reason) => refusal(address, reason.text, person.history)
   }
 }
@@ -60,7 +66,21 @@ fn hidden_drops(person: Person, grant: Grant) -> List<Event> {
 
 fn refusal(address: Address, reason: Str, history: [Event]) -> Explanation {
   verdict = "Don't mail {address}: {reason}."
-  Explanation { may_mail: false, verdict, events: in_order(history) }
+  Explanation { may_mail: false, verdict, events: in_order(since_erasure(history)) }
+}
+
+fn erased(address: Address) -> Explanation {
+  Explanation { ..refusal(address, Reason.erased.text, []), is_erased: true }
+}
+
+// Leaves out all that's from before the person was erased, and the traces that say nothing.
+fn since_erasure(history: [Event]) -> List<Event> {
+  last = history.last_where(event => event.kind is :forgotten) else return copy history
+  history.filter(event => {
+    last.stamp.reading < event.stamp.reading
+      and last.stamp.at < event.stamp.at
+      and (event.kind is not :harmless or event.actor is :hidden)
+  })
 }
 
 spec fn cites(grant: Grant, event: Event) -> Bool {
@@ -124,8 +144,9 @@ fn describe(event: Event) -> Text {
     :signed_up(topics) => "signed up for [{topics.join(", ")}]"
     :confirmed(seq) => "confirmed signup #{seq}"
     :topic_on(topic) => "turned on {topic}"
+    :topic_off(topic) if is_mask(topic) => "turned off a topic"
     :topic_off(topic) => "turned off {topic}"
-    :address_changed(to) => "moved to {to}"
+    :address_changed(to) => "moved to {to.label()}"
     :bounced => "bounced"
     :unsubscribed => "unsubscribed"
     :erasing => "was to be erased"
@@ -144,7 +165,9 @@ fn describe(event: Event) -> Text {
 
   doubt = if event.stamp.is_trusted { "" } else { " (its time is in doubt)" }
   Stamp { at, side, seq, .. } = event.stamp
-  printf.replace_control_chars("  {at} {side.name} #{seq}: {event.address} {what}{who}{doubt}")
+  printf.replace_control_chars(
+    "  {at} {side.name} #{seq}: {event.address.label()} {what}{who}{doubt}"
+  )
 }
 
 pub fn removal(removal: Removal) -> Text {

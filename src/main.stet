@@ -55,16 +55,20 @@ fn why(services: Services, folder: Path, address: Address) -> Bool {
       and io.printed() == listing(explain.of(address, everyone).lines())
   }
 
-  claim if succeeds { survey.nothing_was_broken() }
+  // While a record is broken, its only answer is that someone was erased.
+  claim if succeeds {
+    last survey.everyone returned everyone
+      and (survey.nothing_was_broken() or (explain.of(address, everyone).is_erased and not result))
+  }
 
   var remembered = memory.load(folder), findings = Findings.new()
   survey.recheck(services, edit remembered.history, edit findings)
   everyone = survey.everyone(services, edit remembered.history, edit findings)
-  if not findings.is_empty() {
+  explanation = explain.of(address, everyone)
+  if not findings.is_empty() and not explanation.is_erased {
     fail HeldBack { outcome: "there was no telling who may be mailed" }
   }
 
-  explanation = explain.of(address, everyone)
   print_lines(explanation.lines())
   explanation.may_mail
 }

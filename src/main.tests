@@ -1203,6 +1203,11 @@ fn erased(address: Str = ann_before) -> Text {
 
 fn printed(output: Str) -> List<Text> { output.lines().map(line => copy line) }
 
+fn is_called_erased(address: Str) -> Bool {
+  run = run_command("why {address}")
+  (run.exit_code, run.stdout) == (1, "Don't mail {address}: they were erased.\n")
+}
+
 const erasure_lines: List<Text> = [
   "landing: remove ann@example.org",
   "mailer: remove ann@example.org",
@@ -1222,6 +1227,7 @@ test "erase takes a person off both services and out of the folder, and leaves o
 
     writes = Peers.writes.size
     expect synced() == "" and is_clean() and Peers.writes.size == writes
+    expect is_called_erased(ann_before) and is_called_erased(ann_after)
     expect run_command("why bob@example.com") == evidence
   })
 }
@@ -1253,6 +1259,8 @@ test "an erasure that a service refuses is pending, and a later sync finishes it
 
     wait(1h)
     join(ann_after)
+    expect is_called_erased(ann_before) and is_called_erased(ann_after)
+
     join("cy@example.com")
     pending = run_command("sync")
     expect pending.exit_code == 1
@@ -1279,12 +1287,164 @@ test "while a record is broken an erasure only removes, and then follows the lin
     run = run_command("erase {ann_before}")
     expect run.exit_code == 3 and printed(run.stdout) == erasure_lines[..2]
     expect synced_in_part() == "" and not Peers.writes.any(write => write.contains("erasures"))
+    expect is_called_erased(ann_before)
 
     Peers.mend_records("landing")
     expect printed(synced()) == ["landing", "mailer", "data"].flat_map(
       place => ["com", "org", "net"].map(ending => "{place}: erase ann@example.{ending}")
     )
     expect is_clean() and has_only_bob()
+  })
+}
+
+// ## Coming back
+
+fn lists() -> (Text, Text) { (Peers.list("landing"), Peers.list("mailer")) }
+
+const bob_alone: (Text, Text) = ("bob@example.com:news", "bob@example.com:news")
+
+const ann_for_tips: (Text, Text) =
+  ("ann@example.org:tips bob@example.com:news", "ann@example.org:tips bob@example.com:news")
+
+test "neither an old link nor an import brings back someone who was erased, or makes them readable" {
+  with_ann_and_bob(() => {
+    _ = erased()
+    link = Entry {
+      address: "Ann@Example.com",
+      kind: "confirmed",
+      signup_seq: 1,
+      topics: ["offers"],
+    }
+
+    happen("landing", Entry { ..link, name: "Ann Lee" })
+    import_by_hand(ann_after, ["offers"])
+    expect synced() == "landing: remove Ann@Example.com\nmailer: remove ann@example.org\n"
+    expect is_clean() and not folder_has("offers") and is_called_erased(ann_before)
+    expect synced() == ""
+  })
+}
+
+test "a fresh signup brings back just that address and its topics, with no second welcome" {
+  with_ann_and_bob(() => {
+    _ = erased()
+    join(ann_after, ["tips"])
+    expect synced() == "mailer: add ann@example.org to tips\n"
+    expect run_command("why {ann_after}").stdout == """
+      Mail ann@example.org about tips.
+        2027-03-01T10:10:00.000Z landing #9: ann@example.org signed up for [tips]
+        2027-03-01T10:10:00.000Z landing #10: ann@example.org confirmed signup #9
+
+      """
+    expect not folder_has(ann_before) and not folder_has("Ann Lee") and is_called_erased(ann_before)
+    expect synced() == ""
+  })
+}
+
+test "a form that's sent within five minutes of the erasure doesn't count, on either service" {
+  side = each("landing", "mailer")
+  with_ann_and_bob(() => {
+    expect run_command("erase {ann_before}").exit_code == 0
+    wait(2m)
+    form = Entry { address: ann_after, kind: "signed_up", topics: ["tips"] }
+    signup_seq = Peers.record(side, form, Clock.now())
+    wait(1h)
+    happen(side, Entry { ..form, kind: "confirmed", signup_seq })
+    expect synced() == "{side}: remove ann@example.org\n"
+    expect is_clean() and not folder_has("tips")
+  })
+}
+
+test "a no at an address that's still unreadable counts as usual" {
+  (kind, topic, is_mailed) = each(
+    ("unsubscribed", "", false),
+    ("complained", "", false),
+    ("topic_off", "tips", false),
+    ("topic_off", "news", true),
+    ("bounced", "", true),
+  )
+  with_ann_and_bob(() => {
+    _ = erased()
+    join(ann_after, ["tips"])
+    _ = synced()
+    happen("mailer", Entry { address: ann_before, kind, topic })
+    for _ in 0..2 {
+      _ = synced()
+      expect lists() == if is_mailed { ann_for_tips } else { bob_alone }
+    }
+
+    expect not folder_has(ann_before)
+  })
+}
+
+test "an unsubscribe at an unreadable address stops a form that isn't certainly later" {
+  with_ann_and_bob(() => {
+    _ = erased()
+    _ = Peers.record("mailer", Entry { address: ann_before, kind: "unsubscribed" }, Clock.now())
+    expect run_command("sync") == CommandResult {}
+    wait(2m)
+    join(ann_after, ["tips"])
+    _ = synced()
+    expect lists() == bob_alone and not folder_has(ann_before)
+    expect run_command("why {ann_after}").stdout == """
+      Don't mail ann@example.org: they unsubscribed, and have no confirmed signup that's certainly later.
+        2027-03-01T10:10:00.000Z mailer #11: an erased address unsubscribed
+        2027-03-01T10:12:00.000Z landing #9: ann@example.org signed up for [tips]
+        2027-03-01T10:12:00.000Z landing #10: ann@example.org confirmed signup #9
+        2027-03-01T10:22:00.000Z landing #11: ann@example.org unsubscribed (by this command)
+
+      """
+  })
+}
+
+test "an unsubscribe that's dated before the erasure isn't lost if it's shown after the return" {
+  with_ann_and_bob(() => {
+    _ = erased()
+    join(ann_after, ["tips"])
+    _ = Peers.record("mailer", Entry { address: ann_after, kind: "unsubscribed" }, Moment.epoch())
+    _ = synced()
+    expect lists() == bob_alone
+  })
+}
+
+test "someone can be erased again after their return, and still gets no second welcome" {
+  with_ann_and_bob(() => {
+    _ = erased()
+    join(ann_after, ["tips"])
+    _ = synced()
+    _ = erased(each(ann_before, ann_after))
+    expect is_clean() and not folder_has("tips") and has_only_bob()
+
+    join(ann_before)
+    expect synced() == "mailer: add ann@example.com to news\n" and not folder_has(ann_after)
+  })
+}
+
+test "whoever was past a welcome gets none on their return, at any address, and others get theirs" {
+  past = each("founder", "welcomed by staff", "never")
+  with_services(() => {
+    if past == "founder" { import_by_hand("ann@x") }
+    _ = synced()
+    if past == "welcomed by staff" {
+      happen("mailer", Entry { address: "ann@x", kind: "welcomed", by: "staff" })
+    }
+
+    move("landing", "ann@x", "anna@y")
+    _ = erased("anna@y")
+    expect not folder_has("ann@x")
+
+    join("anna@y")
+    _ = synced()
+    expect Peers.list("mailer") == "anna@y:news" and Peers.welcomed.is_empty() == (past != "never")
+  })
+}
+
+test "an erasure before the first sync isn't the first run for anybody else" {
+  with_services(() => {
+    import_by_hand("ann@x")
+    _ = erased("ann@x")
+    join_now("mailer", "bob@x", ["news"])
+    join("ann@x")
+    expect synced() == "mailer: add ann@x to news\nlanding: add bob@x to news\n"
   })
 }
 
