@@ -1,5 +1,6 @@
 // Says who is being erased, and what's still to be sent for them.
 import ./broken { Findings, HeldBack }
+import ./consent
 import ./event { Address, Event, Side }
 import ./masks { Masks }
 import ./memory { Memory }
@@ -7,7 +8,39 @@ import ./people { Contact, Person }
 import ./welcomes { Marks }
 
 // A request stays in the history until the person's events are dropped, and goes with them.
-pub fn is_pending(history: [Event]) -> Bool { history.any(event => event.kind is :erasing) }
+pub fn is_pending(history: [Event]) -> Bool {
+  history.any(event => event.kind is :erasing and event.actor is not :sync)
+    or not due_reports(history).is_empty()
+}
+
+// Returns the services' `erased` events that no signup has called off.
+fn due_reports(history: [Event]) -> List<Event> {
+  reports = history.filter(event => event.kind is :erased and event.actor is not :sync)
+  if reports.is_empty() { return [] }
+
+  // Once a sync has taken one up, a new signup is too late. One that was broken then isn't new.
+  consents = consent.all_in(history)
+  reports.filter(report => {
+    taken_up = request_for(report, history)?.stamp.reading
+    not consents.any(consent => {
+      report.is_before(consent.signup)
+        and not (taken_up is some(reading) and reading < consent.confirmation.stamp.reading)
+    })
+  })
+}
+
+fn request_for(report: Event, history: [Event]) -> Event? {
+  history.first_where(event => {
+    event.kind is :erasing
+      and event.actor is :sync
+      and (event.stamp.side, event.stamp.seq) == (report.stamp.side, report.stamp.seq)
+  })
+}
+
+// Returns the reports that a sync has yet to take up.
+pub fn new_reports(history: [Event]) -> List<Event> {
+  due_reports(history).filter(report => request_for(report, history) is none)
+}
 
 pub data Unknown { address: Address }
 

@@ -175,7 +175,24 @@ pub fn History.request_erasure(edit self, address: Address, at: Moment) {
     kind: :erasing,
   }
 
-  @add(Reading { at, landing: [], mailer: [], traces: [request] }) catch _ {
+  @add_traces([request], at)
+}
+
+// Records a request for each of these `erased` events, in the command's name and under its number.
+pub fn History.take_up(edit self, reports: [Event], at: Moment) {
+  requests = reports.map(report => Trace {
+    ..Trace.of(report),
+    at,
+    is_trusted: false,
+    actor: :sync,
+    kind: :erasing,
+  })
+
+  @add_traces(requests, at)
+}
+
+fn History.add_traces(edit self, take traces: List<Trace>, at: Moment) {
+  @add(Reading { at, landing: [], mailer: [], traces }) catch _ {
     panic("there's no heading to read")
   }
 }

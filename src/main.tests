@@ -1448,6 +1448,99 @@ test "an erasure before the first sync isn't the first run for anybody else" {
   })
 }
 
+// ## Erasures that a service reports
+
+fn erase_by_hand(side: Str, address: Text) {
+  happen(side, Entry { address, kind: "erased", by: "staff" })
+}
+
+test "a sync erases someone whom staff have erased on one service" {
+  with_ann_and_bob(() => {
+    erase_by_hand("mailer", ann_after)
+    expect printed(synced()) == erasure_lines.filter(line => line != "mailer: remove {ann_after}")
+    expect is_clean() and has_only_bob() and synced() == ""
+  })
+}
+
+test "a certainly later signup calls off a service's erasure, even after another person's" {
+  with_ann_and_bob(() => {
+    erase_by_hand("mailer", ann_after)
+    if each(false, true) {
+      import_by_hand("cy@x")
+      expect erased("cy@x").lines().all(line => line.ends_with(" cy@x"))
+    }
+
+    join(ann_after, ["tips"])
+    expect synced() == "mailer: add ann@example.org to tips\n"
+    expect lists() == ann_for_tips and synced() == ""
+  })
+}
+
+test "a form that's too close to a service's erasure, or isn't confirmed, doesn't call it off" {
+  is_confirmed = each(false, true)
+  with_ann_and_bob(() => {
+    _ = Peers.record("mailer", Entry { address: ann_after, kind: "erased" }, Clock.now())
+    wait(if is_confirmed { 4m } else { 1h })
+    link = send_form(ann_after, ["tips"])
+    if is_confirmed { happen("landing", link) }
+    _ = synced()
+    expect is_clean() and has_only_bob()
+  })
+}
+
+test "once a sync has taken up a service's erasure, a new signup is erased with the rest" {
+  is_broken = each(false, true)
+  with_ann_and_bob(() => {
+    erase_by_hand("mailer", ann_after)
+    if is_broken {
+      Peers.garble_contact("landing", "bob@example.com", Flaw { fields: ["version"] })
+    } else {
+      Peers.break_action("erasures", 500)
+    }
+
+    expect run_command("sync").exit_code == if is_broken { 3 } else { 1 }
+
+    wait(1h)
+    join(ann_after, ["tips"])
+    Peers.mend_records("landing")
+    Peers.accept_all_writes()
+    _ = synced()
+    expect is_clean() and has_only_bob()
+  })
+}
+
+test "a later signup that was only broken calls off a service's erasure once it's mended" {
+  with_ann_and_bob(() => {
+    erase_by_hand("mailer", ann_after)
+    join(ann_after, ["tips"])
+    Peers.garble_last_event("landing", Flaw { fields: [each("address", "seq")] })
+    expect synced_in_part() == "landing: remove ann@example.org\n"
+
+    Peers.mend_records("landing")
+    _ = synced()
+    expect lists() == ann_for_tips
+  })
+}
+
+test "a service's erasure is carried out once, whatever its date, even at an unreadable address" {
+  (was_erased, ahead) = (each(false, true), each(0s, 4m, 24h))
+  with_ann_and_bob(() => {
+    if was_erased { _ = erased() }
+    report = Entry { address: ann_after, kind: "erased", by: "staff" }
+    _ = Peers.record("mailer", report, Clock.now() + ahead)
+    expect synced().contains("landing: erase ann@example.org\n")
+    expect is_clean() and synced() == ""
+  })
+}
+
+test "someone who was erased gets no second welcome after the data folder is lost" {
+  with_ann_and_bob(() => {
+    _ = erased()
+    join(ann_after, ["tips"])
+    expect run_command("DATA=lost sync").stdout == "mailer: add ann@example.org to tips\n"
+  })
+}
+
 // ## Generated lives
 
 type Side = landing | mailer

@@ -78,6 +78,13 @@ pub fn Memory.note_founder(edit self, person: Person) {
   for contact in person.contacts {
     if contact.side == :mailer { @founders.add(contact.address) }
   }
+
+  // An erasure has deleted their contact. If this folder asked for it, they've been noted already.
+  if person.history.any(event => event.kind is :erasing) { return }
+
+  for event in person.history {
+    if event.kind is :erased and event.stamp.side == :mailer { @founders.add(event.address) }
+  }
 }
 
 // Drops all that's readable about these people. It's one save, so a crash leaves them all pending.

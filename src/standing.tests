@@ -35,10 +35,14 @@ test "an erasure counts as an unsubscribe, unless it's the command's own" {
   expect verdict(story.events) == "a: news"
 
   _ = story.add(:mailer, "a", :erased, each(Actor.person, Actor.other))
-  expect verdict(story.events) == "unsubscribed"
+  expect verdict(story.events) == "erased"
 
-  story.join("a", ["tips"])
-  expect verdict(story.events) == "a: tips"
+  story.move("a", "b")
+  story.join("b", ["tips"])
+  expect verdict(story.events) == "b: tips"
+
+  story.move("b", "a")
+  expect verdict(story.events) == "address_left"
 }
 
 test "an unsubscribe at an old address stops mail to the new one" {

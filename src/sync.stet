@@ -180,6 +180,10 @@ fn Run.find_jobs(edit self) -> List<Job> {
 
   everyone = survey.everyone(@services, edit @memory.history, edit @findings)
   @memory.note_founders(everyone, @findings)
+  @memory.history.take_up(
+    everyone.flat_map(person => erasure.new_reports(person.history)),
+    Clock.now(),
+  )
 
   // A write may make a service forget the event that led to it, so the events are saved first.
   @memory.save()
