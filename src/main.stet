@@ -1,6 +1,6 @@
 // consent-sync sync [--dry-run]
 // consent-sync why ADDRESS
-// consent-sync erase ADDRESS
+// consent-sync erase ADDRESS [--dry-run]
 //
 // LANDING_URL, LANDING_TOKEN, MAILER_URL and MAILER_TOKEN say how to reach the two services, and
 // DATA names the folder for what the command remembers.
@@ -32,11 +32,11 @@ data Options { command: Command }
 Options is cli.Cli { command as "COMMAND" }
 
 type Command =
-  | sync(SyncOptions)     // write the differences to both services
-  | why(address: Text)    // print the events that justify mailing an address
-  | erase(address: Text)  // erase a person from both services and the data folder
+  | sync(WriteOptions)                  // write the differences to both services
+  | why(address: Text)                  // print the events that justify mailing an address
+  | erase(address: Text, WriteOptions)  // erase a person from both services and the data folder
 
-data SyncOptions is cli.Cli {
+data WriteOptions is cli.Cli {
   dry_run: Bool,  // only print what would be written
 }
 
@@ -81,20 +81,33 @@ fn print_lines(lines: [Text]) {
   for line in lines { Console.print(line) }
 }
 
+fn dry_run<E>(plan: fn(edit Findings) -> List<Text> fails E) -> Bool {
+  var findings = Findings.new()
+  print_lines(plan(edit findings))
+  if not findings.is_empty() { fail HeldBack { outcome: "only removals were planned" } }
+
+  true
+}
+
 fn perform(command: Command, services: Services, folder: Path) -> Bool {
-  // Only a real sync writes anything, to a service or to the disk.
+  // Only a real sync or erasure writes anything, to a service or to the disk.
   claim before sync.run(_, _) { command is :sync(options) and not options.dry_run }
+  claim before sync.erase(_, _, _) { command is :erase(_, options) and not options.dry_run }
   claim never uses files except [sync.run, sync.erase, io.read, io.list_names]
 
   match command {
-    :sync(options) if options.dry_run => {
-      var findings = Findings.new()
-      print_lines(preview.lines(services, folder, edit findings))
-      if not findings.is_empty() { fail HeldBack { outcome: "only removals were planned" } }
-      true
-    }
+    :sync(options) if options.dry_run =>
+      dry_run((edit findings) => preview.lines(services, folder, edit findings))
     :sync(_) => sync.run(services, folder)
-    :erase(address) => sync.erase(services, folder, Address.read(address))
+    :erase(address, options) if options.dry_run => dry_run(
+      (edit findings) => preview.erasure_lines(
+        services,
+        folder,
+        Address.read(address),
+        edit findings,
+      )
+    )
+    :erase(address, _) => sync.erase(services, folder, Address.read(address))
     :why(address) => why(services, folder, Address.read(address))
   }
 }

@@ -1208,6 +1208,14 @@ fn is_called_erased(address: Str) -> Bool {
   (run.exit_code, run.stdout) == (1, "Don't mail {address}: they were erased.\n")
 }
 
+// Runs a dry run, which has to change nothing.
+fn dry_run_of(command: Str) -> CommandResult {
+  (saved, writes) = (read_file("data/history.json"), Peers.writes.size)
+  run = run_command("{command} --dry-run")
+  expect read_file("data/history.json") == saved and Peers.writes.size == writes
+  run
+}
+
 const erasure_lines: List<Text> = [
   "landing: remove ann@example.org",
   "mailer: remove ann@example.org",
@@ -1222,6 +1230,8 @@ const erasure_lines: List<Text> = [
 test "erase takes a person off both services and out of the folder, and leaves others as they were" {
   with_ann_and_bob(() => {
     evidence = run_command("why bob@example.com")
+    planned = dry_run_of("erase ANN@example.com")
+    expect planned.exit_code == 0 and printed(planned.stdout) == erasure_lines
     expect printed(erased("ANN@example.com")) == erasure_lines
     expect is_clean() and not folder_has("offers") and has_only_bob()
 
@@ -1236,7 +1246,7 @@ test "erasing an address that's unknown or blank changes nothing" {
   with_ann_and_bob(() => {
     import_by_hand(" ")
     (saved, writes) = (read_file("data/history.json"), Peers.writes.size)
-    run = run_command(each("erase nobody@example.com", "erase ' '"))
+    run = run_command(each("erase nobody@example.com", "erase ' '", "erase nobody@x --dry-run"))
     expect (run.exit_code, run.stdout) == (1, "") and run.stderr.contains("nothing was erased")
     expect read_file("data/history.json") == saved and Peers.writes.size == writes
   })
@@ -1273,6 +1283,7 @@ test "an erasure that a service refuses is pending, and a later sync finishes it
       ]
 
     Peers.accept_all_writes()
+    expect printed(dry_run_of("sync").stdout) == erasure_lines[2..]
     expect printed(synced()) == erasure_lines[2..]
     expect is_clean()
       and Peers.contacts(each("landing", "mailer")) == "bob@example.com cy@example.com"
@@ -1284,8 +1295,11 @@ test "while a record is broken an erasure only removes, and then follows the lin
     change = Entry { address: ann_after, kind: "address_changed", new_address: "ann@example.net" }
     Peers.record_in_history_only("landing", change, Clock.now())
     Peers.garble_last_event("landing", Flaw { fields: ["address"] })
-    run = run_command("erase {ann_before}")
-    expect run.exit_code == 3 and printed(run.stdout) == erasure_lines[..2]
+    for run in [dry_run_of("erase {ann_before}"), run_command("erase {ann_before}")] {
+      expect run.exit_code == 3 and printed(run.stdout) == erasure_lines[..2]
+    }
+
+    expect dry_run_of("sync").stdout == ""
     expect synced_in_part() == "" and not Peers.writes.any(write => write.contains("erasures"))
     expect is_called_erased(ann_before)
 
@@ -1457,7 +1471,8 @@ fn erase_by_hand(side: Str, address: Text) {
 test "a sync erases someone whom staff have erased on one service" {
   with_ann_and_bob(() => {
     erase_by_hand("mailer", ann_after)
-    expect printed(synced()) == erasure_lines.filter(line => line != "mailer: remove {ann_after}")
+    lines = erasure_lines.filter(line => line != "mailer: remove {ann_after}")
+    expect printed(dry_run_of("sync").stdout) == lines and printed(synced()) == lines
     expect is_clean() and has_only_bob() and synced() == ""
   })
 }
