@@ -91,6 +91,7 @@ pub type History {
   pub readonly masks: Masks = Masks.new(),
   last_seqs: Map<Side, Int> = Map(),
   last_dates: Map<(Side, Address), Moment> = Map(),  // the latest that each gave for an address
+  undated: Set<Address> = Set(),  // These have had an event that gave no date to note.
 }
 
 pub fn History.new() -> History { History {} }
@@ -114,7 +115,10 @@ pub fn History.add(edit self, take reading: Reading) {
     + reading.unshown.flat_map(unshown => stand_ins(unshown, index, reading.at))
     + reading.traces.map(trace => trace.event(index))
   if not @masks.is_empty() {
-    @masks.learn(events)
+    @masks.learn(events, address => {
+      @undated.has(address) or Side.all.any(side => @last_dates.has((side, address)))
+    })
+
     events = reading.screen(events, @masks)
   }
 
@@ -130,7 +134,7 @@ pub fn History.add(edit self, take reading: Reading) {
       event.stamp = Stamp { ..event.stamp, at: reading.at, is_trusted: false }
     }
 
-    if event.stamp.is_trusted { @note_date(event) }
+    if event.stamp.is_trusted { @note_date(event) } else { @undated.extend(event.addresses()) }
   }
 
   @events.append(events)

@@ -1420,6 +1420,29 @@ test "an unsubscribe that's dated before the erasure isn't lost if it's shown af
   })
 }
 
+test "an address that staff link to an unreadable one is unreadable until its owner uses it" {
+  (from, to) = each((ann_after, "ann@example.net"), ("ann@example.net", ann_after))
+  with_ann_and_bob(() => {
+    _ = erased()
+    happen("mailer", Entry { address: from, kind: "address_changed", new_address: to, by: "staff" })
+    _ = synced()
+    expect is_clean() and is_called_erased("ann@example.net")
+
+    join("ann@example.net", ["tips"])
+    expect synced() == "mailer: add ann@example.net to tips\n"
+    expect not folder_has(ann_before) and not folder_has(ann_after)
+  })
+}
+
+test "linking a known address to an unreadable one loses nothing that's known about it" {
+  with_ann_and_bob(() => {
+    _ = erased()
+    move("mailer", "bob@example.com", ann_after)
+    _ = synced()
+    expect lists() == ("", "") and folder_has("bob@example.com") and not folder_has(ann_before)
+  })
+}
+
 test "someone can be erased again after their return, and still gets no second welcome" {
   with_ann_and_bob(() => {
     _ = erased()

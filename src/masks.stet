@@ -71,7 +71,8 @@ fn Masks.is_arrival(self, event: Event) -> Bool {
 }
 
 // Takes in all of a reading's events before any is screened, as their order isn't the true one.
-pub fn Masks.learn(edit self, events: [Event]) {
+// `is_known` says if an earlier reading has an event at an address.
+pub fn Masks.learn(edit self, events: [Event], is_known: fn(Address) -> Bool) {
   for event in events {
     for address in event.addresses() { @meet(address) }
 
@@ -79,6 +80,26 @@ pub fn Masks.learn(edit self, events: [Event]) {
       @returned.add(destination(event).masked())
     }
   }
+
+  moves = events.filter(event => event.kind is :address_changed(_))
+  if not moves.any(move => @touches_unreadable(move)) { return }
+
+  // A new address of someone who was erased is no more readable than their others.
+  chosen = Set.of(events.filter(event => @is_arrival(event)).map(event => destination(event)))
+  for move in moves.sorted_by(move => move.stamp.at) {
+    if not @touches_unreadable(move) { continue }
+
+    for address in move.addresses() {
+      if is_known(address) or chosen.has(address) { continue }
+
+      @all.add(address.masked())
+      @meet(address)
+    }
+  }
+}
+
+fn Masks.touches_unreadable(self, move: Event) -> Bool {
+  move.addresses().any(address => @shown(address).is_masked())
 }
 
 // Returns what may be saved of the event, or none if an erasure has taken its place.
