@@ -150,7 +150,9 @@ fn Reading.screen(edit self, take events: List<Event>, masks: Masks) -> List<Eve
   var kept = List<Event>()
   for at, event in take events {
     allowed = masks.screen(event) else continue
-    if sent.get(at) is some(raw) and allowed == event {
+    if sent.get(at) is some(raw)
+        and allowed == event
+        and not masks.is_mentioned(raw.text(), event) {
       edit whole = if event.stamp.side == :landing { @landing } else { @mailer }
       whole.push(raw)
     } else {

@@ -1252,6 +1252,27 @@ test "erasing an address that's unknown or blank changes nothing" {
   })
 }
 
+test "other people's events don't keep an erased address, and still count as they did" {
+  with_ann_and_bob(() => {
+    form = Entry {
+      address: "cy@x",
+      kind: "signed_up",
+      topics: ["news"],
+      name: "via Ann@Example.com",
+    }
+
+    signup_seq = Peers.record("landing", form, Clock.now())
+    happen("landing", Entry { ..form, kind: "confirmed", signup_seq, name: "Cy Dee" })
+    _ = synced()
+    evidence = run_command("why cy@x")
+    _ = erased()
+    expect is_clean() and folder_has("Cy Dee") and run_command("why cy@x") == evidence
+
+    happen("mailer", Entry { address: "cy@x", kind: "unsubscribed", by: ann_after })
+    expect synced() == "landing: remove cy@x\n" and is_clean()
+  })
+}
+
 test "erasing someone again is fine" {
   with_ann_and_bob(() => {
     _ = erased()

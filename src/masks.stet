@@ -4,6 +4,7 @@
 // It's unreadable until they come back to it, and until then only traces of its events are kept.
 import ./consent { is_stop }
 import ./event { Address, Event, Kind, Stamp, is_mask, masked, max_clock_skew }
+import ./mentions
 import ./trail { destination }
 
 pub type Masks {
@@ -119,6 +120,14 @@ pub fn Masks.screen(self, event: Event) -> Event? {
 
   Event { ..event, kind }.renamed(address => {
     if @is_open(address, event.stamp) { address } else { address.masked() }
+  })
+}
+
+// Returns true if this JSON of an event has an unreadable address in it.
+pub fn Masks.is_mentioned(self, json: Str, event: Event) -> Bool {
+  mentions.all_in(json, event.addresses()).any(address => {
+    mask = address.masked()
+    @all.has(mask) and not @returned.has(mask)
   })
 }
 
