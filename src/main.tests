@@ -1332,6 +1332,90 @@ test "while a record is broken an erasure only removes, and then follows the lin
   })
 }
 
+test "no erasure is sent until the person is off both lists, and that holds up nobody else" {
+  with_ann_and_bob(() => {
+    Peers.break_address(ann_after, 422)
+    run = run_command("erase {ann_before}")
+    expect (run.exit_code, run.stdout) == (1, "")
+
+    happen("mailer", Entry { address: "bob@example.com", kind: "erased", by: "staff" })
+    expect run_command("sync").exit_code == 1 and not folder_has("bob@example.com")
+    expect not Peers.writes.any(write => write.contains("erasures ann"))
+  })
+}
+
+test "erase writes nothing for anybody else, and uses each service's own spellings" {
+  with_ann_and_bob(() => {
+    import_by_hand("ann@example.org ")
+    leave("landing", "bob@example.com")
+    join("cy@x")
+    earlier = Peers.writes.size
+    _ = erased()
+    expect Peers.writes[earlier..].all(write => write.lower_ascii().contains(" ann@example."))
+    expect Peers.writes.has("landing erasures Ann@Example.com")
+    expect Peers.contacts("mailer") == "bob@example.com"
+  })
+}
+
+test "erase changes nothing if a service is down at the start, and is pending if one goes down" {
+  count = each(0..=6)
+  with_ann_and_bob(() => {
+    saved = read_file("data/history.json")
+    Peers.go_down_after_writes(count)
+    expect run_command("erase {ann_before}").exit_code == if count == 0 { 3 } else { 1 }
+    expect (read_file("data/history.json") == saved) == (count == 0)
+
+    Peers.come_back()
+    _ = synced()
+    expect is_clean() == (count > 0) and has_only_bob() == (count > 0)
+  })
+}
+
+test "after whichever write someone is put back or moves, that's erased too" {
+  (count, side) = (each(1..=6), each("landing", "mailer"))
+  entry = each(
+    Entry { address: ann_after, kind: "confirmed", signup_seq: 1, topics: ["news"] },
+    Entry { address: ann_after, kind: "address_changed", new_address: "ann@example.net" },
+  )
+  with_services(() => {
+    join(ann_before)
+    _ = synced()
+    move("landing", ann_before, ann_after)
+    _ = synced()
+    _ = Peers.record_after_writes(count, side, entry)
+    _ = erased()
+    expect is_clean() and Peers.contacts("landing") == "" and Peers.contacts("mailer") == ""
+  })
+}
+
+test "whatever fails once erase has written anything, the next sync finishes it" {
+  set_time_limit(120s)
+  with_ann_and_bob(() => {
+    (saved, writes) = (read_file("data/history.json"), Peers.writes.size)
+    _ = simulate(() => run_command("erase {ann_before}"))
+    wait(10m)  // A write that seemed to fail may still be carried out.
+    has_begun = read_file("data/history.json") != saved or Peers.writes.size > writes
+    _ = synced()
+    expect is_clean() == has_begun and has_only_bob() == has_begun
+  })
+}
+
+test "neither an erasure nor a sync starts while the other is running" {
+  (first, second) = each(("sync", "erase ann@example.com"), ("erase ann@example.com", "sync"))
+  with_ann_and_bob(() => {
+    set_peer("mailer", :slow(1s))
+    (earlier, later) = tasks.all(
+      () => run_command(first),
+      () => {
+        _ = tasks.sleep(500ms)
+        run_command(second)
+      },
+    )
+    expect (earlier.exit_code, later.exit_code, later.stdout) == (0, 3, "")
+    expect is_clean() == (second == "sync")
+  })
+}
+
 // ## Coming back
 
 fn lists() -> (Text, Text) { (Peers.list("landing"), Peers.list("mailer")) }
@@ -1810,6 +1894,62 @@ test "whichever events are hidden, a topic that a sync found missing is off unti
         _ = synced()
         expect ann.listing() == Peers.list(side)
       }
+    }
+  })
+}
+
+test "whoever is erased and whatever follows, the lists, the welcomes and the folder are right" {
+  set_time_limit(120s)
+  var rng = random.new(each(0..60))
+  with_services(() => {
+    if rng.chance(0.5) { Peers.hide_erased_events() }
+
+    _ = synced()
+    var members = ["ann", "bob", "eve"].map(name => Member { name })
+    var unreadable = Set<Text>(), ever_mailed = Set<Text>()
+    for _ in 0..16 {
+      side = pick(edit rng, Side.all)
+      edit member = members[rng.below(3)]
+      addresses = List.filled_by(member.moves + 1, moves => "{member.name}{moves}@x")
+      match rng.below(8) {
+        0 | 1 => {
+          // Nobody can be erased until a service knows them.
+          happen(side.name, Entry { address: member.address(), kind: "signed_up", by: "staff" })
+          if rng.chance(0.5) {
+            _ = erased(pick(edit rng, addresses))
+          } else {
+            erase_by_hand(side.name, pick(edit rng, addresses))
+          }
+
+          member.is_subscribed = false
+          unreadable.extend(addresses)
+        }
+        2 => {
+          leave(side.name, pick(edit rng, addresses))
+          member.is_subscribed = false
+        }
+        else => {
+          var is_broken = false
+          member.act(edit rng, side, (edit dice) => if dice.chance(0.15) {
+            Peers.garble_last_event(side.name, any_flaw(edit dice, ["seq", "address"]))
+            is_broken = true
+          })
+
+          if is_broken { _ = synced_in_part() }
+          Peers.mend_records(side.name)
+          if member.is_subscribed { unreadable.retain(address => address != member.address()) }
+        }
+      }
+
+      _ = synced()
+      expected = members.filter_map(other => other.listing()).join(" ")
+      expect lists() == (expected, expected)
+      for other in members {
+        if other.listing() is not none { ever_mailed.add(other.name) }
+      }
+
+      expect Peers.welcomed.size == ever_mailed.size
+      expect not unreadable.any(address => folder_has(address))
     }
   })
 }

@@ -152,7 +152,11 @@ fn Run.erase_person(edit self, take person: Person, address: Address) -> Bool {
 
 fn lock(folder: Path) -> io.Lock {
   io.make_private_folders(folder)
-  io.lock("{folder}/", 0s) catch io.Error { reason: :busy, .. } { fail AlreadyRunning {} }
+  held = io.lock("{folder}/", 0s) catch io.Error { reason: :busy, .. } { fail AlreadyRunning {} }
+
+  // The last run may have died in its final save, and a power cut mustn't then undo an erasure.
+  io.sync(folder)
+  held
 }
 
 fn warn(message: Str) { Log.line("consent-sync: {system.unquoted_line(message)}") }
