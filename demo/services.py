@@ -17,7 +17,8 @@ class Service:
         self.token = token
         self.events = []
         self.contacts = {}
-        self.order = []  # the contacts' addresses, for paging
+        self.order = []  # the contacts' addresses, for paging, with those that have been erased
+        self.known = set()
         self.welcomed = []
 
     def record(self, address, kind, by="person", hours_ago=0, **fields):
@@ -27,7 +28,8 @@ class Service:
         return seq
 
     def put(self, address, subscribed, topics):
-        if address not in self.contacts:
+        if address not in self.known:
+            self.known.add(address)
             self.order.append(address)
         self.contacts[address] = dict(
             address=address, subscribed=subscribed, topics=topics, version=len(self.events))
@@ -52,6 +54,10 @@ class Service:
         self.put(new_address, contact["subscribed"], contact["topics"])
         self.put(address, False, [])
 
+    def erase(self, address, **how):
+        self.record(address, "erased", **how)
+        self.contacts.pop(address, None)
+
     def subscribers(self):
         return {address: contact["topics"] for address, contact in self.contacts.items() if contact["subscribed"]}
 
@@ -61,7 +67,7 @@ class Service:
             return 200, dict(last_seq=len(self.events), events=self.events[after:after + PAGE_SIZE])
         start = int(query.get("page", 0))
         end = start + PAGE_SIZE
-        contacts = [self.contacts[address] for address in self.order[start:end]]
+        contacts = [self.contacts[address] for address in self.order[start:end] if address in self.contacts]
         return 200, dict(contacts=contacts, next=str(end) if end < len(self.order) else None)
 
     def post(self, path, body):
@@ -71,6 +77,8 @@ class Service:
                 self.drop(address, topic, by=by)
         elif path == "/removals":
             self.leave(address, by=by)
+        elif path == "/erasures":
+            self.erase(address, by=by)
         elif body["if_version"] != self.contacts.get(address, {}).get("version"):
             return 409, {}
         elif path == "/subscriptions":

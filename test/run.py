@@ -2,29 +2,15 @@
 # Runs the built program, $PROGRAM, over real sockets: on the demo's story, a large list and a long history.
 import os
 import pathlib
-import subprocess
 import sys
 
 sys.dont_write_bytecode = True
 sys.path.insert(0, str(pathlib.Path(__file__).resolve().parent.parent / "demo"))
 import services
+from harness import command_for, contents
 
 PORT = int(os.environ["PORT"])
 MEMBERS, NEWCOMERS, LEAVERS = 50_000, 500, 500
-
-
-def command_for(landing, mailer, port, data):
-    settings = dict(
-        os.environ, DATA=data,
-        LANDING_URL=landing.serve(port), LANDING_TOKEN=landing.token,
-        MAILER_URL=mailer.serve(port + 1), MAILER_TOKEN=mailer.token)
-
-    def command(*arguments, exit_code=0, **changes):
-        run = subprocess.run([os.environ["PROGRAM"], *arguments], env=settings | changes, capture_output=True, text=True)
-        assert run.returncode == exit_code, (arguments, run.returncode, run.stderr)
-        return run.stdout.splitlines()
-
-    return command
 
 
 def test_story():
@@ -44,6 +30,11 @@ def test_story():
     assert command("sync") == []
     assert command("why", "cy@example.org")[0] == "Mail cy@example.org about news."
     assert command("why", "bob@example.com", exit_code=1)[0].startswith("Don't mail")
+
+    planned = command("erase", "CY@example.com", "--dry-run")
+    assert len(planned) == 8 and command("erase", "CY@example.com") == planned, planned
+    assert b"cy@" not in contents("story")
+    assert command("sync") == []
 
 
 def test_large_list():
@@ -94,6 +85,7 @@ def test_long_history():
     assert len(command("sync")) == 2
     assert mailer.subscribers() == {"ann0@example.com": topics}
     assert len(command("why", "ann0@example.com")) == 20_003
+    assert len(command("erase", "ann1@example.com")) == 8
 
 
 test_story()
