@@ -25,6 +25,10 @@ pub fn of(address: Address, everyone: [Person]) -> Explanation {
     not result.may_mail
   }
 
+  claim if result.is_erased {
+    not result.may_mail and result.events.is_empty() and result.drops.is_empty()
+  }
+
   person = everyone.first_where(person => person.addresses.has(address)) else {
     mask = address.masked()
     if everyone.any(other => other.addresses.has(mask)) { return erased(address) }

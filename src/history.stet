@@ -245,6 +245,12 @@ pub fn History.identify(edit self, address: Address) -> Address {
 }
 
 pub fn History.identify_all(edit self, take contacts: List<Contact>) -> List<Contact> {
+  claim @events == old @events
+  claim result.size == (old contacts).size
+  claim every at, contact in old contacts {
+    result[at] == Contact { ..contact, address: result[at].address }
+  }
+
   if @masks.is_empty() { return contacts }
 
   for edit contact in contacts { contact.address = @identify(contact.address) }
@@ -253,7 +259,12 @@ pub fn History.identify_all(edit self, take contacts: List<Contact>) -> List<Con
 }
 
 // Events are added with each erased address masked, so this has to precede grouping them.
-pub fn History.reveal(edit self) { @masks.reveal(edit @events) }
+pub fn History.reveal(edit self) {
+  claim @events.size == (old @events).size
+  claim every at, event in old @events { masks.is_revealed(event, @events[at]) }
+
+  @masks.reveal(edit @events)
+}
 
 fn Gap.is_open_on(self, side: Side) -> Bool { @is_open and @side == side }
 

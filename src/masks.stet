@@ -105,6 +105,28 @@ fn Masks.touches_unreadable(self, move: Event) -> Bool {
 
 // Returns what may be saved of the event, or none if an erasure has taken its place.
 pub fn Masks.screen(self, event: Event) -> Event? {
+  // No unsubscribe or bounce is lost, unless an erasure that's no earlier stands for it.
+  claim if is_stop(event) or event.kind is :bounced {
+    match result {
+      some(kept) => kept.stamp == event.stamp
+        and is_stop(kept) == is_stop(event)
+        and (kept.kind is :bounced) == (event.kind is :bounced)
+        and (kept.address == event.address or kept.address == event.address.masked())
+      none => @erasure_of(event.address) is some(erasure) and event.stamp.at <= erasure.at
+    }
+  }
+
+  // An unreadable address is only kept as its mask, and never with a topic that was asked for.
+  claim if result is some(kept) and @shown(event.address).is_masked() {
+    kept.address == event.address.masked()
+      and kept.kind is not :topic_on(_)
+      and if kept.kind is :signed_up(topics) { topics.is_empty() }
+  }
+
+  claim if result is some(kept) and kept.kind is :address_changed(kept_to) {
+    event.kind is :address_changed(to) and if @shown(to).is_masked() { kept_to == to.masked() }
+  }
+
   if event.addresses().all(address => @is_open(address, event.stamp)) { return event }
 
   var kind = trace_of(event)
@@ -153,18 +175,33 @@ fn trace_of(event: Event) -> Kind {
 // Puts back the addresses that their owners have come back to, and each dropped topic that anyone
 // has asked for.
 pub fn Masks.reveal(self, edit events: [Event]) {
+  claim events.size == (old events).size
+  claim every at, event in old events { is_revealed(event, events[at]) }
+
   if @is_empty() { return }
 
   topics = topic_names(events)
   for edit event in events {
-    if event.addresses().any(address => @returned.has(address)) {
-      event = event.renamed(address => @shown(address))
-    }
+    if event.address.is_masked() { event.address = @shown(event.address) }
 
-    if event.kind is :topic_off(mask) and topics.get(mask) is some(topic) {
+    if event.kind is :address_changed(to) and to.is_masked() {
+      event.kind = :address_changed(@shown(to))
+    } else if event.kind is :topic_off(mask) and is_mask(mask) and topics.get(mask) is some(topic) {
       event.kind = :topic_off(topic)
     }
   }
+}
+
+// The event is as it was, but for any masks in it.
+pub spec fn is_revealed(was: Event, event: Event) -> Bool {
+  event.stamp == was.stamp
+    and event.actor == was.actor
+    and (event.address == was.address or was.address.is_masked())
+    and match was.kind {
+      :address_changed(to) if to.is_masked() => event.kind is :address_changed(_)
+      :topic_off(topic) if is_mask(topic) => event.kind is :topic_off(_)
+      else => event.kind == was.kind
+    }
 }
 
 // Returns the topics that have been asked for, by their masks, unless no masked one was dropped.

@@ -43,6 +43,8 @@ pub fn Person.standing(self) -> Standing {
     every contact in @contacts { contact.is_subscribed or @explains(contact) }
   }
 
+  claim (result is :no_mail(:erased)) == (standing.of(@history) is :no_mail(:erased))
+
   merged = standing.of(@history)
   has_mystery = @contacts.any(contact => @is_mystery(contact))
   if merged is :mail(_) and has_mystery { :no_mail(:unexplained) } else { merged }

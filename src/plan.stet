@@ -132,6 +132,9 @@ pub fn next_step(person: Person, standing: Standing, is_newcomer: Bool) -> Step 
     person.contacts.has(contact) and contact.side == :mailer and contact.is_subscribed
   }
 
+  // Someone who's being erased has nothing else to come, once they're off both lists.
+  claim (result is :erase(_)) == (standing is :no_mail(:erased) and is_safe(person, standing))
+
   // Someone who's settled is on both lists, with every topic that they want.
   claim if result is :settled and standing is :mail(grant) {
     is_listed(person, grant, :landing) and is_listed(person, grant, :mailer)

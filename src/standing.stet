@@ -142,6 +142,20 @@ pub fn of(history: [Event]) -> Standing {
       and every choice in grant.choices { choice.event().kind is :signed_up(_) | :topic_on(_) }
   }
 
+  // Nobody is mailed once `erase` has been asked for them, or at an address that's unreadable.
+  claim if (any event in history { event.kind is :erasing and event.actor is not :sync }) {
+    result is :no_mail(:erased)
+  }
+
+  claim if result is :mail(grant) { not grant.address().is_masked() }
+
+  // Nobody is erased unless that was asked for, by the command line or by a service.
+  claim if result is :no_mail(:erased) {
+    any event in history {
+      event.kind is :erasing | :erased and event.actor is not :sync
+    }
+  }
+
   if erasure.is_pending(history) { return :no_mail(:erased) }
 
   consents = consent.all_in(history)
@@ -149,6 +163,8 @@ pub fn of(history: [Event]) -> Standing {
 
   current = trail.current(consents, history) else return :no_mail(:address_in_doubt)
   address = current.address()
+  if address.is_masked() { return :no_mail(:address_in_doubt) }
+
   var renewal: Consent? = none
   if history.last_where(event => closes(event, address)) is some(closing) {
     renewal = consents.last_where(consent => reopens(consent, address, history))

@@ -2,6 +2,7 @@
 import ./broken { Findings }
 import ./event { Side, Span }
 import ./history { Gap, History, Reading, Unshown }
+import ./masks
 import ./people { Contact, Person }
 import ./services { EventList, Services }
 
@@ -61,13 +62,16 @@ pub fn everyone(
   edit findings: Findings,
 ) -> List<Person> {
   // People are made from both lists and from every event so far, including those of earlier runs.
-  claim (old history.events).is_prefix_of(history.events)
+  claim (old history.events).size <= history.events.size
+  claim every at, event in old history.events { masks.is_revealed(event, history.events[at]) }
   claim if succeeds {
     any Services.contacts(_, first) returned landing {
       any Services.contacts(_, second) returned mailer {
         first == :landing
           and second == :mailer
-          and result == people.group(history.events, landing.contacts + mailer.contacts)
+          and last History.identify_all(_, given) returned identified
+          and given == landing.contacts + mailer.contacts
+          and result == people.group(history.events, identified)
       }
     }
   }

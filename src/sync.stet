@@ -9,6 +9,7 @@ import ./broken { Findings, HeldBack }
 import ./erasure { Erasure, Receipts }
 import ./event { Address, Side }
 import ./explain
+import ./history { History }
 import ./memory { Memory }
 import ./people { Contact, Person }
 import ./plan { Addition, Removal, Step }
@@ -40,6 +41,8 @@ spec fn Job.removes(self, removal: Removal) -> Bool { @step is :remove(due) and 
 
 spec fn Job.adds(self, addition: Addition) -> Bool { @step is :add(due) and due.has(addition) }
 
+spec fn Job.erases(self, person: Person) -> Bool { @step is :erase(_) and @person == person }
+
 pub data AlreadyRunning {}
 
 pub AlreadyRunning is Shown {
@@ -61,7 +64,19 @@ pub fn run(services: Services, folder: Path) -> Bool {
     last Run.find_jobs returned jobs and any job in jobs { job.step == :welcome(contact) }
   }
 
-  // Nobody is added or welcomed once a service has sent a broken record, and the run then fails.
+  claim before Run.erase(_, person, _) {
+    last Run.find_jobs returned jobs and any job in jobs { job.erases(person) }
+  }
+
+  claim before Memory.forget(_, people, _) {
+    last Run.find_jobs returned jobs and every person in people {
+      any job in jobs { job.erases(person) }
+    }
+  }
+
+  // Only removals follow a service's broken record, and the run then fails.
+  claim before Services.erase(_, _) { survey.nothing_was_broken() }
+  claim before Memory.forget(_, _, _) { survey.nothing_was_broken() }
   claim before Services.add(_, _) { survey.nothing_was_broken() }
   claim before Services.welcome(_, _) { survey.nothing_was_broken() }
   claim if succeeds { survey.nothing_was_broken() }
@@ -80,6 +95,7 @@ pub fn run(services: Services, folder: Path) -> Bool {
   var jobs = state.find_jobs()
   for round in 1..=max_rounds {
     invariant if state.findings.is_empty() { survey.nothing_was_broken() }
+    invariant last Run.find_jobs returned found and identical(found, jobs)
 
     if not jobs.any(job => state.can_try(job.step)) { break }
 
@@ -107,6 +123,18 @@ pub fn run(services: Services, folder: Path) -> Bool {
 
 // Erases one person, and writes nothing for anybody else. Returns false if that's left pending.
 pub fn erase(services: Services, folder: Path, address: Address) -> Bool {
+  claim never uses network except [web.Client.get_json, Services.remove, Services.erase]
+
+  // No write comes before the request is saved, and nothing is saved before that.
+  claim before Memory.save(_) { History.request_erasure(_, address, _) returned _ }
+  claim before Services.remove(_, _) { Memory.save returned _ }
+  claim before Services.erase(_, _) { Memory.save returned _ }
+
+  // Only removals follow a service's broken record, and the run then fails.
+  claim before Services.erase(_, _) { survey.nothing_was_broken() }
+  claim before Memory.forget(_, _, _) { survey.nothing_was_broken() }
+  claim if succeeds and result { survey.nothing_was_broken() and Memory.forget returned _ }
+
   _lock = lock(folder)
   var state = Run { services, memory: memory.load(folder), marks: welcomes.load(folder) }
   survey.recheck(services, edit state.memory.history, edit state.findings)
@@ -128,6 +156,8 @@ pub fn erase(services: Services, folder: Path, address: Address) -> Bool {
 }
 
 fn Run.find_person(edit self, address: Address) -> Person {
+  claim if succeeds { survey.has_kept_up(old @findings, @findings) }
+
   everyone = survey.everyone(@services, edit @memory.history, edit @findings)
   person = erasure.subject(address, everyone, edit @memory, @marks, @findings)
   @memory.note_founder(person)
@@ -135,7 +165,15 @@ fn Run.find_person(edit self, address: Address) -> Person {
 }
 
 fn Run.erase_person(edit self, take person: Person, address: Address) -> Bool {
+  claim before Services.erase(_, _) { (old @findings).is_empty() and survey.nothing_was_broken() }
+  claim before Memory.forget(_, _, _) { (old @findings).is_empty() and survey.nothing_was_broken() }
+  claim if succeeds { survey.has_kept_up(old @findings, @findings) }
+  claim if succeeds and result { Memory.forget returned _ }
+
+  spec earlier = @findings
   for _ in 1..=max_rounds {
+    invariant survey.has_kept_up(earlier, @findings)
+
     job = Job { step: plan.next_step(person, :no_mail(:erased), is_newcomer: false), person }
     if not @can_try(job.step) { break }
 
@@ -350,10 +388,23 @@ fn Run.unsent(self, person: Person) -> List<Erasure> {
 
 // Returns the people who are off both lists, and whose erasure can go on.
 fn Run.erasable(self, jobs: [Job]) -> List<Person> {
+  claim every person in result {
+    any job in jobs { job.erases(person) }
+  }
+
+  claim result.is_empty() or @findings.is_empty()
+
   jobs.filter(job => job.step is :erase(_) and @can_try(job.step)).map(job => job.person)
 }
 
 fn Run.erase_all(edit self, jobs: [Job]) {
+  claim before Run.erase(_, person, _) {
+    any job in jobs { job.erases(person) }
+  }
+
+  claim before Services.erase(_, _) { (old @findings).is_empty() and survey.nothing_was_broken() }
+  claim if succeeds { survey.has_kept_up(old @findings, @findings) }
+
   people = @erasable(jobs)
   if people.all(person => @unsent(person).is_empty()) { return }
 
@@ -379,6 +430,14 @@ fn Run.erase(edit self, person: Person, due: Erasure) {
 
 // Cleans the folder of everyone who has nothing left to send. Returns true if there was anyone.
 fn Run.forget_all(edit self, jobs: [Job]) -> Bool {
+  claim before Memory.forget(_, people, _) {
+    (old @findings).is_empty() and every person in people {
+      any job in jobs { job.erases(person) }
+    }
+  }
+
+  claim if succeeds and result { Memory.forget returned _ }
+
   people = @erasable(jobs).filter(person => @unsent(person).is_empty())
   if people.is_empty() { return false }
 
