@@ -163,8 +163,10 @@ fn Reading.screen(edit self, take events: List<Event>, masks: Masks) -> List<Eve
   }
 
   // Dates are checked in each service's order, and the traces have come last.
-  if not @traces.is_empty() {
+  // Stand-ins have readings of their own, and keep the order in which `why` shows them.
+  if not sent.is_empty() and not @traces.is_empty() {
     kept.sort_by(event => (Int(event.stamp.side), event.stamp.seq))
+    @traces.sort_by(trace => (Int(trace.side), trace.seq))
   }
 
   kept

@@ -193,3 +193,20 @@ test "a trace isn't added again when its service's history is resent, nor left a
     == [:bounced, :unreadable]
   expect not history.events.any(event => event.address == ann)
 }
+
+test "erasing someone leaves everybody else's events as they were, and in their order" {
+  var history = History.new()
+  note = `"type":"address_changed","new_address":"bob@x","note":"ann@x"`
+  landing: List<RawJson> = [
+    sent(1, "", -3h, note),
+    sent(2, "ann@x", -2h, form),
+    sent(3, "bob@x", -4h, form),
+  ]
+  unshown = [5, 4].map(seq => Unshown { side: :mailer, seq, address: "Bob@x", dropped: ["tips"] })
+  history.add(Reading { at: noon(), landing, mailer: [] })
+  history.add(Reading { at: noon(), landing: [], mailer: [], unshown })
+  others = history.events.filter(event => event.address != ann)
+  history.forget([[ann]], noon())
+  expect not history.saved().contains("ann@")
+  expect history.events.filter(event => event.address != ann.masked()) == others
+}

@@ -1273,6 +1273,31 @@ test "other people's events don't keep an erased address, and still count as the
   })
 }
 
+test "someone whom only an older build's file knows is erased from it" {
+  name = each("ann@x", "bob@x")
+  with_services(() => {
+    unshown = `"unshown":[{"side":"landing","seq":0,"address":" Ann@X"}]`
+    reading = `{"at":"2027-03-01T08:00:00Z","landing":[],"mailer":[],` + unshown + "}"
+    write_file("data/history.json", `{"founders":["bob@x"],"readings":[` + reading + "]}")
+    expect erased(name) == "landing: erase {name}\nmailer: erase {name}\ndata: erase {name}\n"
+    expect not folder_has(name)
+  })
+}
+
+test "while a record is broken, erase records a request only for an address that it can find" {
+  (field, is_found) = each(("version", true), ("address", false))
+  with_services(() => {
+    import_by_hand("ann@x")
+    Peers.hold_back_last_event("mailer")
+    Peers.garble_contact("mailer", "ann@x", Flaw { fields: [field] })
+    run = run_command("erase ann@x")
+    expect run.exit_code == 3 and run.stderr.contains("Ask again") != is_found
+
+    Peers.mend_records("mailer")
+    expect synced().contains("data: erase ann@x") == is_found
+  })
+}
+
 test "erasing someone again is fine" {
   with_ann_and_bob(() => {
     _ = erased()

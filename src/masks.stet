@@ -147,7 +147,9 @@ pub fn Masks.screen(self, event: Event) -> Event? {
 
 // Returns true if this JSON of an event has an unreadable address in it.
 pub fn Masks.is_mentioned(self, json: Str, event: Event) -> Bool {
-  mentions.all_in(json, event.addresses()).any(address => {
+  var own = event.addresses()
+  own.dedup()
+  mentions.all_in(json, own).any(address => {
     mask = address.masked()
     @all.has(mask) and not @returned.has(mask)
   })
