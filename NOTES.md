@@ -3,9 +3,10 @@
 ## Open questions
 - **Should `erase` record a request for an address that it can't find, while a record is broken?**
   It doesn't, since a typing mistake would then be erased. It exits with 3, and says to ask again.
-- **Should erasing someone again reach an address that's still unreadable?** It does only if that run
-  sees the address: on the command line, on a list or in a new event. Both services have erased it
-  before, and keeping it for a later run would make it readable.
+- **Should erasing someone again reach an address that's still unreadable?** It does only if the run
+  can learn the address: from the command line, a list, or an event that's new or has come since the
+  request. Both services have erased it before, and saving it would make it readable. So if it has
+  no contact and both services refuse the repeat, the next sync finishes without sending it.
 
 ## Rules that must always hold
 1. Once I've unsubscribed, on either service and at any of my addresses, I get no mail until I sign

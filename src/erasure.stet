@@ -42,6 +42,19 @@ pub fn new_reports(history: [Event]) -> List<Event> {
   due_reports(history).filter(report => request_for(report, history) is none)
 }
 
+// Returns the events from which an earlier run may have learned an unreadable address that it was
+// to erase, newest first.
+pub fn leads(history: [Event]) -> List<Event> {
+  request = history.first_where(event => event.kind is :erasing) else return []
+  if not is_pending(history) { return [] }
+
+  history.reversed().filter(event => {
+    event.address.is_masked()
+      and event.kind is not :erasing
+      and (event.kind is :erased or event.stamp.reading > request.stamp.reading)
+  })
+}
+
 pub data Unknown { address: Address }
 
 pub Unknown is Shown {

@@ -1701,6 +1701,22 @@ test "a service's erasure is carried out once, whatever its date, even at an unr
   })
 }
 
+test "a second erasure stays pending until both services accept it, and stays unreadable" {
+  is_reported = each(false, true)
+  with_ann_and_bob(() => {
+    _ = erased()
+    Peers.break_action("mailer erasures", 500)
+    if is_reported { erase_by_hand("mailer", ann_after) }
+    for command in [if is_reported { "sync" } else { "erase ann@example.org" }, "sync"] {
+      expect run_command(command).exit_code == 1 and is_clean()
+    }
+
+    Peers.accept_all_writes()
+    expect printed(synced()) == erasure_lines.filter(line => line.ends_with("erase {ann_after}"))
+    expect is_clean() and synced() == ""
+  })
+}
+
 test "someone who was erased gets no second welcome after the data folder is lost" {
   with_ann_and_bob(() => {
     _ = erased()

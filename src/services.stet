@@ -122,6 +122,12 @@ pub fn Services.events_after(self, side: Side, seq: Int, known: Int? = none) -> 
   }
 }
 
+// Returns the address of the event with this number, or of the next one if that's no longer shown.
+pub fn Services.address_at(self, side: Side, seq: Int) -> Address? {
+  raw = try @event_page(side, seq - 1).events.first()
+  Address.read(raw.decode<Addressed>().address) catch _ { none }
+}
+
 // A page with no numbers doesn't say where the next begins, so this looks for the first number that
 // gives another page. Numbers are usually in a row, but may be far apart, so its steps double.
 fn Services.step_over(self, side: Side, after: Int, page: EventPage) -> Int {

@@ -1,5 +1,6 @@
 // Reads both services, to learn where everyone stands.
 import ./broken { Findings }
+import ./erasure
 import ./event { Side, Span }
 import ./history { Gap, History, Reading, Unshown }
 import ./masks
@@ -85,6 +86,8 @@ pub fn everyone(
   contacts = history.identify_all(listed)
   history.reveal()
   found = people.group(history.events, contacts)
+  for person in found { recall(services, person, edit history) }
+
   unshown = found.flat_map(person => passed_over(person, history, findings))
   if unshown.is_empty() { return found }
 
@@ -95,6 +98,19 @@ pub fn everyone(
 
   history.reveal()
   people.group(history.events, contacts)
+}
+
+// A second erasure can't save the addresses that the first made unreadable, so they're looked up.
+fn recall(services: Services, person: Person, edit history: History) {
+  claim history.events == old history.events
+
+  for event in erasure.leads(person.history) {
+    if history.masks.names.has(event.address) { continue }
+
+    if services.address_at(event.stamp.side, event.stamp.seq) is some(address) {
+      _ = history.identify(address)
+    }
+  }
 }
 
 fn passed_over(person: Person, history: History, findings: Findings) -> List<Unshown> {
