@@ -86,6 +86,7 @@
   read again before the folder is cleaned, and a contact or a link that has appeared is erased too.
 - If a service goes down once `erase` has recorded its request, it exits with 1.
 - `erase` isn't a first run for anybody else's welcome, and leaves other people's erasures to `sync`.
+  It does save their new events, so it's a look at the histories, as under Order.
 - A service's `erased` is called off by a certainly later signup only if that was confirmed before a
   sync took it up. One that was broken then counts once it's mended.
 - At the first run, someone whom the mailer has reported as `erased` counts as having been its own.
@@ -94,7 +95,8 @@
 - An unsubscribe, bounce or dropped topic that's dated after the erasure outlives it, and holds until
   its date.
 - At an unreadable address, only a no, a move or a welcome counts. A topic that's turned on there
-  doesn't, and a confirmed signup that isn't certainly after the erasure leaves out every topic.
+  doesn't, even while the form that would make it readable is only broken. A confirmed signup that
+  isn't certainly after the erasure leaves out every topic.
 - An address that's new to the history, and that a change links to an unreadable one, is unreadable
   too, until its owner sends a form from it or moves to it certainly after the erasure.
 - Somebody else's event that mentions an unreadable address is saved without the fields that the
