@@ -242,15 +242,17 @@ pub fn History.forget(edit self, people: [List<Address>], at: Moment) {
 // Returns the address as the events have it once they're revealed, which is masked if it's
 // unreadable.
 pub fn History.identify(edit self, address: Address) -> Address {
+  claim result == address or result == address.masked()
+
   @masks.meet(address)
-  @masks.shown(address)
+  if @masks.shown(address).is_masked() { address.masked() } else { address }
 }
 
 pub fn History.identify_all(edit self, take contacts: List<Contact>) -> List<Contact> {
   claim @events == old @events
   claim result.size == (old contacts).size
   claim every at, contact in old contacts {
-    result[at] == Contact { ..contact, address: result[at].address }
+    result[at] == contact or result[at] == Contact { ..contact, address: contact.address.masked() }
   }
 
   if @masks.is_empty() { return contacts }

@@ -26,6 +26,9 @@ claim never uses network except [web.Client.get_json, sync.run, sync.erase]
 // There's no way to send a welcome that skips its mark.
 claim never uses Services.welcome except [welcomes.send]
 
+// Nor to send an erasure that skips the claims about whose it is.
+claim never uses Services.erase except [sync.Run.erase]
+
 // Reconciles a landing page's signups with a mailing service.
 data Options { command: Command }
 
