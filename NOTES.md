@@ -1,12 +1,13 @@
 # Notes
 
 ## Open questions
-- **Should `erase` record a request for an address that it can't find, while a record is broken?**
-  It doesn't, since a typing mistake would then be erased. It exits with 3, and says to ask again.
-- **Should erasing someone again reach an address that's still unreadable?** It does only if the run
-  can learn the address: from the command line, a list, or an event that's new or has come since the
-  request. Both services have erased it before, and saving it would make it readable. So if it has
-  no contact and both services refuse the repeat, the next sync finishes without sending it.
+- **Should the log say anything about someone who was erased?** The ticket asks for every line, but
+  rule 11 outranks it. So an erasure, even by `erase`, takes the person's lines out of the log, and no
+  line is added about an unreadable address, which includes each `data: erase`. Support finds nothing
+  for them there, and `why` says that they were erased.
+- **Should an erasure wait for a log that can't be cleaned?** It doesn't, since a new signup would
+  then be erased too, against rule 15. The rest is finished, but the run prints no `data: erase` and
+  exits with 1. Each later sync tries the log again, and exits with 1 until it's cleaned or deleted.
 
 ## Rules that must always hold
 1. Once I've unsubscribed, on either service and at any of my addresses, I get no mail until I sign
@@ -26,6 +27,8 @@
 12. Being erased never gets me mail: no earlier yes counts, no unsubscribe is lost, and I get no
     second welcome.
 13. Erasing me changes nobody else's mail, welcome or evidence.
+14. The log never says that something was done when it wasn't.
+15. Whether the log is there, missing or unwritable makes no difference to who is mailed or welcomed.
 
 ## Other rules
 - **Order.** On one service, an event is certainly later if its number is higher and its time isn't
@@ -84,6 +87,10 @@
 - **Erasing.** A person's erasures aren't sent until all their removals have been accepted. Each
   uses the service's own spelling, and its line shows the address in lower case. Both services are
   read again before the folder is cleaned, and a contact or a link that has appeared is erased too.
+- While a record is broken, `erase` records no request for an address that it can't find. It exits
+  with 3, and says to ask again.
+- Erasing someone again sends an address that's still unreadable only if the run can learn it: from
+  the command line, a list, or an event that's new or has come since the request.
 - If a service goes down once `erase` has recorded its request, it exits with 1.
 - `erase` isn't a first run for anybody else's welcome, and leaves other people's erasures to `sync`.
   It does save their new events, so it's a look at the histories, as under Order.
@@ -101,3 +108,15 @@
   too, until its owner sends a form from it or moves to it certainly after the erasure.
 - Somebody else's event that mentions an unreadable address is saved without the fields that the
   command doesn't read.
+- **The log.** A last line with no line break is cut off before the next is added, since part of a
+  line can say something else, or hold part of an address.
+- A sync with nothing to add to the log or take out of it doesn't look at it, and so doesn't complain.
+  A line that can't be written is lost, and the run still tries its later ones. A log that another
+  program has locked can't be written.
+- Adding a line takes away any access that others had to the log. An erasure cleans even a read-only
+  log, and leaves it writable.
+- A pending erasure's lines are logged, and go with the rest when it's finished.
+- An erasure also drops a line that can't be told from one of the person's, a line in another format
+  that mentions their address, and any line that a power cut has left zeros in. Somebody else's line
+  stays even if a topic's name has the address in it, as their event does.
+- An address that only the log has is unknown to `erase`.
