@@ -55,3 +55,76 @@ test "a closed log survives a power cut" {
   Disk.restart(each(0..10))
   expect io.read_text("sync.log") == stamped("one")
 }
+
+// ## Cleaning
+
+fn only(address: Str) -> Set<Address> { Set.of([fingerprint(Text(Address.read(address)))]) }
+
+fn lines_about(spelling: Str, topic: Str = "news") -> Text {
+  lines = [
+    "landing: remove {spelling}",
+    "landing: remove {spelling} from {topic}",
+    "mailer: add {spelling} to {topic}, offers",
+    "mailer: welcome {spelling}",
+    "mailer: welcome {spelling} (in doubt)",
+    "mailer: erase {spelling}",
+  ]
+
+  lines.map(line => stamped(printf.replace_control_chars(line))).join("")
+}
+
+fn cleaned(contents: [u8], address: Str) -> List<u8> {
+  io.save("sync.log", contents)
+  var log = SyncLog.new(".")
+  expect log.clean(only(address)) and mode() == 0o600
+  io.read("sync.log")
+}
+
+test "cleaning drops every spelling of an address, and keeps those that only resemble it" {
+  hers = lines_about(each("ann@x", "Ann@X", " ann@x  ", "\tann@x\r\n"))
+  others = lines_about(each("joann@x", "ann@x.org", "ann@x.", "jo!ann@x", "jo ann@x", "éann@x"))
+    + lines_about("bob@x", topic: "ann@x")
+  expect cleaned(hers + others + hers + others, "ann@x") == (others + others).bytes
+}
+
+test "cleaning finds an address that reads like the rest of a line" {
+  address = each("ann", "a to b@x", "a from b@x", "ann@x (in doubt)", "\u{200e}ann@x", "a\nn@x")
+  expect cleaned(lines_about(address, topic: "how to, from us"), address).is_empty()
+}
+
+test "cleaning finds any address, whatever its topics" (spelling: Text, topic: Text) {
+  expect cleaned(lines_about(spelling, topic), spelling).is_empty()
+}
+
+test "cleaning drops damaged lines that may be the person's, and keeps the rest byte for byte" {
+  kept = concat(["a note about bob@x\r\n\n", [0xff, '\n']])
+  damaged = each("2027 mailer: add ann@", "2027 mailer: add an\0\0\n", "asked about <Ann@X>\n")
+  expect cleaned(concat([kept, damaged]), "ann@x") == kept
+}
+
+test "cleaning makes no log, and has nothing to do if a folder is in its place" {
+  is_folder = each(false, true)
+  if is_folder { io.make_folders("sync.log") }
+  var log = SyncLog.new(".")
+  expect log.clean(only("ann@x")) and io.exists("sync.log") == is_folder
+}
+
+test "a read-only log is cleaned, and a run's lines go on after a cleaning" {
+  var log = SyncLog.new(".")
+  log.add("mailer: welcome ann@x")
+  log.add("mailer: welcome bob@x")
+  file_details.chmod("sync.log", each(0o600, 0o400, 0))
+  expect log.clean(only("ann@x"))
+  log.add("mailer: welcome cy@x")
+  expect io.read_text("sync.log")
+    == stamped("mailer: welcome bob@x") + stamped("mailer: welcome cy@x")
+}
+
+test "a cleaning that fails leaves the log as it was" {
+  contents = lines_about("ann@x") + lines_about("bob@x")
+  io.save("sync.log", contents)
+  Fs.free_bytes = 10
+  var log = SyncLog.new(".")
+  expect not log.clean(only("ann@x"))
+  expect log.has_failed and io.read_text("sync.log") == contents
+}
