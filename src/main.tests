@@ -3,7 +3,7 @@ import random { Rng }
 import tasks
 import server/scenarios {
   Behavior, CommandResult, PeerResponse, Peers, count_files_containing, peer_address, read_file,
-  write_file, run_command, set_peer, set_peer_behavior, wait,
+  write_file, main_host, remove_file, run_command, set_peer, set_peer_behavior, wait,
 }
 import ./fakes { Entry, Flaw, World }
 
@@ -1722,6 +1722,71 @@ test "someone who was erased gets no second welcome after the data folder is los
     _ = erased()
     join(ann_after, ["tips"])
     expect run_command("DATA=lost sync").stdout == "mailer: add ann@example.org to tips\n"
+  })
+}
+
+// ## Erasing from the log
+
+const log_path = "data/sync.log"
+
+// Nothing can be done to the log meanwhile.
+fn with_log_denied(scene: fn()) {
+  main_host().edit_disk((edit disk) => { disk.denied = [log_path] })
+  scene()
+  main_host().edit_disk((edit disk) => { disk.denied = [] })
+}
+
+const line_about_bob = "2027-02-01T09:00:00Z mailer: welcome bob@example.com\n"
+
+fn write_old_log() {
+  write_file(
+    log_path,
+    "2027-02-01T08:00:00Z mailer: add {ann_before} to news, offers\n"
+      + line_about_bob
+      + "2027-02-01T10:00:00Z landing: remove Ann@Example.org\n",
+  )
+}
+
+test "an erasure takes just that person's lines out of the log, and does again after a restore" {
+  with_ann_and_bob(() => {
+    for _ in 0..2 {
+      write_old_log()
+      _ = erased()
+      expect read_file(log_path) == line_about_bob and is_clean()
+    }
+  })
+}
+
+test "a log that can't be cleaned is reported by each run, until a sync has cleaned it" {
+  (command, is_deleted) = (each("sync", "erase ann@example.com"), each(false, true))
+  with_ann_and_bob(() => {
+    write_old_log()
+    erase_by_hand("mailer", ann_after)
+    with_log_denied(
+      () => for run in [run_command(command), run_command("sync")] {
+        expect run.exit_code == 1 and not run.stdout.contains("data: erase")
+        expect run.stderr.count("sync.log") == 1 and has_only_bob()
+      }
+    )
+
+    if is_deleted { remove_file(log_path) }
+    expect synced() == "" and is_clean()
+    expect is_deleted or read_file(log_path) == line_about_bob
+    with_log_denied(() => { expect synced() == "" })
+  })
+}
+
+test "a log that can't be cleaned doesn't keep someone who was erased from coming back" {
+  with_ann_and_bob(() => {
+    write_old_log()
+    with_log_denied(() => {
+      expect run_command("erase {ann_before}").exit_code == 1
+      wait(1h)
+      join(ann_after, ["tips"])
+      expect run_command("sync").stdout == "mailer: add ann@example.org to tips\n"
+    })
+
+    expect synced() == "" and lists() == ann_for_tips and read_file(log_path) == line_about_bob
   })
 }
 

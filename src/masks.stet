@@ -52,6 +52,14 @@ pub fn Masks.shown(self, address: Address) -> Address {
   if @returned.has(key) and @names.get(key) is some(name) { name } else { key }
 }
 
+// This one doesn't need the address to have been met.
+pub fn Masks.is_unreadable(self, address: Address) -> Bool {
+  mask = address.masked()
+  @all.has(mask) and not @returned.has(mask)
+}
+
+pub fn Masks.unreadable(self) -> Set<Address> { @all.difference(@returned) }
+
 fn Masks.erasure_of(self, address: Address) -> Stamp? { @erasures.get(@key(address)) }
 
 // Returns true if the address was never erased, or if that was over five minutes before this.
@@ -149,10 +157,7 @@ pub fn Masks.screen(self, event: Event) -> Event? {
 pub fn Masks.is_mentioned(self, json: Str, event: Event) -> Bool {
   var own = event.addresses()
   own.dedup()
-  mentions.all_in(json, own).any(address => {
-    mask = address.masked()
-    @all.has(mask) and not @returned.has(mask)
-  })
+  mentions.all_in(json, own).any(address => @is_unreadable(address))
 }
 
 // Coming back doesn't make anything readable that may be from before the erasure.

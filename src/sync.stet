@@ -15,6 +15,7 @@ import ./people { Contact, Person }
 import ./plan { Addition, Removal, Step }
 import ./services { Services, Trouble }
 import ./survey
+import ./sync_log { SyncLog }
 import ./welcomes { Marks }
 
 // A person needs three at most. The others are for what people do during the run.
@@ -24,6 +25,7 @@ type Run {
   services: read Services,
   memory: Memory,
   marks: Marks,
+  log: SyncLog,
   findings: Findings = Findings.new(),
   // These writes are left for the next run. A grant is an addition or a welcome.
   failed_removals: Set<Removal> = Set(),
@@ -49,7 +51,7 @@ pub AlreadyRunning is Shown {
   fn text(self) -> Text { "another sync is running" }
 }
 
-// Returns true if both services ended up matching everyone's standing.
+// Returns true if both services ended up matching everyone's standing, and the log gave no trouble.
 pub fn run(services: Services, folder: Path) -> Bool {
   // A service is asked for nothing but the steps that this round has planned.
   claim before Services.remove(_, removal) {
@@ -90,7 +92,14 @@ pub fn run(services: Services, folder: Path) -> Bool {
   ]
 
   _lock = lock(folder)
-  var state = Run { services, memory: memory.load(folder), marks: welcomes.load(folder) }
+  var state = Run {
+    services,
+    memory: memory.load(folder),
+    marks: welcomes.load(folder),
+    log: SyncLog.new(folder),
+  }
+
+  state.memory.clean_log(edit state.log)
   survey.recheck(services, edit state.memory.history, edit state.findings)
   var jobs = state.find_jobs()
   for round in 1..=max_rounds {
@@ -118,7 +127,7 @@ pub fn run(services: Services, folder: Path) -> Bool {
 
   if not state.findings.is_empty() { fail HeldBack { outcome: "only removals were written" } }
 
-  jobs.is_empty() and not state.has_doubtful_welcome
+  jobs.is_empty() and not state.has_doubtful_welcome and not state.log.has_failed
 }
 
 // Erases one person, and writes nothing for anybody else. Returns false if that's left pending.
@@ -136,13 +145,19 @@ pub fn erase(services: Services, folder: Path, address: Address) -> Bool {
   claim if succeeds and result { survey.nothing_was_broken() and Memory.forget returned _ }
 
   _lock = lock(folder)
-  var state = Run { services, memory: memory.load(folder), marks: welcomes.load(folder) }
+  var state = Run {
+    services,
+    memory: memory.load(folder),
+    marks: welcomes.load(folder),
+    log: SyncLog.new(folder),
+  }
+
   survey.recheck(services, edit state.memory.history, edit state.findings)
   person = state.find_person(address)
 
   // Nothing has been saved yet, so whatever a crash leaves, the next sync can finish it.
   state.memory.history.request_erasure(address, Clock.now())
-  state.memory.save()
+  state.memory.save(edit state.log)
 
   is_erased = state.erase_person(person, address) catch Trouble(trouble) {
     warn("{trouble}")
@@ -178,11 +193,11 @@ fn Run.erase_person(edit self, take person: Person, address: Address) -> Bool {
     if not @can_try(job.step) { break }
 
     @remove_all([job])
-    if @forget_all([job]) { return true }
+    if @forget_all([job]) { return @memory.left_in_log.is_empty() }
 
     @erase_all([job])
     person = @find_person(address)
-    @memory.save()
+    @memory.save(edit @log)
   }
 
   false
@@ -228,7 +243,7 @@ fn Run.find_jobs(edit self) -> List<Job> {
   )
 
   // A write may make a service forget the event that led to it, so the events are saved first.
-  @memory.save()
+  @memory.save(edit @log)
   @overtaken = Set()
 
   var jobs = List<Job>()
@@ -344,7 +359,7 @@ fn Run.look(edit self) {
   }
 
   // The run may not reach its next round, but saving is too slow to do at every look.
-  if has_news { @memory.save() }
+  if has_news { @memory.save(edit @log) }
 }
 
 fn Run.add(edit self, person: Person, addition: Addition) {
@@ -441,7 +456,9 @@ fn Run.forget_all(edit self, jobs: [Job]) -> Bool {
   people = @erasable(jobs).filter(person => @unsent(person).is_empty())
   if people.is_empty() { return false }
 
-  @memory.forget(people, @marks)
+  @memory.forget(people, @marks, edit @log)
+  if not @memory.left_in_log.is_empty() { return true }
+
   for person in people {
     for address in erasure.names(person, @memory.history.masks) {
       Console.print(explain.cleaning(address))
