@@ -174,6 +174,7 @@ fn describe(event: Event) -> Text {
   )
 }
 
+// An erasure finds a person's lines in the log by their wording, in sync_log.subjects.
 pub fn removal(removal: Removal) -> Text {
   Removal { contact, scope } = removal
   printf.replace_control_chars(match scope {
@@ -188,6 +189,8 @@ pub fn addition(addition: Addition) -> Text {
 }
 
 pub fn welcome(address: Str) -> Text { printf.replace_control_chars("mailer: welcome {address}") }
+
+pub fn doubtful_welcome(address: Str) -> Text { "{welcome(address)} (in doubt)" }
 
 pub fn erasure(erasure: Erasure) -> Text {
   printf.replace_control_chars("{erasure.side.name}: erase {erasure.address}")

@@ -26,6 +26,7 @@ type Run {
   memory: Memory,
   marks: Marks,
   log: SyncLog,
+  adds_to_log: Bool,  // `erase` only cleans it.
   findings: Findings = Findings.new(),
   // These writes are left for the next run. A grant is an addition or a welcome.
   failed_removals: Set<Removal> = Set(),
@@ -97,6 +98,7 @@ pub fn run(services: Services, folder: Path) -> Bool {
     memory: memory.load(folder),
     marks: welcomes.load(folder),
     log: SyncLog.new(folder),
+    adds_to_log: true,
   }
 
   state.memory.clean_log(edit state.log)
@@ -125,6 +127,7 @@ pub fn run(services: Services, folder: Path) -> Bool {
     warn("{job.person.addresses[0].label()} is left for the next run{note}")
   }
 
+  state.log.close()
   if not state.findings.is_empty() { fail HeldBack { outcome: "only removals were written" } }
 
   jobs.is_empty() and not state.has_doubtful_welcome and not state.log.has_failed
@@ -150,6 +153,7 @@ pub fn erase(services: Services, folder: Path, address: Address) -> Bool {
     memory: memory.load(folder),
     marks: welcomes.load(folder),
     log: SyncLog.new(folder),
+    adds_to_log: false,
   }
 
   survey.recheck(services, edit state.memory.history, edit state.findings)
@@ -213,6 +217,16 @@ fn lock(folder: Path) -> io.Lock {
 }
 
 fn warn(message: Str) { Log.line("consent-sync: {system.unquoted_line(message)}") }
+
+// The log comes first, since a print can end the program.
+fn Run.report(edit self, address: Address, line: Str) {
+  @add_to_log(address, line)
+  Console.print(line)
+}
+
+fn Run.add_to_log(edit self, address: Address, line: Str) {
+  if @adds_to_log and not @memory.history.masks.is_unreadable(address) { @log.add(line) }
+}
 
 fn Run.find_jobs(edit self) -> List<Job> {
   // Each job is the next step for one of the people who were just read, by their own standing.
@@ -307,7 +321,7 @@ fn Run.remove(edit self, removal: Removal) {
     return
   }
 
-  Console.print(explain.removal(removal))
+  @report(removal.contact.address, explain.removal(removal))
 }
 
 fn Run.grant_all(edit self, jobs: [Job]) {
@@ -375,7 +389,7 @@ fn Run.add(edit self, person: Person, addition: Addition) {
     return
   }
 
-  if is_added { Console.print(explain.addition(addition)) }
+  if is_added { @report(addition.address, explain.addition(addition)) }
 }
 
 fn Run.welcome(edit self, person: Person, contact: Contact) {
@@ -384,13 +398,14 @@ fn Run.welcome(edit self, person: Person, contact: Contact) {
   if not @can_try(:welcome(contact)) or @is_overtaken(person) { return }
 
   match welcomes.send(@services, edit @marks, contact) {
-    :sent => Console.print(explain.welcome(contact.spelling))
+    :sent => @report(contact.address, explain.welcome(contact.spelling))
     :changed => {}
     :refused(trouble) => {
       warn("{trouble}")
       @failed_grants.add((:mailer, contact.address))
     }
     :in_doubt(trouble) => {
+      @add_to_log(contact.address, explain.doubtful_welcome(contact.spelling))
       warn("{trouble}. It may have been sent, so it won't be tried again")
       @has_doubtful_welcome = true
     }
@@ -440,7 +455,7 @@ fn Run.erase(edit self, person: Person, due: Erasure) {
   }
 
   @receipts.add(due)
-  Console.print(explain.erasure(due))
+  @report(due.address, explain.erasure(due))
 }
 
 // Cleans the folder of everyone who has nothing left to send. Returns true if there was anyone.
@@ -459,6 +474,7 @@ fn Run.forget_all(edit self, jobs: [Job]) -> Bool {
   @memory.forget(people, @marks, edit @log)
   if not @memory.left_in_log.is_empty() { return true }
 
+  // These addresses are now unreadable, so their lines aren't logged.
   for person in people {
     for address in erasure.names(person, @memory.history.masks) {
       Console.print(explain.cleaning(address))
