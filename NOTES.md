@@ -108,15 +108,15 @@
   too, until its owner sends a form from it or moves to it certainly after the erasure.
 - Somebody else's event that mentions an unreadable address is saved without the fields that the
   command doesn't read.
-- **The log.** A last line with no line break is cut off before the next is added, since part of a
-  line can say something else, or hold part of an address.
+- **The log.** A last line that has no line break, or has a power cut's zeros, is cut off when the
+  log is next changed, since part of a line can say something else, or hold part of an address.
 - A sync with nothing to add to the log or take out of it doesn't look at it, and so doesn't complain.
   A line that can't be written is lost, and the run still tries its later ones. A log that another
   program has locked can't be written.
 - Adding a line takes away any access that others had to the log. An erasure cleans even a read-only
   log, and leaves it writable.
 - A pending erasure's lines are logged, and go with the rest when it's finished.
-- An erasure also drops a line that can't be told from one of the person's, a line in another format
-  that mentions their address, and any line that a power cut has left zeros in. Somebody else's line
-  stays even if a topic's name has the address in it, as their event does.
+- An erasure also drops a line that can't be told from one of the person's, and a line in another
+  format that mentions their address. Somebody else's line stays even if a topic's name has the
+  address in it, as their event does.
 - An address that only the log has is unknown to `erase`.

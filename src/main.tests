@@ -1106,6 +1106,7 @@ test "of two syncs at once, one does the work" {
     expect runs.map(run => run.exit_code).sorted() == [0, 3]
     expect runs.any(run => run.stderr == "consent-sync: another sync is running\n")
     expect Peers.welcomed == ["ann@x"]
+    expect logged() == ["mailer: add ann@x to news", "mailer: welcome ann@x"]
   })
 }
 
@@ -1880,6 +1881,54 @@ test "a sync that can't write the log complains once, carries on, and exits with
   })
 }
 
+// Ann drops a topic, and Bob joins.
+fn with_three_writes_due(scene: fn()) {
+  with_ann_logged(() => {
+    happen("mailer", Entry { address: "ann@example.com", kind: "topic_off", topic: "offers" })
+    join("bob@example.com")
+    scene()
+  })
+}
+
+// Returns a line for each write that the services show to have been made in that scene.
+fn writes_made() -> List<Text> {
+  var lines = copy anns_arrival
+  if not Peers.list("landing").contains("offers") {
+    lines.push("landing: remove ann@example.com from offers")
+  }
+
+  if Peers.list("mailer").contains("bob@example.com") { lines.push(bobs_arrival[0]) }
+  if Peers.welcomed.has("bob@example.com") { lines.push(bobs_arrival[1]) }
+  lines
+}
+
+test "a sync that's killed loses at most its last line" {
+  with_three_writes_due(() => {
+    _ = simulate(only: [:crash], () => run_command("sync"))
+    wait(10m)
+    made = writes_made()
+    expect logged() == made or logged() == made[..made.size - 1]
+  })
+}
+
+test "whatever fails, the log keeps its old lines, and says nothing that wasn't done" {
+  set_time_limit(120s)
+  with_three_writes_due(() => {
+    run = simulate(() => run_command("sync"))
+    wait(10m)
+    if run.exit_code == 0 { expect logged() == anns_arrival + printed(run.stdout) }
+
+    import_by_hand("cy@x")
+    next = printed(synced())
+    (lines, made) = (logged(), writes_made())
+    expect lines[..2] == anns_arrival and lines.last_items(next.size) == next
+    expect Set.of(lines).size == lines.size
+    for line in lines[..lines.size - next.size] {
+      expect made.has(line) or line == "mailer: welcome bob@example.com (in doubt)"
+    }
+  })
+}
+
 // ## Erasing from the log
 
 // Nothing can be done to the log meanwhile.
@@ -1979,6 +2028,22 @@ test "a log that can't be cleaned doesn't keep someone who was erased from comin
     })
 
     expect synced() == "" and lists() == ann_for_tips and read_file(log_path) == line_about_bob
+  })
+}
+
+test "whatever fails as the log is cleaned, others' lines stay, and no copy outlasts their erasure" {
+  set_time_limit(120s)
+  with_services(() => {
+    join(ann_before)
+    join("bob@example.com")
+    _ = synced()
+    _ = simulate(() => run_command("erase {ann_before}"))
+    wait(10m)
+    expect logged().filter(line => not line.contains(ann_before)) == bobs_arrival
+
+    remove_file(log_path)
+    _ = erased("bob@example.com")
+    expect not folder_has("bob@example.com")
   })
 }
 
@@ -2248,6 +2313,45 @@ test "whoever is erased and whatever follows, the lists, the welcomes and the fo
 
       expect Peers.welcomed.size == ever_mailed.size
       expect not unreadable.any(address => folder_has(address))
+    }
+  })
+}
+
+test "whatever happens to the log between syncs, the lists and the welcomes are right" {
+  set_time_limit(120s)
+  var rng = random.new(each(0..30))
+  with_services(() => {
+    _ = synced()
+    var members = ["ann", "bob", "eve"].map(name => Member { name }), ever_mailed = Set<Text>()
+    for _ in 0..16 {
+      side = pick(edit rng, Side.all)
+      edit member = members[rng.below(3)]
+      if rng.chance(0.2) {
+        erase_by_hand(side.name, member.address())
+        member.is_subscribed = false
+      } else {
+        member.act(edit rng, side, (edit _) => {})
+      }
+
+      if rng.chance(0.2) { remove_file(log_path) }
+      if rng.chance(0.5) {
+        with_log_denied(() => {
+          run = run_command("sync")
+          complaints = run.stderr.count("sync.log")
+          expect complaints <= 1 and run.exit_code == complaints
+          wait(10m)
+        })
+      } else {
+        _ = synced()
+      }
+
+      expected = members.filter_map(other => other.listing()).join(" ")
+      expect lists() == (expected, expected)
+      for other in members {
+        if other.listing() is not none { ever_mailed.add(other.name) }
+      }
+
+      expect Peers.welcomed.size == ever_mailed.size
     }
   })
 }

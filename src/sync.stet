@@ -127,7 +127,6 @@ pub fn run(services: Services, folder: Path) -> Bool {
     warn("{job.person.addresses[0].label()} is left for the next run{note}")
   }
 
-  state.log.close()
   if not state.findings.is_empty() { fail HeldBack { outcome: "only removals were written" } }
 
   jobs.is_empty() and not state.has_doubtful_welcome and not state.log.has_failed

@@ -9,39 +9,23 @@ import ./event { Address }
 import ./mentions
 
 // No method fails, so that trouble with the log can't stop a run.
-pub type SyncLog {
-  folder: Path,
-  appender: io.Appender? = none,  // none until there's a line to add
-  pub readonly has_failed: Bool = false,
-}
+pub type SyncLog { folder: Path, pub readonly has_failed: Bool = false }
 
 pub fn SyncLog.new(folder: Path) -> SyncLog { SyncLog { folder } }
 
 fn SyncLog.path(self) -> Path { "{@folder}/sync.log" }
 
-// The line is written at once, so that it survives a kill.
+// Each line is on the disk before the next, so a kill or a power cut can only damage the last.
 pub fn SyncLog.add(edit self, line: Str) {
-  @append("{timestamp(Clock.now())} {line}\n") catch e { @complain("can't write the log: {e}") }
+  append(@path(), "{timestamp(Clock.now())} {line}\n") catch e {
+    @complain("can't write the log: {e}")
+  }
 }
 
 fn timestamp(at: Moment) -> Text { "{time.format(at).cut('.').0}Z" }
 
-// After a failure, the next line opens the file afresh.
-fn SyncLog.append(edit self, text: Str) {
-  var appender = @appender.take() else open(@path())
-  appender.add(text)
-  @appender = appender
-}
-
-// Makes the lines survive a power cut too, which is too slow to do for each.
-pub fn SyncLog.close(edit self) {
-  var appender = @appender.take() else return
-  appender.sync() catch e { @complain("can't write the log: {e}") }
-}
-
 // Drops the lines about the addresses with these fingerprints. Returns false if some may be left.
 pub fn SyncLog.clean(edit self, erased: Set<Address>) -> Bool {
-  @close()
   @rewrite_without(erased) catch e {
     @complain("can't take erased addresses out of the log: {e}. Each sync will try again")
     return false
@@ -60,11 +44,11 @@ fn SyncLog.rewrite_without(self, erased: Set<Address>) {
   if found.mode != 0o600 { file_details.chmod(path, 0o600) }
 
   file = io.open(path)
-  var reader = file.reader(max_bytes: end_of_last_line(file))
+  var reader = file.reader(max_bytes: end_of_whole_lines(file))
   io.save_with(
     path,
     add => while reader.read_until('\n') is some(line) {
-      if not may_be_about(line.utf8_lossy(), erased) {
+      if not subjects(line.utf8_lossy()).any(spelling => erased.has(fingerprint(spelling))) {
         add(line)
         add("\n")
       }
@@ -77,7 +61,7 @@ fn SyncLog.complain(edit self, message: Str) {
   @has_failed = true
 }
 
-fn open(path: Path) -> io.Appender {
+fn append(path: Path, text: Str) {
   match file_details.metadata(path, follow: true) {
     none => io.save_new_private(path, "")
     some(found) => if found.kind is :file and (found.mode & 0o077) != 0 {
@@ -88,14 +72,23 @@ fn open(path: Path) -> io.Appender {
   var appender = io.open_appender(path, wait: 0s)
 
   // Part of a line may be untrue, as a welcome is without its "(in doubt)".
-  appender.cut_to(end_of_last_line(appender.file))
-  appender
+  appender.cut_to(end_of_whole_lines(appender.file))
+  appender.add(text)
+  appender.sync()
+}
+
+// The last line isn't whole if it has no line break, or if a power cut has left zeros in it.
+fn end_of_whole_lines(file: io.File) -> Size {
+  size = file.size()
+  start = start_of_last_line(file, size)
+  line = file.read_exact(start, size - start) else fail file.error(:changed)
+  if line.ends_with("\n") and not line.has(0) { size } else { start }
 }
 
 const block_size = 4096
 
-fn end_of_last_line(file: io.File) -> Size {
-  var end = file.size()
+fn start_of_last_line(file: io.File, size: Size) -> Size {
+  var end = size - 1
   while end > 0 {
     start = max(end - block_size, 0)
     block = file.read_exact(start, end - start) else fail file.error(:changed)
@@ -110,11 +103,6 @@ fn end_of_last_line(file: io.File) -> Size {
 // an address with none, that's its own mask.
 pub fn fingerprint(spelling: Str) -> Address {
   Address.read(printf.replace_control_chars(spelling).replace("\u{fffd}", " ")).masked()
-}
-
-fn may_be_about(line: Str, erased: Set<Address>) -> Bool {
-  // The zeros that a power cut leaves may be in the middle of an address.
-  line.has('\0') or subjects(line).any(spelling => erased.has(fingerprint(spelling)))
 }
 
 // Returns each address that the line may be about, by the wording in explain.stet. There can be

@@ -11,7 +11,6 @@ fn mode() -> Int? { file_details.metadata("sync.log", follow: true)?.mode }
 
 test "the log is made for its first line, and is private" {
   var log = SyncLog.new(".")
-  log.close()
   expect not io.exists("sync.log")
 
   log.add("one")
@@ -35,6 +34,13 @@ test "a run carries on after the last whole line" {
   expect io.read_text("sync.log") == whole + stamped("three")
 }
 
+test "a last line that a power cut has left zeros in is cut off" {
+  io.save("sync.log", "one\n" + each("\0\0\0\0", "\0\0o\n", "tw\0\0"))
+  var log = SyncLog.new(".")
+  log.add("three")
+  expect io.read_text("sync.log") == "one\n" + stamped("three")
+}
+
 test "a full disk leaves no part of a line, and later lines are still tried" {
   var log = SyncLog.new(".")
   log.add("one")
@@ -48,10 +54,9 @@ test "a full disk leaves no part of a line, and later lines are still tried" {
   expect io.read_text("sync.log") == stamped("one") + stamped("three")
 }
 
-test "a closed log survives a power cut" {
+test "a line survives a power cut" {
   var log = SyncLog.new(".")
   log.add("one")
-  log.close()
   Disk.restart(each(0..10))
   expect io.read_text("sync.log") == stamped("one")
 }
