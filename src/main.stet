@@ -18,6 +18,7 @@ import ./preview
 import ./services { Services }
 import ./survey
 import ./sync
+import ./sync_log { SyncLog }
 import ./welcomes
 
 // Outside a sync or an erasure, the services are only read.
@@ -28,6 +29,9 @@ claim never uses Services.welcome except [welcomes.send]
 
 // Nor to send an erasure that skips the claims about whose it is.
 claim never uses Services.erase except [sync.Run.erase]
+
+// Nor to log a line without asking if its address is unreadable.
+claim never uses SyncLog.add except [sync.Run.add_to_log]
 
 // Reconciles a landing page's signups with a mailing service.
 data Options { command: Command }

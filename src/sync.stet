@@ -46,6 +46,17 @@ spec fn Job.adds(self, addition: Addition) -> Bool { @step is :add(due) and due.
 
 spec fn Job.erases(self, person: Person) -> Bool { @step is :erase(_) and @person == person }
 
+// It asks about the services' own answers, and not about what the run made of them.
+spec fn was_done(line: Str) -> Bool {
+  (any Services.remove(_, removal) returned _ { line == explain.removal(removal) })
+    or (any Services.add(_, addition) returned true { line == explain.addition(addition) })
+    or (any Services.erase(_, due) returned _ { line == explain.erasure(due) })
+    or any Services.welcome(_, contact) returned delivery {
+      (delivery is :sent and line == explain.welcome(contact.spelling))
+        or (delivery is :in_doubt(_) and line == explain.doubtful_welcome(contact.spelling))
+    }
+}
+
 pub data AlreadyRunning {}
 
 pub AlreadyRunning is Shown {
@@ -83,6 +94,9 @@ pub fn run(services: Services, folder: Path) -> Bool {
   claim before Services.add(_, _) { survey.nothing_was_broken() }
   claim before Services.welcome(_, _) { survey.nothing_was_broken() }
   claim if succeeds { survey.nothing_was_broken() }
+
+  // The log never says that something was done when it wasn't.
+  claim before SyncLog.add(_, line) { was_done(line) }
 
   claim never uses network except [
     web.Client.get_json,
@@ -135,6 +149,7 @@ pub fn run(services: Services, folder: Path) -> Bool {
 // Erases one person, and writes nothing for anybody else. Returns false if that's left pending.
 pub fn erase(services: Services, folder: Path, address: Address) -> Bool {
   claim never uses network except [web.Client.get_json, Services.remove, Services.erase]
+  claim SyncLog.add never called
 
   // No write comes before the request is saved, and nothing is saved before that.
   claim before Memory.save(_) { History.request_erasure(_, address, _) returned _ }
@@ -187,6 +202,7 @@ fn Run.erase_person(edit self, take person: Person, address: Address) -> Bool {
   claim before Memory.forget(_, _, _) { (old @findings).is_empty() and survey.nothing_was_broken() }
   claim if succeeds { survey.has_kept_up(old @findings, @findings) }
   claim if succeeds and result { Memory.forget returned _ }
+  claim before SyncLog.add(_, _) { old @adds_to_log }
 
   spec earlier = @findings
   for _ in 1..=max_rounds {
@@ -224,6 +240,10 @@ fn Run.report(edit self, address: Address, line: Str) {
 }
 
 fn Run.add_to_log(edit self, address: Address, line: Str) {
+  claim before SyncLog.add(_, _) {
+    old @adds_to_log and not (old @memory).history.masks.is_unreadable(address)
+  }
+
   if @adds_to_log and not @memory.history.masks.is_unreadable(address) { @log.add(line) }
 }
 
@@ -296,6 +316,7 @@ fn Run.remove_all(edit self, jobs: [Job]) {
   }
 
   claim if succeeds { survey.has_kept_up(old @findings, @findings) }
+  claim before SyncLog.add(_, _) { old @adds_to_log }
 
   var outages = Map<Side, Trouble>()
   for job in jobs {
@@ -433,6 +454,7 @@ fn Run.erase_all(edit self, jobs: [Job]) {
 
   claim before Services.erase(_, _) { (old @findings).is_empty() and survey.nothing_was_broken() }
   claim if succeeds { survey.has_kept_up(old @findings, @findings) }
+  claim before SyncLog.add(_, _) { old @adds_to_log }
 
   people = @erasable(jobs)
   if people.all(person => @unsent(person).is_empty()) { return }

@@ -17,6 +17,8 @@ fn SyncLog.path(self) -> Path { "{@folder}/sync.log" }
 
 // Each line is on the disk before the next, so a kill or a power cut can only damage the last.
 pub fn SyncLog.add(edit self, line: Str) {
+  claim succeeds
+
   append(@path(), "{timestamp(Clock.now())} {line}\n") catch e {
     @complain("can't write the log: {e}")
   }
@@ -26,6 +28,8 @@ fn timestamp(at: Moment) -> Text { "{time.format(at).cut('.').0}Z" }
 
 // Drops the lines about the addresses with these fingerprints. Returns false if some may be left.
 pub fn SyncLog.clean(edit self, erased: Set<Address>) -> Bool {
+  claim succeeds and (result or @has_failed)
+
   @rewrite_without(erased) catch e {
     @complain("can't take erased addresses out of the log: {e}. Each sync will try again")
     return false
