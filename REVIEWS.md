@@ -75,3 +75,84 @@ What support won't find in the log:
 - A whole last line whose line break is missing, as an editor may leave it. The next line replaces it.
 - Anything, if sync.log is a link out of the folder. Each sync with a line to add exits with 1, and
   after an erasure every sync does, even if the link is to /dev/null.
+
+## 2027-01-08, a second review, at f024ca5
+The code is the same as above. Three more bugs, of which the first ends in unwanted mail. I ran the
+built program against the demo's services, with:
+- 1,000 random stories of four addresses that are linked at will, with staff, undated and misdated
+  events, events that break and are mended, refused writes, erasures from either end, and pages of
+  one or two items. I checked that dry runs and `why` matched the sync, a second sync was idle, erased
+  addresses stayed unreadable, no address had two welcomes, and a bystander's evidence didn't change.
+  They found only bug 3.
+- Hidden events at the end of a history, and removals and erasures that are redirected, refused, rate
+  limited, or accepted and not made.
+- Deep JSON, half an emoji, and the years 0 and 9999, each saved, loaded and taken through an
+  erasure. Odd page tokens, a URL with a path, a linked folder and history, and `erase` after a kill
+  during a save. These were sound.
+- 100,000 saved readings and welcome marks, and 50,000 broken events, which took under 5 seconds each.
+
+### Bugs
+**1. A sync finds that someone has unsubscribed, and the next puts them back on both lists.**
+- Input: Ann joins for news and offers, and is synced. She unsubscribes on the mailer, by its event 4,
+  which its history leaves out. Her contact is off the list with version 4, and `last_seq` is 3. Run
+  `sync`, which prints `landing: remove ann@example.com`. Staff then turn offers off for her on the
+  mailer. That's event 5, which is shown, and her contact stays off the list. Run `sync` again.
+- Right answer: she stays off both lists, by SPEC.md and rule 1, as she has no new signup. NOTES.md
+  says of such an event: "Once its history has passed that event over, it counts as an unsubscribe
+  with no time." She does stay off if somebody else has an event on the mailer between her
+  unsubscribe and the sync that finds it.
+- What happened: it printed `landing: add ann@example.com to news` and the same for the mailer, and
+  exited with 0. `why` said `Mail ann@example.com about news.`, and showed her old signup.
+- She's also put back if event 5 is her own change of address, or an unconfirmed form that raises
+  her contact's version.
+
+**2. A few refused removals turn seconds into minutes, and the other removals wait.**
+- Input: 50,000 people have news and offers on both lists. Then Ann joins, and they're synced. Staff
+  turn offers off for the 50,000 on the landing page, and Ann unsubscribes there. The mailer answers
+  every call at once, but refuses one person's removal in 20 with 422. Run `sync`.
+- Right answer: it takes about as long as when none is refused, which was 16 seconds and 52 requests
+  for the mailer's events. NOTES.md says "No failed write holds up another removal".
+- What happened: it took 161 seconds and 60,656 such requests, with 1,000 events to a page. Ann's
+  removal was sent after 160 seconds. The requests grow with the square of the list: 2,638 for 10,000
+  people, and 10,011 for 20,000. Unlike the first review's bug 2, no call is slow.
+
+**3. A dry run can leave out an address that's then erased.** It's one that was erased before.
+- Input: Ann joins and moves to ann@example.org, Bob joins, and they're synced. Run
+  `erase ann@example.com`. Staff erase ann@example.com on the mailer. Run `erase bob@example.com`. Then
+  run `erase ann@example.org`, first with `--dry-run`.
+- Right answer: both print the same lines, as the ticket for erasing (932c2c7) asks.
+- What happened: the dry run printed three lines, for ann@example.org alone. The real run printed six,
+  and erased both addresses. `sync --dry-run` left an address out in one of the stories too.
+
+### Gaps for the owner to decide
+I saw each of these. README.md, NOTES.md or API.md allows them, or the service is at fault.
+
+Unwanted mail:
+- **The command's own removal can cover a hidden no, which the same run then undoes.** Ann dropped
+  offers by the mailer's newest event, a hidden one, and `sync` left her for the next run. She then
+  dropped tips on the landing page. `sync` removed tips on the mailer, gave her offers back, and exited
+  with 0. A hidden unsubscribe just before the removal of a topic is undone too.
+- A hidden unsubscribe is lost if her contact changes again before any sync, though it's still off
+  the list. README.md gives that limit only for topics.
+- Each of these stops all removals, with exit code 3, for as long as it lasts:
+  - A rate limit whose 429 has no Retry-After. With 30,000 people and ten requests a second, five runs
+    in a row each gave up in about a second, while reading the list. A small list's run with
+    Retry-After finished.
+  - A `last_seq` that counts an open, which API.md says to leave out, until a shown event follows.
+  - A page of over 16 MiB, as from 200 unconfirmed forms with names of 90,000 letters. API.md gives no
+    limit. Nor does it say that `next` can't be a number.
+
+Erasing and the log:
+- **`erase` exits with 0 while the service still lists the contact,** if it answered with 202, or with
+  200 and a login page, and did nothing. The next sync doesn't try again, or say anything.
+- A removal that's answered like that is printed as done six times in one run, which then exits with 1.
+- If staff tidy away the address that Ann has moved from, and the mailer reports `erased`, the next
+  sync erases her current address from both services, with no way back but a new signup.
+- An address that's only in somebody else's event, as a referrer, can't be erased. `erase` says that
+  neither service knows it, and history.json keeps it.
+
+Lost mail:
+- An unconfirmed form with Ann's address and null `topics` takes her off both lists. Anyone could send
+  one, if that's how the landing page reports a form with no boxes ticked.
+- A signup whose times have no zone never counts, and its owner is removed with exit code 0.
+- Correcting either event on the service doesn't bring her back.
