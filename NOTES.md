@@ -1,13 +1,7 @@
 # Notes
 
 ## Open questions
-- **Should the log say anything about someone who was erased?** The ticket asks for every line, but
-  rule 11 outranks it. So an erasure, even by `erase`, takes the person's lines out of the log, and no
-  line is added about an unreadable address, which includes each `data: erase`. Support finds nothing
-  for them there, and `why` says that they were erased.
-- **Should an erasure wait for a log that can't be cleaned?** It doesn't, since a new signup would
-  then be erased too, against rule 15. The rest is finished, but the run prints no `data: erase` and
-  exits with 1. Each later sync tries the log again, and exits with 1 until it's cleaned or deleted.
+None.
 
 ## Rules that must always hold
 1. Once I've unsubscribed, on either service and at any of my addresses, I get no mail until I sign
@@ -115,6 +109,10 @@
   program has locked can't be written.
 - Adding a line takes away any access that others had to the log. An erasure cleans even a read-only
   log, and leaves it writable.
+- The log says nothing about someone who was erased. An erasure, even by `erase`, takes their lines
+  out, and no line is added about an unreadable address, which includes each `data: erase`.
+- An erasure doesn't wait for a log that can't be cleaned. The rest is finished, but the run prints no
+  `data: erase` and exits with 1, as does each later sync until the log is cleaned or deleted.
 - A pending erasure's lines are logged, and go with the rest when it's finished.
 - An erasure also drops a line that can't be told from one of the person's, and a line in another
   format that mentions their address. Somebody else's line stays even if a topic's name has the
