@@ -36,6 +36,7 @@ fn garbled(record: Str, flaw: Flaw?) -> Text {
 pub data Service {
   events: List<Entry> = [],
   last_seq: Int = 0,
+  held_back: List<Entry> = [],  // the newest events, which the history hasn't reached
   list: Map<Text, Listing> = Map(),
   event_flaws: Map<Int, Flaw> = Map(),
   contact_flaws: Map<Text, Flaw> = Map(),
@@ -48,6 +49,7 @@ pub data Service {
 fn Service.record(edit self, entry: Entry, at: Moment) -> Int {
   if entry.kind == "erased" { @delete(entry.address) }
 
+  @held_back.clear()
   @last_seq += @seq_step
   @events.push(Entry { ..entry, seq: @last_seq, at: Moment.from_seconds(at.seconds()) })
   if entry.kind is "signed_up" | "welcomed" | "erased" { return @last_seq }
@@ -86,7 +88,8 @@ fn Service.read(self, request: PeerRequest) -> FakeResponse {
       .filter(entry => entry.seq > after)
       .first_items(@page_size)
       .map(entry => garbled(json.encode(entry), @event_flaws.get(entry.seq)))
-    body = json.object().put("last_seq", @last_seq).raw_list("events", events).finish()
+    last_seq = @last_seq - @held_back.size * @seq_step
+    body = json.object().put("last_seq", last_seq).raw_list("events", events).finish()
     return FakeResponse { body }
   }
 
@@ -243,10 +246,24 @@ pub fn World.forget_events_of(edit self, side: Str, address: Str) {
 
 pub fn World.hide_last_event(edit self, side: Str) { _ = @services[side].events.pop() }
 
-// The history ends before the event, though its contact has changed.
-pub fn World.hold_back_last_event(edit self, side: Str) {
-  @hide_last_event(side)
-  @services[side].last_seq -= @services[side].seq_step
+// Records an event that changes its contact, while the history ends before it. The service's next
+// ordinary event passes it over.
+pub fn World.hold_back(edit self, side: Str, entry: Entry, at: Moment) {
+  earlier = @services[side].held_back
+  _ = @record(side, entry, at)
+  edit service = @services[side]
+  service.held_back = earlier + [service.events.pop() else panic("it was just recorded")]
+}
+
+pub fn World.show_held_back(edit self, side: Str) {
+  edit service = @services[side]
+  service.events.append(replace(edit service.held_back, []))
+}
+
+// An unconfirmed form changes nothing else.
+pub fn World.raise_version(edit self, side: Str, address: Str) {
+  edit service = @services[side]
+  if edit service.list.get(address) is some(listing) { listing.version = service.last_seq }
 }
 
 pub fn World.garble_last_event(edit self, side: Str, flaw: Flaw) {

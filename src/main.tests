@@ -38,6 +38,12 @@ fn join(address: Text, topics: List<Text> = ["news"]) {
   wait(10m)
 }
 
+// The event changes its contact, but the history ends before it.
+fn happen_ahead(side: Str, entry: Entry) {
+  Peers.hold_back(side, entry, Clock.now())
+  wait(10m)
+}
+
 fn leave(side: Str, address: Text) { happen(side, Entry { address, kind: "unsubscribed" }) }
 
 fn move(side: Str, address: Text, new_address: Text) {
@@ -632,8 +638,7 @@ test "an addition and a welcome use the service's own spelling" {
 test "nothing is added or planned while a contact's last event may yet be shown" {
   with_services(() => {
     join("ann@x", ["news", "offers"])
-    happen("landing", Entry { address: "ann@x", kind: "topic_off", topic: "offers" })
-    Peers.hold_back_last_event("landing")
+    happen_ahead("landing", Entry { address: "ann@x", kind: "topic_off", topic: "offers" })
     expect run_command("sync --dry-run") == CommandResult {}
 
     run = run_command("sync")
@@ -789,6 +794,73 @@ test "a broken event isn't taken for a hidden one" {
     Peers.mend_records("mailer")
     _ = synced()
     expect Peers.list(each("landing", "mailer")) == "ann@x:news,offers,tips"
+  })
+}
+
+// ## Events that the history hasn't reached
+
+fn on_both(list: Text) -> (Text, Text) { (list, list) }
+
+// A sync finds Ann off the mailer's list, by an event of this kind that's ahead of its history.
+fn with_ann_found_off(kind: Text, scene: fn()) {
+  with_services(() => {
+    join("ann@x", ["news", "offers"])
+    _ = synced()
+    happen_ahead("mailer", Entry { address: "ann@x", kind })
+    expect synced() == "landing: remove ann@x\n"
+    scene()
+  })
+}
+
+test "someone who was found off a list stays off when their contact changes, until they sign up" {
+  change = each(
+    Entry { ..turning("off", "offers"), by: "staff" },
+    Entry { address: "ann@x", kind: "address_changed", new_address: "anna@y" },
+    Entry { address: "ann@x", kind: "signed_up", topics: ["news"] },
+  )
+  with_ann_found_off("unsubscribed", () => {
+    happen("mailer", change)
+    Peers.raise_version("mailer", "ann@x")
+    expect synced() == "" and lists() == on_both("")
+    expect run_command("why ann@x").exit_code == 1 and run_command("why anna@y").exit_code == 1
+
+    join_now("mailer", "ann@x", ["tips"])
+    expect synced() == "landing: add ann@x to tips\n" and lists() == on_both("ann@x:tips")
+  })
+}
+
+test "the signup that passes a hidden unsubscribe over is fresh" {
+  with_ann_found_off("unsubscribed", () => {
+    join_now("mailer", "ann@x", ["tips"])
+    expect synced() == "landing: add ann@x to tips\n" and lists() == on_both("ann@x:tips")
+  })
+}
+
+test "a bounce that's shown after a sync found its contact off the list is just a bounce" {
+  with_ann_found_off("bounced", () => {
+    Peers.show_held_back("mailer")
+    move("landing", "ann@x", "anna@y")
+    _ = synced()
+    expect lists() == on_both("anna@y:news,offers")
+  })
+}
+
+test "the command's own removal doesn't cover a topic that a sync found missing" {
+  with_services(() => {
+    join("ann@x", ["news", "offers", "tips"])
+    _ = synced()
+    happen_ahead("mailer", turning("off", "offers"))
+    waiting = run_command("sync")
+    expect (waiting.exit_code, waiting.stdout) == (1, "")
+
+    wait(1h)
+    happen("landing", turning("off", "tips"))
+    expect synced() == "mailer: remove ann@x from tips\nlanding: remove ann@x from offers\n"
+    expect lists() == on_both("ann@x:news")
+
+    happen("landing", turning("on", "offers"))
+    _ = synced()
+    expect lists() == on_both("ann@x:news,offers")
   })
 }
 
@@ -1289,8 +1361,7 @@ test "someone whom only an older build's file knows is erased from it" {
 test "while a record is broken, erase records a request only for an address that it can find" {
   (field, is_found) = each(("version", true), ("address", false))
   with_services(() => {
-    import_by_hand("ann@x")
-    Peers.hold_back_last_event("mailer")
+    happen_ahead("mailer", Entry { address: "ann@x", kind: "confirmed", by: "staff" })
     Peers.garble_contact("mailer", "ann@x", Flaw { fields: [field] })
     run = run_command("erase ann@x")
     expect run.exit_code == 3 and run.stderr.contains("Ask again") != is_found
