@@ -260,6 +260,18 @@ pub fn World.show_held_back(edit self, side: Str) {
   service.events.append(replace(edit service.held_back, []))
 }
 
+pub fn World.is_behind(self, side: Str) -> Bool { not @services[side].held_back.is_empty() }
+
+// Returns each contact whose last event the history doesn't show.
+pub fn World.hidden_contacts(self, side: Str) -> List<Listing> {
+  Service { list, events, .. } = @services[side]
+  list.values().filter(listing => not events.any(entry => entry.seq == listing.version))
+}
+
+pub fn World.delete_with_no_event(edit self, side: Str, address: Str) {
+  @services[side].delete(address)
+}
+
 // An unconfirmed form changes nothing else.
 pub fn World.raise_version(edit self, side: Str, address: Str) {
   edit service = @services[side]

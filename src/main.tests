@@ -6,7 +6,7 @@ import server/scenarios {
   Behavior, CommandResult, PeerResponse, Peers, count_files_containing, peer_address, read_file,
   write_file, main_host, remove_file, run_command, set_peer, set_peer_behavior, wait,
 }
-import ./fakes { Entry, Flaw, World }
+import ./fakes { Entry, Flaw, Listing, World }
 
 with scenarios
 with Peers = World.new()
@@ -2327,6 +2327,87 @@ test "whichever events are hidden, a topic that a sync found missing is off unti
         happen(side, Entry { address: ann.address(), kind: "topic_on", by: "staff", topic })
         _ = synced()
         expect ann.listing() == Peers.list(side)
+      }
+    }
+  })
+}
+
+// Anything that the person or staff may do to the person's contact, but for a signup.
+fn Member.any_change(self, edit rng: Rng) -> Entry {
+  Entry {
+    address: @address(),
+    kind: pick(edit rng, ["unsubscribed", "topic_off", "topic_off", "topic_on", "confirmed"]),
+    by: pick(edit rng, ["person", "staff"]),
+    topic: pick(edit rng, Topic.all).name,
+    topics: ["news", "offers", "kept"],
+  }
+}
+
+fn Member.count_shown(edit self, change: Entry) {
+  match change.kind {
+    "unsubscribed" => @is_subscribed = false
+    "topic_off" => @wanted.retain(topic => topic != change.topic)
+    "topic_on" if change.by == "person" => { @wanted.add(change.topic) }
+    else => {}
+  }
+}
+
+fn Member.count_hidden(edit self, contact: Listing) {
+  if not contact.subscribed { @is_subscribed = false }
+  @wanted.retain(topic => contact.topics.has(topic))
+}
+
+test "whatever a sync finds after a hidden event lasts, until the person asks again" {
+  set_time_limit(120s)
+  var rng = random.new(each(0..80))
+  with_services(() => {
+    var ann = Member { name: "ann" }, seen = Set<(Side, Int)>()
+    for turn in 0..12 {
+      side = pick(edit rng, Side.all)
+      change = ann.any_change(edit rng)
+      var is_late = false
+      match if turn == 0 { 0 } else { rng.below(12) } {
+        0 | 1 => {
+          ann = Member { ..ann, is_subscribed: true, wanted: Set.of(change.topics) }
+          join_now(side.name, ann.address(), change.topics)
+          wait(10m)
+        }
+        2..=6 => {
+          is_late = not Peers.is_behind(side.name) and rng.chance(0.3)
+          happen_ahead(side.name, change)
+        }
+        7 => Peers.delete_with_no_event(side.name, ann.address())
+        8 => happen(side.name, Entry { address: "zed@x", kind: "signed_up" })
+        9 => {
+          ann.moves += 1
+          move(side.name, change.address, ann.address())
+        }
+        else => {
+          happen(side.name, change)
+          ann.count_shown(change)
+        }
+      }
+
+      found =
+        Peers.hidden_contacts(side.name).filter(contact => not seen.has((side, contact.version)))
+      seen.extend(found.map(contact => (side, contact.version)))
+      var run = run_command("sync")
+      wait(10m)
+
+      // One of the command's own writes may have passed a late event over.
+      if is_late and Peers.is_behind(side.name) {
+        Peers.show_held_back(side.name)
+        ann.count_shown(change)
+        run = run_command("sync")
+        wait(10m)
+      } else {
+        for contact in found { ann.count_hidden(contact) }
+      }
+
+      if ann.is_subscribed and Side.all.any(other => Peers.is_behind(other.name)) {
+        expect not run.stdout.contains(" add ")
+      } else {
+        expect run.exit_code == 0 and lists() == on_both(ann.listing() else "")
       }
     }
   })
