@@ -16,7 +16,7 @@ None.
    welcomed while it's broken.
 9. An old link never brings me back after I've left, and never moves me from an address that I
    certainly chose after sending its form.
-10. Once a sync has found that I dropped a topic, it stays off until I ask for it again.
+10. Once a sync has seen that I left or dropped a topic, only my own later request undoes that.
 11. Once I'm erased, the command keeps nothing readable about me, unless I come back myself.
 12. Being erased never gets me mail: no earlier yes counts, no unsubscribe is lost, and I get no
     second welcome.
@@ -49,9 +49,12 @@ None.
 - Someone with no topics is taken off both lists, and is back when they turn one on.
 - Someone who's off a list by an event that the service doesn't show is taken off the other list
   too. Once its history has passed that event over, it counts as an unsubscribe with no time.
-- While one of a person's contacts has a last event that its service's history has neither shown nor
-  passed over, nothing is added for them. They no longer wait once it has been passed over and its
-  dropped topics are saved.
+- Once a sync has found a contact whose last event its service's history has neither shown nor
+  passed over, nothing is added for that person until the history does one or the other, even if the
+  contact changes or is deleted. If it was off its list, they're kept off both meanwhile.
+- Such an event drops the topics that were wanted when it was found, and those that its own service
+  later shows to have been asked for before it. A version of 0 or less names no event, so nothing is
+  remembered of that contact.
 - A hidden event drops topics even while a bounce or a doubtful address has stopped the mail. An
   event that's only broken drops none.
 - Each round writes all its removals before any addition. A removal that fails holds up that

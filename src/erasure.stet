@@ -50,7 +50,7 @@ pub fn leads(history: [Event]) -> List<Event> {
 
   history.reversed().filter(event => {
     event.address.is_masked()
-      and event.kind is not :erasing
+      and event.kind is not :erasing | :sighted(_)
       and (event.kind is :erased or event.stamp.reading > request.stamp.reading)
   })
 }

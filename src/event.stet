@@ -34,7 +34,7 @@ pub type Actor =
   | person  // the owner of the address
   | sync    // this command
   | other   // staff, an import, the service itself, or nobody that the service names
-  | hidden  // whoever changed a subscribed contact, by an event that the service never showed
+  | hidden  // whoever changed a contact, by an event that the service hasn't shown
 
 pub type Kind =
   | signed_up(topics: Frozen<List<Text>>)  // shared, as each topic's choice holds its signup
@@ -50,6 +50,9 @@ pub type Kind =
   | welcomed
   | unreadable
   | harmless  // a hidden event that took nothing from its contact, or a trace that says no more
+  // A contact was found while its last event, which has the same number, could yet be shown. These
+  // were its topics, or it was off its list.
+  | sighted(topics: List<Text>?)
 
 // A range of numbers in one service's history.
 pub data Span { after: Int, through: Int }
@@ -105,6 +108,8 @@ pub fn Event.is_before(self, later: Event) -> Bool {
 
 // A bounce in the command's name isn't its own doing, since it may be the welcome that bounced.
 pub fn Event.is_own_write(self) -> Bool { @actor is :sync and @kind is not :bounced }
+
+pub fn Event.is_sighting(self) -> Bool { @kind is :sighted(_) }
 
 // Returns the address that the event moves someone to, if it's a change of address.
 pub fn Event.new_address(self) -> Address? {

@@ -70,7 +70,8 @@ fn hidden_drops(person: Person, grant: Grant) -> List<Event> {
 
 fn refusal(address: Address, reason: Str, history: [Event]) -> Explanation {
   verdict = "Don't mail {address}: {reason}."
-  Explanation { may_mail: false, verdict, events: in_order(since_erasure(history)) }
+  events = since_erasure(history).filter(event => not event.is_sighting())
+  Explanation { may_mail: false, verdict, events: in_order(events) }
 }
 
 fn erased(address: Address) -> Explanation {
@@ -158,6 +159,7 @@ fn describe(event: Event) -> Text {
     :welcomed => "was welcomed"
     :unreadable => "has an event that can't be read"
     :harmless => "had a change that dropped no topic"
+    :sighted(_) => "was changed"
   }
 
   who = match event.actor {

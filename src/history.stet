@@ -22,7 +22,7 @@ pub data Reading {
 
 pub Reading is Json { omits_defaults = true }
 
-fn Reading.is_empty(self) -> Bool {
+pub fn Reading.is_empty(self) -> Bool {
   @landing.is_empty()
     and @mailer.is_empty()
     and @unshown.is_empty()
@@ -60,6 +60,19 @@ pub data Unshown {
 }
 
 pub Unshown is Json
+
+// Keeps the contact as it is now, until it's known what its last event was.
+pub fn Trace.sighting(contact: Contact, at: Moment) -> Trace {
+  Trace {
+    side: contact.side,
+    seq: contact.version,
+    at,
+    is_trusted: false,
+    actor: :hidden,
+    address: contact.address,
+    kind: :sighted(contact.listed()),
+  }
+}
 
 // Where a reading found one service's broken events. It's read again in each run until it's closed.
 pub data Gap is Json { side: Side, span: Span, is_open: Bool }
@@ -103,22 +116,32 @@ pub fn History.of(take readings: List<Reading>) -> History {
   history
 }
 
+// It has each of these events in its place, though a sighting may have been masked since.
+pub spec fn History.has_kept(self, earlier: [Event]) -> Bool {
+  earlier.size <= @events.size
+    and every at, event in earlier { event.is_sighting() or @events[at] == event }
+}
+
 pub fn History.last_seq(self, side: Side) -> Int { @last_seqs.get(side) else 0 }
 
 // Fails, and changes nothing, if an event has no number or no address.
 pub fn History.add(edit self, take reading: Reading) {
+  claim @has_kept(old @events)
+
   if reading.is_empty() { return }
 
   index = @readings.size
   var events = reading.landing.map(raw => read_event(raw, :landing, index, reading.at))
     + reading.mailer.map(raw => read_event(raw, :mailer, index, reading.at))
-    + reading.unshown.flat_map(unshown => stand_ins(unshown, index, reading.at))
+    + reading.unshown.flat_map(unshown => unshown.events(index, reading.at))
     + reading.traces.map(trace => trace.event(index))
   if not @masks.is_empty() {
+    known = @masks.count()
     @masks.learn(events, address => {
       @undated.has(address) or Side.all.any(side => @last_dates.has((side, address)))
     })
 
+    if @masks.count() > known { @screen_sightings() }
     events = reading.screen(events, @masks)
   }
 
@@ -127,6 +150,9 @@ pub fn History.add(edit self, take reading: Reading) {
   }
 
   for edit event in events {
+    // The service's history hasn't reached a sighting, and may never have had its address.
+    if event.is_sighting() { continue }
+
     @last_seqs[event.stamp.side] = max(@last_seq(event.stamp.side), event.stamp.seq)
 
     // A no that's dated too early would seem to come before a yes on the other service.
@@ -139,6 +165,38 @@ pub fn History.add(edit self, take reading: Reading) {
 
   @events.append(events)
   @readings.push(reading)
+  @revision += 1
+}
+
+// A contact may be found before the change that links it to an unreadable address is shown.
+fn History.screen_sightings(edit self) {
+  claim @has_kept(old @events)
+
+  for edit event in @events {
+    if event.is_sighting() and @masks.screen(event) is some(kept) { event = kept }
+  }
+
+  for index, edit reading in @readings {
+    for edit trace in reading.traces {
+      if trace.kind is :sighted(_) and @masks.screen(trace.event(index)) is some(kept) {
+        trace = Trace.of(kept)
+      }
+    }
+  }
+}
+
+// Counts a sighting's event as a hidden one. Its stand-ins go in the sighting's own reading, or
+// they wouldn't be before a signup that was read since.
+pub fn History.settle(edit self, sighting: Event, dropped: List<Text>?) {
+  claim (old @events).is_prefix_of(@events)
+
+  for stand_in in stand_ins(sighting.stamp, sighting.address, dropped) {
+    kept = @masks.screen(stand_in) else panic("an erasure would have dropped the sighting too")
+    @readings[kept.stamp.reading].traces.push(Trace.of(kept))
+    @events.push(kept.renamed(address => @masks.key(address)))
+  }
+
+  @undated.add(@masks.key(sighting.address))
   @revision += 1
 }
 
@@ -360,29 +418,28 @@ fn History.note_date(edit self, event: Event) {
   }
 }
 
+fn Unshown.events(self, reading: Int, read_at: Moment) -> List<Event> {
+  claim every event in result { event.stamp.at == read_at }
+
+  found = Stamp { side: @side, seq: @seq, at: read_at, is_trusted: false, reading }
+  stand_ins(found, Address.read(@address), @dropped)
+}
+
 // There's always at least one, so that the contact is only judged when it's first found.
-fn stand_ins(unshown: Unshown, reading: Int, read_at: Moment) -> List<Event> {
+fn stand_ins(found: Stamp, address: Address, dropped: List<Text>?) -> List<Event> {
   claim not result.is_empty()
 
   // Each dropped topic has an event that counts as a no, from when it was found.
-  claim if unshown.dropped is some(names) {
+  claim if dropped is some(names) {
     every name in names {
       any no in result {
-        no.kind == :topic_off(name) and no.actor is not :sync and no.stamp.at == read_at
+        no.kind == :topic_off(name) and no.actor is not :sync and no.stamp == found
       }
     }
   }
 
-  Unshown { side, seq, address, dropped } = unshown
-
   // Like any event that can't be read, it may have been an unsubscribe.
-  event = Event {
-    stamp: Stamp { side, seq, at: read_at, is_trusted: false, reading },
-    actor: :other,
-    address: Address.read(address),
-    kind: :unreadable,
-  }
-
+  event = Event { stamp: found, actor: :other, address, kind: :unreadable }
   topics = dropped else return [event]
   if topics.is_empty() { return [Event { ..event, actor: :hidden, kind: :harmless }] }
   topics.map(topic => Event { ..event, actor: :hidden, kind: :topic_off(topic) })

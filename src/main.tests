@@ -864,6 +864,57 @@ test "the command's own removal doesn't cover a topic that a sync found missing"
   })
 }
 
+test "a hidden drop counts against a request that its own service only showed later" {
+  with_services(() => {
+    join("ann@x")
+    _ = synced()
+    happen("mailer", turning("on", "offers"))
+    happen_ahead("mailer", turning("off", "offers"))
+    behind = `{"last_seq":2,"events":[]}`
+    set_peer_behavior("mailer", Behavior { path: "/events?after=2", body: behind })
+    expect run_command("sync").exit_code == 1
+
+    set_peer_behavior("mailer", Behavior { path: "/events?after=2" })
+    happen("mailer", turning("on", "tips"))
+    _ = synced()
+    expect lists() == on_both("ann@x:news,tips")
+  })
+}
+
+test "a hidden event doesn't cost a topic that's chosen just after the sync that found it" {
+  with_services(() => {
+    join("ann@x")
+    _ = synced()
+    happen_ahead("mailer", turning("off", "offers"))
+    expect run_command("sync").exit_code == 1
+
+    happen("landing", turning("on", "tips"))
+    leave("mailer", "bob@x")
+    expect synced() == "mailer: add ann@x to news, tips\n"
+  })
+}
+
+test "what a sync found after a broken event counts once that's deleted, and not if it's mended" {
+  (is_ahead, is_deleted) = (each(false, true), each(false, true))
+  with_services(() => {
+    join("ann@x", ["news", "offers"])
+    _ = synced()
+    happen_ahead("mailer", turning("off", "offers"))
+    if is_ahead { expect run_command("sync").exit_code == 1 }
+
+    Peers.show_held_back("mailer")
+    Peers.garble_last_event("mailer", Flaw { fields: ["address"] })
+    expect synced_in_part() == ""
+
+    Peers.mend_records("mailer")
+    if is_deleted { Peers.hide_last_event("mailer") }
+    happen("mailer", turning("on", "tips"))
+    _ = synced()
+    expect lists() == on_both("ann@x:news,tips")
+    expect run_command("why ann@x").stdout.contains("wasn't shown") == is_deleted
+  })
+}
+
 // ## Welcomes
 
 test "a person is welcomed once, though they move, leave and come back" {
@@ -1634,6 +1685,40 @@ test "an address that staff link to an unreadable one is unreadable until its ow
     join("ann@example.net", ["tips"])
     expect synced() == "mailer: add ann@example.net to tips\n"
     expect not folder_has(ann_before) and not folder_has(ann_after)
+  })
+}
+
+test "an address that's found before its link to an unreadable one is shown becomes unreadable" {
+  with_ann_and_bob(() => {
+    _ = erased()
+    import_by_hand(ann_after, ["offers"])
+    change = Entry { address: ann_after, kind: "address_changed", new_address: "ann@example.net" }
+    happen_ahead("mailer", Entry { ..change, by: "staff" })
+    Peers.break_action("removals", 422)
+    expect run_command("sync").exit_code == 1 and not folder_has(ann_after)
+
+    Peers.accept_all_writes()
+    Peers.show_held_back("mailer")
+    expect synced() == "mailer: remove ann@example.net\n"
+    expect is_clean() and not folder_has("offers") and is_called_erased("ann@example.net")
+  })
+}
+
+test "a hidden event at an unreadable address counts as usual, and leaves nothing readable" {
+  (kind, topics, left) = each(
+    ("unsubscribed", printed(""), bob_alone),
+    ("confirmed", printed("news"), bob_alone),
+    ("confirmed", printed("tips"), ann_for_tips),
+  )
+  with_ann_and_bob(() => {
+    _ = erased()
+    join(ann_after, ["tips"])
+    _ = synced()
+    happen_ahead("mailer", Entry { address: ann_before, kind, by: "staff", topics })
+    _ = synced()
+    leave("mailer", "cy@x")
+    _ = synced()
+    expect lists() == left and not folder_has(ann_before)
   })
 }
 

@@ -20,6 +20,8 @@ pub fn Masks.new() -> Masks { Masks {} }
 
 pub fn Masks.is_empty(self) -> Bool { @all.is_empty() }
 
+pub fn Masks.count(self) -> Size { @all.size }
+
 // Prepares to read a history from its start. A mask applies to all of it, and not just to what
 // follows the trace that has it, so this needs every trace.
 pub fn Masks.restart(edit self, traces: [Event]) {
@@ -131,6 +133,12 @@ pub fn Masks.screen(self, event: Event) -> Event? {
       and if kept.kind is :signed_up(topics) { topics.is_empty() }
   }
 
+  claim if result is some(kept)
+      and @shown(event.address).is_masked()
+      and kept.kind is :sighted(some(topics)) {
+    every topic in topics { is_mask(topic) }
+  }
+
   claim if result is some(kept) and kept.kind is :address_changed(kept_to) {
     event.kind is :address_changed(to) and if @shown(to).is_masked() { kept_to == to.masked() }
   }
@@ -175,6 +183,7 @@ fn trace_of(event: Event) -> Kind {
     // A confirmed signup is a no to the person's other addresses and topics.
     :signed_up(_) if event.actor is :person => :signed_up(Frozen.of([]))
     :confirmed(_) if event.actor is :person => event.kind
+    :sighted(listed) => :sighted(listed.map(topics => topics.map(topic => masked(topic))))
     else => :harmless
   }
 }

@@ -1,9 +1,7 @@
 // Groups both services' events and contacts into people.
-import ./consent
 import ./event { Address, Event, Side }
 import ./links { is_closed, place }
 import ./standing { Standing }
-import ./topics
 
 // What one service has on its list for an address right now.
 pub data Contact {
@@ -15,25 +13,34 @@ pub data Contact {
   version: Int,  // the number of the last event that changed it
 }
 
-pub data Person { addresses: List<Address>, history: List<Event>, contacts: List<Contact> }
-
-// Returns false if the contact was changed by an event that the service hasn't shown.
-pub fn Person.explains(self, contact: Contact) -> Bool {
-  @history.any(event => event.stamp.side == contact.side and event.stamp.seq == contact.version)
+// Returns its topics, or none if it's off its list.
+pub fn Contact.listed(self) -> List<Text>? {
+  if @is_subscribed { @topics } else { none }
 }
 
-pub fn Person.is_explained(self) -> Bool { @contacts.all(contact => @explains(contact)) }
+pub data Person { addresses: List<Address>, history: List<Event>, contacts: List<Contact> }
+
+fn Person.has_event(self, side: Side, seq: Int) -> Bool {
+  @history.any(
+    event => event.stamp.side == side and event.stamp.seq == seq and not event.is_sighting()
+  )
+}
+
+// Returns false if the contact was changed by an event that the service hasn't shown.
+pub fn Person.explains(self, contact: Contact) -> Bool { @has_event(contact.side, contact.version) }
+
+// It's a sighting whose event has neither been shown nor counted as hidden.
+pub fn Person.awaits(self, event: Event) -> Bool {
+  event.is_sighting() and not @has_event(event.stamp.side, event.stamp.seq)
+}
+
+pub fn Person.is_explained(self) -> Bool {
+  @contacts.all(contact => @explains(contact)) and not @history.any(event => @awaits(event))
+}
 
 // The contact is off its list, and the service hasn't shown why.
 pub fn Person.is_mystery(self, contact: Contact) -> Bool {
   not contact.is_subscribed and not @explains(contact)
-}
-
-// These count even while a bounce or a doubtful address stops the mail, since it may start again.
-pub fn Person.topics_missing_from(self, contact: Contact) -> List<Text> {
-  topics.wanted(consent.all_in(@history), @history)
-    .map(choice => choice.topic)
-    .filter(topic => not contact.topics.has(topic))
 }
 
 // The history decides, unless a service has taken the person off its list and not said why.
@@ -43,10 +50,18 @@ pub fn Person.standing(self) -> Standing {
     every contact in @contacts { contact.is_subscribed or @explains(contact) }
   }
 
+  // That lasts, whatever has become of the contact since.
+  claim if result is :mail(_) {
+    every event in @history {
+      if event.kind == :sighted(none) { not @awaits(event) }
+    }
+  }
+
   claim (result is :no_mail(:erased)) == (standing.of(@history) is :no_mail(:erased))
 
   merged = standing.of(@history)
   has_mystery = @contacts.any(contact => @is_mystery(contact))
+    or @history.any(event => event.kind == :sighted(none) and @awaits(event))
   if merged is :mail(_) and has_mystery { :no_mail(:unexplained) } else { merged }
 }
 

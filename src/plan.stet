@@ -116,7 +116,8 @@ pub fn next_step(person: Person, standing: Standing, is_newcomer: Bool) -> Step 
 
   // Nor while a service may be hiding a refusal.
   claim if result is :add(_) | :welcome(_) {
-    every contact in person.contacts { person.explains(contact) }
+    (every contact in person.contacts { person.explains(contact) })
+      and every event in person.history { not person.awaits(event) }
   }
 
   // Nothing is added but what the standing allows.

@@ -2,7 +2,8 @@
 import ./broken { Findings }
 import ./erasure
 import ./event { Side, Span }
-import ./history { Gap, History, Reading, Unshown }
+import ./hidden
+import ./history { Gap, History, Reading }
 import ./masks
 import ./people { Contact, Person }
 import ./services { EventList, Services }
@@ -34,7 +35,7 @@ pub fn recheck(services: Services, edit history: History, edit findings: Finding
 
 // Adds the events that are new on either service.
 pub fn catch_up(services: Services, edit history: History, edit findings: Findings) {
-  claim (old history.events).is_prefix_of(history.events)
+  claim history.has_kept(old history.events)
 
   landing = services.events_after(:landing, history.last_seq(:landing))
   mailer = services.events_after(:mailer, history.last_seq(:mailer))
@@ -64,7 +65,10 @@ pub fn everyone(
 ) -> List<Person> {
   // People are made from both lists and from every event so far, including those of earlier runs.
   claim (old history.events).size <= history.events.size
-  claim every at, event in old history.events { masks.is_revealed(event, history.events[at]) }
+  claim every at, event in old history.events {
+    event.is_sighting() or masks.is_revealed(event, history.events[at])
+  }
+
   claim if succeeds {
     any Services.contacts(_, first) returned landing {
       any Services.contacts(_, second) returned mailer {
@@ -88,13 +92,7 @@ pub fn everyone(
   found = people.group(history.events, contacts)
   for person in found { recall(services, person, edit history) }
 
-  unshown = found.flat_map(person => passed_over(person, history, findings))
-  if unshown.is_empty() { return found }
-
-  // These go in the history, since the contact's next change will leave no trace of them.
-  history.add(Reading { at: Clock.now(), landing: [], mailer: [], unshown }) catch _ {
-    panic("there's no heading to read")
-  }
+  if not hidden.note(found, edit history, findings) { return found }
 
   history.reveal()
   people.group(history.events, contacts)
@@ -111,20 +109,4 @@ fn recall(services: Services, person: Person, edit history: History) {
       _ = history.identify(address)
     }
   }
-}
-
-fn passed_over(person: Person, history: History, findings: Findings) -> List<Unshown> {
-  person.contacts.filter_map(contact => {
-    Contact { side, version, spelling, .. } = contact
-
-    // An event that's newer than its service's history may yet be shown.
-    if person.explains(contact) or not 0 < version <= history.last_seq(side) { return none }
-
-    unshown = Unshown { side, seq: version, address: spelling }
-    if not contact.is_subscribed { return unshown }
-
-    // A broken event will say what it changed once it's mended, and a dropped topic is for good.
-    if findings.may_include(side, version, person.addresses) { return none }
-    Unshown { ..unshown, dropped: person.topics_missing_from(contact) }
-  })
 }
