@@ -1883,6 +1883,52 @@ test "someone who was erased gets no second welcome after the data folder is los
   })
 }
 
+// ## Erasures that the folder doesn't know of
+
+data Backup { history: Text? = none, log: Text? = none }
+
+fn back_up() -> Backup {
+  Backup { history: read_file("data/history.json"), log: read_file(log_path) }
+}
+
+// With no backup, the folder is lost, and its marks with it.
+fn restore(backup: Backup = Backup {}) {
+  if backup.history is none {
+    main_host()
+      .edit_disk((edit disk) => disk.files.retain((path, _) => not path.starts_with("data/")))
+  }
+
+  if backup.history is some(text) { write_file("data/history.json", text) }
+  if backup.log is some(text) { write_file(log_path, text) }
+}
+
+test "someone who was erased is erased again after the folder is lost or restored" {
+  has_backup = each(false, true)
+  with_ann_and_bob(() => {
+    backup = if has_backup { back_up() } else { Backup {} }
+    _ = erased()
+    restore(backup)
+    expect printed(dry_run_of("sync").stdout) == erasure_lines[2..]
+    expect printed(synced()) == erasure_lines[2..]
+    expect is_clean() and has_only_bob() and is_called_erased(ann_before) and synced() == ""
+  })
+}
+
+test "someone who came back after an erasure keeps their mail when the folder is lost" {
+  hides_erased = each(false, true)
+  with_services(() => {
+    if hides_erased { Peers.hide_erased_events() }
+
+    join("ann@x")
+    _ = synced()
+    _ = erased("ann@x")
+    join("ann@x", ["tips"])
+    _ = synced()
+    restore()
+    expect synced() == "" and lists() == on_both("ann@x:tips")
+  })
+}
+
 // ## The log
 
 const log_path = "data/sync.log"
