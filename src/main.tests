@@ -2600,6 +2600,43 @@ test "whoever is erased and whatever follows, the lists, the welcomes and the fo
   })
 }
 
+test "whenever the folder is lost or restored, nobody who was erased is mailed until they sign up" {
+  set_time_limit(120s)
+  var rng = random.new(each(0..40))
+  with_services(() => {
+    if rng.chance(0.5) { Peers.hide_erased_events() }
+
+    _ = synced()
+    var members = ["ann", "bob"].map(name => Member { name }), backups: List<Backup> = [Backup {}]
+    var unreadable = Set<Text>()
+    for _ in 0..12 {
+      edit member = members[rng.below(2)]
+      if member.is_subscribed and rng.chance(0.6) {
+        _ = erased(member.address())
+        member.is_subscribed = false
+        unreadable.add(member.address())
+      } else {
+        member = Member {
+          ..member,
+          is_subscribed: true,
+          wanted: Set.of([copy pick(edit rng, Topic.all).name]),
+        }
+
+        join_now(pick(edit rng, Side.all).name, member.address(), member.wanted.keys())
+        unreadable.retain(address => address != member.address())
+        wait(10m)
+        _ = synced()
+      }
+
+      if rng.chance(0.5) { restore(pick(edit rng, backups)) }
+      _ = synced()
+      expect lists() == on_both(members.filter_map(other => other.listing()).join(" "))
+      expect not unreadable.any(address => folder_has(address)) and synced() == ""
+      backups.push(back_up())
+    }
+  })
+}
+
 test "whatever happens to the log between syncs, the lists and the welcomes are right" {
   set_time_limit(120s)
   var rng = random.new(each(0..30))

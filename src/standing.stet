@@ -82,6 +82,13 @@ pub fn of(history: [Event]) -> Standing {
     }
   }
 
+  // Nor after a service has reported an erasure, in whoever's name, without a signup since.
+  claim if result is :mail(grant) {
+    every event in history {
+      if event.kind is :erased { event.is_before(grant.trail.consent.signup) }
+    }
+  }
+
   // Their own changes lead from that signup to the address, and none leads away from it later.
   claim if result is :mail(grant) {
     trail.is_unbroken(history, grant.trail) and every event in history {
