@@ -19,7 +19,7 @@ None.
 10. Once a sync has seen that I left or dropped a topic, only my own later request undoes that.
 11. Once I'm erased, the command keeps nothing readable about me, unless I come back myself.
 12. Being erased never gets me mail: no earlier yes counts, no unsubscribe is lost, and I get no
-    second welcome.
+    second welcome. I get no mail until I sign up again, even if the folder is lost.
 13. Erasing me changes nobody else's mail, welcome or evidence.
 14. The log never says that something was done when it wasn't.
 15. Whether the log is there, missing or unwritable makes no difference to who is mailed or welcomed.
@@ -93,6 +93,12 @@ None.
   It does save their new events, so it's a look at the histories, as under Order.
 - A service's `erased` is called off by a certainly later signup only if that was confirmed before a
   sync took it up. One that was broken then counts once it's mended.
+- An `erased` in the command's name is one that the folder knows of if that person's erasure is
+  pending, or if it's dated no more than five minutes after the folder finished erasing that address.
+  If that service hadn't reported the erasure by then, so is one with no trusted time, and any that
+  comes while the address is unreadable. Every other counts like one by staff, except that it never
+  outlives the erasure that it brings about, and that the person is never welcomed afterwards, since
+  the folder may have missed their welcome too.
 - At the first run, someone whom the mailer has reported as `erased` counts as having been its own.
 - `why` says that someone was erased even while a record is broken, and as soon as a service's
   `erased` is due to be carried out.

@@ -59,14 +59,18 @@ fn confirmed_by(confirmation: Event, history: [Event]) -> List<Consent> {
 }
 
 // An event that can't be read may have been an unsubscribe, so it counts as one. This command's
-// own removals don't, or a person whose address it moved would seem to have left.
+// own removals don't, or a person whose address it moved would seem to have left. Its erasures do,
+// as the folder that recorded one may have been lost.
 pub fn is_stop(event: Event) -> Bool {
   claim if event.kind is :unsubscribed | :erased | :forgotten | :unreadable
       and event.actor is not :sync {
     result
   }
 
-  event.kind is :unsubscribed | :erased | :forgotten | :unreadable and event.actor is not :sync
+  claim if event.kind is :erased { result }
+
+  event.kind is :erased
+    or (event.kind is :unsubscribed | :forgotten | :unreadable and event.actor is not :sync)
 }
 
 // It's the signup that has to come after each stop. The confirmation isn't enough, since an old

@@ -13,9 +13,10 @@ pub fn is_pending(history: [Event]) -> Bool {
     or not due_reports(history).is_empty()
 }
 
-// Returns the services' `erased` events that no signup has called off.
+// Returns the services' `erased` events that no signup has called off. The command's own are among
+// them until it has finished that erasure.
 fn due_reports(history: [Event]) -> List<Event> {
-  reports = history.filter(event => event.kind is :erased and event.actor is not :sync)
+  reports = history.filter(event => event.kind is :erased)
   if reports.is_empty() { return [] }
 
   // Once a sync has taken one up, a new signup is too late. One that was broken then isn't new.
@@ -40,6 +41,26 @@ fn request_for(report: Event, history: [Event]) -> Event? {
 // Returns the reports that a sync has yet to take up.
 pub fn new_reports(history: [Event]) -> List<Event> {
   due_reports(history).filter(report => request_for(report, history) is none)
+}
+
+fn is_own_report(event: Event) -> Bool { event.kind is :erased and event.actor is :sync }
+
+fn follows_request(report: Event, history: [Event]) -> Bool {
+  history.any(event => event.kind is :erasing and event.stamp.reading < report.stamp.reading)
+}
+
+// Returns true if the command has erased the person without this folder's knowing.
+pub fn was_made_elsewhere(history: [Event]) -> Bool {
+  history.any(event => is_own_report(event) and not follows_request(event, history))
+}
+
+// Returns each of the person's addresses whose erasure a service has yet to report.
+pub fn unreported(person: Person) -> List<(Side, Address)> {
+  reports =
+    person.history.filter(event => is_own_report(event) and follows_request(event, person.history))
+  reported = Set.of(reports.map(report => (report.stamp.side, report.address)))
+  places = Side.all.flat_map(side => person.addresses.map(address => (side, address)))
+  places.filter(place => not reported.has(place))
 }
 
 // Returns the events from which an earlier run may have learned an unreadable address that it was

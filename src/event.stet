@@ -44,9 +44,10 @@ pub type Kind =
   | address_changed(to: Address)
   | bounced
   | unsubscribed
-  | erased     // A service has deleted its contact, and perhaps its events.
-  | erasing    // The command has recorded a request to erase the person.
-  | forgotten  // The command has finished erasing the address.
+  | erased      // A service has deleted its contact, and perhaps its events.
+  | erasing     // The command has recorded a request to erase the person.
+  | forgotten   // The command has finished erasing the address.
+  | unreported  // It finished before this service's history showed that.
   | welcomed
   | unreadable
   | harmless  // a hidden event that took nothing from its contact, or a trace that says no more
@@ -106,8 +107,9 @@ pub fn Event.is_before(self, later: Event) -> Bool {
   @stamp.is_before(later.stamp)
 }
 
-// A bounce in the command's name isn't its own doing, since it may be the welcome that bounced.
-pub fn Event.is_own_write(self) -> Bool { @actor is :sync and @kind is not :bounced }
+// A bounce in the command's name isn't its own doing, since it may be the welcome that bounced. An
+// erasure may have been made from another folder.
+pub fn Event.is_own_write(self) -> Bool { @actor is :sync and @kind is not :bounced | :erased }
 
 pub fn Event.is_sighting(self) -> Bool { @kind is :sighted(_) }
 

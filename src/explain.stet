@@ -155,7 +155,7 @@ fn describe(event: Event) -> Text {
     :bounced => "bounced"
     :unsubscribed => "unsubscribed"
     :erasing => "was to be erased"
-    :erased | :forgotten => "was erased"
+    :erased | :forgotten | :unreported => "was erased"
     :welcomed => "was welcomed"
     :unreadable => "has an event that can't be read"
     :harmless => "had a change that dropped no topic"

@@ -42,6 +42,8 @@ pub data Service {
   contact_flaws: Map<Text, Flaw> = Map(),
   page_size: Size = 5,
   seq_step: Int = 1,
+  // It erases an address, and leaves the event for the test to add.
+  is_slow_to_report: Bool = false,
   hides_erased: Bool = false,  // It leaves out an erased address's earlier events.
 }
 
@@ -189,6 +191,10 @@ fn World.perform(edit self, action: Str, write: Write, request: PeerRequest) -> 
     "removals" => @services[request.peer].remove(write, request.at)
     "subscriptions" =>
       @services[request.peer].subscribe(write, request.at, @signups.get(write.address))
+    "erasures" if @services[request.peer].is_slow_to_report => {
+      @delete_with_no_event(request.peer, write.address)
+      FakeResponse {}
+    }
     "erasures" => {
       entry = Entry { address: write.address, kind: "erased", by: write.by }
       _ = @services[request.peer].record(entry, request.at)
@@ -237,6 +243,10 @@ pub fn World.contacts(self, side: Str) -> Text { @services[side].list.keys().sor
 pub fn World.hide_erased_events(edit self) {
   for side in ["landing", "mailer"] { @services[side].hides_erased = true }
 }
+
+pub fn World.hides_erased(self) -> Bool { @services["landing"].hides_erased }
+
+pub fn World.report_no_erasures(edit self, side: Str) { @services[side].is_slow_to_report = true }
 
 pub fn World.forget_events(edit self, side: Str) { @services[side].events.clear() }
 

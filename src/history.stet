@@ -264,7 +264,12 @@ fn History.add_traces(edit self, take traces: List<Trace>, at: Moment) {
 }
 
 // Erases these people, each of whom is given as all of their addresses.
-pub fn History.forget(edit self, people: [List<Address>], at: Moment) {
+pub fn History.forget(
+  edit self,
+  people: [List<Address>],
+  at: Moment,
+  unreported: Set<(Side, Address)> = Set(),
+) {
   var traces = List<Trace>()
   for addresses in people {
     for address in addresses {
@@ -281,6 +286,11 @@ pub fn History.forget(edit self, people: [List<Address>], at: Moment) {
       })
 
       traces.extend(pair)
+      for trace in pair {
+        if unreported.has((trace.side, address)) {
+          traces.push(Trace { ..trace, kind: :unreported })
+        }
+      }
 
       // A change in the command's name links two addresses, and does nothing else.
       if address != addresses[0] {

@@ -4,7 +4,8 @@ import tasks
 import time
 import server/scenarios {
   Behavior, CommandResult, PeerResponse, Peers, count_files_containing, peer_address, read_file,
-  write_file, main_host, remove_file, run_command, set_peer, set_peer_behavior, wait,
+  read_file_bytes, write_file, main_host, remove_file, run_command, set_peer, set_peer_behavior,
+  wait,
 }
 import ./fakes { Entry, Flaw, Listing, World }
 
@@ -1879,27 +1880,28 @@ test "someone who was erased gets no second welcome after the data folder is los
   with_ann_and_bob(() => {
     _ = erased()
     join(ann_after, ["tips"])
-    expect run_command("DATA=lost sync").stdout == "mailer: add ann@example.org to tips\n"
+
+    // If her move is no longer shown, no signup calls off the erasure of her old address.
+    again = erasure_lines.filter(line => Peers.hides_erased() and line.ends_with(ann_before))
+    expect printed(run_command("DATA=lost sync").stdout)
+      == printed("mailer: add ann@example.org to tips") + again
   })
 }
 
 // ## Erasures that the folder doesn't know of
 
-data Backup { history: Text? = none, log: Text? = none }
+data Backup { files: List<(Text, List<u8>)> = [] }
 
 fn back_up() -> Backup {
-  Backup { history: read_file("data/history.json"), log: read_file(log_path) }
+  var paths = List<Text>()
+  main_host().edit_disk((edit disk) => { paths = disk.files.keys() })
+  Backup { files: paths.filter_map(path => read_file_bytes(path).map(bytes => (path, bytes))) }
 }
 
-// With no backup, the folder is lost, and its marks with it.
+// With no backup, the folder is lost.
 fn restore(backup: Backup = Backup {}) {
-  if backup.history is none {
-    main_host()
-      .edit_disk((edit disk) => disk.files.retain((path, _) => not path.starts_with("data/")))
-  }
-
-  if backup.history is some(text) { write_file("data/history.json", text) }
-  if backup.log is some(text) { write_file(log_path, text) }
+  for (path, _) in back_up().files { remove_file(path) }
+  for (path, bytes) in backup.files { write_file(path, bytes) }
 }
 
 test "someone who was erased is erased again after the folder is lost or restored" {
@@ -1908,8 +1910,10 @@ test "someone who was erased is erased again after the folder is lost or restore
     backup = if has_backup { back_up() } else { Backup {} }
     _ = erased()
     restore(backup)
-    expect printed(dry_run_of("sync").stdout) == erasure_lines[2..]
-    expect printed(synced()) == erasure_lines[2..]
+    planned = dry_run_of("sync").stdout
+
+    // If the services leave her move out, her addresses are two people's, and come in that order.
+    expect synced() == planned and printed(planned).sorted() == erasure_lines[2..].sorted()
     expect is_clean() and has_only_bob() and is_called_erased(ann_before) and synced() == ""
   })
 }
@@ -1926,6 +1930,67 @@ test "someone who came back after an erasure keeps their mail when the folder is
     _ = synced()
     restore()
     expect synced() == "" and lists() == on_both("ann@x:tips")
+  })
+}
+
+test "a backup from before someone's welcome and erasure gets them no second welcome" {
+  is_back_first = each(false, true)
+  with_services(() => {
+    _ = synced()
+    backup = back_up()
+    join("ann@x")
+    _ = synced()
+    _ = erased("ann@x")
+    restore(backup)
+    if not is_back_first { _ = synced() }
+
+    join("ann@x", ["tips"])
+    expect synced() == "mailer: add ann@x to tips\n"
+  })
+}
+
+test "a second erasure is made again after a backup from any time since the first is restored" {
+  step = each(0, 1)
+  with_ann_and_bob(() => {
+    _ = erased()
+    var backups: List<Backup> = [back_up()]
+    join(ann_after, ["tips"])
+    _ = synced()
+    backups.push(back_up())
+    _ = erased(ann_after)
+    restore(backups[step])
+    expect printed(synced()) == erasure_lines.filter(line => line.ends_with("erase {ann_after}"))
+    expect is_clean() and has_only_bob() and synced() == ""
+  })
+}
+
+test "the late report of an erasure that the folder knows of changes nothing" {
+  (date, is_back) =
+    each(("true", false), ("true", true), ("missing", false), ("missing", true), ("late", false))
+  with_ann_and_bob(() => {
+    Peers.report_no_erasures("mailer")
+    erased_at = Clock.now()
+    _ = erased()
+    if is_back { join(ann_after, ["tips"]) }
+
+    report = Entry { address: ann_after, kind: "erased", by: "consent-sync" }
+    _ = Peers.record("mailer", report, if date == "true" { erased_at } else { Clock.now() })
+    if date == "missing" { Peers.garble_last_event("mailer", Flaw { fields: ["at"] }) }
+    expect synced() == if is_back { "mailer: add ann@example.org to tips\n" } else { "" }
+    expect synced() == ""
+  })
+}
+
+test "after whichever write another folder erases someone, the run gives them nothing more" {
+  count = each(1..=3)
+  with_services(() => {
+    join("ann@x")
+    join("bob@x")
+    report = Entry { address: "bob@x", kind: "erased", by: "consent-sync" }
+    cue = Peers.record_after_writes(count, "landing", report)
+    _ = synced()
+    expect not Peers.writes[cue..].has("mailer subscriptions bob@x") and Peers.welcomed == ["ann@x"]
+    expect not folder_has("bob@x")
   })
 }
 
@@ -2606,8 +2671,15 @@ test "whenever the folder is lost or restored, nobody who was erased is mailed u
   with_services(() => {
     if rng.chance(0.5) { Peers.hide_erased_events() }
 
+    var members = ["ann", "bob"].map(name => Member {
+      name,
+      is_subscribed: true,
+      wanted: Set.of(printed("news")),
+    })
+
+    for member in members { join(member.address()) }
     _ = synced()
-    var members = ["ann", "bob"].map(name => Member { name }), backups: List<Backup> = [Backup {}]
+    var backups: List<Backup> = [Backup {}, back_up()]
     var unreadable = Set<Text>()
     for _ in 0..12 {
       edit member = members[rng.below(2)]

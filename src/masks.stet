@@ -3,14 +3,15 @@
 // An erased address is known by its mask from then on, so its later events still reach its owner.
 // It's unreadable until they come back to it, and until then only traces of its events are kept.
 import ./consent { is_stop }
-import ./event { Address, Event, Kind, Stamp, is_mask, masked, max_clock_skew }
+import ./event { Address, Event, Kind, Side, Stamp, is_mask, masked, max_clock_skew }
 import ./mentions
 import ./trail { destination }
 
 pub type Masks {
   all: Set<Address> = Set(),
-  erasures: Map<Address, Stamp> = Map(),  // the latest of each mask's
-  returned: Set<Address> = Set(),         // the masks whose owners have come back
+  erasures: Map<Address, Stamp> = Map(),     // the latest of each mask's
+  unreported: Set<(Side, Address)> = Set(),  // These services hadn't shown it when it was finished.
+  returned: Set<Address> = Set(),            // the masks whose owners have come back
   // The addresses behind the masks, as far as this run has met them. They're never saved.
   pub readonly names: Map<Address, Address> = Map(),
   named: Set<Address> = Set(),
@@ -28,7 +29,12 @@ pub fn Masks.restart(edit self, traces: [Event]) {
   @returned = Set()
   for trace in traces {
     @all.extend(trace.addresses().filter(address => address.is_masked()))
-    if trace.kind is :forgotten { @erasures[trace.address] = trace.stamp }
+    if trace.kind is :forgotten {
+      @erasures[trace.address] = trace.stamp
+      _ = @unreported.swap_remove((trace.stamp.side, trace.address))
+    } else if trace.kind is :unreported {
+      @unreported.add((trace.stamp.side, trace.address))
+    }
   }
 }
 
@@ -68,6 +74,23 @@ fn Masks.erasure_of(self, address: Address) -> Stamp? { @erasures.get(@key(addre
 fn Masks.is_past_erasure(self, address: Address, stamp: Stamp) -> Bool {
   erasure = @erasure_of(address) else return true
   erasure.reading < stamp.reading and erasure.at + max_clock_skew < stamp.at
+}
+
+// Returns true if the event only reports an erasure that this folder has finished. Any other in the
+// command's name was made from another folder, or after this one was backed up.
+fn Masks.is_known_report(self, event: Event) -> Bool {
+  claim if result {
+    event.kind is :erased and event.actor is :sync and @erasure_of(event.address) is not none
+  }
+
+  Event { stamp, actor, address, kind } = event
+  if kind is not :erased or actor is not :sync or @erasure_of(address) is none { return false }
+  if not @is_past_erasure(address, stamp) { return true }
+
+  // A report that was still to come may have any time. But if it's dated later and the owner has
+  // come back, it may be of a second erasure.
+  @unreported.has((stamp.side, @key(address)))
+    and (@shown(address).is_masked() or not stamp.is_trusted)
 }
 
 // The owner sent a form from the address, or moved to it, certainly after any erasure.
@@ -116,7 +139,7 @@ fn Masks.touches_unreadable(self, move: Event) -> Bool {
 // Returns what may be saved of the event, or none if an erasure has taken its place.
 pub fn Masks.screen(self, event: Event) -> Event? {
   // No unsubscribe or bounce is lost, unless an erasure that's no earlier stands for it.
-  claim if is_stop(event) or event.kind is :bounced {
+  claim if (is_stop(event) or event.kind is :bounced) and not @is_known_report(event) {
     match result {
       some(kept) => kept.stamp == event.stamp
         and is_stop(kept) == is_stop(event)
@@ -143,12 +166,15 @@ pub fn Masks.screen(self, event: Event) -> Event? {
     event.kind is :address_changed(to) and if @shown(to).is_masked() { kept_to == to.masked() }
   }
 
-  if event.addresses().all(address => @is_open(address, event.stamp)) { return event }
+  is_known = @is_known_report(event)
+  if not is_known and event.addresses().all(address => @is_open(address, event.stamp)) {
+    return event
+  }
 
-  var kind = trace_of(event)
+  var kind: Kind = if is_known { :harmless } else { trace_of(event) }
   if @erasure_of(event.address) is some(erasure) and event.stamp.reading < erasure.reading {
     // The erasure stands for every earlier no, except one that holds until a later date.
-    if event.stamp.at <= erasure.at { return none }
+    if is_known or event.stamp.at <= erasure.at { return none }
     if is_stop(event) {
       kind = :unsubscribed
     } else if kind is not :bounced | :topic_off(_) {
@@ -177,8 +203,9 @@ fn Masks.is_open(self, address: Address, stamp: Stamp) -> Bool {
 // contact that it changed would seem to have been changed by a hidden one.
 fn trace_of(event: Event) -> Kind {
   match event.kind {
-    :address_changed(_) | :bounced | :welcomed | :erasing | :forgotten => event.kind
-    :unsubscribed | :erased | :unreadable if event.actor is not :sync => event.kind
+    :address_changed(_) | :bounced | :welcomed => event.kind
+    :erased | :erasing | :forgotten | :unreported => event.kind
+    :unsubscribed | :unreadable if event.actor is not :sync => event.kind
     :topic_off(topic) if event.actor is not :sync => :topic_off(masked(topic))
     // A confirmed signup is a no to the person's other addresses and topics.
     :signed_up(_) if event.actor is :person => :signed_up(Frozen.of([]))

@@ -2,6 +2,7 @@
 import io
 import json { Json }
 import ./broken { Findings }
+import ./erasure
 import ./event { Address, is_mask }
 import ./history { History, Reading }
 import ./people { Person }
@@ -108,7 +109,8 @@ pub fn Memory.forget(edit self, people: [Person], marks: Marks, edit log: SyncLo
     for address in person.addresses { @note_left_in_log(address) }
   }
 
-  @history.forget(people.map(person => person.addresses), Clock.now())
+  unreported = Set.of(people.flat_map(person => erasure.unreported(person)))
+  @history.forget(people.map(person => person.addresses), Clock.now(), unreported)
   @save(edit log)
 }
 

@@ -31,8 +31,8 @@ pub proof fn unsubscribe_reaches_every_address(
   claim if person.standing() returns :mail(grant) and chain.first() == grant.address() {
     is_genuine(events, grant.trail.consent) and every event in events {
       if chain.has(event.address)
-          and event.kind is :unsubscribed | :erased | :forgotten
-          and event.actor is not :sync {
+          and (event.kind is :erased
+            or (event.kind is :unsubscribed | :forgotten and event.actor is not :sync)) {
         event.is_before(grant.trail.consent.signup)
       }
     }

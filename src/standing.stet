@@ -159,7 +159,7 @@ pub fn of(history: [Event]) -> Standing {
   // Nobody is erased unless that was asked for, by the command line or by a service.
   claim if result is :no_mail(:erased) {
     any event in history {
-      event.kind is :erasing | :erased and event.actor is not :sync
+      event.kind is :erased or (event.kind is :erasing and event.actor is not :sync)
     }
   }
 

@@ -29,12 +29,9 @@ test "nothing but a fresh signup undoes an unsubscribe" {
   expect verdict(story.events) == "b: events"
 }
 
-test "an erasure counts as an unsubscribe, unless it's the command's own" {
+test "an erasure counts as an unsubscribe, in whoever's name" {
   var story = joined("a")
-  _ = story.add(:mailer, "a", :erased, :sync)
-  expect verdict(story.events) == "a: news"
-
-  _ = story.add(:mailer, "a", :erased, each(Actor.person, Actor.other))
+  _ = story.add(:mailer, "a", :erased, each(Actor.person, Actor.other, Actor.sync))
   expect verdict(story.events) == "erased"
 
   story.move("a", "b")

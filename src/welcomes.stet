@@ -3,6 +3,7 @@
 import codec
 import io
 import sha256
+import ./erasure
 import ./event { Address }
 import ./people { Contact, Person }
 import ./services { Delivery, Services }
@@ -52,6 +53,8 @@ pub fn is_newcomer(person: Person, marks: Marks, founders: Set<Address>) -> Bool
   not person.addresses.any(address => marks.has(address) or founders.has(address))
     and not person.addresses.any(address => founders.has(address.masked()))
     and not person.history.any(event => event.kind is :welcomed)
+    // The folder that erased them may have welcomed them too.
+    and not erasure.was_made_elsewhere(person.history)
 }
 
 pub fn send(services: Services, edit marks: Marks, contact: Contact) -> Delivery {
