@@ -1399,6 +1399,45 @@ test "other people's events don't keep an erased address, and still count as the
   })
 }
 
+// Bob joins with this text as a note, or staff change his topics under that name.
+fn have_bob_mention(text: Text, is_author: Bool) {
+  form = Entry { address: "bob@example.com", kind: "signed_up", topics: ["news", "tips"] }
+  signup_seq =
+    Peers.record("landing", Entry { ..form, name: if is_author { "" } else { text } }, Clock.now())
+  happen("landing", Entry { ..form, kind: "confirmed", signup_seq })
+  if is_author {
+    happen("landing", Entry { ..form, kind: "topic_off", topic: "tips", by: text })
+  }
+
+  _ = synced()
+}
+
+test "an erased address doesn't stay in somebody else's event, whatever is written around it" {
+  set_time_limit(120s)
+  (address, text) = each(
+    (ann_before, "ann@example.com's friend"),
+    (ann_before, "“ann@example.com”"),
+    (ann_before, "ann@example.com—a friend"),
+    (ann_before, "紹介者：ann@example.com"),
+    (ann_before, "from%20ann@example.com"),
+    (ann_before, "https://x.test/?next=%2Fjoin%3Fref%3Dann%40example.com"),
+    (ann_before, "ref%253Dann%2540example.com"),
+    ("r&d@example.com", "by r&d@example.com"),
+  )
+  (is_author, is_later) = (each(false, true), each(false, true))
+  with_services(() => {
+    join(address)
+    if not is_later { have_bob_mention(text, is_author) }
+
+    evidence = run_command("why bob@example.com")
+    _ = erased("'{address}'")
+    expect run_command("why bob@example.com") == evidence
+
+    if is_later { have_bob_mention(text, is_author) }
+    expect not folder_has(address) and not folder_has(text) and synced() == ""
+  })
+}
+
 test "someone whom only an older build's file knows is erased from it" {
   name = each("ann@x", "bob@x")
   with_services(() => {

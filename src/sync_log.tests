@@ -103,7 +103,13 @@ test "cleaning finds any address, whatever its topics" (spelling: Text, topic: T
 
 test "cleaning drops damaged lines that may be the person's, and keeps the rest byte for byte" {
   kept = concat(["a note about bob@x\r\n\n", [0xff, '\n']])
-  damaged = each("2027 mailer: add ann@", "2027 mailer: add an\0\0\n", "asked about <Ann@X>\n")
+  damaged = each(
+    "2027 mailer: add ann@",
+    "2027 mailer: add an\0\0\n",
+    "asked about <Ann@X>\n",
+    "ann@x's friend\n",
+    "from%20ann%2540x—or so\n",
+  )
   expect cleaned(concat([kept, damaged]), "ann@x") == kept
 }
 
