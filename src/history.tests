@@ -210,3 +210,58 @@ test "erasing someone leaves everybody else's events as they were, and in their 
   expect not history.saved().contains("ann@")
   expect history.events.filter(event => event.address != ann.masked()) == others
 }
+
+type Place = note | key | author | nested | new_address | date
+
+// Each is a round of percent-encoding.
+type Encoding = signs | every_byte | lower_case
+type Encodings = List<Encoding> where it.size <= 3
+
+fn encoded(text: Str, encoding: Encoding) -> Text {
+  match encoding {
+    :signs => text.percent_encode()
+    :every_byte => text.bytes.map(byte => "%{Int(byte).hex(2)}").join("")
+    :lower_case => text.percent_encode().lower_ascii()
+  }
+}
+
+// Returns a JSON string, perhaps with an escape for each ASCII character.
+fn quoted(text: Text, is_escaped: Bool) -> Text {
+  if not is_escaped { return json.encode(text) }
+
+  chars =
+    text.char_list().map(char => if Int(char) < 128 { `\u` + Int(char).hex(4) } else { "{char}" })
+  "\"{chars.join("")}\""
+}
+
+test "wherever and however an at sign is written, just what the command needs is saved of its event" (
+  before: Text,
+  after: Text,
+  encodings: Encodings,
+  is_escaped: Bool,
+  place: Place,
+  is_later: Bool,
+) {
+  var text = "{before}@{after}"
+  for encoding in encodings { text = encoded(text, encoding) }
+
+  mention = quoted(text, is_escaped)
+  field = match place {
+    :note => `"note":` + mention
+    :key => mention + ":1"
+    :author => `"by":` + mention
+    :nested => `"links":[{"to":` + mention + "}]"
+    :new_address => `"new_address":` + mention
+    :date => `"at":` + mention
+  }
+
+  heading = `{"seq":1,"address":"bob@x","type":"topic_off","topic":"news","name":"Bob Ray",`
+  reading = Reading { at: noon(), landing: [], mailer: [raw(heading + field + "}")] }
+  var history = after_erasure(if is_later { [] } else { reading.mailer })
+  if is_later { history.add(reading) }
+
+  // Bob's form has no such sign, so it's still whole.
+  expect history.saved().count("bob ray") == 1
+    and history.readings.all(kept => kept.mailer.is_empty())
+  expect history.events.any(event => event.address == "bob@x" and event.kind == :topic_off("news"))
+}

@@ -113,6 +113,18 @@ test "cleaning drops damaged lines that may be the person's, and keeps the rest 
   expect cleaned(concat([kept, damaged]), "ann@x") == kept
 }
 
+test "cleaning drops a note that has the address between any two characters but letters and digits" (
+  before: Char,
+  after: Char,
+) {
+  (left, right) = ("{before}", "{after}")
+  if (left + right).bytes.any(byte => byte.is_letter() or byte.is_digit() or byte == '\n') {
+    return
+  }
+
+  expect cleaned("see{left}ann@x{right}too\n", "ann@x").is_empty()
+}
+
 test "cleaning makes no log, and has nothing to do if a folder is in its place" {
   is_folder = each(false, true)
   if is_folder { io.make_folders("sync.log") }
