@@ -109,8 +109,6 @@ None.
   isn't certainly after the erasure leaves out every topic.
 - An address that's new to the history, and that a change links to an unreadable one, is unreadable
   too, until its owner sends a form from it or moves to it certainly after the erasure.
-- Somebody else's event that mentions an unreadable address is saved without the fields that the
-  command doesn't read.
 - **The log.** A last line that has no line break, or has a power cut's zeros, is cut off when the
   log is next changed, since part of a line can say something else, or hold part of an address.
 - A sync with nothing to add to the log or take out of it doesn't look at it, and so doesn't complain.
@@ -124,6 +122,6 @@ None.
   `data: erase` and exits with 1, as does each later sync until the log is cleaned or deleted.
 - A pending erasure's lines are logged, and go with the rest when it's finished.
 - An erasure also drops a line that can't be told from one of the person's, and a line in another
-  format that mentions their address. Somebody else's line stays even if a topic's name has the
+  format that has their address, unless it runs into a letter or a digit. Somebody else's line stays even if a topic's name has the
   address in it, as their event does.
 - An address that only the log has is unknown to `erase`.

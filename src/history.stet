@@ -4,6 +4,7 @@ import json { Json, RawJson }
 import time
 import ./event { Actor, Address, Event, Kind, Side, Span, Stamp, max_clock_skew }
 import ./masks { Masks }
+import ./mentions
 import ./people { Contact }
 
 // The name under which the services record this command's writes.
@@ -208,9 +209,11 @@ fn Reading.screen(edit self, take events: List<Event>, masks: Masks) -> List<Eve
   var kept = List<Event>()
   for at, event in take events {
     allowed = masks.screen(event) else continue
+
+    // Nobody can tell where an address begins in free text, so any at sign may be an erased one's.
     if sent.get(at) is some(raw)
         and allowed == event
-        and not masks.is_mentioned(raw.text(), event) {
+        and not mentions.has_other(raw.text(), event) {
       edit whole = if event.stamp.side == :landing { @landing } else { @mailer }
       whole.push(raw)
     } else {

@@ -4,7 +4,6 @@
 // It's unreadable until they come back to it, and until then only traces of its events are kept.
 import ./consent { is_stop }
 import ./event { Address, Event, Kind, Side, Stamp, is_mask, masked, max_clock_skew }
-import ./mentions
 import ./trail { destination }
 
 pub type Masks {
@@ -185,13 +184,6 @@ pub fn Masks.screen(self, event: Event) -> Event? {
   Event { ..event, kind }.renamed(address => {
     if @is_open(address, event.stamp) { address } else { address.masked() }
   })
-}
-
-// Returns true if this JSON of an event has an unreadable address in it.
-pub fn Masks.is_mentioned(self, json: Str, event: Event) -> Bool {
-  var own = event.addresses()
-  own.dedup()
-  mentions.all_in(json, own).any(address => @is_unreadable(address))
 }
 
 // Coming back doesn't make anything readable that may be from before the erasure.

@@ -1,43 +1,69 @@
-// Finds the addresses that an event mentions in passing, as a referrer or in a note.
-import ./event { Address }
+// Finds where free text may mention an address in passing, as a referrer or in a note.
+import ./event { Event }
 
-const quote = ascii_set("\"")
-const separators = ascii_set_where(c => not (c.is_letter() or c.is_digit() or "@._+-'".has(c)))
-const punctuation = ascii_set(".'")
+// Mail can't be sent to a longer one.
+const max_address_size = 254
 
-// Returns whatever may be an address in this JSON: each whole string, and each word in one. It may
-// leave out the event's own addresses.
-pub fn all_in(json: Str, own: [Address]) -> List<Address> {
-  // Most events have nothing to look at.
-  if not json.has('\\')
-      and not json.has('%')
-      and json.count("@") <= own.sum(address => Text(address).count("@")) {
-    return []
-  }
+// Returns true if this JSON of an event has an at sign anywhere but in its own addresses.
+pub fn has_other(json: Str, event: Event) -> Bool {
+  var own = event.addresses()
+  own.dedup()
 
-  plain = unescaped(json).replace("%40", "@").replace("%2B", "+").replace("%2b", "+")
-  words = plain.split_in(separators).map(word => word.trim_chars(punctuation))
-  (plain.split_in(quote) + words).filter(part => part.has('@')).map(part => Address.read(part))
+  // Most events have nothing to decode.
+  signs = if json.has('\\') or json.has('%') { decoded(json).count("@") } else { json.count("@") }
+  signs > own.sum(address => Text(address).count("@"))
 }
 
-// Any escape but a character's number only separates words.
-fn unescaped(json: Str) -> Text {
-  var plain = ""
-  for at, part in json.split('\\').list() {
-    if at == 0 {
-      plain.add(part)
-    } else if numbered_char(part) is some(char) {
-      plain.push_char(char)
-      plain.add(part[5..])
-    } else {
-      plain.add(" {part[part.first_bytes(1).size..]}")
+// Returns each part of a word that has an at sign, and that cuts no run of letters and digits.
+pub fn all_in(line: Str) -> List<Text> {
+  var found = List<Text>()
+  for word in "{line} {decoded(line)}".words() {
+    if not word.has('@') { continue }
+
+    edges = List.filled_by(word.size + 1, at => at).filter(at => is_edge(word, at))
+    for index, start in edges {
+      for end in edges[index..] {
+        if end - start > max_address_size { break }
+        if word.slice(start, end) is some(part) and part.has('@') { found.push(part) }
+      }
     }
   }
 
-  plain
+  found
 }
 
-fn numbered_char(escape: Str) -> Char? {
-  digits = try (try escape.strip_prefix("u")).slice(0, 4)
-  Char.of(try u32.of(try digits.parse_digits(16)))
+fn is_edge(word: [u8], at: Int) -> Bool {
+  // The letter of an escape such as \n belongs to no run.
+  word.get(at - 2) == '\\'
+    or not [at - 1, at].all(
+      near => word.get(near) is some(byte) and (byte.is_letter() or byte.is_digit())
+    )
+}
+
+// Undoes percent-encoding and JSON's numbered escapes, however many times either was applied.
+fn decoded(text: Str) -> Text {
+  var plain = List<u8>()
+  for byte in text.bytes {
+    plain.push(byte)
+
+    // What one escape stands for may be the end of another.
+    loop {
+      if number_at_end(plain, "%", 2) is some(code) {
+        plain.truncate(plain.size - 3)
+        plain.push(u8(code))
+      } else if number_at_end(plain, `\u`, 4) is some(code) and Char.of(code) is some(char) {
+        plain.truncate(plain.size - 6)
+        plain.extend("{char}")
+      } else {
+        break
+      }
+    }
+  }
+
+  plain.utf8_lossy()
+}
+
+fn number_at_end(text: [u8], prefix: Str, digits: Size) -> u32? {
+  escape = try text.slice(text.size - digits - prefix.size, text.size)
+  u32.of(try (try escape.strip_prefix(prefix)).parse_digits(16))
 }

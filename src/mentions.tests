@@ -1,19 +1,33 @@
+import ./event { Address, Kind }
+import ./stories { Story }
+
+fn bobs(kind: Kind) -> Event {
+  var story = Story {}
+  _ = story.add(:landing, "bob@x", kind)
+  story.events[0]
+}
+
 test "an address is found however it's written" {
-  value = each(
-    `ANN@x.com`,
-    `\u0041nn\u0040x.com`,
+  text = each(
+    `ann@x.com`,
+    `\u0061nn\u0040x.com`,
     `Ann Lee <ann@x.com>`,
     `Told by\nann@x.com.`,
     `'mailto:ann@x.com'`,
     `https:\/\/x.com\/?ref=ann%40x.com&n=1`,
   )
-  text = `{"address":"bob@x.com","note":"` + value + `"}`
-  expect all_in(text, [Address.read("bob@x.com")]).has(Address.read("ann@x.com"))
+  expect all_in(text).has("ann@x.com")
+  expect has_other(`{"address":"bob@x","note":"` + text + `"}`, bobs(:bounced))
 }
 
-test "a longer address isn't taken for a shorter one, and an odd one is found whole" {
-  found = all_in(`["joann@x.com","ann@x.com.au","a=b@x.com"]`, [])
-  expect not found.has(Address.read("ann@x.com")) and found.has(Address.read("a=b@x.com"))
+test "an event's own addresses aren't mentions, however they're escaped" {
+  json = `{"address":"bob\u0040x","new_address":"B@y","note":"40% off at https:\/\/x\/?a=%2520"}`
+  expect not has_other(json, bobs(:address_changed(Address.read("b@y"))))
 }
 
-test "any text can be searched" (text: Text) { _ = all_in(`\u` + text + `\` + text, []) }
+test "a longer name isn't taken for a shorter one, and an odd address is found whole" {
+  found = all_in(`["joann@x.com","ann@x.community","a=b@x.com"]`)
+  expect not found.has("ann@x.com") and found.has("a=b@x.com")
+}
+
+test "any text can be searched" (text: Text) { _ = all_in(`\u` + text + `\` + text + "%" + text) }
