@@ -20,6 +20,8 @@ class Service:
         self.order = []  # the contacts' addresses, for paging, with those that have been erased
         self.known = set()
         self.welcomed = []
+        self.refused = set()  # the addresses whose writes it refuses
+        self.history_reads = 0
 
     def record(self, address, kind, by="person", hours_ago=0, **fields):
         at = datetime.datetime.now(datetime.timezone.utc) - datetime.timedelta(hours=hours_ago)
@@ -63,6 +65,7 @@ class Service:
 
     def get(self, path, query):
         if path == "/events":
+            self.history_reads += 1
             after = int(query["after"])
             return 200, dict(last_seq=len(self.events), events=self.events[after:after + PAGE_SIZE])
         start = int(query.get("page", 0))
@@ -72,6 +75,8 @@ class Service:
 
     def post(self, path, body):
         address, by = body["address"], body["by"]
+        if address in self.refused:
+            return 422, {}
         if path == "/removals" and "topics" in body:
             for topic in body["topics"]:
                 self.drop(address, topic, by=by)

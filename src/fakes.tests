@@ -148,6 +148,7 @@ pub shared type World {
   cue: Cue? = none,
   outage_at: Int? = none,  // Both services are down once they've been asked for this many writes.
   pub readonly writes: List<Text> = [],  // each that was asked for, as in "mailer removals ann@x"
+  pub readonly reads: Int = 0,
   pub readonly welcomed: List<Text> = [],
 }
 
@@ -161,7 +162,10 @@ pub World is Peers {
     if @outage_at == @writes.size { return FakeResponse { status: 500 } }
 
     match request.route {
-      ["GET", "events" | "contacts"] => @services[request.peer].read(request)
+      ["GET", "events" | "contacts"] => {
+        @reads += 1
+        @services[request.peer].read(request)
+      }
       ["POST", action] => {
         write = json.try_decode<Write>(request.body) else return FakeResponse { status: 400 }
         expect write.by == "consent-sync"

@@ -223,6 +223,20 @@ test "a removal that fails doesn't hold up the others" {
   })
 }
 
+test "a refused removal costs one more request, however many writes came before it" {
+  (count, page_size) = (each(10, 60), each(1, 5))
+  with_services(() => {
+    Peers.set_paging("mailer", page_size, 1)
+    for number in 0..count { import_by_hand("p{number}@x") }
+    for number in 0..count by 2 { Peers.break_address("p{number}@x", 422) }
+
+    // The list is read twice. Each of its events and each removal's is read once.
+    pages = (2 * count + count + count / 2) / page_size
+    expect run_command("sync").stdout.lines().size == count / 2
+    expect Peers.reads <= pages + 4 + count / 2
+  })
+}
+
 test "a removal that fails doesn't hold up that of another spelling" {
   with_services(() => {
     import_by_hand("ann@x ")
