@@ -333,6 +333,10 @@ fn Run.remove_all(edit self, jobs: [Job]) {
 
 // Fails only if the service can't be read either.
 fn Run.remove(edit self, removal: Removal) {
+  // Whatever its answer, a removal costs at most one other call.
+  claim Services.remove.calls.size <= 1 and Services.event_page.calls.size <= 1
+  claim never uses network except [Services.remove, Services.event_page]
+
   side = removal.contact.side
   @services.remove(removal) catch trouble {
     warn("{trouble}")
