@@ -61,6 +61,8 @@ None.
   person's additions and nobody else's. No failed write holds up another removal, and a run's last
   round only removes. If a service can't be reached at the start, or a whole page makes no sense,
   nothing is written. Numbers that don't rise make no sense.
+- A failed removal costs one more request, to see if its service is up. If it isn't, that service's
+  other removals are left for the next run, which the other service's aren't.
 - A record is broken if it's an event whose number or address can't be read, or a contact that can't
   be. A run that finds one only removes from then on, even if it's mended before the run ends.
   Nothing is written to a broken contact.

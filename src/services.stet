@@ -122,6 +122,9 @@ pub fn Services.events_after(self, side: Side, seq: Int, known: Int? = none) -> 
   }
 }
 
+// Returns the number of the service's newest event. The closer `known` is to it, the less is sent.
+pub fn Services.last_seq(self, side: Side, known: Int) -> Int { @event_page(side, known).last_seq }
+
 // Returns the address of the event with this number, or of the next one if that's no longer shown.
 pub fn Services.address_at(self, side: Side, seq: Int) -> Address? {
   raw = try @event_page(side, seq - 1).events.first()

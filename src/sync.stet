@@ -32,6 +32,7 @@ type Run {
   failed_removals: Set<Removal> = Set(),
   failed_grants: Set<(Side, Address)> = Set(),
   failed_erasures: Set<Address> = Set(),  // all the addresses of each person who has had one
+  ends: Map<Side, Int> = Map(),  // where each history ended when a removal last failed there
   receipts: Receipts = Receipts.new(),
   overtaken: Set<Address> = Set(),  // These have had events since the round was planned.
   // A welcome in doubt is never repeated, so after one, the run doesn't risk anybody else's.
@@ -341,7 +342,8 @@ fn Run.remove(edit self, removal: Removal) {
   @services.remove(removal) catch trouble {
     warn("{trouble}")
     @failed_removals.add(removal)
-    @findings.report(@services.events_after(side, @memory.history.last_seq(side)).broken)
+    @ends[side] =
+      @services.last_seq(side, max(@ends.get(side) else 0, @memory.history.last_seq(side)))
     return
   }
 
