@@ -143,11 +143,13 @@ data Cue { write_count: Int, side: Text, entry: Entry, flaw: Flaw? }
 
 pub shared type World {
   services: Map<Text, Service> = Map(),
-  broken: Map<Text, Int> = Map(),      // A write with this address or action gets this status.
-  signups: Map<Text, Moment> = Map(),  // when each address last signed up
+  broken: Map<Text, Int> = Map(),       // A write with this address or action gets this status.
+  delays: Map<Text, Duration> = Map(),  // Such a write, as `writes` has it, fails after this long.
+  signups: Map<Text, Moment> = Map(),   // when each address last signed up
   cue: Cue? = none,
   outage_at: Int? = none,  // Both services are down once they've been asked for this many writes.
   pub readonly writes: List<Text> = [],  // each that was asked for, as in "mailer removals ann@x"
+  pub readonly times: Map<Text, Moment> = Map(),  // when each was first asked for
   pub readonly reads: Int = 0,
   pub readonly welcomed: List<Text> = [],
 }
@@ -169,8 +171,15 @@ pub World is Peers {
       ["POST", action] => {
         write = json.try_decode<Write>(request.body) else return FakeResponse { status: 400 }
         expect write.by == "consent-sync"
-        response = @perform(action, write, request)
-        @writes.push("{request.peer} {action} {write.address}")
+        name = "{request.peer} {action} {write.address}"
+        response = if @delays.get(name) is some(delay) {
+          FakeResponse { status: 500, delay_ms: delay.ms() }
+        } else {
+          @perform(action, write, request)
+        }
+
+        @writes.push(name)
+        if not @times.has(name) { @times[name] = request.at }
         if (copy @cue) is some(cue) and cue.write_count == @writes.size {
           _ = @record(cue.side, cue.entry, request.at)
           if cue.flaw is some(flaw) { @garble_last_event(cue.side, flaw) }
@@ -314,6 +323,10 @@ pub fn World.set_paging(edit self, side: Str, page_size: Size, seq_step: Int) {
 pub fn World.break_address(edit self, address: Str, status: Int) { @broken[address] = status }
 
 pub fn World.break_action(edit self, action: Str, status: Int) { @broken[action] = status }
+
+pub fn World.delay_removal(edit self, side: Str, address: Str, delay: Duration) {
+  @delays["{side} removals {address}"] = delay
+}
 
 pub fn World.accept_all_writes(edit self) { @broken = Map() }
 

@@ -1298,6 +1298,40 @@ test "a history that has gone backward stops the run" {
   })
 }
 
+// ## Removals that hang
+
+// The command gives up on a call long before this.
+const hang = 5m
+
+// Twenty people and then Ann are on both lists. The twenty have left the second service that the
+// scene is given, and the first hangs on the first `count` of their removals.
+fn with_hanging_removals(count: Int, scene: fn(Str, Str)) {
+  (hanging, healthy) = each(("landing", "mailer"), ("mailer", "landing"))
+  with_services(() => {
+    others = List.filled_by(20, number => "p{number.zero_pad(2)}@x")
+    for address in others + ["ann@x"] { join(address, ["news", "offers", "tips"]) }
+    _ = synced()
+    for address in others { leave(healthy, address) }
+    for address in others[..count] { Peers.delay_removal(hanging, address, hang) }
+    scene(hanging, healthy)
+  })
+}
+
+fn removal_time(side: Str, address: Str) -> Moment {
+  Peers.times.get("{side} removals {address}") else panic("every removal is tried")
+}
+
+test "one service's removals wait for at most one that hangs on the other" {
+  count = each(1, 20)
+  with_hanging_removals(count, (hanging, healthy) => {
+    leave(hanging, "ann@x")
+    began = Clock.now()
+    expect run_command("sync").exit_code == 1
+    expect removal_time(healthy, "ann@x") - began < 1m
+    expect Peers.list(healthy) == "" and Peers.list(hanging).count("@") == count
+  })
+}
+
 // ## Erasing
 
 const ann_before = "ann@example.com"
