@@ -1332,6 +1332,56 @@ test "one service's removals wait for at most one that hangs on the other" {
   })
 }
 
+test "so does the removal of someone who leaves while they hang" {
+  delay = each(1s, 39s, 100s)
+  with_hanging_removals(20, (hanging, healthy) => {
+    (run, left_at) = tasks.all(
+      () => run_command("sync"),
+      () => {
+        _ = tasks.sleep(delay)
+        _ = Peers.record(hanging, Entry { address: "ann@x", kind: "unsubscribed" }, Clock.now())
+        Clock.now()
+      },
+    )
+    expect run.exit_code == 1 and removal_time(healthy, "ann@x") - left_at < 45s
+  })
+}
+
+table Fate | delay: Duration? | cost: Duration {
+  accepted | none             | 0s
+  refused  | 3s               | 3s
+  hung     | hang             | 42s  // four attempts
+}
+
+type Fates = List<(Side, Fate)> where it.size <= 16
+
+test "however removals fail on both services, none waits over a minute for the other's" (
+  fates: Fates,
+) {
+  set_time_limit(120s)
+  with_services(() => {
+    for number in 0..fates.size { join("p{number}@x") }
+    _ = synced()
+    for number, (side, fate) in fates {
+      leave(if side == :landing { "mailer" } else { "landing" }, "p{number}@x")
+      if fate.delay is some(delay) { Peers.delay_removal(side.name, "p{number}@x", delay) }
+    }
+
+    began = Clock.now()
+    run = run_command("sync")
+    failures = fates.count(((_, fate)) => fate != :accepted)
+    expect run.exit_code == min(failures, 1) and run.stdout.lines().size == fates.size - failures
+    expect logged().last_items(fates.size - failures) == printed(run.stdout)
+
+    var own_delays = Map<Side, Duration>()
+    for number, (side, fate) in fates {
+      edit own_delay = own_delays.get_or_insert(side, 0s)
+      expect removal_time(side.name, "p{number}@x") - began < own_delay + 1m
+      own_delay += fate.cost
+    }
+  })
+}
+
 // ## Erasing
 
 const ann_before = "ann@example.com"
