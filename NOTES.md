@@ -23,6 +23,7 @@ None.
 13. Erasing me changes nobody else's mail, welcome or evidence.
 14. The log never says that something was done when it wasn't.
 15. Whether the log is there, missing or unwritable makes no difference to who is mailed or welcomed.
+16. Other people's failed removals on one service never pile up in front of mine on the other.
 
 ## Other rules
 - **Order.** On one service, an event is certainly later if its number is higher and its time isn't
@@ -57,12 +58,17 @@ None.
   remembered of that contact.
 - A hidden event drops topics even while a bounce or a doubtful address has stopped the mail. An
   event that's only broken drops none.
-- Each round writes all its removals before any addition. A removal that fails holds up that
-  person's additions and nobody else's. No failed write holds up another removal, and a run's last
-  round only removes. If a service can't be reached at the start, or a whole page makes no sense,
+- Each round writes its removals before any addition. A removal that fails holds up that person's
+  additions and nobody else's. No failed write keeps another removal from being tried, and a run's
+  last round only removes. If a service can't be reached at the start, or a whole page makes no sense,
   nothing is written. Numbers that don't rise make no sense.
-- A failed removal costs one more request, to see if its service is up. If it isn't, that service's
-  other removals are left for the next run, which the other service's aren't.
+- A failed removal costs one more request, to see if its service is up before the next. If it isn't,
+  its other removals are left for the next run, and this one exits with 3 after the other service's.
+- A service is slow for the rest of a run once its removals have lost ten seconds to failures or
+  timeouts. Its removals then come after the other's, or beside them if both are slow.
+- While just a slow service has removals left, the run looks for new events after each ten seconds
+  that it loses, and plans again if anyone has acted. If removals keep coming for that service, some
+  may then be put off until after the round's additions.
 - A record is broken if it's an event whose number or address can't be read, or a contact that can't
   be. A run that finds one only removes from then on, even if it's mended before the run ends.
   Nothing is written to a broken contact.

@@ -145,7 +145,8 @@ pub shared type World {
   services: Map<Text, Service> = Map(),
   broken: Map<Text, Int> = Map(),       // A write with this address or action gets this status.
   delays: Map<Text, Duration> = Map(),  // Such a write, as `writes` has it, fails after this long.
-  signups: Map<Text, Moment> = Map(),   // when each address last signed up
+  accepts_retries: Bool = false,
+  signups: Map<Text, Moment> = Map(),  // when each address last signed up
   cue: Cue? = none,
   outage_at: Int? = none,  // Both services are down once they've been asked for this many writes.
   pub readonly writes: List<Text> = [],  // each that was asked for, as in "mailer removals ann@x"
@@ -172,7 +173,8 @@ pub World is Peers {
         write = json.try_decode<Write>(request.body) else return FakeResponse { status: 400 }
         expect write.by == "consent-sync"
         name = "{request.peer} {action} {write.address}"
-        response = if @delays.get(name) is some(delay) {
+        response = if @delays.get(name) is some(delay)
+            and not (@accepts_retries and @times.has(name)) {
           FakeResponse { status: 500, delay_ms: delay.ms() }
         } else {
           @perform(action, write, request)
@@ -324,9 +326,12 @@ pub fn World.break_address(edit self, address: Str, status: Int) { @broken[addre
 
 pub fn World.break_action(edit self, action: Str, status: Int) { @broken[action] = status }
 
-pub fn World.delay_removal(edit self, side: Str, address: Str, delay: Duration) {
-  @delays["{side} removals {address}"] = delay
+pub fn World.delay_removal(edit self, side: Str, address: Str, delay: Duration?) {
+  name = "{side} removals {address}"
+  if delay is some(time) { @delays[name] = time } else { _ = @delays.swap_remove(name) }
 }
+
+pub fn World.delay_first_attempts_only(edit self) { @accepts_retries = true }
 
 pub fn World.accept_all_writes(edit self) { @broken = Map() }
 

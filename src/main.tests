@@ -1332,7 +1332,17 @@ test "one service's removals wait for at most one that hangs on the other" {
   })
 }
 
-test "so does the removal of someone who leaves while they hang" {
+test "removals that only hang at their first attempt don't pile up either" {
+  with_hanging_removals(20, (hanging, healthy) => {
+    Peers.delay_first_attempts_only()
+    leave(hanging, "ann@x")
+    began = Clock.now()
+    _ = run_command("sync")
+    expect removal_time(healthy, "ann@x") - began < 15s
+  })
+}
+
+test "someone who leaves while removals hang waits for just one of them" {
   delay = each(1s, 39s, 100s)
   with_hanging_removals(20, (hanging, healthy) => {
     (run, left_at) = tasks.all(
@@ -1344,6 +1354,48 @@ test "so does the removal of someone who leaves while they hang" {
       },
     )
     expect run.exit_code == 1 and removal_time(healthy, "ann@x") - left_at < 45s
+  })
+}
+
+test "a hidden drop that the run's own write passes over waits for just one removal that hangs" {
+  with_hanging_removals(20, (hanging, healthy) => {
+    happen_ahead(hanging, turning("off", "offers"))
+    Peers.delay_removal(hanging, "p00@x", none)
+    began = Clock.now()
+    expect run_command("sync").exit_code == 1
+    expect removal_time(healthy, "ann@x") - began < 1m and Peers.list(healthy) == "ann@x:news,tips"
+  })
+}
+
+test "a slow service's other removals are made, though the other service goes down meanwhile" {
+  with_hanging_removals(2, (hanging, healthy) => {
+    (run, _) = tasks.all(
+      () => run_command("sync"),
+      () => {
+        _ = tasks.sleep(5s)
+        set_peer(healthy, :down)
+      },
+    )
+    expect run.exit_code == 3 and Peers.list(hanging).count("@") == 3
+  })
+}
+
+test "when both services are slow, their removals share the log, in whichever order they come" {
+  is_denied = each(false, true)
+  with_services(() => {
+    for number in 0..8 { join("p{number}@x") }
+    _ = synced()
+    for number in 0..8 { leave(Side.all[number % 2].name, "p{number}@x") }
+    Peers.delay_removal("mailer", "p0@x", hang)
+    Peers.delay_removal("landing", "p1@x", hang)
+    if is_denied {
+      main_host().edit_disk((edit disk) => { disk.denied = [log_path] })
+    }
+
+    run = simulate(only: [], () => run_command("sync"))
+    expect run.exit_code == 1 and lists() == ("p1@x:news", "p0@x:news")
+    expect run.stderr.count("sync.log") == if is_denied { 1 } else { 0 }
+    expect is_denied or logged().last_items(6) == printed(run.stdout)
   })
 }
 
@@ -1364,7 +1416,7 @@ test "however removals fail on both services, none waits over a minute for the o
     _ = synced()
     for number, (side, fate) in fates {
       leave(if side == :landing { "mailer" } else { "landing" }, "p{number}@x")
-      if fate.delay is some(delay) { Peers.delay_removal(side.name, "p{number}@x", delay) }
+      Peers.delay_removal(side.name, "p{number}@x", fate.delay)
     }
 
     began = Clock.now()

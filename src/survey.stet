@@ -38,8 +38,9 @@ pub fn catch_up(services: Services, edit history: History, edit findings: Findin
   claim history.has_kept(old history.events)
 
   landing = services.events_after(:landing, history.last_seq(:landing))
+  findings.report(landing.broken)
   mailer = services.events_after(:mailer, history.last_seq(:mailer))
-  findings.report(landing.broken + mailer.broken)
+  findings.report(mailer.broken)
   gaps = gap_in(landing, :landing) + gap_in(mailer, :mailer)
   reading = Reading { at: Clock.now(), landing: landing.events, mailer: mailer.events, gaps }
   history.add(reading) catch _ { panic("events_after has read each heading") }

@@ -3,13 +3,17 @@
 // It works in rounds. Each reads both services and takes one step for each person, so that no step
 // is taken until the services show that the one before it is done.
 import io
+import queue
 import system
+import tasks
 import web
 import ./broken { Findings, HeldBack }
 import ./erasure { Erasure, Receipts }
 import ./event { Address, Side }
 import ./explain
 import ./history { History }
+import ./lane { Lane }
+import ./masks { Masks }
 import ./memory { Memory }
 import ./people { Contact, Person }
 import ./plan { Addition, Removal, Step }
@@ -28,11 +32,10 @@ type Run {
   log: SyncLog,
   adds_to_log: Bool,  // `erase` only cleans it.
   findings: Findings = Findings.new(),
+  lanes: List<Lane> = Side.all.map(side => Lane.new(side)),
   // These writes are left for the next run. A grant is an addition or a welcome.
-  failed_removals: Set<Removal> = Set(),
   failed_grants: Set<(Side, Address)> = Set(),
   failed_erasures: Set<Address> = Set(),  // all the addresses of each person who has had one
-  ends: Map<Side, Int> = Map(),  // where each history ended when a removal last failed there
   receipts: Receipts = Receipts.new(),
   overtaken: Set<Address> = Set(),  // These have had events since the round was planned.
   // A welcome in doubt is never repeated, so after one, the run doesn't risk anybody else's.
@@ -125,7 +128,16 @@ pub fn run(services: Services, folder: Path) -> Bool {
 
     if not jobs.any(job => state.can_try(job.step)) { break }
 
-    state.remove_all(jobs)
+    // Nobody who leaves in the meantime has to wait for all of a slow service's removals. The
+    // pauses are counted, so that a stream of new ones can't make the run endless.
+    for pauses_left in reverse 0..=state.due(jobs).size {
+      invariant if state.findings.is_empty() { survey.nothing_was_broken() }
+      invariant last Run.find_jobs returned found and identical(found, jobs)
+
+      state.remove_all(jobs, may_pause: pauses_left > 0 or round < max_rounds)
+      if state.due(jobs).is_empty() { break }
+      if state.is_outdated(jobs) { jobs = state.find_jobs() }
+    }
 
     // The last round only removes, as someone may have left while the one before it was adding.
     if round < max_rounds {
@@ -195,6 +207,7 @@ fn Run.find_person(edit self, address: Address) -> Person {
   everyone = survey.everyone(@services, edit @memory.history, edit @findings)
   person = erasure.subject(address, everyone, edit @memory, @marks, @findings)
   @memory.note_founder(person)
+  for edit lane in @lanes { lane.note_plan() }
   person
 }
 
@@ -212,7 +225,7 @@ fn Run.erase_person(edit self, take person: Person, address: Address) -> Bool {
     job = Job { step: plan.next_step(person, :no_mail(:erased), is_newcomer: false), person }
     if not @can_try(job.step) { break }
 
-    @remove_all([job])
+    @remove_all([job], may_pause: false)
     if @forget_all([job]) { return @memory.left_in_log.is_empty() }
 
     @erase_all([job])
@@ -234,18 +247,20 @@ fn lock(folder: Path) -> io.Lock {
 
 fn warn(message: Str) { Log.line("consent-sync: {system.unquoted_line(message)}") }
 
-// The log comes first, since a print can end the program.
 fn Run.report(edit self, address: Address, line: Str) {
-  @add_to_log(address, line)
+  report(edit @log, @adds_to_log, @memory.history.masks, address, line)
+}
+
+// The log comes first, since a print can end the program.
+fn report(edit log: SyncLog, adds_to_log: Bool, masks: Masks, address: Address, line: Str) {
+  if adds_to_log { add_to_log(edit log, masks, address, line) }
   Console.print(line)
 }
 
-fn Run.add_to_log(edit self, address: Address, line: Str) {
-  claim before SyncLog.add(_, _) {
-    old @adds_to_log and not (old @memory).history.masks.is_unreadable(address)
-  }
+fn add_to_log(edit log: SyncLog, masks: Masks, address: Address, line: Str) {
+  claim before SyncLog.add(_, _) { not masks.is_unreadable(address) }
 
-  if @adds_to_log and not @memory.history.masks.is_unreadable(address) { @log.add(line) }
+  if not masks.is_unreadable(address) { log.add(line) }
 }
 
 fn Run.find_jobs(edit self) -> List<Job> {
@@ -279,6 +294,7 @@ fn Run.find_jobs(edit self) -> List<Job> {
   // A write may make a service forget the event that led to it, so the events are saved first.
   @memory.save(edit @log)
   @overtaken = Set()
+  for edit lane in @lanes { lane.note_plan() }
 
   var jobs = List<Job>()
   spec all = everyone
@@ -299,7 +315,7 @@ fn Run.find_jobs(edit self) -> List<Job> {
 
 fn Run.can_try(self, step: Step) -> Bool {
   match step {
-    :remove(removals) => removals.any(removal => not @failed_removals.has(removal))
+    :remove(removals) => removals.any(removal => @can_remove(removal))
     :add(_) | :welcome(_) | :erase(_) if not @findings.is_empty() => false
     :erase(addresses) => not addresses.any(address => @failed_erasures.has(address))
     :add(additions) =>
@@ -310,44 +326,113 @@ fn Run.can_try(self, step: Step) -> Bool {
   }
 }
 
-// Neither one bad address nor one service that's down may hold up the other removals.
-fn Run.remove_all(edit self, jobs: [Job]) {
+fn Run.can_remove(self, removal: Removal) -> Bool { @lanes.any(lane => lane.can_try(removal)) }
+
+// Returns the removals that have yet to be tried.
+fn Run.due(self, jobs: [Job]) -> List<Removal> {
+  claim every removal in result {
+    any job in jobs { job.removes(removal) }
+  }
+
+  var due = List<Removal>()
+  for job in jobs {
+    :remove(removals) = job.step else continue
+    for removal in removals {
+      if @can_remove(removal) { due.push(removal) }
+    }
+  }
+
+  due
+}
+
+// Neither one bad address nor one service that's slow or down may hold up the other removals. So
+// they go in order only until a service is slow, and the rest of its own come last.
+fn Run.remove_all(edit self, jobs: [Job], may_pause: Bool) {
   claim before Services.remove(_, removal) {
     any job in jobs { job.removes(removal) }
   }
 
   claim if succeeds { survey.has_kept_up(old @findings, @findings) }
-  claim before SyncLog.add(_, _) { old @adds_to_log }
+  claim before SyncLog.add(_, line) { old @adds_to_log and was_done(line) }
 
-  var outages = Map<Side, Trouble>()
-  for job in jobs {
-    :remove(removals) = job.step else continue
-    for removal in removals {
-      side = removal.contact.side
-      if outages.has(side) or @failed_removals.has(removal) { continue }
-      @remove(removal) catch outage { outages[side] = outage }
+  for removal in @due(jobs) {
+    side = removal.contact.side
+    edit lane = @lanes[Int(side)]
+    if lane.is_slow() or not lane.can_try(removal) { continue }
+    if lane.remove(@services, removal, @memory.history.last_seq(side)) {
+      @report(removal.contact.address, explain.removal(removal))
     }
   }
 
-  if outages.values().first() is some(outage) { fail outage }
+  rest = @due(jobs)
+  if not rest.is_empty() { @remove_side_by_side(rest, may_pause) }
+  if @lanes.filter_map(lane => lane.outage).first() is some(outage) { fail outage }
 }
 
-// Fails only if the service can't be read either.
-fn Run.remove(edit self, removal: Removal) {
-  // Whatever its answer, a removal costs at most one other call.
-  claim Services.remove.calls.size <= 1 and Services.event_page.calls.size <= 1
-  claim never uses network except [Services.remove, Services.event_page]
+// What the two lanes share. It's kept in a queue, so that one has it at a time.
+type Desk { log: SyncLog, has_idle_lane: Bool }
 
-  side = removal.contact.side
-  @services.remove(removal) catch trouble {
-    warn("{trouble}")
-    @failed_removals.add(removal)
-    @ends[side] =
-      @services.last_seq(side, max(@ends.get(side) else 0, @memory.history.last_seq(side)))
-    return
-  }
+type DeskQueue = concurrent fn(take queue.Request<Desk>) -> queue.Response<Desk>
 
-  @report(removal.contact.address, explain.removal(removal))
+fn at_desk<R: Owned>(desks: DeskQueue, work: fn(edit Desk) -> R) -> R {
+  :ok(found) = queue.pop(desks) else panic("the desk is always put back")
+  var desk = found
+  answer = work(edit desk)
+  _ = queue.put(desks, desk)
+  answer
+}
+
+// Gives each service a task of its own. With `may_pause`, once one has nothing left, the other
+// stops after its next slow failure, so that the run can look for more.
+fn Run.remove_side_by_side(edit self, due: [Removal], may_pause: Bool) {
+  claim before Services.remove(_, removal) { due.has(removal) }
+  claim before SyncLog.add(_, line) { old @adds_to_log and was_done(line) }
+
+  has_idle_lane =
+    @lanes.any(lane => lane.outage is none and not due.any(removal => lane.can_try(removal)))
+  @log = queue.Queue<Desk>.new(1).with_handle(desks => {
+    _ = queue.put(desks, Desk { log: @log, has_idle_lane })
+    tasks.each(edit @lanes, (_, lane) => {
+      for removal in due {
+        if not lane.can_try(removal) { continue }
+        if may_pause and lane.needs_pause() and at_desk(desks, (edit desk) => desk.has_idle_lane) {
+          return lane.note_pause()
+        }
+
+        if lane.remove(@services, removal, @memory.history.last_seq(lane.side)) {
+          (address, line) = (removal.contact.address, explain.removal(removal))
+          at_desk(
+            desks,
+            (edit desk) => report(
+              edit desk.log,
+              @adds_to_log,
+              @memory.history.masks,
+              address,
+              line,
+            ),
+          )
+        }
+      }
+
+      // There's nothing more to look for while a service is down.
+      if lane.outage is none {
+        at_desk(desks, (edit desk) => { desk.has_idle_lane = true })
+      }
+    })
+
+    at_desk(desks, (edit desk) => desk.log)
+  })
+}
+
+// Returns true if a new plan may have other removals. It's no use asking for one if a service is
+// down.
+fn Run.is_outdated(edit self, jobs: [Job]) -> Bool {
+  claim if succeeds { survey.has_kept_up(old @findings, @findings) }
+
+  has_news = @look() catch Trouble(_) { return false }
+
+  // One of the run's own writes may have passed a hidden event over.
+  has_news or jobs.any(job => not job.person.is_explained())
 }
 
 fn Run.grant_all(edit self, jobs: [Job]) {
@@ -380,12 +465,13 @@ fn Run.grant_all(edit self, jobs: [Job]) {
 fn Run.is_overtaken(edit self, person: Person) -> Bool {
   claim if succeeds { survey.catch_up returned _ }
 
-  @look()
+  _ = @look()
   not @findings.is_empty()
     or person.addresses.any(address => @overtaken.has(address) or @overtaken.has(address.masked()))
 }
 
-fn Run.look(edit self) {
+// Returns true if anyone has done something that counts.
+fn Run.look(edit self) -> Bool {
   known = @memory.history.events.size
   survey.catch_up(@services, edit @memory.history, edit @findings)
   var has_news = false
@@ -400,6 +486,7 @@ fn Run.look(edit self) {
 
   // The run may not reach its next round, but saving is too slow to do at every look.
   if has_news { @memory.save(edit @log) }
+  has_news
 }
 
 fn Run.add(edit self, person: Person, addition: Addition) {
@@ -431,7 +518,12 @@ fn Run.welcome(edit self, person: Person, contact: Contact) {
       @failed_grants.add((:mailer, contact.address))
     }
     :in_doubt(trouble) => {
-      @add_to_log(contact.address, explain.doubtful_welcome(contact.spelling))
+      add_to_log(
+        edit @log,
+        @memory.history.masks,
+        contact.address,
+        explain.doubtful_welcome(contact.spelling),
+      )
       warn("{trouble}. It may have been sent, so it won't be tried again")
       @has_doubtful_welcome = true
     }
@@ -466,7 +558,7 @@ fn Run.erase_all(edit self, jobs: [Job]) {
   if people.all(person => @unsent(person).is_empty()) { return }
 
   // A service may stop showing the events that it erases, and one of them may be a new link.
-  @look()
+  _ = @look()
   if not @findings.is_empty() { return }
 
   for person in people {
