@@ -852,8 +852,15 @@ test "the signup that passes a hidden unsubscribe over is fresh" {
 }
 
 test "a bounce that's shown after a sync found its contact off the list is just a bounce" {
+  is_broken = each(false, true)
   with_ann_found_off("bounced", () => {
     Peers.show_held_back("mailer")
+    if is_broken {
+      Peers.garble_last_event("mailer", Flaw { fields: [each("address", "seq")] })
+      expect synced_in_part() == ""
+      Peers.mend_records("mailer")
+    }
+
     move("landing", "ann@x", "anna@y")
     _ = synced()
     expect lists() == on_both("anna@y:news,offers")
