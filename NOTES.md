@@ -1,7 +1,11 @@
 # Notes
 
 ## Open questions
-None.
+- **Should someone be welcomed who returns after an erasure that the folder didn't know of?** After
+  one by staff they are, if they never were. Here they aren't, since an older backup may have missed
+  their welcome too, and rules 4 and 12 outrank the ticket. That can cost a first welcome.
+- **Should additions and erasures that hang make way for removals too?** The ticket only names
+  removals, so they don't. Someone who leaves while a round is on those waits for that round to end.
 
 ## Rules that must always hold
 1. Once I've unsubscribed, on either service and at any of my addresses, I get no mail until I sign
@@ -105,8 +109,7 @@ None.
   pending, or if it's dated no more than five minutes after the folder finished erasing that address.
   If that service hadn't reported the erasure by then, so is one with no trusted time, and any that
   comes while the address is unreadable. Every other counts like one by staff, except that it never
-  outlives the erasure that it brings about, and that the person is never welcomed afterwards, since
-  the folder may have missed their welcome too.
+  outlives the erasure that it brings about, and that the person is never welcomed afterwards.
 - At the first run, someone whom the mailer has reported as `erased` counts as having been its own.
 - `why` says that someone was erased even while a record is broken, and as soon as a service's
   `erased` is due to be carried out.
