@@ -1,5 +1,5 @@
-// Rules 1, 4 and 7 of NOTES.md, stated of both services' whole histories, so that they don't take
-// the grouping into people on trust. Nothing here is run.
+// The rules in NOTES.md about unsubscribes, welcomes and evidence, stated of both services' whole
+// histories, so that they don't take the grouping into people on trust. Nothing here is run.
 import ./consent { is_genuine }
 import ./event { Address, Event }
 import ./explain
