@@ -1,7 +1,7 @@
 // Records that a service has sent, and that can't be read. Any of them may be somebody's
 // unsubscribe, so once one is found, the command only removes.
-import system
 import ./event { Address, Side, Span }
+import ./warnings { warn }
 
 pub type Place =
   | contact(page: Int, item: Int)
@@ -52,7 +52,7 @@ pub fn Findings.report(edit self, records: [BrokenRecord]) {
   for record in records {
     if not @records.add(record) { continue }
 
-    Log.line("consent-sync: {system.unquoted_line("{record}")}")
+    warn("{record}")
     match record.place {
       :contact(_, _) => {}
       :event(seq) => { @numbered.add((record.side, seq)) }

@@ -1,8 +1,8 @@
 // Makes one service's removals, and keeps count of the time that their failures cost.
-import system
 import ./event { Side }
 import ./plan { Removal }
 import ./services { Services, Trouble }
+import ./warnings { warn }
 
 // A call times out after this long, so one removal that hangs is enough to make a service slow.
 const patience = 10s
@@ -62,7 +62,7 @@ fn Lane.send(edit self, services: Services, removal: Removal, known: Int) -> Boo
   }
 
   services.remove(removal) catch trouble {
-    Log.line("consent-sync: {system.unquoted_line("{trouble}")}")
+    warn("{trouble}")
     @failed.add(removal)
     @may_be_down = true
     return false

@@ -7,7 +7,6 @@
 import cli
 import io
 import settings
-import system
 import web
 import ./broken { Findings, HeldBack }
 import ./erasure { Unknown }
@@ -19,6 +18,7 @@ import ./services { Services }
 import ./survey
 import ./sync
 import ./sync_log { SyncLog }
+import ./warnings { warn }
 import ./welcomes
 
 // Outside a sync or an erasure, the services are only read.
@@ -120,7 +120,8 @@ fn perform(command: Command, services: Services, folder: Path) -> Bool {
 }
 
 fn give_up(exit: Exit, message: Str) -> u8 {
-  io.report(exit.code, "consent-sync: {system.unquoted_line(message)}")
+  warn(message)
+  exit.code
 }
 
 fn main() -> u8 {

@@ -4,7 +4,6 @@
 // is taken until the services show that the one before it is done.
 import io
 import queue
-import system
 import tasks
 import web
 import ./broken { Findings, HeldBack }
@@ -20,6 +19,7 @@ import ./plan { Addition, Removal, Step }
 import ./services { Services, Trouble }
 import ./survey
 import ./sync_log { SyncLog }
+import ./warnings { warn }
 import ./welcomes { Marks }
 
 // A person needs three at most. The others are for what people do during the run.
@@ -244,8 +244,6 @@ fn lock(folder: Path) -> io.Lock {
   io.sync(folder)
   held
 }
-
-fn warn(message: Str) { Log.line("consent-sync: {system.unquoted_line(message)}") }
 
 fn Run.report(edit self, address: Address, line: Str) {
   report(edit @log, @adds_to_log, @memory.history.masks, address, line)

@@ -3,10 +3,10 @@ import file_changes
 import file_details
 import io
 import printf
-import system
 import time
 import ./event { Address }
 import ./mentions
+import ./warnings { warn }
 
 // No method fails, so that trouble with the log can't stop a run.
 pub type SyncLog { folder: Path, pub readonly has_failed: Bool = false }
@@ -61,7 +61,7 @@ fn SyncLog.rewrite_without(self, erased: Set<Address>) {
 }
 
 fn SyncLog.complain(edit self, message: Str) {
-  if not @has_failed { Log.line("consent-sync: {system.unquoted_line(message)}") }
+  if not @has_failed { warn(message) }
   @has_failed = true
 }
 
