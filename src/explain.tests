@@ -1,12 +1,5 @@
 import ./event { Kind }
-import ./stories { Story }
-
-// Returns an event of Ann's on the mailer, an hour into 1970.
-fn event_of(kind: Kind) -> Event {
-  var story = Story {}
-  _ = story.add(:mailer, "ann", kind)
-  story.events[0]
-}
+import ./stories { event_of }
 
 const heading = "  1970-01-01T01:00:00.000Z mailer #1: ann"
 
@@ -24,11 +17,11 @@ test "each kind of event has its own words" {
     (Kind.unreadable, "has an event that can't be read"),
     (Kind.harmless, "had a change that dropped no topic"),
   )
-  expect describe(event_of(kind)) == "{heading} {words}"
+  expect describe(event_of("ann", kind)) == "{heading} {words}"
 }
 
 test "an event says if it isn't the person's, or if its time is in doubt" {
-  var event = Event { ..event_of(:unsubscribed), actor: :sync }
+  var event = Event { ..event_of("ann", :unsubscribed), actor: :sync }
   expect describe(event) == "{heading} unsubscribed (by this command)"
 
   event.actor = :other

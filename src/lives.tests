@@ -8,6 +8,7 @@ import ./explain
 import ./history { History, Reading }
 import ./people { Person }
 import ./standing
+import ./stories { pick }
 
 type Name = a | b | c
 type Topic = news | offers
@@ -79,8 +80,6 @@ fn truly_allowed(life: [Deed]) -> List<Text> {
 }
 
 // ## Making up a life
-
-fn pick<T: Copy>(edit rng: Rng, choices: [T]) -> T { choices[rng.below(choices.size)] }
 
 // Most deeds are the person's own, and most forms are confirmed at once, or few would be mailed.
 fn make_life(edit rng: Rng, sides: [Side]) -> List<Deed> {

@@ -8,6 +8,7 @@ import server/scenarios {
   wait,
 }
 import ./fakes { Entry, Flaw, Listing, World }
+import ./stories { pick }
 
 with scenarios
 with Peers = World.new()
@@ -2581,8 +2582,6 @@ fn Member.gets_unwanted_mail(self, side: Side) -> Bool {
     address.starts_with(@name) and not is_wanted
   })
 }
-
-fn pick<T: Copy>(edit rng: Rng, choices: [T]) -> T { choices[rng.below(choices.size)] }
 
 // The person does something on this service. `after_each` is called after each of its events.
 fn Member.act(edit self, edit rng: Rng, side: Side, after_each: fn(edit Rng)) {

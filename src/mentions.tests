@@ -1,11 +1,5 @@
-import ./event { Address, Kind }
-import ./stories { Story }
-
-fn bobs(kind: Kind) -> Event {
-  var story = Story {}
-  _ = story.add(:landing, "bob@x", kind)
-  story.events[0]
-}
+import ./event { Address }
+import ./stories { event_of }
 
 test "an address is found however it's written" {
   text = each(
@@ -17,12 +11,12 @@ test "an address is found however it's written" {
     `https:\/\/x.com\/?ref=ann%40x.com&n=1`,
   )
   expect all_in(text).has("ann@x.com")
-  expect has_other(`{"address":"bob@x","note":"` + text + `"}`, bobs(:bounced))
+  expect has_other(`{"address":"bob@x","note":"` + text + `"}`, event_of("bob@x", :bounced))
 }
 
 test "an event's own addresses aren't mentions, however they're escaped" {
   json = `{"address":"bob\u0040x","new_address":"B@y","note":"40% off at https:\/\/x\/?a=%2520"}`
-  expect not has_other(json, bobs(:address_changed(Address.read("b@y"))))
+  expect not has_other(json, event_of("bob@x", :address_changed(Address.read("b@y"))))
 }
 
 test "a longer name isn't taken for a shorter one, and an odd address is found whole" {

@@ -1,18 +1,12 @@
 import sim
 import ./event { Actor, Kind, Side }
-import ./stories { Story }
+import ./stories { Story, joined }
 
 fn verdict(events: [Event]) -> Text {
   match of(events) {
     :mail(grant) => "{grant.address()}: {grant.topics().join(" ")}"
     :no_mail(reason) => "{reason.name}"
   }
-}
-
-fn joined(address: Str) -> Story {
-  var story = Story {}
-  story.join(address)
-  story
 }
 
 expect verdict([]) == "never_confirmed"

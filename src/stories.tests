@@ -1,4 +1,5 @@
 // Builds histories for tests.
+import random { Rng }
 import ./event { Actor, Address, Event, Kind, Side, Stamp }
 import ./people { Contact }
 
@@ -31,6 +32,19 @@ pub fn Story.move(edit self, from: Str, to: Str, side: Side = :landing, gap: Dur
   _ = @add(side, from, :address_changed(Address.read(to)), gap: gap)
 }
 
+pub fn joined(address: Str) -> Story {
+  var story = Story {}
+  story.join(address)
+  story
+}
+
+// Returns the mailer's first event, an hour into 1970.
+pub fn event_of(address: Str, kind: Kind) -> Event {
+  var story = Story {}
+  _ = story.add(:mailer, address, kind)
+  story.events[0]
+}
+
 pub fn subscriber(
   side: Side,
   spelling: Str,
@@ -39,3 +53,5 @@ pub fn subscriber(
 ) -> Contact {
   Contact { side, address: Address.read(spelling), spelling, is_subscribed: true, topics, version }
 }
+
+pub fn pick<T: Copy>(edit rng: Rng, choices: [T]) -> T { choices[rng.below(choices.size)] }

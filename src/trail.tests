@@ -1,15 +1,9 @@
 import ./event { Side }
-import ./stories { Story }
+import ./stories { Story, joined }
 
 fn whereabouts(story: Story) -> Text {
   trail = current(consent.all_in(story.events), story.events) else return "in doubt"
   Text(trail.address())
-}
-
-fn joined(address: Str) -> Story {
-  var story = Story {}
-  story.join(address)
-  story
 }
 
 test "changes are followed across both services, and back to an earlier address" {
