@@ -3,17 +3,30 @@ import random { Rng }
 import tasks
 import time
 import server/scenarios {
-  Behavior, CommandResult, PeerResponse, Peers, count_files_containing, peer_address, read_file,
-  read_file_bytes, write_file, main_host, remove_file, run_command, set_peer, set_peer_behavior,
-  wait,
+  Behavior, CommandResult, PeerResponse, Peers, main_host, peer_address, read_file, remove_file,
+  run_command, set_peer, set_peer_behavior, wait, write_file,
 }
-import ./fakes { Entry, Flaw, Listing, World }
 import ./stories { pick }
+import ./end_to_end/support/acts {
+  erase_by_hand, happen, happen_ahead, happen_unseen, import_by_hand, join, join_now, leave, move,
+  send_form, turning,
+}
+import ./end_to_end/support/ann_and_bob {
+  ann_after, ann_before, ann_for_tips, bob_alone, erasure_lines, has_only_bob, is_clean,
+  with_ann_and_bob,
+}
+import ./end_to_end/support/commands {
+  dry_run_of, erased, is_called_erased, lists, on_both, printed, synced, synced_in_part,
+}
+import ./end_to_end/support/data_folder {
+  Backup, back_up, folder_has, log_path, logged, restore, with_log_denied, without_times,
+}
+import ./end_to_end/support/fakes { Entry, Flaw, Listing, World }
 
 with scenarios
 with Peers = World.new()
 
-fn with_services(scene: fn()) {
+pub fn with_services(scene: fn()) {
   variables: [Str] = [
     "LANDING_URL={peer_address("landing")}",
     "LANDING_TOKEN=landing-token",
@@ -21,48 +34,6 @@ fn with_services(scene: fn()) {
     "MAILER_TOKEN=mailer-token",
   ]
   scenarios.run(main, autostart: false, settings: variables, scene)
-}
-
-// Records an event now, and lets enough time pass that the next one is certainly later.
-fn happen(side: Str, entry: Entry) {
-  _ = Peers.record(side, entry, Clock.now())
-  wait(10m)
-}
-
-// Signs up and confirms, and lets no time pass.
-fn join_now(side: Str, address: Text, topics: List<Text>) {
-  signup_seq = Peers.record(side, Entry { address, kind: "signed_up", topics }, Clock.now())
-  _ = Peers.record(side, Entry { address, kind: "confirmed", signup_seq, topics }, Clock.now())
-}
-
-fn join(address: Text, topics: List<Text> = ["news"]) {
-  join_now("landing", address, topics)
-  wait(10m)
-}
-
-// The event changes its contact, but the history ends before it.
-fn happen_ahead(side: Str, entry: Entry) {
-  Peers.hold_back(side, entry, Clock.now())
-  wait(10m)
-}
-
-fn leave(side: Str, address: Text) { happen(side, Entry { address, kind: "unsubscribed" }) }
-
-fn move(side: Str, address: Text, new_address: Text) {
-  happen(side, Entry { address, kind: "address_changed", new_address })
-}
-
-// Staff put the address on the mailer's list by hand.
-fn import_by_hand(address: Text, topics: List<Text> = ["news"]) {
-  happen("mailer", Entry { address, kind: "confirmed", by: "staff", topics })
-}
-
-// Runs a sync that has to succeed, and returns what it printed.
-fn synced() -> Text {
-  run = run_command("sync")
-  expect (run.exit_code, run.stderr) == (0, "")
-  wait(10m)
-  run.stdout
 }
 
 // ## Why
@@ -665,12 +636,6 @@ test "nothing is added or planned while a contact's last event may yet be shown"
 
 // ## Old links
 
-// Sends the landing page's form, and returns the event of following its link.
-fn send_form(address: Text, topics: List<Text>) -> Entry {
-  signup_seq = Peers.record("landing", Entry { address, kind: "signed_up", topics }, Clock.now())
-  Entry { address, kind: "confirmed", signup_seq, topics }
-}
-
 test "following a link again neither takes someone from their new address nor brings them back" {
   has_left = each(false, true)
   with_services(() => {
@@ -714,17 +679,6 @@ test "a link whose form was sent too close to a move leaves neither address on a
 }
 
 // ## Hidden topic drops
-
-// The service's history leaves this event out, and goes on past it.
-fn happen_unseen(side: Str, entry: Entry) {
-  happen(side, entry)
-  Peers.hide_last_event(side)
-  happen(side, Entry { address: "zed@x", kind: "signed_up" })
-}
-
-fn turning(way: Str, topic: Text) -> Entry {
-  Entry { address: "ann@x", kind: "topic_{way}", topic }
-}
 
 test "a topic that's dropped by an event that isn't shown stays off until it's asked for" {
   with_services(() => {
@@ -814,8 +768,6 @@ test "a broken event isn't taken for a hidden one" {
 }
 
 // ## Events that the history hasn't reached
-
-fn on_both(list: Text) -> (Text, Text) { (list, list) }
 
 // A sync finds Ann off the mailer's list, by an event of this kind that's ahead of its history.
 fn with_ann_found_off(kind: Text, scene: fn()) {
@@ -1036,16 +988,6 @@ test "a dry run prints what a sync then writes, and changes nothing" {
 }
 
 // ## Broken records
-
-// Runs a sync that has to find a broken record, and returns what it printed.
-fn synced_in_part() -> Text {
-  earlier = Peers.writes.size
-  run = run_command("sync")
-  expect run.exit_code == 3 and run.stderr.contains("only removals were written")
-  expect Peers.writes[earlier..].all(write => write.contains(" removals "))
-  wait(10m)
-  run.stdout
-}
 
 test "while an event is broken only removals are written, and it counts once it's mended" {
   (field, place) = each(("address", "landing: event 5 "), ("seq", "landing: the event after 4 "))
@@ -1444,73 +1386,6 @@ test "however removals fail on both services, none waits over a minute for the o
 
 // ## Erasing
 
-const ann_before = "ann@example.com"
-const ann_after = "ann@example.org"
-
-// Ann has joined, been welcomed and moved, and Bob has joined. Each scene is tried with services
-// that go on showing an erased address's events, and with ones that don't.
-fn with_ann_and_bob(scene: fn()) {
-  hides_erased = each(false, true)
-  with_services(() => {
-    if hides_erased { Peers.hide_erased_events() }
-
-    form = Entry { address: "Ann@Example.com", kind: "signed_up", topics: ["news", "offers"] }
-    happen("landing", Entry { ..form, name: "Ann Lee" })
-    happen("landing", Entry { ..form, kind: "confirmed", signup_seq: 1 })
-    _ = synced()
-    move("landing", "Ann@Example.com", ann_after)
-    join("bob@example.com")
-    _ = synced()
-    expect Peers.welcomed == [ann_before, "bob@example.com"] and not is_clean()
-    scene()
-  })
-}
-
-fn folder_has(text: Str) -> Bool {
-  count_files_containing(text) > 0
-    or (read_file("data/history.json") else "").lower_ascii().contains(text.lower_ascii())
-}
-
-fn is_clean() -> Bool { not folder_has("ann@example") and not folder_has("Ann Lee") }
-
-fn has_only_bob() -> Bool {
-  ["landing", "mailer"].all(side => Peers.contacts(side) == "bob@example.com")
-}
-
-// Runs an erasure that has to succeed, and returns what it printed.
-fn erased(address: Str = ann_before) -> Text {
-  run = run_command("erase {address}")
-  expect (run.exit_code, run.stderr) == (0, "")
-  wait(10m)
-  run.stdout
-}
-
-fn printed(output: Str) -> List<Text> { output.lines().map(line => copy line) }
-
-fn is_called_erased(address: Str) -> Bool {
-  run = run_command("why {address}")
-  (run.exit_code, run.stdout) == (1, "Don't mail {address}: they were erased.\n")
-}
-
-// Runs a dry run, which has to change nothing.
-fn dry_run_of(command: Str) -> CommandResult {
-  (saved, writes) = (read_file("data/history.json"), Peers.writes.size)
-  run = run_command("{command} --dry-run")
-  expect read_file("data/history.json") == saved and Peers.writes.size == writes
-  run
-}
-
-const erasure_lines: List<Text> = [
-  "landing: remove ann@example.org",
-  "mailer: remove ann@example.org",
-  "landing: erase ann@example.com",
-  "landing: erase ann@example.org",
-  "mailer: erase ann@example.com",
-  "mailer: erase ann@example.org",
-  "data: erase ann@example.com",
-  "data: erase ann@example.org",
-]
-
 test "erase takes a person off both services and out of the folder, and leaves others as they were" {
   with_ann_and_bob(() => {
     evidence = run_command("why bob@example.com")
@@ -1765,13 +1640,6 @@ test "neither an erasure nor a sync starts while the other is running" {
 
 // ## Coming back
 
-fn lists() -> (Text, Text) { (Peers.list("landing"), Peers.list("mailer")) }
-
-const bob_alone: (Text, Text) = ("bob@example.com:news", "bob@example.com:news")
-
-const ann_for_tips: (Text, Text) =
-  ("ann@example.org:tips bob@example.com:news", "ann@example.org:tips bob@example.com:news")
-
 test "neither an old link nor an import brings back someone who was erased, or makes them readable" {
   with_ann_and_bob(() => {
     _ = erased()
@@ -1973,10 +1841,6 @@ test "an erasure before the first sync isn't the first run for anybody else" {
 
 // ## Erasures that a service reports
 
-fn erase_by_hand(side: Str, address: Text) {
-  happen(side, Entry { address, kind: "erased", by: "staff" })
-}
-
 test "a sync erases someone whom staff have erased on one service" {
   with_ann_and_bob(() => {
     erase_by_hand("mailer", ann_after)
@@ -2087,20 +1951,6 @@ test "someone who was erased gets no second welcome after the data folder is los
 
 // ## Erasures that the folder doesn't know of
 
-data Backup { files: List<(Text, List<u8>)> = [] }
-
-fn back_up() -> Backup {
-  var paths = List<Text>()
-  main_host().edit_disk((edit disk) => { paths = disk.files.keys() })
-  Backup { files: paths.filter_map(path => read_file_bytes(path).map(bytes => (path, bytes))) }
-}
-
-// With no backup, the folder is lost.
-fn restore(backup: Backup = Backup {}) {
-  for (path, _) in back_up().files { remove_file(path) }
-  for (path, bytes) in backup.files { write_file(path, bytes) }
-}
-
 test "someone who was erased is erased again after the folder is lost or restored" {
   has_backup = each(false, true)
   with_ann_and_bob(() => {
@@ -2192,12 +2042,6 @@ test "after whichever write another folder erases someone, the run gives them no
 }
 
 // ## The log
-
-const log_path = "data/sync.log"
-
-fn without_times(log: Str) -> List<Text> { log.lines().map(line => copy line[21..]) }
-
-fn logged() -> List<Text> { without_times(read_file(log_path) else "") }
 
 // Runs a sync, and returns the lines that it added to the log, whose times have to lie within it.
 fn logged_by_sync(exit_code: Int = 0) -> List<Text> {
@@ -2394,13 +2238,6 @@ test "whatever fails, the log keeps its old lines, and says nothing that wasn't 
 }
 
 // ## Erasing from the log
-
-// Nothing can be done to the log meanwhile.
-fn with_log_denied(scene: fn()) {
-  main_host().edit_disk((edit disk) => { disk.denied = [log_path] })
-  scene()
-  main_host().edit_disk((edit disk) => { disk.denied = [] })
-}
 
 const line_about_bob = "2027-02-01T09:00:00Z mailer: welcome bob@example.com\n"
 
