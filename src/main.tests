@@ -143,7 +143,7 @@ test "an unsubscribe, a bounce and a dropped topic each reach the other service"
     happen("mailer", Entry { address: "cy@x", kind: "topic_off", topic: "offers" })
     expect synced()
       == "mailer: remove ann@x\nlanding: remove bob@x\nlanding: remove cy@x from offers\n"
-    expect Peers.list(each("landing", "mailer")) == "cy@x:news di@x:news,offers"
+    expect lists() == on_both("cy@x:news di@x:news,offers")
     expect synced() == ""
   })
 }
@@ -365,7 +365,7 @@ test "every removal is written before any addition" {
       "mailer: add bob@x to news, offers",
       "landing: add anna@y to news",
     ]
-    expect Peers.list(each("landing", "mailer")) == "anna@y:news bob@x:news,offers"
+    expect lists() == on_both("anna@y:news bob@x:news,offers")
   })
 }
 
@@ -435,7 +435,7 @@ test "a topic that a signup left out isn't added, though that signup may not be 
     wait(1m)
     join_now("mailer", "a@x.com", ["news"])
     expect synced() == "landing: remove a@x.com from offers\n"
-    expect Peers.list(each("landing", "mailer")) == "a@x.com:news"
+    expect lists() == on_both("a@x.com:news")
   })
 }
 
@@ -476,11 +476,11 @@ test "after an unsubscribe that isn't shown, a fresh signup brings someone back,
     entry = Entry { address: "ann@x", kind, by, topic: "offers", topics: ["news"], signup_seq: 1 }
     happen(side, Entry { ..entry, new_address: "anna@y" })
     _ = synced()
-    expect Peers.list("landing") == "" and Peers.list("mailer") == ""
+    expect lists() == on_both("")
 
     join("ann@x")
     _ = synced()
-    expect Peers.list("landing") == "ann@x:news" and Peers.list("mailer") == "ann@x:news"
+    expect lists() == on_both("ann@x:news")
   })
 }
 
@@ -599,7 +599,7 @@ test "nothing is added for someone who leaves, at any address, just after the ro
     leave("landing", "annie@z")
     run = sync_during("landing", entry, just_after_planning)
     expect run.exit_code == 0 and not run.stdout.contains("add")
-    expect Peers.list(each("landing", "mailer")) == ""
+    expect lists() == on_both("")
   })
 }
 
@@ -647,7 +647,7 @@ test "following a link again neither takes someone from their new address nor br
     happen("landing", link)
     expect synced()
       == "landing: remove ann@x\n" + if has_left { "mailer: remove anna@y\n" } else { "" }
-    expect Peers.list(each("landing", "mailer")) == if has_left { "" } else { "anna@y:news" }
+    expect lists() == on_both(if has_left { "" } else { "anna@y:news" })
     expect Peers.welcomed == ["anna@y"]
   })
 }
@@ -661,7 +661,7 @@ test "an old form that's confirmed late changes neither the address nor the topi
     join("anna@y", ["tips"])
     happen("landing", link)
     _ = synced()
-    expect Peers.list(each("landing", "mailer")) == "anna@y:tips"
+    expect lists() == on_both("anna@y:tips")
   })
 }
 
@@ -674,7 +674,7 @@ test "a link whose form was sent too close to a move leaves neither address on a
     move("mailer", "ann@x", "anna@y")
     happen("landing", link)
     _ = synced()
-    expect Peers.list(each("landing", "mailer")) == ""
+    expect lists() == on_both("")
   })
 }
 
@@ -689,12 +689,12 @@ test "a topic that's dropped by an event that isn't shown stays off until it's a
     wait(10m)
     happen("mailer", turning("on", "tips"))
     _ = synced()
-    expect Peers.list(each("landing", "mailer")) == "ann@x:news,tips"
+    expect lists() == on_both("ann@x:news,tips")
     expect removed == "landing: remove ann@x from offers\n"
 
     happen("mailer", turning("on", "offers"))
     _ = synced()
-    expect Peers.list(each("landing", "mailer")) == "ann@x:news,offers,tips"
+    expect lists() == on_both("ann@x:news,offers,tips")
   })
 }
 
@@ -727,7 +727,7 @@ test "a hidden drop counts though a bounce had stopped the mail when it was foun
     _ = synced()
     move("landing", "ann@x", "anna@y")
     _ = synced()
-    expect Peers.list(each("landing", "mailer")) == "anna@y:news"
+    expect lists() == on_both("anna@y:news")
   })
 }
 
@@ -742,7 +742,7 @@ test "a hidden drop is remembered though the next event is broken" {
     happen("mailer", turning("on", "tips"))
     Peers.mend_records("mailer")
     _ = synced()
-    expect Peers.list(each("landing", "mailer")) == "ann@x:news,tips"
+    expect lists() == on_both("ann@x:news,tips")
   })
 }
 
@@ -763,7 +763,7 @@ test "a broken event isn't taken for a hidden one" {
 
     Peers.mend_records("mailer")
     _ = synced()
-    expect Peers.list(each("landing", "mailer")) == "ann@x:news,offers,tips"
+    expect lists() == on_both("ann@x:news,offers,tips")
   })
 }
 
@@ -1143,7 +1143,7 @@ test "whatever fails as an event breaks and is mended, the next run acts on it" 
     wait(10m)  // A removal that seemed to fail may still be carried out.
     Peers.mend_records("landing")
     _ = synced()
-    expect Peers.list("landing") == "anna@y:news" and Peers.list("mailer") == "anna@y:news"
+    expect lists() == on_both("anna@y:news")
   })
 }
 
@@ -1165,7 +1165,7 @@ test "whatever fails, nobody is welcomed twice, and the next run finishes the jo
     _ = simulate(() => run_command("sync"))
     move("landing", "ann@x", "anna@y")
     _ = synced()
-    expect Peers.list("landing") == "anna@y:news" and Peers.list("mailer") == "anna@y:news"
+    expect lists() == on_both("anna@y:news")
   })
 }
 
@@ -1182,7 +1182,7 @@ test "whatever fails, a write that's cut short never resubscribes someone who th
     })
 
     _ = synced()
-    expect Peers.list("landing") == "" and Peers.list("mailer") == ""
+    expect lists() == on_both("")
   })
 }
 
@@ -1703,7 +1703,7 @@ test "a no at an address that's still unreadable counts as usual" {
     happen("mailer", Entry { address: ann_before, kind, topic })
     for _ in 0..2 {
       _ = synced()
-      expect lists() == if is_mailed { ann_for_tips } else { bob_alone }
+      expect lists() == on_both(if is_mailed { ann_for_tips } else { bob_alone })
     }
 
     expect not folder_has(ann_before)
@@ -1718,7 +1718,7 @@ test "an unsubscribe at an unreadable address stops a form that isn't certainly 
     wait(2m)
     join(ann_after, ["tips"])
     _ = synced()
-    expect lists() == bob_alone and not folder_has(ann_before)
+    expect lists() == on_both(bob_alone) and not folder_has(ann_before)
     expect run_command("why {ann_after}").stdout == """
       Don't mail ann@example.org: they unsubscribed, and have no confirmed signup that's certainly later.
         2027-03-01T10:10:00.000Z mailer #11: an erased address unsubscribed
@@ -1736,7 +1736,7 @@ test "an unsubscribe that's dated before the erasure isn't lost if it's shown af
     join(ann_after, ["tips"])
     _ = Peers.record("mailer", Entry { address: ann_after, kind: "unsubscribed" }, Moment.epoch())
     _ = synced()
-    expect lists() == bob_alone
+    expect lists() == on_both(bob_alone)
   })
 }
 
@@ -1771,20 +1771,20 @@ test "an address that's found before its link to an unreadable one is shown beco
 }
 
 test "a hidden event at an unreadable address counts as usual, and leaves nothing readable" {
-  (kind, topics, left) = each(
-    ("unsubscribed", printed(""), bob_alone),
-    ("confirmed", printed("news"), bob_alone),
-    ("confirmed", printed("tips"), ann_for_tips),
+  (entry, left) = each(
+    (Entry { address: ann_before, kind: "unsubscribed" }, bob_alone),
+    (Entry { address: ann_before, kind: "confirmed", topics: ["news"] }, bob_alone),
+    (Entry { address: ann_before, kind: "confirmed", topics: ["tips"] }, ann_for_tips),
   )
   with_ann_and_bob(() => {
     _ = erased()
     join(ann_after, ["tips"])
     _ = synced()
-    happen_ahead("mailer", Entry { address: ann_before, kind, by: "staff", topics })
+    happen_ahead("mailer", Entry { ..entry, by: "staff" })
     _ = synced()
     leave("mailer", "cy@x")
     _ = synced()
-    expect lists() == left and not folder_has(ann_before)
+    expect lists() == on_both(left) and not folder_has(ann_before)
   })
 }
 
@@ -1793,7 +1793,7 @@ test "linking a known address to an unreadable one loses nothing that's known ab
     _ = erased()
     move("mailer", "bob@example.com", ann_after)
     _ = synced()
-    expect lists() == ("", "") and folder_has("bob@example.com") and not folder_has(ann_before)
+    expect lists() == on_both("") and folder_has("bob@example.com") and not folder_has(ann_before)
   })
 }
 
@@ -1860,7 +1860,7 @@ test "a certainly later signup calls off a service's erasure, even after another
 
     join(ann_after, ["tips"])
     expect synced() == "mailer: add ann@example.org to tips\n"
-    expect lists() == ann_for_tips and synced() == ""
+    expect lists() == on_both(ann_for_tips) and synced() == ""
   })
 }
 
@@ -1906,7 +1906,7 @@ test "a later signup that was only broken calls off a service's erasure once it'
 
     Peers.mend_records("landing")
     _ = synced()
-    expect lists() == ann_for_tips
+    expect lists() == on_both(ann_for_tips)
   })
 }
 
@@ -1944,8 +1944,8 @@ test "someone who was erased gets no second welcome after the data folder is los
 
     // If her move is no longer shown, no signup calls off the erasure of her old address.
     again = erasure_lines.filter(line => Peers.hides_erased() and line.ends_with(ann_before))
-    expect printed(run_command("DATA=lost sync").stdout)
-      == printed("mailer: add ann@example.org to tips") + again
+    lines = printed(run_command("DATA=lost sync").stdout)
+    expect lines[0] == "mailer: add ann@example.org to tips" and lines[1..] == again
   })
 }
 
@@ -2179,9 +2179,10 @@ test "a sync that can't write the log complains once, carries on, and exits with
     leave("mailer", "ann@example.com")
     join("bob@example.com")
     run = run_command("sync")
-    expect printed(run.stdout) == printed("landing: remove ann@example.com") + bobs_arrival
+    lines = printed(run.stdout)
+    expect lines[0] == "landing: remove ann@example.com" and lines[1..] == bobs_arrival
     expect run.exit_code == 1 and run.stderr.lines().size == 1 and run.stderr.contains("sync.log")
-    expect lists() == bob_alone and synced() == ""
+    expect lists() == on_both(bob_alone) and synced() == ""
 
     leave("mailer", "bob@example.com")
     Peers.garble_contact("mailer", "ann@example.com", Flaw { fields: ["version"] })
@@ -2328,7 +2329,9 @@ test "a log that can't be cleaned doesn't keep someone who was erased from comin
       expect run_command("sync").stdout == "mailer: add ann@example.org to tips\n"
     })
 
-    expect synced() == "" and lists() == ann_for_tips and read_file(log_path) == line_about_bob
+    expect synced() == ""
+      and lists() == on_both(ann_for_tips)
+      and read_file(log_path) == line_about_bob
   })
 }
 
@@ -2391,7 +2394,7 @@ test "both lists end up as one person's acts say, however the syncs fall between
           is_mailed = is_subscribed and not wanted.is_empty()
           if is_mailed { welcomes = 1 }
           expected = if is_mailed { "{address}:{wanted.keys().sorted().join(",")}" } else { "" }
-          expect Peers.list("landing") == expected and Peers.list("mailer") == expected
+          expect lists() == on_both(expected)
           expect Peers.welcomed.size == welcomes
         }
       }
@@ -2493,7 +2496,7 @@ test "whichever records break, others' removals go on, nothing is granted, and m
       if flawed.is_empty() {
         _ = synced()
         expected = members.filter_map(member => member.listing()).join(" ")
-        expect Peers.list("landing") == expected and Peers.list("mailer") == expected
+        expect lists() == on_both(expected)
         for member in members {
           if member.listing() is not none { ever_mailed.add(member.name) }
         }
@@ -2546,7 +2549,7 @@ test "whichever events are hidden, a topic that a sync found missing is off unti
 
       if is_hidden { happen_unseen(side, entry) } else { happen(side, entry) }
       run = run_command("sync")
-      expect ann.listing() == Peers.list("landing") and ann.listing() == Peers.list("mailer")
+      expect ann.listing() is some(listing) and lists() == on_both(listing)
       expect run.exit_code == 0
       wait(10m)
 
@@ -2686,7 +2689,7 @@ test "whoever is erased and whatever follows, the lists, the welcomes and the fo
 
       _ = synced()
       expected = members.filter_map(other => other.listing()).join(" ")
-      expect lists() == (expected, expected)
+      expect lists() == on_both(expected)
       for other in members {
         if other.listing() is not none { ever_mailed.add(other.name) }
       }
@@ -2703,11 +2706,8 @@ test "whenever the folder is lost or restored, nobody who was erased is mailed u
   with_services(() => {
     if rng.chance(0.5) { Peers.hide_erased_events() }
 
-    var members = ["ann", "bob"].map(name => Member {
-      name,
-      is_subscribed: true,
-      wanted: Set.of(printed("news")),
-    })
+    var members =
+      ["ann", "bob"].map(name => Member { name, is_subscribed: true, wanted: Set.of(["news"]) })
 
     for member in members { join(member.address()) }
     _ = synced()
@@ -2770,7 +2770,7 @@ test "whatever happens to the log between syncs, the lists and the welcomes are 
       }
 
       expected = members.filter_map(other => other.listing()).join(" ")
-      expect lists() == (expected, expected)
+      expect lists() == on_both(expected)
       for other in members {
         if other.listing() is not none { ever_mailed.add(other.name) }
       }

@@ -23,10 +23,9 @@ pub const erasure_lines: List<Text> = [
   "data: erase ann@example.org",
 ]
 
-pub const bob_alone: (Text, Text) = ("bob@example.com:news", "bob@example.com:news")
-
-pub const ann_for_tips: (Text, Text) =
-  ("ann@example.org:tips bob@example.com:news", "ann@example.org:tips bob@example.com:news")
+// What a list may hold in the end.
+pub const bob_alone = "bob@example.com:news"
+pub const ann_for_tips = "ann@example.org:tips bob@example.com:news"
 
 pub fn is_clean() -> Bool { not folder_has("ann@example") and not folder_has("Ann Lee") }
 

@@ -47,6 +47,7 @@ pub fn is_called_erased(address: Str) -> Bool {
 
 pub fn printed(output: Str) -> List<Text> { output.lines().map(line => copy line) }
 
+// Returns who's subscribed on the landing page and on the mailer, as `World.list` writes it.
 pub fn lists() -> (Text, Text) { (Peers.list("landing"), Peers.list("mailer")) }
 
 pub fn on_both(list: Text) -> (Text, Text) { (list, list) }
