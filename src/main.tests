@@ -6,6 +6,7 @@ import server/scenarios {
   Behavior, CommandResult, PeerResponse, Peers, main_host, peer_address, read_file, remove_file,
   run_command, set_peer, set_peer_behavior, wait, write_file,
 }
+import ./event { Side }
 import ./stories { pick }
 import ./end_to_end/support/acts {
   erase_by_hand, happen, happen_ahead, happen_unseen, import_by_hand, join, join_now, leave, move,
@@ -22,6 +23,7 @@ import ./end_to_end/support/data_folder {
   Backup, back_up, folder_has, log_path, logged, restore, with_log_denied, without_times,
 }
 import ./end_to_end/support/fakes { Entry, Flaw, Listing, World }
+import ./end_to_end/support/members { Member, Topic, expect_lists_and_welcomes, list_of }
 
 with scenarios
 with Peers = World.new()
@@ -450,18 +452,18 @@ test "someone who's off the mailer's list for a forgotten reason isn't put back"
 }
 
 // Ann unsubscribes, and a sync finds her off that list, with the service's history past the event.
-fn leave_unseen(side: Str) {
-  join("ann@x")
-  _ = synced()
-  leave(side, "ann@x")
-  Peers.hide_last_event(side)
-  happen(side, Entry { address: "bob@x", kind: "bounced" })
-  _ = synced()
+fn with_hidden_unsubscribe(side: Str, scene: fn()) {
+  with_services(() => {
+    join("ann@x")
+    _ = synced()
+    happen_unseen(side, Entry { address: "ann@x", kind: "unsubscribed" })
+    _ = synced()
+    scene()
+  })
 }
 
 test "someone who's off a list by an event that isn't shown stays off when their contact changes" {
-  with_services(() => {
-    leave_unseen("mailer")
+  with_hidden_unsubscribe("mailer", () => {
     happen("mailer", Entry { address: "ann@x", kind: "topic_off", topic: "offers" })
     expect synced() == ""
   })
@@ -471,8 +473,7 @@ test "after an unsubscribe that isn't shown, a fresh signup brings someone back,
   (left, side) = (each("landing", "mailer"), each("landing", "mailer"))
   kind = each("topic_on", "topic_off", "confirmed", "signed_up", "address_changed", "welcomed")
   by = each("person", "staff")
-  with_services(() => {
-    leave_unseen(left)
+  with_hidden_unsubscribe(left, () => {
     entry = Entry { address: "ann@x", kind, by, topic: "offers", topics: ["news"], signup_seq: 1 }
     happen(side, Entry { ..entry, new_address: "anna@y" })
     _ = synced()
@@ -2353,8 +2354,6 @@ test "whatever fails as the log is cleaned, others' lines stay, and no copy outl
 
 // ## Generated lives
 
-type Side = landing | mailer
-type Topic = news | offers
 type Act = join(Topic) | on(Side, Topic) | off(Side, Topic) | move(Side) | leave(Side) | sync
 type Acts = List<Act> where it.size <= 12
 
@@ -2402,17 +2401,6 @@ test "both lists end up as one person's acts say, however the syncs fall between
   })
 }
 
-// What one person wants, by their own acts.
-data Member { name: Text, moves: Int = 0, is_subscribed: Bool = false, wanted: Set<Text> = Set() }
-
-fn Member.address(self) -> Text { "{@name}{@moves}@x" }
-
-// Returns what both lists should have for the person, if anything.
-fn Member.listing(self) -> Text? {
-  if not @is_subscribed or @wanted.is_empty() { return none }
-  "{@address()}:{@wanted.keys().sorted().join(",")}"
-}
-
 fn Member.gets_unwanted_mail(self, side: Side) -> Bool {
   Peers.list(side.name).words().any(listing => {
     (address, some(topics)) = listing.cut(':') else panic("a listing has a colon")
@@ -2421,33 +2409,6 @@ fn Member.gets_unwanted_mail(self, side: Side) -> Bool {
       and topics.split(',').all(topic => topic == "" or @wanted.has(topic))
     address.starts_with(@name) and not is_wanted
   })
-}
-
-// The person does something on this service. `after_each` is called after each of its events.
-fn Member.act(edit self, edit rng: Rng, side: Side, after_each: fn(edit Rng)) {
-  topic = pick(edit rng, Topic.all).name
-  kind = pick(edit rng, [
-    "confirmed", "confirmed", "topic_on", "topic_off", "address_changed", "unsubscribed",
-  ])
-  var entry = Entry { address: @address(), kind, topic, topics: [topic] }
-  match kind {
-    "confirmed" => {
-      entry.signup_seq = Peers.record(side.name, Entry { ..entry, kind: "signed_up" }, Clock.now())
-      after_each(edit rng)
-      @is_subscribed = true
-      @wanted = Set.of(entry.topics)
-    }
-    "topic_on" => { @wanted.add(topic) }
-    "topic_off" => @wanted.retain(other => other != topic)
-    "address_changed" => {
-      @moves += 1
-      entry.new_address = @address()
-    }
-    else => @is_subscribed = false
-  }
-
-  happen(side.name, entry)
-  after_each(edit rng)
 }
 
 fn any_flaw(edit rng: Rng, fields: [Text]) -> Flaw {
@@ -2495,13 +2456,7 @@ test "whichever records break, others' removals go on, nothing is granted, and m
 
       if flawed.is_empty() {
         _ = synced()
-        expected = members.filter_map(member => member.listing()).join(" ")
-        expect lists() == on_both(expected)
-        for member in members {
-          if member.listing() is not none { ever_mailed.add(member.name) }
-        }
-
-        expect Peers.welcomed.size == ever_mailed.size
+        expect_lists_and_welcomes(members, edit ever_mailed)
       } else {
         _ = synced_in_part()
         for member in members {
@@ -2688,13 +2643,7 @@ test "whoever is erased and whatever follows, the lists, the welcomes and the fo
       }
 
       _ = synced()
-      expected = members.filter_map(other => other.listing()).join(" ")
-      expect lists() == on_both(expected)
-      for other in members {
-        if other.listing() is not none { ever_mailed.add(other.name) }
-      }
-
-      expect Peers.welcomed.size == ever_mailed.size
+      expect_lists_and_welcomes(members, edit ever_mailed)
       expect not unreadable.any(address => folder_has(address))
     }
   })
@@ -2734,7 +2683,7 @@ test "whenever the folder is lost or restored, nobody who was erased is mailed u
 
       if rng.chance(0.5) { restore(pick(edit rng, backups)) }
       _ = synced()
-      expect lists() == on_both(members.filter_map(other => other.listing()).join(" "))
+      expect lists() == on_both(list_of(members))
       expect not unreadable.any(address => folder_has(address)) and synced() == ""
       backups.push(back_up())
     }
@@ -2769,13 +2718,7 @@ test "whatever happens to the log between syncs, the lists and the welcomes are 
         _ = synced()
       }
 
-      expected = members.filter_map(other => other.listing()).join(" ")
-      expect lists() == on_both(expected)
-      for other in members {
-        if other.listing() is not none { ever_mailed.add(other.name) }
-      }
-
-      expect Peers.welcomed.size == ever_mailed.size
+      expect_lists_and_welcomes(members, edit ever_mailed)
     }
   })
 }
