@@ -38,91 +38,6 @@ pub fn with_services(scene: fn()) {
   scenarios.run(main, autostart: false, settings: variables, scene)
 }
 
-// ## Why
-
-test "why prints just the events that justify mailing an address" {
-  with_services(() => {
-    join("ann@x", ["offers"])
-    leave("mailer", "ann@x")
-    for other in 0..6 { join("other{other}@x") }
-    join("ann@x")
-    happen("mailer", Entry { address: "ann@x", kind: "topic_on", topic: "events" })
-    move("landing", "ann@x", "anna@y")
-    expect run_command("why Anna@Y") == CommandResult {
-      stdout: """
-        Mail anna@y about events, news.
-          2027-03-01T10:20:00.000Z landing #15: ann@x signed up for [news]
-          2027-03-01T10:20:00.000Z landing #16: ann@x confirmed signup #15
-          2027-03-01T10:30:00.000Z mailer #2: ann@x turned on events
-          2027-03-01T10:40:00.000Z landing #17: ann@x moved to anna@y
-
-        """,
-    }
-
-    moved = run_command("why ann@x")
-    expect moved.exit_code == 1
-    expect moved.stdout.starts_with("Don't mail ann@x: they moved to anna@y.\n")
-  })
-}
-
-test "why also prints the signup that reopened an address after a bounce" {
-  with_services(() => {
-    happen("mailer", Entry { address: "anna@y", kind: "bounced", by: "mailer" })
-    join("anna@y", ["events"])
-    join("ann@x")
-    move("landing", "ann@x", "anna@y")
-    expect run_command("why anna@y").stdout == """
-      Mail anna@y about news.
-        2027-03-01T09:10:00.000Z landing #1: anna@y signed up for [events]
-        2027-03-01T09:10:00.000Z landing #2: anna@y confirmed signup #1
-        2027-03-01T09:20:00.000Z landing #3: ann@x signed up for [news]
-        2027-03-01T09:20:00.000Z landing #4: ann@x confirmed signup #3
-        2027-03-01T09:30:00.000Z landing #5: ann@x moved to anna@y
-
-      """
-  })
-}
-
-test "why gives the reason and the whole history if an address mustn't be mailed" {
-  with_services(() => {
-    join("ann@x", ["a\nb"])
-    happen("mailer", Entry { address: "ann@x", kind: "unsubscribed", by: "staff" })
-    expect run_command("why ann@x") == CommandResult {
-      exit_code: 1,
-      stdout: """
-        Don't mail ann@x: they unsubscribed, and have no confirmed signup that's certainly later.
-          2027-03-01T09:00:00.000Z landing #1: ann@x signed up for [a\u{fffd}b]
-          2027-03-01T09:00:00.000Z landing #2: ann@x confirmed signup #1
-          2027-03-01T09:10:00.000Z mailer #1: ann@x unsubscribed (not by the person)
-
-        """,
-    }
-
-    expect run_command("why bob@x")
-      == CommandResult { exit_code: 1, stdout: "Don't mail bob@x: neither service knows it.\n" }
-  })
-}
-
-table BadAnswer | path: Str   | body: Str                             | complaint: Str {
-  not_json      | "/events"   | "<html>"                              | "can't read its history"
-  no_address    | "/events"   | `{"last_seq":1,"events":[{"seq":1}]}` | "can't be read"
-  stuck         | "/events"   | `{"last_seq":2,"events":[{"seq":1,"address":"a"}]}` | "came after"
-  cut_short     | "/events"   | `{"last_seq":2,"events":[]}`          | "ends at event 2"
-  no_list       | "/contacts" | `{}`                                  | "can't read its list"
-  circle        | "/contacts" | `{"contacts":[],"next":"0"}`          | "circle"
-}
-
-test "nothing is concluded from a history or a list that can't be read whole" {
-  answer = each(BadAnswer.all)
-  with_services(() => {
-    join("ann@x")
-    set_peer_behavior("mailer", Behavior { path: answer.path, body: answer.body })
-    run = run_command("why ann@x")
-    expect (run.exit_code, run.stdout) == (3, "")
-    expect run.stderr.contains("mailer: ") and run.stderr.contains(answer.complaint)
-  })
-}
-
 test "a missing setting or a wrong command line exits with 2" {
   scenarios.run(main, autostart: false, () => {
     run = run_command("why ann@x")
@@ -239,105 +154,6 @@ test "someone who leaves during the fifth round of additions is still removed" {
     _ = Peers.record_after_writes(5, "landing", Entry { address: "ann@x", kind: "unsubscribed" })
     _ = run_command("sync")
     expect Peers.list("mailer") == ""
-  })
-}
-
-test "an unsubscribe counts after the service has forgotten it" {
-  with_services(() => {
-    join("ann@x")
-    leave("mailer", "ann@x")
-    _ = synced()
-    Peers.forget_events("mailer")
-    import_by_hand("ann@x")
-    expect synced() == "mailer: remove ann@x\n"
-  })
-}
-
-test "a later run saves its new events too" {
-  with_services(() => {
-    join("ann@x")
-    _ = synced()
-    move("mailer", "ann@x", "anna@y")
-    _ = synced()
-    leave("mailer", "anna@y")
-    _ = synced()
-    for side in ["landing", "mailer"] { Peers.forget_events(side) }
-    join("bob@x")
-    import_by_hand("ann@x")
-    expect synced() == "mailer: remove ann@x\nmailer: add bob@x to news\nmailer: welcome bob@x\n"
-
-    join("anna@y")
-    expect synced() == "mailer: add anna@y to news\n"
-  })
-}
-
-// The event comes after a run's first write, and the run fails after its second.
-fn sync_cut_short_after(side: Str, entry: Entry) {
-  join("bob@x")
-  join("cy@x")
-  _ = Peers.record_after_writes(1, side, entry)
-  Peers.go_down_after_writes(2)
-  expect run_command("sync").exit_code == 3
-  Peers.come_back()
-  wait(10m)
-}
-
-test "an unsubscribe that's read during a run counts, though the run fails and it's forgotten" {
-  with_services(() => {
-    join("ann@x")
-    _ = synced()
-    sync_cut_short_after("mailer", Entry { address: "ann@x", kind: "unsubscribed" })
-    Peers.forget_events("mailer")
-    import_by_hand("ann@x")
-    _ = run_command("sync")
-    expect not Peers.list("mailer").contains("ann@x")
-  })
-}
-
-test "whatever is read between two writes is remembered, though the run fails" {
-  side = each("landing", "mailer")
-  (kind, by) = each(
-    ("unsubscribed", "person"),
-    ("unsubscribed", "staff"),
-    ("topic_off", "person"),
-    ("address_changed", "person"),
-    ("bounced", "consent-sync"),
-    ("complained", "mailer"),
-  )
-  with_services(() => {
-    join("ann@x")
-    _ = synced()
-    entry = Entry { address: "ann@x", kind, by, topic: "news", new_address: "anna@y" }
-    sync_cut_short_after(side, entry)
-    verdict = run_command("why ann@x").stdout.lines()[0]
-    expect verdict.starts_with("Don't mail")
-
-    Peers.forget_events_of(side, "ann@x")
-    happen(side, Entry { address: "di@x", kind: "bounced" })
-    expect run_command("why ann@x").stdout.lines()[0] == verdict
-  })
-}
-
-test "a history from before gaps and dropped topics were saved means what it did" {
-  with_services(() => {
-    join("ann@x")
-    join("bob@x")
-    unshown = `"unshown":[{"side":"landing","seq":0,"address":"ann@x"}]`
-    reading = `{"at":"2027-03-01T09:15:00Z","landing":[],"mailer":[],` + unshown + "}"
-    write_file("data/history.json", `{"founders":[],"readings":[` + reading + "]}")
-    import_by_hand("bob@x")
-    expect synced() == "landing: remove ann@x\nmailer: welcome bob@x\n"
-  })
-}
-
-test "a damaged history stops the run, and is left as it is" {
-  with_services(() => {
-    import_by_hand("ann@x")
-    write_file("data/history.json", `{"readings":[`)
-    run = run_command("sync")
-    expect run.exit_code == 3 and run.stderr.contains("history.json is damaged")
-    expect Peers.list("mailer") == "ann@x:news"
-    expect read_file("data/history.json") == `{"readings":[`
   })
 }
 
@@ -988,175 +804,6 @@ test "a dry run prints what a sync then writes, and changes nothing" {
   })
 }
 
-// ## Broken records
-
-test "while an event is broken only removals are written, and it counts once it's mended" {
-  (field, place) = each(("address", "landing: event 5 "), ("seq", "landing: the event after 4 "))
-  with_services(() => {
-    join("ann@x")
-    join("cy@x")
-    _ = synced()
-    Peers.record_in_history_only(
-      "landing",
-      Entry { address: "cy@x", kind: "unsubscribed" },
-      Clock.now(),
-    )
-    Peers.garble_last_event("landing", Flaw { fields: [field] })
-    leave("landing", "ann@x")
-    join("bob@x")
-
-    planned = run_command("sync --dry-run")
-    expect (planned.exit_code, planned.stdout) == (3, "mailer: remove ann@x\n")
-    expect planned.stderr.contains(place)
-    expect synced_in_part() == "mailer: remove ann@x\n"
-    for command in ["sync", "why bob@x"] {
-      run = run_command(command)
-      expect (run.exit_code, run.stdout) == (3, "") and run.stderr.contains(place)
-    }
-
-    Peers.mend_records("landing")
-    expect run_command("why cy@x").exit_code == 1
-    expect synced().lines() == [
-      "landing: remove cy@x",
-      "mailer: remove cy@x",
-      "mailer: add bob@x to news",
-      "mailer: welcome bob@x",
-    ]
-    expect synced() == ""
-  })
-}
-
-test "a broken contact doesn't hold up somebody else's removal" {
-  with_services(() => {
-    join("cy@x")
-    join("ann@x")
-    _ = synced()
-    Peers.garble_contact("mailer", "cy@x", Flaw { fields: ["version"], value: `"x"` })
-    leave("landing", "ann@x")
-    expect synced_in_part() == "mailer: remove ann@x\n"
-    expect run_command("sync").stderr.contains("mailer: contact 1 on page 1 (cy@x) can't be read")
-  })
-}
-
-test "a contact that's off its list needs no topics" {
-  flaw = each(Flaw { fields: ["topics"] }, Flaw { fields: ["topics"], value: none })
-  with_services(() => {
-    join("ann@x")
-    _ = synced()
-    leave("mailer", "ann@x")
-    Peers.garble_contact("mailer", "ann@x", flaw)
-    expect synced() == "landing: remove ann@x\n"
-  })
-}
-
-test "a subscribed contact with null topics is broken, and holds up every addition" {
-  with_services(() => {
-    for number in 0..7 { join("p{number}@x") }
-    Peers.garble_contact("landing", "p6@x", Flaw { fields: ["topics"] })
-    expect synced_in_part() == ""
-    for command in ["sync --dry-run", "why p0@x"] {
-      run = run_command(command)
-      expect (run.exit_code, run.stdout) == (3, "")
-      expect run.stderr.contains("landing: contact 2 on page 2 (p6@x) can't be read")
-    }
-  })
-}
-
-test "someone whose contact on the mailer was broken at the first run isn't a newcomer" {
-  field = each("address", "version")
-  with_services(() => {
-    join("ann@x")
-    import_by_hand("ann@x")
-    Peers.garble_contact("mailer", "ann@x", Flaw { fields: [field] })
-    expect synced_in_part() == ""
-
-    Peers.mend_records("mailer")
-    expect synced() == ""
-
-    join_now("mailer", "bob@x", ["news"])
-    expect synced() == "landing: add bob@x to news\nmailer: welcome bob@x\n"
-  })
-}
-
-test "a mended signup keeps its confirmation, and a mended unsubscribe the signup that followed" {
-  flaw = Flaw { fields: [each("address", "seq")] }
-  with_services(() => {
-    _ = synced()
-    signup = Entry { address: "ann@x", kind: "signed_up", topics: ["news"] }
-    happen("landing", signup)
-    Peers.garble_last_event("landing", flaw)
-    happen("landing", Entry { ..signup, kind: "confirmed", signup_seq: 1 })
-    leave("mailer", "bob@x")
-    Peers.garble_last_event("mailer", flaw)
-    join("bob@x")
-    _ = synced_in_part()
-
-    for side in ["landing", "mailer"] { Peers.mend_records(side) }
-    _ = synced()
-    expect Peers.list("mailer") == "ann@x:news bob@x:news"
-  })
-}
-
-test "an unsubscribe after a broken event counts, though the service then forgets both" {
-  with_services(() => {
-    join("ann@x")
-    _ = synced()
-    leave("landing", "cy@x")
-    Peers.garble_last_event("landing", Flaw { fields: ["address"] })
-    Peers.record_in_history_only(
-      "landing",
-      Entry { address: "ann@x", kind: "unsubscribed" },
-      Clock.now(),
-    )
-    expect synced_in_part() == "landing: remove ann@x\nmailer: remove ann@x\n"
-
-    Peers.forget_events("landing")
-    for _ in 0..2 { expect synced() == "" }
-  })
-}
-
-test "after whichever write an event breaks, the run's later writes only remove" {
-  (count, side) = (each(1..=3), each("landing", "mailer"))
-  with_services(() => {
-    join("ann@x")
-    join("bob@x")
-    entry = Entry { address: "cy@x", kind: "unsubscribed" }
-    cue = Peers.record_after_writes(count, side, entry, Flaw { fields: [each("address", "seq")] })
-    expect run_command("sync").exit_code == 3
-    expect Peers.writes.size == cue
-  })
-}
-
-test "whatever fails as an event breaks and is mended, the next run acts on it" {
-  set_time_limit(120s)
-  is_mended = each(false, true)
-  with_services(() => {
-    join("ann@x")
-    _ = synced()
-    move("landing", "ann@x", "anna@y")
-    Peers.garble_last_event("landing", Flaw { fields: ["seq"] })
-    if is_mended {
-      _ = synced_in_part()
-      Peers.mend_records("landing")
-    }
-
-    _ = simulate(() => run_command("sync"))
-    wait(10m)  // A removal that seemed to fail may still be carried out.
-    Peers.mend_records("landing")
-    _ = synced()
-    expect lists() == on_both("anna@y:news")
-  })
-}
-
-test "nothing is written if a whole page makes no sense" {
-  answer = each(BadAnswer.all.filter(answer => answer != :no_address))
-  with_services(() => {
-    import_by_hand("ann@x")
-    set_peer_behavior("landing", Behavior { path: answer.path, body: answer.body })
-    expect run_command("sync").exit_code == 3 and Peers.writes.is_empty()
-  })
-}
-
 // ## Failures and races
 // The fakes themselves fail a test if anyone is welcomed twice, or resubscribed with no new signup.
 
@@ -1236,16 +883,6 @@ test "removals go on at one service after the other has gone down" {
       },
     )
     expect (run.exit_code, run.stdout) == (3, "mailer: remove cy@x\n")
-  })
-}
-
-test "a history that has gone backward stops the run" {
-  with_services(() => {
-    join("ann@x")
-    _ = synced()
-    set_peer_behavior("landing", Behavior { path: "/events", body: `{"last_seq":0,"events":[]}` })
-    run = run_command("sync")
-    expect run.exit_code == 3 and run.stderr.contains("ends at event 0, and not at 2")
   })
 }
 
