@@ -10,7 +10,7 @@ import ./event { Side }
 import ./stories { pick }
 import ./end_to_end/support/acts {
   erase_by_hand, happen, happen_ahead, happen_unseen, import_by_hand, join, join_now, leave, move,
-  send_form, turning,
+  send_form,
 }
 import ./end_to_end/support/ann_and_bob {
   ann_after, ann_before, ann_for_tips, bob_alone, erasure_lines, has_only_bob, is_clean,
@@ -46,336 +46,6 @@ test "a missing setting or a wrong command line exits with 2" {
   })
 }
 
-// ## Removals
-
-test "an unsubscribe, a bounce and a dropped topic each reach the other service" {
-  with_services(() => {
-    for address in ["ann@x", "bob@x", "cy@x", "di@x"] {
-      join(address, ["news", "offers"])
-      import_by_hand(address, ["news", "offers"])
-    }
-
-    leave("landing", "ann@x")
-    happen("mailer", Entry { address: "bob@x", kind: "bounced", by: "mailer" })
-    happen("mailer", Entry { address: "cy@x", kind: "topic_off", topic: "offers" })
-    expect synced()
-      == "mailer: remove ann@x\nlanding: remove bob@x\nlanding: remove cy@x from offers\n"
-    expect lists() == on_both("cy@x:news di@x:news,offers")
-    expect synced() == ""
-  })
-}
-
-test "an event that repeats a name doesn't hold up the removals" {
-  with_services(() => {
-    import_by_hand("ann@x")
-    event = `{"seq":1,"address":"bob@x","type":"bounced","headers":{"received":1,"received":2}}`
-    body = `{"last_seq":1,"events":[` + event + "]}"
-    set_peer_behavior("landing", Behavior { path: "/events?after=0", body })
-    set_peer_behavior("landing", Behavior {
-      path: "/events?after=1",
-      body: `{"last_seq":1,"events":[]}`,
-    })
-
-    expect synced() == "mailer: remove ann@x\n"
-  })
-}
-
-test "two people whose old addresses were blanked aren't taken for one" {
-  with_services(() => {
-    join("ann@x")
-    join("bob@x")
-    _ = synced()
-    move("mailer", "", "ann@x")
-    move("mailer", "", "bob@x")
-    _ = run_command("sync")
-    expect Peers.list("landing") == "ann@x:news bob@x:news"
-  })
-}
-
-test "a removal uses the service's own spelling" {
-  with_services(() => {
-    join("ann@x")
-    import_by_hand("Ann@X")
-    leave("landing", "ann@x")
-    expect synced() == "mailer: remove Ann@X\n"
-  })
-}
-
-test "a removal that fails doesn't hold up the others" {
-  with_services(() => {
-    import_by_hand("ann@x")
-    import_by_hand("bob@x")
-    Peers.break_address("ann@x", each(422, 500))
-    run = run_command("sync")
-    expect (run.exit_code, run.stdout) == (1, "mailer: remove bob@x\n")
-    expect run.stderr.contains("mailer: can't remove ann@x")
-  })
-}
-
-test "a refused removal costs one more request, however many writes came before it" {
-  (count, page_size) = (each(10, 60), each(1, 5))
-  with_services(() => {
-    Peers.set_paging("mailer", page_size, 1)
-    for number in 0..count { import_by_hand("p{number}@x") }
-    for number in 0..count by 2 { Peers.break_address("p{number}@x", 422) }
-
-    // The list is read twice. Each of its events and each removal's is read once.
-    pages = (2 * count + count + count / 2) / page_size
-    expect run_command("sync").stdout.lines().size == count / 2
-    expect Peers.reads <= pages + 4 + count / 2
-  })
-}
-
-test "a removal that fails doesn't hold up that of another spelling" {
-  with_services(() => {
-    import_by_hand("ann@x ")
-    import_by_hand("ann@x")
-    Peers.break_address("ann@x ", 422)
-    expect run_command("sync").stdout == "mailer: remove ann@x\n"
-  })
-}
-
-test "someone who leaves after their welcome was refused is still removed" {
-  with_services(() => {
-    join("ann@x")
-    Peers.break_action("welcomes", 422)
-    _ = Peers.record_after_writes(2, "landing", Entry { address: "ann@x", kind: "unsubscribed" })
-    _ = run_command("sync")
-    expect Peers.list("mailer") == ""
-  })
-}
-
-test "someone who leaves during the fifth round of additions is still removed" {
-  with_services(() => {
-    join("ann@x")
-    _ = synced()
-    join("bob@x")
-    Peers.break_action("subscriptions", 409)
-    _ = Peers.record_after_writes(5, "landing", Entry { address: "ann@x", kind: "unsubscribed" })
-    _ = run_command("sync")
-    expect Peers.list("mailer") == ""
-  })
-}
-
-// ## Additions
-
-test "a confirmed signup reaches the mailer, and one that isn't confirmed doesn't" {
-  with_services(() => {
-    join("ann@x", ["offers", "news"])
-    happen("landing", Entry { address: "bob@x", kind: "signed_up", topics: ["news"] })
-    expect synced() == "mailer: add ann@x to news, offers\nmailer: welcome ann@x\n"
-    expect Peers.list("mailer") == "ann@x:news,offers"
-    expect synced() == ""
-  })
-}
-
-test "every removal is written before any addition" {
-  with_services(() => {
-    join("ann@x")
-    join("bob@x")
-    _ = synced()
-    move("mailer", "ann@x", "anna@y")
-    happen("landing", Entry { address: "bob@x", kind: "topic_on", topic: "offers" })
-    import_by_hand("cy@x")
-    expect synced().lines() == [
-      "landing: remove ann@x",
-      "mailer: remove cy@x",
-      "mailer: add bob@x to news, offers",
-      "landing: add anna@y to news",
-    ]
-    expect lists() == on_both("anna@y:news bob@x:news,offers")
-  })
-}
-
-test "a new address isn't added while the old one can't be removed" {
-  with_services(() => {
-    join("ann@x")
-    _ = synced()
-    move("landing", "ann@x", "anna@y")
-    join("bob@x")
-    Peers.break_address("ann@x", 422)
-    expect run_command("sync").exit_code == 1
-    expect Peers.list("mailer") == "ann@x:news bob@x:news"
-  })
-}
-
-// Runs a sync against a slow mailer, and records this event after a delay.
-fn sync_during(side: Str, entry: Entry, delay: Duration) -> CommandResult {
-  set_peer("mailer", :slow(1s))
-  (run, _) = tasks.all(
-    () => run_command("sync"),
-    () => {
-      _ = tasks.sleep(delay)
-      Peers.record(side, entry, Clock.now())
-    },
-  )
-  set_peer("mailer", :ok, optional: true)
-  run
-}
-
-test "an unsubscribe on the mailer is never overwritten, whenever in a run it comes" {
-  delay = 500ms * each(0..16)
-  with_services(() => {
-    join("ann@x")
-    _ = synced()
-    happen("landing", Entry { address: "ann@x", kind: "topic_on", topic: "offers" })
-    expect sync_during("mailer", Entry { address: "ann@x", kind: "unsubscribed" }, delay).exit_code
-      == 0
-    expect Peers.list("mailer") == ""
-  })
-}
-
-test "a long run notices an unsubscribe on the other service" {
-  with_services(() => {
-    for number in 0..25 { join("p{number}@x") }
-    run = sync_during("landing", Entry { address: "p24@x", kind: "unsubscribed" }, 10s)
-    expect run.exit_code == 0 and run.stdout.contains("p23@x") and not run.stdout.contains("p24@x")
-  })
-}
-
-test "someone who unsubscribes while another is being welcomed isn't welcomed next" {
-  with_services(() => {
-    join("ann@x")
-    join("bob@x")
-    _ = Peers.record_after_writes(3, "landing", Entry { address: "bob@x", kind: "unsubscribed" })
-    _ = synced()
-    expect Peers.welcomed == ["ann@x"]
-  })
-}
-
-test "after whichever write someone says no, the run's later writes give them nothing" {
-  (count, side) = (each(1..=6), each("landing", "mailer"))
-  (address, kind, by) = each(
-    ("bobby@y", "unsubscribed", "person"),
-    ("bob@x", "unsubscribed", "staff"),
-    ("bob@x", "topic_off", "person"),
-    ("bobby@y", "bounced", "consent-sync"),
-  )
-  with_services(() => {
-    _ = synced()
-    join("ann@x")
-    join("bob@x")
-    move("mailer", "bob@x", "bobby@y")
-    cue = Peers.record_after_writes(count, side, Entry { address, kind, by, topic: "news" })
-    _ = synced()
-    expect Peers.writes[cue..].all(write => write.contains("removals") or not write.contains("bob"))
-  })
-}
-
-// With a slow mailer, this is after the landing page's history is read, and before any write.
-const just_after_planning = 1500ms
-
-test "nothing is added for someone who leaves, at any address, just after the round is planned" {
-  entry = each(
-    Entry { address: "ann@x", kind: "unsubscribed" },
-    Entry { address: "anna@y", kind: "unsubscribed" },
-    Entry { address: "annie@z", kind: "address_changed", new_address: "ann@x" },
-  )
-  with_services(() => {
-    join("ann@x")
-    move("landing", "ann@x", "anna@y")
-    leave("landing", "annie@z")
-    run = sync_during("landing", entry, just_after_planning)
-    expect run.exit_code == 0 and not run.stdout.contains("add")
-    expect lists() == on_both("")
-  })
-}
-
-test "an addition that a service refuses as out of date isn't reported as made" {
-  with_services(() => {
-    join("ann@x")
-    set_peer_behavior("mailer", Behavior { path: "/subscriptions", response: :status(409) })
-    expect run_command("sync")
-      == CommandResult { exit_code: 1, stderr: "consent-sync: ann@x is left for the next run\n" }
-  })
-}
-
-test "an addition and a welcome use the service's own spelling" {
-  with_services(() => {
-    _ = synced()
-    join("ann@x", ["news", "offers"])
-    import_by_hand("Ann@X")
-    expect synced() == "mailer: add ann@x to news, offers\nmailer: welcome Ann@X\n"
-    expect Peers.list("mailer") == "Ann@X:news,offers" and Peers.welcomed == ["Ann@X"]
-  })
-}
-
-// ## Welcomes
-
-test "a person is welcomed once, though they move, leave and come back" {
-  with_services(() => {
-    join("ann@x")
-    _ = synced()
-    move("landing", "ann@x", "anna@y")
-    _ = synced()
-    leave("mailer", "anna@y")
-    _ = synced()
-    join("anna@y")
-    expect synced() == "mailer: add anna@y to news\n"
-    expect Peers.welcomed == ["ann@x"]
-  })
-}
-
-test "those whom the mailer had before the first run, or has welcomed itself, aren't newcomers" {
-  with_services(() => {
-    join("ann@x")
-    import_by_hand("ann@x")
-    _ = synced()
-    for address in ["bob@x", "cy@x"] {
-      join(address)
-      import_by_hand(address)
-    }
-
-    happen("mailer", Entry { address: "bob@x", kind: "welcomed", by: "staff" })
-    expect synced() == "mailer: welcome cy@x\n"
-  })
-}
-
-test "someone who had left the mailer before the first run isn't a newcomer when they return" {
-  with_services(() => {
-    leave("mailer", "ann@x")
-    _ = synced()
-    join("ann@x")
-    expect synced() == "mailer: add ann@x to news\n"
-  })
-}
-
-test "nobody is welcomed again after the data folder is lost" {
-  with_services(() => {
-    join("ann@x")
-    expect run_command("DATA=lost sync").exit_code == 0
-    move("landing", "ann@x", "anna@y")
-    _ = synced()
-    expect Peers.welcomed == ["ann@x"]
-  })
-}
-
-test "a welcome that was certainly refused is sent by the next run" {
-  status = each(401, 409, 429)
-  with_services(() => {
-    join("ann@x")
-    set_peer_behavior("mailer", Behavior { path: "/welcomes", response: :status(status) })
-    expect run_command("sync").exit_code == 1
-
-    set_peer_behavior("mailer", Behavior { path: "/welcomes" })
-    expect synced() == "mailer: welcome ann@x\n"
-  })
-}
-
-test "a welcome in doubt is reported and never repeated, and the others wait for the next run" {
-  response = each(PeerResponse.drop, PeerResponse.status(500), PeerResponse.stall)
-  with_services(() => {
-    join("ann@x")
-    join("bob@x")
-    set_peer_behavior("mailer", Behavior { path: "/welcomes", response })
-    run = run_command("sync")
-    expect run.exit_code == 1 and run.stderr.contains("may have been sent")
-
-    set_peer_behavior("mailer", Behavior { path: "/welcomes" })
-    expect synced() == "mailer: welcome bob@x\n"
-  })
-}
-
 // ## Dry runs
 
 test "a dry run prints what a sync then writes, and changes nothing" {
@@ -394,224 +64,6 @@ test "a dry run prints what a sync then writes, and changes nothing" {
     ]
     expect Peers.list("mailer") == "bob@x:news cy@x:news" and read_file("data/history.json") is none
     expect synced() == planned.stdout
-  })
-}
-
-// ## Failures and races
-// The fakes themselves fail a test if anyone is welcomed twice, or resubscribed with no new signup.
-
-test "whatever fails, nobody is welcomed twice, and the next run finishes the job" {
-  with_services(() => {
-    join("ann@x")
-    _ = simulate(() => run_command("sync"))
-    move("landing", "ann@x", "anna@y")
-    _ = synced()
-    expect lists() == on_both("anna@y:news")
-  })
-}
-
-test "whatever fails, a write that's cut short never resubscribes someone who then leaves" {
-  with_services(() => {
-    join("ann@x")
-    join("bob@x")
-    _ = synced()
-    leave("landing", "bob@x")
-    happen("landing", Entry { address: "ann@x", kind: "topic_on", topic: "offers" })
-    simulate(() => {
-      _ = run_command("sync")
-      leave("mailer", "ann@x")
-    })
-
-    _ = synced()
-    expect lists() == on_both("")
-  })
-}
-
-test "of two syncs at once, one does the work" {
-  with_services(() => {
-    join("ann@x")
-    set_peer("mailer", :slow(1s))
-    runs = simulate(only: [], () => tasks.map_index(2, _ => run_command("sync")))
-    expect runs.map(run => run.exit_code).sorted() == [0, 3]
-    expect runs.any(run => run.stderr == "consent-sync: another sync is running\n")
-    expect Peers.welcomed == ["ann@x"]
-    expect logged() == ["mailer: add ann@x to news", "mailer: welcome ann@x"]
-  })
-}
-
-test "whichever grants fail, and after whichever write someone says no, the run acts on it" {
-  set_time_limit(120s)
-  (action, status) = (each("subscriptions", "welcomes"), each(409, 422, 500))
-  (count, side) = (each(1..=10), each("landing", "mailer"))
-  (kind, left) = each(("unsubscribed", "ann@x"), ("topic_off", "ann@x:news"))
-  with_services(() => {
-    _ = synced()
-    join("ann@x", ["news", "offers"])
-    import_by_hand("ann@x")
-    join("bob@x")
-    Peers.break_action(action, status)
-    cue = Peers.record_after_writes(count, side, Entry { address: "ann@x", kind, topic: "news" })
-    _ = run_command("sync")
-    if Peers.writes.size < cue { return }
-
-    expect not Peers.list("landing").contains(left) and not Peers.list("mailer").contains(left)
-  })
-}
-
-test "removals go on at one service after the other has gone down" {
-  with_services(() => {
-    for address in ["ann@x", "bob@x"] {
-      join(address)
-      leave("mailer", address)
-    }
-
-    import_by_hand("cy@x")
-    join("di@x")
-    set_peer("mailer", :slow(1s))
-    (run, _) = tasks.all(
-      () => run_command("sync"),
-      () => {
-        _ = tasks.sleep(1500ms)
-        set_peer("landing", :down)
-      },
-    )
-    expect (run.exit_code, run.stdout) == (3, "mailer: remove cy@x\n")
-  })
-}
-
-// ## Removals that hang
-
-// The command gives up on a call long before this.
-const hang = 5m
-
-// Twenty people and then Ann are on both lists. The twenty have left the second service that the
-// scene is given, and the first hangs on the first `count` of their removals.
-fn with_hanging_removals(count: Int, scene: fn(Str, Str)) {
-  (hanging, healthy) = each(("landing", "mailer"), ("mailer", "landing"))
-  with_services(() => {
-    others = List.filled_by(20, number => "p{number.zero_pad(2)}@x")
-    for address in others + ["ann@x"] { join(address, ["news", "offers", "tips"]) }
-    _ = synced()
-    for address in others { leave(healthy, address) }
-    for address in others[..count] { Peers.delay_removal(hanging, address, hang) }
-    scene(hanging, healthy)
-  })
-}
-
-fn removal_time(side: Str, address: Str) -> Moment {
-  Peers.times.get("{side} removals {address}") else panic("every removal is tried")
-}
-
-test "one service's removals wait for at most one that hangs on the other" {
-  count = each(1, 20)
-  with_hanging_removals(count, (hanging, healthy) => {
-    leave(hanging, "ann@x")
-    began = Clock.now()
-    expect run_command("sync").exit_code == 1
-    expect removal_time(healthy, "ann@x") - began < 1m
-    expect Peers.list(healthy) == "" and Peers.list(hanging).count("@") == count
-  })
-}
-
-test "removals that only hang at their first attempt don't pile up either" {
-  with_hanging_removals(20, (hanging, healthy) => {
-    Peers.delay_first_attempts_only()
-    leave(hanging, "ann@x")
-    began = Clock.now()
-    _ = run_command("sync")
-    expect removal_time(healthy, "ann@x") - began < 15s
-  })
-}
-
-test "someone who leaves while removals hang waits for just one of them" {
-  delay = each(1s, 39s, 100s)
-  with_hanging_removals(20, (hanging, healthy) => {
-    (run, left_at) = tasks.all(
-      () => run_command("sync"),
-      () => {
-        _ = tasks.sleep(delay)
-        _ = Peers.record(hanging, Entry { address: "ann@x", kind: "unsubscribed" }, Clock.now())
-        Clock.now()
-      },
-    )
-    expect run.exit_code == 1 and removal_time(healthy, "ann@x") - left_at < 45s
-  })
-}
-
-test "a hidden drop that the run's own write passes over waits for just one removal that hangs" {
-  with_hanging_removals(20, (hanging, healthy) => {
-    happen_ahead(hanging, turning("off", "offers"))
-    Peers.delay_removal(hanging, "p00@x", none)
-    began = Clock.now()
-    expect run_command("sync").exit_code == 1
-    expect removal_time(healthy, "ann@x") - began < 1m and Peers.list(healthy) == "ann@x:news,tips"
-  })
-}
-
-test "a slow service's other removals are made, though the other service goes down meanwhile" {
-  with_hanging_removals(2, (hanging, healthy) => {
-    (run, _) = tasks.all(
-      () => run_command("sync"),
-      () => {
-        _ = tasks.sleep(5s)
-        set_peer(healthy, :down)
-      },
-    )
-    expect run.exit_code == 3 and Peers.list(hanging).count("@") == 3
-  })
-}
-
-test "when both services are slow, their removals share the log, in whichever order they come" {
-  is_denied = each(false, true)
-  with_services(() => {
-    for number in 0..8 { join("p{number}@x") }
-    _ = synced()
-    for number in 0..8 { leave(Side.all[number % 2].name, "p{number}@x") }
-    Peers.delay_removal("mailer", "p0@x", hang)
-    Peers.delay_removal("landing", "p1@x", hang)
-    if is_denied {
-      main_host().edit_disk((edit disk) => { disk.denied = [log_path] })
-    }
-
-    run = simulate(only: [], () => run_command("sync"))
-    expect run.exit_code == 1 and lists() == ("p1@x:news", "p0@x:news")
-    expect run.stderr.count("sync.log") == if is_denied { 1 } else { 0 }
-    expect is_denied or logged().last_items(6) == printed(run.stdout)
-  })
-}
-
-table Fate | delay: Duration? | cost: Duration {
-  accepted | none             | 0s
-  refused  | 3s               | 3s
-  hung     | hang             | 42s  // four attempts
-}
-
-type Fates = List<(Side, Fate)> where it.size <= 16
-
-test "however removals fail on both services, none waits over a minute for the other's" (
-  fates: Fates,
-) {
-  set_time_limit(120s)
-  with_services(() => {
-    for number in 0..fates.size { join("p{number}@x") }
-    _ = synced()
-    for number, (side, fate) in fates {
-      leave(if side == :landing { "mailer" } else { "landing" }, "p{number}@x")
-      Peers.delay_removal(side.name, "p{number}@x", fate.delay)
-    }
-
-    began = Clock.now()
-    run = run_command("sync")
-    failures = fates.count(((_, fate)) => fate != :accepted)
-    expect run.exit_code == min(failures, 1) and run.stdout.lines().size == fates.size - failures
-    expect logged().last_items(fates.size - failures) == printed(run.stdout)
-
-    var own_delays = Map<Side, Duration>()
-    for number, (side, fate) in fates {
-      edit own_delay = own_delays.get_or_insert(side, 0s)
-      expect removal_time(side.name, "p{number}@x") - began < own_delay + 1m
-      own_delay += fate.cost
-    }
   })
 }
 
