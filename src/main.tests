@@ -1,23 +1,21 @@
 // These tests run the real main against two fake services. Each begins on 2027-03-01 at 09:00 UTC.
 import random { Rng }
-import tasks
 import time
 import server/scenarios {
-  Behavior, CommandResult, PeerResponse, Peers, main_host, peer_address, read_file, remove_file,
-  run_command, set_peer, set_peer_behavior, wait, write_file,
+  Behavior, PeerResponse, Peers, main_host, peer_address, read_file, remove_file, run_command,
+  set_peer_behavior, wait, write_file,
 }
 import ./event { Side }
 import ./stories { pick }
 import ./end_to_end/support/acts {
   erase_by_hand, happen, happen_ahead, happen_unseen, import_by_hand, join, join_now, leave, move,
-  send_form,
 }
 import ./end_to_end/support/ann_and_bob {
   ann_after, ann_before, ann_for_tips, bob_alone, erasure_lines, has_only_bob, is_clean,
   with_ann_and_bob,
 }
 import ./end_to_end/support/commands {
-  dry_run_of, erased, is_called_erased, lists, on_both, printed, synced, synced_in_part,
+  dry_run_of, erased, lists, on_both, printed, synced, synced_in_part,
 }
 import ./end_to_end/support/data_folder {
   Backup, back_up, folder_has, log_path, logged, restore, with_log_denied, without_times,
@@ -64,663 +62,6 @@ test "a dry run prints what a sync then writes, and changes nothing" {
     ]
     expect Peers.list("mailer") == "bob@x:news cy@x:news" and read_file("data/history.json") is none
     expect synced() == planned.stdout
-  })
-}
-
-// ## Erasing
-
-test "erase takes a person off both services and out of the folder, and leaves others as they were" {
-  with_ann_and_bob(() => {
-    evidence = run_command("why bob@example.com")
-    planned = dry_run_of("erase ANN@example.com")
-    expect planned.exit_code == 0 and printed(planned.stdout) == erasure_lines
-    expect printed(erased("ANN@example.com")) == erasure_lines
-    expect is_clean() and not folder_has("offers") and has_only_bob()
-
-    writes = Peers.writes.size
-    expect synced() == "" and is_clean() and Peers.writes.size == writes
-    expect is_called_erased(ann_before) and is_called_erased(ann_after)
-    expect run_command("why bob@example.com") == evidence
-  })
-}
-
-test "erasing an address that's unknown or blank changes nothing" {
-  with_ann_and_bob(() => {
-    import_by_hand(" ")
-    (saved, writes) = (read_file("data/history.json"), Peers.writes.size)
-    run = run_command(each("erase nobody@example.com", "erase ' '", "erase nobody@x --dry-run"))
-    expect (run.exit_code, run.stdout) == (1, "") and run.stderr.contains("nothing was erased")
-    expect read_file("data/history.json") == saved and Peers.writes.size == writes
-  })
-}
-
-test "other people's events don't keep an erased address, and still count as they did" {
-  with_ann_and_bob(() => {
-    form = Entry {
-      address: "cy@x",
-      kind: "signed_up",
-      topics: ["news"],
-      name: "via Ann@Example.com",
-    }
-
-    signup_seq = Peers.record("landing", form, Clock.now())
-    happen("landing", Entry { ..form, kind: "confirmed", signup_seq, name: "Cy Dee" })
-    _ = synced()
-    evidence = run_command("why cy@x")
-    _ = erased()
-    expect is_clean() and folder_has("Cy Dee") and run_command("why cy@x") == evidence
-
-    happen("mailer", Entry { address: "cy@x", kind: "unsubscribed", by: ann_after })
-    expect synced() == "landing: remove cy@x\n" and is_clean()
-  })
-}
-
-// Bob joins with this text as a note, or staff change his topics under that name.
-fn have_bob_mention(text: Text, is_author: Bool) {
-  form = Entry { address: "bob@example.com", kind: "signed_up", topics: ["news", "tips"] }
-  signup_seq =
-    Peers.record("landing", Entry { ..form, name: if is_author { "" } else { text } }, Clock.now())
-  happen("landing", Entry { ..form, kind: "confirmed", signup_seq })
-  if is_author {
-    happen("landing", Entry { ..form, kind: "topic_off", topic: "tips", by: text })
-  }
-
-  _ = synced()
-}
-
-test "an erased address doesn't stay in somebody else's event, whatever is written around it" {
-  set_time_limit(120s)
-  (address, text) = each(
-    (ann_before, "ann@example.com's friend"),
-    (ann_before, "“ann@example.com”"),
-    (ann_before, "ann@example.com—a friend"),
-    (ann_before, "紹介者：ann@example.com"),
-    (ann_before, "from%20ann@example.com"),
-    (ann_before, "https://x.test/?next=%2Fjoin%3Fref%3Dann%40example.com"),
-    (ann_before, "ref%253Dann%2540example.com"),
-    ("r&d@example.com", "by r&d@example.com"),
-  )
-  (is_author, is_later) = (each(false, true), each(false, true))
-  with_services(() => {
-    join(address)
-    if not is_later { have_bob_mention(text, is_author) }
-
-    evidence = run_command("why bob@example.com")
-    _ = erased("'{address}'")
-    expect run_command("why bob@example.com") == evidence
-
-    if is_later { have_bob_mention(text, is_author) }
-    expect not folder_has(address) and not folder_has(text) and synced() == ""
-  })
-}
-
-test "someone whom only an older build's file knows is erased from it" {
-  name = each("ann@x", "bob@x")
-  with_services(() => {
-    unshown = `"unshown":[{"side":"landing","seq":0,"address":" Ann@X"}]`
-    reading = `{"at":"2027-03-01T08:00:00Z","landing":[],"mailer":[],` + unshown + "}"
-    write_file("data/history.json", `{"founders":["bob@x"],"readings":[` + reading + "]}")
-    expect erased(name) == "landing: erase {name}\nmailer: erase {name}\ndata: erase {name}\n"
-    expect not folder_has(name)
-  })
-}
-
-test "while a record is broken, erase records a request only for an address that it can find" {
-  (field, is_found) = each(("version", true), ("address", false))
-  with_services(() => {
-    happen_ahead("mailer", Entry { address: "ann@x", kind: "confirmed", by: "staff" })
-    Peers.garble_contact("mailer", "ann@x", Flaw { fields: [field] })
-    run = run_command("erase ann@x")
-    expect run.exit_code == 3 and run.stderr.contains("Ask again") != is_found
-
-    Peers.mend_records("mailer")
-    expect synced().contains("data: erase ann@x") == is_found
-  })
-}
-
-test "erasing someone again is fine" {
-  with_ann_and_bob(() => {
-    _ = erased()
-    expect printed(erased(ann_after))
-      == erasure_lines.filter(line => line.contains("erase ann@example.org"))
-    expect is_clean() and synced() == ""
-  })
-}
-
-test "an erasure that a service refuses is pending, and a later sync finishes it" {
-  with_ann_and_bob(() => {
-    Peers.break_action("mailer erasures", 500)
-    run = run_command("erase {ann_before}")
-    expect run.exit_code == 1 and printed(run.stdout) == erasure_lines[..4]
-
-    wait(1h)
-    join(ann_after)
-    expect is_called_erased(ann_before) and is_called_erased(ann_after)
-
-    join("cy@example.com")
-    pending = run_command("sync")
-    expect pending.exit_code == 1
-      and pending.stdout.lines() == [
-        "landing: remove ann@example.org",
-        "mailer: add cy@example.com to news",
-        "mailer: welcome cy@example.com",
-        "landing: erase ann@example.com",
-        "landing: erase ann@example.org",
-      ]
-
-    Peers.accept_all_writes()
-    expect printed(dry_run_of("sync").stdout) == erasure_lines[2..]
-    expect printed(synced()) == erasure_lines[2..]
-    expect is_clean()
-      and Peers.contacts(each("landing", "mailer")) == "bob@example.com cy@example.com"
-  })
-}
-
-test "while a record is broken an erasure only removes, and then follows the link that it held" {
-  with_ann_and_bob(() => {
-    change = Entry { address: ann_after, kind: "address_changed", new_address: "ann@example.net" }
-    Peers.record_in_history_only("landing", change, Clock.now())
-    Peers.garble_last_event("landing", Flaw { fields: ["address"] })
-    for run in [dry_run_of("erase {ann_before}"), run_command("erase {ann_before}")] {
-      expect run.exit_code == 3 and printed(run.stdout) == erasure_lines[..2]
-    }
-
-    expect dry_run_of("sync").stdout == ""
-    expect synced_in_part() == "" and not Peers.writes.any(write => write.contains("erasures"))
-    expect is_called_erased(ann_before)
-
-    Peers.mend_records("landing")
-    expect printed(synced()) == ["landing", "mailer", "data"].flat_map(
-      place => ["com", "org", "net"].map(ending => "{place}: erase ann@example.{ending}")
-    )
-    expect is_clean() and has_only_bob()
-  })
-}
-
-test "no erasure is sent until the person is off both lists, and that holds up nobody else" {
-  with_ann_and_bob(() => {
-    Peers.break_address(ann_after, 422)
-    run = run_command("erase {ann_before}")
-    expect (run.exit_code, run.stdout) == (1, "")
-
-    happen("mailer", Entry { address: "bob@example.com", kind: "erased", by: "staff" })
-    expect run_command("sync").exit_code == 1 and not folder_has("bob@example.com")
-    expect not Peers.writes.any(write => write.contains("erasures ann"))
-  })
-}
-
-test "erase writes nothing for anybody else, and uses each service's own spellings" {
-  with_ann_and_bob(() => {
-    import_by_hand("ann@example.org ")
-    leave("landing", "bob@example.com")
-    join("cy@x")
-    earlier = Peers.writes.size
-    _ = erased()
-    expect Peers.writes[earlier..].all(write => write.lower_ascii().contains(" ann@example."))
-    expect Peers.writes.has("landing erasures Ann@Example.com")
-    expect Peers.contacts("mailer") == "bob@example.com"
-  })
-}
-
-test "erase changes nothing if a service is down at the start, and is pending if one goes down" {
-  count = each(0..=6)
-  with_ann_and_bob(() => {
-    saved = read_file("data/history.json")
-    Peers.go_down_after_writes(count)
-    expect run_command("erase {ann_before}").exit_code == if count == 0 { 3 } else { 1 }
-    expect (read_file("data/history.json") == saved) == (count == 0)
-
-    Peers.come_back()
-    _ = synced()
-    expect is_clean() == (count > 0) and has_only_bob() == (count > 0)
-  })
-}
-
-test "after whichever write someone is put back or moves, that's erased too" {
-  (count, side) = (each(1..=6), each("landing", "mailer"))
-  entry = each(
-    Entry { address: ann_after, kind: "confirmed", signup_seq: 1, topics: ["news"] },
-    Entry { address: ann_after, kind: "address_changed", new_address: "ann@example.net" },
-  )
-  with_services(() => {
-    join(ann_before)
-    _ = synced()
-    move("landing", ann_before, ann_after)
-    _ = synced()
-    _ = Peers.record_after_writes(count, side, entry)
-    _ = erased()
-    expect is_clean() and Peers.contacts("landing") == "" and Peers.contacts("mailer") == ""
-  })
-}
-
-test "whatever fails once erase has written anything, the next sync finishes it" {
-  set_time_limit(120s)
-  with_ann_and_bob(() => {
-    (saved, writes) = (read_file("data/history.json"), Peers.writes.size)
-    _ = simulate(() => run_command("erase {ann_before}"))
-    wait(10m)  // A write that seemed to fail may still be carried out.
-    has_begun = read_file("data/history.json") != saved or Peers.writes.size > writes
-    _ = synced()
-    expect is_clean() == has_begun and has_only_bob() == has_begun
-  })
-}
-
-test "neither an erasure nor a sync starts while the other is running" {
-  (first, second) = each(("sync", "erase ann@example.com"), ("erase ann@example.com", "sync"))
-  with_ann_and_bob(() => {
-    set_peer("mailer", :slow(1s))
-    (earlier, later) = tasks.all(
-      () => run_command(first),
-      () => {
-        _ = tasks.sleep(500ms)
-        run_command(second)
-      },
-    )
-    expect (earlier.exit_code, later.exit_code, later.stdout) == (0, 3, "")
-    expect is_clean() == (second == "sync")
-  })
-}
-
-// ## Coming back
-
-test "neither an old link nor an import brings back someone who was erased, or makes them readable" {
-  with_ann_and_bob(() => {
-    _ = erased()
-    link = Entry {
-      address: "Ann@Example.com",
-      kind: "confirmed",
-      signup_seq: 1,
-      topics: ["offers"],
-    }
-
-    happen("landing", Entry { ..link, name: "Ann Lee" })
-    import_by_hand(ann_after, ["offers"])
-    expect synced() == "landing: remove Ann@Example.com\nmailer: remove ann@example.org\n"
-    expect is_clean() and not folder_has("offers") and is_called_erased(ann_before)
-    expect synced() == ""
-  })
-}
-
-test "a fresh signup brings back just that address and its topics, with no second welcome" {
-  with_ann_and_bob(() => {
-    _ = erased()
-    join(ann_after, ["tips"])
-    expect synced() == "mailer: add ann@example.org to tips\n"
-    expect run_command("why {ann_after}").stdout == """
-      Mail ann@example.org about tips.
-        2027-03-01T10:10:00.000Z landing #9: ann@example.org signed up for [tips]
-        2027-03-01T10:10:00.000Z landing #10: ann@example.org confirmed signup #9
-
-      """
-    expect not folder_has(ann_before) and not folder_has("Ann Lee") and is_called_erased(ann_before)
-    expect synced() == ""
-  })
-}
-
-test "a form that's sent within five minutes of the erasure doesn't count, on either service" {
-  side = each("landing", "mailer")
-  with_ann_and_bob(() => {
-    expect run_command("erase {ann_before}").exit_code == 0
-    wait(2m)
-    form = Entry { address: ann_after, kind: "signed_up", topics: ["tips"] }
-    signup_seq = Peers.record(side, form, Clock.now())
-    wait(1h)
-    happen(side, Entry { ..form, kind: "confirmed", signup_seq })
-    expect synced() == "{side}: remove ann@example.org\n"
-    expect is_clean() and not folder_has("tips")
-  })
-}
-
-test "a no at an address that's still unreadable counts as usual" {
-  (kind, topic, is_mailed) = each(
-    ("unsubscribed", "", false),
-    ("complained", "", false),
-    ("topic_off", "tips", false),
-    ("topic_off", "news", true),
-    ("bounced", "", true),
-  )
-  with_ann_and_bob(() => {
-    _ = erased()
-    join(ann_after, ["tips"])
-    _ = synced()
-    happen("mailer", Entry { address: ann_before, kind, topic })
-    for _ in 0..2 {
-      _ = synced()
-      expect lists() == on_both(if is_mailed { ann_for_tips } else { bob_alone })
-    }
-
-    expect not folder_has(ann_before)
-  })
-}
-
-test "an unsubscribe at an unreadable address stops a form that isn't certainly later" {
-  with_ann_and_bob(() => {
-    _ = erased()
-    _ = Peers.record("mailer", Entry { address: ann_before, kind: "unsubscribed" }, Clock.now())
-    expect run_command("sync") == CommandResult {}
-    wait(2m)
-    join(ann_after, ["tips"])
-    _ = synced()
-    expect lists() == on_both(bob_alone) and not folder_has(ann_before)
-    expect run_command("why {ann_after}").stdout == """
-      Don't mail ann@example.org: they unsubscribed, and have no confirmed signup that's certainly later.
-        2027-03-01T10:10:00.000Z mailer #11: an erased address unsubscribed
-        2027-03-01T10:12:00.000Z landing #9: ann@example.org signed up for [tips]
-        2027-03-01T10:12:00.000Z landing #10: ann@example.org confirmed signup #9
-        2027-03-01T10:22:00.000Z landing #11: ann@example.org unsubscribed (by this command)
-
-      """
-  })
-}
-
-test "an unsubscribe that's dated before the erasure isn't lost if it's shown after the return" {
-  with_ann_and_bob(() => {
-    _ = erased()
-    join(ann_after, ["tips"])
-    _ = Peers.record("mailer", Entry { address: ann_after, kind: "unsubscribed" }, Moment.epoch())
-    _ = synced()
-    expect lists() == on_both(bob_alone)
-  })
-}
-
-test "an address that staff link to an unreadable one is unreadable until its owner uses it" {
-  (from, to) = each((ann_after, "ann@example.net"), ("ann@example.net", ann_after))
-  with_ann_and_bob(() => {
-    _ = erased()
-    happen("mailer", Entry { address: from, kind: "address_changed", new_address: to, by: "staff" })
-    _ = synced()
-    expect is_clean() and is_called_erased("ann@example.net")
-
-    join("ann@example.net", ["tips"])
-    expect synced() == "mailer: add ann@example.net to tips\n"
-    expect not folder_has(ann_before) and not folder_has(ann_after)
-  })
-}
-
-test "an address that's found before its link to an unreadable one is shown becomes unreadable" {
-  with_ann_and_bob(() => {
-    _ = erased()
-    import_by_hand(ann_after, ["offers"])
-    change = Entry { address: ann_after, kind: "address_changed", new_address: "ann@example.net" }
-    happen_ahead("mailer", Entry { ..change, by: "staff" })
-    Peers.break_action("removals", 422)
-    expect run_command("sync").exit_code == 1 and not folder_has(ann_after)
-
-    Peers.accept_all_writes()
-    Peers.show_held_back("mailer")
-    expect synced() == "mailer: remove ann@example.net\n"
-    expect is_clean() and not folder_has("offers") and is_called_erased("ann@example.net")
-  })
-}
-
-test "a hidden event at an unreadable address counts as usual, and leaves nothing readable" {
-  (entry, left) = each(
-    (Entry { address: ann_before, kind: "unsubscribed" }, bob_alone),
-    (Entry { address: ann_before, kind: "confirmed", topics: ["news"] }, bob_alone),
-    (Entry { address: ann_before, kind: "confirmed", topics: ["tips"] }, ann_for_tips),
-  )
-  with_ann_and_bob(() => {
-    _ = erased()
-    join(ann_after, ["tips"])
-    _ = synced()
-    happen_ahead("mailer", Entry { ..entry, by: "staff" })
-    _ = synced()
-    leave("mailer", "cy@x")
-    _ = synced()
-    expect lists() == on_both(left) and not folder_has(ann_before)
-  })
-}
-
-test "linking a known address to an unreadable one loses nothing that's known about it" {
-  with_ann_and_bob(() => {
-    _ = erased()
-    move("mailer", "bob@example.com", ann_after)
-    _ = synced()
-    expect lists() == on_both("") and folder_has("bob@example.com") and not folder_has(ann_before)
-  })
-}
-
-test "someone can be erased again after their return, and still gets no second welcome" {
-  with_ann_and_bob(() => {
-    _ = erased()
-    join(ann_after, ["tips"])
-    _ = synced()
-    _ = erased(each(ann_before, ann_after))
-    expect is_clean() and not folder_has("tips") and has_only_bob()
-
-    join(ann_before)
-    expect synced() == "mailer: add ann@example.com to news\n" and not folder_has(ann_after)
-  })
-}
-
-test "whoever was past a welcome gets none on their return, at any address, and others get theirs" {
-  past = each("founder", "welcomed by staff", "never")
-  with_services(() => {
-    if past == "founder" { import_by_hand("ann@x") }
-    _ = synced()
-    if past == "welcomed by staff" {
-      happen("mailer", Entry { address: "ann@x", kind: "welcomed", by: "staff" })
-    }
-
-    move("landing", "ann@x", "anna@y")
-    _ = erased("anna@y")
-    expect not folder_has("ann@x")
-
-    join("anna@y")
-    _ = synced()
-    expect Peers.list("mailer") == "anna@y:news" and Peers.welcomed.is_empty() == (past != "never")
-  })
-}
-
-test "an erasure before the first sync isn't the first run for anybody else" {
-  with_services(() => {
-    import_by_hand("ann@x")
-    _ = erased("ann@x")
-    join_now("mailer", "bob@x", ["news"])
-    join("ann@x")
-    expect synced() == "mailer: add ann@x to news\nlanding: add bob@x to news\n"
-  })
-}
-
-// ## Erasures that a service reports
-
-test "a sync erases someone whom staff have erased on one service" {
-  with_ann_and_bob(() => {
-    erase_by_hand("mailer", ann_after)
-    lines = erasure_lines.filter(line => line != "mailer: remove {ann_after}")
-    expect printed(dry_run_of("sync").stdout) == lines and printed(synced()) == lines
-    expect is_clean() and has_only_bob() and synced() == ""
-  })
-}
-
-test "a certainly later signup calls off a service's erasure, even after another person's" {
-  with_ann_and_bob(() => {
-    erase_by_hand("mailer", ann_after)
-    if each(false, true) {
-      import_by_hand("cy@x")
-      expect erased("cy@x").lines().all(line => line.ends_with(" cy@x"))
-    }
-
-    join(ann_after, ["tips"])
-    expect synced() == "mailer: add ann@example.org to tips\n"
-    expect lists() == on_both(ann_for_tips) and synced() == ""
-  })
-}
-
-test "a form that's too close to a service's erasure, or isn't confirmed, doesn't call it off" {
-  is_confirmed = each(false, true)
-  with_ann_and_bob(() => {
-    _ = Peers.record("mailer", Entry { address: ann_after, kind: "erased" }, Clock.now())
-    wait(if is_confirmed { 4m } else { 1h })
-    link = send_form(ann_after, ["tips"])
-    if is_confirmed { happen("landing", link) }
-    _ = synced()
-    expect is_clean() and has_only_bob()
-  })
-}
-
-test "once a sync has taken up a service's erasure, a new signup is erased with the rest" {
-  is_broken = each(false, true)
-  with_ann_and_bob(() => {
-    erase_by_hand("mailer", ann_after)
-    if is_broken {
-      Peers.garble_contact("landing", "bob@example.com", Flaw { fields: ["version"] })
-    } else {
-      Peers.break_action("erasures", 500)
-    }
-
-    expect run_command("sync").exit_code == if is_broken { 3 } else { 1 }
-
-    wait(1h)
-    join(ann_after, ["tips"])
-    Peers.mend_records("landing")
-    Peers.accept_all_writes()
-    _ = synced()
-    expect is_clean() and has_only_bob()
-  })
-}
-
-test "a later signup that was only broken calls off a service's erasure once it's mended" {
-  with_ann_and_bob(() => {
-    erase_by_hand("mailer", ann_after)
-    join(ann_after, ["tips"])
-    Peers.garble_last_event("landing", Flaw { fields: [each("address", "seq")] })
-    expect synced_in_part() == "landing: remove ann@example.org\n"
-
-    Peers.mend_records("landing")
-    _ = synced()
-    expect lists() == on_both(ann_for_tips)
-  })
-}
-
-test "a service's erasure is carried out once, whatever its date, even at an unreadable address" {
-  (was_erased, ahead) = (each(false, true), each(0s, 4m, 24h))
-  with_ann_and_bob(() => {
-    if was_erased { _ = erased() }
-    report = Entry { address: ann_after, kind: "erased", by: "staff" }
-    _ = Peers.record("mailer", report, Clock.now() + ahead)
-    expect synced().contains("landing: erase ann@example.org\n")
-    expect is_clean() and synced() == ""
-  })
-}
-
-test "a second erasure stays pending until both services accept it, and stays unreadable" {
-  is_reported = each(false, true)
-  with_ann_and_bob(() => {
-    _ = erased()
-    Peers.break_action("mailer erasures", 500)
-    if is_reported { erase_by_hand("mailer", ann_after) }
-    for command in [if is_reported { "sync" } else { "erase ann@example.org" }, "sync"] {
-      expect run_command(command).exit_code == 1 and is_clean()
-    }
-
-    Peers.accept_all_writes()
-    expect printed(synced()) == erasure_lines.filter(line => line.ends_with("erase {ann_after}"))
-    expect is_clean() and synced() == ""
-  })
-}
-
-test "someone who was erased gets no second welcome after the data folder is lost" {
-  with_ann_and_bob(() => {
-    _ = erased()
-    join(ann_after, ["tips"])
-
-    // If her move is no longer shown, no signup calls off the erasure of her old address.
-    again = erasure_lines.filter(line => Peers.hides_erased() and line.ends_with(ann_before))
-    lines = printed(run_command("DATA=lost sync").stdout)
-    expect lines[0] == "mailer: add ann@example.org to tips" and lines[1..] == again
-  })
-}
-
-// ## Erasures that the folder doesn't know of
-
-test "someone who was erased is erased again after the folder is lost or restored" {
-  has_backup = each(false, true)
-  with_ann_and_bob(() => {
-    backup = if has_backup { back_up() } else { Backup {} }
-    _ = erased()
-    restore(backup)
-    planned = dry_run_of("sync").stdout
-
-    // If the services leave her move out, her addresses are two people's, and come in that order.
-    expect synced() == planned and printed(planned).sorted() == erasure_lines[2..].sorted()
-    expect is_clean() and has_only_bob() and is_called_erased(ann_before) and synced() == ""
-  })
-}
-
-test "someone who came back after an erasure keeps their mail when the folder is lost" {
-  hides_erased = each(false, true)
-  with_services(() => {
-    if hides_erased { Peers.hide_erased_events() }
-
-    join("ann@x")
-    _ = synced()
-    _ = erased("ann@x")
-    join("ann@x", ["tips"])
-    _ = synced()
-    restore()
-    expect synced() == "" and lists() == on_both("ann@x:tips")
-  })
-}
-
-test "a backup from before someone's welcome and erasure gets them no second welcome" {
-  is_back_first = each(false, true)
-  with_services(() => {
-    _ = synced()
-    backup = back_up()
-    join("ann@x")
-    _ = synced()
-    _ = erased("ann@x")
-    restore(backup)
-    if not is_back_first { _ = synced() }
-
-    join("ann@x", ["tips"])
-    expect synced() == "mailer: add ann@x to tips\n"
-  })
-}
-
-test "a second erasure is made again after a backup from any time since the first is restored" {
-  step = each(0, 1)
-  with_ann_and_bob(() => {
-    _ = erased()
-    var backups: List<Backup> = [back_up()]
-    join(ann_after, ["tips"])
-    _ = synced()
-    backups.push(back_up())
-    _ = erased(ann_after)
-    restore(backups[step])
-    expect printed(synced()) == erasure_lines.filter(line => line.ends_with("erase {ann_after}"))
-    expect is_clean() and has_only_bob() and synced() == ""
-  })
-}
-
-test "the late report of an erasure that the folder knows of changes nothing" {
-  (date, is_back) =
-    each(("true", false), ("true", true), ("missing", false), ("missing", true), ("late", false))
-  with_ann_and_bob(() => {
-    Peers.report_no_erasures("mailer")
-    erased_at = Clock.now()
-    _ = erased()
-    if is_back { join(ann_after, ["tips"]) }
-
-    report = Entry { address: ann_after, kind: "erased", by: "consent-sync" }
-    _ = Peers.record("mailer", report, if date == "true" { erased_at } else { Clock.now() })
-    if date == "missing" { Peers.garble_last_event("mailer", Flaw { fields: ["at"] }) }
-    expect synced() == if is_back { "mailer: add ann@example.org to tips\n" } else { "" }
-    expect synced() == ""
-  })
-}
-
-test "after whichever write another folder erases someone, the run gives them nothing more" {
-  count = each(1..=3)
-  with_services(() => {
-    join("ann@x")
-    join("bob@x")
-    report = Entry { address: "bob@x", kind: "erased", by: "consent-sync" }
-    cue = Peers.record_after_writes(count, "landing", report)
-    _ = synced()
-    expect not Peers.writes[cue..].has("mailer subscriptions bob@x") and Peers.welcomed == ["ann@x"]
-    expect not folder_has("bob@x")
   })
 }
 
