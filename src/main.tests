@@ -1,5 +1,5 @@
 // The command line. The other tests that run the real main are in end_to_end/, by subject.
-import server/scenarios { Peers, peer_address, read_file, run_command }
+import server/scenarios { CommandResult, Peers, peer_address, read_file, run_command }
 import ./end_to_end/support/acts { import_by_hand, join }
 import ./end_to_end/support/commands { synced }
 import ./end_to_end/support/fakes { World }
@@ -16,6 +16,31 @@ pub fn with_services(scene: fn()) {
     "MAILER_TOKEN=mailer-token",
   ]
   scenarios.run(main, autostart: false, settings: variables, scene)
+}
+
+test "the help lists the three commands" {
+  with_services(() => {
+    expect run_command("--help") == CommandResult {
+      stdout: """
+        usage: consent-sync COMMAND
+        Reconciles a landing page's signups with a mailing service.
+          sync           write the differences to both services
+          why ADDRESS    print the events that justify mailing an address
+          erase ADDRESS  erase a person from both services and the data folder
+          -h, --help
+
+        """,
+    }
+  })
+}
+
+test "the complaint about a command line names what's wrong" {
+  (line, culprit) =
+    each(("send", "send"), ("erase", "ADDRESS"), ("why ann@example.com --dry-run", "--dry-run"))
+  with_services(() => {
+    run = run_command(line)
+    expect (run.exit_code, run.stdout) == (2, "") and run.stderr.contains(culprit)
+  })
 }
 
 test "a missing setting or a wrong command line exits with 2" {

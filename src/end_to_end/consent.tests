@@ -89,6 +89,19 @@ test "an unsubscribe that's dated 1970 isn't taken to be older than the signup" 
   })
 }
 
+test "addresses that differ by a dot or a plus tag are different people's" {
+  with_services(() => {
+    addresses: List<Text> = ["ann@example.com", "ann+news@example.com", "a.nn@example.com"]
+    for address in addresses { join(address) }
+    _ = synced()
+    expect Peers.welcomed == addresses
+
+    leave("landing", "ann+news@example.com")
+    expect synced() == "mailer: remove ann+news@example.com\n"
+    expect lists() == on_both("a.nn@example.com:news ann@example.com:news")
+  })
+}
+
 // ## Old links
 
 test "following a link again neither takes someone from their new address nor brings them back" {

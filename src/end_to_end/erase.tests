@@ -7,7 +7,7 @@ import ./support/ann_and_bob {
   ann_after, ann_before, erasure_lines, has_only_bob, is_clean, with_ann_and_bob,
 }
 import ./support/commands { dry_run_of, erased, is_called_erased, printed, synced, synced_in_part }
-import ./support/data_folder { folder_has }
+import ./support/data_folder { back_up, folder_has, log_path }
 import ./support/fakes { Entry, Flaw, World }
 
 with scenarios
@@ -35,6 +35,19 @@ test "erasing an address that's unknown or blank changes nothing" {
     run = run_command(each("erase nobody@example.com", "erase ' '", "erase nobody@x --dry-run"))
     expect (run.exit_code, run.stdout) == (1, "") and run.stderr.contains("nothing was erased")
     expect read_file("data/history.json") == saved and Peers.writes.size == writes
+  })
+}
+
+test "an address that only the log has is unknown to erase" {
+  with_services(() => {
+    join("bob@example.com")
+    _ = synced()
+    log = read_file(log_path) else panic("Bob's arrival was logged")
+    write_file(log_path, log + "2027-01-01T09:00:00Z mailer: welcome ann@example.com\n")
+    (folder, writes) = (back_up(), Peers.writes.size)
+    run = run_command("erase ann@example.com")
+    expect (run.exit_code, run.stdout) == (1, "")
+    expect back_up() == folder and Peers.writes.size == writes
   })
 }
 

@@ -1,7 +1,8 @@
 // What `why` prints.
 import server/scenarios { CommandResult, Peers, run_command }
 import /src/main { with_services }
-import ./support/acts { happen, join, leave, move }
+import ./support/acts { happen, join, leave, move, send_form }
+import ./support/commands { synced }
 import ./support/fakes { Entry, World }
 
 with scenarios
@@ -67,5 +68,40 @@ test "why gives the reason and the whole history if an address mustn't be mailed
 
     expect run_command("why bob@x")
       == CommandResult { exit_code: 1, stdout: "Don't mail bob@x: neither service knows it.\n" }
+  })
+}
+
+// Returns the first line that `why` prints, for an address that mustn't be mailed.
+fn refusal_of(address: Str) -> Text {
+  run = run_command("why {address}")
+  expect run.exit_code == 1
+  run.stdout.lines()[0]
+}
+
+test "someone who has turned every topic off leaves both lists, and why says so" {
+  with_services(() => {
+    address: Text = "ann@example.com"
+    join(address, ["news", "offers"])
+    _ = synced()
+    for topic in ["news", "offers"] {
+      happen("mailer", Entry { address, kind: "topic_off", topic })
+    }
+
+    expect Peers.list("mailer") == "ann@example.com:"
+    expect synced() == "landing: remove ann@example.com\nmailer: remove ann@example.com\n"
+    expect refusal_of(address)
+      == "Don't mail ann@example.com: there's no topic that they certainly want."
+  })
+}
+
+test "why names a bounce, and a form that wasn't confirmed" {
+  with_services(() => {
+    join("ann@example.com")
+    _ = synced()
+    happen("mailer", Entry { address: "ann@example.com", kind: "bounced", by: "mailer" })
+    _ = send_form("bob@example.com", ["news"])
+    expect refusal_of("ann@example.com") == "Don't mail ann@example.com: their address bounced."
+    expect refusal_of("bob@example.com")
+      == "Don't mail bob@example.com: there's no confirmed signup."
   })
 }

@@ -220,14 +220,19 @@ fn World.perform(edit self, action: Str, write: Write, request: PeerRequest) -> 
   }
 }
 
-// It leaves no event, so only the command's own marks can prevent a repeat. In these tests, the
-// first letters of an address say whose it is: ann@x and anna@y are one person's.
+// In these tests, the first letters of an address say whose it is: ann@x and anna@y are one
+// person's. A plus tag makes it somebody else's.
+fn have_one_owner(first: Str, second: Str) -> Bool {
+  first.first_bytes(3) == second.first_bytes(3) and first.has('+') == second.has('+')
+}
+
+// It leaves no event, so only the command's own marks can prevent a repeat.
 fn World.welcome(edit self, write: Write) -> FakeResponse {
   listing = @services["mailer"].list.get(write.address) else return FakeResponse { status: 404 }
   if listing.version != write.if_version { return FakeResponse { status: 409 } }
 
   expect listing.subscribed
-  expect not @welcomed.any(address => address.first_bytes(3) == write.address.first_bytes(3))
+  expect not @welcomed.any(address => have_one_owner(address, write.address))
   @welcomed.push(write.address)
   FakeResponse {}
 }
