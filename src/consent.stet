@@ -58,16 +58,21 @@ fn confirmed_by(confirmation: Event, history: [Event]) -> List<Consent> {
     .map(signup => Consent { signup, confirmation })
 }
 
+// After such an event, only a new signup gives consent. This is the claims' own list, which they
+// check `is_stop` against.
+pub spec fn ends_consent(event: Event) -> Bool {
+  match event.kind {
+    :erased => true
+    :unsubscribed | :forgotten | :unreadable => event.actor is not :sync
+    else => false
+  }
+}
+
 // An event that can't be read may have been an unsubscribe, so it counts as one. This command's
 // own removals don't, or a person whose address it moved would seem to have left. Its erasures do,
 // as the folder that recorded one may have been lost.
 pub fn is_stop(event: Event) -> Bool {
-  claim if event.kind is :unsubscribed | :erased | :forgotten | :unreadable
-      and event.actor is not :sync {
-    result
-  }
-
-  claim if event.kind is :erased { result }
+  claim if ends_consent(event) { result }
 
   event.kind is :erased
     or (event.kind is :unsubscribed | :forgotten | :unreadable and event.actor is not :sync)

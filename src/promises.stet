@@ -1,6 +1,6 @@
 // The rules in NOTES.md about unsubscribes, welcomes and evidence, stated of both services' whole
 // histories, so that they don't take the grouping into people on trust. Nothing here is run.
-import ./consent { is_genuine }
+import ./consent { ends_consent, is_genuine }
 import ./event { Address, Event }
 import ./explain
 import ./links { is_closed }
@@ -30,9 +30,7 @@ pub proof fn unsubscribe_reaches_every_address(
   require people.group(events, contacts).has(person), is_chain(chain, events)
   claim if person.standing() returns :mail(grant) and chain.first() == grant.address() {
     is_genuine(events, grant.trail.consent) and every event in events {
-      if chain.has(event.address)
-          and (event.kind is :erased
-            or (event.kind is :unsubscribed | :forgotten and event.actor is not :sync)) {
+      if chain.has(event.address) and ends_consent(event) {
         event.is_before(grant.trail.consent.signup)
       }
     }

@@ -1,5 +1,5 @@
 // Merges one person's history from both services into a standing: mail them, or don't.
-import ./consent { Consent, is_confirmed, is_genuine, is_stop }
+import ./consent { Consent, ends_consent, is_confirmed, is_genuine, is_stop }
 import ./erasure
 import ./event { Address, Event }
 import ./topics { Choice }
@@ -72,20 +72,11 @@ fn lapse(history: [Event]) -> Reason {
 pub fn of(history: [Event]) -> Standing {
   claim if result is :mail(grant) { justifies(history, grant) }
 
-  // Nobody is mailed without their own confirmed signup, made certainly after every unsubscribe.
+  // Nobody is mailed without their own confirmed signup, made certainly after every unsubscribe
+  // and erasure.
   claim if result is :mail(grant) {
     is_genuine(history, grant.trail.consent) and every event in history {
-      if event.kind is :unsubscribed | :erased | :forgotten | :unreadable
-          and event.actor is not :sync {
-        event.is_before(grant.trail.consent.signup)
-      }
-    }
-  }
-
-  // Nor after a service has reported an erasure, in whoever's name, without a signup since.
-  claim if result is :mail(grant) {
-    every event in history {
-      if event.kind is :erased { event.is_before(grant.trail.consent.signup) }
+      if ends_consent(event) { event.is_before(grant.trail.consent.signup) }
     }
   }
 
@@ -108,9 +99,7 @@ pub fn of(history: [Event]) -> Standing {
   // A mailbox that unsubscribed or bounced is never reached by way of another one's signup.
   claim if result is :mail(grant) {
     every event in history {
-      if event.address == grant.address()
-          and (event.kind is :bounced
-            or (event.kind is :unsubscribed | :erased | :forgotten and event.actor is not :sync)) {
+      if event.address == grant.address() and (event.kind is :bounced or ends_consent(event)) {
         grant.renewal is some(renewal)
           and is_genuine(history, renewal)
           and renewal.signup.address == event.address
@@ -123,9 +112,8 @@ pub fn of(history: [Event]) -> Standing {
   claim if result is :mail(grant) {
     every choice in grant.choices {
       is_own_choice(history, choice) and every event in history {
-        if (event.kind == :topic_off(choice.topic)
-              or event.kind is :unsubscribed | :erased | :forgotten | :unreadable)
-            and event.actor is not :sync {
+        if ends_consent(event)
+            or (event.kind == :topic_off(choice.topic) and event.actor is not :sync) {
           event.is_before(choice.event())
         }
       }

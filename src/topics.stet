@@ -1,5 +1,5 @@
 // Works out which topics a person wants, each with the event in which they said so.
-import ./consent { Consent, is_stop }
+import ./consent { Consent, ends_consent, is_stop }
 import ./event { Event, Side, Stamp }
 
 pub type Basis = signup(Consent) | opt_in(Event)
@@ -38,9 +38,8 @@ pub fn wanted(consents: [Consent], history: [Event]) -> List<Choice> {
   claim every choice in result { is_asked_for(choice, consents, history) }
   claim every choice in result {
     every event in history {
-      if (event.kind == :topic_off(choice.topic)
-            or event.kind is :unsubscribed | :erased | :forgotten | :unreadable)
-          and event.actor is not :sync {
+      if ends_consent(event)
+          or (event.kind == :topic_off(choice.topic) and event.actor is not :sync) {
         event.is_before(choice.event())
       }
     }
