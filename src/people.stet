@@ -38,9 +38,10 @@ pub fn Person.is_explained(self) -> Bool {
   @contacts.all(contact => @explains(contact)) and not @history.any(event => @awaits(event))
 }
 
-// The contact is off its list, and the service hasn't shown why.
-pub fn Person.is_mystery(self, contact: Contact) -> Bool {
-  not contact.is_subscribed and not @explains(contact)
+// A contact is off its list, or was when it was sighted, and the service hasn't shown why.
+fn Person.has_unexplained_departure(self) -> Bool {
+  @contacts.any(contact => not contact.is_subscribed and not @explains(contact))
+    or @history.any(event => event.kind == :sighted(none) and @awaits(event))
 }
 
 // The history decides, unless a service has taken the person off its list and not said why.
@@ -60,9 +61,7 @@ pub fn Person.standing(self) -> Standing {
   claim (result is :no_mail(:erased)) == (standing.of(@history) is :no_mail(:erased))
 
   merged = standing.of(@history)
-  has_mystery = @contacts.any(contact => @is_mystery(contact))
-    or @history.any(event => event.kind == :sighted(none) and @awaits(event))
-  if merged is :mail(_) and has_mystery { :no_mail(:unexplained) } else { merged }
+  if merged is :mail(_) and @has_unexplained_departure() { :no_mail(:unexplained) } else { merged }
 }
 
 // The person has all the events and contacts at their addresses, and no others.
