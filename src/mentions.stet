@@ -15,7 +15,7 @@ pub fn has_other(json: Str, event: Event) -> Bool {
 }
 
 // Returns each part of a word that has an at sign, and that cuts no run of letters and digits.
-pub fn all_in(line: Str) -> List<Text> {
+pub fn in_log_line(line: Str) -> List<Text> {
   var found = List<Text>()
   for word in "{line} {decoded(line)}".words() {
     if not word.has('@') { continue }

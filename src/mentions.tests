@@ -1,17 +1,20 @@
 import ./event { Address }
 import ./stories { event_of }
 
-test "an address is found however it's written" {
-  text = each(
-    `ann@x.com`,
-    `\u0061nn\u0040x.com`,
-    `Ann Lee <ann@x.com>`,
-    `Told by\nann@x.com.`,
-    `'mailto:ann@x.com'`,
-    `https:\/\/x.com\/?ref=ann%40x.com&n=1`,
-  )
-  expect all_in(text).has("ann@x.com")
-  expect has_other(`{"address":"bob@x","note":"` + text + `"}`, event_of("bob@x", :bounced))
+const notes: List<Text> = [
+  `ann@x.com`,
+  `\u0061nn\u0040x.com`,
+  `Ann Lee <ann@x.com>`,
+  `Told by\nann@x.com.`,
+  `'mailto:ann@x.com'`,
+  `https:\/\/x.com\/?ref=ann%40x.com&n=1`,
+]
+
+// ## In an event's JSON
+
+test "an event's mention of an address is noticed however it's written" {
+  json = `{"address":"bob@x","note":"` + each(notes) + `"}`
+  expect has_other(json, event_of("bob@x", :bounced))
 }
 
 test "an event's own addresses aren't mentions, however they're escaped" {
@@ -19,9 +22,17 @@ test "an event's own addresses aren't mentions, however they're escaped" {
   expect not has_other(json, event_of("bob@x", :address_changed(Address.read("b@y"))))
 }
 
+// ## In a line that someone has added to the log
+
+test "an address is found however it's written" {
+  expect in_log_line("Support pasted this: {each(notes)}").has("ann@x.com")
+}
+
 test "a longer name isn't taken for a shorter one, and an odd address is found whole" {
-  found = all_in(`["joann@x.com","ann@x.community","a=b@x.com"]`)
+  found = in_log_line(`Wrote to joann@x.com,ann@x.community and "a=b@x.com".`)
   expect not found.has("ann@x.com") and found.has("a=b@x.com")
 }
 
-test "any text can be searched" (text: Text) { _ = all_in(`\u` + text + `\` + text + "%" + text) }
+test "any text can be searched" (text: Text) {
+  _ = in_log_line(`\u` + text + `\` + text + "%" + text)
+}

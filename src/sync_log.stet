@@ -114,7 +114,7 @@ pub fn fingerprint(spelling: Str) -> Address {
 fn subjects(line: Str) -> List<Text> {
   words = line.split(' ').list()
   [_, "landing:" | "mailer:", "add" | "remove" | "welcome" | "erase", ..] =
-    words else return mentions.all_in(line)
+    words else return mentions.in_log_line(line)
 
   rest = words[3..]
   var spellings: List<Text> = [rest.join(" ")]
