@@ -63,19 +63,19 @@ fn confirmed_by(confirmation: Event, history: [Event]) -> List<Consent> {
 pub spec fn ends_consent(event: Event) -> Bool {
   match event.kind {
     :erased => true
-    :unsubscribed | :forgotten | :unreadable => event.actor is not :sync
+    :unsubscribed | :forgotten | :unclear => event.actor is not :sync
     else => false
   }
 }
 
-// An event that can't be read may have been an unsubscribe, so it counts as one. This command's
-// own removals don't, or a person whose address it moved would seem to have left. Its erasures do,
-// as the folder that recorded one may have been lost.
+// An unclear event may have been an unsubscribe, so it counts as one. This command's own removals
+// don't, or a person whose address it moved would seem to have left. Its erasures do, as the folder
+// that recorded one may have been lost.
 pub fn is_stop(event: Event) -> Bool {
   claim if ends_consent(event) { result }
 
   event.kind is :erased
-    or (event.kind is :unsubscribed | :forgotten | :unreadable and event.actor is not :sync)
+    or (event.kind is :unsubscribed | :forgotten | :unclear and event.actor is not :sync)
 }
 
 // It's the signup that has to come after each stop. The confirmation isn't enough, since an old

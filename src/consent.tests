@@ -52,12 +52,12 @@ test "a signup too soon after an unsubscribe on the other service doesn't overri
   expect not has_fresh_consent(story)
 }
 
-test "an unreadable event stops mail, but the command's own removal doesn't" {
+test "an unclear event stops mail, but the command's own removal doesn't" {
   var story = Story {}
   story.join("ann")
   _ = story.add(:mailer, "ann", :unsubscribed, :sync)
   expect has_fresh_consent(story)
 
-  _ = story.add(:mailer, "ann", :unreadable, :other)
+  _ = story.add(:mailer, "ann", :unclear, :other)
   expect not has_fresh_consent(story)
 }

@@ -1,5 +1,6 @@
 // What can happen to an address on either service, and when two such events have a certain order.
 import codec
+import json { Json }
 import sha256
 
 // The most that the clocks of the two services and of this machine may differ by.
@@ -49,11 +50,14 @@ pub type Kind =
   | forgotten   // The command has finished erasing the address.
   | unreported  // It finished before this service's history showed that.
   | welcomed
-  | unreadable
+  | unclear   // It can't be understood or wasn't shown, and may have been an unsubscribe.
   | harmless  // a hidden event that took nothing from its contact, or a trace that says no more
   // A contact was found while its last event, which has the same number, could yet be shown. These
   // were its topics, or it was off its list.
   | sighted(topics: List<Text>?)
+
+// history.json keeps the name that it has always had.
+pub Kind is Json { unclear as "unreadable" }
 
 // A range of numbers in one service's history.
 pub data Span { after: Int, through: Int }

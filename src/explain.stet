@@ -157,7 +157,7 @@ fn describe(event: Event) -> Text {
     :erasing => "was to be erased"
     :erased | :forgotten | :unreported => "was erased"
     :welcomed => "was welcomed"
-    :unreadable => "has an event that can't be read"
+    :unclear => "has an event that can't be read"
     :harmless => "had a change that dropped no topic"
     :sighted(_) => "was changed"
   }

@@ -14,7 +14,7 @@ test "each kind of event has its own words" {
     (Kind.unsubscribed, "unsubscribed"),
     (Kind.erased, "was erased"),
     (Kind.welcomed, "was welcomed"),
-    (Kind.unreadable, "has an event that can't be read"),
+    (Kind.unclear, "has an event that can't be read"),
     (Kind.harmless, "had a change that dropped no topic"),
   )
   expect describe(event_of("ann", kind)) == "{heading} {words}"

@@ -397,8 +397,7 @@ fn History.drop_stand_ins(edit self, mended: [Event]) {
         or not shown.has((other.side, other.seq, Address.read(other.address)))
     )
     reading.traces.retain(
-      other => other.kind is not :unreadable
-        or not shown.has((other.side, other.seq, other.address))
+      other => other.kind is not :unclear or not shown.has((other.side, other.seq, other.address))
     )
   }
 }
@@ -452,7 +451,7 @@ fn stand_ins(found: Stamp, address: Address, dropped: List<Text>?) -> List<Event
   }
 
   // Like any event that can't be read, it may have been an unsubscribe.
-  event = Event { stamp: found, actor: :other, address, kind: :unreadable }
+  event = Event { stamp: found, actor: :other, address, kind: :unclear }
   topics = dropped else return [event]
   if topics.is_empty() { return [Event { ..event, actor: :hidden, kind: :harmless }] }
   topics.map(topic => Event { ..event, actor: :hidden, kind: :topic_off(topic) })
@@ -461,7 +460,7 @@ fn stand_ins(found: Stamp, address: Address, dropped: List<Text>?) -> List<Event
 // One odd event mustn't hold up everyone else's removals, so only its heading has to be right.
 fn read_event(raw: RawJson, side: Side, reading: Int, read_at: Moment) -> Event {
   // A blank address is nobody's, so it gives no consent and links no two people.
-  claim if succeeds and result.kind is not :unreadable {
+  claim if succeeds and result.kind is not :unclear {
     result.address != "" and if result.kind is :address_changed(to) { to != "" }
   }
 
@@ -475,13 +474,13 @@ fn read_event(raw: RawJson, side: Side, reading: Int, read_at: Moment) -> Event 
     stamp: Stamp { side, seq, at: claimed else read_at, is_trusted, reading },
     actor: actor_named(value<Text>(details.by) else ""),
     address: Address.read(address),
-    kind: read_kind(details) else :unreadable,
+    kind: read_kind(details) else :unclear,
   }
 
   if event.address != "" { return event }
 
   // A change still shows that somebody came to the new address, though not who.
-  to = event.new_address() else return Event { ..event, kind: :unreadable }
+  to = event.new_address() else return Event { ..event, kind: :unclear }
   Event { ..event, address: to, actor: :other }
 }
 

@@ -24,7 +24,7 @@ test "each type of event is read" {
   expect kind(`"type":"welcomed"`) == :welcomed
 }
 
-test "an unknown or incomplete event is kept as unreadable" {
+test "an unknown or incomplete event is kept as unclear" {
   fields = each(
     `"type":"complained"`,
     `"type":5`,
@@ -32,7 +32,7 @@ test "an unknown or incomplete event is kept as unreadable" {
     `"type":"topic_off"`,
     `"type":"address_changed","new_address":" "`,
   )
-  expect kind(fields) == :unreadable
+  expect kind(fields) == :unclear
 }
 
 test "a change from a blank address is only a change to the new one, and is nobody's consent" {
@@ -80,7 +80,7 @@ test "whatever else it holds, an event with a heading is read, and a no stays on
   others: List<(Name, Value)>,
 ) {
   fields = others.map(((name, value)) => ",\"{name.name}\":{value.text}").join("")
-  expect kind(`"type":"unsubscribed"` + fields) is :unsubscribed | :unreadable
+  expect kind(`"type":"unsubscribed"` + fields) is :unsubscribed | :unclear
 }
 
 test "fields that the command doesn't read change nothing" (notes: List<Value>) {
@@ -190,7 +190,7 @@ test "a trace isn't added again when its service's history is resent, nor left a
   history.add(Reading { at: noon() + 1h, landing: [], mailer: [], unshown: [unshown] })
   history.mend(:mailer, [first, second], is_whole: true)
   expect history.events.filter(event => event.stamp.reading > 1).map(event => event.kind)
-    == [:bounced, :unreadable]
+    == [:bounced, :unclear]
   expect not history.events.any(event => event.address == ann)
 }
 

@@ -197,7 +197,7 @@ fn trace_of(event: Event) -> Kind {
   match event.kind {
     :address_changed(_) | :bounced | :welcomed => event.kind
     :erased | :erasing | :forgotten | :unreported => event.kind
-    :unsubscribed | :unreadable if event.actor is not :sync => event.kind
+    :unsubscribed | :unclear if event.actor is not :sync => event.kind
     :topic_off(topic) if event.actor is not :sync => :topic_off(masked(topic))
     // A confirmed signup is a no to the person's other addresses and topics.
     :signed_up(_) if event.actor is :person => :signed_up(Frozen.of([]))

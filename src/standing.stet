@@ -8,7 +8,7 @@ import ./trail { Trail }
 pub table Reason   | text: Str {
   never_confirmed  | "there's no confirmed signup"
   unsubscribed     | "they unsubscribed, and have no confirmed signup that's certainly later"
-  unreadable_event | "an event that can't be read, or wasn't shown, may have been an unsubscribe"
+  unclear_event    | "an event that can't be read, or wasn't shown, may have been an unsubscribe"
   address_in_doubt | "no address is certainly both their latest and their own choice"
   address_left     | "the address they moved to was unsubscribed, and needs a signup of its own"
   bounced          | "their address bounced"
@@ -64,8 +64,8 @@ fn reopens(consent: Consent, address: Address, history: [Event]) -> Bool {
 // Explains why none of a person's signups is fresh.
 fn lapse(history: [Event]) -> Reason {
   stops = history.filter(event => is_stop(event))
-  if stops.any(stop => stop.kind is not :unreadable) { return :unsubscribed }
-  if stops.is_empty() { :never_confirmed } else { :unreadable_event }
+  if stops.any(stop => stop.kind is not :unclear) { return :unsubscribed }
+  if stops.is_empty() { :never_confirmed } else { :unclear_event }
 }
 
 // `history` has the events at all of one person's addresses, in any order.
