@@ -3,8 +3,9 @@
 import ./broken { Findings }
 import ./consent
 import ./event { Event, Side, Stamp, masked }
-import ./history { History, Reading, Trace, Unshown }
+import ./history { History }
 import ./people { Contact, Person }
+import ./reading { Reading, Trace, Unshown }
 import ./topics
 
 // Adds what's new about these people's hidden events to the history. Returns false if nothing is.

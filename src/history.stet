@@ -1,79 +1,12 @@
 // Both services' events, as they were first read. The command keeps its own copy, so that an
 // unsubscribe still counts after a service has forgotten it.
-import json { Json, RawJson }
-import ./event { Actor, Address, Event, Kind, Side, Span, Stamp, max_clock_skew }
+import json { RawJson }
+import ./event { Address, Event, Side, Span, Stamp, max_clock_skew }
 import ./event_json { Heading, read_event }
 import ./masks { Masks }
-import ./mentions
 import ./people { Contact }
-
-// The events that were new when both services were read, exactly as they were sent. One that was
-// broken then is put in its place once it's mended. One that mustn't be kept whole is a trace.
-pub data Reading {
-  at: Moment,
-  landing: List<RawJson>,
-  mailer: List<RawJson>,
-  unshown: List<Unshown> = [],
-  gaps: List<Gap> = [],
-  traces: List<Trace> = [],
-}
-
-pub Reading is Json { omits_defaults = true }
-
-pub fn Reading.is_empty(self) -> Bool {
-  @landing.is_empty()
-    and @mailer.is_empty()
-    and @unshown.is_empty()
-    and @gaps.is_empty()
-    and @traces.is_empty()
-}
-
-// An event with none of the fields that the command doesn't read, or one that it made itself.
-pub data Trace is Json {
-  side: Side,
-  seq: Int,
-  at: Moment,
-  is_trusted: Bool,
-  actor: Actor,
-  address: Address,
-  kind: Kind,
-}
-
-fn Trace.of(event: Event) -> Trace {
-  Event { stamp: Stamp { side, seq, at, is_trusted, .. }, actor, address, kind } = event
-  Trace { side, seq, at, is_trusted, actor, address, kind }
-}
-
-fn Trace.event(self, reading: Int) -> Event {
-  Trace { side, seq, at, is_trusted, actor, address, kind } = self
-  Event { stamp: Stamp { side, seq, at, is_trusted, reading }, actor, address, kind }
-}
-
-// A contact's last event, which the service's history has passed over.
-pub data Unshown {
-  side: Side,
-  seq: Int,
-  address: Text,
-  dropped: List<Text>? = none,  // the wanted topics that it lacked, or none if it was off its list
-}
-
-pub Unshown is Json
-
-// Keeps the contact as it is now, until it's known what its last event was.
-pub fn Trace.sighting(contact: Contact, at: Moment) -> Trace {
-  Trace {
-    side: contact.side,
-    seq: contact.version,
-    at,
-    is_trusted: false,
-    actor: :hidden,
-    address: contact.address,
-    kind: :sighted(contact.listed()),
-  }
-}
-
-// Where a reading found one service's broken events. It's read again in each run until it's closed.
-pub data Gap is Json { side: Side, span: Span, is_open: Bool }
+import ./reading { Reading, Trace }
+import ./stand_ins
 
 pub type History {
   pub readonly readings: List<Reading> = [],
@@ -109,10 +42,7 @@ pub fn History.add(edit self, take reading: Reading) {
   if reading.is_empty() { return }
 
   index = @readings.size
-  var events = reading.landing.map(raw => read_event(raw, :landing, index, reading.at))
-    + reading.mailer.map(raw => read_event(raw, :mailer, index, reading.at))
-    + reading.unshown.flat_map(unshown => unshown.events(index, reading.at))
-    + reading.traces.map(trace => trace.event(index))
+  var events = reading.events(index)
   if not @masks.is_empty() {
     known = @masks.count()
     @masks.learn(events, address => {
@@ -168,7 +98,7 @@ fn History.screen_sightings(edit self) {
 pub fn History.settle(edit self, sighting: Event, dropped: List<Text>?) {
   claim (old @events).is_prefix_of(@events)
 
-  for stand_in in stand_ins(sighting.stamp, sighting.address, dropped) {
+  for stand_in in stand_ins.of(sighting.stamp, sighting.address, dropped) {
     kept = @masks.screen(stand_in) else panic("an erasure would have dropped the sighting too")
     @readings[kept.stamp.reading].traces.push(Trace.of(kept))
     @events.push(kept.renamed(address => @masks.key(address)))
@@ -176,38 +106,6 @@ pub fn History.settle(edit self, sighting: Event, dropped: List<Text>?) {
 
   @undated.add(@masks.key(sighting.address))
   @revision += 1
-}
-
-// Keeps only what the masks allow, and returns its events, with each erased address as its mask.
-// `events` are the reading's own, beginning with those that were sent.
-fn Reading.screen(edit self, take events: List<Event>, masks: Masks) -> List<Event> {
-  sent = replace(edit @landing, []) + replace(edit @mailer, [])
-  self = Reading { at: @at, landing: [], mailer: [], gaps: @gaps, traces: [] }
-  var kept = List<Event>()
-  for at, event in take events {
-    allowed = masks.screen(event) else continue
-
-    // Nobody can tell where an address begins in free text, so any at sign may be an erased one's.
-    if sent.get(at) is some(raw)
-        and allowed == event
-        and not mentions.has_other(raw.text(), event) {
-      edit whole = if event.stamp.side == :landing { @landing } else { @mailer }
-      whole.push(raw)
-    } else {
-      @traces.push(Trace.of(allowed))
-    }
-
-    kept.push(allowed.renamed(address => masks.key(address)))
-  }
-
-  // Dates are checked in each service's order, and the traces have come last.
-  // Stand-ins have readings of their own, and keep the order in which `why` shows them.
-  if not sent.is_empty() and not @traces.is_empty() {
-    kept.sort_by(event => (Int(event.stamp.side), event.stamp.seq))
-    @traces.sort_by(trace => (Int(trace.side), trace.seq))
-  }
-
-  kept
 }
 
 pub fn History.request_erasure(edit self, address: Address, at: Moment) {
@@ -318,8 +216,6 @@ pub fn History.reveal(edit self) {
   @masks.reveal(edit @events)
 }
 
-fn Gap.is_open_on(self, side: Side) -> Bool { @is_open and @side == side }
-
 pub fn History.first_open_gap(self, side: Side) -> Span? {
   @readings.flat_map(reading => reading.gaps).first_where(gap => gap.is_open_on(side))?.span
 }
@@ -334,7 +230,7 @@ pub fn History.mend(edit self, side: Side, resent: [RawJson], is_whole: Bool) {
     edit gap = reading.gaps.first_where(gap => gap.is_open_on(side)) else continue
     gap.is_open = not is_whole
     span = gap.span
-    for raw in reading.fill(side, numbered.filter(((seq, _)) => span.has(seq))) {
+    for raw in fill(edit reading, side, numbered.filter(((seq, _)) => span.has(seq))) {
       mended.push(read_event(raw, side, index, reading.at))
     }
   }
@@ -350,9 +246,9 @@ fn with_numbers(events: [RawJson]) -> List<(Int, RawJson)> {
 }
 
 // Adds those of these events that the reading lacks, and returns them.
-fn Reading.fill(edit self, side: Side, resent: [(Int, RawJson)]) -> List<RawJson> {
-  traced = @traces.filter(trace => trace.side == side).map(trace => trace.seq)
-  edit events = if side == :landing { @landing } else { @mailer }
+fn fill(edit reading: Reading, side: Side, resent: [(Int, RawJson)]) -> List<RawJson> {
+  traced = reading.traces.filter(trace => trace.side == side).map(trace => trace.seq)
+  edit events = if side == :landing { reading.landing } else { reading.mailer }
   had = with_numbers(events)
   numbers = Set.of(had.map(((seq, _)) => seq) + traced)
   lacking = resent.filter(((seq, _)) => not numbers.has(seq))
@@ -405,31 +301,4 @@ fn History.note_date(edit self, event: Event) {
     edit last = @last_dates.get_or_insert((side, address), at)
     last = max(last, at)
   }
-}
-
-fn Unshown.events(self, reading: Int, read_at: Moment) -> List<Event> {
-  claim every event in result { event.stamp.at == read_at }
-
-  found = Stamp { side: @side, seq: @seq, at: read_at, is_trusted: false, reading }
-  stand_ins(found, Address.read(@address), @dropped)
-}
-
-// There's always at least one, so that the contact is only judged when it's first found.
-fn stand_ins(found: Stamp, address: Address, dropped: List<Text>?) -> List<Event> {
-  claim not result.is_empty()
-
-  // Each dropped topic has an event that counts as a no, from when it was found.
-  claim if dropped is some(names) {
-    every name in names {
-      any no in result {
-        no.kind == :topic_off(name) and no.actor is not :sync and no.stamp == found
-      }
-    }
-  }
-
-  // Like any event that can't be read, it may have been an unsubscribe.
-  event = Event { stamp: found, actor: :other, address, kind: :unclear }
-  topics = dropped else return [event]
-  if topics.is_empty() { return [Event { ..event, actor: :hidden, kind: :harmless }] }
-  topics.map(topic => Event { ..event, actor: :hidden, kind: :topic_off(topic) })
 }

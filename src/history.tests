@@ -1,4 +1,5 @@
 import ./event_json { noon, raw }
+import ./reading { Gap, Unshown }
 
 test "a time counts as missing if it's over five minutes before an earlier event's at that address" {
   (address, at, is_trusted) =

@@ -5,8 +5,9 @@ import random { Rng }
 import ./consent
 import ./event { Actor, Address, Event, Side, Stamp }
 import ./explain
-import ./history { History, Reading }
+import ./history { History }
 import ./people { Person }
+import ./reading { Reading }
 import ./standing
 import ./stories { pick }
 

@@ -4,8 +4,9 @@ import json { Json }
 import ./broken { Findings }
 import ./erasure
 import ./event { Address, is_mask }
-import ./history { History, Reading }
+import ./history { History }
 import ./people { Person }
+import ./reading { Reading }
 import ./sync_log { SyncLog }
 import ./welcomes { Marks }
 

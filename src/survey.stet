@@ -3,9 +3,10 @@ import ./broken { Findings }
 import ./erasure
 import ./event { Side, Span }
 import ./hidden
-import ./history { Gap, History, Reading }
+import ./history { History }
 import ./masks
 import ./people { Contact, Person }
+import ./reading { Gap, Reading }
 import ./services { EventList, Services }
 
 // It asks about the services' own answers, so it doesn't take the findings on trust.
