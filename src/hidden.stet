@@ -2,10 +2,10 @@
 // next change will leave no trace of it.
 import ./broken { Findings }
 import ./consent
-import ./event { Event, Side, Stamp, masked }
+import ./event { Event, Stamp, masked }
 import ./history { History }
 import ./people { Contact, Person }
-import ./reading { Reading, Trace, Unshown }
+import ./stand_ins
 import ./topics
 
 // Adds what's new about these people's hidden events to the history. Returns false if nothing is.
@@ -13,36 +13,41 @@ pub fn note(everyone: [Person], edit history: History, findings: Findings) -> Bo
   claim history.has_kept(old history.events)
   claim result or history.events == old history.events
 
-  var reading = Reading { at: Clock.now(), landing: [], mailer: [] }
-  var passed = List<(Event, List<Text>?)>()
+  (next_reading, now) = (history.readings.size, Clock.now())
+  var notes = List<Event>()
   for person in everyone {
-    for event in person.history {
-      :sighted(listed) = event.kind else continue
-      Stamp { side, seq, .. } = event.stamp
-      if person.awaits(event) and is_passed_over(side, seq, listed, person, history, findings) {
-        passed.push((event, listed.map(had => missing(had, as_of(event.stamp, person.history)))))
-      }
-    }
-
-    for contact in person.contacts {
-      Contact { side, version, spelling, .. } = contact
-      if person.explains(contact) or version <= 0 or was_sighted(contact, person) { continue }
-
-      listed = contact.listed()
-      if is_passed_over(side, version, listed, person, history, findings) {
-        dropped = listed.map(had => missing(had, person.history))
-        reading.unshown.push(Unshown { side, seq: version, address: spelling, dropped })
-      } else {
-        reading.traces.push(Trace.sighting(contact, reading.at))
+    for sighting in open_sightings(person, next_reading, now) {
+      :sighted(listed) = sighting.kind else continue
+      Event { stamp, address, .. } = sighting
+      if is_passed_over(stamp, listed, person, history, findings) {
+        // They take the sighting's stamp, or they wouldn't be before a signup that was read since.
+        dropped = listed.map(had => missing(had, as_of(stamp, person.history)))
+        notes.append(stand_ins.of(stamp, address, dropped))
+      } else if stamp.reading == next_reading {
+        notes.push(sighting)
       }
     }
   }
 
-  if passed.is_empty() and reading.is_empty() { return false }
+  if notes.is_empty() { return false }
 
-  for (sighting, dropped) in passed { history.settle(sighting, dropped) }
-  history.add(reading) catch _ { panic("there's no heading to read") }
+  history.add_notes(notes, now)
   true
+}
+
+// Returns the saved sightings that still await their events, and a new one for each other contact
+// whose last event hasn't been shown.
+fn open_sightings(person: Person, next_reading: Int, now: Moment) -> List<Event> {
+  var sightings = person.history.filter(event => person.awaits(event))
+  for contact in person.contacts {
+    Contact { side, version, address, .. } = contact
+    if person.explains(contact) or version <= 0 or was_sighted(contact, person) { continue }
+
+    stamp = Stamp { side, seq: version, at: now, is_trusted: false, reading: next_reading }
+    sightings.push(Event { stamp, actor: :hidden, address, kind: :sighted(contact.listed()) })
+  }
+
+  sightings
 }
 
 fn was_sighted(contact: Contact, person: Person) -> Bool {
@@ -54,13 +59,14 @@ fn was_sighted(contact: Contact, person: Person) -> Bool {
 }
 
 fn is_passed_over(
-  side: Side,
-  seq: Int,
+  sighting: Stamp,
   listed: List<Text>?,
   person: Person,
   history: History,
   findings: Findings,
 ) -> Bool {
+  Stamp { side, seq, .. } = sighting
+
   // A broken event will say what it changed once it's mended, and a dropped topic is for good.
   seq <= history.last_seq(side)
     and (listed is none or not findings.may_include(side, seq, person.addresses))

@@ -42,6 +42,7 @@ pub fn History.add(edit self, take reading: Reading) {
   if reading.is_empty() { return }
 
   index = @readings.size
+  reading.upgrade(index)
   var events = reading.events(index)
   if not @masks.is_empty() {
     known = @masks.count()
@@ -93,18 +94,25 @@ fn History.screen_sightings(edit self) {
   }
 }
 
-// Counts a sighting's event as a hidden one. Its stand-ins go in the sighting's own reading, or
-// they wouldn't be before a signup that was read since.
-pub fn History.settle(edit self, sighting: Event, dropped: List<Text>?) {
-  claim (old @events).is_prefix_of(@events)
+// Adds sightings and stand-ins, each to the reading that its stamp names, which may be the next.
+pub fn History.add_notes(edit self, take notes: List<Event>, at: Moment) {
+  claim @has_kept(old @events)
 
-  for stand_in in stand_ins.of(sighting.stamp, sighting.address, dropped) {
-    kept = @masks.screen(stand_in) else panic("an erasure would have dropped the sighting too")
-    @readings[kept.stamp.reading].traces.push(Trace.of(kept))
-    @events.push(kept.renamed(address => @masks.key(address)))
+  var traces = List<Trace>()
+  for note in take notes {
+    if note.stamp.reading < @readings.size { @backfill(note) } else { traces.push(Trace.of(note)) }
   }
 
-  @undated.add(@masks.key(sighting.address))
+  @add_traces(traces, at)
+}
+
+fn History.backfill(edit self, stand_in: Event) {
+  claim (old @events).is_prefix_of(@events)
+
+  kept = @masks.screen(stand_in) else panic("an erasure would have dropped its sighting too")
+  @readings[kept.stamp.reading].traces.push(Trace.of(kept))
+  @events.push(kept.renamed(address => @masks.key(address)))
+  @undated.add(@masks.key(stand_in.address))
   @revision += 1
 }
 
@@ -136,9 +144,7 @@ pub fn History.take_up(edit self, reports: [Event], at: Moment) {
 }
 
 fn History.add_traces(edit self, take traces: List<Trace>, at: Moment) {
-  @add(Reading { at, landing: [], mailer: [], traces }) catch _ {
-    panic("there's no heading to read")
-  }
+  @add(Reading.of_traces(traces, at)) catch _ { panic("there's no heading to read") }
 }
 
 // Erases these people, each of whom is given as all of their addresses.
@@ -181,7 +187,7 @@ pub fn History.forget(
     }
   }
 
-  @readings.push(Reading { at, landing: [], mailer: [], traces })
+  @readings.push(Reading.of_traces(traces, at))
   @read_again() catch _ { panic("each heading has been read before") }
 }
 
@@ -265,10 +271,6 @@ fn History.drop_stand_ins(edit self, mended: [Event]) {
   }
 
   for edit reading in @readings {
-    reading.unshown.retain(
-      other => other.dropped is not none
-        or not shown.has((other.side, other.seq, Address.read(other.address)))
-    )
     reading.traces.retain(
       other => other.kind is not :unclear or not shown.has((other.side, other.seq, other.address))
     )

@@ -1,6 +1,16 @@
 import ./event_json { noon, raw }
 import ./reading { Gap, Unshown }
 
+// Returns what's saved, having checked that it's read back as the same events.
+fn History.saved(edit self) -> Text {
+  text = json.encode(@readings)
+  var loaded = History.of(json.decode<List<Reading>>(text))
+  loaded.reveal()
+  @reveal()
+  expect loaded.events == @events and json.encode(loaded.readings) == text
+  text.lower_ascii()
+}
+
 test "a time counts as missing if it's over five minutes before an earlier event's at that address" {
   (address, at, is_trusted) =
     each(("a", "10:55:00", true), ("a", "10:54:59", false), ("b", "09:00:00", true))
@@ -29,6 +39,18 @@ test "readings are numbered, and a bad or empty one changes nothing" {
   expect history.events.map(event => event.stamp.reading) == [0, 1]
 }
 
+test "the hidden events that an older build saved are read as their stand-ins" {
+  older = `[{"at":"2027-01-07T12:00:00Z","landing":[],"mailer":[],"unshown":[`
+    + `{"side":"mailer","seq":3,"address":" Ann@X"},`
+    + `{"side":"mailer","seq":2,"address":"bob@x","dropped":["news","tips"]},`
+    + `{"side":"mailer","seq":1,"address":"cy@x","dropped":[]}]}]`
+  var history = History.of(json.decode<List<Reading>>(older))
+  expect history.events.map(event => Text(event.address)) == ["ann@x", "bob@x", "bob@x", "cy@x"]
+  expect history.events.map(event => event.kind)
+    == [:unclear, :topic_off("news"), :topic_off("tips"), :harmless]
+  expect not history.saved().contains("unshown")
+}
+
 // ## Erasing
 
 const ann = Address.read("ann@x")
@@ -53,16 +75,6 @@ fn after_erasure(mailer: List<RawJson> = []) -> History {
   history.add(Reading { at: noon(), landing, mailer }) catch _ { panic("each has a heading") }
   history.forget([[ann, anna]], noon())
   history
-}
-
-// Returns what's saved, having checked that it's read back as the same events.
-fn History.saved(edit self) -> Text {
-  text = json.encode(@readings)
-  var loaded = History.of(json.decode<List<Reading>>(text))
-  loaded.reveal()
-  @reveal()
-  expect loaded.events == @events and json.encode(loaded.readings) == text
-  text.lower_ascii()
 }
 
 test "erasing someone leaves their links and the services' numbers, and other people's events" {

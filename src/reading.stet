@@ -4,7 +4,6 @@ import ./event { Actor, Address, Event, Kind, Side, Span, Stamp }
 import ./event_json { read_event }
 import ./masks { Masks }
 import ./mentions
-import ./people { Contact }
 import ./stand_ins
 
 // The events that were new when both services were read, exactly as they were sent. One that was
@@ -13,12 +12,16 @@ pub data Reading {
   at: Moment,
   landing: List<RawJson>,
   mailer: List<RawJson>,
-  unshown: List<Unshown> = [],
+  unshown: List<Unshown> = [],  // empty once it has been upgraded
   gaps: List<Gap> = [],
   traces: List<Trace> = [],
 }
 
 pub Reading is Json { omits_defaults = true }
+
+pub fn Reading.of_traces(take traces: List<Trace>, at: Moment) -> Reading {
+  Reading { at, landing: [], mailer: [], traces }
+}
 
 pub fn Reading.is_empty(self) -> Bool {
   @landing.is_empty()
@@ -32,7 +35,6 @@ pub fn Reading.is_empty(self) -> Bool {
 pub fn Reading.events(self, index: Int) -> List<Event> {
   @landing.map(raw => read_event(raw, :landing, index, @at))
     + @mailer.map(raw => read_event(raw, :mailer, index, @at))
-    + @unshown.flat_map(unshown => unshown.events(index, @at))
     + @traces.map(trace => trace.event(index))
 }
 
@@ -89,37 +91,25 @@ pub fn Trace.event(self, reading: Int) -> Event {
   Event { stamp: Stamp { side, seq, at, is_trusted, reading }, actor, address, kind }
 }
 
-// A contact's last event, which the service's history has passed over.
-pub data Unshown {
-  side: Side,
-  seq: Int,
-  address: Text,
-  dropped: List<Text>? = none,  // the wanted topics that it lacked, or none if it was off its list
-}
-
-pub Unshown is Json
-
 // Where a reading found one service's broken events. It's read again in each run until it's closed.
 pub data Gap is Json { side: Side, span: Span, is_open: Bool }
 
 pub fn Gap.is_open_on(self, side: Side) -> Bool { @is_open and @side == side }
 
-// Keeps the contact as it is now, until it's known what its last event was.
-pub fn Trace.sighting(contact: Contact, at: Moment) -> Trace {
-  Trace {
-    side: contact.side,
-    seq: contact.version,
-    at,
-    is_trusted: false,
-    actor: :hidden,
-    address: contact.address,
-    kind: :sighted(contact.listed()),
-  }
-}
+// A hidden event, as older builds saved it. It's only here so that their folders and backups open.
+pub data Unshown is Json { side: Side, seq: Int, address: Text, dropped: List<Text>? = none }
 
 fn Unshown.events(self, reading: Int, read_at: Moment) -> List<Event> {
   claim every event in result { event.stamp.at == read_at }
 
   found = Stamp { side: @side, seq: @seq, at: read_at, is_trusted: false, reading }
   stand_ins.of(found, Address.read(@address), @dropped)
+}
+
+// Replaces each `Unshown` with the traces of its stand-ins.
+pub fn Reading.upgrade(edit self, index: Int) {
+  if @unshown.is_empty() { return }
+
+  events = replace(edit @unshown, []).flat_map(unshown => unshown.events(index, @at))
+  @traces = events.map(event => Trace.of(event)) + @traces
 }
