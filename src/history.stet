@@ -1,8 +1,8 @@
 // Both services' events, as they were first read. The command keeps its own copy, so that an
 // unsubscribe still counts after a service has forgotten it.
 import json { RawJson }
-import ./event { Address, Event, Side, Span, Stamp, max_clock_skew }
-import ./event_json { Heading, read_event }
+import ./event { Address, Event, Side, Stamp, max_clock_skew }
+import ./gaps
 import ./masks { Masks }
 import ./people { Contact }
 import ./reading { Reading, Trace }
@@ -222,59 +222,13 @@ pub fn History.reveal(edit self) {
   @masks.reveal(edit @events)
 }
 
-pub fn History.first_open_gap(self, side: Side) -> Span? {
-  @readings.flat_map(reading => reading.gaps).first_where(gap => gap.is_open_on(side))?.span
-}
-
-// Fills a service's open gaps from the events that it has sent again, and closes them if none was
-// broken. A mended event counts as if it had never been broken. In a reading of its own, it would
-// be before none of those that followed it, so a signup would lose its confirmation.
+// Takes in the events that a service has sent again. `is_whole` says that none of them was broken.
 pub fn History.mend(edit self, side: Side, resent: [RawJson], is_whole: Bool) {
-  numbered = with_numbers(resent)
-  var mended = List<Event>()
-  for index, edit reading in @readings {
-    edit gap = reading.gaps.first_where(gap => gap.is_open_on(side)) else continue
-    gap.is_open = not is_whole
-    span = gap.span
-    for raw in fill(edit reading, side, numbered.filter(((seq, _)) => span.has(seq))) {
-      mended.push(read_event(raw, side, index, reading.at))
-    }
-  }
-
+  mended = gaps.fill(edit @readings, side, resent, is_whole)
   if mended.is_empty() and not is_whole { return }
 
-  @drop_stand_ins(mended)
+  gaps.drop_stand_ins(edit @readings, mended)
   @read_again()
-}
-
-fn with_numbers(events: [RawJson]) -> List<(Int, RawJson)> {
-  events.map(raw => (raw.decode<Heading>().seq, raw))
-}
-
-// Adds those of these events that the reading lacks, and returns them.
-fn fill(edit reading: Reading, side: Side, resent: [(Int, RawJson)]) -> List<RawJson> {
-  traced = reading.traces.filter(trace => trace.side == side).map(trace => trace.seq)
-  edit events = if side == :landing { reading.landing } else { reading.mailer }
-  had = with_numbers(events)
-  numbers = Set.of(had.map(((seq, _)) => seq) + traced)
-  lacking = resent.filter(((seq, _)) => not numbers.has(seq))
-  events = (had + lacking).sorted_by(((seq, _)) => seq).map(((_, raw)) => raw)
-  lacking.map(((_, raw)) => raw)
-}
-
-// An event that took someone off a list needs no stand-in once it can be read.
-fn History.drop_stand_ins(edit self, mended: [Event]) {
-  var shown = Set<(Side, Int, Address)>()
-  for event in mended {
-    addresses = event.addresses().flat_map(address => [address, address.masked()])
-    shown.extend(addresses.map(address => (event.stamp.side, event.stamp.seq, address)))
-  }
-
-  for edit reading in @readings {
-    reading.traces.retain(
-      other => other.kind is not :unclear or not shown.has((other.side, other.seq, other.address))
-    )
-  }
 }
 
 // Works out the events afresh, since each one's date bears on those after it.

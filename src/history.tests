@@ -1,3 +1,4 @@
+import ./event { Span }
 import ./event_json { noon, raw }
 import ./reading { Gap, Unshown }
 

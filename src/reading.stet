@@ -94,8 +94,6 @@ pub fn Trace.event(self, reading: Int) -> Event {
 // Where a reading found one service's broken events. It's read again in each run until it's closed.
 pub data Gap is Json { side: Side, span: Span, is_open: Bool }
 
-pub fn Gap.is_open_on(self, side: Side) -> Bool { @is_open and @side == side }
-
 // A hidden event, as older builds saved it. It's only here so that their folders and backups open.
 pub data Unshown is Json { side: Side, seq: Int, address: Text, dropped: List<Text>? = none }
 

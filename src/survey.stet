@@ -2,6 +2,7 @@
 import ./broken { Findings }
 import ./erasure
 import ./event { Side, Span }
+import ./gaps
 import ./hidden
 import ./history { History }
 import ./masks
@@ -25,7 +26,7 @@ pub fn recheck(services: Services, edit history: History, edit findings: Finding
   claim if succeeds { has_kept_up(old findings, findings) }
 
   for side in Side.all {
-    gap = history.first_open_gap(side) else continue
+    gap = gaps.first_open(history.readings, side) else continue
     resent = services.events_after(side, gap.after, known: history.last_seq(side))
     findings.report(resent.broken)
     history.mend(side, resent.events, is_whole: resent.broken.is_empty()) catch _ {
