@@ -1,6 +1,7 @@
 // Both services' events, as they were first read. The command keeps its own copy, so that an
 // unsubscribe still counts after a service has forgotten it.
 import json { RawJson }
+import ./erasure_records
 import ./event { Address, Event, Side, Stamp, max_clock_skew }
 import ./gaps
 import ./masks { Masks }
@@ -116,35 +117,16 @@ fn History.backfill(edit self, stand_in: Event) {
   @revision += 1
 }
 
-pub fn History.request_erasure(edit self, address: Address, at: Moment) {
-  request = Trace {
-    side: :landing,
-    seq: 0,
-    at,
-    is_trusted: false,
-    actor: :other,
-    address,
-    kind: :erasing,
-  }
-
-  @add_traces([request], at)
-}
-
-// Records a request for each of these `erased` events, in the command's name and under its number.
-pub fn History.take_up(edit self, reports: [Event], at: Moment) {
-  requests = reports.map(report => Trace {
-    ..Trace.of(report),
-    at,
-    is_trusted: false,
-    actor: :sync,
-    kind: :erasing,
-  })
-
-  @add_traces(requests, at)
-}
-
 fn History.add_traces(edit self, take traces: List<Trace>, at: Moment) {
   @add(Reading.of_traces(traces, at)) catch _ { panic("there's no heading to read") }
+}
+
+pub fn History.request_erasure(edit self, address: Address, at: Moment) {
+  @add_traces([erasure_records.request(address, at)], at)
+}
+
+pub fn History.take_up(edit self, reports: [Event], at: Moment) {
+  @add_traces(reports.map(report => erasure_records.take_up(report, at)), at)
 }
 
 // Erases these people, each of whom is given as all of their addresses.
@@ -154,38 +136,9 @@ pub fn History.forget(
   at: Moment,
   unreported: Set<(Side, Address)> = Set(),
 ) {
-  var traces = List<Trace>()
-  for addresses in people {
-    for address in addresses {
-      // An event is only certainly after both of these if it's over five minutes later. They also
-      // keep each service's last number, which may be that of an event that's about to be dropped.
-      pair = Side.all.map(side => Trace {
-        side,
-        seq: @last_seq(side),
-        at,
-        is_trusted: true,
-        actor: :other,
-        address: address.masked(),
-        kind: :forgotten,
-      })
-
-      traces.extend(pair)
-      for trace in pair {
-        if unreported.has((trace.side, address)) {
-          traces.push(Trace { ..trace, kind: :unreported })
-        }
-      }
-
-      // A change in the command's name links two addresses, and does nothing else.
-      if address != addresses[0] {
-        traces.push(Trace {
-          ..pair[0],
-          actor: :sync,
-          kind: :address_changed(addresses[0].masked()),
-        })
-      }
-    }
-  }
+  traces = people.flat_map(addresses => {
+    erasure_records.finish(addresses, at, unreported, side => @last_seq(side))
+  })
 
   @readings.push(Reading.of_traces(traces, at))
   @read_again() catch _ { panic("each heading has been read before") }
