@@ -9,8 +9,7 @@ import ./welcomes { Marks }
 
 // A request stays in the history until the person's events are dropped, and goes with them.
 pub fn is_pending(history: [Event]) -> Bool {
-  history.any(event => event.kind is :erasing and event.actor is not :sync)
-    or not due_reports(history).is_empty()
+  history.any(event => event.kind is :erasure_requested) or not due_reports(history).is_empty()
 }
 
 // Returns the services' `erased` events that no signup has called off. The command's own are among
@@ -22,7 +21,7 @@ fn due_reports(history: [Event]) -> List<Event> {
   // Once a sync has taken one up, a new signup is too late. One that was broken then isn't new.
   consents = consent.all_in(history)
   reports.filter(report => {
-    taken_up = request_for(report, history)?.stamp.reading
+    taken_up = take_up_of(report, history)?.stamp.reading
     not consents.any(consent => {
       report.is_before(consent.signup)
         and not (taken_up is some(reading) and reading < consent.confirmation.stamp.reading)
@@ -30,34 +29,33 @@ fn due_reports(history: [Event]) -> List<Event> {
   })
 }
 
-fn request_for(report: Event, history: [Event]) -> Event? {
+fn take_up_of(report: Event, history: [Event]) -> Event? {
   history.first_where(event => {
-    event.kind is :erasing
-      and event.actor is :sync
+    event.kind is :erasure_taken_up
       and (event.stamp.side, event.stamp.seq) == (report.stamp.side, report.stamp.seq)
   })
 }
 
 // Returns the reports that a sync has yet to take up.
 pub fn new_reports(history: [Event]) -> List<Event> {
-  due_reports(history).filter(report => request_for(report, history) is none)
+  due_reports(history).filter(report => take_up_of(report, history) is none)
 }
 
 fn is_own_report(event: Event) -> Bool { event.kind is :erased and event.actor is :sync }
 
-fn follows_request(report: Event, history: [Event]) -> Bool {
-  history.any(event => event.kind is :erasing and event.stamp.reading < report.stamp.reading)
+fn was_begun_here(report: Event, history: [Event]) -> Bool {
+  history.any(event => event.begins_erasure() and event.stamp.reading < report.stamp.reading)
 }
 
 // Returns true if the command has erased the person without this folder's knowing.
 pub fn was_made_elsewhere(history: [Event]) -> Bool {
-  history.any(event => is_own_report(event) and not follows_request(event, history))
+  history.any(event => is_own_report(event) and not was_begun_here(event, history))
 }
 
 // Returns each of the person's addresses whose erasure a service has yet to report.
 pub fn unreported(person: Person) -> List<(Side, Address)> {
   reports =
-    person.history.filter(event => is_own_report(event) and follows_request(event, person.history))
+    person.history.filter(event => is_own_report(event) and was_begun_here(event, person.history))
   reported = Set.of(reports.map(report => (report.stamp.side, report.address)))
   places = Side.all.flat_map(side => person.addresses.map(address => (side, address)))
   places.filter(place => not reported.has(place))
@@ -66,13 +64,14 @@ pub fn unreported(person: Person) -> List<(Side, Address)> {
 // Returns the events from which an earlier run may have learned an unreadable address that it was
 // to erase, newest first.
 pub fn leads(history: [Event]) -> List<Event> {
-  request = history.first_where(event => event.kind is :erasing) else return []
+  beginning = history.first_where(event => event.begins_erasure()) else return []
   if not is_pending(history) { return [] }
 
   history.reversed().filter(event => {
     event.address.is_masked()
-      and event.kind is not :erasing | :sighted(_)
-      and (event.kind is :erased or event.stamp.reading > request.stamp.reading)
+      and not event.begins_erasure()
+      and not event.is_sighting()
+      and (event.kind is :erased or event.stamp.reading > beginning.stamp.reading)
   })
 }
 

@@ -1,17 +1,26 @@
 // Makes the events with which the command records how far an erasure has got.
-import ./event { Address, Event, Side }
+import ./event { Address, Event, Side, Stamp }
 import ./reading { Trace }
 
 // `erase` was asked to erase this address's owner. That's in neither service's history, but a trace
 // needs a service and a number, and either service would do. Real numbers begin at 1, so 0 can't be
 // taken for one, and doesn't change where the next reading begins.
 pub fn request(address: Address, at: Moment) -> Trace {
-  Trace { side: :landing, seq: 0, at, is_trusted: false, actor: :other, address, kind: :erasing }
+  Trace {
+    side: :landing,
+    seq: 0,
+    at,
+    is_trusted: false,
+    actor: :other,
+    address,
+    kind: :erasure_requested,
+  }
 }
 
 // A sync has begun to carry out this `erased` event. The record shares its service and its number.
 pub fn take_up(report: Event, at: Moment) -> Trace {
-  Trace { ..Trace.of(report), at, is_trusted: false, actor: :sync, kind: :erasing }
+  stamp = Stamp { ..report.stamp, at, is_trusted: false }
+  Trace.of(Event { ..report, stamp, actor: :sync, kind: :erasure_taken_up })
 }
 
 // The person with these addresses has been erased.

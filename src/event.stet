@@ -45,10 +45,11 @@ pub type Kind =
   | address_changed(to: Address)
   | bounced
   | unsubscribed
-  | erased      // A service has deleted its contact, and perhaps its events.
-  | erasing     // The command has recorded a request to erase the person.
-  | forgotten   // The command has finished erasing the address.
-  | unreported  // It finished before this service's history showed that.
+  | erased             // A service has deleted its contact, and perhaps its events.
+  | erasure_requested  // `erase` was asked to erase the person.
+  | erasure_taken_up   // A sync has begun to carry out the `erased` that has the same number.
+  | forgotten          // The command has finished erasing the address.
+  | unreported         // It finished before this service's history showed that.
   | welcomed
   | unclear   // It can't be understood or wasn't shown, and may have been an unsubscribe.
   | harmless  // a hidden event that took nothing from its contact, or a trace that says no more
@@ -56,8 +57,11 @@ pub type Kind =
   // were its topics, or it was off its list.
   | sighted(topics: List<Text>?)
 
-// history.json keeps the name that it has always had.
-pub Kind is Json { unclear as "unreadable" }
+// history.json keeps the names that it has always had.
+pub Kind is Json {
+  erasure_requested as "erasing"
+  unclear as "unreadable"
+}
 
 // A range of numbers in one service's history.
 pub data Span { after: Int, through: Int }
@@ -114,6 +118,8 @@ pub fn Event.is_before(self, later: Event) -> Bool {
 // A bounce in the command's name isn't its own doing, since it may be the welcome that bounced. An
 // erasure may have been made from another folder.
 pub fn Event.is_own_write(self) -> Bool { @actor is :sync and @kind is not :bounced | :erased }
+
+pub fn Event.begins_erasure(self) -> Bool { @kind is :erasure_requested | :erasure_taken_up }
 
 pub fn Event.is_sighting(self) -> Bool { @kind is :sighted(_) }
 

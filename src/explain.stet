@@ -154,7 +154,7 @@ fn describe(event: Event) -> Text {
     :address_changed(to) => "moved to {to.label()}"
     :bounced => "bounced"
     :unsubscribed => "unsubscribed"
-    :erasing => "was to be erased"
+    :erasure_requested | :erasure_taken_up => "was to be erased"
     :erased | :forgotten | :unreported => "was erased"
     :welcomed => "was welcomed"
     :unclear => "has an event that can't be read"

@@ -78,6 +78,20 @@ fn after_erasure(mailer: List<RawJson> = []) -> History {
   history
 }
 
+test "both beginnings of an erasure are saved under their old name, and are told apart again" {
+  var history = History.new()
+  history.add(Reading {
+    at: noon(),
+    landing: [],
+    mailer: [sent(1, "ann@x", -1h, `"type":"erased"`)],
+  })
+
+  history.take_up(history.events, noon())
+  history.request_erasure(ann, noon())
+  expect history.saved().count(`"kind":"erasing"`) == 2
+  expect history.events.map(event => event.kind) == [:erased, :erasure_taken_up, :erasure_requested]
+}
+
 test "erasing someone leaves their links and the services' numbers, and other people's events" {
   var history = after_erasure()
   saved = history.saved()

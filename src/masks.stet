@@ -196,7 +196,7 @@ fn Masks.is_open(self, address: Address, stamp: Stamp) -> Bool {
 fn trace_of(event: Event) -> Kind {
   match event.kind {
     :address_changed(_) | :bounced | :welcomed => event.kind
-    :erased | :erasing | :forgotten | :unreported => event.kind
+    :erased | :erasure_requested | :erasure_taken_up | :forgotten | :unreported => event.kind
     :unsubscribed | :unclear if event.actor is not :sync => event.kind
     :topic_off(topic) if event.actor is not :sync => :topic_off(masked(topic))
     // A confirmed signup is a no to the person's other addresses and topics.

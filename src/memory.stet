@@ -92,7 +92,7 @@ pub fn Memory.note_founder(edit self, person: Person) {
   }
 
   // An erasure has deleted their contact. If this folder asked for it, they've been noted already.
-  if person.history.any(event => event.kind is :erasing) { return }
+  if person.history.any(event => event.begins_erasure()) { return }
 
   for event in person.history {
     if event.kind is :erased and event.stamp.side == :mailer { @founders.add(event.address) }

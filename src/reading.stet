@@ -80,14 +80,23 @@ pub data Trace is Json {
   address: Address,
   kind: Kind,
 }
+  // The file has one kind for both beginnings of an erasure, and tells them apart by their actor.
+  where kind is not :erasure_taken_up
 
 pub fn Trace.of(event: Event) -> Trace {
-  Event { stamp: Stamp { side, seq, at, is_trusted, .. }, actor, address, kind } = event
+  Event { stamp: Stamp { side, seq, at, is_trusted, .. }, actor, address, .. } = event
+  kind: Kind = if event.kind is :erasure_taken_up { :erasure_requested } else { event.kind }
   Trace { side, seq, at, is_trusted, actor, address, kind }
 }
 
 pub fn Trace.event(self, reading: Int) -> Event {
-  Trace { side, seq, at, is_trusted, actor, address, kind } = self
+  Trace { side, seq, at, is_trusted, actor, address, .. } = self
+  kind: Kind = if @kind is :erasure_requested and actor is :sync {
+    :erasure_taken_up
+  } else {
+    @kind
+  }
+
   Event { stamp: Stamp { side, seq, at, is_trusted, reading }, actor, address, kind }
 }
 

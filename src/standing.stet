@@ -138,7 +138,7 @@ pub fn of(history: [Event]) -> Standing {
   }
 
   // Nobody is mailed once `erase` has been asked for them, or at an address that's unreadable.
-  claim if (any event in history { event.kind is :erasing and event.actor is not :sync }) {
+  claim if (any event in history { event.kind is :erasure_requested }) {
     result is :no_mail(:erased)
   }
 
@@ -146,9 +146,7 @@ pub fn of(history: [Event]) -> Standing {
 
   // Nobody is erased unless that was asked for, by the command line or by a service.
   claim if result is :no_mail(:erased) {
-    any event in history {
-      event.kind is :erased or (event.kind is :erasing and event.actor is not :sync)
-    }
+    any event in history { event.kind is :erased | :erasure_requested }
   }
 
   if erasure.is_pending(history) { return :no_mail(:erased) }
