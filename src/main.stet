@@ -8,18 +8,17 @@ import cli
 import io
 import settings
 import web
-import ./broken { Findings, HeldBack }
 import ./erasure { Unknown }
 import ./event { Address }
 import ./explain
-import ./memory
 import ./preview
 import ./services { Services }
+import ./session { Session }
 import ./survey
 import ./sync
 import ./sync_log { SyncLog }
 import ./warnings { warn }
-import ./welcomes
+import ./welcomes { Marks }
 
 // Outside a sync or an erasure, the services are only read.
 claim never uses network except [web.Client.get_json, sync.run, sync.erase]
@@ -68,12 +67,10 @@ fn why(services: Services, folder: Path, address: Address) -> Bool {
       and (survey.nothing_was_broken() or (explain.of(address, everyone).is_erased and not result))
   }
 
-  var remembered = memory.load(folder), findings = Findings.new()
-  survey.recheck(services, edit remembered.history, edit findings)
-  everyone = survey.everyone(services, edit remembered.history, edit findings)
-  explanation = explain.of(address, everyone)
-  if not findings.is_empty() and not explanation.is_erased {
-    fail HeldBack { outcome: "there was no telling who may be mailed" }
+  var session = Session.open(services, folder)
+  explanation = explain.of(address, session.read_everyone())
+  if not explanation.is_erased {
+    session.fail_if_broken("there was no telling who may be mailed")
   }
 
   print_lines(explanation.lines())
@@ -88,11 +85,14 @@ fn print_lines(lines: [Text]) {
   for line in lines { Console.print(line) }
 }
 
-fn dry_run<E>(plan: fn(edit Findings) -> List<Text> fails E) -> Bool {
-  var findings = Findings.new()
-  print_lines(plan(edit findings))
-  if not findings.is_empty() { fail HeldBack { outcome: "only removals were planned" } }
-
+fn dry_run<E>(
+  services: Services,
+  folder: Path,
+  plan: fn(edit Session, Marks) -> List<Text> fails E,
+) -> Bool {
+  var session = Session.open(services, folder)
+  print_lines(plan(edit session, welcomes.load(folder)))
+  session.fail_if_broken("only removals were planned")
   true
 }
 
@@ -103,16 +103,14 @@ fn perform(command: Command, services: Services, folder: Path) -> Bool {
   claim never uses files except [sync.run, sync.erase, io.read, io.list_names]
 
   match command {
-    :sync(options) if options.dry_run =>
-      dry_run((edit findings) => preview.lines(services, folder, edit findings))
+    :sync(options) if options.dry_run => dry_run(services, folder, preview.lines)
     :sync(_) => sync.run(services, folder)
     :erase(address, options) if options.dry_run => dry_run(
-      (edit findings) => preview.erasure_lines(
-        services,
-        folder,
-        Address.read(address),
-        edit findings,
-      )
+      services,
+      folder,
+      (edit session, marks) => {
+        preview.erasure_lines(edit session, marks, Address.read(address))
+      },
     )
     :erase(address, _) => sync.erase(services, folder, Address.read(address))
     :why(address) => why(services, folder, Address.read(address))

@@ -21,7 +21,7 @@ pub spec fn has_kept_up(earlier: Findings, findings: Findings) -> Bool {
   if findings.is_empty() { earlier.is_empty() and nothing_was_broken() }
 }
 
-// Begins a run, by looking again at the events that earlier ones found broken.
+// Looks again at the events that earlier runs found broken.
 pub fn recheck(services: Services, edit history: History, edit findings: Findings) {
   claim if succeeds { has_kept_up(old findings, findings) }
 

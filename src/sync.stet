@@ -6,7 +6,6 @@ import io
 import queue
 import tasks
 import web
-import ./broken { Findings, HeldBack }
 import ./erasure { Erasure, Receipts }
 import ./event { Address, Side }
 import ./explain
@@ -17,6 +16,7 @@ import ./memory { Memory }
 import ./people { Contact, Person }
 import ./plan { Addition, Removal, Step }
 import ./services { Services, Trouble }
+import ./session { Session }
 import ./survey
 import ./sync_log { SyncLog }
 import ./warnings { warn }
@@ -26,12 +26,11 @@ import ./welcomes { Marks }
 const max_rounds = 6
 
 type Run {
-  services: read Services,
-  memory: Memory,
+  lock: io.Lock,
+  session: Session,
   marks: Marks,
   log: SyncLog,
   adds_to_log: Bool,  // `erase` only cleans it.
-  findings: Findings = Findings.new(),
   lanes: List<Lane> = Side.all.map(side => Lane.new(side)),
   // These writes are left for the next run. A grant is an addition or a welcome.
   failed_grants: Set<(Side, Address)> = Set(),
@@ -40,6 +39,12 @@ type Run {
   overtaken: Set<Address> = Set(),  // These have had events since the round was planned.
   // A welcome in doubt is never repeated, so after one, the run doesn't risk anybody else's.
   has_doubtful_welcome: Bool = false,
+}
+
+fn Run.open(services: Services, folder: Path, adds_to_log: Bool) -> Run {
+  lock = lock_folder(folder)
+  session = Session.open(services, folder)
+  Run { lock, session, marks: welcomes.load(folder), log: SyncLog.new(folder), adds_to_log }
 }
 
 data Job { person: Person, step: Step }
@@ -110,20 +115,11 @@ pub fn run(services: Services, folder: Path) -> Bool {
     Services.erase,
   ]
 
-  _lock = lock(folder)
-  var state = Run {
-    services,
-    memory: memory.load(folder),
-    marks: welcomes.load(folder),
-    log: SyncLog.new(folder),
-    adds_to_log: true,
-  }
-
-  state.memory.clean_log(edit state.log)
-  survey.recheck(services, edit state.memory.history, edit state.findings)
+  var state = Run.open(services, folder, adds_to_log: true)
+  state.session.memory.clean_log(edit state.log)
   var jobs = state.find_jobs()
   for round in 1..=max_rounds {
-    invariant if state.findings.is_empty() { survey.nothing_was_broken() }
+    invariant if state.session.findings.is_empty() { survey.nothing_was_broken() }
     invariant last Run.find_jobs returned found and identical(found, jobs)
 
     if not jobs.any(job => state.can_try(job.step)) { break }
@@ -131,7 +127,7 @@ pub fn run(services: Services, folder: Path) -> Bool {
     // Nobody who leaves in the meantime has to wait for all of a slow service's removals. The
     // pauses are counted, so that a stream of new ones can't make the run endless.
     for pauses_left in reverse 0..=state.due(jobs).size {
-      invariant if state.findings.is_empty() { survey.nothing_was_broken() }
+      invariant if state.session.findings.is_empty() { survey.nothing_was_broken() }
       invariant last Run.find_jobs returned found and identical(found, jobs)
 
       state.remove_all(jobs, may_pause: pauses_left > 0 or round < max_rounds)
@@ -154,8 +150,7 @@ pub fn run(services: Services, folder: Path) -> Bool {
     warn("{job.person.addresses[0].label()} is left for the next run{note}")
   }
 
-  if not state.findings.is_empty() { fail HeldBack { outcome: "only removals were written" } }
-
+  state.session.fail_if_broken("only removals were written")
   jobs.is_empty() and not state.has_doubtful_welcome and not state.log.has_failed
 }
 
@@ -174,21 +169,12 @@ pub fn erase(services: Services, folder: Path, address: Address) -> Bool {
   claim before Memory.forget(_, _, _) { survey.nothing_was_broken() }
   claim if succeeds and result { survey.nothing_was_broken() and Memory.forget returned _ }
 
-  _lock = lock(folder)
-  var state = Run {
-    services,
-    memory: memory.load(folder),
-    marks: welcomes.load(folder),
-    log: SyncLog.new(folder),
-    adds_to_log: false,
-  }
-
-  survey.recheck(services, edit state.memory.history, edit state.findings)
+  var state = Run.open(services, folder, adds_to_log: false)
   person = state.find_person(address)
 
   // Nothing has been saved yet, so whatever a crash leaves, the next sync can finish it.
-  state.memory.history.request_erasure(address, Clock.now())
-  state.memory.save(edit state.log)
+  state.session.memory.history.request_erasure(address, Clock.now())
+  state.session.memory.save(edit state.log)
 
   is_erased = state.erase_person(person, address) catch Trouble(trouble) {
     warn("{trouble}")
@@ -196,47 +182,52 @@ pub fn erase(services: Services, folder: Path, address: Address) -> Bool {
   }
 
   if not is_erased { warn("the erasure of {address} is left for the next sync") }
-  if not state.findings.is_empty() { fail HeldBack { outcome: "only removals were written" } }
-
+  state.session.fail_if_broken("only removals were written")
   is_erased
 }
 
 fn Run.find_person(edit self, address: Address) -> Person {
-  claim if succeeds { survey.has_kept_up(old @findings, @findings) }
+  claim if succeeds { survey.has_kept_up(old @session.findings, @session.findings) }
 
-  everyone = survey.everyone(@services, edit @memory.history, edit @findings)
-  person = erasure.subject(address, everyone, edit @memory, @marks, @findings)
-  @memory.note_founder(person)
+  everyone = @session.read_everyone()
+  person = erasure.subject(address, everyone, edit @session.memory, @marks, @session.findings)
+  @session.memory.note_founder(person)
   for edit lane in @lanes { lane.note_plan() }
   person
 }
 
 fn Run.erase_person(edit self, take person: Person, address: Address) -> Bool {
-  claim before Services.erase(_, _) { (old @findings).is_empty() and survey.nothing_was_broken() }
-  claim before Memory.forget(_, _, _) { (old @findings).is_empty() and survey.nothing_was_broken() }
-  claim if succeeds { survey.has_kept_up(old @findings, @findings) }
+  claim before Services.erase(_, _) {
+    (old @session.findings).is_empty() and survey.nothing_was_broken()
+  }
+
+  claim before Memory.forget(_, _, _) {
+    (old @session.findings).is_empty() and survey.nothing_was_broken()
+  }
+
+  claim if succeeds { survey.has_kept_up(old @session.findings, @session.findings) }
   claim if succeeds and result { Memory.forget returned _ }
   claim before SyncLog.add(_, _) { old @adds_to_log }
 
-  spec earlier = @findings
+  spec earlier = @session.findings
   for _ in 1..=max_rounds {
-    invariant survey.has_kept_up(earlier, @findings)
+    invariant survey.has_kept_up(earlier, @session.findings)
 
     job = Job { step: plan.next_step(person, :no_mail(:erased), is_newcomer: false), person }
     if not @can_try(job.step) { break }
 
     @remove_all([job], may_pause: false)
-    if @forget_all([job]) { return @memory.left_in_log.is_empty() }
+    if @forget_all([job]) { return @session.memory.left_in_log.is_empty() }
 
     @erase_all([job])
     person = @find_person(address)
-    @memory.save(edit @log)
+    @session.memory.save(edit @log)
   }
 
   false
 }
 
-fn lock(folder: Path) -> io.Lock {
+fn lock_folder(folder: Path) -> io.Lock {
   io.make_private_folders(folder)
   held = io.lock("{folder}/", 0s) catch io.Error { reason: :busy, .. } { fail AlreadyRunning {} }
 
@@ -246,7 +237,7 @@ fn lock(folder: Path) -> io.Lock {
 }
 
 fn Run.report(edit self, address: Address, line: Str) {
-  report(edit @log, @adds_to_log, @memory.history.masks, address, line)
+  report(edit @log, @adds_to_log, @session.masks(), address, line)
 }
 
 // The log comes first, since a print can end the program.
@@ -265,7 +256,7 @@ fn Run.find_jobs(edit self) -> List<Job> {
   // Each job is the next step for one of the people who were just read, by their own standing.
   claim if succeeds {
     last survey.everyone returned everyone and every job in result {
-      is_newcomer = welcomes.is_newcomer(job.person, @marks, @memory.founders)
+      is_newcomer = welcomes.is_newcomer(job.person, @marks, @session.memory.founders)
       everyone.has(job.person)
         and job.step == plan.next_step(job.person, job.person.standing(), is_newcomer)
     }
@@ -274,23 +265,23 @@ fn Run.find_jobs(edit self) -> List<Job> {
   // Nobody is passed over unless they're settled.
   claim if succeeds {
     last survey.everyone returned everyone and every person in everyone {
-      is_newcomer = welcomes.is_newcomer(person, @marks, @memory.founders)
+      is_newcomer = welcomes.is_newcomer(person, @marks, @session.memory.founders)
       plan.next_step(person, person.standing(), is_newcomer) is :settled
         or any job in result { job.person == person }
     }
   }
 
-  claim if succeeds { survey.has_kept_up(old @findings, @findings) }
+  claim if succeeds { survey.has_kept_up(old @session.findings, @session.findings) }
 
-  everyone = survey.everyone(@services, edit @memory.history, edit @findings)
-  @memory.note_founders(everyone, @findings)
-  @memory.history.take_up(
+  everyone = @session.read_everyone()
+  @session.memory.note_founders(everyone, @session.findings)
+  @session.memory.history.take_up(
     everyone.flat_map(person => erasure.new_reports(person.history)),
     Clock.now(),
   )
 
   // A write may make a service forget the event that led to it, so the events are saved first.
-  @memory.save(edit @log)
+  @session.memory.save(edit @log)
   @overtaken = Set()
   for edit lane in @lanes { lane.note_plan() }
 
@@ -298,12 +289,12 @@ fn Run.find_jobs(edit self) -> List<Job> {
   spec all = everyone
   for at, person in take everyone {
     invariant every done in all[..at] {
-      is_new = welcomes.is_newcomer(done, @marks, @memory.founders)
+      is_new = welcomes.is_newcomer(done, @marks, @session.memory.founders)
       plan.next_step(done, done.standing(), is_new) is :settled
         or any job in jobs { job.person == done }
     }
 
-    is_newcomer = welcomes.is_newcomer(person, @marks, @memory.founders)
+    is_newcomer = welcomes.is_newcomer(person, @marks, @session.memory.founders)
     step = plan.next_step(person, person.standing(), is_newcomer)
     if step is not :settled { jobs.push(Job { person, step }) }
   }
@@ -314,7 +305,7 @@ fn Run.find_jobs(edit self) -> List<Job> {
 fn Run.can_try(self, step: Step) -> Bool {
   match step {
     :remove(removals) => removals.any(removal => @can_remove(removal))
-    :add(_) | :welcome(_) | :erase(_) if not @findings.is_empty() => false
+    :add(_) | :welcome(_) | :erase(_) if @session.has_broken_record() => false
     :erase(addresses) => not addresses.any(address => @failed_erasures.has(address))
     :add(additions) =>
       additions.any(addition => not @failed_grants.has((addition.side, addition.address)))
@@ -350,14 +341,14 @@ fn Run.remove_all(edit self, jobs: [Job], may_pause: Bool) {
     any job in jobs { job.removes(removal) }
   }
 
-  claim if succeeds { survey.has_kept_up(old @findings, @findings) }
+  claim if succeeds { survey.has_kept_up(old @session.findings, @session.findings) }
   claim before SyncLog.add(_, line) { old @adds_to_log and was_done(line) }
 
   for removal in @due(jobs) {
     side = removal.contact.side
     edit lane = @lanes[Int(side)]
     if lane.is_slow() or not lane.can_try(removal) { continue }
-    if lane.remove(@services, removal, @memory.history.last_seq(side)) {
+    if lane.remove(@session.services, removal, @session.memory.history.last_seq(side)) {
       @report(removal.contact.address, explain.removal(removal))
     }
   }
@@ -397,17 +388,11 @@ fn Run.remove_side_by_side(edit self, due: [Removal], may_pause: Bool) {
           return lane.note_pause()
         }
 
-        if lane.remove(@services, removal, @memory.history.last_seq(lane.side)) {
+        if lane.remove(@session.services, removal, @session.memory.history.last_seq(lane.side)) {
           (address, line) = (removal.contact.address, explain.removal(removal))
           at_desk(
             desks,
-            (edit desk) => report(
-              edit desk.log,
-              @adds_to_log,
-              @memory.history.masks,
-              address,
-              line,
-            ),
+            (edit desk) => report(edit desk.log, @adds_to_log, @session.masks(), address, line),
           )
         }
       }
@@ -425,7 +410,7 @@ fn Run.remove_side_by_side(edit self, due: [Removal], may_pause: Bool) {
 // Returns true if a new plan may have other removals. It's no use asking for one if a service is
 // down.
 fn Run.is_outdated(edit self, jobs: [Job]) -> Bool {
-  claim if succeeds { survey.has_kept_up(old @findings, @findings) }
+  claim if succeeds { survey.has_kept_up(old @session.findings, @session.findings) }
 
   has_news = @look() catch Trouble(_) { return false }
 
@@ -442,12 +427,18 @@ fn Run.grant_all(edit self, jobs: [Job]) {
     any job in jobs { job.step == :welcome(contact) }
   }
 
-  claim before Services.add(_, _) { (old @findings).is_empty() and survey.nothing_was_broken() }
-  claim before Services.welcome(_, _) { (old @findings).is_empty() and survey.nothing_was_broken() }
-  claim if succeeds { survey.has_kept_up(old @findings, @findings) }
+  claim before Services.add(_, _) {
+    (old @session.findings).is_empty() and survey.nothing_was_broken()
+  }
+
+  claim before Services.welcome(_, _) {
+    (old @session.findings).is_empty() and survey.nothing_was_broken()
+  }
+
+  claim if succeeds { survey.has_kept_up(old @session.findings, @session.findings) }
 
   for job in jobs {
-    if not @findings.is_empty() { return }
+    if @session.has_broken_record() { return }
 
     match job.step {
       :add(additions) => for addition in additions { @add(job.person, addition) }
@@ -464,16 +455,16 @@ fn Run.is_overtaken(edit self, person: Person) -> Bool {
   claim if succeeds { survey.catch_up returned _ }
 
   _ = @look()
-  not @findings.is_empty()
+  @session.has_broken_record()
     or person.addresses.any(address => @overtaken.has(address) or @overtaken.has(address.masked()))
 }
 
 // Returns true if anyone has done something that counts.
 fn Run.look(edit self) -> Bool {
-  known = @memory.history.events.size
-  survey.catch_up(@services, edit @memory.history, edit @findings)
+  known = @session.memory.history.events.size
+  @session.catch_up()
   var has_news = false
-  for event in @memory.history.events[known..] {
+  for event in @session.memory.history.events[known..] {
     if event.is_own_write() { continue }
 
     @overtaken.extend(event.addresses())
@@ -483,7 +474,7 @@ fn Run.look(edit self) -> Bool {
   }
 
   // The run may not reach its next round, but saving is too slow to do at every look.
-  if has_news { @memory.save(edit @log) }
+  if has_news { @session.memory.save(edit @log) }
   has_news
 }
 
@@ -494,7 +485,7 @@ fn Run.add(edit self, person: Person, addition: Addition) {
 
   if @failed_grants.has((addition.side, addition.address)) or @is_overtaken(person) { return }
 
-  is_added = @services.add(addition) catch trouble {
+  is_added = @session.services.add(addition) catch trouble {
     warn("{trouble}")
     @failed_grants.add((addition.side, addition.address))
     return
@@ -508,7 +499,7 @@ fn Run.welcome(edit self, person: Person, contact: Contact) {
 
   if not @can_try(:welcome(contact)) or @is_overtaken(person) { return }
 
-  match welcomes.send(@services, edit @marks, contact) {
+  match welcomes.send(@session.services, edit @marks, contact) {
     :sent => @report(contact.address, explain.welcome(contact.spelling))
     :changed => {}
     :refused(trouble) => {
@@ -518,7 +509,7 @@ fn Run.welcome(edit self, person: Person, contact: Contact) {
     :in_doubt(trouble) => {
       add_to_log(
         edit @log,
-        @memory.history.masks,
+        @session.masks(),
         contact.address,
         explain.doubtful_welcome(contact.spelling),
       )
@@ -529,7 +520,7 @@ fn Run.welcome(edit self, person: Person, contact: Contact) {
 }
 
 fn Run.unsent(self, person: Person) -> List<Erasure> {
-  erasure.all_for(person, @memory.history.masks).filter(due => not @receipts.has(due))
+  erasure.all_for(person, @session.masks()).filter(due => not @receipts.has(due))
 }
 
 // Returns the people who are off both lists, and whose erasure can go on.
@@ -538,7 +529,7 @@ fn Run.erasable(self, jobs: [Job]) -> List<Person> {
     any job in jobs { job.erases(person) }
   }
 
-  claim result.is_empty() or @findings.is_empty()
+  claim result.is_empty() or @session.findings.is_empty()
 
   jobs.filter(job => job.step is :erase(_) and @can_try(job.step)).map(job => job.person)
 }
@@ -548,8 +539,11 @@ fn Run.erase_all(edit self, jobs: [Job]) {
     any job in jobs { job.erases(person) }
   }
 
-  claim before Services.erase(_, _) { (old @findings).is_empty() and survey.nothing_was_broken() }
-  claim if succeeds { survey.has_kept_up(old @findings, @findings) }
+  claim before Services.erase(_, _) {
+    (old @session.findings).is_empty() and survey.nothing_was_broken()
+  }
+
+  claim if succeeds { survey.has_kept_up(old @session.findings, @session.findings) }
   claim before SyncLog.add(_, _) { old @adds_to_log }
 
   people = @erasable(jobs)
@@ -557,7 +551,7 @@ fn Run.erase_all(edit self, jobs: [Job]) {
 
   // A service may stop showing the events that it erases, and one of them may be a new link.
   _ = @look()
-  if not @findings.is_empty() { return }
+  if @session.has_broken_record() { return }
 
   for person in people {
     for due in @unsent(person) { @erase(person, due) }
@@ -565,7 +559,7 @@ fn Run.erase_all(edit self, jobs: [Job]) {
 }
 
 fn Run.erase(edit self, person: Person, due: Erasure) {
-  @services.erase(due) catch trouble {
+  @session.services.erase(due) catch trouble {
     warn("{trouble}")
     @failed_erasures.extend(person.addresses)
     return
@@ -578,7 +572,7 @@ fn Run.erase(edit self, person: Person, due: Erasure) {
 // Cleans the folder of everyone who has nothing left to send. Returns true if there was anyone.
 fn Run.forget_all(edit self, jobs: [Job]) -> Bool {
   claim before Memory.forget(_, people, _) {
-    (old @findings).is_empty() and every person in people {
+    (old @session.findings).is_empty() and every person in people {
       any job in jobs { job.erases(person) }
     }
   }
@@ -588,12 +582,12 @@ fn Run.forget_all(edit self, jobs: [Job]) -> Bool {
   people = @erasable(jobs).filter(person => @unsent(person).is_empty())
   if people.is_empty() { return false }
 
-  @memory.forget(people, @marks, edit @log)
-  if not @memory.left_in_log.is_empty() { return true }
+  @session.memory.forget(people, @marks, edit @log)
+  if not @session.memory.left_in_log.is_empty() { return true }
 
   // These addresses are now unreadable, so their lines aren't logged.
   for person in people {
-    for address in erasure.names(person, @memory.history.masks) {
+    for address in erasure.names(person, @session.masks()) {
       Console.print(explain.cleaning(address))
     }
   }
