@@ -12,6 +12,7 @@ import ./erasure { Unknown }
 import ./event { Address }
 import ./explain
 import ./preview
+import ./reporting
 import ./services { Services }
 import ./session { Session }
 import ./survey
@@ -30,7 +31,7 @@ claim never uses Services.welcome except [welcomes.send]
 claim never uses Services.erase except [sync.Run.erase]
 
 // Nor to log a line without asking if its address is unreadable.
-claim never uses SyncLog.add except [sync.add_to_log]
+claim never uses SyncLog.add except [reporting.report]
 
 // Reconciles a landing page's signups with a mailing service.
 data Options { command: Command }

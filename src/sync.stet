@@ -15,6 +15,7 @@ import ./masks { Masks }
 import ./memory { Memory }
 import ./people { Contact, Person }
 import ./plan { Addition, Removal, Step }
+import ./reporting { Outlet, report }
 import ./services { Services, Trouble }
 import ./session { Session }
 import ./survey
@@ -30,7 +31,7 @@ type Run {
   session: Session,
   marks: Marks,
   log: SyncLog,
-  adds_to_log: Bool,  // `erase` only cleans it.
+  outlet: Outlet,  // for the writes that are accepted
   lanes: List<Lane> = Side.all.map(side => Lane.new(side)),
   // These writes are left for the next run. A grant is an addition or a welcome.
   failed_grants: Set<(Side, Address)> = Set(),
@@ -41,10 +42,10 @@ type Run {
   has_doubtful_welcome: Bool = false,
 }
 
-fn Run.open(services: Services, folder: Path, adds_to_log: Bool) -> Run {
+fn Run.open(services: Services, folder: Path, outlet: Outlet) -> Run {
   lock = lock_folder(folder)
   session = Session.open(services, folder)
-  Run { lock, session, marks: welcomes.load(folder), log: SyncLog.new(folder), adds_to_log }
+  Run { lock, session, marks: welcomes.load(folder), log: SyncLog.new(folder), outlet }
 }
 
 data Job { person: Person, step: Step }
@@ -115,7 +116,7 @@ pub fn run(services: Services, folder: Path) -> Bool {
     Services.erase,
   ]
 
-  var state = Run.open(services, folder, adds_to_log: true)
+  var state = Run.open(services, folder, :output_and_log)
   state.session.memory.clean_log(edit state.log)
   var jobs = state.find_jobs()
   for round in 1..=max_rounds {
@@ -169,7 +170,7 @@ pub fn erase(services: Services, folder: Path, address: Address) -> Bool {
   claim before Memory.forget(_, _, _) { survey.nothing_was_broken() }
   claim if succeeds and result { survey.nothing_was_broken() and Memory.forget returned _ }
 
-  var state = Run.open(services, folder, adds_to_log: false)
+  var state = Run.open(services, folder, :output_only)
   person = state.find_person(address)
 
   // Nothing has been saved yet, so whatever a crash leaves, the next sync can finish it.
@@ -207,7 +208,7 @@ fn Run.erase_person(edit self, take person: Person, address: Address) -> Bool {
 
   claim if succeeds { survey.has_kept_up(old @session.findings, @session.findings) }
   claim if succeeds and result { Memory.forget returned _ }
-  claim before SyncLog.add(_, _) { old @adds_to_log }
+  claim before SyncLog.add(_, _) { old @outlet.logs }
 
   spec earlier = @session.findings
   for _ in 1..=max_rounds {
@@ -236,20 +237,8 @@ fn lock_folder(folder: Path) -> io.Lock {
   held
 }
 
-fn Run.report(edit self, address: Address, line: Str) {
-  report(edit @log, @adds_to_log, @session.masks(), address, line)
-}
-
-// The log comes first, since a print can end the program.
-fn report(edit log: SyncLog, adds_to_log: Bool, masks: Masks, address: Address, line: Str) {
-  if adds_to_log { add_to_log(edit log, masks, address, line) }
-  Console.print(line)
-}
-
-fn add_to_log(edit log: SyncLog, masks: Masks, address: Address, line: Str) {
-  claim before SyncLog.add(_, _) { not masks.is_unreadable(address) }
-
-  if not masks.is_unreadable(address) { log.add(line) }
+fn Run.report_write(edit self, address: Address, line: Str) {
+  report(edit @log, @outlet, @session.masks(), address, line)
 }
 
 fn Run.find_jobs(edit self) -> List<Job> {
@@ -342,14 +331,14 @@ fn Run.remove_all(edit self, jobs: [Job], may_pause: Bool) {
   }
 
   claim if succeeds { survey.has_kept_up(old @session.findings, @session.findings) }
-  claim before SyncLog.add(_, line) { old @adds_to_log and was_done(line) }
+  claim before SyncLog.add(_, line) { old @outlet.logs and was_done(line) }
 
   for removal in @due(jobs) {
     side = removal.contact.side
     edit lane = @lanes[Int(side)]
     if lane.is_slow() or not lane.can_try(removal) { continue }
     if lane.remove(@session.services, removal, @session.memory.history.last_seq(side)) {
-      @report(removal.contact.address, explain.removal(removal))
+      @report_write(removal.contact.address, explain.removal(removal))
     }
   }
 
@@ -375,7 +364,7 @@ fn at_desk<R: Owned>(desks: DeskQueue, work: fn(edit Desk) -> R) -> R {
 // stops after its next slow failure, so that the run can look for more.
 fn Run.remove_side_by_side(edit self, due: [Removal], may_pause: Bool) {
   claim before Services.remove(_, removal) { due.has(removal) }
-  claim before SyncLog.add(_, line) { old @adds_to_log and was_done(line) }
+  claim before SyncLog.add(_, line) { old @outlet.logs and was_done(line) }
 
   has_idle_lane =
     @lanes.any(lane => lane.outage is none and not due.any(removal => lane.can_try(removal)))
@@ -392,7 +381,7 @@ fn Run.remove_side_by_side(edit self, due: [Removal], may_pause: Bool) {
           (address, line) = (removal.contact.address, explain.removal(removal))
           at_desk(
             desks,
-            (edit desk) => report(edit desk.log, @adds_to_log, @session.masks(), address, line),
+            (edit desk) => report(edit desk.log, @outlet, @session.masks(), address, line),
           )
         }
       }
@@ -491,7 +480,7 @@ fn Run.add(edit self, person: Person, addition: Addition) {
     return
   }
 
-  if is_added { @report(addition.address, explain.addition(addition)) }
+  if is_added { @report_write(addition.address, explain.addition(addition)) }
 }
 
 fn Run.welcome(edit self, person: Person, contact: Contact) {
@@ -500,19 +489,15 @@ fn Run.welcome(edit self, person: Person, contact: Contact) {
   if not @can_try(:welcome(contact)) or @is_overtaken(person) { return }
 
   match welcomes.send(@session.services, edit @marks, contact) {
-    :sent => @report(contact.address, explain.welcome(contact.spelling))
+    :sent => @report_write(contact.address, explain.welcome(contact.spelling))
     :changed => {}
     :refused(trouble) => {
       warn("{trouble}")
       @failed_grants.add((:mailer, contact.address))
     }
     :in_doubt(trouble) => {
-      add_to_log(
-        edit @log,
-        @session.masks(),
-        contact.address,
-        explain.doubtful_welcome(contact.spelling),
-      )
+      line = explain.doubtful_welcome(contact.spelling)
+      report(edit @log, :log_only, @session.masks(), contact.address, line)
       warn("{trouble}. It may have been sent, so it won't be tried again")
       @has_doubtful_welcome = true
     }
@@ -544,7 +529,7 @@ fn Run.erase_all(edit self, jobs: [Job]) {
   }
 
   claim if succeeds { survey.has_kept_up(old @session.findings, @session.findings) }
-  claim before SyncLog.add(_, _) { old @adds_to_log }
+  claim before SyncLog.add(_, _) { old @outlet.logs }
 
   people = @erasable(jobs)
   if people.all(person => @unsent(person).is_empty()) { return }
@@ -566,7 +551,7 @@ fn Run.erase(edit self, person: Person, due: Erasure) {
   }
 
   @receipts.add(due)
-  @report(due.address, explain.erasure(due))
+  @report_write(due.address, explain.erasure(due))
 }
 
 // Cleans the folder of everyone who has nothing left to send. Returns true if there was anyone.
