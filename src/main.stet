@@ -28,7 +28,7 @@ claim never uses network except [web.Client.get_json, sync.run, sync.erase]
 claim never uses Services.welcome except [welcomes.send]
 
 // Nor to send an erasure that skips the claims about whose it is.
-claim never uses Services.erase except [sync.Run.erase]
+claim never uses Services.erase except [sync.Sync.erase]
 
 // Nor to log a line without asking if its address is unreadable.
 claim never uses SyncLog.add except [reporting.report]

@@ -17,6 +17,16 @@ pub type Step =
   | welcome(Contact)
   | settled
 
+pub data Job { person: Person, step: Step }
+
+pub spec fn Job.removes(self, removal: Removal) -> Bool {
+  @step is :remove(due) and due.has(removal)
+}
+
+pub spec fn Job.adds(self, addition: Addition) -> Bool { @step is :add(due) and due.has(addition) }
+
+pub spec fn Job.erases(self, person: Person) -> Bool { @step is :erase(_) and @person == person }
+
 spec fn allows(standing: Standing, address: Address, topics: [Text]) -> Bool {
   standing is :mail(grant)
     and address == grant.address()

@@ -2,7 +2,6 @@
 //
 // It works in rounds. Each reads both services and takes one step for each person, so that no step
 // is taken until the services show that the one before it is done.
-import io
 import queue
 import tasks
 import web
@@ -11,89 +10,49 @@ import ./event { Address, Side }
 import ./explain
 import ./history { History }
 import ./lane { Lane }
-import ./masks { Masks }
 import ./memory { Memory }
 import ./people { Contact, Person }
-import ./plan { Addition, Removal, Step }
-import ./reporting { Outlet, report }
+import ./plan { Addition, Job, Removal, Step }
+import ./reporting { report, was_done }
+import ./run { Run, max_rounds }
 import ./services { Services, Trouble }
-import ./session { Session }
 import ./survey
 import ./sync_log { SyncLog }
 import ./warnings { warn }
-import ./welcomes { Marks }
+import ./welcomes
 
-// A person needs three at most. The others are for what people do during the run.
-const max_rounds = 6
-
-type Run {
-  lock: io.Lock,
-  session: Session,
-  marks: Marks,
-  log: SyncLog,
-  outlet: Outlet,  // for the writes that are accepted
+type Sync {
+  run: Run,
   lanes: List<Lane> = Side.all.map(side => Lane.new(side)),
   // These writes are left for the next run. A grant is an addition or a welcome.
   failed_grants: Set<(Side, Address)> = Set(),
   failed_erasures: Set<Address> = Set(),  // all the addresses of each person who has had one
   receipts: Receipts = Receipts.new(),
-  overtaken: Set<Address> = Set(),  // These have had events since the round was planned.
   // A welcome in doubt is never repeated, so after one, the run doesn't risk anybody else's.
   has_doubtful_welcome: Bool = false,
-}
-
-fn Run.open(services: Services, folder: Path, outlet: Outlet) -> Run {
-  lock = lock_folder(folder)
-  session = Session.open(services, folder)
-  Run { lock, session, marks: welcomes.load(folder), log: SyncLog.new(folder), outlet }
-}
-
-data Job { person: Person, step: Step }
-
-spec fn Job.removes(self, removal: Removal) -> Bool { @step is :remove(due) and due.has(removal) }
-
-spec fn Job.adds(self, addition: Addition) -> Bool { @step is :add(due) and due.has(addition) }
-
-spec fn Job.erases(self, person: Person) -> Bool { @step is :erase(_) and @person == person }
-
-// It asks about the services' own answers, and not about what the run made of them.
-spec fn was_done(line: Str) -> Bool {
-  (any Services.remove(_, removal) returned _ { line == explain.removal(removal) })
-    or (any Services.add(_, addition) returned true { line == explain.addition(addition) })
-    or (any Services.erase(_, due) returned _ { line == explain.erasure(due) })
-    or any Services.welcome(_, contact) returned delivery {
-      (delivery is :sent and line == explain.welcome(contact.spelling))
-        or (delivery is :in_doubt(_) and line == explain.doubtful_welcome(contact.spelling))
-    }
-}
-
-pub data AlreadyRunning {}
-
-pub AlreadyRunning is Shown {
-  fn text(self) -> Text { "another sync is running" }
 }
 
 // Returns true if both services ended up matching everyone's standing, and the log gave no trouble.
 pub fn run(services: Services, folder: Path) -> Bool {
   // A service is asked for nothing but the steps that this round has planned.
   claim before Services.remove(_, removal) {
-    last Run.find_jobs returned jobs and any job in jobs { job.removes(removal) }
+    last Sync.find_jobs returned jobs and any job in jobs { job.removes(removal) }
   }
 
   claim before Services.add(_, addition) {
-    last Run.find_jobs returned jobs and any job in jobs { job.adds(addition) }
+    last Sync.find_jobs returned jobs and any job in jobs { job.adds(addition) }
   }
 
   claim before Services.welcome(_, contact) {
-    last Run.find_jobs returned jobs and any job in jobs { job.step == :welcome(contact) }
+    last Sync.find_jobs returned jobs and any job in jobs { job.step == :welcome(contact) }
   }
 
-  claim before Run.erase(_, person, _) {
-    last Run.find_jobs returned jobs and any job in jobs { job.erases(person) }
+  claim before Sync.erase(_, person, _) {
+    last Sync.find_jobs returned jobs and any job in jobs { job.erases(person) }
   }
 
   claim before Memory.forget(_, people, _) {
-    last Run.find_jobs returned jobs and every person in people {
+    last Sync.find_jobs returned jobs and every person in people {
       any job in jobs { job.erases(person) }
     }
   }
@@ -116,20 +75,20 @@ pub fn run(services: Services, folder: Path) -> Bool {
     Services.erase,
   ]
 
-  var state = Run.open(services, folder, :output_and_log)
-  state.session.memory.clean_log(edit state.log)
+  var state = Sync { run: Run.open(services, folder, :output_and_log) }
+  state.run.session.memory.clean_log(edit state.run.log)
   var jobs = state.find_jobs()
   for round in 1..=max_rounds {
-    invariant if state.session.findings.is_empty() { survey.nothing_was_broken() }
-    invariant last Run.find_jobs returned found and identical(found, jobs)
+    invariant if state.run.session.findings.is_empty() { survey.nothing_was_broken() }
+    invariant last Sync.find_jobs returned found and identical(found, jobs)
 
     if not jobs.any(job => state.can_try(job.step)) { break }
 
     // Nobody who leaves in the meantime has to wait for all of a slow service's removals. The
     // pauses are counted, so that a stream of new ones can't make the run endless.
     for pauses_left in reverse 0..=state.due(jobs).size {
-      invariant if state.session.findings.is_empty() { survey.nothing_was_broken() }
-      invariant last Run.find_jobs returned found and identical(found, jobs)
+      invariant if state.run.session.findings.is_empty() { survey.nothing_was_broken() }
+      invariant last Sync.find_jobs returned found and identical(found, jobs)
 
       state.remove_all(jobs, may_pause: pauses_left > 0 or round < max_rounds)
       if state.due(jobs).is_empty() { break }
@@ -151,8 +110,8 @@ pub fn run(services: Services, folder: Path) -> Bool {
     warn("{job.person.addresses[0].label()} is left for the next run{note}")
   }
 
-  state.session.fail_if_broken("only removals were written")
-  jobs.is_empty() and not state.has_doubtful_welcome and not state.log.has_failed
+  state.run.session.fail_if_broken("only removals were written")
+  jobs.is_empty() and not state.has_doubtful_welcome and not state.run.log.has_failed
 }
 
 // Erases one person, and writes nothing for anybody else. Returns false if that's left pending.
@@ -170,12 +129,12 @@ pub fn erase(services: Services, folder: Path, address: Address) -> Bool {
   claim before Memory.forget(_, _, _) { survey.nothing_was_broken() }
   claim if succeeds and result { survey.nothing_was_broken() and Memory.forget returned _ }
 
-  var state = Run.open(services, folder, :output_only)
+  var state = Sync { run: Run.open(services, folder, :output_only) }
   person = state.find_person(address)
 
   // Nothing has been saved yet, so whatever a crash leaves, the next sync can finish it.
-  state.session.memory.history.request_erasure(address, Clock.now())
-  state.session.memory.save(edit state.log)
+  state.run.session.memory.history.request_erasure(address, Clock.now())
+  state.run.save()
 
   is_erased = state.erase_person(person, address) catch Trouble(trouble) {
     warn("{trouble}")
@@ -183,69 +142,62 @@ pub fn erase(services: Services, folder: Path, address: Address) -> Bool {
   }
 
   if not is_erased { warn("the erasure of {address} is left for the next sync") }
-  state.session.fail_if_broken("only removals were written")
+  state.run.session.fail_if_broken("only removals were written")
   is_erased
 }
 
-fn Run.find_person(edit self, address: Address) -> Person {
-  claim if succeeds { survey.has_kept_up(old @session.findings, @session.findings) }
+fn Sync.find_person(edit self, address: Address) -> Person {
+  claim if succeeds {
+    survey.has_kept_up(old @run.session.findings, @run.session.findings)
+  }
 
-  everyone = @session.read_everyone()
-  person = erasure.subject(address, everyone, edit @session.memory, @marks, @session.findings)
-  @session.memory.note_founder(person)
+  everyone = @run.read_everyone()
+  person =
+    erasure.subject(address, everyone, edit @run.session.memory, @run.marks, @run.session.findings)
+  @run.session.memory.note_founder(person)
   for edit lane in @lanes { lane.note_plan() }
   person
 }
 
-fn Run.erase_person(edit self, take person: Person, address: Address) -> Bool {
+fn Sync.erase_person(edit self, take person: Person, address: Address) -> Bool {
   claim before Services.erase(_, _) {
-    (old @session.findings).is_empty() and survey.nothing_was_broken()
+    (old @run.session.findings).is_empty() and survey.nothing_was_broken()
   }
 
   claim before Memory.forget(_, _, _) {
-    (old @session.findings).is_empty() and survey.nothing_was_broken()
+    (old @run.session.findings).is_empty() and survey.nothing_was_broken()
   }
 
-  claim if succeeds { survey.has_kept_up(old @session.findings, @session.findings) }
-  claim if succeeds and result { Memory.forget returned _ }
-  claim before SyncLog.add(_, _) { old @outlet.logs }
+  claim if succeeds {
+    survey.has_kept_up(old @run.session.findings, @run.session.findings)
+  }
 
-  spec earlier = @session.findings
+  claim if succeeds and result { Memory.forget returned _ }
+  claim before SyncLog.add(_, _) { old @run.outlet.logs }
+
+  spec earlier = @run.session.findings
   for _ in 1..=max_rounds {
-    invariant survey.has_kept_up(earlier, @session.findings)
+    invariant survey.has_kept_up(earlier, @run.session.findings)
 
     job = Job { step: plan.next_step(person, :no_mail(:erased), is_newcomer: false), person }
     if not @can_try(job.step) { break }
 
     @remove_all([job], may_pause: false)
-    if @forget_all([job]) { return @session.memory.left_in_log.is_empty() }
+    if @forget_all([job]) { return @run.session.memory.left_in_log.is_empty() }
 
     @erase_all([job])
     person = @find_person(address)
-    @session.memory.save(edit @log)
+    @run.save()
   }
 
   false
 }
 
-fn lock_folder(folder: Path) -> io.Lock {
-  io.make_private_folders(folder)
-  held = io.lock("{folder}/", 0s) catch io.Error { reason: :busy, .. } { fail AlreadyRunning {} }
-
-  // The last run may have died in its final save, and a power cut mustn't then undo an erasure.
-  io.sync(folder)
-  held
-}
-
-fn Run.report_write(edit self, address: Address, line: Str) {
-  report(edit @log, @outlet, @session.masks(), address, line)
-}
-
-fn Run.find_jobs(edit self) -> List<Job> {
+fn Sync.find_jobs(edit self) -> List<Job> {
   // Each job is the next step for one of the people who were just read, by their own standing.
   claim if succeeds {
     last survey.everyone returned everyone and every job in result {
-      is_newcomer = welcomes.is_newcomer(job.person, @marks, @session.memory.founders)
+      is_newcomer = welcomes.is_newcomer(job.person, @run.marks, @run.session.memory.founders)
       everyone.has(job.person)
         and job.step == plan.next_step(job.person, job.person.standing(), is_newcomer)
     }
@@ -254,36 +206,37 @@ fn Run.find_jobs(edit self) -> List<Job> {
   // Nobody is passed over unless they're settled.
   claim if succeeds {
     last survey.everyone returned everyone and every person in everyone {
-      is_newcomer = welcomes.is_newcomer(person, @marks, @session.memory.founders)
+      is_newcomer = welcomes.is_newcomer(person, @run.marks, @run.session.memory.founders)
       plan.next_step(person, person.standing(), is_newcomer) is :settled
         or any job in result { job.person == person }
     }
   }
 
-  claim if succeeds { survey.has_kept_up(old @session.findings, @session.findings) }
+  claim if succeeds {
+    survey.has_kept_up(old @run.session.findings, @run.session.findings)
+  }
 
-  everyone = @session.read_everyone()
-  @session.memory.note_founders(everyone, @session.findings)
-  @session.memory.history.take_up(
+  everyone = @run.read_everyone()
+  @run.session.memory.note_founders(everyone, @run.session.findings)
+  @run.session.memory.history.take_up(
     everyone.flat_map(person => erasure.new_reports(person.history)),
     Clock.now(),
   )
 
   // A write may make a service forget the event that led to it, so the events are saved first.
-  @session.memory.save(edit @log)
-  @overtaken = Set()
+  @run.save()
   for edit lane in @lanes { lane.note_plan() }
 
   var jobs = List<Job>()
   spec all = everyone
   for at, person in take everyone {
     invariant every done in all[..at] {
-      is_new = welcomes.is_newcomer(done, @marks, @session.memory.founders)
+      is_new = welcomes.is_newcomer(done, @run.marks, @run.session.memory.founders)
       plan.next_step(done, done.standing(), is_new) is :settled
         or any job in jobs { job.person == done }
     }
 
-    is_newcomer = welcomes.is_newcomer(person, @marks, @session.memory.founders)
+    is_newcomer = welcomes.is_newcomer(person, @run.marks, @run.session.memory.founders)
     step = plan.next_step(person, person.standing(), is_newcomer)
     if step is not :settled { jobs.push(Job { person, step }) }
   }
@@ -291,10 +244,10 @@ fn Run.find_jobs(edit self) -> List<Job> {
   jobs
 }
 
-fn Run.can_try(self, step: Step) -> Bool {
+fn Sync.can_try(self, step: Step) -> Bool {
   match step {
     :remove(removals) => removals.any(removal => @can_remove(removal))
-    :add(_) | :welcome(_) | :erase(_) if @session.has_broken_record() => false
+    :add(_) | :welcome(_) | :erase(_) if @run.session.has_broken_record() => false
     :erase(addresses) => not addresses.any(address => @failed_erasures.has(address))
     :add(additions) =>
       additions.any(addition => not @failed_grants.has((addition.side, addition.address)))
@@ -304,10 +257,10 @@ fn Run.can_try(self, step: Step) -> Bool {
   }
 }
 
-fn Run.can_remove(self, removal: Removal) -> Bool { @lanes.any(lane => lane.can_try(removal)) }
+fn Sync.can_remove(self, removal: Removal) -> Bool { @lanes.any(lane => lane.can_try(removal)) }
 
 // Returns the removals that have yet to be tried.
-fn Run.due(self, jobs: [Job]) -> List<Removal> {
+fn Sync.due(self, jobs: [Job]) -> List<Removal> {
   claim every removal in result {
     any job in jobs { job.removes(removal) }
   }
@@ -325,20 +278,23 @@ fn Run.due(self, jobs: [Job]) -> List<Removal> {
 
 // Neither one bad address nor one service that's slow or down may hold up the other removals. So
 // they go in order only until a service is slow, and the rest of its own come last.
-fn Run.remove_all(edit self, jobs: [Job], may_pause: Bool) {
+fn Sync.remove_all(edit self, jobs: [Job], may_pause: Bool) {
   claim before Services.remove(_, removal) {
     any job in jobs { job.removes(removal) }
   }
 
-  claim if succeeds { survey.has_kept_up(old @session.findings, @session.findings) }
-  claim before SyncLog.add(_, line) { old @outlet.logs and was_done(line) }
+  claim if succeeds {
+    survey.has_kept_up(old @run.session.findings, @run.session.findings)
+  }
+
+  claim before SyncLog.add(_, line) { old @run.outlet.logs and was_done(line) }
 
   for removal in @due(jobs) {
     side = removal.contact.side
     edit lane = @lanes[Int(side)]
     if lane.is_slow() or not lane.can_try(removal) { continue }
-    if lane.remove(@session.services, removal, @session.memory.history.last_seq(side)) {
-      @report_write(removal.contact.address, explain.removal(removal))
+    if lane.remove(@run.session.services, removal, @run.session.memory.history.last_seq(side)) {
+      @run.report_write(removal.contact.address, explain.removal(removal))
     }
   }
 
@@ -362,14 +318,14 @@ fn at_desk<R: Owned>(desks: DeskQueue, work: fn(edit Desk) -> R) -> R {
 
 // Gives each service a task of its own. With `may_pause`, once one has nothing left, the other
 // stops after its next slow failure, so that the run can look for more.
-fn Run.remove_side_by_side(edit self, due: [Removal], may_pause: Bool) {
+fn Sync.remove_side_by_side(edit self, due: [Removal], may_pause: Bool) {
   claim before Services.remove(_, removal) { due.has(removal) }
-  claim before SyncLog.add(_, line) { old @outlet.logs and was_done(line) }
+  claim before SyncLog.add(_, line) { old @run.outlet.logs and was_done(line) }
 
   has_idle_lane =
     @lanes.any(lane => lane.outage is none and not due.any(removal => lane.can_try(removal)))
-  @log = queue.Queue<Desk>.new(1).with_handle(desks => {
-    _ = queue.put(desks, Desk { log: @log, has_idle_lane })
+  @run.log = queue.Queue<Desk>.new(1).with_handle(desks => {
+    _ = queue.put(desks, Desk { log: @run.log, has_idle_lane })
     tasks.each(edit @lanes, (_, lane) => {
       for removal in due {
         if not lane.can_try(removal) { continue }
@@ -377,11 +333,15 @@ fn Run.remove_side_by_side(edit self, due: [Removal], may_pause: Bool) {
           return lane.note_pause()
         }
 
-        if lane.remove(@session.services, removal, @session.memory.history.last_seq(lane.side)) {
+        if lane.remove(
+          @run.session.services,
+          removal,
+          @run.session.memory.history.last_seq(lane.side),
+        ) {
           (address, line) = (removal.contact.address, explain.removal(removal))
           at_desk(
             desks,
-            (edit desk) => report(edit desk.log, @outlet, @session.masks(), address, line),
+            (edit desk) => report(edit desk.log, @run.outlet, @run.session.masks(), address, line),
           )
         }
       }
@@ -398,16 +358,18 @@ fn Run.remove_side_by_side(edit self, due: [Removal], may_pause: Bool) {
 
 // Returns true if a new plan may have other removals. It's no use asking for one if a service is
 // down.
-fn Run.is_outdated(edit self, jobs: [Job]) -> Bool {
-  claim if succeeds { survey.has_kept_up(old @session.findings, @session.findings) }
+fn Sync.is_outdated(edit self, jobs: [Job]) -> Bool {
+  claim if succeeds {
+    survey.has_kept_up(old @run.session.findings, @run.session.findings)
+  }
 
-  has_news = @look() catch Trouble(_) { return false }
+  has_news = @run.fetch_and_save_news() catch Trouble(_) { return false }
 
   // One of the run's own writes may have passed a hidden event over.
   has_news or jobs.any(job => not job.person.is_explained())
 }
 
-fn Run.grant_all(edit self, jobs: [Job]) {
+fn Sync.grant_all(edit self, jobs: [Job]) {
   claim before Services.add(_, addition) {
     any job in jobs { job.adds(addition) }
   }
@@ -417,17 +379,19 @@ fn Run.grant_all(edit self, jobs: [Job]) {
   }
 
   claim before Services.add(_, _) {
-    (old @session.findings).is_empty() and survey.nothing_was_broken()
+    (old @run.session.findings).is_empty() and survey.nothing_was_broken()
   }
 
   claim before Services.welcome(_, _) {
-    (old @session.findings).is_empty() and survey.nothing_was_broken()
+    (old @run.session.findings).is_empty() and survey.nothing_was_broken()
   }
 
-  claim if succeeds { survey.has_kept_up(old @session.findings, @session.findings) }
+  claim if succeeds {
+    survey.has_kept_up(old @run.session.findings, @run.session.findings)
+  }
 
   for job in jobs {
-    if @session.has_broken_record() { return }
+    if @run.session.has_broken_record() { return }
 
     match job.step {
       :add(additions) => for addition in additions { @add(job.person, addition) }
@@ -437,59 +401,39 @@ fn Run.grant_all(edit self, jobs: [Job]) {
   }
 }
 
-// A service refuses a write if its own contact has changed, but knows nothing of an unsubscribe on
-// the other. So each grant follows a look for new events, and is skipped if the person has any.
-// A broken one may be anybody's.
-fn Run.is_overtaken(edit self, person: Person) -> Bool {
-  claim if succeeds { survey.catch_up returned _ }
-
-  _ = @look()
-  @session.has_broken_record()
-    or person.addresses.any(address => @overtaken.has(address) or @overtaken.has(address.masked()))
-}
-
-// Returns true if anyone has done something that counts.
-fn Run.look(edit self) -> Bool {
-  known = @session.memory.history.events.size
-  @session.catch_up()
-  var has_news = false
-  for event in @session.memory.history.events[known..] {
-    if event.is_own_write() { continue }
-
-    @overtaken.extend(event.addresses())
-
-    // Anyone can send the form, which changes nothing until it's confirmed, so that can wait.
-    if event.kind is not :signed_up(_) { has_news = true }
-  }
-
-  // The run may not reach its next round, but saving is too slow to do at every look.
-  if has_news { @session.memory.save(edit @log) }
-  has_news
-}
-
-fn Run.add(edit self, person: Person, addition: Addition) {
+fn Sync.add(edit self, person: Person, addition: Addition) {
+  claim before Run.is_overtaken(_, _) { survey.catch_up returned _ }
   claim before Services.add(_, asked) {
     asked == addition and Run.is_overtaken(_, person) returned false and Services.add never called
   }
 
-  if @failed_grants.has((addition.side, addition.address)) or @is_overtaken(person) { return }
+  if @failed_grants.has((addition.side, addition.address)) { return }
 
-  is_added = @session.services.add(addition) catch trouble {
+  _ = @run.fetch_and_save_news()
+  if @run.is_overtaken(person) { return }
+
+  is_added = @run.session.services.add(addition) catch trouble {
     warn("{trouble}")
     @failed_grants.add((addition.side, addition.address))
     return
   }
 
-  if is_added { @report_write(addition.address, explain.addition(addition)) }
+  if is_added {
+    @run.report_write(addition.address, explain.addition(addition))
+  }
 }
 
-fn Run.welcome(edit self, person: Person, contact: Contact) {
+fn Sync.welcome(edit self, person: Person, contact: Contact) {
+  claim before Run.is_overtaken(_, _) { survey.catch_up returned _ }
   claim before Services.welcome(_, _) { Run.is_overtaken(_, person) returned false }
 
-  if not @can_try(:welcome(contact)) or @is_overtaken(person) { return }
+  if not @can_try(:welcome(contact)) { return }
 
-  match welcomes.send(@session.services, edit @marks, contact) {
-    :sent => @report_write(contact.address, explain.welcome(contact.spelling))
+  _ = @run.fetch_and_save_news()
+  if @run.is_overtaken(person) { return }
+
+  match welcomes.send(@run.session.services, edit @run.marks, contact) {
+    :sent => @run.report_write(contact.address, explain.welcome(contact.spelling))
     :changed => {}
     :refused(trouble) => {
       warn("{trouble}")
@@ -497,67 +441,70 @@ fn Run.welcome(edit self, person: Person, contact: Contact) {
     }
     :in_doubt(trouble) => {
       line = explain.doubtful_welcome(contact.spelling)
-      report(edit @log, :log_only, @session.masks(), contact.address, line)
+      report(edit @run.log, :log_only, @run.session.masks(), contact.address, line)
       warn("{trouble}. It may have been sent, so it won't be tried again")
       @has_doubtful_welcome = true
     }
   }
 }
 
-fn Run.unsent(self, person: Person) -> List<Erasure> {
-  erasure.all_for(person, @session.masks()).filter(due => not @receipts.has(due))
+fn Sync.unsent(self, person: Person) -> List<Erasure> {
+  erasure.all_for(person, @run.session.masks()).filter(due => not @receipts.has(due))
 }
 
 // Returns the people who are off both lists, and whose erasure can go on.
-fn Run.erasable(self, jobs: [Job]) -> List<Person> {
+fn Sync.erasable(self, jobs: [Job]) -> List<Person> {
   claim every person in result {
     any job in jobs { job.erases(person) }
   }
 
-  claim result.is_empty() or @session.findings.is_empty()
+  claim result.is_empty() or @run.session.findings.is_empty()
 
   jobs.filter(job => job.step is :erase(_) and @can_try(job.step)).map(job => job.person)
 }
 
-fn Run.erase_all(edit self, jobs: [Job]) {
-  claim before Run.erase(_, person, _) {
+fn Sync.erase_all(edit self, jobs: [Job]) {
+  claim before Sync.erase(_, person, _) {
     any job in jobs { job.erases(person) }
   }
 
   claim before Services.erase(_, _) {
-    (old @session.findings).is_empty() and survey.nothing_was_broken()
+    (old @run.session.findings).is_empty() and survey.nothing_was_broken()
   }
 
-  claim if succeeds { survey.has_kept_up(old @session.findings, @session.findings) }
-  claim before SyncLog.add(_, _) { old @outlet.logs }
+  claim if succeeds {
+    survey.has_kept_up(old @run.session.findings, @run.session.findings)
+  }
+
+  claim before SyncLog.add(_, _) { old @run.outlet.logs }
 
   people = @erasable(jobs)
   if people.all(person => @unsent(person).is_empty()) { return }
 
   // A service may stop showing the events that it erases, and one of them may be a new link.
-  _ = @look()
-  if @session.has_broken_record() { return }
+  _ = @run.fetch_and_save_news()
+  if @run.session.has_broken_record() { return }
 
   for person in people {
     for due in @unsent(person) { @erase(person, due) }
   }
 }
 
-fn Run.erase(edit self, person: Person, due: Erasure) {
-  @session.services.erase(due) catch trouble {
+fn Sync.erase(edit self, person: Person, due: Erasure) {
+  @run.session.services.erase(due) catch trouble {
     warn("{trouble}")
     @failed_erasures.extend(person.addresses)
     return
   }
 
   @receipts.add(due)
-  @report_write(due.address, explain.erasure(due))
+  @run.report_write(due.address, explain.erasure(due))
 }
 
 // Cleans the folder of everyone who has nothing left to send. Returns true if there was anyone.
-fn Run.forget_all(edit self, jobs: [Job]) -> Bool {
+fn Sync.forget_all(edit self, jobs: [Job]) -> Bool {
   claim before Memory.forget(_, people, _) {
-    (old @session.findings).is_empty() and every person in people {
+    (old @run.session.findings).is_empty() and every person in people {
       any job in jobs { job.erases(person) }
     }
   }
@@ -567,12 +514,12 @@ fn Run.forget_all(edit self, jobs: [Job]) -> Bool {
   people = @erasable(jobs).filter(person => @unsent(person).is_empty())
   if people.is_empty() { return false }
 
-  @session.memory.forget(people, @marks, edit @log)
-  if not @session.memory.left_in_log.is_empty() { return true }
+  @run.session.memory.forget(people, @run.marks, edit @run.log)
+  if not @run.session.memory.left_in_log.is_empty() { return true }
 
   // These addresses are now unreadable, so their lines aren't logged.
   for person in people {
-    for address in erasure.names(person, @session.masks()) {
+    for address in erasure.names(person, @run.session.masks()) {
       Console.print(explain.cleaning(address))
     }
   }
