@@ -2,17 +2,15 @@
 //
 // It works in rounds. Each reads both services and takes one step for each person, so that no step
 // is taken until the services show that the one before it is done.
-import queue
-import tasks
 import web
 import ./erasure { Erasure, Receipts }
 import ./event { Address, Side }
 import ./explain
 import ./history { History }
-import ./lane { Lane }
 import ./memory { Memory }
 import ./people { Contact, Person }
-import ./plan { Addition, Job, Removal, Step }
+import ./plan { Addition, Job, Step }
+import ./remover { Remover }
 import ./reporting { report, was_done }
 import ./run { Run, max_rounds }
 import ./services { Services, Trouble }
@@ -23,7 +21,7 @@ import ./welcomes
 
 type Sync {
   run: Run,
-  lanes: List<Lane> = Side.all.map(side => Lane.new(side)),
+  remover: Remover = Remover.new(),
   // These writes are left for the next run. A grant is an addition or a welcome.
   failed_grants: Set<(Side, Address)> = Set(),
   failed_erasures: Set<Address> = Set(),  // all the addresses of each person who has had one
@@ -86,12 +84,16 @@ pub fn run(services: Services, folder: Path) -> Bool {
 
     // Nobody who leaves in the meantime has to wait for all of a slow service's removals. The
     // pauses are counted, so that a stream of new ones can't make the run endless.
-    for pauses_left in reverse 0..=state.due(jobs).size {
+    for pauses_left in reverse 0..=state.remover.due(jobs).size {
       invariant if state.run.session.findings.is_empty() { survey.nothing_was_broken() }
       invariant last Sync.find_jobs returned found and identical(found, jobs)
 
-      state.remove_all(jobs, may_pause: pauses_left > 0 or round < max_rounds)
-      if state.due(jobs).is_empty() { break }
+      state.remover.remove_all(
+        edit state.run,
+        jobs,
+        may_pause: pauses_left > 0 or round < max_rounds,
+      )
+      if state.remover.due(jobs).is_empty() { break }
       if state.is_outdated(jobs) { jobs = state.find_jobs() }
     }
 
@@ -155,7 +157,7 @@ fn Sync.find_person(edit self, address: Address) -> Person {
   person =
     erasure.subject(address, everyone, edit @run.session.memory, @run.marks, @run.session.findings)
   @run.session.memory.note_founder(person)
-  for edit lane in @lanes { lane.note_plan() }
+  @remover.note_plan()
   person
 }
 
@@ -182,7 +184,7 @@ fn Sync.erase_person(edit self, take person: Person, address: Address) -> Bool {
     job = Job { step: plan.next_step(person, :no_mail(:erased), is_newcomer: false), person }
     if not @can_try(job.step) { break }
 
-    @remove_all([job], may_pause: false)
+    @remover.remove_all(edit @run, [job], may_pause: false)
     if @forget_all([job]) { return @run.session.memory.left_in_log.is_empty() }
 
     @erase_all([job])
@@ -225,7 +227,7 @@ fn Sync.find_jobs(edit self) -> List<Job> {
 
   // A write may make a service forget the event that led to it, so the events are saved first.
   @run.save()
-  for edit lane in @lanes { lane.note_plan() }
+  @remover.note_plan()
 
   var jobs = List<Job>()
   spec all = everyone
@@ -246,7 +248,7 @@ fn Sync.find_jobs(edit self) -> List<Job> {
 
 fn Sync.can_try(self, step: Step) -> Bool {
   match step {
-    :remove(removals) => removals.any(removal => @can_remove(removal))
+    :remove(_) => @remover.can_try(step)
     :add(_) | :welcome(_) | :erase(_) if @run.session.has_broken_record() => false
     :erase(addresses) => not addresses.any(address => @failed_erasures.has(address))
     :add(additions) =>
@@ -255,105 +257,6 @@ fn Sync.can_try(self, step: Step) -> Bool {
       not @has_doubtful_welcome and not @failed_grants.has((:mailer, contact.address))
     :wait | :settled => false
   }
-}
-
-fn Sync.can_remove(self, removal: Removal) -> Bool { @lanes.any(lane => lane.can_try(removal)) }
-
-// Returns the removals that have yet to be tried.
-fn Sync.due(self, jobs: [Job]) -> List<Removal> {
-  claim every removal in result {
-    any job in jobs { job.removes(removal) }
-  }
-
-  var due = List<Removal>()
-  for job in jobs {
-    :remove(removals) = job.step else continue
-    for removal in removals {
-      if @can_remove(removal) { due.push(removal) }
-    }
-  }
-
-  due
-}
-
-// Neither one bad address nor one service that's slow or down may hold up the other removals. So
-// they go in order only until a service is slow, and the rest of its own come last.
-fn Sync.remove_all(edit self, jobs: [Job], may_pause: Bool) {
-  claim before Services.remove(_, removal) {
-    any job in jobs { job.removes(removal) }
-  }
-
-  claim if succeeds {
-    survey.has_kept_up(old @run.session.findings, @run.session.findings)
-  }
-
-  claim before SyncLog.add(_, line) { old @run.outlet.logs and was_done(line) }
-
-  for removal in @due(jobs) {
-    side = removal.contact.side
-    edit lane = @lanes[Int(side)]
-    if lane.is_slow() or not lane.can_try(removal) { continue }
-    if lane.remove(@run.session.services, removal, @run.session.memory.history.last_seq(side)) {
-      @run.report_write(removal.contact.address, explain.removal(removal))
-    }
-  }
-
-  rest = @due(jobs)
-  if not rest.is_empty() { @remove_side_by_side(rest, may_pause) }
-  if @lanes.filter_map(lane => lane.outage).first() is some(outage) { fail outage }
-}
-
-// What the two lanes share. It's kept in a queue, so that one has it at a time.
-type Desk { log: SyncLog, has_idle_lane: Bool }
-
-type DeskQueue = concurrent fn(take queue.Request<Desk>) -> queue.Response<Desk>
-
-fn at_desk<R: Owned>(desks: DeskQueue, work: fn(edit Desk) -> R) -> R {
-  :ok(found) = queue.pop(desks) else panic("the desk is always put back")
-  var desk = found
-  answer = work(edit desk)
-  _ = queue.put(desks, desk)
-  answer
-}
-
-// Gives each service a task of its own. With `may_pause`, once one has nothing left, the other
-// stops after its next slow failure, so that the run can look for more.
-fn Sync.remove_side_by_side(edit self, due: [Removal], may_pause: Bool) {
-  claim before Services.remove(_, removal) { due.has(removal) }
-  claim before SyncLog.add(_, line) { old @run.outlet.logs and was_done(line) }
-
-  has_idle_lane =
-    @lanes.any(lane => lane.outage is none and not due.any(removal => lane.can_try(removal)))
-  @run.log = queue.Queue<Desk>.new(1).with_handle(desks => {
-    _ = queue.put(desks, Desk { log: @run.log, has_idle_lane })
-    tasks.each(edit @lanes, (_, lane) => {
-      for removal in due {
-        if not lane.can_try(removal) { continue }
-        if may_pause and lane.needs_pause() and at_desk(desks, (edit desk) => desk.has_idle_lane) {
-          return lane.note_pause()
-        }
-
-        if lane.remove(
-          @run.session.services,
-          removal,
-          @run.session.memory.history.last_seq(lane.side),
-        ) {
-          (address, line) = (removal.contact.address, explain.removal(removal))
-          at_desk(
-            desks,
-            (edit desk) => report(edit desk.log, @run.outlet, @run.session.masks(), address, line),
-          )
-        }
-      }
-
-      // There's nothing more to look for while a service is down.
-      if lane.outage is none {
-        at_desk(desks, (edit desk) => { desk.has_idle_lane = true })
-      }
-    })
-
-    at_desk(desks, (edit desk) => desk.log)
-  })
 }
 
 // Returns true if a new plan may have other removals. It's no use asking for one if a service is
