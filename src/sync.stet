@@ -4,14 +4,15 @@
 // is taken until the services show that the one before it is done.
 import web
 import ./erasure { Erasure, Receipts }
-import ./event { Address, Side }
+import ./event { Address }
 import ./explain
+import ./granter { Granter }
 import ./history { History }
 import ./memory { Memory }
-import ./people { Contact, Person }
-import ./plan { Addition, Job, Step }
+import ./people { Person }
+import ./plan { Job, Step }
 import ./remover { Remover }
-import ./reporting { report, was_done }
+import ./reporting { was_done }
 import ./run { Run, max_rounds }
 import ./services { Services, Trouble }
 import ./survey
@@ -22,12 +23,9 @@ import ./welcomes
 type Sync {
   run: Run,
   remover: Remover = Remover.new(),
-  // These writes are left for the next run. A grant is an addition or a welcome.
-  failed_grants: Set<(Side, Address)> = Set(),
   failed_erasures: Set<Address> = Set(),  // all the addresses of each person who has had one
   receipts: Receipts = Receipts.new(),
-  // A welcome in doubt is never repeated, so after one, the run doesn't risk anybody else's.
-  has_doubtful_welcome: Bool = false,
+  granter: Granter = Granter.new(),
 }
 
 // Returns true if both services ended up matching everyone's standing, and the log gave no trouble.
@@ -100,7 +98,7 @@ pub fn run(services: Services, folder: Path) -> Bool {
     // The last round only removes, as someone may have left while the one before it was adding.
     if round < max_rounds {
       _ = state.forget_all(jobs)
-      state.grant_all(jobs)
+      state.granter.grant_all(edit state.run, jobs)
       state.erase_all(jobs)
     }
 
@@ -113,7 +111,7 @@ pub fn run(services: Services, folder: Path) -> Bool {
   }
 
   state.run.session.fail_if_broken("only removals were written")
-  jobs.is_empty() and not state.has_doubtful_welcome and not state.run.log.has_failed
+  jobs.is_empty() and not state.granter.has_doubtful_welcome and not state.run.log.has_failed
 }
 
 // Erases one person, and writes nothing for anybody else. Returns false if that's left pending.
@@ -249,12 +247,9 @@ fn Sync.find_jobs(edit self) -> List<Job> {
 fn Sync.can_try(self, step: Step) -> Bool {
   match step {
     :remove(_) => @remover.can_try(step)
-    :add(_) | :welcome(_) | :erase(_) if @run.session.has_broken_record() => false
+    :erase(_) if @run.session.has_broken_record() => false
     :erase(addresses) => not addresses.any(address => @failed_erasures.has(address))
-    :add(additions) =>
-      additions.any(addition => not @failed_grants.has((addition.side, addition.address)))
-    :welcome(contact) =>
-      not @has_doubtful_welcome and not @failed_grants.has((:mailer, contact.address))
+    :add(_) | :welcome(_) => @granter.can_try(@run, step)
     :wait | :settled => false
   }
 }
@@ -270,85 +265,6 @@ fn Sync.is_outdated(edit self, jobs: [Job]) -> Bool {
 
   // One of the run's own writes may have passed a hidden event over.
   has_news or jobs.any(job => not job.person.is_explained())
-}
-
-fn Sync.grant_all(edit self, jobs: [Job]) {
-  claim before Services.add(_, addition) {
-    any job in jobs { job.adds(addition) }
-  }
-
-  claim before Services.welcome(_, contact) {
-    any job in jobs { job.step == :welcome(contact) }
-  }
-
-  claim before Services.add(_, _) {
-    (old @run.session.findings).is_empty() and survey.nothing_was_broken()
-  }
-
-  claim before Services.welcome(_, _) {
-    (old @run.session.findings).is_empty() and survey.nothing_was_broken()
-  }
-
-  claim if succeeds {
-    survey.has_kept_up(old @run.session.findings, @run.session.findings)
-  }
-
-  for job in jobs {
-    if @run.session.has_broken_record() { return }
-
-    match job.step {
-      :add(additions) => for addition in additions { @add(job.person, addition) }
-      :welcome(contact) => @welcome(job.person, contact)
-      :remove(_) | :erase(_) | :wait | :settled => {}
-    }
-  }
-}
-
-fn Sync.add(edit self, person: Person, addition: Addition) {
-  claim before Run.is_overtaken(_, _) { survey.catch_up returned _ }
-  claim before Services.add(_, asked) {
-    asked == addition and Run.is_overtaken(_, person) returned false and Services.add never called
-  }
-
-  if @failed_grants.has((addition.side, addition.address)) { return }
-
-  _ = @run.fetch_and_save_news()
-  if @run.is_overtaken(person) { return }
-
-  is_added = @run.session.services.add(addition) catch trouble {
-    warn("{trouble}")
-    @failed_grants.add((addition.side, addition.address))
-    return
-  }
-
-  if is_added {
-    @run.report_write(addition.address, explain.addition(addition))
-  }
-}
-
-fn Sync.welcome(edit self, person: Person, contact: Contact) {
-  claim before Run.is_overtaken(_, _) { survey.catch_up returned _ }
-  claim before Services.welcome(_, _) { Run.is_overtaken(_, person) returned false }
-
-  if not @can_try(:welcome(contact)) { return }
-
-  _ = @run.fetch_and_save_news()
-  if @run.is_overtaken(person) { return }
-
-  match welcomes.send(@run.session.services, edit @run.marks, contact) {
-    :sent => @run.report_write(contact.address, explain.welcome(contact.spelling))
-    :changed => {}
-    :refused(trouble) => {
-      warn("{trouble}")
-      @failed_grants.add((:mailer, contact.address))
-    }
-    :in_doubt(trouble) => {
-      line = explain.doubtful_welcome(contact.spelling)
-      report(edit @run.log, :log_only, @run.session.masks(), contact.address, line)
-      warn("{trouble}. It may have been sent, so it won't be tried again")
-      @has_doubtful_welcome = true
-    }
-  }
 }
 
 fn Sync.unsent(self, person: Person) -> List<Erasure> {
