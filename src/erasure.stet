@@ -128,18 +128,3 @@ pub fn all_for(person: Person, masks: Masks) -> List<Erasure> {
     contacts: listed.get((side, address)) else [],
   }))
 }
-
-// The erasures that the services have accepted during this run.
-pub type Receipts { contacts: Map<(Side, Address), List<Contact>> = Map() }
-
-pub fn Receipts.new() -> Receipts { Receipts {} }
-
-pub fn Receipts.add(edit self, erasure: Erasure) {
-  @contacts[(erasure.side, erasure.address)] = erasure.contacts
-}
-
-// An erasure has to be sent again if a contact has appeared since, as after a new signup.
-pub fn Receipts.has(self, erasure: Erasure) -> Bool {
-  @contacts.get((erasure.side, erasure.address)) is some(erased)
-    and erasure.contacts.all(contact => erased.has(contact))
-}

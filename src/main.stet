@@ -8,6 +8,7 @@ import cli
 import io
 import settings
 import web
+import ./eraser { Eraser }
 import ./erasure { Unknown }
 import ./event { Address }
 import ./explain
@@ -28,7 +29,7 @@ claim never uses network except [web.Client.get_json, sync.run, sync.erase]
 claim never uses Services.welcome except [welcomes.send]
 
 // Nor to send an erasure that skips the claims about whose it is.
-claim never uses Services.erase except [sync.Sync.erase]
+claim never uses Services.erase except [Eraser.send_one]
 
 // Nor to log a line without asking if its address is unreadable.
 claim never uses SyncLog.add except [reporting.report]

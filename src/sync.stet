@@ -3,9 +3,9 @@
 // It works in rounds. Each reads both services and takes one step for each person, so that no step
 // is taken until the services show that the one before it is done.
 import web
-import ./erasure { Erasure, Receipts }
+import ./eraser { Eraser }
+import ./erasure
 import ./event { Address }
-import ./explain
 import ./granter { Granter }
 import ./history { History }
 import ./memory { Memory }
@@ -23,9 +23,8 @@ import ./welcomes
 type Sync {
   run: Run,
   remover: Remover = Remover.new(),
-  failed_erasures: Set<Address> = Set(),  // all the addresses of each person who has had one
-  receipts: Receipts = Receipts.new(),
   granter: Granter = Granter.new(),
+  eraser: Eraser = Eraser.new(),
 }
 
 // Returns true if both services ended up matching everyone's standing, and the log gave no trouble.
@@ -43,7 +42,7 @@ pub fn run(services: Services, folder: Path) -> Bool {
     last Sync.find_jobs returned jobs and any job in jobs { job.step == :welcome(contact) }
   }
 
-  claim before Sync.erase(_, person, _) {
+  claim before Eraser.send_one(_, _, person, _) {
     last Sync.find_jobs returned jobs and any job in jobs { job.erases(person) }
   }
 
@@ -97,9 +96,9 @@ pub fn run(services: Services, folder: Path) -> Bool {
 
     // The last round only removes, as someone may have left while the one before it was adding.
     if round < max_rounds {
-      _ = state.forget_all(jobs)
+      _ = state.eraser.clean_folder(edit state.run, jobs)
       state.granter.grant_all(edit state.run, jobs)
-      state.erase_all(jobs)
+      state.eraser.send_all(edit state.run, jobs)
     }
 
     jobs = state.find_jobs()
@@ -183,9 +182,9 @@ fn Sync.erase_person(edit self, take person: Person, address: Address) -> Bool {
     if not @can_try(job.step) { break }
 
     @remover.remove_all(edit @run, [job], may_pause: false)
-    if @forget_all([job]) { return @run.session.memory.left_in_log.is_empty() }
+    if @eraser.clean_folder(edit @run, [job]) { return @run.session.memory.left_in_log.is_empty() }
 
-    @erase_all([job])
+    @eraser.send_all(edit @run, [job])
     person = @find_person(address)
     @run.save()
   }
@@ -245,13 +244,7 @@ fn Sync.find_jobs(edit self) -> List<Job> {
 }
 
 fn Sync.can_try(self, step: Step) -> Bool {
-  match step {
-    :remove(_) => @remover.can_try(step)
-    :erase(_) if @run.session.has_broken_record() => false
-    :erase(addresses) => not addresses.any(address => @failed_erasures.has(address))
-    :add(_) | :welcome(_) => @granter.can_try(@run, step)
-    :wait | :settled => false
-  }
+  @remover.can_try(step) or @granter.can_try(@run, step) or @eraser.can_try(@run, step)
 }
 
 // Returns true if a new plan may have other removals. It's no use asking for one if a service is
@@ -265,83 +258,4 @@ fn Sync.is_outdated(edit self, jobs: [Job]) -> Bool {
 
   // One of the run's own writes may have passed a hidden event over.
   has_news or jobs.any(job => not job.person.is_explained())
-}
-
-fn Sync.unsent(self, person: Person) -> List<Erasure> {
-  erasure.all_for(person, @run.session.masks()).filter(due => not @receipts.has(due))
-}
-
-// Returns the people who are off both lists, and whose erasure can go on.
-fn Sync.erasable(self, jobs: [Job]) -> List<Person> {
-  claim every person in result {
-    any job in jobs { job.erases(person) }
-  }
-
-  claim result.is_empty() or @run.session.findings.is_empty()
-
-  jobs.filter(job => job.step is :erase(_) and @can_try(job.step)).map(job => job.person)
-}
-
-fn Sync.erase_all(edit self, jobs: [Job]) {
-  claim before Sync.erase(_, person, _) {
-    any job in jobs { job.erases(person) }
-  }
-
-  claim before Services.erase(_, _) {
-    (old @run.session.findings).is_empty() and survey.nothing_was_broken()
-  }
-
-  claim if succeeds {
-    survey.has_kept_up(old @run.session.findings, @run.session.findings)
-  }
-
-  claim before SyncLog.add(_, _) { old @run.outlet.logs }
-
-  people = @erasable(jobs)
-  if people.all(person => @unsent(person).is_empty()) { return }
-
-  // A service may stop showing the events that it erases, and one of them may be a new link.
-  _ = @run.fetch_and_save_news()
-  if @run.session.has_broken_record() { return }
-
-  for person in people {
-    for due in @unsent(person) { @erase(person, due) }
-  }
-}
-
-fn Sync.erase(edit self, person: Person, due: Erasure) {
-  @run.session.services.erase(due) catch trouble {
-    warn("{trouble}")
-    @failed_erasures.extend(person.addresses)
-    return
-  }
-
-  @receipts.add(due)
-  @run.report_write(due.address, explain.erasure(due))
-}
-
-// Cleans the folder of everyone who has nothing left to send. Returns true if there was anyone.
-fn Sync.forget_all(edit self, jobs: [Job]) -> Bool {
-  claim before Memory.forget(_, people, _) {
-    (old @run.session.findings).is_empty() and every person in people {
-      any job in jobs { job.erases(person) }
-    }
-  }
-
-  claim if succeeds and result { Memory.forget returned _ }
-
-  people = @erasable(jobs).filter(person => @unsent(person).is_empty())
-  if people.is_empty() { return false }
-
-  @run.session.memory.forget(people, @run.marks, edit @run.log)
-  if not @run.session.memory.left_in_log.is_empty() { return true }
-
-  // These addresses are now unreadable, so their lines aren't logged.
-  for person in people {
-    for address in erasure.names(person, @run.session.masks()) {
-      Console.print(explain.cleaning(address))
-    }
-  }
-
-  true
 }
