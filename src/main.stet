@@ -8,6 +8,7 @@ import cli
 import io
 import settings
 import web
+import ./erase_command
 import ./eraser { Eraser }
 import ./erasure { Unknown }
 import ./event { Address }
@@ -23,7 +24,7 @@ import ./warnings { warn }
 import ./welcomes { Marks }
 
 // Outside a sync or an erasure, the services are only read.
-claim never uses network except [web.Client.get_json, sync.run, sync.erase]
+claim never uses network except [web.Client.get_json, sync.run, erase_command.run]
 
 // There's no way to send a welcome that skips its mark.
 claim never uses Services.welcome except [welcomes.send]
@@ -101,8 +102,8 @@ fn dry_run<E>(
 fn perform(command: Command, services: Services, folder: Path) -> Bool {
   // Only a real sync or erasure writes anything, to a service or to the disk.
   claim before sync.run(_, _) { command is :sync(options) and not options.dry_run }
-  claim before sync.erase(_, _, _) { command is :erase(_, options) and not options.dry_run }
-  claim never uses files except [sync.run, sync.erase, io.read, io.list_names]
+  claim before erase_command.run(_, _, _) { command is :erase(_, options) and not options.dry_run }
+  claim never uses files except [sync.run, erase_command.run, io.read, io.list_names]
 
   match command {
     :sync(options) if options.dry_run => dry_run(services, folder, preview.lines)
@@ -114,7 +115,7 @@ fn perform(command: Command, services: Services, folder: Path) -> Bool {
         preview.erasure_lines(edit session, marks, Address.read(address))
       },
     )
-    :erase(address, _) => sync.erase(services, folder, Address.read(address))
+    :erase(address, _) => erase_command.run(services, folder, Address.read(address))
     :why(address) => why(services, folder, Address.read(address))
   }
 }
