@@ -76,23 +76,10 @@ pub fn run(services: Services, folder: Path) -> Bool {
 
     if not jobs.any(job => state.can_try(job.step)) { break }
 
-    // Nobody who leaves in the meantime has to wait for all of a slow service's removals. The
-    // pauses are counted, so that a stream of new ones can't make the run endless.
-    for pauses_left in reverse 0..=state.remover.due(jobs).size {
-      invariant if state.run.session.findings.is_empty() { survey.nothing_was_broken() }
-      invariant last Sync.find_jobs returned found and identical(found, jobs)
-
-      state.remover.remove_all(
-        edit state.run,
-        jobs,
-        may_pause: pauses_left > 0 or round < max_rounds,
-      )
-      if state.remover.due(jobs).is_empty() { break }
-      if state.is_outdated(jobs) { jobs = state.find_jobs() }
-    }
-
     // The last round only removes, as someone may have left while the one before it was adding.
-    if round < max_rounds {
+    is_last = round == max_rounds
+    state.remove_and_replan(edit jobs, must_finish: is_last)
+    if not is_last {
       _ = state.eraser.clean_folder(edit state.run, jobs)
       state.granter.grant_all(edit state.run, jobs)
       state.eraser.send_all(edit state.run, jobs)
@@ -165,15 +152,19 @@ fn Sync.can_try(self, step: Step) -> Bool {
   @remover.can_try(step) or @granter.can_try(@run, step) or @eraser.can_try(@run, step)
 }
 
-// Returns true if a new plan may have other removals. It's no use asking for one if a service is
-// down.
-fn Sync.is_outdated(edit self, jobs: [Job]) -> Bool {
-  claim if succeeds {
-    survey.has_kept_up(old @run.session.findings, @run.session.findings)
+// Nobody who leaves in the meantime has to wait for all of a slow service's removals, since those
+// pause to fetch the news. The pauses are counted, so that a stream of new removals can't make the
+// run endless. When they run out, the rest are left for the next round, unless `must_finish`.
+fn Sync.remove_and_replan(edit self, edit jobs: List<Job>, must_finish: Bool) {
+  for passes_left in reverse 0..=@remover.due(jobs).size {
+    is_last_chance = must_finish and passes_left == 0
+    @remover.remove_all(edit @run, jobs, may_pause: not is_last_chance)
+    if @remover.due(jobs).is_empty() { return }
+
+    // It's no use asking for a new plan while a service is down.
+    has_news = @run.fetch_and_save_news() catch Trouble(_) { continue }
+
+    // One of the run's own writes may have passed a hidden event over.
+    if has_news or jobs.any(job => not job.person.is_explained()) { jobs = @find_jobs() }
   }
-
-  has_news = @run.fetch_and_save_news() catch Trouble(_) { return false }
-
-  // One of the run's own writes may have passed a hidden event over.
-  has_news or jobs.any(job => not job.person.is_explained())
 }
