@@ -73,7 +73,7 @@ fn take_rounds(edit run: Run, take person: Person, address: Address) -> Bool {
   }
 
   claim if succeeds and result { Memory.forget returned _ }
-  claim before SyncLog.add(_, _) { old run.outlet.logs }
+  claim before SyncLog.add(_, _) { (old run.outlet) is not :output_only }
 
   var remover = Remover.new(), eraser = Eraser.new()
   spec earlier = run.session.findings

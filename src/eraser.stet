@@ -52,7 +52,7 @@ pub fn Eraser.send_all(edit self, edit run: Run, jobs: [Job]) {
     survey.has_kept_up(old run.session.findings, run.session.findings)
   }
 
-  claim before SyncLog.add(_, _) { old run.outlet.logs }
+  claim before SyncLog.add(_, _) { (old run.outlet) is not :output_only }
 
   people = @erasable(run, jobs)
   if people.all(person => @unsent(run, person).is_empty()) { return }

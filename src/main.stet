@@ -35,6 +35,9 @@ claim never uses Services.erase except [Eraser.send_one]
 // Nor to log a line without asking if its address is unreadable.
 claim never uses SyncLog.add except [reporting.report]
 
+// Nor to read everyone without first looking again at the events that were broken.
+claim never uses survey.everyone except [Session.read_everyone]
+
 // Reconciles a landing page's signups with a mailing service.
 data Options { command: Command }
 
@@ -111,9 +114,7 @@ fn perform(command: Command, services: Services, folder: Path) -> Bool {
     :erase(address, options) if options.dry_run => dry_run(
       services,
       folder,
-      (edit session, marks) => {
-        preview.erasure_lines(edit session, marks, Address.read(address))
-      },
+      (edit session, marks) => preview.erasure_lines(edit session, marks, Address.read(address)),
     )
     :erase(address, _) => erase_command.run(services, folder, Address.read(address))
     :why(address) => why(services, folder, Address.read(address))

@@ -54,7 +54,7 @@ pub fn Remover.remove_all(edit self, edit run: Run, jobs: [Job], may_pause: Bool
     survey.has_kept_up(old run.session.findings, run.session.findings)
   }
 
-  claim before SyncLog.add(_, line) { old run.outlet.logs and was_done(line) }
+  claim before SyncLog.add(_, line) { (old run.outlet) is not :output_only and was_done(line) }
 
   for removal in @due(jobs) {
     side = removal.contact.side
@@ -87,7 +87,7 @@ fn at_desk<R: Owned>(desks: DeskQueue, work: fn(edit Desk) -> R) -> R {
 // stops after its next slow failure, so that the run can look for more.
 fn Remover.remove_side_by_side(edit self, edit run: Run, due: [Removal], may_pause: Bool) {
   claim before Services.remove(_, removal) { due.has(removal) }
-  claim before SyncLog.add(_, line) { old run.outlet.logs and was_done(line) }
+  claim before SyncLog.add(_, line) { (old run.outlet) is not :output_only and was_done(line) }
 
   has_idle_lane =
     @lanes.any(lane => lane.outage is none and not due.any(removal => lane.can_try(removal)))

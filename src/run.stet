@@ -15,8 +15,8 @@ pub type Run {
   pub session: Session,
   pub marks: Marks,
   pub log: SyncLog,
-  pub readonly outlet: Outlet,  // for the writes that are accepted
-  lock: io.Lock,
+  pub readonly outlet: Outlet,      // for the writes that are accepted
+  lock: io.Lock,                    // held until the run is dropped
   overtaken: Set<Address> = Set(),  // These have had events since everyone was last read.
 }
 
