@@ -14,7 +14,7 @@ pub fn note(everyone: [Person], edit history: History, findings: Findings) -> Bo
   claim result or history.events == old history.events
 
   (next_reading, now) = (history.readings.size, Clock.now())
-  var notes = List<Event>()
+  var new_stand_ins = List<Event>(), new_sightings = List<Event>()
   for person in everyone {
     for sighting in open_sightings(person, next_reading, now) {
       :sighted(listed) = sighting.kind else continue
@@ -22,13 +22,14 @@ pub fn note(everyone: [Person], edit history: History, findings: Findings) -> Bo
       if is_passed_over(stamp, listed, person, history, findings) {
         // They take the sighting's stamp, or they wouldn't be before a signup that was read since.
         dropped = listed.map(had => missing(had, as_of(stamp, person.history)))
-        notes.append(stand_ins.of(stamp, address, dropped))
+        new_stand_ins.append(stand_ins.of(stamp, address, dropped))
       } else if stamp.reading == next_reading {
-        notes.push(sighting)
+        new_sightings.push(sighting)
       }
     }
   }
 
+  notes = new_stand_ins + new_sightings
   if notes.is_empty() { return false }
 
   history.add_notes(notes, now)

@@ -291,3 +291,12 @@ test "nothing is added or planned while a contact's last event may yet be shown"
     expect run.stderr.contains("hasn't shown what last changed them")
   })
 }
+
+test "of two people with no shown event, the one whose event was passed over is removed first" {
+  with_services(() => {
+    entry = Entry { address: "ann@x", kind: "confirmed", by: "staff" }
+    happen_ahead("landing", entry)
+    happen_unseen("mailer", Entry { ..entry, address: "bob@x" })
+    expect synced() == "mailer: remove bob@x\nlanding: remove ann@x\n"
+  })
+}
