@@ -156,6 +156,10 @@ fn Sync.can_try(self, step: Step) -> Bool {
 // pause to fetch the news. The pauses are counted, so that a stream of new removals can't make the
 // run endless. When they run out, the rest are left for the next round, unless `must_finish`.
 fn Sync.remove_and_replan(edit self, edit jobs: List<Job>, must_finish: Bool) {
+  claim if succeeds {
+    survey.has_kept_up(old @run.session.findings, @run.session.findings)
+  }
+
   for passes_left in reverse 0..=@remover.due(jobs).size {
     is_last_chance = must_finish and passes_left == 0
     @remover.remove_all(edit @run, jobs, may_pause: not is_last_chance)
