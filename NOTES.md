@@ -34,8 +34,6 @@ gives.
 
 ## Other rules
 ### The order of events
-- On one service, an event is certainly later if its number is higher and its time isn't earlier.
-  Across services, it has to be over five minutes later.
 - An event is never certainly later than one that was first read by a later look at the histories.
   `erase` saves everyone's new events, so it counts as such a look.
 - An event with no time, or dated over five minutes ahead when it's first read, is never certainly
