@@ -7,7 +7,6 @@ import ./gaps
 import ./masks { Masks }
 import ./people { Contact }
 import ./reading { Reading, Trace }
-import ./stand_ins
 
 pub type History {
   pub readonly readings: List<Reading> = [],

@@ -100,11 +100,8 @@ fn Remover.remove_side_by_side(edit self, edit run: Run, due: [Removal], may_pau
           return lane.note_pause()
         }
 
-        if lane.remove(
-          run.session.services,
-          removal,
-          run.session.memory.history.last_seq(lane.side),
-        ) {
+        known = run.session.memory.history.last_seq(lane.side)
+        if lane.remove(run.session.services, removal, known) {
           (address, line) = (removal.contact.address, explain.removal(removal))
           at_desk(desks, (edit desk) => {
             report(edit desk.log, run.outlet, run.session.masks(), address, line)

@@ -5,10 +5,9 @@ import web
 import ./broken { BrokenRecord, Place }
 import ./erasure { Erasure }
 import ./event { Address, Side, Span }
-import ./history
+import ./event_json { Heading, own_name }
 import ./people { Contact }
 import ./plan { Addition, Removal }
-import ./event_json
 
 pub type Services { landing: web.Client, mailer: web.Client }
 
@@ -70,7 +69,7 @@ type Sorter {
 }
 
 fn Sorter.add(edit self, raw: RawJson) {
-  heading = raw.decode<event_json.Heading>() catch cause {
+  heading = raw.decode<Heading>() catch cause {
     seq = number_in(raw) else return @unnumbered.push((raw, cause))
     @reach(seq)
     return @list.broken.push(broken_record(@side, :event(seq), raw, cause))
@@ -193,7 +192,7 @@ data RemovalBody is Json { by: Text, address: Text, topics: List<Text>? }
 pub fn Services.remove(self, removal: Removal) {
   Contact { side, spelling, .. } = removal.contact
   topics: List<Text>? = if removal.scope is :topics(unwanted) { unwanted } else { none }
-  body = json.encode(RemovalBody { by: event_json.own_name, address: spelling, topics })
+  body = json.encode(RemovalBody { by: own_name, address: spelling, topics })
   _ = @api(side).post("/removals", :json(body), effect: :repeatable) catch e {
     fail trouble(side, "remove {spelling}", e)
   }
@@ -210,7 +209,7 @@ pub fn Services.erase(self, erasure: Erasure) {
   }
 
   for spelling in spellings {
-    body = json.encode(ErasureBody { by: event_json.own_name, address: spelling })
+    body = json.encode(ErasureBody { by: own_name, address: spelling })
     _ = @api(side).post("/erasures", :json(body), effect: :repeatable) catch e {
       fail trouble(side, "erase {spelling}", e)
     }
@@ -225,12 +224,8 @@ SubscriptionBody is Json { writes_null = true }
 pub fn Services.add(self, addition: Addition) -> Bool {
   Addition { side, topics, replaces, .. } = addition
   address = replaces?.spelling else Text(addition.address)
-  body = json.encode(SubscriptionBody {
-    by: event_json.own_name,
-    address,
-    topics,
-    if_version: replaces?.version,
-  })
+  body =
+    json.encode(SubscriptionBody { by: own_name, address, topics, if_version: replaces?.version })
 
   _ = @api(side).post("/subscriptions", :json(body), effect: :repeatable) catch e {
     if e.code == "409" { return false }
@@ -251,8 +246,7 @@ data WelcomeBody is Json { by: Text, address: Text, if_version: Int }
 // This write isn't repeatable, so the client sends it again only if it can't have been acted on.
 pub fn Services.welcome(self, contact: Contact) -> Delivery {
   Contact { spelling, version, .. } = contact
-  body =
-    json.encode(WelcomeBody { by: event_json.own_name, address: spelling, if_version: version })
+  body = json.encode(WelcomeBody { by: own_name, address: spelling, if_version: version })
   _ = @mailer.post("/welcomes", :json(body)) catch e {
     cause = trouble(:mailer, "welcome {spelling}", e)
     if not e.had_no_effect() { return :in_doubt(cause) }
